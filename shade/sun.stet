@@ -1,0 +1,58 @@
+// The sunlight that comes from each direction of the sky in each month.
+
+import ./bits { each_bit }
+
+pub const months = 12
+
+// The sunlight at one point in each month, from January on.
+pub type MonthlyLight = [u32; months]
+
+pub type TableError = no_directions | too_bright(Int)
+
+TableError is Shown {
+  fn text(self) -> Text {
+    match self {
+      :no_directions => "the sunlight table has no directions"
+      :too_bright(month) => "month {month}'s sunlight adds up to 2^32 or more: use a larger unit"
+    }
+  }
+}
+
+pub type SunTable {
+  pub readonly rows: List<MonthlyLight>,
+
+  // The sum of the rows. Since it fits in 32 bits, so does the sunlight through any mask.
+  pub readonly open_sky: MonthlyLight,
+}
+
+// Takes a row for each direction. A failure counts months from 0.
+pub fn SunTable.new(take rows: List<MonthlyLight>) -> SunTable fails TableError {
+  if rows.is_empty() { fail :no_directions }
+  var open_sky = [u32(0); months]
+  for row in rows {
+    for month in 0..months {
+      open_sky[month] = open_sky[month].checked_add(row[month]) else fail :too_bright(month)
+    }
+  }
+
+  SunTable { rows, open_sky }
+}
+
+pub fn SunTable.directions(self) -> Size { @rows.size }
+
+// Returns the sunlight through a mask that's given a word at a time.
+internal inline fn SunTable.light_through(
+  self,
+  words: Size,
+  word_at: fn(Size) -> u64,
+) -> MonthlyLight {
+  var light = [u32(0); months]
+  each_bit(words, word_at, direction => {
+    row = @rows[direction]
+
+    // No direction is added twice, so this stays within open_sky and never wraps.
+    for month in 0..months { light[month] = light[month] +% row[month] }
+  })
+
+  light
+}
