@@ -2,6 +2,7 @@
 
 pub module
 
+import ./shade/roof
 import ./shade/sky_masks
 import ./shade/sun
 
@@ -13,3 +14,7 @@ pub type SkyMasks = sky_masks.SkyMasks
 pub type Point = sky_masks.Point
 pub type MasksError = sky_masks.MasksError
 pub type OffRoof = sky_masks.OffRoof
+
+pub type Roof = roof.Roof
+pub type Panel = roof.Panel
+pub type MonthlyTotals = roof.MonthlyTotals

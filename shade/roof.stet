@@ -1,0 +1,165 @@
+// The packed roof. A point's decoded mask is one of the shared masks, with a few directions flipped
+// by that point's corrections. Totals are read without decoding anything: they're the shared
+// masks' sunlight, plus or minus a row of the table for each correction.
+
+import ./bits { flip_bit, has_bit, words_for }
+import ./packed_numbers { Number, PackedNumbers }
+import ./sky_masks { OffRoof, Point, SkyMasks, max_points, point_index }
+import ./sun { MonthlyLight, SunTable, months }
+
+// Sunlight that's summed over several points, in each month from January on.
+pub type MonthlyTotals = [Int; months]
+
+// A rectangle of roof points, from (x, y) up to but not including (x + width, y + height).
+pub data Panel { x: Int, y: Int, width: Int, height: Int }
+
+// What a roof is made from, in plain lists.
+internal data Coding {
+  // The shared masks, one after another.
+  shared: List<u64> = [],
+
+  // Which shared mask each point uses.
+  choices: List<Number> = [],
+
+  // Point p's corrections are the directions flips[starts[p]..starts[p + 1]], in rising order.
+  starts: List<Number> = [0],
+  flips: List<Number> = [],
+}
+
+pub type Roof {
+  pub readonly width: Size,
+  pub readonly height: Size,
+  pub readonly sun: SunTable,
+  shared: List<u64>,
+  shared_light: List<MonthlyLight>,
+  choices: PackedNumbers,
+  starts: PackedNumbers,
+
+  // Each is twice its direction, plus 1 if it blocks that direction and 0 if it opens it.
+  corrections: PackedNumbers,
+}
+
+Roof is Equal
+
+internal fn Roof.assemble(width: Size, height: Size, take sun: SunTable, coding: Coding) -> Roof {
+  require coding.choices.size == width * height, coding.starts.size == width * height + 1
+
+  stride = words_for(sun.directions())
+  shared_light = coding.shared.chunks(stride).map(mask => sun.light_through(stride, i => mask[i]))
+  var corrections = List<Number>()
+  for point, choice in coding.choices {
+    mask = coding.shared[choice * stride..(choice + 1) * stride]
+    for direction in coding.flips[coding.starts[point]..coding.starts[point + 1]] {
+      corrections.push(2 * direction + Int(has_bit(mask, direction)))
+    }
+  }
+
+  Roof {
+    width,
+    height,
+    sun,
+    shared: coding.shared,
+    shared_light,
+    choices: PackedNumbers.new(coding.choices),
+    starts: PackedNumbers.new(coding.starts),
+    corrections: PackedNumbers.new(corrections),
+  }
+}
+
+// Returns the sunlight that reaches the points under a panel.
+pub simd fn Roof.panel_total(self, panel: Panel) -> MonthlyTotals fails OffRoof {
+  claim never allocates
+
+  if not panel.fits(@width, @height) { fail OffRoof {} }
+  var totals = [0; months]
+  for y in panel.y..panel.y + panel.height {
+    first = y * @width + panel.x
+    @add_points(first, first + panel.width, edit totals)
+  }
+
+  totals
+}
+
+// Returns the sunlight that shade keeps from the points under a panel.
+pub fn Roof.panel_shading_loss(self, panel: Panel) -> MonthlyTotals fails OffRoof {
+  var losses = @panel_total(panel)
+  for month, edit loss in losses {
+    loss = panel.width * panel.height * Int(@sun.open_sky[month]) - loss
+  }
+
+  losses
+}
+
+// Returns the sunlight that reaches some points, such as those under a panel at an angle. A point
+// that's listed twice counts twice.
+pub simd fn Roof.points_total(self, points: [Point]) -> MonthlyTotals fails OffRoof {
+  require points.size <= max_points
+
+  var totals = [0; months]
+  for point in points {
+    index = point_index(@width, @height, point.x, point.y)
+    @add_points(index, index + 1, edit totals)
+  }
+
+  totals
+}
+
+// Returns whether each direction is open at a point, after rounding.
+pub fn Roof.mask_at(self, x: Int, y: Int) -> List<Bool> fails OffRoof {
+  var mask = List.filled(words_for(@sun.directions()), u64(0))
+  @decode_point(point_index(@width, @height, x, y), edit mask)
+  List.filled_by(@sun.directions(), direction => has_bit(mask, direction))
+}
+
+// Returns every point's mask, after rounding.
+pub fn Roof.decode(self) -> SkyMasks {
+  SkyMasks.build(@width, @height, @sun.directions(), (point, edit mask) => {
+    @decode_point(point, edit mask)
+  })
+}
+
+pub fn Roof.shared_mask_count(self) -> Size { @shared_light.size }
+
+pub fn Roof.correction_count(self) -> Size { @corrections.size }
+
+// Returns the bytes that the roof's lists take in memory, including its sunlight table.
+pub fn Roof.memory_size(self) -> Size {
+  (@sun.directions() + @shared_light.size) * months * 4
+    + @shared.size * 8
+    + @choices.memory_size()
+    + @starts.memory_size()
+    + @corrections.memory_size()
+}
+
+fn Panel.fits(self, roof_width: Size, roof_height: Size) -> Bool {
+  0 <= @x <= roof_width
+    and 0 <= @y <= roof_height
+    and 0 <= @width <= roof_width - @x
+    and 0 <= @height <= roof_height - @y
+}
+
+// Adds the sunlight at the points first..end. Their corrections lie side by side, so one loop
+// covers them without asking which point each belongs to.
+//
+// The true totals fit in an Int (see max_points), so wrapping arithmetic gives them exactly.
+inline fn Roof.add_points(self, first: Size, end: Size, edit totals: MonthlyTotals) {
+  for point in first..end {
+    light = @shared_light[@choices.at(point)]
+    for month in 0..months { totals[month] = totals[month] +% Int(light[month]) }
+  }
+
+  for i in @starts.at(first)..@starts.at(end) {
+    correction = @corrections.at(i)
+    light = @sun.rows[correction / 2]
+    blocks = correction % 2 == 1
+    for month in 0..months {
+      totals[month] = totals[month] +% if blocks { -Int(light[month]) } else { Int(light[month]) }
+    }
+  }
+}
+
+internal fn Roof.decode_point(self, point: Size, edit mask: [u64]) {
+  choice = @choices.at(point)
+  mask.copy_from(@shared[choice * mask.size..(choice + 1) * mask.size])
+  for i in @starts.at(point)..@starts.at(point + 1) { flip_bit(edit mask, @corrections.at(i) / 2) }
+}
