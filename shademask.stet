@@ -2,19 +2,31 @@
 
 pub module
 
+import ./shade/allowance as allowances
+import ./shade/packing
 import ./shade/roof
 import ./shade/sky_masks
-import ./shade/sun
+import ./shade/sun as sunlight
 
-pub type MonthlyLight = sun.MonthlyLight
-pub type SunTable = sun.SunTable
-pub type TableError = sun.TableError
+pub type MonthlyLight = sunlight.MonthlyLight
+pub type SunTable = sunlight.SunTable
+pub type TableError = sunlight.TableError
 
 pub type SkyMasks = sky_masks.SkyMasks
 pub type Point = sky_masks.Point
 pub type MasksError = sky_masks.MasksError
 pub type OffRoof = sky_masks.OffRoof
 
+pub type Allowance = allowances.Allowance
+pub type BasisPoints = allowances.BasisPoints
+pub type DirectionsDiffer = packing.DirectionsDiffer
+
 pub type Roof = roof.Roof
 pub type Panel = roof.Panel
 pub type MonthlyTotals = roof.MonthlyTotals
+
+// Packs a roof's masks. No blocked direction is opened, and no point loses more than the allowance
+// in any month. The same input gives the same roof on any number of cores.
+pub fn pack(masks: SkyMasks, sun: SunTable, allowance: Allowance) -> Roof fails DirectionsDiffer {
+  packing.pack(masks, sun, allowance)
+}

@@ -1,0 +1,29 @@
+import ./roof { Coding }
+import ./sun { SunTable }
+
+// Audits two points. The first is decoded exactly, and the second has the masks that are given.
+// The directions give no sunlight, 10 in December alone, and 90 in every month.
+fn passes(mask: u8, decoded: u64, allowance: Allowance) -> Bool {
+  sun = SunTable.new([[0; months], [0, 0, 0, 0, 0, 0, 0, 0, 0, 0, 0, 10], [90; months]])
+  coding = Coding { shared: [0b111, decoded], choices: [0, 1], starts: [0, 0, 0] }
+  keeps_promises(
+    Roof.assemble(2, 1, sun, coding),
+    SkyMasks.from_bytes(2, 1, 3, [0b111, mask]),
+    allowance,
+  )
+}
+
+test "an opened direction is caught, even a dark one" {
+  expect passes(0b110, 0b110, :basis_points(0))
+  expect not passes(0b110, 0b111, :basis_points(10_000))
+}
+
+test "a loss just over the allowance in one month is caught" {
+  expect passes(0b111, 0b101, :fixed([10; months]))
+    and not passes(0b111, 0b101, :fixed([9; months]))
+  expect passes(0b111, 0b101, :basis_points(1000)) and not passes(0b111, 0b101, :basis_points(999))
+}
+
+test "a share is of the point's own sunlight, and not of the open sky" {
+  expect not passes(0b010, 0b000, :basis_points(9999))
+}

@@ -1,0 +1,49 @@
+// Turns a roof's masks into a packed roof.
+
+import parallel
+import ./allowance { Allowance }
+import ./audit { keeps_promises }
+import ./bits { each_bit }
+import ./representative { Job }
+import ./roof { Coding, Roof }
+import ./rounding { Corrections, Rounder }
+import ./sky_masks { SkyMasks }
+import ./sun { SunTable }
+
+// The masks and the table don't have the same number of directions.
+pub data DirectionsDiffer { in_masks: Size, in_table: Size }
+
+DirectionsDiffer is Shown {
+  fn text(self) -> Text {
+    "the masks have {@in_masks} directions, but the table has {@in_table}"
+  }
+}
+
+pub fn pack(masks: SkyMasks, sun: SunTable, allowance: Allowance) -> Roof fails DirectionsDiffer {
+  if masks.directions != sun.directions() {
+    fail DirectionsDiffer { in_masks: masks.directions, in_table: sun.directions() }
+  }
+
+  limits = parallel.filled_by(masks.points(), point => {
+    mask = masks.mask(point)
+    allowance.limit(sun.light_through(mask.size, i => mask[i]))
+  })
+
+  job = Job { masks, limits, rounder: Rounder.new(sun, allowance) }
+  shared = job.representative(List<Size>.filled_by(masks.points(), point => point)).mask
+  roof = Roof.assemble(masks.width, masks.height, sun, code_points(job, shared))
+  if not keeps_promises(roof, masks, allowance) { panic("packing broke one of its promises") }
+  roof
+}
+
+fn code_points(job: Job, shared: [u64]) -> Coding {
+  var coding = Coding { shared }, corrections = Corrections.new(job.masks.directions)
+  for point, limit in job.limits {
+    _ = job.rounder.correct(shared, job.masks.mask(point), limit, edit corrections)
+    each_bit(shared.size, i => corrections.flips[i], direction => coding.flips.push(direction))
+    coding.choices.push(0)
+    coding.starts.push(coding.flips.size)
+  }
+
+  coding
+}

@@ -1,0 +1,27 @@
+import ./sun { SunTable, months }
+
+// Every direction gives the same sunlight in each month.
+fn represent(lights: [u32], limit: u32, bytes: [u8]) -> (u64, Size) {
+  sun = SunTable.new(lights.map(light => [light; months]))
+  masks = SkyMasks.from_bytes(bytes.size, 1, lights.size, bytes)
+  limits = List.filled(bytes.size, [limit; months])
+  job = Job { masks, limits, rounder: Rounder.new(sun, :fixed([limit; months])) }
+  representative = job.representative(List<Size>.filled_by(bytes.size, point => point))
+  (representative.mask[0], representative.corrections)
+}
+
+test "points that agree are represented exactly" {
+  expect represent([1, 1, 1], 100, [0b101, 0b101]) == (0b101, 0)
+}
+
+test "one point's dim shadow is shared by all, and its bright shadow is a correction" {
+  expect represent([2, 50, 7], 5, [0b111, 0b111, 0b111, 0b100]) == (0b110, 1)
+}
+
+test "with no allowance, the majority decides" {
+  expect represent([1, 1, 1], 0, [0b011, 0b011, 0b110]) == (0b011, 2)
+}
+
+test "the allowance goes to the shadow that more points have" {
+  expect represent([5, 5], 5, [0b11, 0b11, 0b11, 0b11, 0b10, 0b01, 0b01]) == (0b01, 1)
+}
