@@ -4,6 +4,7 @@ import parallel
 import ./allowance { Allowance }
 import ./audit { keeps_promises }
 import ./bits { each_bit }
+import ./clustering { Cluster, find_clusters }
 import ./representative { Job }
 import ./roof { Coding, Roof }
 import ./rounding { Corrections, Rounder }
@@ -30,18 +31,23 @@ pub fn pack(masks: SkyMasks, sun: SunTable, allowance: Allowance) -> Roof fails 
   })
 
   job = Job { masks, limits, rounder: Rounder.new(sun, allowance) }
-  shared = job.representative(List<Size>.filled_by(masks.points(), point => point)).mask
-  roof = Roof.assemble(masks.width, masks.height, sun, code_points(job, shared))
+  roof = Roof.assemble(masks.width, masks.height, sun, code_points(job, find_clusters(job)))
   if not keeps_promises(roof, masks, allowance) { panic("packing broke one of its promises") }
   roof
 }
 
-fn code_points(job: Job, shared: [u64]) -> Coding {
-  var coding = Coding { shared }, corrections = Corrections.new(job.masks.directions)
+fn code_points(job: Job, clusters: [Cluster]) -> Coding {
+  var coding = Coding { choices: List.filled(job.masks.points(), 0) }
+  for choice, cluster in clusters {
+    coding.shared.extend(cluster.mask)
+    for point in cluster.members { coding.choices[point] = choice }
+  }
+
+  var corrections = Corrections.new(job.masks.directions)
   for point, limit in job.limits {
+    shared = clusters[coding.choices[point]].mask
     _ = job.rounder.correct(shared, job.masks.mask(point), limit, edit corrections)
     each_bit(shared.size, i => corrections.flips[i], direction => coding.flips.push(direction))
-    coding.choices.push(0)
     coding.starts.push(coding.flips.size)
   }
 

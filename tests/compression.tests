@@ -1,0 +1,52 @@
+import random
+import shademask { Allowance, SkyMasks, SunTable, pack }
+import ./model { expect_safe }
+
+// 200 directions that each give 10 in every month.
+const rows = List.filled(200, [u32(10); 12])
+
+fn shape(masks: SkyMasks, allowance: Allowance) -> (Int, Int) {
+  roof = pack(masks, SunTable.new(rows), allowance)
+  expect_safe(roof, masks, rows, allowance)
+  (roof.shared_mask_count(), roof.correction_count())
+}
+
+test "points under the same sky share one mask" {
+  expect shape(SkyMasks.new(20, 20, 200, (_, _, direction) => direction > 30), :basis_points(0))
+    == (1, 0)
+}
+
+test "each kind of mask is stored once, wherever its points are" {
+  var rng = random.new(1)
+  kinds = List.filled_by(400, _ => rng.below(5))
+  masks = SkyMasks.new(20, 20, 200, (x, y, direction) => direction / 40 != kinds[y * 20 + x])
+  expect shape(masks, :basis_points(0)) == (5, 0)
+}
+
+test "a creeping shadow within the allowance is rounded to one mask" {
+  masks = SkyMasks.new(10, 10, 200, (x, _, direction) => direction >= x)
+  expect shape(masks, :fixed([90; 12])) == (1, 0)
+}
+
+test "a chimney's sharp shadow on one point is stored as corrections" {
+  masks =
+    SkyMasks.new(10, 10, 200, (x, y, direction) => not ((x, y) == (4, 7) and 60 <= direction < 66))
+  expect shape(masks, :fixed([9; 12])) == (1, 6)
+}
+
+test "a large shadow on one point gets a mask of its own" {
+  masks = SkyMasks.new(20, 10, 200, (x, y, direction) => (x, y) != (3, 7) or direction < 20)
+  expect shape(masks, :basis_points(0)) == (2, 0)
+}
+
+test "speckles that no split can help stay in one cluster" {
+  masks = SkyMasks.new(20, 10, 200, (x, y, direction) => direction != y * 20 + x)
+  expect shape(masks, :basis_points(0)) == (1, 200)
+}
+
+test "masks that differ only in dark directions share one mask" {
+  var rng = random.new(2)
+  masks = SkyMasks.new(10, 10, 200, (_, _, _) => rng.chance(0.5))
+  roof = pack(masks, SunTable.new(List.filled(200, [u32(0); 12])), :basis_points(0))
+  expect roof.shared_mask_count() == 1 and roof.correction_count() == 0
+}
