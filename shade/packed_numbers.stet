@@ -36,8 +36,22 @@ pub fn PackedNumbers.new(numbers: [Number]) -> PackedNumbers {
 pub inline fn PackedNumbers.at(self, index: Size) -> Number {
   require index < @size
 
-  first_bit = index * @width
-  word = @bytes.load_le64(first_bit / 8) >> (first_bit % 8)
+  @starting_at(index * @width)
+}
+
+// Visits the numbers at first..end, with less work for each than `at` takes.
+pub inline fn PackedNumbers.each_in(self, first: Size, end: Size, visit: fn(Number)) {
+  require first <= end <= @size
+
+  var first_bit = first * @width
+  for _ in first..end {
+    visit(@starting_at(first_bit))
+    first_bit = first_bit +% @width
+  }
+}
+
+inline fn PackedNumbers.starting_at(self, first_bit: Int) -> Number {
+  word = @bytes.load_le64(first_bit >> 3) >> (first_bit & 7)
   Int(word & ((u64(1) << @width) - 1))
 }
 

@@ -143,19 +143,20 @@ fn Panel.fits(self, roof_width: Size, roof_height: Size) -> Bool {
 //
 // The true totals fit in an Int (see max_points), so wrapping arithmetic gives them exactly.
 inline fn Roof.add_points(self, first: Size, end: Size, edit totals: MonthlyTotals) {
-  for point in first..end {
-    light = @shared_light[@choices.at(point)]
+  @choices.each_in(first, end, choice => {
+    light = @shared_light[choice]
     for month in 0..months { totals[month] = totals[month] +% Int(light[month]) }
-  }
+  })
 
-  for i in @starts.at(first)..@starts.at(end) {
-    correction = @corrections.at(i)
+  @corrections.each_in(@starts.at(first), @starts.at(end), correction => {
     light = @sun.rows[correction / 2]
-    blocks = correction % 2 == 1
+
+    // Negating by a mask of all ones avoids a branch that can't be predicted.
+    sign = -(correction & 1)
     for month in 0..months {
-      totals[month] = totals[month] +% if blocks { -Int(light[month]) } else { Int(light[month]) }
+      totals[month] = totals[month] +% ((Int(light[month]) ^ sign) -% sign)
     }
-  }
+  })
 }
 
 internal fn Roof.decode_point(self, point: Size, edit mask: [u64]) {
