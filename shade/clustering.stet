@@ -8,7 +8,7 @@
 import parallel
 import ./bits { words_for }
 import ./difference { Weights }
-import ./representative { Job }
+import ./representative { Cluster, Job }
 import ./sun { months }
 
 // Large groups are judged by this many of their members.
@@ -19,8 +19,6 @@ const max_free_depth = 32
 
 // Smaller groups aren't worth a second thread.
 const min_parallel_size = 256
-
-pub data Cluster { mask: List<u64>, members: List<Size>, corrections: Size }
 
 type Search {
   job: read Job,
@@ -44,8 +42,8 @@ pub fn find_clusters(job: Job) -> List<Cluster> {
 
 fn Search.clusters(self, members: [Size], depth: Int) -> List<Cluster> {
   sample = sample_of(members)
-  if members.size == sample.size or @job.representative(sample).corrections <= @mask_price {
-    whole = @cluster(members)
+  if members.size == sample.size or @job.cluster(sample).corrections <= @mask_price {
+    whole = @job.cluster(members)
     if whole.corrections <= @mask_price { return [whole] }
   }
 
@@ -57,18 +55,13 @@ fn Search.clusters(self, members: [Size], depth: Int) -> List<Cluster> {
   }
 
   if first.size == 1 and second.size == 1 {
-    whole = @cluster(members)
+    whole = @job.cluster(members)
     if whole.corrections <= first[0].corrections + second[0].corrections + @mask_price {
       return [whole]
     }
   }
 
   first + second
-}
-
-fn Search.cluster(self, members: [Size]) -> Cluster {
-  representative = @job.representative(members)
-  Cluster { mask: representative.mask, members, corrections: representative.corrections }
 }
 
 // Divides two or more members into two groups, neither of them empty.

@@ -4,12 +4,16 @@ import parallel
 import ./allowance { Allowance }
 import ./audit { keeps_promises }
 import ./bits { each_bit }
-import ./clustering { Cluster, find_clusters }
-import ./representative { Job }
+import ./clustering { find_clusters }
+import ./refining { choices_of, refine }
+import ./representative { Cluster, Job }
 import ./roof { Coding, Roof }
 import ./rounding { Corrections, Rounder }
 import ./sky_masks { SkyMasks }
 import ./sun { SunTable }
+
+// On the sample roof, further rounds save only about 1% more.
+const refining_rounds = 2
 
 // The masks and the table don't have the same number of directions.
 pub data DirectionsDiffer { in_masks: Size, in_table: Size }
@@ -31,18 +35,16 @@ pub fn pack(masks: SkyMasks, sun: SunTable, allowance: Allowance) -> Roof fails 
   })
 
   job = Job { masks, limits, rounder: Rounder.new(sun, allowance) }
-  roof = Roof.assemble(masks.width, masks.height, sun, code_points(job, find_clusters(job)))
+  var clusters = find_clusters(job)
+  for _ in 0..refining_rounds { clusters = refine(job, clusters) }
+  roof = Roof.assemble(masks.width, masks.height, sun, code_points(job, clusters))
   if not keeps_promises(roof, masks, allowance) { panic("packing broke one of its promises") }
   roof
 }
 
 fn code_points(job: Job, clusters: [Cluster]) -> Coding {
-  var coding = Coding { choices: List.filled(job.masks.points(), 0) }
-  for choice, cluster in clusters {
-    coding.shared.extend(cluster.mask)
-    for point in cluster.members { coding.choices[point] = choice }
-  }
-
+  var coding = Coding { choices: choices_of(job, clusters) }
+  for cluster in clusters { coding.shared.extend(cluster.mask) }
   var corrections = Corrections.new(job.masks.directions)
   for point, limit in job.limits {
     shared = clusters[coding.choices[point]].mask

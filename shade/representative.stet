@@ -8,8 +8,8 @@ import ./sun { MonthlyLight }
 // The points that are being packed, and what each of them may lose.
 pub data Job { masks: read SkyMasks, limits: List<MonthlyLight>, rounder: Rounder }
 
-// A shared mask, and about how many corrections its group needs in all.
-pub data Representative { mask: List<u64>, corrections: Size }
+// Some points, the mask that they share, and about how many corrections they need in all.
+pub data Cluster { members: List<Size>, mask: List<u64>, corrections: Size }
 
 // A direction that's open for only some of a group.
 data Dispute { direction: Size, blocked_count: Size }
@@ -17,7 +17,7 @@ data Dispute { direction: Size, blocked_count: Size }
 // Starts from every direction that any member has open, which loses no sunlight. Then it closes
 // each disputed direction if that saves corrections. The members that have it blocked no longer
 // need one, while those that have it open need one only if they can't spare its sunlight.
-pub simd fn Job.representative(self, members: [Size]) -> Representative {
+pub simd fn Job.cluster(self, members: [Size]) -> Cluster {
   (any_open, disputes) = @disputes(members)
   var mask = any_open, corrections = 0
   var slacks = members.map(point => @limits[point])
@@ -37,7 +37,7 @@ pub simd fn Job.representative(self, members: [Size]) -> Representative {
     }
   }
 
-  Representative { mask, corrections }
+  Cluster { members, mask, corrections }
 }
 
 // Returns the directions that any member has open, and the disputed ones among them. Those that

@@ -6,8 +6,8 @@ fn represent(lights: [u32], limit: u32, bytes: [u8]) -> (u64, Size) {
   masks = SkyMasks.from_bytes(bytes.size, 1, lights.size, bytes)
   limits = List.filled(bytes.size, [limit; months])
   job = Job { masks, limits, rounder: Rounder.new(sun, :fixed([limit; months])) }
-  representative = job.representative(List<Size>.filled_by(bytes.size, point => point))
-  (representative.mask[0], representative.corrections)
+  cluster = job.cluster(List<Size>.filled_by(bytes.size, point => point))
+  (cluster.mask[0], cluster.corrections)
 }
 
 test "points that agree are represented exactly" {
