@@ -2,7 +2,7 @@
 
 import masks
 
-pub fn words_for(directions: Size) -> Size { directions.ceil_div(64) }
+pub fn words_for(bits: Size) -> Size { (bits + 63) / 64 }
 
 pub inline fn has_bit(mask: [u64], direction: Size) -> Bool {
   (mask[direction / 64] >> (direction % 64)) & 1 == 1
@@ -10,6 +10,11 @@ pub inline fn has_bit(mask: [u64], direction: Size) -> Bool {
 
 pub inline fn flip_bit(edit mask: [u64], direction: Size) {
   mask[direction / 64] ^= u64(1) << (direction % 64)
+}
+
+// Flips a mask's first `size` bits, and leaves its padding clear.
+pub inline fn invert(edit mask: [u64], size: Size) {
+  for i, edit word in mask { word ^= u64.max_value() >> max((i + 1) * 64 - size, 0) }
 }
 
 // Visits the set bits of a mask in rising order. The mask is given a word at a time, so that one

@@ -1,6 +1,6 @@
 // Builds the mask that a group of points will share.
 
-import ./bits { each_bit, flip_bit, has_bit, words_for }
+import ./bits { each_bit, flip_bit, has_bit, invert, words_for }
 import ./rounding { Rounder, is_within, spend }
 import ./sky_masks { SkyMasks }
 import ./sun { MonthlyLight }
@@ -14,59 +14,100 @@ pub data Cluster { members: List<Size>, mask: List<u64>, corrections: Size }
 // A direction that's open for only some of a group.
 data Dispute { direction: Size, blocked_count: Size }
 
+// A group's masks turned on their side, so that one direction can be read for 64 members at once.
+type Tally {
+  any_open: List<u64>,
+  disputes: List<Dispute>,
+
+  // Each direction has a column of this many words. A disputed one's has a bit set for each member
+  // that has it open.
+  column_size: Size,
+  columns: List<u64>,
+}
+
 // Starts from every direction that any member has open, which loses no sunlight. Then it closes
 // each disputed direction if that saves corrections. The members that have it blocked no longer
 // need one, while those that have it open need one only if they can't spare its sunlight.
 pub simd fn Job.cluster(self, members: [Size]) -> Cluster {
-  (any_open, disputes) = @disputes(members)
-  var mask = any_open, corrections = 0
+  tally = @tally(members)
+  var mask = copy tally.any_open, corrections = 0
   var slacks = members.map(point => @limits[point])
-  for dispute in disputes {
+  for dispute in @most_rewarding_first(tally.disputes, members.size) {
     light = @rounder.sun.rows[dispute.direction]
+    open_members = tally.columns.chunk(dispute.direction, tally.column_size)
     var reopenings = 0
-    for i, point in members {
-      is_open = has_bit(@masks.mask(point), dispute.direction)
-      reopenings += Int(is_open & (not is_within(light, slacks[i])))
+    for i, word in open_members {
+      each_bit(
+        1,
+        _ => word,
+        bit => {
+          reopenings += Int(not is_within(light, slacks[i * 64 + bit]))
+        },
+      )
+      if reopenings >= dispute.blocked_count { break }
     }
 
     corrections += min(reopenings, dispute.blocked_count)
     if reopenings >= dispute.blocked_count { continue }
     flip_bit(edit mask, dispute.direction)
-    for i, point in members {
-      if has_bit(@masks.mask(point), dispute.direction) { _ = spend(edit slacks[i], light) }
-    }
+    each_bit(
+      open_members.size,
+      i => open_members[i],
+      member => { _ = spend(edit slacks[member], light) },
+    )
   }
 
   Cluster { members, mask, corrections }
 }
 
-// Returns the directions that any member has open, and the disputed ones among them. Those that
-// save the most corrections for their sunlight come first, so they get the allowance first.
-simd fn Job.disputes(self, members: [Size]) -> (List<u64>, List<Dispute>) {
-  words = words_for(@masks.directions)
-  var any_open = List.filled(words, u64(0)), all_open = List.filled(words, u64.max_value())
-  for point in members {
-    for i, word in @masks.mask(point) {
-      any_open[i] |= word
-      all_open[i] &= word
-    }
+// A cluster's masks are much alike, so this visits only the bits that differ from the first mask.
+simd fn Job.tally(self, members: [Size]) -> Tally {
+  require not members.is_empty()
+
+  first = @masks.mask(members[0])
+  column_size = words_for(members.size)
+  var columns = List.filled(@masks.directions * column_size, u64(0))
+  var disputed = List.filled(first.size, u64(0))
+  for member, point in members {
+    mask = @masks.mask(point)
+    for i, edit word in disputed { word |= mask[i] ^ first[i] }
+    each_bit(
+      mask.size,
+      i => mask[i] ^ first[i],
+      direction => {
+        flip_bit(edit columns, direction * column_size * 64 + member)
+      },
+    )
   }
 
   var disputes = List<Dispute>()
   each_bit(
-    words,
-    i => any_open[i] & ~all_open[i],
+    disputed.size,
+    i => disputed[i],
     direction => {
-      blocked_count = members.count(point => not has_bit(@masks.mask(point), direction))
-      disputes.push(Dispute { direction, blocked_count })
+      edit column = columns.chunk(direction, column_size)
+      if has_bit(first, direction) { invert(edit column, members.size) }
+      disputes.push(Dispute {
+        direction,
+        blocked_count: members.size - column.sum(word => word.count_ones()),
+      })
     },
   )
 
-  disputes.sort_by(dispute => {
-    open_count = members.size - dispute.blocked_count
+  Tally {
+    any_open: List.filled_by(first.size, i => first[i] | disputed[i]),
+    disputes,
+    column_size,
+    columns,
+  }
+}
+
+// Puts first the directions that save the most corrections for their sunlight, so that they get
+// the allowance first.
+fn Job.most_rewarding_first(self, disputes: [Dispute], group_size: Size) -> List<Dispute> {
+  disputes.sorted_by(dispute => {
+    open_count = group_size - dispute.blocked_count
     F64(@rounder.burdens[dispute.direction])
       * max(1.0, F64(open_count) / F64(dispute.blocked_count))
   })
-
-  (any_open, disputes)
 }

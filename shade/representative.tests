@@ -25,3 +25,10 @@ test "with no allowance, the majority decides" {
 test "the allowance goes to the shadow that more points have" {
   expect represent([5, 5], 5, [0b11, 0b11, 0b11, 0b11, 0b10, 0b01, 0b01]) == (0b01, 1)
 }
+
+test "groups are tallied across the edges of words" {
+  size = each(63, 64, 65, 128, 129)
+  odd_one = each(0, 62, size - 1)
+  bytes = List<u8>.filled_by(size, point => if point == odd_one { 0b10 } else { 0b01 })
+  expect represent([1, 1], 0, bytes) == (0b01, 2)
+}
