@@ -100,9 +100,13 @@ pub simd fn Rounder.correct(
 pub inline fn is_within(light: MonthlyLight, limit: MonthlyLight) -> Bool {
   claim result == every month in 0..months { light[month] <= limit[month] }
 
-  var excess = u32(0)
-  for month in 0..months { excess |= max(light[month], limit[month]) ^ limit[month] }
-  excess == 0
+  // Twelve lanes don't fill whole vectors, so this compares two runs of eight that overlap.
+  var over = u32(0)
+  for k in 0..8 {
+    over |= if (light[k] > limit[k]) | (light[k + 4] > limit[k + 4]) { u32(1) << k } else { 0 }
+  }
+
+  over == 0
 }
 
 // Takes `light` out of what's left of an allowance, unless that would overdraw some month.
