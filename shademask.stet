@@ -24,6 +24,7 @@ pub type DirectionsDiffer = packing.DirectionsDiffer
 pub type Roof = roof.Roof
 pub type Panel = roof.Panel
 pub type MonthlyTotals = roof.MonthlyTotals
+pub type LoadError = roof.LoadError
 
 // Packs a roof's masks. No blocked direction is opened, and no point loses more than the allowance
 // in any month. The same input gives the same roof on any number of cores.

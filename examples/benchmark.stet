@@ -36,7 +36,7 @@ fn measure(points_per_meter: Int, detail: Int) {
     Console.print(
       "  {F64(allowance) / 100.0}%: {roof.shared_mask_count()} shared, "
         + "{roof.correction_count()} corrections, {roof.memory_size()} bytes in memory, "
-        + "packed in {pack_ms} ms, {time_panels(roof, points_per_meter)}"
+        + "{roof.to_bytes().size} saved, packed in {pack_ms} ms, {time_panels(roof, points_per_meter)}"
     )
   }
 }

@@ -2,9 +2,11 @@
 // by that point's corrections. Totals are read without decoding anything: they're the shared
 // masks' sunlight, plus or minus a row of the table for each correction.
 
+part saving
+
 import ./bits { flip_bit, has_bit, words_for }
 import ./packed_numbers { Number, PackedNumbers }
-import ./sky_masks { OffRoof, Point, SkyMasks, max_points, point_index }
+import ./sky_masks { OffRoof, Point, SkyMasks, is_possible_size, max_points, point_index }
 import ./sun { MonthlyLight, SunTable, months }
 
 // Sunlight that's summed over several points, in each month from January on.

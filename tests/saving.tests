@@ -1,0 +1,87 @@
+import crc { crc32 }
+import shademask { Allowance, Panel, Roof, SkyMasks, SunTable, pack }
+import ./model { Recipe, plain_total }
+
+fn sealed(body: [u8]) -> List<u8> { concat([body, crc32(0, body).le_bytes()]) }
+
+// Three directions that give 1, 2 and 3 in each month, and a single row of points.
+fn by_hand(width: u8, shared_count: u8, bits: [u8]) -> List<u8> {
+  sealed(concat(["SHM", [1, width, 1, 3, shared_count], [1; 12], [2; 12], [3; 12], bits]))
+}
+
+fn speckled_roof() -> Roof {
+  masks = SkyMasks.new(4, 3, 9, (x, y, direction) => (x + 3 * y + direction) % 7 != 0)
+  pack(masks, SunTable.new(List.filled_by(9, i => [u32(20 * i); 12])), :basis_points(300))
+}
+
+test "the format, worked by hand" {
+  // From the lowest bit: the masks 011 and 100. The first point keeps mask 0 (0) and has no
+  // corrections (1). The second changes (1) to mask 1 (1), and has one correction (0, 1), which
+  // flips direction 1 (01).
+  bytes = by_hand(2, 2, [0b1_0_100_011, 0b01_10_1_1])
+  roof = Roof.from_bytes(bytes)
+  expect roof.decode() == SkyMasks.from_bytes(2, 1, 3, [0b011, 0b110])
+  expect roof.panel_total(Panel { x: 0, y: 0, width: 2, height: 1 }) == [3 + 5; 12]
+  expect roof.to_bytes() == bytes
+}
+
+test "a saved roof loads as the same roof" (recipe: Recipe, allowance: Allowance) {
+  roof = pack(recipe.masks(), recipe.sun(), allowance)
+  expect Roof.from_bytes(roof.to_bytes()) == roof
+}
+
+test "a roof with one bit flipped, cut short or added to is refused" {
+  bytes = speckled_roof().to_bytes()
+  for at in 4..bytes.size {
+    expect Roof.from_bytes(bytes[..at]) fails :damaged
+    for bit in 0..8 {
+      var changed = copy bytes
+      changed[at] ^= u8(1) << bit
+      expect Roof.from_bytes(changed) fails :damaged
+    }
+  }
+
+  expect Roof.from_bytes(bytes + [0]) fails :damaged
+}
+
+test "other files and later versions are told apart from damage" {
+  expect Roof.from_bytes([]) fails :not_a_roof
+  expect Roof.from_bytes("a list of roofs") fails :not_a_roof
+  expect Roof.from_bytes(sealed(concat(["SHM", [2, 0, 0]]))) fails :unknown_version(2)
+}
+
+test "impossible contents are refused even with a good checksum" {
+  expect Roof.from_bytes(by_hand(1, 1, [0b10_0_011, 0b10])) fails :damaged  // A byte too many
+  expect Roof.from_bytes(by_hand(1, 1, [0b1_00_1_0_011])) fails :damaged    // Padding that's set
+  expect Roof.from_bytes(by_hand(1, 0, [0b1_0])) fails :damaged             // No mask to use
+  expect Roof.from_bytes(by_hand(1, 1, [0b11_10_0_011])) fails :damaged     // Direction 3 of 3
+
+  // One flipped twice
+  expect Roof.from_bytes(by_hand(1, 1, [0b1_100_0_011, 0b01_0])) fails :damaged
+  expect Roof.from_bytes(by_hand(1, 1, [0b1_100_0_011, 0b10_0])) succeeds  // Two different ones
+}
+
+test "a header can't ask for more than the input holds" {
+  billion: [u8; 5] = [0x80, 0x80, 0x80, 0x80, 0x04]
+  expect Roof.from_bytes(sealed(concat(["SHM", [1], billion, [1, 1, 1], [0; 13]]))) fails :damaged
+  expect Roof.from_bytes(sealed(concat(["SHM", [1, 1, 1], billion, [1], [0; 13]]))) fails :damaged
+  expect Roof.from_bytes(sealed(concat(["SHM", [1, 1, 1, 1], billion, [0; 13]]))) fails :damaged
+}
+
+// The checksum stops random damage before the reader sees it, so this mends the checksum.
+test "a forged roof is refused, or its totals still match its masks" {
+  bytes = speckled_roof().to_bytes()
+  var loaded = 0
+  for at in 4..bytes.size - 4 {
+    for change in [u8(1), 2, 4, 8, 16, 32, 64, 128, 255] {
+      var body = copy bytes[..bytes.size - 4]
+      body[at] ^= change
+      roof = Roof.from_bytes(sealed(body)) catch :damaged { continue }
+      whole = Panel { x: 0, y: 0, width: roof.width, height: roof.height }
+      expect roof.panel_total(whole) == plain_total(roof.decode(), roof.sun.rows, whole)
+      loaded += 1
+    }
+  }
+
+  expect loaded > 0
+}
