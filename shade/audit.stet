@@ -24,6 +24,7 @@ pub simd fn keeps_promises(roof: Roof, masks: SkyMasks, allowance: Allowance) ->
 
 inline fn opens_blocked(mask: [u64], decoded: [u64]) -> Bool {
   require decoded.size == mask.size
+  claim result == any i, word in mask { decoded[i] & ~word != 0 }
 
   var opened = u64(0)
   for i, word in mask { opened |= decoded[i] & ~word }

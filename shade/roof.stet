@@ -70,6 +70,13 @@ internal fn Roof.assemble(width: Size, height: Size, take sun: SunTable, coding:
 
 // Returns the sunlight that reaches the points under a panel.
 pub simd fn Roof.panel_total(self, panel: Panel) -> MonthlyTotals fails OffRoof {
+  claim succeeds
+    == (panel.x >= 0
+      and panel.width >= 0
+      and panel.x + panel.width <= @width
+      and panel.y >= 0
+      and panel.height >= 0
+      and panel.y + panel.height <= @height)
   claim never allocates
 
   if not panel.fits(@width, @height) { fail OffRoof {} }

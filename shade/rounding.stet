@@ -111,6 +111,11 @@ pub inline fn is_within(light: MonthlyLight, limit: MonthlyLight) -> Bool {
 
 // Takes `light` out of what's left of an allowance, unless that would overdraw some month.
 pub inline fn spend(edit slack: MonthlyLight, light: MonthlyLight) -> Bool {
+  claim result == every month in 0..months { light[month] <= (old slack)[month] }
+  claim every month in 0..months {
+    slack[month] == (old slack)[month] - if result { light[month] } else { 0 }
+  }
+
   if not is_within(light, slack) { return false }
   for month in 0..months { slack[month] = slack[month] -% light[month] }
   true
