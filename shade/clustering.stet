@@ -14,7 +14,7 @@ import ./sun { months }
 // Large groups are judged by this many of their members.
 const sample_size = 32
 
-// Below this depth groups are cut in half, so that a run of lopsided splits can't go on.
+// From this depth on, groups are cut in half, so that a run of lopsided splits can't go on.
 const max_free_depth = 32
 
 // Smaller groups aren't worth a second thread.
@@ -40,6 +40,7 @@ pub fn find_clusters(job: Job) -> List<Cluster> {
   }.clusters(points, 0)
 }
 
+// allow(may-not-terminate): every split shrinks a group, and past max_free_depth it halves it.
 fn Search.clusters(self, members: [Size], depth: Int) -> List<Cluster> {
   sample = sample_of(members)
   if members.size == sample.size or @job.cluster(sample).corrections <= @mask_price {
@@ -66,11 +67,14 @@ fn Search.clusters(self, members: [Size], depth: Int) -> List<Cluster> {
 
 // Divides two or more members into two groups, neither of them empty.
 fn Search.split(self, members: [Size], sample: [Size], depth: Int) -> (List<Size>, List<Size>) {
-  (a, b) = @poles(sample)
+  var poles = @poles(sample)
+
+  // The members that differ from the rest can be too few to show up in the sample.
+  if @weights.difference(poles.0, poles.1) == 0 { poles = @poles(members) }
+  (a, b) = poles
   if depth < max_free_depth {
     (near, far) = @divide(members, a, b)
     if not far.is_empty() { return (near, far) }
-    if sample.size < members.size { return @split(members, members, depth) }
   }
 
   ordered = members.sorted_by(point => @leaning(point, a, b))
