@@ -4,6 +4,8 @@ import ./sun { SunTable, months }
 
 // Refines a row of points with eight equal directions and no allowance.
 fn refined(bytes: [u8], groups: List<List<Size>>) -> List<(List<Size>, u64)> {
+  require bytes.size == groups.sum(members => members.size)
+
   sun = SunTable.new(List.filled(8, [u32(1); months]))
   masks = SkyMasks.from_bytes(bytes.size, 1, 8, bytes)
   limits = List.filled(bytes.size, [u32(0); months])

@@ -29,6 +29,8 @@ type Tally {
 // each disputed direction if that saves corrections. The members that have it blocked no longer
 // need one, while those that have it open need one only if they can't spare its sunlight.
 pub simd fn Job.cluster(self, members: [Size]) -> Cluster {
+  require not members.is_empty()
+
   tally = @tally(members)
   var mask = copy tally.any_open, corrections = 0
   var slacks = members.map(point => @limits[point])

@@ -1,11 +1,14 @@
-import arrays
-
 // Three directions give 1, 10 and 100 times the month's number. The decoded masks are:
 //
 //   011   001   110
 //   100   111   011
 fn small_roof() -> Roof {
-  sun = SunTable.new([1, 10, 100].map(scale => arrays.map(by_month(scale), n => u32(n))))
+  var rows = List.filled(3, [u32(0); months])
+  for direction, scale in [1, 10, 100] {
+    for month, light in by_month(scale) { rows[direction][month] = u32(light) }
+  }
+
+  sun = SunTable.new(rows)
   Roof.assemble(3, 2, sun, Coding {
     shared: [0b011, 0b100],
     choices: [0, 0, 0, 1, 1, 0],
