@@ -35,7 +35,9 @@ test "a chimney's sharp shadow on one point is stored as corrections" {
 }
 
 test "a large shadow on one point gets a mask of its own" {
-  masks = SkyMasks.new(20, 10, 200, (x, y, direction) => (x, y) != (3, 7) or direction < 20)
+  // The first of these is in the sample that the roof is judged by, and the second isn't.
+  shaded = each((3, 7), (4, 7))
+  masks = SkyMasks.new(20, 10, 200, (x, y, direction) => (x, y) != shaded or direction < 20)
   expect shape(masks, :basis_points(0)) == (2, 0)
 }
 

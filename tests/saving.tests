@@ -68,6 +68,19 @@ test "a header can't ask for more than the input holds" {
   expect Roof.from_bytes(sealed(concat(["SHM", [1, 1, 1, 1], billion, [0; 13]]))) fails :damaged
 }
 
+test "a header's numbers have to be in range" {
+  too_large: [u8; 5] = [0x80, 0x80, 0x80, 0x80, 0x10]  // 2^32
+  expect Roof.from_bytes(sealed(concat(["SHM", [1, 0, 0, 1, 0], [0; 12]]))) succeeds
+  expect Roof.from_bytes(sealed(concat(["SHM", [1, 0, 0, 0, 0]]))) fails :damaged
+  expect Roof.from_bytes(sealed(concat(["SHM", [1], too_large, [0, 1, 0], [0; 12]]))) fails :damaged
+  expect Roof.from_bytes(sealed(concat([
+    "SHM",
+    [1, 0, 0, 1, 0],
+    too_large,
+    [0; 11],
+  ]))) fails :damaged
+}
+
 // The checksum stops random damage before the reader sees it, so this mends the checksum.
 test "a forged roof is refused, or its totals still match its masks" {
   bytes = speckled_roof().to_bytes()
