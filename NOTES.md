@@ -13,4 +13,12 @@
 5. A saved roof loads as the same roof, and a damaged one is refused.
 
 ## Other rules
-- Sunlight is in whole numbers, so that totals are exact.
+- An allowance of 0 keeps every point's sunlight exact, but a direction that gives no sunlight in any month may still come back blocked.
+- A share of a point's sunlight is rounded down to a whole unit.
+- The number of shared masks isn't a setting. The packer adds one where that saves memory.
+- The same input gives the same roof, on any number of cores.
+- A roof may have no points, and a panel may be empty. An empty panel's totals are 0.
+- A point that's listed twice in `points_total` counts twice.
+- A roof or a list of points has at most 2^31 points, so that no total can overflow.
+- Masks in bytes are refused if a padding bit is set, since their bits are then probably in the opposite order.
+- A roof that isn't rectangular goes in a grid that covers it. Mark the points outside it as wholly blocked, and they get no sunlight.
