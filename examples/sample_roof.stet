@@ -1,8 +1,9 @@
-// A made-up survey for the demo and the benchmark: a flat roof at 48° north, with a chimney, a vent
-// and a stair house on it, a tree to the south-west and a taller building to the east. Lengths are
-// in meters from the roof's north-west corner, with x to the east, y to the south and z up.
+// Made-up surveys for the demo and the benchmarks, of flat roofs at 48° north. Lengths are in
+// meters from a roof's north-west corner, with x to the east, y to the south and z up.
 
 import math { tau }
+import parallel
+import random
 import shademask { MonthlyLight, SkyMasks, SunTable }
 
 pub const roof_width = 16
@@ -10,16 +11,62 @@ pub const roof_depth = 10
 
 data Vector { x: F64, y: F64, z: F64 }
 data Block { low: Vector, high: Vector }
+data Tree { center: Vector, radius: F64 }
 
-const blocks = [
-  Block { low: Vector { x: 6.0, y: 6.0, z: 0.0 }, high: Vector { x: 6.8, y: 6.6, z: 1.8 } },
-  Block { low: Vector { x: 10.5, y: 7.5, z: 0.0 }, high: Vector { x: 10.7, y: 7.7, z: 0.8 } },
-  Block { low: Vector { x: 12.0, y: 0.0, z: 0.0 }, high: Vector { x: 15.0, y: 2.0, z: 2.3 } },
-  Block { low: Vector { x: 28.0, y: 0.0, z: 0.0 }, high: Vector { x: 40.0, y: 18.0, z: 6.0 } },
-]
+// What shades a roof.
+pub type Scene { blocks: List<Block>, trees: List<Tree> }
 
-const tree_center = Vector { x: -2.0, y: 15.0, z: 2.5 }
-const tree_radius = 3.5
+// A chimney, a vent and a stair house, with a tree to the south-west and a taller building to the
+// east.
+pub fn Scene.sample() -> Scene {
+  Scene {
+    blocks: [
+      Block { low: Vector { x: 6.0, y: 6.0, z: 0.0 }, high: Vector { x: 6.8, y: 6.6, z: 1.8 } },
+      Block { low: Vector { x: 10.5, y: 7.5, z: 0.0 }, high: Vector { x: 10.7, y: 7.7, z: 0.8 } },
+      Block { low: Vector { x: 12.0, y: 0.0, z: 0.0 }, high: Vector { x: 15.0, y: 2.0, z: 2.3 } },
+      Block { low: Vector { x: 28.0, y: 0.0, z: 0.0 }, high: Vector { x: 40.0, y: 18.0, z: 6.0 } },
+    ],
+    trees: [Tree { center: Vector { x: -2.0, y: 15.0, z: 2.5 }, radius: 3.5 }],
+  }
+}
+
+// A few chimneys and vents on the roof, and a few trees and buildings around it.
+pub fn Scene.random(seed: Int) -> Scene {
+  var rng = random.new(seed), blocks = List<Block>(), trees = List<Tree>()
+  for _ in 0..rng.between(1, 3) { blocks.push(on_roof(edit rng, 0.7, 1.7)) }
+  for _ in 0..rng.between(2, 5) { blocks.push(on_roof(edit rng, 0.2, 0.6)) }
+  for _ in 0..rng.between(1, 2) {
+    blocks.push(block_at(around(edit rng, 26.0), 12.0, 3.0 + 6.0 * rng.float()))
+  }
+
+  for _ in 0..rng.between(1, 3) {
+    center = Vector { ..around(edit rng, 15.0), z: 1.0 + 3.0 * rng.float() }
+    trees.push(Tree { center, radius: 2.0 + 2.0 * rng.float() })
+  }
+
+  Scene { blocks, trees }
+}
+
+fn on_roof(edit rng: random.Rng, side: F64, height: F64) -> Block {
+  center = Vector { x: F64(roof_width) * rng.float(), y: F64(roof_depth) * rng.float(), z: 0.0 }
+  block_at(center, side * (0.7 + 0.6 * rng.float()), height * (0.7 + 0.6 * rng.float()))
+}
+
+fn around(edit rng: random.Rng, distance: F64) -> Vector {
+  angle = tau * rng.float()
+  Vector {
+    x: F64(roof_width) / 2.0 + distance * angle.cos(),
+    y: F64(roof_depth) / 2.0 + distance * angle.sin(),
+    z: 0.0,
+  }
+}
+
+fn block_at(center: Vector, side: F64, height: F64) -> Block {
+  Block {
+    low: Vector { x: center.x - side / 2.0, y: center.y - side / 2.0, z: 0.0 },
+    high: Vector { x: center.x + side / 2.0, y: center.y + side / 2.0, z: height },
+  }
+}
 
 // Patches of sky in rings of equal height, with one more patch overhead. At detail 1, 2 and 4 these
 // are the usual 145, 577 and 2,305 patches of daylight simulation.
@@ -88,19 +135,38 @@ fn Sky.patch_toward(self, sun: Vector) -> Int {
 }
 
 pub fn Sky.survey(self, points_per_meter: Int) -> SkyMasks {
-  spacing = 1.0 / F64(points_per_meter)
-  width = roof_width * points_per_meter
-  SkyMasks.new(width, roof_depth * points_per_meter, @directions.size, (x, y, direction) => {
-    from = Vector { x: (F64(x) + 0.5) * spacing, y: (F64(y) + 0.5) * spacing, z: 0.0 }
-    ray = @directions[direction]
-    not hits_tree(from, ray) and not blocks.any(block => block.is_hit(from, ray))
-  })
+  (width, height) = (roof_width * points_per_meter, roof_depth * points_per_meter)
+  bytes = @survey_bytes(Scene.sample(), points_per_meter)
+  SkyMasks.from_bytes(width, height, @directions.size, bytes)
 }
 
-fn hits_tree(from: Vector, ray: Vector) -> Bool {
-  (x, y, z) = (tree_center.x - from.x, tree_center.y - from.y, tree_center.z - from.z)
+// Returns the masks in the form that SkyMasks.from_bytes reads.
+pub fn Sky.survey_bytes(self, scene: Scene, points_per_meter: Int) -> List<u8> {
+  spacing = 1.0 / F64(points_per_meter)
+  width = roof_width * points_per_meter
+  points = width * roof_depth * points_per_meter
+  mask_size = @directions.size.ceil_div(8)
+  var bytes = List.filled(points * mask_size, u8(0))
+  parallel.each_index(points, point => {
+    edit mask = bytes.chunk(point, mask_size)
+    (x, y) = (point % width, point / width)
+    from = Vector { x: (F64(x) + 0.5) * spacing, y: (F64(y) + 0.5) * spacing, z: 0.0 }
+    for direction, ray in @directions {
+      if not scene.is_hit(from, ray) { mask[direction / 8] |= u8(1) << (direction % 8) }
+    }
+  })
+
+  bytes
+}
+
+fn Scene.is_hit(self, from: Vector, ray: Vector) -> Bool {
+  @trees.any(tree => tree.is_hit(from, ray)) or @blocks.any(block => block.is_hit(from, ray))
+}
+
+fn Tree.is_hit(self, from: Vector, ray: Vector) -> Bool {
+  (x, y, z) = (@center.x - from.x, @center.y - from.y, @center.z - from.z)
   along = x * ray.x + y * ray.y + z * ray.z
-  along > 0.0 and x * x + y * y + z * z - along * along < tree_radius * tree_radius
+  along > 0.0 and x * x + y * y + z * z - along * along < @radius * @radius
 }
 
 fn Block.is_hit(self, from: Vector, ray: Vector) -> Bool {
