@@ -1,0 +1,217 @@
+// The packer and the saved format, written one direction at a time. The package has to give exactly
+// these bytes. This shares no code with it, so that one slip can't change both.
+
+import arrays
+import crc { crc32 }
+import leb128
+import shademask { Allowance, MonthlyLight, SkyMasks }
+import cursor/low_bits
+
+type Mask = List<Bool>
+type Light = [Int; 12]
+
+data Cluster { members: List<Int>, mask: Mask, corrections: Int }
+
+type Packer {
+  width: Int,
+  masks: List<Mask>,
+  rows: List<MonthlyLight>,
+  limits: List<Light>,
+  burdens: List<Int>,
+  weights: List<Int>,
+  lightest_first: List<Int>,
+  mask_price: Int,
+}
+
+pub fn plain_pack(masks: SkyMasks, rows: [MonthlyLight], allowance: Allowance) -> List<u8> {
+  packer = Packer.new(masks, rows, allowance)
+  points = List.filled_by(packer.masks.size, point => point)
+  clusters = if points.is_empty() { List<Cluster>() } else { packer.clusters(points, 0) }
+  packer.save(masks.height, packer.refine(packer.refine(clusters)))
+}
+
+fn Packer.new(sky: SkyMasks, rows: [MonthlyLight], allowance: Allowance) -> Packer {
+  masks = List.filled_by(sky.width * sky.height, i => sky.mask_at(i % sky.width, i / sky.width))
+  unshaded = limit_of(List.filled(rows.size, true), rows, allowance)
+  burdens = rows.map(row => {
+    List.filled_by(12, month => (Int(row[month]) << 24).ceil_div(unshaded[month] + 1)).max() else 0
+  })
+
+  Packer {
+    width: sky.width,
+    limits: masks.map(mask => limit_of(mask, rows, allowance)),
+    masks,
+    rows,
+    weights: burdens.map(burden => min((burden * 15).ceil_div(1 << 24), 15)),
+    lightest_first: List.filled_by(rows.size, i => i).sorted_by(direction => burdens[direction]),
+    burdens,
+    mask_price: (rows.size.round_up(64) + 12 * 32) / bits_to_choose(2 * rows.size),
+  }
+}
+
+fn limit_of(mask: [Bool], rows: [MonthlyLight], allowance: Allowance) -> Light {
+  var light = [0; 12]
+  for direction, row in rows {
+    if mask[direction] {
+      for month in 0..12 { light[month] += row[month] }
+    }
+  }
+
+  match allowance {
+    :fixed(amounts) => arrays.map(amounts, amount => Int(amount))
+    :basis_points(share) => arrays.map(light, amount => amount * share / 10_000)
+  }
+}
+
+// allow(may-not-terminate): every split shrinks a group.
+fn Packer.clusters(self, members: [Int], depth: Int) -> List<Cluster> {
+  count = min(members.size, 32)
+  sample = List.filled_by(count, i => members[i * members.size / count])
+  if @cluster(sample).corrections <= @mask_price {
+    whole = @cluster(members)
+    if whole.corrections <= @mask_price { return [whole] }
+  }
+
+  (near, far) = @split(members, sample, depth)
+  (first, second) = (@clusters(near, depth + 1), @clusters(far, depth + 1))
+  if first.size == 1 and second.size == 1 {
+    whole = @cluster(members)
+    if whole.corrections <= first[0].corrections + second[0].corrections + @mask_price {
+      return [whole]
+    }
+  }
+
+  first + second
+}
+
+fn Packer.split(self, members: [Int], sample: [Int], depth: Int) -> (List<Int>, List<Int>) {
+  var poles = @poles(sample)
+  if @difference(poles.0, poles.1) == 0 { poles = @poles(members) }
+  leanings = Map.of(members, point => {
+    (point, @difference(point, poles.0) - @difference(point, poles.1))
+  })
+
+  far = members.filter(point => leanings[point] > 0)
+  if depth < 32 and not far.is_empty() {
+    return (members.filter(point => leanings[point] <= 0), far)
+  }
+
+  ordered = members.sorted_by(point => leanings[point])
+  (ordered[..members.size / 2], ordered[members.size / 2..])
+}
+
+fn Packer.poles(self, points: [Int]) -> (Int, Int) {
+  a = points.max_by(point => @difference(point, points[0])) else panic("a group has members")
+  (a, points.max_by(point => @difference(point, a)) else panic("a group has members"))
+}
+
+fn Packer.difference(self, a: Int, b: Int) -> Int {
+  (first, second) = (@masks[a][..], @masks[b][..])
+  var total = 0
+  for direction, weight in @weights { total += weight * Int(first[direction] != second[direction]) }
+  total
+}
+
+fn Packer.cluster(self, members: [Int]) -> Cluster {
+  var open = List.filled(@rows.size, 0)
+  for point in members {
+    for direction, is_open in @masks[point] { open[direction] += Int(is_open) }
+  }
+
+  disputes = List.filled_by(open.size, i => i).filter(i => 0 < open[i] < members.size)
+  ordered = disputes.sorted_by(i => {
+    F64(@burdens[i]) * max(1.0, F64(open[i]) / F64(members.size - open[i]))
+  })
+
+  var mask = open.map(count => count > 0), corrections = 0
+  var slacks = members.map(point => @limits[point])
+  for direction in ordered {
+    (light, blocked) = (@rows[direction], members.size - open[direction])
+    var reopenings = 0
+    for i, point in members {
+      if @masks[point][direction] and not fits(light, slacks[i]) { reopenings += 1 }
+    }
+
+    corrections += min(reopenings, blocked)
+    if reopenings >= blocked { continue }
+    mask[direction] = false
+    for i, point in members {
+      if @masks[point][direction] { _ = spend(edit slacks[i], light) }
+    }
+  }
+
+  Cluster { members, mask, corrections }
+}
+
+fn Packer.refine(self, clusters: [Cluster]) -> List<Cluster> {
+  choices = @choices(clusters)
+  var groups = List.filled(clusters.size, List<Int>())
+  for point in 0..choices.size {
+    var offers = [point, point - 1, point + 1, point - @width, point + @width].filter_map(
+      neighbor => choices.get(neighbor)
+    )
+    offers.dedup()
+    best = offers.min_by(choice => @flips(clusters[choice].mask, point).size)
+      else panic("a point can stay where it is")
+    groups[best].push(point)
+  }
+
+  groups.filter(members => not members.is_empty()).map(members => @cluster(members))
+}
+
+fn Packer.choices(self, clusters: [Cluster]) -> List<Int> {
+  var choices = List.filled(@masks.size, 0)
+  for choice, cluster in clusters {
+    for point in cluster.members { choices[point] = choice }
+  }
+
+  choices
+}
+
+fn Packer.flips(self, shared: [Bool], point: Int) -> List<Int> {
+  mask = @masks[point]
+  var slack = @limits[point], flips = List<Int>()
+  for direction in @lightest_first {
+    if shared[direction] == mask[direction] { continue }
+    if shared[direction] or not spend(edit slack, @rows[direction]) { flips.push(direction) }
+  }
+
+  flips.sorted()
+}
+
+fn Packer.save(self, height: Int, clusters: [Cluster]) -> List<u8> {
+  var header = concat(["SHM", [1]])
+  for number in [@width, height, @rows.size, clusters.size] { leb128.put(edit header, u64(number)) }
+  for row in @rows {
+    for light in row { leb128.put(edit header, light) }
+  }
+
+  var writer = low_bits.Writer.append_to(header), previous = 0
+  for cluster in clusters {
+    for is_open in cluster.mask { writer.put(Int(is_open), 1) }
+  }
+
+  for point, choice in @choices(clusters) {
+    writer.put(Int(choice != previous), 1)
+    if choice != previous { writer.put(choice, bits_to_choose(clusters.size)) }
+    previous = choice
+    flips = @flips(clusters[choice].mask, point)
+    writer.unary(u32(flips.size))
+    for direction in flips { writer.put(direction, bits_to_choose(@rows.size)) }
+  }
+
+  body = writer.finish()
+  concat([body, crc32(0, body).le_bytes()])
+}
+
+fn fits(light: MonthlyLight, slack: Light) -> Bool {
+  every month in 0..12 { light[month] <= slack[month] }
+}
+
+fn spend(edit slack: Light, light: MonthlyLight) -> Bool {
+  if not fits(light, slack) { return false }
+  for month in 0..12 { slack[month] -= light[month] }
+  true
+}
+
+fn bits_to_choose(count: Int) -> Int { u64(count - 1).bit_width() }
