@@ -9,6 +9,7 @@ import ./shade/sky_masks
 import ./shade/sun as sunlight
 
 pub type MonthlyLight = sunlight.MonthlyLight
+pub type MonthlyTotals = sunlight.MonthlyTotals
 pub type SunTable = sunlight.SunTable
 pub type TableError = sunlight.TableError
 
@@ -23,7 +24,7 @@ pub type DirectionsDiffer = packing.DirectionsDiffer
 
 pub type Roof = roof.Roof
 pub type Panel = roof.Panel
-pub type MonthlyTotals = roof.MonthlyTotals
+pub type Layout = roof.Layout
 pub type LoadError = roof.LoadError
 
 // Packs a roof's masks. No blocked direction is opened, and no point loses more than the allowance

@@ -1,19 +1,22 @@
 // The packed roof. A point's decoded mask is one of the shared masks, with a few directions flipped
 // by that point's corrections. Totals are read without decoding anything: they're the shared
-// masks' sunlight, plus or minus a row of the table for each correction.
+// masks' sunlight, plus or minus a row of the table for each correction. An index has those sums
+// worked out ahead.
 
 part saving
 
 import ./bits { flip_bit, has_bit, words_for }
 import ./packed_numbers { Number, PackedNumbers }
+import ./running_totals { RunningTotals }
 import ./sky_masks { OffRoof, Point, SkyMasks, is_possible_size, max_points, point_index }
-import ./sun { MonthlyLight, SunTable, months }
-
-// Sunlight that's summed over several points, in each month from January on.
-pub type MonthlyTotals = [Int; months]
+import ./sun { MonthlyLight, MonthlyTotals, SunTable, months }
 
 // A rectangle of roof points, from (x, y) up to but not including (x + width, y + height).
 pub data Panel { x: Int, y: Int, width: Int, height: Int }
+
+// An indexed roof takes 64 more bytes for each point, and reads a panel's total in a few steps. A
+// compact one adds up the points under the panel.
+pub type Layout = compact | indexed
 
 // What a roof is made from, in plain lists.
 internal data Coding {
@@ -39,9 +42,20 @@ pub type Roof {
 
   // Each is twice its direction, plus 1 if it blocks that direction and 0 if it opens it.
   corrections: PackedNumbers,
+  index: RunningTotals? = none,
 }
 
-Roof is Equal
+// An index changes no answer, so it isn't compared.
+Roof is Equal {
+  fn equals(self, other: Roof) -> Bool {
+    (@width, @height) == (other.width, other.height)
+      and @sun == other.sun
+      and @shared == other.shared
+      and @choices == other.choices
+      and @starts == other.starts
+      and @corrections == other.corrections
+  }
+}
 
 internal fn Roof.assemble(width: Size, height: Size, take sun: SunTable, coding: Coding) -> Roof {
   require coding.choices.size == width * height, coding.starts.size == width * height + 1
@@ -68,6 +82,14 @@ internal fn Roof.assemble(width: Size, height: Size, take sun: SunTable, coding:
   }
 }
 
+// Makes a compact roof an indexed one.
+pub fn Roof.add_index(edit self) {
+  if @index is not none or @choices.size == 0 { return }
+  @index = RunningTotals.new(@width, @height, @sun.open_sky, (y, edit lights) => {
+    @read_lights(y * @width, edit lights)
+  })
+}
+
 // Returns the sunlight that reaches the points under a panel.
 pub simd fn Roof.panel_total(self, panel: Panel) -> MonthlyTotals fails OffRoof {
   claim succeeds
@@ -80,6 +102,10 @@ pub simd fn Roof.panel_total(self, panel: Panel) -> MonthlyTotals fails OffRoof 
   claim never allocates
 
   if not panel.fits(@width, @height) { fail OffRoof {} }
+  if @index is some(index) {
+    return index.rectangle(panel.x, panel.y, panel.width, panel.height)
+  }
+
   var totals = [0; months]
   for y in panel.y..panel.y + panel.height {
     first = y * @width + panel.x
@@ -104,10 +130,11 @@ pub fn Roof.panel_shading_loss(self, panel: Panel) -> MonthlyTotals fails OffRoo
 pub simd fn Roof.points_total(self, points: [Point]) -> MonthlyTotals fails OffRoof {
   require points.size <= max_points
 
+  if @index is some(index) { return index.points(points) }
   var totals = [0; months]
   for point in points {
-    index = point_index(@width, @height, point.x, point.y)
-    @add_points(index, index + 1, edit totals)
+    at = point_index(@width, @height, point.x, point.y)
+    @add_points(at, at + 1, edit totals)
   }
 
   totals
@@ -131,13 +158,14 @@ pub fn Roof.shared_mask_count(self) -> Size { @shared_light.size }
 
 pub fn Roof.correction_count(self) -> Size { @corrections.size }
 
-// Returns the bytes that the roof's lists take in memory, including its sunlight table.
+// Returns the bytes that the roof's lists take in memory, including its sunlight table and index.
 pub fn Roof.memory_size(self) -> Size {
   (@sun.directions() + @shared_light.size) * months * 4
     + @shared.size * 8
     + @choices.memory_size()
     + @starts.memory_size()
     + @corrections.memory_size()
+    + (@index?.memory_size() else 0)
 }
 
 fn Panel.fits(self, roof_width: Size, roof_height: Size) -> Bool {
@@ -166,6 +194,39 @@ inline fn Roof.add_points(self, first: Size, end: Size, edit totals: MonthlyTota
       totals[month] = totals[month] +% ((Int(light[month]) ^ sign) -% sign)
     }
   })
+}
+
+// Gives the sunlight at the points from `first` on. A loop over each point's corrections would end
+// unpredictably, so this keeps running sums of many points' corrections, and subtracts those.
+//
+// A point's sunlight fits in 32 bits, so wrapping arithmetic gives it exactly.
+simd fn Roof.read_lights(self, first: Size, edit lights: [MonthlyLight]) {
+  var sums = List<MonthlyLight>()
+  for at in 0..lights.size by 64 {
+    end = min(at + 64, lights.size)
+    (start, stop) = (@starts.at(first + at), @starts.at(first + end))
+    sums.grow_to(stop - start + 1, [0; months])
+    var sum = [u32(0); months], count = 0
+    @corrections.each_in(start, stop, correction => {
+      light = @sun.rows[correction >> 1]
+      sign = u32.wrap(-(correction & 1))
+      for month in 0..months { sum[month] = sum[month] +% ((light[month] ^ sign) -% sign) }
+      count += 1
+      sums[count] = sum
+    })
+
+    var before = [u32(0); months]
+    for i in at..end {
+      after = sums[@starts.at(first + i + 1) - start]
+      shared = @shared_light[@choices.at(first + i)]
+      edit light = lights[i]
+      for month in 0..months {
+        light[month] = shared[month] +% after[month] -% before[month]
+      }
+
+      before = after
+    }
+  }
 }
 
 internal fn Roof.decode_point(self, point: Size, edit mask: [u64]) {

@@ -2,19 +2,22 @@
 //
 //   011   001   110
 //   100   111   011
-fn small_roof() -> Roof {
+fn small_roof(layout: Layout) -> Roof {
   var rows = List.filled(3, [u32(0); months])
   for direction, scale in [1, 10, 100] {
     for month, light in by_month(scale) { rows[direction][month] = u32(light) }
   }
 
   sun = SunTable.new(rows)
-  Roof.assemble(3, 2, sun, Coding {
+  var roof = Roof.assemble(3, 2, sun, Coding {
     shared: [0b011, 0b100],
     choices: [0, 0, 0, 1, 1, 0],
     starts: [0, 0, 1, 3, 3, 5, 5],
     flips: [1, 0, 2, 0, 1],
   })
+
+  if layout is :indexed { roof.add_index() }
+  roof
 }
 
 fn by_month(scale: Int) -> MonthlyTotals {
@@ -24,14 +27,14 @@ fn by_month(scale: Int) -> MonthlyTotals {
 }
 
 test "corrections block and open directions of a shared mask" {
-  roof = small_roof()
+  roof = small_roof(each(Layout.all))
   expect roof.decode() == SkyMasks.from_bytes(3, 2, 3, [0b011, 0b001, 0b110, 0b100, 0b111, 0b011])
   expect roof.mask_at(2, 0) == [false, true, true]
   expect roof.shared_mask_count() == 2 and roof.correction_count() == 5
 }
 
 test "totals, worked by hand" {
-  roof = small_roof()
+  roof = small_roof(each(Layout.all))
   right = Panel { x: 1, y: 0, width: 2, height: 2 }
   expect roof.panel_total(right) == by_month(1 + 110 + 111 + 11)
   expect roof.panel_shading_loss(right) == by_month(110 + 1 + 0 + 100)
@@ -39,14 +42,14 @@ test "totals, worked by hand" {
 }
 
 test "an empty panel gets no sunlight, even at the far corner" {
-  roof = small_roof()
+  roof = small_roof(each(Layout.all))
   expect roof.panel_total(Panel { x: 3, y: 2, width: 0, height: 0 }) == by_month(0)
   expect roof.panel_total(Panel { x: 3, y: 0, width: 0, height: 2 }) == by_month(0)
   expect roof.points_total([]) == by_month(0)
 }
 
 test "a panel that isn't wholly on the roof is refused" {
-  roof = small_roof()
+  roof = small_roof(each(Layout.all))
   huge = Int.max_value()
   for (x, y, width, height) in [
     (-1, 0, 2, 1),
@@ -72,4 +75,32 @@ test "totals go past 32 bits" {
   coding = Coding { shared: [1], choices: [0, 0, 0], starts: [0, 0, 1, 1], flips: [0] }
   total = Roof.assemble(3, 1, sun, coding).panel_total(Panel { x: 0, y: 0, width: 3, height: 1 })
   expect total == [2 * ((1 << 32) - 1); months]
+}
+
+test "an index takes memory, but doesn't make a different roof" {
+  (compact, indexed) = (small_roof(:compact), small_roof(:indexed))
+  expect indexed == compact
+  expect indexed.memory_size() == compact.memory_size() + 4 * 3 * 64
+}
+
+test "roofs that differ in any part aren't equal" {
+  sun = SunTable.new([[1; months], [2; months]])
+  coding = Coding { shared: [1, 2], choices: [0, 1], starts: [0, 1, 1], flips: [0] }
+  roof = Roof.assemble(2, 1, sun, coding)
+  expect roof != Roof.assemble(1, 2, sun, coding)
+  expect roof != Roof.assemble(2, 1, SunTable.new([[1; months], [3; months]]), coding)
+  for other in [
+    Coding { ..coding, shared: [1, 3] },
+    Coding { ..coding, choices: [0, 0] },
+    Coding { ..coding, starts: [0, 0, 1] },
+    Coding { ..coding, flips: [1] },
+  ] {
+    expect roof != Roof.assemble(2, 1, sun, other)
+  }
+}
+
+test "a long roof with no points has no index" {
+  var roof = Roof.assemble(max_points, 0, SunTable.new([[1; months]]), Coding {})
+  roof.add_index()
+  expect roof.memory_size() < 100
 }

@@ -56,14 +56,16 @@ pub fn Roof.to_bytes(self) -> List<u8> {
 }
 
 // Takes time and memory in proportion to the input, whatever sizes its header gives.
-pub fn Roof.from_bytes(bytes: [u8]) -> Roof fails LoadError {
+pub fn Roof.from_bytes(bytes: [u8], layout: Layout = :indexed) -> Roof fails LoadError {
   if not bytes.starts_with(signature) { fail :not_a_roof }
   header_size = signature.size + 1
   end = bytes.size - 4
   if end < header_size { fail :damaged }
   if bytes[signature.size] != version { fail :unknown_version(bytes[signature.size]) }
   if crc32(0, bytes[..end]) != bytes.load_le32(end) { fail :damaged }
-  read_roof(bytes[header_size..end]) catch _ { fail LoadError.damaged }
+  var roof = read_roof(bytes[header_size..end]) catch _ { fail LoadError.damaged }
+  if layout is :indexed { roof.add_index() }
+  roof
 }
 
 fn bits_to_choose(count: Size) -> Int { u64(max(count - 1, 0)).bit_width() }

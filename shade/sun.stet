@@ -7,6 +7,9 @@ pub const months = 12
 // The sunlight at one point in each month, from January on.
 pub type MonthlyLight = [u32; months]
 
+// Sunlight that's summed over several points, in each month from January on.
+pub type MonthlyTotals = [Int; months]
+
 pub type TableError = no_directions | too_bright(Int)
 
 TableError is Shown {

@@ -17,7 +17,10 @@ fn main() {
   // SPEC.md gives no sizes. These are a little above what was measured, to catch a regression.
   raw_size = 16_000 * 289
   ensure(roof.shared_mask_count() < 800, "there are over 20 points to a shared mask")
-  ensure(roof.memory_size() * 7 < raw_size, "the roof takes under a seventh of the memory")
+  compact_size = Roof.from_bytes(bytes, :compact).memory_size()
+  ensure(compact_size * 7 < raw_size, "a compact roof takes under a seventh of the memory")
+  ensure(packed.memory_size() == compact_size, "a roof is compact when it's packed")
+  ensure(roof.memory_size() <= compact_size + 161 * 101 * 64, "an index takes 64 bytes a corner")
   ensure(bytes.size * 9 < raw_size, "the saved roof takes under a ninth of the space")
 
   var whole = [0; 12]
@@ -34,10 +37,9 @@ fn main() {
         whole[month] += kept[month]
       }
 
-      ensure(
-        roof.panel_total(Panel { x, y, width: 1, height: 1 }) == kept,
-        "a point's total is exact",
-      )
+      point = Panel { x, y, width: 1, height: 1 }
+      ensure(roof.panel_total(point) == kept, "a point's total is exact")
+      ensure(packed.panel_total(point) == kept, "a point's total is exact without an index")
     }
   }
 

@@ -1,5 +1,5 @@
 import random
-import shademask { Allowance, DirectionsDiffer, Panel, Point, SkyMasks, SunTable, pack }
+import shademask { Allowance, DirectionsDiffer, Panel, Point, Roof, SkyMasks, SunTable, pack }
 import ./model { Recipe, expect_safe, plain_total }
 
 test "nothing is opened, and losses stay within the allowance" (
@@ -12,6 +12,7 @@ test "nothing is opened, and losses stay within the allowance" (
 
 test "panel totals are the sums from the decoded masks" (recipe: Recipe, allowance: Allowance) {
   roof = pack(recipe.masks(), recipe.sun(), allowance)
+  indexed = Roof.from_bytes(roof.to_bytes())
   decoded = roof.decode()
   open_sky = SkyMasks.new(roof.width, roof.height, recipe.directions, (_, _, _) => true)
   rows = recipe.rows()
@@ -26,13 +27,14 @@ test "panel totals are the sums from the decoded masks" (recipe: Recipe, allowan
 
   for panel in panels {
     expected = plain_total(decoded, rows, panel)
-    expect roof.panel_total(panel) == expected
+    expect roof.panel_total(panel) == expected and indexed.panel_total(panel) == expected
     points = List.filled_by(panel.width * panel.height, i => {
       Point { x: panel.x + i / panel.height, y: panel.y + i % panel.height }
     })
 
-    expect roof.points_total(points) == expected
+    expect roof.points_total(points) == expected and indexed.points_total(points) == expected
     unshaded = plain_total(open_sky, rows, panel)
+    expect indexed.panel_shading_loss(panel) == roof.panel_shading_loss(panel)
     for month, loss in roof.panel_shading_loss(panel) {
       expect loss == unshaded[month] - expected[month]
     }
