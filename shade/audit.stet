@@ -1,25 +1,47 @@
 // Checks a finished roof against the masks that it came from. It uses none of the packer's limits
 // or choices, so a mistake in the search for shared masks can't reach a caller.
 
+import parallel
+import cpu/simd512
 import ./allowance { Allowance }
 import ./bits { words_for }
 import ./roof { Roof }
 import ./sky_masks { SkyMasks }
 import ./sun { MonthlyLight, months }
+import ./tile { Block }
 
 // Whether no blocked direction was opened, and no point lost more than the allowance.
-pub simd fn keeps_promises(roof: Roof, masks: SkyMasks, allowance: Allowance) -> Bool {
-  var decoded = List.filled(words_for(masks.directions), u64(0))
-  for point in 0..masks.points() {
-    mask = masks.mask(point)
-    roof.decode_point(point, edit decoded)
-    if opens_blocked(mask, decoded) { return false }
-    light = roof.sun.light_through(mask.size, i => mask[i])
-    lost = roof.sun.light_through(mask.size, i => mask[i] & ~decoded[i])
-    if not is_allowed(lost, light, allowance) { return false }
+pub fn keeps_promises(roof: Roof, masks: SkyMasks, allowance: Allowance) -> Bool {
+  verdicts = parallel.filled_by(masks.tiling.bands, band => {
+    opens_nothing(roof, masks, band) and loses_little(roof, masks, allowance, band)
+  })
+
+  verdicts.all(is_kept => is_kept)
+}
+
+simd fn opens_nothing(roof: Roof, masks: SkyMasks, band: Size) -> Bool {
+  simd512.enable()
+  words = words_for(masks.directions)
+  var real = List<Block>.filled(words.ceil_div(8), [[0; 8]; 64])
+  var decoded = List.filled(real.size * 8, u64(0)), is_opened = false
+  for tile in band * masks.tiling.tiles_across..(band + 1) * masks.tiling.tiles_across {
+    masks.tiles[tile].unpack(edit real)
+    masks.tiling.frame(tile).each_point((lane, point) => {
+      roof.decode_point(point, edit decoded[..words])
+      for i, block in real { is_opened |= opens_blocked(block[lane], decoded.chunk(i, 8)) }
+    })
   }
 
-  true
+  not is_opened
+}
+
+simd fn loses_little(roof: Roof, masks: SkyMasks, allowance: Allowance, band: Size) -> Bool {
+  first = band * masks.tiling.band_size()
+  var real = List.filled(min(masks.tiling.band_size(), masks.points() - first), [u32(0); months])
+  var kept = List.filled(real.size, [u32(0); months])
+  masks.read_lights(roof.sun, band, edit real)
+  roof.read_lights(first, edit kept)
+  every i, light in real { is_allowed(kept[i], light, allowance) }
 }
 
 inline fn opens_blocked(mask: [u64], decoded: [u64]) -> Bool {
@@ -31,11 +53,12 @@ inline fn opens_blocked(mask: [u64], decoded: [u64]) -> Bool {
   opened != 0
 }
 
-inline fn is_allowed(lost: MonthlyLight, light: MonthlyLight, allowance: Allowance) -> Bool {
+inline fn is_allowed(kept: MonthlyLight, light: MonthlyLight, allowance: Allowance) -> Bool {
   every month in 0..months {
-    match allowance {
-      :fixed(amounts) => lost[month] <= amounts[month]
-      :basis_points(share) => Int(lost[month]) * 10_000 <= Int(light[month]) * share
+    lost = Int(light[month]) - Int(kept[month])
+    lost >= 0 and match allowance {
+      :fixed(amounts) => lost <= amounts[month]
+      :basis_points(share) => lost * 10_000 <= Int(light[month]) * share
     }
   }
 }

@@ -1,3 +1,4 @@
+import ./packing { pack }
 import ./roof { Coding }
 import ./sun { SunTable }
 
@@ -26,4 +27,16 @@ test "a loss just over the allowance in one month is caught" {
 
 test "a share is of the point's own sunlight, and not of the open sky" {
   expect not passes(0b010, 0b000, :basis_points(9999))
+}
+
+test "a fault is caught at any point, in any direction" {
+  (x, y) = each((0, 0), (7, 7), (8, 3), (9, 8))
+  direction = each(0, 63, 511, 512, 599)
+  sun = SunTable.new(List.filled(600, [u32(1); months]))
+  open = SkyMasks.new(10, 9, 600, (_, _, _) => true)
+  shaded = SkyMasks.new(10, 9, 600, (i, j, k) => (i, j, k) != (x, y, direction))
+  exact = pack(shaded, sun, :basis_points(0))
+  expect keeps_promises(exact, shaded, :basis_points(0))
+  expect not keeps_promises(exact, open, :basis_points(0))
+  expect not opens_nothing(pack(open, sun, :basis_points(0)), shaded, y / 8)
 }

@@ -4,6 +4,16 @@ import masks
 
 pub fn words_for(bits: Size) -> Size { (bits + 63) / 64 }
 
+// Returns how many bits it takes to pick one of `count` things.
+pub fn bits_to_choose(count: Size) -> Int { u64(max(count - 1, 0)).bit_width() }
+
+// Returns a word that has its lowest `count` bits set.
+pub inline fn first_bits(count: Int) -> u64 {
+  require 0 <= count <= 64
+
+  if count == 64 { u64.max_value() } else { (u64(1) << count) - 1 }
+}
+
 pub inline fn has_bit(mask: [u64], direction: Size) -> Bool {
   (mask[direction / 64] >> (direction % 64)) & 1 == 1
 }

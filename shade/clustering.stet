@@ -92,20 +92,20 @@ fn Search.divide(self, members: [Size], a: [u64], b: [u64]) -> (List<Size>, List
 
 // Is negative if a point's mask is nearer to a, and positive if it's nearer to b.
 fn Search.leaning(self, point: Size, a: [u64], b: [u64]) -> Int {
-  mask = @job.masks.mask(point)
+  mask = @job.mask(point)
   @weights.difference(mask, a) - @weights.difference(mask, b)
 }
 
 // Returns two of the points' masks that are far apart.
 fn Search.poles(self, points: [Size]) -> (List<u64>, List<u64>) {
-  a = @farthest(points, @job.masks.mask(points[0]))
+  a = @farthest(points, @job.mask(points[0]))
   (a, @farthest(points, a))
 }
 
 fn Search.farthest(self, points: [Size], from: [u64]) -> List<u64> {
-  point = points.max_by(point => @weights.difference(@job.masks.mask(point), from))
+  point = points.max_by(point => @weights.difference(@job.mask(point), from))
     else panic("a group has members")
-  @job.masks.mask(point)
+  @job.mask(point)
 }
 
 fn sample_of(members: [Size]) -> List<Size> {

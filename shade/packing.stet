@@ -1,6 +1,5 @@
 // Turns a roof's masks into a packed roof.
 
-import parallel
 import ./allowance { Allowance }
 import ./audit { keeps_promises }
 import ./bits { each_bit }
@@ -8,7 +7,7 @@ import ./clustering { find_clusters }
 import ./refining { choices_of, refine }
 import ./representative { Cluster, Job }
 import ./roof { Coding, Roof }
-import ./rounding { Corrections, Rounder }
+import ./rounding { Corrections }
 import ./sky_masks { SkyMasks }
 import ./sun { SunTable }
 
@@ -29,12 +28,7 @@ pub fn pack(masks: SkyMasks, sun: SunTable, allowance: Allowance) -> Roof fails 
     fail DirectionsDiffer { in_masks: masks.directions, in_table: sun.directions() }
   }
 
-  limits = parallel.filled_by(masks.points(), point => {
-    mask = masks.mask(point)
-    allowance.limit(sun.light_through(mask.size, i => mask[i]))
-  })
-
-  job = Job { masks, limits, rounder: Rounder.new(sun, allowance) }
+  job = Job.new(masks, sun, allowance)
   var clusters = find_clusters(job)
   for _ in 0..refining_rounds { clusters = refine(job, clusters) }
   roof = Roof.assemble(masks.width, masks.height, sun, code_points(job, clusters))
@@ -48,7 +42,7 @@ fn code_points(job: Job, clusters: [Cluster]) -> Coding {
   var corrections = Corrections.new(job.masks.directions)
   for point, limit in job.limits {
     shared = clusters[coding.choices[point]].mask
-    _ = job.rounder.correct(shared, job.masks.mask(point), limit, edit corrections)
+    _ = job.rounder.correct(shared, job.mask(point), limit, edit corrections)
     each_bit(shared.size, i => corrections.flips[i], direction => coding.flips.push(direction))
     coding.starts.push(coding.flips.size)
   }

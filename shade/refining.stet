@@ -41,7 +41,7 @@ fn best_choice(
   point: Size,
   edit corrections: Corrections,
 ) -> Number {
-  (mask, limit, width) = (job.masks.mask(point), job.limits[point], job.masks.width)
+  (mask, limit, width) = (job.mask(point), job.limits[point], job.masks.width)
   var best = choices[point]
   var fewest = job.rounder.correct(clusters[best].mask, mask, limit, edit corrections)
 

@@ -1,4 +1,3 @@
-import ./rounding { Rounder }
 import ./sky_masks { SkyMasks }
 import ./sun { SunTable, months }
 
@@ -8,8 +7,7 @@ fn refined(bytes: [u8], groups: List<List<Size>>) -> List<(List<Size>, u64)> {
 
   sun = SunTable.new(List.filled(8, [u32(1); months]))
   masks = SkyMasks.from_bytes(bytes.size, 1, 8, bytes)
-  limits = List.filled(bytes.size, [u32(0); months])
-  job = Job { masks, limits, rounder: Rounder.new(sun, :basis_points(0)) }
+  job = Job.new(masks, sun, :basis_points(0))
   clusters = refine(job, groups.map(members => job.cluster(members)))
   clusters.map(cluster => (cluster.members, cluster.mask[0]))
 }

@@ -1,12 +1,30 @@
 // Builds the mask that a group of points will share.
 
+import parallel
+import ./allowance { Allowance }
 import ./bits { each_bit, flip_bit, has_bit, invert, words_for }
 import ./rounding { Rounder, is_within, spend }
 import ./sky_masks { SkyMasks }
-import ./sun { MonthlyLight }
+import ./sun { MonthlyLight, SunTable, months }
 
 // The points that are being packed, and what each of them may lose.
-pub data Job { masks: read SkyMasks, limits: List<MonthlyLight>, rounder: Rounder }
+pub data Job { masks: read SkyMasks, rows: List<u64>, limits: List<MonthlyLight>, rounder: Rounder }
+
+pub fn Job.new(masks: SkyMasks, sun: SunTable, allowance: Allowance) -> Job {
+  var limits = List.filled(masks.points(), [u32(0); months])
+  band_size = masks.tiling.band_size()
+  parallel.each_index(masks.tiling.bands, band => {
+    edit band_limits = limits.chunk_up_to(band, band_size)
+    masks.read_lights(sun, band, edit band_limits)
+    for edit limit in band_limits { limit = allowance.limit(limit) }
+  })
+
+  Job { masks, rows: masks.rows(), limits, rounder: Rounder.new(sun, allowance) }
+}
+
+pub inline fn Job.mask(self, point: Size) -> [u64] {
+  @rows.chunk(point, words_for(@masks.directions))
+}
 
 // Some points, the mask that they share, and about how many corrections they need in all.
 pub data Cluster { members: List<Size>, mask: List<u64>, corrections: Size }
@@ -66,12 +84,12 @@ pub simd fn Job.cluster(self, members: [Size]) -> Cluster {
 simd fn Job.tally(self, members: [Size]) -> Tally {
   require not members.is_empty()
 
-  first = @masks.mask(members[0])
+  first = @mask(members[0])
   column_size = words_for(members.size)
   var columns = List.filled(@masks.directions * column_size, u64(0))
   var disputed = List.filled(first.size, u64(0))
   for member, point in members {
-    mask = @masks.mask(point)
+    mask = @mask(point)
     for i, edit word in disputed { word |= mask[i] ^ first[i] }
     each_bit(
       mask.size,

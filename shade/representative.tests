@@ -1,13 +1,10 @@
-import ./sun { SunTable, months }
-
 // Every direction gives the same sunlight in each month.
 fn represent(lights: [u32], limit: u32, bytes: [u8]) -> (u64, Size) {
   require not bytes.is_empty()
 
   sun = SunTable.new(lights.map(light => [light; months]))
   masks = SkyMasks.from_bytes(bytes.size, 1, lights.size, bytes)
-  limits = List.filled(bytes.size, [limit; months])
-  job = Job { masks, limits, rounder: Rounder.new(sun, :fixed([limit; months])) }
+  job = Job.new(masks, sun, :fixed([limit; months]))
   cluster = job.cluster(List<Size>.filled_by(bytes.size, point => point))
   (cluster.mask[0], cluster.corrections)
 }

@@ -5,7 +5,7 @@
 
 part saving
 
-import ./bits { flip_bit, has_bit, words_for }
+import ./bits { bits_to_choose, flip_bit, has_bit, words_for }
 import ./packed_numbers { Number, PackedNumbers }
 import ./running_totals { RunningTotals }
 import ./sky_masks { OffRoof, Point, SkyMasks, is_possible_size, max_points, point_index }
@@ -200,7 +200,7 @@ inline fn Roof.add_points(self, first: Size, end: Size, edit totals: MonthlyTota
 // unpredictably, so this keeps running sums of many points' corrections, and subtracts those.
 //
 // A point's sunlight fits in 32 bits, so wrapping arithmetic gives it exactly.
-simd fn Roof.read_lights(self, first: Size, edit lights: [MonthlyLight]) {
+internal simd fn Roof.read_lights(self, first: Size, edit lights: [MonthlyLight]) {
   var sums = List<MonthlyLight>()
   for at in 0..lights.size by 64 {
     end = min(at + 64, lights.size)

@@ -68,8 +68,6 @@ pub fn Roof.from_bytes(bytes: [u8], layout: Layout = :indexed) -> Roof fails Loa
   roof
 }
 
-fn bits_to_choose(count: Size) -> Int { u64(max(count - 1, 0)).bit_width() }
-
 fn Roof.write_shared(self, edit writer: low_bits.Writer) {
   directions = @sun.directions()
   for mask in @shared.chunks(words_for(directions)) {

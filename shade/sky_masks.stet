@@ -1,6 +1,10 @@
-// The uncompressed masks of a roof's points.
+// The exact masks of a roof's points.
 
-import ./bits { flip_bit, has_bit, words_for }
+import parallel
+import ./bits { flip_bit, words_for }
+import ./sun { MonthlyLight, SunTable, months }
+import ./tile { Block, Tile }
+import ./tiling { Tiling }
 
 // With up to 2^32 of sunlight at each point, this many points keep every total within an Int.
 pub const max_points = 1 << 31
@@ -30,9 +34,8 @@ pub type SkyMasks {
   pub readonly width: Size,
   pub readonly height: Size,
   pub readonly directions: Size,
-
-  // The points' masks, row by row. Each is padded with zeros to whole words.
-  words: List<u64>,
+  internal readonly tiling: Tiling,
+  internal readonly tiles: List<Tile>,
 }
 
 SkyMasks is Equal
@@ -60,24 +63,26 @@ pub fn SkyMasks.from_bytes(width: Int, height: Int, directions: Int, bytes: [u8]
   mask_size = directions.ceil_div(8)
   if bytes.size != width * height * mask_size { fail :wrong_byte_count(bytes.size) }
 
+  masks = SkyMasks.read(width, height, directions, mask_size, bytes)
+
   // Set padding suggests that the bits are in the opposite order, which would open the wrong sky.
-  last_byte_bits = directions - (mask_size - 1) * 8
-  for point in 0..width * height {
-    if Int(bytes[(point + 1) * mask_size - 1]) >> last_byte_bits != 0 {
-      fail :stray_bits(Point { x: point % width, y: point / width })
+  if masks.tiles.any(tile => tile.opens_past(directions)) {
+    last_byte_bits = directions - (mask_size - 1) * 8
+    for point in 0..width * height {
+      if Int(bytes[(point + 1) * mask_size - 1]) >> last_byte_bits != 0 {
+        fail :stray_bits(Point { x: point % width, y: point / width })
+      }
     }
   }
 
-  SkyMasks.build(width, height, directions, (point, edit mask) => {
-    source = bytes[point * mask_size..(point + 1) * mask_size]
-    for i in 0..mask.size { mask[i] = source[i * 8..].load_le64_padded() }
-  })
+  masks
 }
 
 // Returns whether each direction is open at a point.
 pub fn SkyMasks.mask_at(self, x: Int, y: Int) -> List<Bool> fails OffRoof {
-  mask = @mask(point_index(@width, @height, x, y))
-  List.filled_by(@directions, direction => has_bit(mask, direction))
+  _ = point_index(@width, @height, x, y)
+  (tile, lane) = @tiling.locate(x, y)
+  @tiles[tile].mask(lane, @directions)
 }
 
 // Has `fill` open each point's directions, in a mask that starts wholly blocked.
@@ -87,20 +92,69 @@ internal fn SkyMasks.build(
   directions: Size,
   fill: fn(Size, edit [u64]),
 ) -> SkyMasks {
-  stride = words_for(directions)
-  var words = List.filled(width * height * stride, u64(0))
+  words = words_for(directions)
+  var bytes = List.filled(width * height * words * 8, u8(0))
+  var mask = List<u64>()
   for point in 0..width * height {
-    fill(point, edit words[point * stride..(point + 1) * stride])
+    mask.clear()
+    mask.grow_to(words, 0)
+    fill(point, edit mask)
+    for i, word in mask { bytes.store_le64((point * words + i) * 8, word) }
   }
 
-  SkyMasks { width, height, directions, words }
+  SkyMasks.read(width, height, directions, words * 8, bytes)
+}
+
+fn SkyMasks.read(
+  width: Size,
+  height: Size,
+  directions: Size,
+  mask_size: Size,
+  bytes: [u8],
+) -> SkyMasks {
+  tiling = Tiling.new(width, height)
+  tiles = parallel.filled_by(tiling.tiles(), tile => {
+    // A lane that's off the roof repeats the first, so it makes no direction vary.
+    frame = tiling.frame(tile)
+    var starts: [Size; 64] = [frame.point(0) * mask_size; 64]
+    frame.each_point((lane, point) => { starts[lane] = point * mask_size })
+    Tile.read(bytes, starts, mask_size)
+  })
+
+  SkyMasks { width, height, directions, tiling, tiles }
 }
 
 internal fn SkyMasks.points(self) -> Size { @width * @height }
 
-internal inline fn SkyMasks.mask(self, point: Size) -> [u64] {
-  stride = words_for(@directions)
-  @words[point * stride..(point + 1) * stride]
+// Gives the sunlight that really reaches each point of a band.
+internal fn SkyMasks.read_lights(self, sun: SunTable, band: Size, edit lights: [MonthlyLight]) {
+  (first_tile, first_point) = (band * @tiling.tiles_across, band * @tiling.band_size())
+  var by_lane = [[u32(0); 64]; months]
+  var common = sun.light_through(words_for(@directions), i => @tiles[first_tile].open[i])
+  for number in first_tile..first_tile + @tiling.tiles_across {
+    tile = @tiles[number]
+    common = sun.light_after(common, @tiles[max(number - 1, first_tile)].open, tile.open)
+    tile.lights(sun, common, edit by_lane)
+    @tiling.frame(number).each_point((lane, point) => {
+      edit light = lights[point - first_point]
+      for month in 0..months { light[month] = by_lane[month][lane] }
+    })
+  }
+}
+
+// Returns every mask in full, row by row.
+internal fn SkyMasks.rows(self) -> List<u64> {
+  words = words_for(@directions)
+  var rows = List.filled(@points() * words, u64(0))
+  var blocks = List<Block>.filled(words.ceil_div(8), [[0; 8]; 64])
+  for number, tile in @tiles {
+    tile.unpack(edit blocks)
+    @tiling.frame(number).each_point((lane, point) => {
+      for i in 0..words { rows[point * words + i] = blocks[i / 8][lane][i % 8] }
+    })
+  }
+
+  rows
 }
 
 // Besides limiting the points, this keeps the position of every bit of every mask within a Size.

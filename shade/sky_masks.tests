@@ -46,3 +46,38 @@ test "a point off the roof has no mask" {
   masks = SkyMasks.new(3, 2, 1, (_, _, _) => true)
   for (x, y) in [(-1, 1), (3, 0), (0, -1), (0, 2)] { expect masks.mask_at(x, y) fails OffRoof {} }
 }
+
+fn is_open(x: Int, y: Int, direction: Int) -> Bool {
+  direction % 3 == 0 or (direction % 5 > 0 and (x * 7 + y * 13 + direction) % 11 < 5)
+}
+
+test "every shape of tile gives back its masks, and their sunlight" {
+  (width, height) = each((1, 70), (2, 33), (3, 17), (9, 9), (17, 3), (33, 2), (70, 1), (16, 8))
+  directions = each(5, 513)
+  masks = SkyMasks.new(width, height, directions, is_open)
+  sun = SunTable.new(List.filled_by(directions, direction => [u32(direction); months]))
+  var lights = List.filled(width * height, [u32(0); months])
+  for band in 0..masks.tiling.bands {
+    masks.read_lights(sun, band, edit lights.chunk_up_to(band, masks.tiling.band_size()))
+  }
+
+  for point, light in lights {
+    (x, y) = (point % width, point / width)
+    mask = List.filled_by(directions, direction => is_open(x, y, direction))
+    expect masks.mask_at(x, y) == mask
+    expect light == [u32(List.filled_by(directions, i => i * Int(mask[i])).sum()); months]
+  }
+}
+
+test "the first point with stray bits is named, whichever tile it's in" {
+  var bytes = List.filled(16 * 8, u8(0))
+  (bytes[9], bytes[16]) = (0x80, 0x80)
+  expect SkyMasks.from_bytes(16, 8, 7, bytes) fails :stray_bits(Point { x: 9, y: 0 })
+  expect SkyMasks.from_bytes(1, 1, 7, [0x80]) fails :stray_bits(Point { x: 0, y: 0 })
+}
+
+test "a long roof with no points takes no time" {
+  (width, height) = each((max_points, 0), (0, max_points))
+  expect SkyMasks.from_bytes(width, height, 1 << 40, []).tiles.is_empty()
+  expect SkyMasks.new(width, height, 1 << 40, (_, _, _) => true).tiles.is_empty()
+}

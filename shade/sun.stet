@@ -1,6 +1,6 @@
 // The sunlight that comes from each direction of the sky in each month.
 
-import ./bits { each_bit }
+import ./bits { each_bit, has_bit }
 
 pub const months = 12
 
@@ -58,4 +58,28 @@ internal inline fn SunTable.light_through(
   })
 
   light
+}
+
+// Returns the sunlight through `after`, given the `light` through a mask that's much like it. The
+// answer fits in 32 bits, so wrapping arithmetic gives it exactly.
+internal simd fn SunTable.light_after(
+  self,
+  light: MonthlyLight,
+  before: [u64],
+  after: [u64],
+) -> MonthlyLight {
+  require before.size == after.size
+
+  var sum = light
+  each_bit(
+    after.size,
+    i => before[i] ^ after[i],
+    direction => {
+      row = @rows[direction]
+      sign = u32(has_bit(after, direction)) -% 1
+      for month in 0..months { sum[month] = sum[month] +% ((row[month] ^ sign) -% sign) }
+    },
+  )
+
+  sum
 }

@@ -1,0 +1,180 @@
+// The masks of a tile's 64 points. Neighbors see nearly the same sky, so only the few directions in
+// which they differ are kept for each point. Those are kept as columns, with a bit for each lane,
+// so that one instruction can work on a direction for many points.
+
+import hint
+import cpu/simd512
+import ./bits { each_bit, has_bit, first_bits, words_for }
+import ./sun { MonthlyLight, SunTable, months }
+
+pub data Tile {
+  // A mask of the directions that are open at every point, and one of those open at only some.
+  open: List<u64>,
+  varying: List<u64>,
+
+  // The varying directions in rising order, and the lanes at which each is open.
+  directions: List<Size>,
+  columns: List<u64>,
+}
+
+// Eight words of each of 64 masks.
+pub type Block = [[u64; 8]; 64]
+
+// Reads the 64 masks of `mask_size` bytes that begin at `starts`.
+pub simd fn Tile.read(bytes: [u8], starts: [Size; 64], mask_size: Size) -> Tile {
+  simd512.enable()
+  words = words_for(mask_size * 8)
+  var open = List.filled(words, u64(0)), varying = List.filled(words, u64(0))
+  for first in 0..words by 8 {
+    var all = [u64.max_value(); 8], some_open = [u64(0); 8]
+    for start in starts {
+      row = load_words(bytes, start + first * 8)
+      for k in 0..8 { all[k] &= row[k] }
+      for k in 0..8 { some_open[k] |= row[k] }
+    }
+
+    for k in 0..min(8, words - first) {
+      // A load may run on into the next mask.
+      own = first_bits(min(64, (mask_size - (first + k) * 8) * 8))
+      open[first + k] = all[k] & own
+      varying[first + k] = some_open[k] & ~all[k] & own
+    }
+  }
+
+  count = varying.sum(word => word.count_ones())
+  var directions = List<Size>.filled(count, 0), columns = List.filled(count, u64(0))
+  var block: Block = [[0; 8]; 64], filled = 0
+  for first in 0..words by 8 {
+    wanted = varying[first..].first_items(8)
+    if wanted.all(word => word == 0) { continue }
+    for lane, start in starts { block[lane] = load_words(bytes, start + first * 8) }
+    transpose(edit block)
+    each_bit(
+      wanted.size,
+      k => wanted[k],
+      bit => {
+        directions[filled] = first * 64 + bit
+        columns[filled] = block[bit & 63][bit >> 6]
+        filled += 1
+      },
+    )
+  }
+
+  Tile { open, varying, directions, columns }
+}
+
+inline fn load_words(bytes: [u8], at: Size) -> [u64; 8] {
+  if at + 64 > bytes.size { return load_last_words(bytes[at..]) }
+  source = bytes[at..at + 64]
+  var words = [u64(0); 8]
+  for k in 0..8 { words[k] = source.load_le64(k * 8) }
+  words
+}
+
+// Bytes past the end are read as zeros.
+fn load_last_words(bytes: [u8]) -> [u64; 8] {
+  hint.no_inline()
+  var words = [u64(0); 8]
+  for k, part in bytes.chunks(8) { words[k] = part.load_le64_padded() }
+  words
+}
+
+// Swaps the rows and columns of each of the block's eight squares of 64 by 64 bits. Each half works
+// on eight rows at a time, which stay in registers.
+inline fn transpose(edit block: Block) {
+  for group in 0..8 {
+    var rows = [[u64(0); 8]; 8]
+    for i in 0..8 { rows[i] = block[i * 8 + group] }
+    swap_bits(edit rows, 4, 32, 0x0000_0000_FFFF_FFFF)
+    swap_bits(edit rows, 2, 16, 0x0000_FFFF_0000_FFFF)
+    swap_bits(edit rows, 1, 8, 0x00FF_00FF_00FF_00FF)
+    for i in 0..8 { block[i * 8 + group] = rows[i] }
+  }
+
+  for group in 0..8 {
+    var rows = [[u64(0); 8]; 8]
+    for i in 0..8 { rows[i] = block[group * 8 + i] }
+    swap_bits(edit rows, 4, 4, 0x0F0F_0F0F_0F0F_0F0F)
+    swap_bits(edit rows, 2, 2, 0x3333_3333_3333_3333)
+    swap_bits(edit rows, 1, 1, 0x5555_5555_5555_5555)
+    for i in 0..8 { block[group * 8 + i] = rows[i] }
+  }
+}
+
+// In each pair of rows that are `gap` apart, swaps the first's high bits with the second's low
+// ones.
+inline fn swap_bits(edit rows: [[u64; 8]; 8], gap: Int, shift: Int, low: u64) {
+  for pair in 0..4 {
+    i = pair / gap * gap * 2 + pair % gap
+    for k in 0..8 {
+      (a, b) = (rows[i][k], rows[i + gap][k])
+      rows[i][k] = (a & low) | ((b <<% shift) & ~low)
+      rows[i + gap][k] = ((a >> shift) & low) | (b & ~low)
+    }
+  }
+}
+
+// Whether some lane has a bit set in the padding that follows its last direction.
+pub fn Tile.opens_past(self, directions: Size) -> Bool {
+  last = @open.size - 1
+  (@open[last] | @varying[last]) & ~first_bits(directions - last * 64) != 0
+}
+
+// Returns whether each of the first `directions` directions is open at a lane.
+pub fn Tile.mask(self, lane: Size, directions: Size) -> List<Bool> {
+  var mask = List.filled_by(directions, direction => has_bit(@open, direction))
+  for i, direction in @directions { mask[direction] = (@columns[i] >> lane) & 1 == 1 }
+  mask
+}
+
+// Writes every lane's mask, eight words to a block.
+pub simd fn Tile.unpack(self, edit blocks: [Block]) {
+  require blocks.size == @open.size.ceil_div(8)
+
+  simd512.enable()
+  var done = 0
+  for number, edit block in blocks {
+    var open = [u64(0); 8], count = 0
+    for k, word in @open.chunk_up_to(number, 8) { open[k] = word }
+    for word in @varying.chunk_up_to(number, 8) { count += word.count_ones() }
+    for lane in 0..64 { block[lane] = [0; 8] }
+    for i in done..done + count {
+      block[@directions[i] & 63][(@directions[i] >> 6) & 7] = @columns[i]
+    }
+
+    done += count
+    if count > 0 { transpose(edit block) }
+    for lane in 0..64 {
+      for k in 0..8 { block[lane][k] |= open[k] }
+    }
+  }
+}
+
+// Gives the sunlight at each lane, by month. `common` is the sunlight through `open`.
+//
+// No direction is added twice, so this stays within the open sky's sunlight and never wraps.
+pub simd fn Tile.lights(
+  self,
+  sun: SunTable,
+  common: MonthlyLight,
+  edit lights: [[u32; 64]; months],
+) {
+  simd512.enable()
+  for quarter in 0..4 {
+    var sums = [[u32(0); 16]; months]
+    for month in 0..months { sums[month] = [common[month]; 16] }
+    for i, direction in @directions {
+      (light, lanes) = (sun.rows[direction], u16.wrap(@columns[i] >> (quarter * 16)))
+      for month in 0..months {
+        for k in 0..16 {
+          sum = sums[month][k]
+          sums[month][k] = if (lanes >> k) & 1 == 1 { sum +% light[month] } else { sum }
+        }
+      }
+    }
+
+    for month in 0..months {
+      for k in 0..16 { lights[month][quarter * 16 + k] = sums[month][k] }
+    }
+  }
+}
