@@ -38,3 +38,38 @@ pub inline fn each_bit(words: Size, word_at: fn(Size) -> u64, visit: fn(Size)) {
     }
   }
 }
+
+// Returns the positions in 0..count that pass a test, with no branch on its answer.
+pub inline fn positions_where(count: Size, test: fn(Size) -> Bool) -> List<u32> {
+  var positions = List.filled(count, u32(0)), found = 0
+  for i in 0..count {
+    positions[found] = u32(i)
+    found += Int(test(i))
+  }
+
+  positions.truncate(found)
+  positions
+}
+
+// Returns the positions of a mask's set bits. It writes eight at a time, whether or not a word has
+// that many left, since a loop that stops after the last one ends unpredictably.
+pub inline fn set_bits(mask: [u64]) -> List<Size> {
+  count = mask.sum(word => word.count_ones())
+  var positions = List<Size>.filled(count + 8, 0), found = 0
+  for i, word in mask {
+    var left = word, at = found
+    found += word.count_ones()
+    while at < found {
+      edit eight = positions[at..at + 8]
+      for k in 0..8 {
+        eight[k] = i * 64 + masks.first_set_bit(left)
+        left = masks.clear_first_set_bit(left)
+      }
+
+      at += 8
+    }
+  }
+
+  positions.truncate(count)
+  positions
+}
