@@ -22,9 +22,8 @@ pub inline fn flip_bit(edit mask: [u64], direction: Size) {
   mask[direction / 64] ^= u64(1) << (direction % 64)
 }
 
-// Flips a mask's first `size` bits, and leaves its padding clear.
-pub inline fn invert(edit mask: [u64], size: Size) {
-  for i, edit word in mask { word ^= u64.max_value() >> max((i + 1) * 64 - size, 0) }
+pub inline fn set_bit(edit mask: [u64], direction: Size) {
+  mask[direction / 64] |= u64(1) << (direction % 64)
 }
 
 // Visits the set bits of a mask in rising order. The mask is given a word at a time, so that one

@@ -6,9 +6,22 @@ import ./bits { each_bit, first_bits, set_bits, words_for }
 import ./sky_masks { SkyMasks }
 import ./squeeze { Squeeze }
 import ./tally { Tally }
+import ./tiling { Tiling }
 
 // Some of a tile's points.
 pub data Part { tile: Size, lanes: u64 }
+
+// Returns the parts that some different points make up, in the order of their tiles.
+pub fn parts_of(tiling: Tiling, points: [Size]) -> List<Part> {
+  var parts = List<Part>()
+  places = points.map(point => tiling.locate(point))
+  for (tile, lane) in places.sorted_by(place => place.0) {
+    if parts.last()?.tile != tile { parts.push(Part { tile, lanes: 0 }) }
+    parts[parts.size - 1].lanes |= u64(1) << lane
+  }
+
+  parts
+}
 
 // Parts are added a batch at a time, so that a byte has a bit for each.
 const batch_size = 8

@@ -1,9 +1,14 @@
 // Builds the mask that a group of points will share.
 
 import parallel
+import cpu/simd512
 import ./allowance { Allowance }
-import ./bits { each_bit, flip_bit, has_bit, invert, words_for }
-import ./rounding { Rounder, is_within, spend }
+import ./bits { flip_bit, set_bit, words_for }
+import ./gathering { Gatherer, parts_of }
+import ./ordering { rising_order }
+import ./rounding { Rounder, spend }
+import ./slack { Slack, can_spare, full_slack, least_limit, slack_lanes, spend_in }
+import ./tally { Tally }
 import ./sky_masks { SkyMasks }
 import ./sun { MonthlyLight, SunTable, months }
 
@@ -29,105 +34,92 @@ pub inline fn Job.mask(self, point: Size) -> [u64] {
 // Some points, the mask that they share, and about how many corrections they need in all.
 pub data Cluster { members: List<Size>, mask: List<u64>, corrections: Size }
 
-// A direction that's open for only some of a group.
-data Dispute { direction: Size, blocked_count: Size }
+// A group's shared mask has every direction that any member has open, except these.
+pub data Representative { closed: List<u64>, corrections: Size }
 
-// A group's masks turned on their side, so that one direction can be read for 64 members at once.
-type Tally {
-  any_open: List<u64>,
-  disputes: List<Dispute>,
+pub fn Job.cluster(self, members: [Size]) -> Cluster {
+  require not members.is_empty()
 
-  // Each direction has a column of this many words. A disputed one's has a bit set for each member
-  // that has it open.
-  column_size: Size,
-  columns: List<u64>,
+  var gatherer = Gatherer.new(@masks)
+  tally = gatherer.tally(parts_of(@masks.tiling, members))
+  representative = @represent(tally)
+  Cluster {
+    members,
+    mask: @shared_mask(tally, representative),
+    corrections: representative.corrections,
+  }
 }
 
 // Starts from every direction that any member has open, which loses no sunlight. Then it closes
 // each disputed direction if that saves corrections. The members that have it blocked no longer
 // need one, while those that have it open need one only if they can't spare its sunlight.
-pub simd fn Job.cluster(self, members: [Size]) -> Cluster {
-  require not members.is_empty()
+pub simd fn Job.represent(self, tally: Tally) -> Representative {
+  simd512.enable()
+  order = @most_rewarding_first(tally)
+  spared = @spared_by_all(tally, order)
+  var closed = List.filled(words_for(@masks.directions), u64(0)), corrections = 0
+  for i in order[..spared] { flip_bit(edit closed, tally.directions[i]) }
+  if spared == order.size { return Representative { closed, corrections } }
 
-  tally = @tally(members)
-  var mask = copy tally.any_open, corrections = 0
-  var slacks = members.map(point => @limits[point])
-  for dispute in @most_rewarding_first(tally.disputes, members.size) {
-    light = @rounder.sun.rows[dispute.direction]
-    open_members = tally.columns.chunk(dispute.direction, tally.column_size)
-    var reopenings = 0
-    for i, word in open_members {
-      each_bit(
-        1,
-        _ => word,
-        bit => {
-          reopenings += Int(not is_within(light, slacks[i * 64 + bit]))
-        },
-      )
-      if reopenings >= dispute.blocked_count { break }
+  var slacks = @slacks_after(tally, order[..spared])
+  var spenders = List.filled(slacks.size, u16(0))
+  for i in order[spared..] {
+    light = copy @rounder.sun.rows[tally.directions[i]]
+    var reopenings = tally.open_counts[i]
+    for block, edit lanes in spenders {
+      lanes = tally.open_in_block(block, i) & can_spare(slacks[block], light)
+      reopenings -= lanes.count_ones()
     }
 
-    corrections += min(reopenings, dispute.blocked_count)
-    if reopenings >= dispute.blocked_count { continue }
-    flip_bit(edit mask, dispute.direction)
-    each_bit(
-      open_members.size,
-      i => open_members[i],
-      member => { _ = spend(edit slacks[member], light) },
-    )
+    blocked_count = tally.points.size - tally.open_counts[i]
+    corrections += min(reopenings, blocked_count)
+    if reopenings >= blocked_count { continue }
+    flip_bit(edit closed, tally.directions[i])
+    for block, lanes in spenders { spend_in(edit slacks[block], light, lanes) }
   }
 
-  Cluster { members, mask, corrections }
+  Representative { closed, corrections }
 }
 
-// A cluster's masks are much alike, so this visits only the bits that differ from the first mask.
-simd fn Job.tally(self, members: [Size]) -> Tally {
-  require not members.is_empty()
-
-  first = @mask(members[0])
-  column_size = words_for(members.size)
-  var columns = List.filled(@masks.directions * column_size, u64(0))
-  var disputed = List.filled(first.size, u64(0))
-  for member, point in members {
-    mask = @mask(point)
-    for i, edit word in disputed { word |= mask[i] ^ first[i] }
-    each_bit(
-      mask.size,
-      i => mask[i] ^ first[i],
-      direction => {
-        flip_bit(edit columns, direction * column_size * 64 + member)
-      },
-    )
+// Puts first the disputes that save the most corrections for their sunlight, so that they get the
+// allowance first.
+inline fn Job.most_rewarding_first(self, tally: Tally) -> List<u32> {
+  var keys = tally.directions.map(direction => F64(@rounder.burdens[direction]))
+  (size, open_counts) = (F64(tally.points.size), tally.open_counts[..keys.size])
+  for i, edit key in keys {
+    ratio = F64(open_counts[i]) / (size - F64(open_counts[i]))
+    key *= if ratio > 1.0 { ratio } else { 1.0 }
   }
 
-  var disputes = List<Dispute>()
-  each_bit(
-    disputed.size,
-    i => disputed[i],
-    direction => {
-      edit column = columns.chunk(direction, column_size)
-      if has_bit(first, direction) { invert(edit column, members.size) }
-      disputes.push(Dispute {
-        direction,
-        blocked_count: members.size - column.sum(word => word.count_ones()),
-      })
-    },
-  )
-
-  Tally {
-    any_open: List.filled_by(first.size, i => first[i] | disputed[i]),
-    disputes,
-    column_size,
-    columns,
-  }
+  rising_order(keys)
 }
 
-// Puts first the directions that save the most corrections for their sunlight, so that they get
-// the allowance first.
-fn Job.most_rewarding_first(self, disputes: [Dispute], group_size: Size) -> List<Dispute> {
-  disputes.sorted_by(dispute => {
-    open_count = group_size - dispute.blocked_count
-    F64(@rounder.burdens[dispute.direction])
-      * max(1.0, F64(open_count) / F64(dispute.blocked_count))
-  })
+// Returns how many of the first disputes every member could lose together. Those need no test.
+pub inline fn Job.spared_by_all(self, tally: Tally, order: [u32]) -> Size {
+  var slack = least_limit(@limits, tally.points)
+  order.find_where(i => not spend(edit slack, @rounder.sun.rows[tally.directions[i]]))
+    else order.size
+}
+
+// Returns what the members have left once some disputes, which they can all spare, are closed.
+inline fn Job.slacks_after(self, tally: Tally, closed: [u32]) -> List<Slack> {
+  var slacks = List<Slack>()
+  slacks.reserve(tally.points.size.ceil_div(slack_lanes))
+  for block, points in tally.points.chunks(slack_lanes) {
+    var slack = full_slack(@limits, points)
+    for i in closed {
+      spend_in(edit slack, @rounder.sun.rows[tally.directions[i]], tally.open_in_block(block, i))
+    }
+
+    slacks.push(slack)
+  }
+
+  slacks
+}
+
+pub fn Job.shared_mask(self, tally: Tally, representative: Representative) -> List<u64> {
+  var mask = @masks.mask(tally.points[0])
+  for direction in tally.directions { set_bit(edit mask, direction) }
+  for i, edit word in mask { word &= ~representative.closed[i] }
+  mask
 }

@@ -1,7 +1,7 @@
 // The exact masks of a roof's points.
 
 import parallel
-import ./bits { flip_bit, words_for }
+import ./bits { flip_bit, has_bit, words_for }
 import ./sun { MonthlyLight, SunTable, months }
 import ./tile { Block, Tile }
 import ./tiling { Tiling }
@@ -80,9 +80,13 @@ pub fn SkyMasks.from_bytes(width: Int, height: Int, directions: Int, bytes: [u8]
 
 // Returns whether each direction is open at a point.
 pub fn SkyMasks.mask_at(self, x: Int, y: Int) -> List<Bool> fails OffRoof {
-  _ = point_index(@width, @height, x, y)
-  (tile, lane) = @tiling.locate(x, y)
-  @tiles[tile].mask(lane, @directions)
+  mask = @mask(point_index(@width, @height, x, y))
+  List.filled_by(@directions, direction => has_bit(mask, direction))
+}
+
+internal fn SkyMasks.mask(self, point: Size) -> List<u64> {
+  (tile, lane) = @tiling.locate(point)
+  @tiles[tile].mask(lane)
 }
 
 // Has `fill` open each point's directions, in a mask that starts wholly blocked.

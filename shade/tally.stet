@@ -22,6 +22,11 @@ pub inline fn Tally.words(self) -> Size { words_for(@points.size) }
 
 pub inline fn Tally.columns_at(self, word: Size) -> [u64] { @columns.chunk(word, @directions.size) }
 
+// Returns the lanes at which a dispute is open, among a block of sixteen.
+pub inline fn Tally.open_in_block(self, block: Size, dispute: Size) -> u16 {
+  u16.wrap(@columns[(block >> 2) * @directions.size + dispute] >> ((block & 3) * 16))
+}
+
 // Returns a mask with a bit for each of the first `count` lanes.
 pub fn Tally.first_lanes(self, count: Size) -> List<u64> {
   List.filled_by(@words(), word => first_bits((count - word * 64).clamp(0, 64)))

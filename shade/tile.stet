@@ -4,7 +4,7 @@
 
 import hint
 import cpu/simd512
-import ./bits { each_bit, has_bit, first_bits, words_for }
+import ./bits { each_bit, first_bits, words_for }
 import ./sun { MonthlyLight, SunTable, months }
 
 pub data Tile {
@@ -120,10 +120,12 @@ pub fn Tile.opens_past(self, directions: Size) -> Bool {
   (@open[last] | @varying[last]) & ~first_bits(directions - last * 64) != 0
 }
 
-// Returns whether each of the first `directions` directions is open at a lane.
-pub fn Tile.mask(self, lane: Size, directions: Size) -> List<Bool> {
-  var mask = List.filled_by(directions, direction => has_bit(@open, direction))
-  for i, direction in @directions { mask[direction] = (@columns[i] >> lane) & 1 == 1 }
+pub fn Tile.mask(self, lane: Size) -> List<u64> {
+  var mask = copy @open
+  for i, direction in @directions {
+    mask[direction >> 6] |= ((@columns[i] >> lane) & 1) << (direction & 63)
+  }
+
   mask
 }
 

@@ -40,7 +40,8 @@ pub fn Tiling.tiles(self) -> Size { @tiles_across * @bands }
 pub fn Tiling.band_size(self) -> Size { @width * (64 >> @shift) }
 
 // Returns a point's tile and lane.
-pub fn Tiling.locate(self, x: Size, y: Size) -> (Size, Size) {
+pub fn Tiling.locate(self, point: Size) -> (Size, Size) {
+  (x, y) = (point % @width, point / @width)
   (tile_width, tile_height) = (1 << @shift, 64 >> @shift)
   (y / tile_height * @tiles_across + x / tile_width, y % tile_height * tile_width + x % tile_width)
 }
