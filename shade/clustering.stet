@@ -8,6 +8,7 @@
 import parallel
 import ./bits { words_for }
 import ./difference { Weights }
+import ./refining { Clustering }
 import ./representative { Cluster, Job }
 import ./sun { months }
 
@@ -28,16 +29,24 @@ type Search {
   mask_price: Size,
 }
 
-pub fn find_clusters(job: Job) -> List<Cluster> {
+pub fn find_clusters(job: Job) -> Clustering {
   points = List<Size>.filled_by(job.masks.points(), point => point)
-  if points.is_empty() { return [] }
+  if points.is_empty() { return Clustering { choices: [], count: 0 } }
   mask_bits = words_for(job.masks.directions) * 64 + months * 32
   correction_bits = u64(2 * job.masks.directions - 1).bit_width()
-  Search {
+  clusters = Search {
     job,
     weights: Weights.new(job.rounder.burdens),
     mask_price: mask_bits / correction_bits,
   }.clusters(points, 0)
+
+  var choices = List.filled(points.size, u32(0)), closed = List<List<u64>>()
+  for cluster in take clusters {
+    for point in cluster.members { choices[point] = u32(closed.size) }
+    closed.push(take cluster.closed)
+  }
+
+  Clustering { choices, count: closed.size, closed }
 }
 
 // allow(may-not-terminate): every split shrinks a group, and past max_free_depth it halves it.

@@ -2,12 +2,11 @@
 
 import ./allowance { Allowance }
 import ./audit { keeps_promises }
-import ./bits { each_bit }
 import ./clustering { find_clusters }
-import ./refining { choices_of, refine }
-import ./representative { Cluster, Job }
-import ./roof { Coding, Roof }
-import ./rounding { Corrections }
+import ./coding { code_points }
+import ./refining { refine }
+import ./representative { Job }
+import ./roof { Roof }
 import ./sky_masks { SkyMasks }
 import ./sun { SunTable }
 
@@ -29,23 +28,9 @@ pub fn pack(masks: SkyMasks, sun: SunTable, allowance: Allowance) -> Roof fails 
   }
 
   job = Job.new(masks, sun, allowance)
-  var clusters = find_clusters(job)
-  for _ in 0..refining_rounds { clusters = refine(job, clusters) }
-  roof = Roof.assemble(masks.width, masks.height, sun, code_points(job, clusters))
+  var clustering = find_clusters(job)
+  for _ in 0..refining_rounds { clustering = refine(job, clustering) }
+  roof = Roof.assemble(masks.width, masks.height, sun, code_points(job, clustering))
   if not keeps_promises(roof, masks, allowance) { panic("packing broke one of its promises") }
   roof
-}
-
-fn code_points(job: Job, clusters: [Cluster]) -> Coding {
-  var coding = Coding { choices: choices_of(job, clusters) }
-  for cluster in clusters { coding.shared.extend(cluster.mask) }
-  var corrections = Corrections.new(job.masks.directions)
-  for point, limit in job.limits {
-    shared = clusters[coding.choices[point]].mask
-    _ = job.rounder.correct(shared, job.mask(point), limit, edit corrections)
-    each_bit(shared.size, i => corrections.flips[i], direction => coding.flips.push(direction))
-    coding.starts.push(coding.flips.size)
-  }
-
-  coding
 }

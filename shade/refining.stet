@@ -1,56 +1,93 @@
 // Splitting by weighted difference only estimates what a point will cost. This moves each point to
-// a neighbor's cluster if it really needs fewer corrections there, and then rebuilds the masks.
+// a neighbor's cluster if it really needs fewer corrections there.
 
 import parallel
-import ./packed_numbers { Number }
-import ./representative { Cluster, Job }
-import ./rounding { Corrections }
+import ./bits { each_bit, has_bit }
+import ./gathering { Gatherer, Part }
+import ./offers { Offer, Offers, sides }
+import ./representative { Job }
 
-const chunk_size = 512
+// A cluster keeps its number even if all its points leave.
+pub data Clustering {
+  choices: List<u32>,
+  count: Size,
 
-pub fn refine(job: Job, clusters: [Cluster]) -> List<Cluster> {
-  before = choices_of(job, clusters)
-  var choices = copy before
-  choices.parallel_chunks(chunk_size, (start, edit chunk) => {
-    var corrections = Corrections.new(job.masks.directions)
-    for i, edit choice in chunk {
-      choice = best_choice(job, clusters, before, start + i, edit corrections)
+  // The directions that each cluster closes, or none if they've still to be worked out.
+  closed: List<List<u64>>? = none,
+}
+
+pub fn refine(job: Job, before: Clustering) -> Clustering {
+  tiling = job.masks.tiling
+  offers = Offers.new(tiling, before.choices, before.count, with_neighbors: true)
+  costs = job.map_clusters(before.count, (cluster, edit gatherer) => {
+    costs_of(job, before, cluster, offers.parts_of(cluster), edit gatherer)
+  })
+
+  var choices = List.filled(before.choices.size, u32(0))
+  band_size = tiling.band_size()
+  parallel.each_index(tiling.bands, band => {
+    edit chosen = choices.chunk_up_to(band, band_size)
+    for tile_offers in offers.by_band[band].chunks_by(offer => offer.part.tile) {
+      best = best_choices(tile_offers, costs)
+      tiling.frame(tile_offers[0].part.tile)
+        .each_point((lane, point) => { chosen[point - band * band_size] = best[lane] })
     }
   })
 
-  var groups = List.filled(clusters.size, List<Size>())
-  for point, choice in choices { groups[choice].push(point) }
-  groups.retain(members => not members.is_empty())
-  parallel.map(groups, members => job.cluster(members))
+  Clustering { choices, count: before.count }
 }
 
-// Returns the position of each point's cluster.
-pub fn choices_of(job: Job, clusters: [Cluster]) -> List<Number> {
-  var choices = List<Number>.filled(job.masks.points(), 0)
-  for choice, cluster in clusters {
-    for point in cluster.members { choices[point] = choice }
+// Returns how many corrections each of the parts' points would need in a cluster.
+fn costs_of(
+  job: Job,
+  clustering: Clustering,
+  cluster: Size,
+  parts: [Part],
+  edit gatherer: Gatherer,
+) -> List<Int> {
+  if parts.is_empty() { return [] }
+  tally = gatherer.tally(parts)
+  var members = List.filled(tally.words(), u64(0))
+  for lane, point in tally.points {
+    members[lane >> 6] |= u64(clustering.choices[point] == cluster) << (lane & 63)
   }
 
-  choices
+  closed = if clustering.closed is some(known) {
+    known[cluster]
+  } else {
+    job.represent(tally.select(members)).closed
+  }
+
+  open_counts = tally.open_among(members)
+  is_shared = List.filled_by(open_counts.size, i => {
+    (open_counts[i] > 0) & (not has_bit(closed, tally.directions[i]))
+  })
+
+  tally.count_by_lane(job.rounder.flips(tally, is_shared))
 }
 
-fn best_choice(
-  job: Job,
-  clusters: [Cluster],
-  choices: [Number],
-  point: Size,
-  edit corrections: Corrections,
-) -> Number {
-  (mask, limit, width) = (job.mask(point), job.limits[point], job.masks.width)
-  var best = choices[point]
-  var fewest = job.rounder.correct(clusters[best].mask, mask, limit, edit corrections)
+// Returns the cheapest cluster for each lane of a tile. A tie goes to the earliest side.
+fn best_choices(offers: [Offer], costs: [List<Int>]) -> [u32; 64] {
+  var best = [u32(0); 64], lowest = [Int.max_value(); 64]
+  for offer in offers {
+    offer_costs = costs[offer.cluster][offer.first_lane..]
+    var i = 0
+    each_bit(
+      1,
+      _ => offer.part.lanes,
+      lane => {
+        var side = 0, seen = u64(0)
+        for k in 0..sides - 1 {
+          seen |= offer.by_side[k]
+          side += Int((~seen >> lane) & 1)
+        }
 
-  // At the end of a row one of these is on the next row, which is as safe to try as any other.
-  for neighbor in [point - 1, point + 1, point - width, point + width] {
-    choice = choices.get(neighbor) else continue
-    if choice == best or choice == choices[point] { continue }
-    count = job.rounder.correct(clusters[choice].mask, mask, limit, edit corrections)
-    if count < fewest { (best, fewest) = (choice, count) }
+        rank = offer_costs[i] * sides + side
+        best[lane] = if rank < lowest[lane] { u32(offer.cluster) } else { best[lane] }
+        lowest[lane] = min(lowest[lane], rank)
+        i += 1
+      },
+    )
   }
 
   best

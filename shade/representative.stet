@@ -6,14 +6,17 @@ import ./allowance { Allowance }
 import ./bits { flip_bit, set_bit, words_for }
 import ./gathering { Gatherer, parts_of }
 import ./ordering { rising_order }
-import ./rounding { Rounder, spend }
-import ./slack { Slack, can_spare, full_slack, least_limit, slack_lanes, spend_in }
+import ./rounding { Rounder }
+import ./slack { Slack, can_spare, full_slack, slack_lanes, spend_in }
 import ./tally { Tally }
 import ./sky_masks { SkyMasks }
-import ./sun { MonthlyLight, SunTable, months }
+import ./sun { SunTable, months }
+
+// This many clusters share one set of working space.
+const batch_size = 16
 
 // The points that are being packed, and what each of them may lose.
-pub data Job { masks: read SkyMasks, rows: List<u64>, limits: List<MonthlyLight>, rounder: Rounder }
+pub data Job { masks: read SkyMasks, rows: List<u64>, rounder: Rounder }
 
 pub fn Job.new(masks: SkyMasks, sun: SunTable, allowance: Allowance) -> Job {
   var limits = List.filled(masks.points(), [u32(0); months])
@@ -24,15 +27,32 @@ pub fn Job.new(masks: SkyMasks, sun: SunTable, allowance: Allowance) -> Job {
     for edit limit in band_limits { limit = allowance.limit(limit) }
   })
 
-  Job { masks, rows: masks.rows(), limits, rounder: Rounder.new(sun, allowance) }
+  Job { masks, rows: masks.rows(), rounder: Rounder.new(sun, allowance, limits) }
 }
 
 pub inline fn Job.mask(self, point: Size) -> [u64] {
   @rows.chunk(point, words_for(@masks.directions))
 }
 
-// Some points, the mask that they share, and about how many corrections they need in all.
-pub data Cluster { members: List<Size>, mask: List<u64>, corrections: Size }
+// Does some work for each cluster, on every core.
+pub inline fn Job.map_clusters<T>(
+  self,
+  count: Size,
+  work: pure fn(Size, edit Gatherer) -> T,
+) -> List<T> {
+  batches = parallel.filled_by(count.ceil_div(batch_size), batch => {
+    var gatherer = Gatherer.new(@masks)
+    first = batch * batch_size
+    List.filled_by(min(batch_size, count - first), i => work(first + i, edit gatherer))
+  })
+
+  var results = List<T>()
+  for batch in take batches { results.append(batch) }
+  results
+}
+
+// Some points, the directions that they close, and about how many corrections they need in all.
+pub data Cluster { members: List<Size>, closed: List<u64>, corrections: Size }
 
 // A group's shared mask has every direction that any member has open, except these.
 pub data Representative { closed: List<u64>, corrections: Size }
@@ -43,11 +63,7 @@ pub fn Job.cluster(self, members: [Size]) -> Cluster {
   var gatherer = Gatherer.new(@masks)
   tally = gatherer.tally(parts_of(@masks.tiling, members))
   representative = @represent(tally)
-  Cluster {
-    members,
-    mask: @shared_mask(tally, representative),
-    corrections: representative.corrections,
-  }
+  Cluster { members, closed: representative.closed, corrections: representative.corrections }
 }
 
 // Starts from every direction that any member has open, which loses no sunlight. Then it closes
@@ -56,7 +72,7 @@ pub fn Job.cluster(self, members: [Size]) -> Cluster {
 pub simd fn Job.represent(self, tally: Tally) -> Representative {
   simd512.enable()
   order = @most_rewarding_first(tally)
-  spared = @spared_by_all(tally, order)
+  spared = @rounder.spared_by_all(tally, order)
   var closed = List.filled(words_for(@masks.directions), u64(0)), corrections = 0
   for i in order[..spared] { flip_bit(edit closed, tally.directions[i]) }
   if spared == order.size { return Representative { closed, corrections } }
@@ -94,19 +110,12 @@ inline fn Job.most_rewarding_first(self, tally: Tally) -> List<u32> {
   rising_order(keys)
 }
 
-// Returns how many of the first disputes every member could lose together. Those need no test.
-pub inline fn Job.spared_by_all(self, tally: Tally, order: [u32]) -> Size {
-  var slack = least_limit(@limits, tally.points)
-  order.find_where(i => not spend(edit slack, @rounder.sun.rows[tally.directions[i]]))
-    else order.size
-}
-
 // Returns what the members have left once some disputes, which they can all spare, are closed.
 inline fn Job.slacks_after(self, tally: Tally, closed: [u32]) -> List<Slack> {
   var slacks = List<Slack>()
   slacks.reserve(tally.points.size.ceil_div(slack_lanes))
   for block, points in tally.points.chunks(slack_lanes) {
-    var slack = full_slack(@limits, points)
+    var slack = full_slack(@rounder.limits, points)
     for i in closed {
       spend_in(edit slack, @rounder.sun.rows[tally.directions[i]], tally.open_in_block(block, i))
     }

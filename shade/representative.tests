@@ -5,8 +5,10 @@ fn represent(lights: [u32], limit: u32, bytes: [u8]) -> (u64, Size) {
   sun = SunTable.new(lights.map(light => [light; months]))
   masks = SkyMasks.from_bytes(bytes.size, 1, lights.size, bytes)
   job = Job.new(masks, sun, :fixed([limit; months]))
-  cluster = job.cluster(List<Size>.filled_by(bytes.size, point => point))
-  (cluster.mask[0], cluster.corrections)
+  var gatherer = Gatherer.new(masks)
+  tally = gatherer.tally(parts_of(masks.tiling, List<Size>.filled_by(bytes.size, point => point)))
+  representative = job.represent(tally)
+  (job.shared_mask(tally, representative)[0], representative.corrections)
 }
 
 test "points that agree are represented exactly" {

@@ -1,8 +1,12 @@
-// Rounds a point's mask to a shared one, and finds the corrections that keep that safe.
+// Rounds points' masks to a shared one, and finds the corrections that keep that safe.
 
+import cpu/simd512
 import ./allowance { Allowance }
-import ./bits { each_bit, flip_bit, words_for }
+import ./bits { positions_where }
+import ./ordering { rising_order }
+import ./slack { can_spare, full_slack, least_limit, slack_lanes, spend_in }
 import ./sun { MonthlyLight, SunTable, months }
+import ./tally { Tally }
 
 // The burden of a direction that uses up a whole allowance.
 pub const full_burden = 1 << 24
@@ -10,37 +14,29 @@ pub const full_burden = 1 << 24
 pub type Rounder {
   pub readonly sun: read SunTable,
 
+  // What each point may lose.
+  pub readonly limits: List<MonthlyLight>,
+
   // For each direction, how much of an unshaded point's allowance it would use in its worst month.
   // This only guides choices. Whether a loss is allowed is always decided from the table itself.
   pub readonly burdens: List<Int>,
 
-  // The directions from the lightest burden to the heaviest, and each one's place in that list.
-  lightest_first: List<Size>,
-  ranks: List<Size>,
+  // Each direction's place, from the lightest burden to the heaviest.
+  ranks: List<F64>,
 }
 
-// Working space that's reused from one point to the next.
-pub type Corrections {
-  // The directions in which the decoded mask differs from the shared one.
-  pub readonly flips: List<u64>,
-
-  // The directions that would be lost, with each bit at its direction's rank.
-  lost_by_rank: List<u64>,
-}
-
-pub fn Corrections.new(directions: Size) -> Corrections {
-  words = words_for(directions)
-  Corrections { flips: List.filled(words, u64(0)), lost_by_rank: List.filled(words, u64(0)) }
-}
-
-pub fn Rounder.new(sun: SunTable, allowance: Allowance) -> Rounder {
+pub fn Rounder.new(
+  sun: SunTable,
+  allowance: Allowance,
+  take limits: List<MonthlyLight>,
+) -> Rounder {
   limit = allowance.limit(sun.open_sky)
   burdens = sun.rows.map(light => burden(light, limit))
   var lightest_first = List<Size>.filled_by(burdens.size, direction => direction)
   lightest_first.sort_by_int(direction => burdens[direction])
-  var ranks = List<Size>.filled(burdens.size, 0)
-  for rank, direction in lightest_first { ranks[direction] = rank }
-  Rounder { sun, burdens, lightest_first, ranks }
+  var ranks = List.filled(burdens.size, 0.0)
+  for rank, direction in lightest_first { ranks[direction] = F64(rank) }
+  Rounder { sun, limits, burdens, ranks }
 }
 
 fn burden(light: MonthlyLight, limit: MonthlyLight) -> Int {
@@ -53,48 +49,50 @@ fn burden(light: MonthlyLight, limit: MonthlyLight) -> Int {
   worst
 }
 
-// Finds the corrections that a point needs if it uses `shared`, and returns how many there are.
-// They block all that `mask` blocks, and reopen enough that the loss is within `limit`.
-pub simd fn Rounder.correct(
-  self,
-  shared: [u64],
-  mask: [u64],
-  limit: MonthlyLight,
-  edit corrections: Corrections,
-) -> Size {
-  require shared.size == mask.size, corrections.flips.size == mask.size
+// Finds the corrections that a tally's points need, given which disputes the shared mask has open.
+// They block all that a point has blocked, and reopen enough that its loss is within its limit. The
+// result is laid out like the tally's columns.
+pub simd fn Rounder.flips(self, tally: Tally, is_shared: [Bool]) -> List<u64> {
+  require is_shared.size == tally.directions.size
 
-  var count = 0
-  for i, edit word in corrections.flips {
-    word = shared[i] & ~mask[i]
-    count += word.count_ones()
+  simd512.enable()
+  var flips = List.filled(tally.columns.size, u64(0))
+  for word, lanes in tally.first_lanes(tally.points.size) {
+    columns = tally.columns_at(word)
+    for i, edit flip in flips.chunk(word, is_shared.size) {
+      flip = if is_shared[i] { lanes & ~columns[i] } else { 0 }
+    }
   }
 
-  lost = @sun.light_through(mask.size, i => mask[i] & ~shared[i])
-  if is_within(lost, limit) { return count }
-
   // Giving up the dimmest directions first leaves only a few bright ones to reopen.
-  corrections.lost_by_rank.fill(0)
-  each_bit(
-    mask.size,
-    i => mask[i] & ~shared[i],
-    direction => { flip_bit(edit corrections.lost_by_rank, @ranks[direction]) },
-  )
+  lost = positions_where(is_shared.size, i => not is_shared[i])
+  var order = rising_order(lost.map(i => @ranks[tally.directions[i]]))
+  for edit i in order { i = lost[i] }
+  spared = @spared_by_all(tally, order)
+  if spared == order.size { return flips }
 
-  var slack = limit
-  each_bit(
-    mask.size,
-    i => corrections.lost_by_rank[i],
-    rank => {
-      direction = @lightest_first[rank]
-      if not spend(edit slack, @sun.rows[direction]) {
-        flip_bit(edit corrections.flips, direction)
-        count += 1
-      }
-    },
-  )
+  for block, points in tally.points.chunks(slack_lanes) {
+    var slack = full_slack(@limits, points)
+    for i in order[..spared] {
+      spend_in(edit slack, @sun.rows[tally.directions[i]], tally.open_in_block(block, i))
+    }
 
-  count
+    edit block_flips = flips.chunk(block >> 2, is_shared.size)
+    for i in order[spared..] {
+      (light, open) = (@sun.rows[tally.directions[i]], tally.open_in_block(block, i))
+      spenders = open & can_spare(slack, light)
+      spend_in(edit slack, light, spenders)
+      block_flips[i] |= u64(open ^ spenders) << ((block & 3) * slack_lanes)
+    }
+  }
+
+  flips
+}
+
+// Returns how many of the first disputes every member could lose together. Those need no test.
+pub inline fn Rounder.spared_by_all(self, tally: Tally, order: [u32]) -> Size {
+  var slack = least_limit(@limits, tally.points)
+  order.find_where(i => not spend(edit slack, @sun.rows[tally.directions[i]])) else order.size
 }
 
 pub inline fn is_within(light: MonthlyLight, limit: MonthlyLight) -> Bool {

@@ -1,9 +1,14 @@
+// Returns the flips for one point, with every direction taken as a dispute.
 fn flips(rows: List<MonthlyLight>, shared: u64, mask: u64, limit: MonthlyLight) -> u64 {
   sun = SunTable.new(rows)
-  var corrections = Corrections.new(rows.size)
-  count = Rounder.new(sun, :fixed(limit)).correct([shared], [mask], limit, edit corrections)
-  expect count == corrections.flips[0].count_ones()
-  corrections.flips[0]
+  directions = List<Size>.filled_by(rows.size, direction => direction)
+  columns = directions.map(direction => (mask >> direction) & 1)
+  tally = Tally { points: [0], directions, open_counts: columns.map(bit => Int(bit)), columns }
+  is_shared = directions.map(direction => (shared >> direction) & 1 == 1)
+  found = Rounder.new(sun, :fixed(limit), [limit]).flips(tally, is_shared)
+  flipped = directions.sum(direction => found[direction] << direction)
+  expect tally.count_by_lane(found) == [flipped.count_ones()]
+  flipped
 }
 
 fn steady(amounts: [u32]) -> List<MonthlyLight> { amounts.map(amount => [amount; months]) }

@@ -87,3 +87,42 @@ pub simd fn Tally.select(self, lanes: [u64]) -> Tally {
     columns,
   }
 }
+
+// Returns how many bits each lane has set, in columns that are laid out like the tally's.
+pub fn Tally.count_by_lane(self, columns: [u64]) -> List<Int> {
+  @weigh_by_lane(columns, List.filled(@directions.size, i16(1)))
+}
+
+// Returns the total weight of each lane's bits, in columns that are laid out like the tally's.
+pub simd fn Tally.weigh_by_lane(self, columns: [u64], weights: [i16]) -> List<Int> {
+  simd512.enable()
+  var totals = List<Int>()
+  totals.reserve(@words() * 64)
+  for word in 0..@words() {
+    totals.extend(weigh(columns.chunk(word, weights.size), weights))
+  }
+
+  totals.truncate(@points.size)
+  totals
+}
+
+// Returns the total weight of the columns that have each lane set. No weight is further from 0 than
+// 15, so the sums of 2,048 columns fit in 16 bits.
+pub inline fn weigh(columns: [u64], weights: [i16]) -> [Int; 64] {
+  require columns.size == weights.size
+
+  var totals = [0; 64]
+  for first in 0..columns.size by 2048 {
+    var sums = [i16(0); 64]
+    for i in first..min(first + 2048, columns.size) {
+      (column, weight) = (columns[i], weights[i])
+      for k in 0..64 {
+        sums[k] = if (column >> k) & 1 == 1 { sums[k] +% weight } else { sums[k] }
+      }
+    }
+
+    for k in 0..64 { totals[k] = totals[k] +% Int(sums[k]) }
+  }
+
+  totals
+}

@@ -70,10 +70,16 @@ pub inline fn Frame.lanes(self) -> u64 {
   lanes
 }
 
+// Visits each row that's on the roof, with its first lane, its first point and its size.
+pub inline fn Frame.each_row(self, visit: fn(Size, Size, Size)) {
+  for row in 0..@height {
+    visit(row << @shift, @first_point + row * @roof_width, @width)
+  }
+}
+
 // Visits each lane that's on the roof, with its point.
 pub inline fn Frame.each_point(self, visit: fn(Size, Size)) {
-  for row in 0..@height {
-    (lane, point) = (row << @shift, @first_point + row * @roof_width)
-    for column in 0..@width { visit(lane + column, point + column) }
-  }
+  @each_row((lane, point, size) => {
+    for column in 0..size { visit(lane + column, point + column) }
+  })
 }
