@@ -4,22 +4,35 @@
 // On the way back up, two halves are joined again if one shared mask makes them smaller than two.
 // No point is compared with every cluster, so even masks that have nothing in common take about
 // n log n time. Nothing here affects safety, only size.
+//
+// Large groups are split tile by tile. A smaller one is tallied once, and its halves' tallies are
+// selected from that. Both ways give the same clusters.
 
+import masks
 import parallel
-import ./bits { words_for }
+import ./bits { bits_to_choose, positions_where, words_for }
 import ./difference { Weights }
+import ./gathering { Gatherer, Part, parts_of }
+import ./group { Group, sample_places, sample_size }
 import ./refining { Clustering }
-import ./representative { Cluster, Job }
+import ./representative { Job, Representative }
 import ./sun { months }
-
-// Large groups are judged by this many of their members.
-const sample_size = 32
+import ./tally { Tally }
+import ./tiling { Tiling }
 
 // From this depth on, groups are cut in half, so that a run of lopsided splits can't go on.
 const max_free_depth = 32
 
+// Larger groups are only tallied if their sample could share a mask.
+const max_tally_size = 512
+
 // Smaller groups aren't worth a second thread.
 const min_parallel_size = 256
+
+// Up to this size, a sample's poles are found without giving it a tally of its own.
+const max_direct_poles_size = 64
+
+data Cluster { members: List<Size>, representative: Representative }
 
 type Search {
   job: read Job,
@@ -30,94 +43,158 @@ type Search {
 }
 
 pub fn find_clusters(job: Job) -> Clustering {
-  points = List<Size>.filled_by(job.masks.points(), point => point)
-  if points.is_empty() { return Clustering { choices: [], count: 0 } }
+  tiling = job.masks.tiling
+  if tiling.tiles() == 0 { return Clustering { choices: [], count: 0 } }
   mask_bits = words_for(job.masks.directions) * 64 + months * 32
-  correction_bits = u64(2 * job.masks.directions - 1).bit_width()
-  clusters = Search {
+  search = Search {
     job,
     weights: Weights.new(job.rounder.burdens),
-    mask_price: mask_bits / correction_bits,
-  }.clusters(points, 0)
+    mask_price: mask_bits / bits_to_choose(2 * job.masks.directions),
+  }
 
-  var choices = List.filled(points.size, u32(0)), closed = List<List<u64>>()
-  for cluster in take clusters {
+  roof = List.filled_by(tiling.tiles(), tile => Part { tile, lanes: tiling.frame(tile).lanes() })
+  var choices = List.filled(job.masks.points(), u32(0)), closed = List<List<u64>>()
+  for cluster in take search.in_tiles(roof, 0) {
     for point in cluster.members { choices[point] = u32(closed.size) }
-    closed.push(take cluster.closed)
+    closed.push(take cluster.representative.closed)
   }
 
   Clustering { choices, count: closed.size, closed }
 }
 
-// allow(may-not-terminate): every split shrinks a group, and past max_free_depth it halves it.
-fn Search.clusters(self, members: [Size], depth: Int) -> List<Cluster> {
-  sample = sample_of(members)
-  if members.size == sample.size or @job.cluster(sample).corrections <= @mask_price {
-    whole = @job.cluster(members)
-    if whole.corrections <= @mask_price { return [whole] }
-  }
-
-  (near, far) = @split(members, sample, depth)
-  (first, second) = if members.size < min_parallel_size {
-    (@clusters(near, depth + 1), @clusters(far, depth + 1))
-  } else {
-    parallel.both_complete(() => @clusters(near, depth + 1), () => @clusters(far, depth + 1))
-  }
-
-  if first.size == 1 and second.size == 1 {
-    whole = @job.cluster(members)
-    if whole.corrections <= first[0].corrections + second[0].corrections + @mask_price {
-      return [whole]
+// allow(may-not-terminate): it goes no deeper than max_free_depth.
+fn Search.in_tiles(self, parts: [Part], depth: Int) -> List<Cluster> {
+  (near, far) = @split_tiles(parts, depth) else return @in_tally(Group.new(@gather(parts)), depth)
+  (first, second) =
+    parallel.both_complete(() => @in_tiles(near, depth + 1), () => @in_tiles(far, depth + 1))
+  if @join_limit(first, second) is some(limit) {
+    tally = @gather(parts)
+    whole = @job.represent(tally)
+    if whole.corrections <= limit {
+      return [Cluster { members: tally.points, representative: whole }]
     }
   }
 
   first + second
 }
 
-// Divides two or more members into two groups, neither of them empty.
-fn Search.split(self, members: [Size], sample: [Size], depth: Int) -> (List<Size>, List<Size>) {
-  var poles = @poles(sample)
+// Returns none if the group needs a tally.
+fn Search.split_tiles(self, parts: [Part], depth: Int) -> (List<Part>, List<Part>)? {
+  size = parts.sum(part => part.lanes.count_ones())
+  if size <= max_tally_size or depth >= max_free_depth { return none }
+  tiling = @job.masks.tiling
+  sample = Group.new(@gather(parts_of(tiling, points_at(tiling, parts, sample_places(size)))))
+  if @is_cheap(sample.tally) { return none }
+  (a, b) = try @weights.poles(sample.tally, sample.order)
+  @weights.divider(sample.tally, sample.order[a], sample.order[b]).divide(@job.masks.tiles, parts)
+}
+
+// allow(may-not-terminate): every split shrinks a group, and past max_free_depth it halves it.
+fn Search.in_tally(self, take group: Group, depth: Int) -> List<Cluster> {
+  fewest = @job.fewest_corrections(group.tally)
+  var whole: Representative? = none
+  if fewest <= @mask_price {
+    representative = @job.represent(group.tally)
+    if representative.corrections <= @mask_price and @has_cheap_sample(group) {
+      return [Cluster { members: take group.tally.points, representative }]
+    }
+
+    whole = representative
+  }
+
+  (near, far) = @split(group, depth)
+  (first, second) = if group.order.size < min_parallel_size {
+    (@in_tally(group.select(near), depth + 1), @in_tally(group.select(far), depth + 1))
+  } else {
+    parallel.both_complete(
+      () => @in_tally(group.select(near), depth + 1),
+      () => @in_tally(group.select(far), depth + 1),
+    )
+  }
+
+  if @join_limit(first, second) is some(limit) and fewest <= limit {
+    representative = whole else @job.represent(group.tally)
+    if representative.corrections <= limit {
+      return [Cluster { members: take group.tally.points, representative }]
+    }
+  }
+
+  first + second
+}
+
+// Returns the lanes of two groups, neither of them empty. There are at least two members.
+fn Search.split(self, group: Group, depth: Int) -> (List<u32>, List<u32>) {
+  var ordered = copy group.order
+  if @poles(group) is some((a, b)) {
+    leanings = @weights.leanings(group.tally, a, b)
+    if depth < max_free_depth {
+      near = positions_where(ordered.size, i => leanings[ordered[i]] <= 0)
+      far = positions_where(ordered.size, i => leanings[ordered[i]] > 0)
+      return (near.map(i => ordered[i]), far.map(i => ordered[i]))
+    }
+
+    ordered.sort_by_int(lane => leanings[lane])
+  }
+
+  (ordered[..ordered.size / 2], ordered[ordered.size / 2..])
+}
+
+// Returns the lanes of two members that are far apart, or none if they're all alike.
+fn Search.poles(self, group: Group) -> (u32, u32)? {
+  lanes = group.sample()
+  found = if group.order.size <= max_direct_poles_size {
+    @weights.poles(group.tally, lanes)
+  } else {
+    sample = group.select(lanes)
+    @weights.poles(sample.tally, sample.order)
+  }
+
+  if found is some((a, b)) { return (lanes[a], lanes[b]) }
 
   // The members that differ from the rest can be too few to show up in the sample.
-  if @weights.difference(poles.0, poles.1) == 0 { poles = @poles(members) }
-  (a, b) = poles
-  if depth < max_free_depth {
-    (near, far) = @divide(members, a, b)
-    if not far.is_empty() { return (near, far) }
+  (a, b) = try @weights.poles(group.tally, group.order)
+  (group.order[a], group.order[b])
+}
+
+// If two halves are one cluster each, returns the most corrections that are worth joining them.
+fn Search.join_limit(self, first: [Cluster], second: [Cluster]) -> Int? {
+  if first.size > 1 or second.size > 1 { return none }
+  first[0].representative.corrections + second[0].representative.corrections + @mask_price
+}
+
+fn Search.has_cheap_sample(self, group: Group) -> Bool {
+  group.order.size <= sample_size or @is_cheap(group.select(group.sample()).tally)
+}
+
+fn Search.is_cheap(self, tally: Tally) -> Bool {
+  @job.fewest_corrections(tally) <= @mask_price and @job.represent(tally).corrections <= @mask_price
+}
+
+fn Search.gather(self, parts: [Part]) -> Tally {
+  var gatherer = Gatherer.new(@job.masks)
+  gatherer.tally(parts)
+}
+
+// Returns the points at some rising places among the parts' points, counting row by row.
+simd fn points_at(tiling: Tiling, parts: [Part], places: [Size]) -> List<Size> {
+  var points = List<Size>(), passed = 0, start = 0
+  while points.size < places.size {
+    band_end = (parts[start].tile / tiling.tiles_across + 1) * tiling.tiles_across
+    band = parts[start..start + parts[start..].partition_point(part => part.tile < band_end)]
+    start += band.size
+    for row in tiling.rows() {
+      for part in band {
+        count = (part.lanes & row).count_ones()
+        while points.size < places.size and places[points.size] < passed + count {
+          var lanes = part.lanes & row
+          for _ in passed..places[points.size] { lanes = masks.clear_first_set_bit(lanes) }
+          points.push(tiling.frame(part.tile).point(masks.first_set_bit(lanes)))
+        }
+
+        passed += count
+      }
+    }
   }
 
-  ordered = members.sorted_by(point => @leaning(point, a, b))
-  (ordered[..members.size / 2], ordered[members.size / 2..])
-}
-
-fn Search.divide(self, members: [Size], a: [u64], b: [u64]) -> (List<Size>, List<Size>) {
-  var near = List<Size>(), far = List<Size>()
-  for point in members {
-    if @leaning(point, a, b) <= 0 { near.push(point) } else { far.push(point) }
-  }
-
-  (near, far)
-}
-
-// Is negative if a point's mask is nearer to a, and positive if it's nearer to b.
-fn Search.leaning(self, point: Size, a: [u64], b: [u64]) -> Int {
-  mask = @job.mask(point)
-  @weights.difference(mask, a) - @weights.difference(mask, b)
-}
-
-// Returns two of the points' masks that are far apart.
-fn Search.poles(self, points: [Size]) -> (List<u64>, List<u64>) {
-  a = @farthest(points, @job.mask(points[0]))
-  (a, @farthest(points, a))
-}
-
-fn Search.farthest(self, points: [Size], from: [u64]) -> List<u64> {
-  point = points.max_by(point => @weights.difference(@job.mask(point), from))
-    else panic("a group has members")
-  @job.mask(point)
-}
-
-fn sample_of(members: [Size]) -> List<Size> {
-  count = min(members.size, sample_size)
-  List<Size>.filled_by(count, i => members[i * members.size / count])
+  points
 }

@@ -1,7 +1,13 @@
-// How far apart two masks are, with each changed bit judged by the sunlight that it stands for.
+// How far apart masks are, with each changed bit judged by the sunlight that it stands for. A group
+// is split around two poles, which are members that are far apart.
 
-import ./bits { words_for }
+import masks
+import cpu/simd512
+import ./bits { positions_where, words_for }
+import ./gathering { Part }
 import ./rounding { full_burden }
+import ./tally { Tally, weigh }
+import ./tile { Tile }
 
 const planes = 4
 
@@ -9,31 +15,158 @@ const planes = 4
 // weights stop growing there.
 const max_weight = (1 << planes) - 1
 
-// For each word of a mask, plane k has bit k of the weights of that word's 64 directions. So a
-// weighted sum over 64 directions takes just four bit counts.
-pub type Weights { words: List<[u64; planes]> }
+pub type Weights { by_direction: List<i16> }
 
 // Any direction with some sunlight weighs at least 1.
 pub fn Weights.new(burdens: [Int]) -> Weights {
-  var words = List.filled(words_for(burdens.size), [u64(0); planes])
-  for direction, burden in burdens {
-    weight = (min(burden, full_burden) * max_weight).ceil_div(full_burden)
-    for k in 0..planes {
-      words[direction / 64][k] |= u64((weight >> k) & 1) << (direction % 64)
+  by_direction = burdens.map(burden => {
+    i16((min(burden, full_burden) * max_weight).ceil_div(full_burden))
+  })
+
+  Weights { by_direction }
+}
+
+// Returns the total weight of the directions in which each lane differs from the lane `from`.
+pub simd fn Weights.differences(self, tally: Tally, from: Size) -> List<Int> {
+  columns = tally.columns_at(from >> 6)
+  var weights = tally.directions.map(direction => @by_direction[direction]), base = 0
+  for i, edit weight in weights {
+    is_open = (columns[i] >> (from & 63)) & 1 == 1
+    base = base +% if is_open { Int(weight) } else { 0 }
+    weight = if is_open { 0 -% weight } else { weight }
+  }
+
+  var totals = tally.weigh_by_lane(tally.columns, weights)
+  for edit total in totals { total = total +% base }
+  totals
+}
+
+// Returns the places in `lanes` of two masks that are far apart, or none if they're all alike.
+pub fn Weights.poles(self, tally: Tally, lanes: [u32]) -> (Size, Size)? {
+  (a, distance) = @farthest(tally, lanes, 0)
+  if distance == 0 { return none }
+  (a, @farthest(tally, lanes, a).0)
+}
+
+fn Weights.farthest(self, tally: Tally, lanes: [u32], from: Size) -> (Size, Int) {
+  differences = @differences(tally, lanes[from])
+  place = lanes.find_max_by(lane => differences[lane]) else panic("a group has members")
+  (place, differences[lanes[place]])
+}
+
+// The disputes in which two poles differ. A weight is positive if it's the second pole that has the
+// direction open, and negative if it's the first.
+data Contrast { disputes: List<u32>, weights: List<i16> }
+
+inline fn Weights.contrast(self, tally: Tally, a: Size, b: Size) -> Contrast {
+  (at_a, at_b) = (tally.columns_at(a >> 6), tally.columns_at(b >> 6))
+  disputes =
+    positions_where(at_a.size, i => ((at_a[i] >> (a & 63)) ^ (at_b[i] >> (b & 63))) & 1 == 1)
+  weights = disputes.map(i => {
+    sign = i16((at_b[i] >> (b & 63)) & 1) * 2 - 1
+    @by_direction[tally.directions[i]] * sign
+  })
+
+  Contrast { disputes, weights }
+}
+
+// For each lane, returns its difference from the lane `a`, less its difference from the lane `b`.
+pub simd fn Weights.leanings(self, tally: Tally, a: Size, b: Size) -> List<Int> {
+  contrast = @contrast(tally, a, b)
+  var columns = List.filled(tally.words() * contrast.disputes.size, u64(0))
+  for word in 0..tally.words() {
+    source = tally.columns_at(word)
+    for k, edit column in columns.chunk(word, contrast.disputes.size) {
+      column = source[contrast.disputes[k]]
     }
   }
 
-  Weights { words }
+  base = contrast.weights.sum(weight => Int(weight))
+  var totals = tally.weigh_by_lane(columns, contrast.weights)
+  for edit total in totals { total = 2 *% total -% base }
+  totals
 }
 
-// Returns the total weight of the directions in which two masks differ.
-pub simd fn Weights.difference(self, a: [u64], b: [u64]) -> Int {
-  require a.size == @words.size, b.size == @words.size
+// Two poles, in a form that divides a tile's points between them without a tally.
+pub type Divider {
+  // Each direction's weight as in a Contrast, or 0 if the poles agree.
+  weights: List<i16>,
 
+  // For each word of a mask, plane k has bit k of the size of its 64 directions' weights. So a
+  // weighted sum over 64 directions takes just four bit counts.
+  planes: [List<u64>; planes],
+
+  // The directions that only the first pole has open, and the difference between the poles.
+  only_first: List<u64>,
+  distance: Int,
+}
+
+pub fn Weights.divider(self, tally: Tally, a: Size, b: Size) -> Divider {
+  blank = List.filled(words_for(@by_direction.size), u64(0))
+  var divider = Divider {
+    weights: List.filled(@by_direction.size, i16(0)),
+    planes: [blank; planes],
+    only_first: blank,
+    distance: 0,
+  }
+
+  contrast = @contrast(tally, a, b)
+  for k, weight in contrast.weights {
+    direction = tally.directions[contrast.disputes[k]]
+    (word, bit, size) = (direction >> 6, direction & 63, Int(weight).abs())
+    divider.weights[direction] = weight
+    for plane in 0..planes {
+      divider.planes[plane][word] |= u64((size >> plane) & 1) << bit
+    }
+
+    divider.only_first[word] |= u64(weight < 0) << bit
+    divider.distance += size
+  }
+
+  divider
+}
+
+// Returns the points that are nearer to the second pole, after the rest.
+pub simd fn Divider.divide(self, tiles: [Tile], parts: [Part]) -> (List<Part>, List<Part>) {
+  simd512.enable()
+  var near = List<Part>(), far = List<Part>()
+  for part in parts {
+    lanes = @nearer_to_second(tiles[part.tile]) & part.lanes
+    if lanes != part.lanes {
+      near.push(Part { tile: part.tile, lanes: part.lanes ^ lanes })
+    }
+
+    if lanes != 0 { far.push(Part { tile: part.tile, lanes }) }
+  }
+
+  (near, far)
+}
+
+// A point is nearer to the second pole if it agrees with it on over half of the poles' difference.
+// Most tiles lie wholly on one side, however their varying directions go.
+inline fn Divider.nearer_to_second(self, tile: Tile) -> u64 {
+  only_first = @only_first[..]
+  (open, varying) = (tile.open[..only_first.size], tile.varying[..only_first.size])
+  least = @weight_of(i => (open[i] ^ only_first[i]) & ~varying[i])
+  if 2 * least > @distance { return u64.max_value() }
+  if 2 * (least + @weight_of(i => varying[i])) <= @distance { return 0 }
+
+  base = least + @weight_of(i => varying[i] & only_first[i])
+  counted = positions_where(tile.directions.size, i => @weights[tile.directions[i]] != 0)
+  sums = weigh(counted.map(i => tile.columns[i]), counted.map(i => @weights[tile.directions[i]]))
+  threshold = @distance / 2 - base
+  masks.bitmask_x64(lane => sums[lane] > threshold)
+}
+
+inline fn Divider.weight_of(self, word_at: fn(Size) -> u64) -> Int {
+  size = @only_first.size
+  (ones, twos) = (@planes[0][..size], @planes[1][..size])
+  (fours, eights) = (@planes[2][..size], @planes[3][..size])
   var total = 0
-  for i, word in @words {
-    changed = a[i] ^ b[i]
-    for k in 0..planes { total = total +% ((changed & word[k]).count_ones() << k) }
+  for i in 0..size {
+    word = word_at(i)
+    total = total +% (word & ones[i]).count_ones() +% ((word & twos[i]).count_ones() << 1)
+    total = total +% ((word & fours[i]).count_ones() << 2) +% ((word & eights[i]).count_ones() << 3)
   }
 
   total

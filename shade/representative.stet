@@ -4,7 +4,7 @@ import parallel
 import cpu/simd512
 import ./allowance { Allowance }
 import ./bits { flip_bit, set_bit, words_for }
-import ./gathering { Gatherer, parts_of }
+import ./gathering { Gatherer }
 import ./ordering { rising_order }
 import ./rounding { Rounder }
 import ./slack { Slack, can_spare, full_slack, slack_lanes, spend_in }
@@ -16,7 +16,7 @@ import ./sun { SunTable, months }
 const batch_size = 16
 
 // The points that are being packed, and what each of them may lose.
-pub data Job { masks: read SkyMasks, rows: List<u64>, rounder: Rounder }
+pub data Job { masks: read SkyMasks, rounder: Rounder }
 
 pub fn Job.new(masks: SkyMasks, sun: SunTable, allowance: Allowance) -> Job {
   var limits = List.filled(masks.points(), [u32(0); months])
@@ -27,11 +27,7 @@ pub fn Job.new(masks: SkyMasks, sun: SunTable, allowance: Allowance) -> Job {
     for edit limit in band_limits { limit = allowance.limit(limit) }
   })
 
-  Job { masks, rows: masks.rows(), rounder: Rounder.new(sun, allowance, limits) }
-}
-
-pub inline fn Job.mask(self, point: Size) -> [u64] {
-  @rows.chunk(point, words_for(@masks.directions))
+  Job { masks, rounder: Rounder.new(sun, allowance, limits) }
 }
 
 // Does some work for each cluster, on every core.
@@ -51,20 +47,8 @@ pub inline fn Job.map_clusters<T>(
   results
 }
 
-// Some points, the directions that they close, and about how many corrections they need in all.
-pub data Cluster { members: List<Size>, closed: List<u64>, corrections: Size }
-
 // A group's shared mask has every direction that any member has open, except these.
 pub data Representative { closed: List<u64>, corrections: Size }
-
-pub fn Job.cluster(self, members: [Size]) -> Cluster {
-  require not members.is_empty()
-
-  var gatherer = Gatherer.new(@masks)
-  tally = gatherer.tally(parts_of(@masks.tiling, members))
-  representative = @represent(tally)
-  Cluster { members, closed: representative.closed, corrections: representative.corrections }
-}
 
 // Starts from every direction that any member has open, which loses no sunlight. Then it closes
 // each disputed direction if that saves corrections. The members that have it blocked no longer
@@ -95,6 +79,36 @@ pub simd fn Job.represent(self, tally: Tally) -> Representative {
   }
 
   Representative { closed, corrections }
+}
+
+// Returns a number of corrections that no shared mask can get under, for much less work than
+// `represent` takes.
+//
+// A dispute that stays open costs a correction for each member that has it blocked. If it's closed,
+// each member that has it open either needs a correction or loses its sunlight. Suppose that a
+// member were charged `price` corrections for losing a whole allowance, with no limit on what it
+// lost. The cheapest choice for each dispute is then plain, and a real mask is charged at most
+// `price` for each member beyond its corrections. That gives a bound for any price, so this tries
+// several.
+pub simd fn Job.fewest_corrections(self, tally: Tally) -> Int {
+  simd512.enable()
+  prices: [F64; 8] = [0.0625, 0.25, 1.0, 2.0, 4.0, 8.0, 24.0, 64.0]
+  size = F64(tally.points.size)
+  var charges = [0.0; 8]
+  for i, direction in tally.directions {
+    (open, share) = (F64(tally.open_counts[i]), @rounder.shares[direction])
+    if_open = size - open
+    for k in 0..8 {
+      charge = prices[k] * share
+      if_closed = open * if charge < 1.0 { charge } else { 1.0 }
+      charges[k] += if if_closed < if_open { if_closed } else { if_open }
+    }
+  }
+
+  // The margin is far more than these sums can have been rounded by.
+  var fewest = 0.0
+  for k in 0..8 { fewest = max(fewest, charges[k] * 0.9999 - prices[k] * size) }
+  fewest.to_int() else panic("a count is finite")
 }
 
 // Puts first the disputes that save the most corrections for their sunlight, so that they get the

@@ -1,3 +1,5 @@
+import ./gathering { parts_of }
+
 // Every direction gives the same sunlight in each month.
 fn represent(lights: [u32], limit: u32, bytes: [u8]) -> (u64, Size) {
   require not bytes.is_empty()
@@ -32,4 +34,21 @@ test "groups are tallied across the edges of words" {
   odd_one = each(0, 62, size - 1)
   bytes = List<u8>.filled_by(size, point => if point == odd_one { 0b10 } else { 0b01 })
   expect represent([1, 1], 0, bytes) == (0b01, 2)
+}
+
+test "no mask needs fewer corrections than the bound" (
+  lights: [u8; 8],
+  limit: u8,
+  first: u8,
+  rest: List<u8>,
+) {
+  bytes = concat([[first], rest])
+  sun = SunTable.new(lights.map(light => [u32(light); months]))
+  masks = SkyMasks.from_bytes(bytes.size, 1, 8, bytes)
+  for allowance in [Allowance.fixed([u32(limit); months]), :basis_points(Int(limit) * 39)] {
+    job = Job.new(masks, sun, allowance)
+    var gatherer = Gatherer.new(masks)
+    tally = gatherer.tally(parts_of(masks.tiling, List<Size>.filled_by(bytes.size, point => point)))
+    expect job.fewest_corrections(tally) <= job.represent(tally).corrections
+  }
 }

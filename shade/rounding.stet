@@ -21,6 +21,10 @@ pub type Rounder {
   // This only guides choices. Whether a loss is allowed is always decided from the table itself.
   pub readonly burdens: List<Int>,
 
+  // For each direction, the mean over the months of how much of that allowance it would use. It's
+  // infinite if no point can spare the direction.
+  pub readonly shares: List<F64>,
+
   // Each direction's place, from the lightest burden to the heaviest.
   ranks: List<F64>,
 }
@@ -36,7 +40,7 @@ pub fn Rounder.new(
   lightest_first.sort_by_int(direction => burdens[direction])
   var ranks = List.filled(burdens.size, 0.0)
   for rank, direction in lightest_first { ranks[direction] = F64(rank) }
-  Rounder { sun, limits, burdens, ranks }
+  Rounder { sun, limits, burdens, shares: sun.rows.map(light => share(light, limit)), ranks }
 }
 
 fn burden(light: MonthlyLight, limit: MonthlyLight) -> Int {
@@ -47,6 +51,13 @@ fn burden(light: MonthlyLight, limit: MonthlyLight) -> Int {
   }
 
   worst
+}
+
+fn share(light: MonthlyLight, limit: MonthlyLight) -> F64 {
+  if not is_within(light, limit) { return F64.infinity() }
+  var total = 0.0
+  for month in 0..months { total += F64(light[month]) / F64(max(limit[month], 1)) }
+  total / F64(months)
 }
 
 // Finds the corrections that a tally's points need, given which disputes the shared mask has open.

@@ -3,7 +3,7 @@
 import parallel
 import ./bits { flip_bit, has_bit, words_for }
 import ./sun { MonthlyLight, SunTable, months }
-import ./tile { Block, Tile }
+import ./tile { Tile }
 import ./tiling { Tiling }
 
 // With up to 2^32 of sunlight at each point, this many points keep every total within an Int.
@@ -144,21 +144,6 @@ internal fn SkyMasks.read_lights(self, sun: SunTable, band: Size, edit lights: [
       for month in 0..months { light[month] = by_lane[month][lane] }
     })
   }
-}
-
-// Returns every mask in full, row by row.
-internal fn SkyMasks.rows(self) -> List<u64> {
-  words = words_for(@directions)
-  var rows = List.filled(@points() * words, u64(0))
-  var blocks = List<Block>.filled(words.ceil_div(8), [[0; 8]; 64])
-  for number, tile in @tiles {
-    tile.unpack(edit blocks)
-    @tiling.frame(number).each_point((lane, point) => {
-      for i in 0..words { rows[point * words + i] = blocks[i / 8][lane][i % 8] }
-    })
-  }
-
-  rows
 }
 
 // Besides limiting the points, this keeps the position of every bit of every mask within a Size.

@@ -39,6 +39,11 @@ pub fn Tiling.tiles(self) -> Size { @tiles_across * @bands }
 // Returns the number of points in a band. The last band may have fewer.
 pub fn Tiling.band_size(self) -> Size { @width * (64 >> @shift) }
 
+// Returns the lanes of each of a tile's rows.
+pub fn Tiling.rows(self) -> List<u64> {
+  List.filled_by(64 >> @shift, row => first_bits(1 << @shift) << (row << @shift))
+}
+
 // Returns a point's tile and lane.
 pub fn Tiling.locate(self, point: Size) -> (Size, Size) {
   (x, y) = (point % @width, point / @width)
