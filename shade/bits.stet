@@ -26,23 +26,26 @@ pub inline fn set_bit(edit mask: [u64], direction: Size) {
   mask[direction / 64] |= u64(1) << (direction % 64)
 }
 
-// Visits the set bits of a mask in rising order. The mask is given a word at a time, so that one
-// such as `a & ~b` never has to be stored.
-pub inline fn each_bit(words: Size, word_at: fn(Size) -> u64, visit: fn(Size)) {
-  for i in 0..words {
-    var word = word_at(i)
-    while word != 0 {
-      visit(i * 64 + masks.first_set_bit(word))
-      word = masks.clear_first_set_bit(word)
-    }
+// Visits the set bits of a word in rising order.
+pub inline fn each_lane(word: u64, visit: fn(masks.Lane64)) {
+  var left = word
+  while left != 0 {
+    visit(masks.first_set_bit(left))
+    left = masks.clear_first_set_bit(left)
   }
 }
 
+// Visits the set bits of a mask in rising order. The mask is given a word at a time, so that one
+// such as `a & ~b` never has to be stored.
+pub inline fn each_bit(words: Size, word_at: fn(Size) -> u64, visit: fn(Size)) {
+  for i in 0..words { each_lane(word_at(i), bit => visit(i * 64 + bit)) }
+}
+
 // Returns the positions in 0..count that pass a test, with no branch on its answer.
-pub inline fn positions_where(count: Size, test: fn(Size) -> Bool) -> List<u32> {
-  var positions = List.filled(count, u32(0)), found = 0
+pub inline fn positions_where(count: Size, test: fn(Size) -> Bool) -> List<Size> {
+  var positions = List<Size>.filled(count, 0), found = 0
   for i in 0..count {
-    positions[found] = u32(i)
+    positions[found] = i
     found += Int(test(i))
   }
 
@@ -50,25 +53,10 @@ pub inline fn positions_where(count: Size, test: fn(Size) -> Bool) -> List<u32> 
   positions
 }
 
-// Returns the positions of a mask's set bits. It writes eight at a time, whether or not a word has
-// that many left, since a loop that stops after the last one ends unpredictably.
-pub inline fn set_bits(mask: [u64]) -> List<Size> {
-  count = mask.sum(word => word.count_ones())
-  var positions = List<Size>.filled(count + 8, 0), found = 0
-  for i, word in mask {
-    var left = word, at = found
-    found += word.count_ones()
-    while at < found {
-      edit eight = positions[at..at + 8]
-      for k in 0..8 {
-        eight[k] = i * 64 + masks.first_set_bit(left)
-        left = masks.clear_first_set_bit(left)
-      }
-
-      at += 8
-    }
-  }
-
-  positions.truncate(count)
-  positions
+// Returns the items at some positions.
+pub inline fn items_at<T: Plain>(items: [T], positions: [Size]) -> List<T> {
+  if positions.is_empty() { return [] }
+  var found = List.filled(positions.size, items[0])
+  for k, i in positions { found[k] = items[i] }
+  found
 }

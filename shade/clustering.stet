@@ -10,7 +10,7 @@
 
 import masks
 import parallel
-import ./bits { bits_to_choose, positions_where, words_for }
+import ./bits { bits_to_choose, items_at, positions_where, words_for }
 import ./difference { Weights }
 import ./gathering { Gatherer, Part, parts_of }
 import ./group { Group, sample_places, sample_size }
@@ -130,7 +130,7 @@ fn Search.split(self, group: Group, depth: Int) -> (List<u32>, List<u32>) {
     if depth < max_free_depth {
       near = positions_where(ordered.size, i => leanings[ordered[i]] <= 0)
       far = positions_where(ordered.size, i => leanings[ordered[i]] > 0)
-      return (near.map(i => ordered[i]), far.map(i => ordered[i]))
+      return (items_at(ordered, near), items_at(ordered, far))
     }
 
     ordered.sort_by_int(lane => leanings[lane])
@@ -172,7 +172,7 @@ fn Search.is_cheap(self, tally: Tally) -> Bool {
 
 fn Search.gather(self, parts: [Part]) -> Tally {
   var gatherer = Gatherer.new(@job.masks)
-  gatherer.tally(parts)
+  @job.tally(parts, edit gatherer)
 }
 
 // Returns the points at some rising places among the parts' points, counting row by row.

@@ -1,7 +1,7 @@
 // Works out the final shared masks and each point's corrections, and puts those in the roof's
 // order.
 
-import ./bits { each_bit, has_bit, positions_where }
+import ./bits { each_lane, has_bit, positions_where }
 import ./gathering { Gatherer, Part }
 import ./offers { Offers }
 import ./packed_numbers { Number }
@@ -31,14 +31,10 @@ pub fn code_points(job: Job, clustering: Clustering) -> Coding {
   for offer in offers.by_band.flatten() {
     frame = tiling.frame(offer.part.tile)
     var next = offer.first_lane
-    each_bit(
-      1,
-      _ => offer.part.lanes,
-      lane => {
-        lanes[frame.point(lane)] = next
-        next += 1
-      },
-    )
+    each_lane(offer.part.lanes, lane => {
+      lanes[frame.point(lane)] = next
+      next += 1
+    })
   }
 
   for point, choice in clustering.choices {
@@ -55,7 +51,7 @@ pub fn code_points(job: Job, clustering: Clustering) -> Coding {
 
 simd fn code_cluster(job: Job, parts: [Part], edit gatherer: Gatherer) -> CodedCluster {
   if parts.is_empty() { return CodedCluster {} }
-  tally = gatherer.tally(parts)
+  tally = job.tally(parts, edit gatherer)
   mask = job.shared_mask(tally, job.represent(tally))
   columns = job.rounder.flips(tally, tally.directions.map(direction => has_bit(mask, direction)))
 
@@ -71,14 +67,10 @@ simd fn code_cluster(job: Job, parts: [Part], edit gatherer: Gatherer) -> CodedC
     word_columns = columns.chunk(word, tally.directions.size)
     edit ends = starts[word * 64 + 1..]
     for i in positions_where(word_columns.size, i => word_columns[i] != 0) {
-      each_bit(
-        1,
-        _ => word_columns[i],
-        lane => {
-          flips[ends[lane]] = tally.directions[i]
-          ends[lane] += 1
-        },
-      )
+      each_lane(word_columns[i], lane => {
+        flips[ends[lane]] = tally.directions[i]
+        ends[lane] += 1
+      })
     }
   }
 

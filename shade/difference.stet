@@ -3,7 +3,7 @@
 
 import masks
 import cpu/simd512
-import ./bits { positions_where, words_for }
+import ./bits { items_at, positions_where, words_for }
 import ./gathering { Part }
 import ./rounding { full_burden }
 import ./tally { Tally, weigh }
@@ -29,7 +29,7 @@ pub fn Weights.new(burdens: [Int]) -> Weights {
 // Returns the total weight of the directions in which each lane differs from the lane `from`.
 pub simd fn Weights.differences(self, tally: Tally, from: Size) -> List<Int> {
   columns = tally.columns_at(from >> 6)
-  var weights = tally.directions.map(direction => @by_direction[direction]), base = 0
+  var weights = items_at(@by_direction, tally.directions), base = 0
   for i, edit weight in weights {
     is_open = (columns[i] >> (from & 63)) & 1 == 1
     base = base +% if is_open { Int(weight) } else { 0 }
@@ -56,7 +56,7 @@ fn Weights.farthest(self, tally: Tally, lanes: [u32], from: Size) -> (Size, Int)
 
 // The disputes in which two poles differ. A weight is positive if it's the second pole that has the
 // direction open, and negative if it's the first.
-data Contrast { disputes: List<u32>, weights: List<i16> }
+data Contrast { disputes: List<Size>, weights: List<i16> }
 
 inline fn Weights.contrast(self, tally: Tally, a: Size, b: Size) -> Contrast {
   (at_a, at_b) = (tally.columns_at(a >> 6), tally.columns_at(b >> 6))
@@ -153,7 +153,7 @@ inline fn Divider.nearer_to_second(self, tile: Tile) -> u64 {
 
   base = least + @weight_of(i => varying[i] & only_first[i])
   counted = positions_where(tile.directions.size, i => @weights[tile.directions[i]] != 0)
-  sums = weigh(counted.map(i => tile.columns[i]), counted.map(i => @weights[tile.directions[i]]))
+  sums = weigh(items_at(tile.columns, counted), counted.map(i => @weights[tile.directions[i]]))
   threshold = @distance / 2 - base
   masks.bitmask_x64(lane => sums[lane] > threshold)
 }

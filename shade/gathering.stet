@@ -2,7 +2,7 @@
 
 import masks as bit_masks
 import cpu/simd512
-import ./bits { each_bit, first_bits, set_bits, words_for }
+import ./bits { each_lane, first_bits, words_for }
 import ./sky_masks { SkyMasks }
 import ./squeeze { Squeeze }
 import ./tally { Tally }
@@ -35,15 +35,19 @@ pub type Gatherer {
 
   // For each direction, which parts of the batch lie in a tile where it's open at every point.
   open_parts: List<[u8; 64]>,
-  squeezed: List<u64>,
+
+  // The lanes of every combination of the batch's parts.
+  lanes_of: [u64; 1 << batch_size] = [0; 1 << batch_size],
+  in_batch: Int where 0 <= it <= batch_size = 0,
+  squeezed: List<u64> = [],
 }
 
 pub fn Gatherer.new(masks: SkyMasks) -> Gatherer {
+  words = words_for(masks.directions)
   Gatherer {
     masks,
-    varying: List.filled(masks.directions, u64(0)),
-    open_parts: List.filled(words_for(masks.directions), [u8(0); 64]),
-    squeezed: List.filled(masks.directions, u64(0)),
+    varying: List.filled(words * 64, u64(0)),
+    open_parts: List.filled(words, [u8(0); 64]),
   }
 }
 
@@ -53,28 +57,66 @@ pub simd fn Gatherer.tally(edit self, parts: [Part]) -> Tally {
 
   simd512.enable()
   points = @points_in(parts)
-  directions = @candidates(parts)
-  var columns = List.filled(words_for(points.size) * directions.size, u64(0))
+  candidates = @candidates(parts)
+  if points.size <= 64 and parts.size <= batch_size {
+    @in_one_batch(parts, points, candidates)
+  } else {
+    @in_batches(parts, points, candidates)
+  }
+}
 
-  // The lanes of every combination of the batch's parts.
-  var lanes_of = [u64(0); 1 << batch_size]
-  var in_batch = 0, next_lane = 0
+// The candidates that aren't disputed are dropped as they're read.
+inline fn Gatherer.in_one_batch(
+  edit self,
+  parts: [Part],
+  take points: List<Size>,
+  candidates: [u64],
+) -> Tally {
+  var next_lane = 0
+  for part in parts {
+    @add_to_batch(part, next_lane)
+    next_lane += part.lanes.count_ones()
+  }
+
+  var directions = List<Size>.filled(candidates.sum(word => word.count_ones()), 0)
+  var columns = List.filled(directions.size, u64(0)), count = 0
+  all_lanes = first_bits(points.size)
+  @end_batch(candidates, (direction, column) => {
+    (directions[count], columns[count]) = (direction, column)
+    count += Int(column -% 1 < all_lanes -% 1)
+  })
+
+  directions.truncate(count)
+  columns.truncate(count)
+  var open_counts = List.filled(count, 0)
+  for i, column in columns { open_counts[i] = column.count_ones() }
+  Tally { points, directions, open_counts, columns }
+}
+
+inline fn Gatherer.in_batches(
+  edit self,
+  parts: [Part],
+  take points: List<Size>,
+  candidates: [u64],
+) -> Tally {
+  var directions = List<Size>.filled(candidates.sum(word => word.count_ones()), 0)
+  var columns = List.filled(words_for(points.size) * directions.size, u64(0)), next_lane = 0
   for part in parts {
     var left = part.lanes
     while left != 0 {
       // A part that doesn't fit in the rest of a word is cut in two.
-      shift = next_lane & 63
-      lanes = lowest_set_bits(left, 64 - shift)
+      lanes = lowest_set_bits(left, 64 - (next_lane & 63))
       left ^= lanes
-      @add_to_batch(Part { tile: part.tile, lanes }, in_batch, shift)
-      placed = first_bits(lanes.count_ones()) << shift
-      for k in 0..1 << in_batch { lanes_of[(1 << in_batch) + k] = lanes_of[k] | placed }
-      in_batch += 1
-      word = next_lane >> 6
+      @add_to_batch(Part { tile: part.tile, lanes }, next_lane & 63)
+      edit word_columns = columns.chunk(next_lane >> 6, directions.size)
       next_lane += lanes.count_ones()
-      if in_batch == batch_size or next_lane & 63 == 0 or next_lane == points.size {
-        @end_batch(directions, lanes_of, edit columns.chunk(word, directions.size))
-        in_batch = 0
+      if @in_batch == batch_size or next_lane & 63 == 0 or next_lane == points.size {
+        var i = 0
+        @end_batch(candidates, (direction, column) => {
+          directions[i] = direction
+          word_columns[i] |= column
+          i += 1
+        })
       }
     }
   }
@@ -87,65 +129,72 @@ inline fn Gatherer.points_in(self, parts: [Part]) -> List<Size> {
   var points = List<Size>.filled(parts.sum(part => part.lanes.count_ones()), 0), filled = 0
   for part in parts {
     frame = @masks.tiling.frame(part.tile)
-    each_bit(
-      1,
-      _ => part.lanes,
-      lane => {
-        points[filled] = frame.point(lane)
-        filled += 1
-      },
-    )
+    each_lane(part.lanes, lane => {
+      points[filled] = frame.point(lane)
+      filled += 1
+    })
   }
 
   points
 }
 
-// Returns the directions that vary within the parts' tiles, or between them.
-inline fn Gatherer.candidates(self, parts: [Part]) -> List<Size> {
+// Returns a mask of the directions that vary within the parts' tiles, or between them.
+inline fn Gatherer.candidates(self, parts: [Part]) -> List<u64> {
   first = @masks.tiles[parts[0].tile].open[..]
   var found = List.filled(first.size, u64(0))
   for part in parts {
     tile = @masks.tiles[part.tile]
+    for i in 0..tile.columns.size by 8 {
+      tile.columns.prefetch(i)
+      tile.directions.prefetch(i)
+    }
+
     (open, varying) = (tile.open[..first.size], tile.varying[..first.size])
     for i, edit word in found { word |= varying[i] | (open[i] ^ first[i]) }
   }
 
-  set_bits(found)
+  found
 }
 
-inline fn Gatherer.add_to_batch(edit self, part: Part, position: Int, shift: Int) {
+// Gives a part's points the lanes from `first_lane` on.
+inline fn Gatherer.add_to_batch(edit self, part: Part, first_lane: Int) {
+  require 0 <= first_lane < 64
+
   tile = @masks.tiles[part.tile]
   squeeze = Squeeze.new(part.lanes)
+  @squeezed.grow_to(tile.columns.size, 0)
   edit squeezed = @squeezed[..tile.columns.size]
-  for i, column in tile.columns { squeezed[i] = squeeze.apply(column) <<% shift }
+  for i, column in tile.columns { squeezed[i] = squeeze.apply(column) <<% first_lane }
   edit varying = @varying[..]
-  for i, direction in tile.directions { varying[direction] |= squeezed[i] }
+  for i, direction in tile.directions[..squeezed.size] { varying[direction] |= squeezed[i] }
 
-  bit = u8(1) << position
+  bit = u8(1) << @in_batch
   for i, edit bytes in @open_parts {
     word = tile.open[i]
     for k in 0..64 {
       bytes[k] = if (word >> k) & 1 == 1 { bytes[k] | bit } else { bytes[k] }
     }
   }
+
+  placed = first_bits(part.lanes.count_ones()) << first_lane
+  for k in 0..1 << @in_batch { @lanes_of[(1 << @in_batch) + k] = @lanes_of[k] | placed }
+  @in_batch += 1
 }
 
-// Adds the batch to a word's columns, and leaves the working space clear.
-inline fn Gatherer.end_batch(
-  edit self,
-  directions: [Size],
-  lanes_of: [u64; 1 << batch_size],
-  edit columns: [u64],
-) {
-  require columns.size == directions.size
+// Visits each candidate with the batch's lanes that have it open, and clears the working space.
+inline fn Gatherer.end_batch(edit self, candidates: [u64], visit: fn(Size, u64)) {
+  for i, word in candidates {
+    edit varying = @varying.chunk(i, 64)
+    edit open_parts = @open_parts[i]
+    each_lane(word, bit => {
+      visit(i * 64 + bit, varying[bit] | @lanes_of[open_parts[bit]])
+      varying[bit] = 0
+    })
 
-  edit varying = @varying[..]
-  for i, direction in directions {
-    columns[i] |= varying[direction] | lanes_of[@open_parts[direction >> 6][direction & 63]]
-    varying[direction] = 0
+    open_parts = [0; 64]
   }
 
-  for edit bytes in @open_parts { bytes = [0; 64] }
+  @in_batch = 0
 }
 
 // Returns a word's lowest `count` set bits, or all of them if it has no more.

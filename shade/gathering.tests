@@ -1,4 +1,5 @@
 import random
+import ./bits { has_bit, items_at, positions_where }
 
 fn plain_tally(masks: SkyMasks, points: [Size]) -> Tally {
   rows = points.map(point => masks.mask_at(point % masks.width, point / masks.width))
@@ -31,13 +32,16 @@ test "a tally has the disputes of any parts, and so does a selection from it" (s
 
     var points = List<Size>()
     for part in parts {
-      each_bit(1, _ => part.lanes, lane => points.push(masks.tiling.frame(part.tile).point(lane)))
+      each_lane(part.lanes, lane => points.push(masks.tiling.frame(part.tile).point(lane)))
     }
 
     tally = gatherer.tally(parts)
     expect tally == plain_tally(masks, points)
 
     lanes = tally.first_lanes(points.size).map(word => word & rng.next())
-    expect tally.select(lanes) == plain_tally(masks, set_bits(lanes).map(lane => points[lane]))
+    expect tally.select(lanes) == plain_tally(
+      masks,
+      items_at(points, positions_where(points.size, lane => has_bit(lanes, lane))),
+    )
   }
 }

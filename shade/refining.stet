@@ -2,7 +2,7 @@
 // a neighbor's cluster if it really needs fewer corrections there.
 
 import parallel
-import ./bits { each_bit, has_bit }
+import ./bits { each_lane, has_bit }
 import ./gathering { Gatherer, Part }
 import ./offers { Offer, Offers, sides }
 import ./representative { Job }
@@ -46,7 +46,7 @@ fn costs_of(
   edit gatherer: Gatherer,
 ) -> List<Int> {
   if parts.is_empty() { return [] }
-  tally = gatherer.tally(parts)
+  tally = job.tally(parts, edit gatherer)
   var members = List.filled(tally.words(), u64(0))
   for lane, point in tally.points {
     members[lane >> 6] |= u64(clustering.choices[point] == cluster) << (lane & 63)
@@ -72,22 +72,18 @@ fn best_choices(offers: [Offer], costs: [List<Int>]) -> [u32; 64] {
   for offer in offers {
     offer_costs = costs[offer.cluster][offer.first_lane..]
     var i = 0
-    each_bit(
-      1,
-      _ => offer.part.lanes,
-      lane => {
-        var side = 0, seen = u64(0)
-        for k in 0..sides - 1 {
-          seen |= offer.by_side[k]
-          side += Int((~seen >> lane) & 1)
-        }
+    each_lane(offer.part.lanes, lane => {
+      var side = 0, seen = u64(0)
+      for k in 0..sides - 1 {
+        seen |= offer.by_side[k]
+        side += Int((~seen >> lane) & 1)
+      }
 
-        rank = offer_costs[i] * sides + side
-        best[lane] = if rank < lowest[lane] { u32(offer.cluster) } else { best[lane] }
-        lowest[lane] = min(lowest[lane], rank)
-        i += 1
-      },
-    )
+      rank = offer_costs[i] * sides + side
+      best[lane] = if rank < lowest[lane] { u32(offer.cluster) } else { best[lane] }
+      lowest[lane] = min(lowest[lane], rank)
+      i += 1
+    })
   }
 
   best

@@ -3,8 +3,8 @@
 import parallel
 import cpu/simd512
 import ./allowance { Allowance }
-import ./bits { flip_bit, set_bit, words_for }
-import ./gathering { Gatherer }
+import ./bits { each_lane, flip_bit, set_bit, words_for }
+import ./gathering { Gatherer, Part }
 import ./ordering { rising_order }
 import ./rounding { Rounder }
 import ./slack { Slack, can_spare, full_slack, slack_lanes, spend_in }
@@ -28,6 +28,16 @@ pub fn Job.new(masks: SkyMasks, sun: SunTable, allowance: Allowance) -> Job {
   })
 
   Job { masks, rounder: Rounder.new(sun, allowance, limits) }
+}
+
+// Returns the tally of some points, and starts to fetch their limits meanwhile.
+pub fn Job.tally(self, parts: [Part], edit gatherer: Gatherer) -> Tally {
+  for part in parts {
+    frame = @masks.tiling.frame(part.tile)
+    each_lane(part.lanes, lane => @rounder.limits.prefetch(frame.point(lane)))
+  }
+
+  gatherer.tally(parts)
 }
 
 // Does some work for each cluster, on every core.
@@ -113,7 +123,7 @@ pub simd fn Job.fewest_corrections(self, tally: Tally) -> Int {
 
 // Puts first the disputes that save the most corrections for their sunlight, so that they get the
 // allowance first.
-inline fn Job.most_rewarding_first(self, tally: Tally) -> List<u32> {
+inline fn Job.most_rewarding_first(self, tally: Tally) -> List<Size> {
   var keys = tally.directions.map(direction => F64(@rounder.burdens[direction]))
   (size, open_counts) = (F64(tally.points.size), tally.open_counts[..keys.size])
   for i, edit key in keys {
@@ -125,7 +135,7 @@ inline fn Job.most_rewarding_first(self, tally: Tally) -> List<u32> {
 }
 
 // Returns what the members have left once some disputes, which they can all spare, are closed.
-inline fn Job.slacks_after(self, tally: Tally, closed: [u32]) -> List<Slack> {
+inline fn Job.slacks_after(self, tally: Tally, closed: [Size]) -> List<Slack> {
   var slacks = List<Slack>()
   slacks.reserve(tally.points.size.ceil_div(slack_lanes))
   for block, points in tally.points.chunks(slack_lanes) {

@@ -4,7 +4,7 @@ import cpu/simd512
 import ./allowance { Allowance }
 import ./bits { positions_where }
 import ./ordering { rising_order }
-import ./slack { can_spare, full_slack, least_limit, slack_lanes, spend_in }
+import ./slack { can_spare, full_slack, slack_lanes, spend_in }
 import ./sun { MonthlyLight, SunTable, months }
 import ./tally { Tally }
 
@@ -54,11 +54,13 @@ fn burden(light: MonthlyLight, limit: MonthlyLight) -> Int {
 }
 
 fn share(light: MonthlyLight, limit: MonthlyLight) -> F64 {
-  if not is_within(light, limit) { return F64.infinity() }
+  if any month in 0..months { light[month] > limit[month] } { return F64.infinity() }
   var total = 0.0
   for month in 0..months { total += F64(light[month]) / F64(max(limit[month], 1)) }
   total / F64(months)
 }
+
+data Step { dispute: Size, lanes: u16 }
 
 // Finds the corrections that a tally's points need, given which disputes the shared mask has open.
 // They block all that a point has blocked, and reopen enough that its loss is within its limit. The
@@ -82,15 +84,24 @@ pub simd fn Rounder.flips(self, tally: Tally, is_shared: [Bool]) -> List<u64> {
   spared = @spared_by_all(tally, order)
   if spared == order.size { return flips }
 
+  var steps = List.filled(order.size, Step { dispute: 0, lanes: 0 })
   for block, points in tally.points.chunks(slack_lanes) {
     var slack = full_slack(@limits, points)
-    for i in order[..spared] {
-      spend_in(edit slack, @sun.rows[tally.directions[i]], tally.open_in_block(block, i))
+    var count = 0, untested = 0
+    for k, i in order {
+      steps[count] = Step { dispute: i, lanes: tally.open_in_block(block, i) }
+      count += Int(steps[count].lanes != 0)
+      untested = if k < spared { count } else { untested }
+    }
+
+    for step in steps[..untested] {
+      spend_in(edit slack, @sun.rows[tally.directions[step.dispute]], step.lanes)
     }
 
     edit block_flips = flips.chunk(block >> 2, is_shared.size)
-    for i in order[spared..] {
-      (light, open) = (@sun.rows[tally.directions[i]], tally.open_in_block(block, i))
+    for step in steps[untested..count] {
+      (i, open) = (step.dispute, step.lanes)
+      light = @sun.rows[tally.directions[i]]
       spenders = open & can_spare(slack, light)
       spend_in(edit slack, light, spenders)
       block_flips[i] |= u64(open ^ spenders) << ((block & 3) * slack_lanes)
@@ -101,31 +112,26 @@ pub simd fn Rounder.flips(self, tally: Tally, is_shared: [Bool]) -> List<u64> {
 }
 
 // Returns how many of the first disputes every member could lose together. Those need no test.
-pub inline fn Rounder.spared_by_all(self, tally: Tally, order: [u32]) -> Size {
-  var slack = least_limit(@limits, tally.points)
-  order.find_where(i => not spend(edit slack, @sun.rows[tally.directions[i]])) else order.size
-}
-
-pub inline fn is_within(light: MonthlyLight, limit: MonthlyLight) -> Bool {
-  claim result == every month in 0..months { light[month] <= limit[month] }
-
-  // Twelve lanes don't fill whole vectors, so this compares two runs of eight that overlap.
-  var over = u32(0)
-  for k in 0..8 {
-    over |= if (light[k] > limit[k]) | (light[k + 4] > limit[k + 4]) { u32(1) << k } else { 0 }
+pub inline fn Rounder.spared_by_all(self, tally: Tally, order: [Size]) -> Size {
+  // Twelve lanes don't fill whole vectors, so this uses two runs of eight that overlap.
+  var early = [u32.max_value(); 8], late = [u32.max_value(); 8]
+  for point in tally.points {
+    limit = @limits[point]
+    for k in 0..8 { early[k] = min(early[k], limit[k]) }
+    for k in 0..8 { late[k] = min(late[k], limit[k + 4]) }
   }
 
-  over == 0
-}
+  for count, i in order {
+    light = @sun.rows[tally.directions[i]]
+    var over = u32(0)
+    for k in 0..8 {
+      over |= if (light[k] > early[k]) | (light[k + 4] > late[k]) { u32(1) << k } else { 0 }
+    }
 
-// Takes `light` out of what's left of an allowance, unless that would overdraw some month.
-pub inline fn spend(edit slack: MonthlyLight, light: MonthlyLight) -> Bool {
-  claim result == every month in 0..months { light[month] <= (old slack)[month] }
-  claim every month in 0..months {
-    slack[month] == (old slack)[month] - if result { light[month] } else { 0 }
+    if over != 0 { return count }
+    for k in 0..8 { early[k] = early[k] -% light[k] }
+    for k in 0..8 { late[k] = late[k] -% light[k + 4] }
   }
 
-  if not is_within(light, slack) { return false }
-  for month in 0..months { slack[month] = slack[month] -% light[month] }
-  true
+  order.size
 }

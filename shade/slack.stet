@@ -12,22 +12,33 @@ pub type Slack = [[u32; slack_lanes]; months]
 pub inline fn full_slack(limits: [MonthlyLight], points: [Size]) -> Slack {
   require points.size <= slack_lanes
 
-  var slack: Slack = [[0; slack_lanes]; months]
+  var by_lane: Slack = [[0; slack_lanes]; months]
   for lane, point in points {
     limit = limits[point]
-    for month in 0..months { slack[month][lane] = limit[month] }
+    for month in 0..months { by_lane[month][lane] = limit[month] }
   }
 
+  // An array that's indexed by data stays in memory, but this copy can live in registers.
+  var slack: Slack = [[0; slack_lanes]; months]
+  for month in 0..months { slack[month] = by_lane[month] }
   slack
 }
 
 // Returns the lanes that can spare `light` in every month.
 pub inline fn can_spare(slack: Slack, light: MonthlyLight) -> u16 {
   masks.bitmask_x16(lane => {
-    var fits = true
-    for month in 0..months { fits &= light[month] <= slack[month][lane] }
-    fits
+    fits_four(slack, light, lane, 0)
+      & fits_four(slack, light, lane, 4)
+      & fits_four(slack, light, lane, 8)
   })
+}
+
+// Written out like this, the tests become a chain of masked comparisons.
+inline fn fits_four(slack: Slack, light: MonthlyLight, lane: Int, first: Int) -> Bool {
+  (light[first] <= slack[first][lane])
+    & (light[first + 1] <= slack[first + 1][lane])
+    & (light[first + 2] <= slack[first + 2][lane])
+    & (light[first + 3] <= slack[first + 3][lane])
 }
 
 // Takes `light` from some lanes, which can all spare it.
@@ -38,15 +49,4 @@ pub inline fn spend_in(edit slack: Slack, light: MonthlyLight, lanes: u16) {
       slack[month][lane] = if (lanes >> lane) & 1 == 1 { left -% light[month] } else { left }
     }
   }
-}
-
-// Returns the least that any of the points may lose in each month.
-pub inline fn least_limit(limits: [MonthlyLight], points: [Size]) -> MonthlyLight {
-  var least = [u32.max_value(); months]
-  for point in points {
-    limit = limits[point]
-    for month in 0..months { least[month] = min(least[month], limit[month]) }
-  }
-
-  least
 }

@@ -3,7 +3,7 @@
 // others are left out.
 
 import cpu/simd512
-import ./bits { each_bit, first_bits, positions_where, words_for }
+import ./bits { each_bit, first_bits, items_at, positions_where, words_for }
 import ./squeeze { Squeeze }
 
 pub data Tally {
@@ -82,8 +82,8 @@ pub simd fn Tally.select(self, lanes: [u64]) -> Tally {
 
   Tally {
     points,
-    directions: kept.map(i => @directions[i]),
-    open_counts: kept.map(i => counts[i]),
+    directions: items_at(@directions, kept),
+    open_counts: items_at(counts, kept),
     columns,
   }
 }
