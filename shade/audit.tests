@@ -8,7 +8,7 @@ fn passes(mask: u8, decoded: u64, allowance: Allowance) -> Bool {
   sun = SunTable.new([[0; months], [0, 0, 0, 0, 0, 0, 0, 0, 0, 0, 0, 10], [90; months]])
   coding = Coding { shared: [0b111, decoded], choices: [0, 1], starts: [0, 0, 0] }
   keeps_promises(
-    Roof.assemble(2, 1, sun, coding),
+    Roof.assemble(2, 1, sun, coding, (_, _) => 0),
     SkyMasks.from_bytes(2, 1, 3, [0b111, mask]),
     allowance,
   )

@@ -1,18 +1,19 @@
 // Works out the final shared masks and each point's corrections, and puts those in the roof's
 // order.
 
+import parallel
 import ./bits { each_lane, has_bit, positions_where }
 import ./gathering { Gatherer, Part }
 import ./offers { Offers }
 import ./packed_numbers { Number }
 import ./refining { Clustering }
 import ./representative { Job }
-import ./roof { Coding }
+import ./roof { Coding, Roof }
 
 // Lane k's corrections are flips[starts[k]..starts[k + 1]].
 data CodedCluster { mask: List<u64> = [], starts: List<Size> = [], flips: List<Number> = [] }
 
-pub fn code_points(job: Job, clustering: Clustering) -> Coding {
+pub fn code_roof(job: Job, clustering: Clustering) -> Roof {
   tiling = job.masks.tiling
   offers = Offers.new(tiling, clustering.choices, clustering.count, with_neighbors: false)
   clusters = job.map_clusters(clustering.count, (cluster, edit gatherer) => {
@@ -20,33 +21,48 @@ pub fn code_points(job: Job, clustering: Clustering) -> Coding {
   })
 
   // The clusters that have no points left are dropped.
-  var coding = Coding {}, numbers = List<Number>(), count = 0
+  var shared = List<u64>(), numbers = List<Number>(), count = 0
+  shared.reserve_exact(clusters.sum(cluster => cluster.mask.size))
   for cluster in clusters {
     numbers.push(count)
     count += Int(not cluster.mask.is_empty())
-    coding.shared.extend(cluster.mask)
+    shared.extend(cluster.mask)
   }
 
-  var lanes = List<Size>.filled(clustering.choices.size, 0)
-  for offer in offers.by_band.flatten() {
-    frame = tiling.frame(offer.part.tile)
-    var next = offer.first_lane
-    each_lane(offer.part.lanes, lane => {
-      lanes[frame.point(lane)] = next
-      next += 1
-    })
+  // For each point, its cluster's number, its count of flips, and their place among the cluster's.
+  (points, band_size) = (clustering.choices.size, tiling.band_size())
+  var choices = List<Number>.filled(points, 0), starts = List<Number>.filled(points + 1, 0)
+  var places = List<Size>.filled(points, 0)
+  edit counts = starts[1..]
+  parallel.each_index(tiling.bands, band => {
+    edit band_choices = choices.chunk_up_to(band, band_size)
+    edit band_counts = counts.chunk_up_to(band, band_size)
+    edit band_places = places.chunk_up_to(band, band_size)
+    for offer in offers.by_band[band] {
+      (frame, lane_starts) = (tiling.frame(offer.part.tile), clusters[offer.cluster].starts[..])
+      var next = offer.first_lane
+      each_lane(offer.part.lanes, lane => {
+        i = frame.point(lane) - band * band_size
+        band_choices[i] = numbers[offer.cluster]
+        band_counts[i] = lane_starts[next + 1] - lane_starts[next]
+        band_places[i] = lane_starts[next]
+        next += 1
+      })
+    }
+  })
+
+  var total = 0
+  for edit start in starts {
+    total += start
+    start = total
   }
 
-  for point, choice in clustering.choices {
-    cluster = clusters[choice]
-    coding.choices.push(numbers[choice])
-    coding.flips.extend(
-      cluster.flips[cluster.starts[lanes[point]]..cluster.starts[lanes[point] + 1]]
-    )
-    coding.starts.push(coding.flips.size)
+  coding = Coding { shared, choices, starts }
+  Roof.assemble(tiling.width, tiling.height, job.rounder.sun, coding, (point, k) => {
+    clusters[clustering.choices[point]].flips[places[point] + k]
+  }) catch _ {
+    panic("flips are found in rising order")
   }
-
-  coding
 }
 
 simd fn code_cluster(job: Job, parts: [Part], edit gatherer: Gatherer) -> CodedCluster {

@@ -1,12 +1,12 @@
 // A list of numbers that each take only as many bits as the largest of them needs.
 
-// At up to 56 bits, a number that starts anywhere in a byte lies within one 64-bit load.
+import ./bit_string { BitString, BitWriter, FieldWidth }
+
 pub type Number = Int where 0 <= it < 1 << 56
-type Width = Int where 0 <= it <= 56
 
 pub type PackedNumbers {
   pub readonly size: Size,
-  width: Width,
+  width: FieldWidth,
 
   // The numbers, lowest bit first, and then eight spare bytes for the last number's load.
   bytes: List<u8>,
@@ -14,23 +14,22 @@ pub type PackedNumbers {
 
 PackedNumbers is Equal
 
-pub fn PackedNumbers.new(numbers: [Number]) -> PackedNumbers {
+pub simd fn PackedNumbers.new(numbers: [Number]) -> PackedNumbers {
   tested claim result.size == numbers.size
   tested claim every i, number in numbers { result.at(i) == number }
 
-  width = u64(numbers.max() else 0).bit_width()
-  var bytes = List.filled(numbers.size * width / 8 + 8, u8(0))
-  var pending = u64(0), pending_bits = 0, offset = 0
-  for number in numbers {
-    pending |= u64(number) << pending_bits
-    pending_bits += width
-    bytes.store_le64(offset, pending)
-    offset += pending_bits / 8
-    pending >>= pending_bits & ~7
-    pending_bits %= 8
-  }
+  var all_bits = 0
+  for number in numbers { all_bits |= number }
+  width = u64(all_bits).bit_width()
+  var writer = BitWriter.new(numbers.size * width)
+  for number in numbers { writer.put(u64(number), width) }
+  PackedNumbers.of_bits(writer.finish(), numbers.size, width)
+}
 
-  PackedNumbers { size: numbers.size, width, bytes }
+pub fn PackedNumbers.of_bits(take bits: BitString, size: Size, width: FieldWidth) -> PackedNumbers {
+  require bits.size == size * width
+
+  PackedNumbers { size, width, bytes: take bits.bytes }
 }
 
 pub inline fn PackedNumbers.at(self, index: Size) -> Number {

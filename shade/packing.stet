@@ -3,7 +3,7 @@
 import ./allowance { Allowance }
 import ./audit { keeps_promises }
 import ./clustering { find_clusters }
-import ./coding { code_points }
+import ./coding { code_roof }
 import ./refining { refine }
 import ./representative { Job }
 import ./roof { Roof }
@@ -30,7 +30,7 @@ pub fn pack(masks: SkyMasks, sun: SunTable, allowance: Allowance) -> Roof fails 
   job = Job.new(masks, sun, allowance)
   var clustering = find_clusters(job)
   for _ in 0..refining_rounds { clustering = refine(job, clustering) }
-  roof = Roof.assemble(masks.width, masks.height, sun, code_points(job, clustering))
+  roof = code_roof(job, clustering)
   if not keeps_promises(roof, masks, allowance) { panic("packing broke one of its promises") }
   roof
 }

@@ -1,23 +1,25 @@
-import ./coding { code_points }
+import ./coding { code_roof }
 import ./sky_masks { SkyMasks }
 import ./sun { SunTable, months }
 
 // Refines a row of points with eight equal directions and no allowance. Returns each point's
-// choice, and the shared masks.
-fn refined(bytes: [u8], choices: List<u32>, count: Size) -> (List<Int>, List<u64>) {
+// choice, and the number of shared masks, which have to need no corrections.
+fn refined(bytes: [u8], choices: List<u32>, count: Size) -> (List<u32>, Size) {
   require bytes.size == choices.size, every choice in choices { choice < count }
 
   sun = SunTable.new(List.filled(8, [u32(1); months]))
   masks = SkyMasks.from_bytes(bytes.size, 1, 8, bytes)
   job = Job.new(masks, sun, :basis_points(0))
-  coding = code_points(job, refine(job, Clustering { choices, count }))
-  (coding.choices.map(choice => Int(choice)), coding.shared)
+  after = refine(job, Clustering { choices, count })
+  roof = code_roof(job, after)
+  expect roof.decode() == masks and roof.correction_count() == 0
+  (after.choices, roof.shared_mask_count())
 }
 
 test "a point moves to the neighboring cluster that suits it" {
-  expect refined([0x0F, 0x0F, 0xF0, 0xF0], [0, 0, 0, 1], 2) == ([0, 0, 1, 1], [0x0F, 0xF0])
+  expect refined([0x0F, 0x0F, 0xF0, 0xF0], [0, 0, 0, 1], 2) == ([0, 0, 1, 1], 2)
 }
 
 test "a cluster that all its points leave is dropped" {
-  expect refined([0x0F, 0x0F, 0xF0, 0xF0], [0, 1, 1, 2], 3) == ([0, 0, 1, 1], [0x0F, 0xF0])
+  expect refined([0x0F, 0x0F, 0xF0, 0xF0], [0, 1, 1, 2], 3) == ([0, 0, 2, 2], 2)
 }

@@ -5,7 +5,9 @@
 
 part saving
 
-import ./bits { bits_to_choose, flip_bit, has_bit, words_for }
+import parallel
+import ./bit_string { BitString, BitWriter }
+import ./bits { bits_to_choose, first_bits, flip_bit, has_bit, words_for }
 import ./packed_numbers { Number, PackedNumbers }
 import ./running_totals { RunningTotals }
 import ./sky_masks { OffRoof, Point, SkyMasks, is_possible_size, max_points, point_index }
@@ -18,7 +20,11 @@ pub data Panel { x: Int, y: Int, width: Int, height: Int }
 // compact one adds up the points under the panel.
 pub type Layout = compact | indexed
 
-// What a roof is made from, in plain lists.
+// Work on every core is divided into runs of this many points, or of this many shared masks.
+const run_of_points = 1024
+const run_of_masks = 64
+
+// What a roof is made from, apart from the directions that its corrections flip.
 internal data Coding {
   // The shared masks, one after another.
   shared: List<u64> = [],
@@ -26,10 +32,12 @@ internal data Coding {
   // Which shared mask each point uses.
   choices: List<Number> = [],
 
-  // Point p's corrections are the directions flips[starts[p]..starts[p + 1]], in rising order.
+  // Point p has starts[p + 1] - starts[p] corrections.
   starts: List<Number> = [0],
-  flips: List<Number> = [],
 }
+
+// A point's corrections aren't for directions of the sky in rising order.
+internal data BadFlips {}
 
 pub type Roof {
   pub readonly width: Size,
@@ -57,29 +65,78 @@ Roof is Equal {
   }
 }
 
-internal fn Roof.assemble(width: Size, height: Size, take sun: SunTable, coding: Coding) -> Roof {
+// `flip_at(point, k)` is the direction of a point's correction number k.
+internal inline fn Roof.assemble(
+  width: Size,
+  height: Size,
+  take sun: SunTable,
+  take coding: Coding,
+  flip_at: pure fn(Size, Size) -> Int,
+) -> Roof fails BadFlips {
   require coding.choices.size == width * height, coding.starts.size == width * height + 1
 
-  stride = words_for(sun.directions())
-  shared_light = coding.shared.chunks(stride).map(mask => sun.light_through(stride, i => mask[i]))
-  var corrections = List<Number>()
-  for point, choice in coding.choices {
-    mask = coding.shared[choice * stride..(choice + 1) * stride]
-    for direction in coding.flips[coding.starts[point]..coding.starts[point + 1]] {
-      corrections.push(2 * direction + Int(has_bit(mask, direction)))
-    }
-  }
+  directions = sun.directions()
+  parts = parallel.filled_by(coding.choices.size.ceil_div(run_of_points), run => {
+    coding.corrections(run * run_of_points, directions, flip_at)
+  })
 
+  ((choices, starts), (corrections, shared_light)) = parallel.both_complete(
+    () => (PackedNumbers.new(coding.choices), PackedNumbers.new(coding.starts)),
+    () => (BitString.joined(parts), lights_through(sun, coding.shared)),
+  )
+
+  count = coding.starts[width * height]
   Roof {
     width,
     height,
     sun,
-    shared: coding.shared,
+    shared: take coding.shared,
     shared_light,
-    choices: PackedNumbers.new(coding.choices),
-    starts: PackedNumbers.new(coding.starts),
-    corrections: PackedNumbers.new(corrections),
+    choices,
+    starts,
+    corrections: PackedNumbers.of_bits(corrections, count, bits_to_choose(2 * directions)),
   }
+}
+
+// Returns the corrections of the run of points that begins at `first`.
+simd fn Coding.corrections(
+  self,
+  first: Size,
+  directions: Size,
+  flip_at: pure fn(Size, Size) -> Int,
+) -> BitString fails BadFlips {
+  end = min(first + run_of_points, @choices.size)
+  (words, width) = (words_for(directions), bits_to_choose(2 * directions))
+  var writer = BitWriter.new((@starts[end] - @starts[first]) * width)
+  for point in first..end {
+    mask = @shared.chunk(@choices[point], words)
+    var previous = -1
+    for k in 0..@starts[point + 1] - @starts[point] {
+      direction = flip_at(point, k)
+
+      // A direction that was flipped twice would count twice in totals, but not at all in the mask.
+      if not (previous < direction < directions) { fail BadFlips {} }
+      writer.put(u64(2 * direction + Int(has_bit(mask, direction))), width)
+      previous = direction
+    }
+  }
+
+  writer.finish()
+}
+
+// Returns the sunlight through each shared mask. Each is much like the one before it.
+fn lights_through(sun: SunTable, shared: [u64]) -> List<MonthlyLight> {
+  words = words_for(sun.directions())
+  var lights = List.filled(shared.size / words, [u32(0); months])
+  lights.parallel_chunks(run_of_masks, (first, edit run) => {
+    run[0] = sun.light_through(shared.chunk(first, words))
+    for k in 1..run.size {
+      (before, after) = (shared.chunk(first + k - 1, words), shared.chunk(first + k, words))
+      run[k] = sun.light_after(run[k - 1], before, after)
+    }
+  })
+
+  lights
 }
 
 // Makes a compact roof an indexed one.

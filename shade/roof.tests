@@ -1,3 +1,7 @@
+fn by_hand(width: Size, height: Size, sun: SunTable, coding: Coding, flips: [Int]) -> Roof {
+  Roof.assemble(width, height, sun, coding, (point, k) => flips[coding.starts[point] + k])
+}
+
 // Three directions give 1, 10 and 100 times the month's number. The decoded masks are:
 //
 //   011   001   110
@@ -9,13 +13,13 @@ fn small_roof(layout: Layout) -> Roof {
   }
 
   sun = SunTable.new(rows)
-  var roof = Roof.assemble(3, 2, sun, Coding {
+  coding = Coding {
     shared: [0b011, 0b100],
     choices: [0, 0, 0, 1, 1, 0],
     starts: [0, 0, 1, 3, 3, 5, 5],
-    flips: [1, 0, 2, 0, 1],
-  })
+  }
 
+  var roof = by_hand(3, 2, sun, coding, [1, 0, 2, 0, 1])
   if layout is :indexed { roof.add_index() }
   roof
 }
@@ -72,8 +76,8 @@ test "a panel that isn't wholly on the roof is refused" {
 
 test "totals go past 32 bits" {
   sun = SunTable.new([[u32.max_value(); months]])
-  coding = Coding { shared: [1], choices: [0, 0, 0], starts: [0, 0, 1, 1], flips: [0] }
-  total = Roof.assemble(3, 1, sun, coding).panel_total(Panel { x: 0, y: 0, width: 3, height: 1 })
+  coding = Coding { shared: [1], choices: [0, 0, 0], starts: [0, 0, 1, 1] }
+  total = by_hand(3, 1, sun, coding, [0]).panel_total(Panel { x: 0, y: 0, width: 3, height: 1 })
   expect total == [2 * ((1 << 32) - 1); months]
 }
 
@@ -85,22 +89,36 @@ test "an index takes memory, but doesn't make a different roof" {
 
 test "roofs that differ in any part aren't equal" {
   sun = SunTable.new([[1; months], [2; months]])
-  coding = Coding { shared: [1, 2], choices: [0, 1], starts: [0, 1, 1], flips: [0] }
-  roof = Roof.assemble(2, 1, sun, coding)
-  expect roof != Roof.assemble(1, 2, sun, coding)
-  expect roof != Roof.assemble(2, 1, SunTable.new([[1; months], [3; months]]), coding)
+  coding = Coding { shared: [1, 2], choices: [0, 1], starts: [0, 1, 1] }
+  roof = by_hand(2, 1, sun, coding, [0])
+  expect roof != by_hand(1, 2, sun, coding, [0])
+  expect roof != by_hand(2, 1, sun, coding, [1])
+  expect roof != by_hand(2, 1, SunTable.new([[1; months], [3; months]]), coding, [0])
   for other in [
     Coding { ..coding, shared: [1, 3] },
     Coding { ..coding, choices: [0, 0] },
     Coding { ..coding, starts: [0, 0, 1] },
-    Coding { ..coding, flips: [1] },
   ] {
-    expect roof != Roof.assemble(2, 1, sun, other)
+    expect roof != by_hand(2, 1, sun, other, [0])
   }
 }
 
 test "a long roof with no points has no index" {
-  var roof = Roof.assemble(max_points, 0, SunTable.new([[1; months]]), Coding {})
+  var roof = by_hand(max_points, 0, SunTable.new([[1; months]]), Coding {}, [])
   roof.add_index()
   expect roof.memory_size() < 100
+}
+
+test "a point with a long run of corrections is saved and loaded" {
+  (before, count) = (each(0, 1, 5), each(54, 55, 56, 57, 63, 64, 112, 130))
+  sun = SunTable.new(List.filled(130, [u32(1); months]))
+  coding = Coding {
+    shared: [0, 0, 0, 1, 0, 0],
+    choices: [0, 1],
+    starts: [0, before, before + count],
+  }
+
+  flips = List.filled_by(before, i => i) + List.filled_by(count, i => i)
+  roof = by_hand(2, 1, sun, coding, flips)
+  expect Roof.from_bytes(roof.to_bytes()) == roof
 }

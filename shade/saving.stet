@@ -20,7 +20,7 @@ part of roof
 import crc { crc32 }
 import cursor
 import leb128
-import cursor/low_bits
+import cursor/low_bits { peek_at }
 
 const signature = "SHM"
 const version: u8 = 1
@@ -47,10 +47,15 @@ pub fn Roof.to_bytes(self) -> List<u8> {
     for light in row { leb128.put(edit header, light) }
   }
 
-  var writer = low_bits.Writer.append_to(header)
-  @write_shared(edit writer)
-  @write_points(edit writer)
-  var bytes = writer.finish()
+  mask_runs = @shared_mask_count().ceil_div(run_of_masks)
+  parts = parallel.filled_by(mask_runs + @choices.size.ceil_div(run_of_points), run => {
+    if run < mask_runs { @write_shared(run) } else { @write_points(run - mask_runs) }
+  })
+
+  bits = BitString.joined(parts)
+  var bytes = header
+  bytes.reserve_exact(bits.size.ceil_div(8) + 4)
+  bytes.extend(bits.bytes[..bits.size.ceil_div(8)])
   bytes.put_le32(crc32(0, bytes))
   bytes
 }
@@ -68,33 +73,54 @@ pub fn Roof.from_bytes(bytes: [u8], layout: Layout = :indexed) -> Roof fails Loa
   roof
 }
 
-fn Roof.write_shared(self, edit writer: low_bits.Writer) {
-  directions = @sun.directions()
-  for mask in @shared.chunks(words_for(directions)) {
+simd fn Roof.write_shared(self, run: Size) -> BitString {
+  (directions, words) = (@sun.directions(), words_for(@sun.directions()))
+  masks = @shared.chunk_up_to(run, run_of_masks * words)
+  var writer = BitWriter.new(masks.size * 64)
+  for mask in masks.chunks(words) {
     for first in 0..directions by 32 {
-      writer.put(u32.wrap(mask[first / 64] >> (first % 64)), min(32, directions - first))
+      writer.put(u32.wrap(mask[first >> 6] >> (first & 63)), min(32, directions - first))
     }
   }
+
+  writer.finish()
 }
 
-fn Roof.write_points(self, edit writer: low_bits.Writer) {
+simd fn Roof.write_points(self, run: Size) -> BitString {
   choice_bits = bits_to_choose(@shared_mask_count())
   direction_bits = bits_to_choose(@sun.directions())
-  var previous = 0
-  for point in 0..@choices.size {
-    choice = @choices.at(point)
-    writer.put(Int(choice != previous), 1)
-    if choice != previous { writer.put(choice, choice_bits) }
-    previous = choice
+  (first, end) = (run * run_of_points, min((run + 1) * run_of_points, @choices.size))
+  var previous = if first == 0 { 0 } else { @choices.at(first - 1) }
+  var start = @starts.at(first)
+  var writer = BitWriter.new(
+    (end - first) * (2 + choice_bits) + (@starts.at(end) - start) * (1 + direction_bits)
+  )
 
-    (first, end) = (@starts.at(point), @starts.at(point + 1))
-    writer.unary(u32(end - first))
-    @corrections.each_in(first, end, correction => writer.put(correction / 2, direction_bits))
+  for point in first..end {
+    (choice, stop) = (@choices.at(point), @starts.at(point + 1))
+    is_new = Int(choice != previous)
+    writer.put(u64(is_new * (2 * choice + 1)), 1 + is_new * choice_bits)
+
+    var zeros = stop - start
+    while zeros >= 56 {
+      writer.put(0, 56)
+      zeros -= 56
+    }
+
+    writer.put(u64(1) << zeros, zeros + 1)
+    @corrections.each_in(
+      start,
+      stop,
+      correction => writer.put(u64(correction >> 1), direction_bits),
+    )
+    (previous, start) = (choice, stop)
   }
+
+  writer.finish()
 }
 
-// Every list grows only as its items are read, so a false count just runs out of input.
-fn read_roof(bytes: [u8]) -> Roof {
+// No list is made until the input is known to be long enough to fill it.
+simd fn read_roof(bytes: [u8]) -> Roof {
   var header = cursor.new(bytes)
   width = header.varint_size()
   height = header.varint_size()
@@ -109,52 +135,73 @@ fn read_roof(bytes: [u8]) -> Roof {
     rows.push(row)
   }
 
-  var reader = low_bits.reader(header.rest)
-  var coding = Coding { shared: read_shared(edit reader, shared_count, directions) }
-  for _ in 0..width * height { coding.read_point(edit reader, shared_count, directions) }
-  if reader.align() != 0 or reader.remaining() != 0 { fail LoadError.damaged }
-  Roof.assemble(width, height, SunTable.new(rows), coding)
+  // A point takes at least two bits.
+  (bits, points) = (header.rest, width * height)
+  if shared_count > bits.size * 8 / directions or points > bits.size * 4 { fail LoadError.damaged }
+  outline = read_outline(bits, shared_count, directions, points)
+  coding = Coding {
+    shared: read_shared(bits, shared_count, directions),
+    choices: take outline.choices,
+    starts: take outline.starts,
+  }
+
+  direction_bits = bits_to_choose(directions)
+  Roof.assemble(width, height, SunTable.new(rows), coding, (point, k) => {
+    Int(peek_at(bits, outline.positions[point] + k * direction_bits) & first_bits(direction_bits))
+  })
 }
 
-fn read_shared(edit reader: low_bits.Reader, count: Size, directions: Size) -> List<u64> {
-  var shared = List<u64>()
-  for _ in 0..count {
-    for first in 0..directions by 64 {
-      size = min(64, directions - first)
-      low = u64(reader.unsigned(min(size, 32)))
-      high = u64(reader.unsigned(max(size - 32, 0)))
-      shared.push(low | (high << 32))
+inline fn read_shared(bits: [u8], count: Size, directions: Size) -> List<u64> {
+  words = words_for(directions)
+  var shared = List.filled(count * words, u64(0))
+  for number in 0..count {
+    edit mask = shared.chunk(number, words)
+    for i, edit word in mask {
+      position = number * directions + i * 64
+      word = u64(u32.wrap(peek_at(bits, position))) | (peek_at(bits, position + 32) <<% 32)
     }
+
+    mask[words - 1] &= first_bits(directions - (words - 1) * 64)
   }
 
   shared
 }
 
-fn Coding.read_point(
-  edit self,
-  edit reader: low_bits.Reader,
-  shared_count: Size,
-  directions: Size,
-) {
-  is_new = reader.unsigned(1) == 1
-  choice = if is_new {
-    reader.unsigned(bits_to_choose(shared_count))
-  } else {
-    @choices.last() else 0
+// The points' choices and starts as in a Coding, and the bit at which each one's directions begin.
+data Outline { choices: List<Number>, starts: List<Number>, positions: List<Size> }
+
+// This skips the directions, which can then be read on every core.
+simd fn read_outline(bits: [u8], shared_count: Size, directions: Size, points: Size) -> Outline {
+  (choice_bits, direction_bits) = (bits_to_choose(shared_count), bits_to_choose(directions))
+  var choices = List<Number>.filled(points, 0), starts = List<Number>.filled(points + 1, 0)
+  var positions = List<Size>.filled(points, 0)
+  var position = shared_count * directions, choice = 0, start = 0
+  for point in 0..points {
+    word = peek_at(bits, position) & first_bits(57)
+    is_new = Int(word & 1)
+    choice = if is_new == 1 { Int((word >> 1) & first_bits(choice_bits)) } else { choice }
+    used = 1 + (choice_bits & -is_new)
+    var count = (word >> used).trailing_zeros()
+    if count == 64 { count = count_zeros(bits, position + used) }
+    if choice >= shared_count or count > directions { fail LoadError.damaged }
+
+    position += used + count + 1
+    start += count
+    (choices[point], starts[point + 1], positions[point]) = (choice, start, position)
+    position += count * direction_bits
+    if position > bits.size * 8 { fail LoadError.damaged }
   }
 
-  if choice >= shared_count { fail LoadError.damaged }
-  @choices.push(choice)
-
-  var previous = -1
-  for _ in 0..reader.unary() {
-    direction = reader.unsigned(bits_to_choose(directions))
-
-    // A direction that was flipped twice would count twice in totals, but not at all in the mask.
-    if not (previous < direction < directions) { fail LoadError.damaged }
-    @flips.push(direction)
-    previous = direction
+  // Only zeros are left, up to the end of a byte.
+  if position.ceil_div(8) != bits.size or peek_at(bits, position) & 0xFF != 0 {
+    fail LoadError.damaged
   }
 
-  @starts.push(@flips.size)
+  Outline { choices, starts, positions }
+}
+
+fn count_zeros(bits: [u8], position: Size) -> Size {
+  var reader = low_bits.reader(bits)
+  reader.skip(position)
+  reader.unary()
 }

@@ -134,7 +134,7 @@ internal fn SkyMasks.points(self) -> Size { @width * @height }
 internal fn SkyMasks.read_lights(self, sun: SunTable, band: Size, edit lights: [MonthlyLight]) {
   (first_tile, first_point) = (band * @tiling.tiles_across, band * @tiling.band_size())
   var by_lane = [[u32(0); 64]; months]
-  var common = sun.light_through(words_for(@directions), i => @tiles[first_tile].open[i])
+  var common = sun.light_through(@tiles[first_tile].open)
   for number in first_tile..first_tile + @tiling.tiles_across {
     tile = @tiles[number]
     common = sun.light_after(common, @tiles[max(number - 1, first_tile)].open, tile.open)

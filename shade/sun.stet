@@ -1,6 +1,6 @@
 // The sunlight that comes from each direction of the sky in each month.
 
-import ./bits { each_bit, has_bit }
+import ./bits { each_bit, first_bits, has_bit }
 
 pub const months = 12
 
@@ -43,21 +43,10 @@ pub fn SunTable.new(take rows: List<MonthlyLight>) -> SunTable fails TableError 
 
 pub fn SunTable.directions(self) -> Size { @rows.size }
 
-// Returns the sunlight through a mask that's given a word at a time.
-internal inline fn SunTable.light_through(
-  self,
-  words: Size,
-  word_at: fn(Size) -> u64,
-) -> MonthlyLight {
-  var light = [u32(0); months]
-  each_bit(words, word_at, direction => {
-    row = @rows[direction]
-
-    // No direction is added twice, so this stays within open_sky and never wraps.
-    for month in 0..months { light[month] = light[month] +% row[month] }
-  })
-
-  light
+// Most of the sky is usually open, so this starts from all of it.
+internal fn SunTable.light_through(self, mask: [u64]) -> MonthlyLight {
+  whole_sky = List.filled_by(mask.size, i => first_bits(min(@directions() - i * 64, 64)))
+  @light_after(@open_sky, whole_sky, mask)
 }
 
 // Returns the sunlight through `after`, given the `light` through a mask that's much like it. The

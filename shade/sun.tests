@@ -16,5 +16,5 @@ test "a month's sunlight may fill 32 bits, and no more" {
 test "only open directions add their sunlight" {
   sun = SunTable.new(List.filled_by(130, direction => [u32(direction); 12]))
   mask: [u64; 3] = [1 << 63, 0b101, 0b10]
-  expect sun.light_through(3, i => mask[i]) == [63 + 64 + 66 + 129; 12]
+  expect sun.light_through(mask) == [63 + 64 + 66 + 129; 12]
 }
