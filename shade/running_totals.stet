@@ -5,6 +5,7 @@
 // the exact total of any points that are too few to reach 2^40, and more are added up in pieces.
 
 import masks
+import parallel
 import cpu/simd512
 import ./sky_masks { OffRoof, Point }
 import ./sun { MonthlyLight, MonthlyTotals, months }
@@ -12,9 +13,13 @@ import ./sun { MonthlyLight, MonthlyTotals, months }
 const total_bits = 40
 const half_bits = 20
 
+const max_bands = 8
+const min_band_height = 8
+
 // Word k is month k's sum plus 2^40 times a half of one of the last four months' sums. Words 0 to 3
 // have their lower halves, and words 4 to 7 their upper halves. When four corners are combined,
-// month k's total is left in the lowest 40 bits, and the 24 above have room for a half's carries.
+// month k's total is left in the lowest 40 bits. A stored corner is the sum of two of these, so its
+// lower halves are under 2^21, and four corners' halves with their signs fit in the 24 bits above.
 type Corner = [Int; 8]
 
 // The total of some rectangles.
@@ -32,19 +37,37 @@ pub type RunningTotals {
 }
 
 // `read_row(y, edit lights)` gives the sunlight at a row's points, which is at most `open_sky`.
+//
+// Bands of rows are first summed by themselves, on every core. Then each band's corners get the
+// sums of the bands above.
 pub inline fn RunningTotals.new(
   width: Size,
   height: Size,
   open_sky: MonthlyLight,
-  read_row: fn(Size, edit [MonthlyLight]),
+  read_row: pure fn(Size, edit [MonthlyLight]),
 ) -> RunningTotals {
-  var corners = List.filled((width + 1) * (height + 1), [0; 8])
-  var lights = List.filled(width, [u32(0); months])
-  var sums = List.filled(width, [0; months])
-  for y in 0..height {
-    read_row(y, edit lights)
-    add_row(lights, edit sums, edit corners.chunk(y + 1, width + 1)[1..])
-  }
+  stride = width + 1
+  band_height = max(height.ceil_div(max_bands), min_band_height)
+  (bands, band_size) = (height.ceil_div(band_height), band_height * stride)
+  var corners = List.filled(stride * (height + 1), [0; 8])
+  var sums = List.filled(bands * width, [0; months])
+  edit rows = corners[stride..]
+  parallel.each_index(bands, band => {
+    edit band_rows = rows.chunk_up_to(band, band_size)
+    edit band_sums = sums.chunk(band, width)
+    var lights = List.filled(width, [u32(0); months])
+    for row in 0..band_rows.size / stride {
+      read_row(band * band_height + row, edit lights)
+      add_row(lights, edit band_sums, edit band_rows.chunk(row, stride)[1..])
+    }
+  })
+
+  for i in width..sums.size { sums[i] = plus(sums[i], sums[i - width]) }
+  rows.parallel_chunks(band_size, (start, edit band_rows) => {
+    if start > 0 {
+      add_above(sums.chunk(start / band_size - 1, width), edit band_rows)
+    }
+  })
 
   brightest = Int(open_sky.max() else 0)
   RunningTotals { width, height, piece_size: ((1 << total_bits) - 1) / max(brightest, 1), corners }
@@ -57,18 +80,38 @@ simd fn add_row(lights: [MonthlyLight], edit sums: [MonthlyTotals], edit corners
   var left = [0; months]
   for x, light in lights {
     for month in 0..months { left[month] = left[month] +% Int(light[month]) }
-    var sum = sums[x]
-    for month in 0..months { sum[month] = sum[month] +% left[month] }
+    sum = plus(sums[x], left)
     sums[x] = sum
-    edit corner = corners[x]
-    for k in 0..4 {
-      corner[k] = sum[k] +% ((sum[8 + k] & ((1 << half_bits) - 1)) << total_bits)
-    }
+    corners[x] = corner_of(sum)
+  }
+}
 
-    for k in 0..4 {
-      corner[4 + k] = sum[4 + k] +% ((sum[8 + k] >> half_bits) <<% total_bits)
+simd fn add_above(sums: [MonthlyTotals], edit rows: [Corner]) {
+  above = sums.map(sum => corner_of(sum))
+  for row in 0..rows.size / (sums.size + 1) {
+    for x, edit corner in rows.chunk(row, sums.size + 1)[1..] {
+      for k in 0..8 { corner[k] = corner[k] +% above[x][k] }
     }
   }
+}
+
+inline fn plus(a: MonthlyTotals, b: MonthlyTotals) -> MonthlyTotals {
+  var sum = a
+  for month in 0..months { sum[month] = sum[month] +% b[month] }
+  sum
+}
+
+inline fn corner_of(sum: MonthlyTotals) -> Corner {
+  var corner = [0; 8]
+  for k in 0..4 {
+    corner[k] = sum[k] +% ((sum[8 + k] & ((1 << half_bits) - 1)) << total_bits)
+  }
+
+  for k in 0..4 {
+    corner[4 + k] = sum[4 + k] +% ((sum[8 + k] >> half_bits) <<% total_bits)
+  }
+
+  corner
 }
 
 // The rectangle has to be on the roof.
