@@ -172,7 +172,7 @@ fn Search.is_cheap(self, tally: Tally) -> Bool {
 
 fn Search.gather(self, parts: [Part]) -> Tally {
   var gatherer = Gatherer.new(@job.masks)
-  @job.tally(parts, edit gatherer)
+  gatherer.tally(parts)
 }
 
 // Returns the points at some rising places among the parts' points, counting row by row.

@@ -5,13 +5,13 @@ import parallel
 import ./bits { each_lane, has_bit, positions_where }
 import ./gathering { Gatherer, Part }
 import ./offers { Offers }
-import ./packed_numbers { Number }
+import ./packed_numbers { Number, PackedNumbers }
 import ./refining { Clustering }
 import ./representative { Job }
 import ./roof { Coding, Roof }
 
 // Lane k's corrections are flips[starts[k]..starts[k + 1]].
-data CodedCluster { mask: List<u64> = [], starts: List<Size> = [], flips: List<Number> = [] }
+data CodedCluster { mask: List<u64>, starts: List<Size>, flips: PackedNumbers }
 
 pub fn code_roof(job: Job, clustering: Clustering) -> Roof {
   tiling = job.masks.tiling
@@ -59,15 +59,18 @@ pub fn code_roof(job: Job, clustering: Clustering) -> Roof {
 
   coding = Coding { shared, choices, starts }
   Roof.assemble(tiling.width, tiling.height, job.rounder.sun, coding, (point, k) => {
-    clusters[clustering.choices[point]].flips[places[point] + k]
+    clusters[clustering.choices[point]].flips.at(places[point] + k)
   }) catch _ {
     panic("flips are found in rising order")
   }
 }
 
 simd fn code_cluster(job: Job, parts: [Part], edit gatherer: Gatherer) -> CodedCluster {
-  if parts.is_empty() { return CodedCluster {} }
-  tally = job.tally(parts, edit gatherer)
+  if parts.is_empty() {
+    return CodedCluster { mask: [], starts: [], flips: PackedNumbers.new([]) }
+  }
+
+  tally = gatherer.tally(parts)
   mask = job.shared_mask(tally, job.represent(tally))
   columns = job.rounder.flips(tally, tally.directions.map(direction => has_bit(mask, direction)))
 
@@ -90,5 +93,5 @@ simd fn code_cluster(job: Job, parts: [Part], edit gatherer: Gatherer) -> CodedC
     }
   }
 
-  CodedCluster { mask, starts, flips }
+  CodedCluster { mask, starts, flips: PackedNumbers.new(flips) }
 }

@@ -152,8 +152,15 @@ inline fn Divider.nearer_to_second(self, tile: Tile) -> u64 {
   if 2 * (least + @weight_of(i => varying[i])) <= @distance { return 0 }
 
   base = least + @weight_of(i => varying[i] & only_first[i])
-  counted = positions_where(tile.directions.size, i => @weights[tile.directions[i]] != 0)
-  sums = weigh(items_at(tile.columns, counted), counted.map(i => @weights[tile.directions[i]]))
+  var columns = List.filled(tile.columns.size, u64(0)), weights = List.filled(columns.size, i16(0))
+  var count = 0
+  tile.each_varying((i, direction) => {
+    weight = @weights[direction]
+    (columns[count], weights[count]) = (tile.columns[i], weight)
+    count += Int(weight != 0)
+  })
+
+  sums = weigh(columns[..count], weights[..count])
   threshold = @distance / 2 - base
   masks.bitmask_x64(lane => sums[lane] > threshold)
 }

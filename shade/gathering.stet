@@ -6,6 +6,7 @@ import ./bits { each_lane, first_bits, words_for }
 import ./sky_masks { SkyMasks }
 import ./squeeze { Squeeze }
 import ./tally { Tally }
+import ./tile { Tile }
 import ./tiling { Tiling }
 
 // Some of a tile's points.
@@ -29,26 +30,33 @@ const batch_size = 8
 // Working space that's reused from one tally to the next.
 pub type Gatherer {
   masks: read SkyMasks,
+  batch: Batch,
+  directions: List<Size> = [],
+  columns: List<u64> = [],
+}
 
-  // For each direction, the lanes at which it's open in those tiles of the batch where it varies.
+// Some parts whose points have lanes in the same word.
+type Batch {
+  // For each direction, the lanes at which it's open in those of their tiles where it varies.
   varying: List<u64>,
 
-  // For each direction, which parts of the batch lie in a tile where it's open at every point.
+  // For each direction, which of the parts lie in a tile where it's open at every point.
   open_parts: List<[u8; 64]>,
 
-  // The lanes of every combination of the batch's parts.
+  // The lanes of every combination of the parts.
   lanes_of: [u64; 1 << batch_size] = [0; 1 << batch_size],
-  in_batch: Int where 0 <= it <= batch_size = 0,
+  size: Int where 0 <= it <= batch_size = 0,
   squeezed: List<u64> = [],
 }
 
 pub fn Gatherer.new(masks: SkyMasks) -> Gatherer {
   words = words_for(masks.directions)
-  Gatherer {
-    masks,
+  batch = Batch {
     varying: List.filled(words * 64, u64(0)),
     open_parts: List.filled(words, [u8(0); 64]),
   }
+
+  Gatherer { masks, batch }
 }
 
 // The parts' points get their lanes in the order that they're given.
@@ -74,20 +82,23 @@ inline fn Gatherer.in_one_batch(
 ) -> Tally {
   var next_lane = 0
   for part in parts {
-    @add_to_batch(part, next_lane)
+    @batch.add(@masks.tiles[part.tile], part.lanes, next_lane)
     next_lane += part.lanes.count_ones()
   }
 
-  var directions = List<Size>.filled(candidates.sum(word => word.count_ones()), 0)
-  var columns = List.filled(directions.size, u64(0)), count = 0
+  most = candidates.sum(word => word.count_ones())
+  @directions.grow_to(most, 0)
+  @columns.grow_to(most, 0)
+  edit found_directions = @directions[..most]
+  edit found_columns = @columns[..most]
   all_lanes = first_bits(points.size)
-  @end_batch(candidates, (direction, column) => {
-    (directions[count], columns[count]) = (direction, column)
+  var count = 0
+  @batch.finish(candidates, (direction, column) => {
+    (found_directions[count], found_columns[count]) = (direction, column)
     count += Int(column -% 1 < all_lanes -% 1)
   })
 
-  directions.truncate(count)
-  columns.truncate(count)
+  (directions, columns) = (copy found_directions[..count], copy found_columns[..count])
   var open_counts = List.filled(count, 0)
   for i, column in columns { open_counts[i] = column.count_ones() }
   Tally { points, directions, open_counts, columns }
@@ -107,12 +118,12 @@ inline fn Gatherer.in_batches(
       // A part that doesn't fit in the rest of a word is cut in two.
       lanes = lowest_set_bits(left, 64 - (next_lane & 63))
       left ^= lanes
-      @add_to_batch(Part { tile: part.tile, lanes }, next_lane & 63)
+      @batch.add(@masks.tiles[part.tile], lanes, next_lane & 63)
       edit word_columns = columns.chunk(next_lane >> 6, directions.size)
       next_lane += lanes.count_ones()
-      if @in_batch == batch_size or next_lane & 63 == 0 or next_lane == points.size {
+      if @batch.size == batch_size or next_lane & 63 == 0 or next_lane == points.size {
         var i = 0
-        @end_batch(candidates, (direction, column) => {
+        @batch.finish(candidates, (direction, column) => {
           directions[i] = direction
           word_columns[i] |= column
           i += 1
@@ -144,11 +155,8 @@ inline fn Gatherer.candidates(self, parts: [Part]) -> List<u64> {
   var found = List.filled(first.size, u64(0))
   for part in parts {
     tile = @masks.tiles[part.tile]
-    for i in 0..tile.columns.size by 8 {
-      tile.columns.prefetch(i)
-      tile.directions.prefetch(i)
-    }
-
+    for i in 0..tile.columns.size by 8 { tile.columns.prefetch(i) }
+    for i in 0..tile.low_bits.size by 32 { tile.low_bits.prefetch(i) }
     (open, varying) = (tile.open[..first.size], tile.varying[..first.size])
     for i, edit word in found { word |= varying[i] | (open[i] ^ first[i]) }
   }
@@ -156,19 +164,18 @@ inline fn Gatherer.candidates(self, parts: [Part]) -> List<u64> {
   found
 }
 
-// Gives a part's points the lanes from `first_lane` on.
-inline fn Gatherer.add_to_batch(edit self, part: Part, first_lane: Int) {
+// Gives some of a tile's points the lanes from `first_lane` on.
+inline fn Batch.add(edit self, tile: Tile, lanes: u64, first_lane: Int) {
   require 0 <= first_lane < 64
 
-  tile = @masks.tiles[part.tile]
-  squeeze = Squeeze.new(part.lanes)
+  squeeze = Squeeze.new(lanes)
   @squeezed.grow_to(tile.columns.size, 0)
   edit squeezed = @squeezed[..tile.columns.size]
   for i, column in tile.columns { squeezed[i] = squeeze.apply(column) <<% first_lane }
   edit varying = @varying[..]
-  for i, direction in tile.directions[..squeezed.size] { varying[direction] |= squeezed[i] }
+  tile.each_varying((i, direction) => { varying[direction] |= squeezed[i] })
 
-  bit = u8(1) << @in_batch
+  bit = u8(1) << @size
   for i, edit bytes in @open_parts {
     word = tile.open[i]
     for k in 0..64 {
@@ -176,13 +183,13 @@ inline fn Gatherer.add_to_batch(edit self, part: Part, first_lane: Int) {
     }
   }
 
-  placed = first_bits(part.lanes.count_ones()) << first_lane
-  for k in 0..1 << @in_batch { @lanes_of[(1 << @in_batch) + k] = @lanes_of[k] | placed }
-  @in_batch += 1
+  placed = first_bits(lanes.count_ones()) << first_lane
+  for k in 0..1 << @size { @lanes_of[(1 << @size) + k] = @lanes_of[k] | placed }
+  @size += 1
 }
 
 // Visits each candidate with the batch's lanes that have it open, and clears the working space.
-inline fn Gatherer.end_batch(edit self, candidates: [u64], visit: fn(Size, u64)) {
+inline fn Batch.finish(edit self, candidates: [u64], visit: fn(Size, u64)) {
   for i, word in candidates {
     edit varying = @varying.chunk(i, 64)
     edit open_parts = @open_parts[i]
@@ -194,7 +201,7 @@ inline fn Gatherer.end_batch(edit self, candidates: [u64], visit: fn(Size, u64))
     open_parts = [0; 64]
   }
 
-  @in_batch = 0
+  @size = 0
 }
 
 // Returns a word's lowest `count` set bits, or all of them if it has no more.

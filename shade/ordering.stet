@@ -28,8 +28,9 @@ pub simd fn rising_order(keys: [F64]) -> List<Size> {
 
   var i = 1
   while i < order.size {
-    if keys[order[i - 1] & position_bits] > keys[order[i] & position_bits] {
-      rounded = order[i] | position_bits
+    rounded = order[i] | position_bits
+    if order[i - 1] | position_bits == rounded
+        and keys[order[i - 1] & position_bits] > keys[order[i] & position_bits] {
       var start = i
       while start > 0 and order[start - 1] | position_bits == rounded { start -= 1 }
       while i < order.size and order[i] | position_bits == rounded { i += 1 }

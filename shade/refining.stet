@@ -46,7 +46,7 @@ fn costs_of(
   edit gatherer: Gatherer,
 ) -> List<Int> {
   if parts.is_empty() { return [] }
-  tally = job.tally(parts, edit gatherer)
+  tally = gatherer.tally(parts)
   var members = List.filled(tally.words(), u64(0))
   for lane, point in tally.points {
     members[lane >> 6] |= u64(clustering.choices[point] == cluster) << (lane & 63)
@@ -59,9 +59,10 @@ fn costs_of(
   }
 
   open_counts = tally.open_among(members)
-  is_shared = List.filled_by(open_counts.size, i => {
-    (open_counts[i] > 0) & (not has_bit(closed, tally.directions[i]))
-  })
+  var is_shared = List.filled(open_counts.size, false)
+  for i, direction in tally.directions {
+    is_shared[i] = (open_counts[i] > 0) & (not has_bit(closed, direction))
+  }
 
   tally.count_by_lane(job.rounder.flips(tally, is_shared))
 }

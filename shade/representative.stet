@@ -3,8 +3,8 @@
 import parallel
 import cpu/simd512
 import ./allowance { Allowance }
-import ./bits { each_lane, flip_bit, set_bit, words_for }
-import ./gathering { Gatherer, Part }
+import ./bits { flip_bit, set_bit, words_for }
+import ./gathering { Gatherer }
 import ./ordering { rising_order }
 import ./rounding { Rounder }
 import ./slack { Slack, can_spare, full_slack, slack_lanes, spend_in }
@@ -28,16 +28,6 @@ pub fn Job.new(masks: SkyMasks, sun: SunTable, allowance: Allowance) -> Job {
   })
 
   Job { masks, rounder: Rounder.new(sun, allowance, limits) }
-}
-
-// Returns the tally of some points, and starts to fetch their limits meanwhile.
-pub fn Job.tally(self, parts: [Part], edit gatherer: Gatherer) -> Tally {
-  for part in parts {
-    frame = @masks.tiling.frame(part.tile)
-    each_lane(part.lanes, lane => @rounder.limits.prefetch(frame.point(lane)))
-  }
-
-  gatherer.tally(parts)
 }
 
 // Does some work for each cluster, on every core.
@@ -75,13 +65,15 @@ pub simd fn Job.represent(self, tally: Tally) -> Representative {
   var spenders = List.filled(slacks.size, u16(0))
   for i in order[spared..] {
     light = copy @rounder.sun.rows[tally.directions[i]]
-    var reopenings = tally.open_counts[i]
+    blocked_count = tally.points.size - tally.open_counts[i]
+    var reopenings = 0
     for block, edit lanes in spenders {
-      lanes = tally.open_in_block(block, i) & can_spare(slacks[block], light)
-      reopenings -= lanes.count_ones()
+      open = tally.open_in_block(block, i)
+      lanes = open & can_spare(slacks[block], light)
+      reopenings += (open ^ lanes).count_ones()
+      if reopenings >= blocked_count { break }
     }
 
-    blocked_count = tally.points.size - tally.open_counts[i]
     corrections += min(reopenings, blocked_count)
     if reopenings >= blocked_count { continue }
     flip_bit(edit closed, tally.directions[i])
@@ -124,7 +116,8 @@ pub simd fn Job.fewest_corrections(self, tally: Tally) -> Int {
 // Puts first the disputes that save the most corrections for their sunlight, so that they get the
 // allowance first.
 inline fn Job.most_rewarding_first(self, tally: Tally) -> List<Size> {
-  var keys = tally.directions.map(direction => F64(@rounder.burdens[direction]))
+  var keys = List.filled(tally.directions.size, 0.0)
+  for i, direction in tally.directions { keys[i] = F64(@rounder.burdens[direction]) }
   (size, open_counts) = (F64(tally.points.size), tally.open_counts[..keys.size])
   for i, edit key in keys {
     ratio = F64(open_counts[i]) / (size - F64(open_counts[i]))

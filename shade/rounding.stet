@@ -79,7 +79,9 @@ pub simd fn Rounder.flips(self, tally: Tally, is_shared: [Bool]) -> List<u64> {
 
   // Giving up the dimmest directions first leaves only a few bright ones to reopen.
   lost = positions_where(is_shared.size, i => not is_shared[i])
-  var order = rising_order(lost.map(i => @ranks[tally.directions[i]]))
+  var ranks = List.filled(lost.size, 0.0)
+  for k, i in lost { ranks[k] = @ranks[tally.directions[i]] }
+  var order = rising_order(ranks)
   for edit i in order { i = lost[i] }
   spared = @spared_by_all(tally, order)
   if spared == order.size { return flips }

@@ -7,7 +7,7 @@
 import masks
 import parallel
 import cpu/simd512
-import ./sky_masks { OffRoof, Point }
+import ./sky_masks { OffRoof, Point, max_points }
 import ./sun { MonthlyLight, MonthlyTotals, months }
 
 const total_bits = 40
@@ -22,12 +22,14 @@ const min_band_height = 8
 // lower halves are under 2^21, and four corners' halves with their signs fit in the 24 bits above.
 type Corner = [Int; 8]
 
+type Side = Int where 0 <= it <= max_points
+
 // The total of some rectangles.
 data Sum { words: Corner = [0; 8], halves: [Int; 8] = [0; 8] }
 
 pub type RunningTotals {
-  width: Size,
-  height: Size,
+  width: Side,
+  height: Side,
 
   // The most points whose sunlight is sure to be under 2^40.
   piece_size: Size where it > 0,

@@ -81,3 +81,13 @@ test "a long roof with no points takes no time" {
   expect SkyMasks.from_bytes(width, height, 1 << 40, []).tiles.is_empty()
   expect SkyMasks.new(width, height, 1 << 40, (_, _, _) => true).tiles.is_empty()
 }
+
+test "a direction that varies may be past the first 65,536" {
+  shaded = [7, 65_535, 65_536, 65_543, 131_079]
+  var bytes = List.filled(2 * 16_400, u8(0))
+  for direction in shaded { bytes[16_400 + direction / 8] |= u8(1) << (direction % 8) }
+  masks = SkyMasks.from_bytes(2, 1, 131_200, bytes)
+  var found = List<Int>()
+  masks.tiles[0].each_varying((_, direction) => found.push(direction))
+  expect found == shaded
+}

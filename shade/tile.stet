@@ -12,9 +12,28 @@ pub data Tile {
   open: List<u64>,
   varying: List<u64>,
 
-  // The varying directions in rising order, and the lanes at which each is open.
-  directions: List<Size>,
+  // For each varying direction in rising order, its lowest 16 bits and the lanes at which it's
+  // open.
+  low_bits: List<u16>,
   columns: List<u64>,
+}
+
+// This many words of a mask have directions that differ only in their lowest 16 bits.
+const page_size = 1024
+
+// Visits each varying direction, after the position of its column.
+pub inline fn Tile.each_varying(self, visit: fn(Size, Size)) {
+  var first = 0
+  for word in 0..@varying.size by page_size {
+    end = if word + page_size >= @varying.size {
+      @low_bits.size
+    } else {
+      first + @varying[word..word + page_size].sum(bits => bits.count_ones())
+    }
+
+    for i in first..end { visit(i, word * 64 + Int(@low_bits[i])) }
+    first = end
+  }
 }
 
 // Eight words of each of 64 masks.
@@ -42,7 +61,7 @@ pub simd fn Tile.read(bytes: [u8], starts: [Size; 64], mask_size: Size) -> Tile 
   }
 
   count = varying.sum(word => word.count_ones())
-  var directions = List<Size>.filled(count, 0), columns = List.filled(count, u64(0))
+  var low_bits = List.filled(count, u16(0)), columns = List.filled(count, u64(0))
   var block: Block = [[0; 8]; 64], filled = 0
   for first in 0..words by 8 {
     wanted = varying[first..].first_items(8)
@@ -53,14 +72,14 @@ pub simd fn Tile.read(bytes: [u8], starts: [Size; 64], mask_size: Size) -> Tile 
       wanted.size,
       k => wanted[k],
       bit => {
-        directions[filled] = first * 64 + bit
+        low_bits[filled] = u16.wrap(first * 64 + bit)
         columns[filled] = block[bit & 63][bit >> 6]
         filled += 1
       },
     )
   }
 
-  Tile { open, varying, directions, columns }
+  Tile { open, varying, low_bits, columns }
 }
 
 inline fn load_words(bytes: [u8], at: Size) -> [u64; 8] {
@@ -122,9 +141,9 @@ pub fn Tile.opens_past(self, directions: Size) -> Bool {
 
 pub fn Tile.mask(self, lane: Size) -> List<u64> {
   var mask = copy @open
-  for i, direction in @directions {
+  @each_varying((i, direction) => {
     mask[direction >> 6] |= ((@columns[i] >> lane) & 1) << (direction & 63)
-  }
+  })
 
   mask
 }
@@ -141,7 +160,7 @@ pub simd fn Tile.unpack(self, edit blocks: [Block]) {
     for word in @varying.chunk_up_to(number, 8) { count += word.count_ones() }
     for lane in 0..64 { block[lane] = [0; 8] }
     for i in done..done + count {
-      block[@directions[i] & 63][(@directions[i] >> 6) & 7] = @columns[i]
+      block[@low_bits[i] & 63][(@low_bits[i] >> 6) & 7] = @columns[i]
     }
 
     done += count
@@ -165,7 +184,7 @@ pub simd fn Tile.lights(
   for quarter in 0..4 {
     var sums = [[u32(0); 16]; months]
     for month in 0..months { sums[month] = [common[month]; 16] }
-    for i, direction in @directions {
+    @each_varying((i, direction) => {
       (light, lanes) = (sun.rows[direction], u16.wrap(@columns[i] >> (quarter * 16)))
       for month in 0..months {
         for k in 0..16 {
@@ -173,7 +192,7 @@ pub simd fn Tile.lights(
           sums[month][k] = if (lanes >> k) & 1 == 1 { sum +% light[month] } else { sum }
         }
       }
-    }
+    })
 
     for month in 0..months {
       for k in 0..16 { lights[month][quarter * 16 + k] = sums[month][k] }
