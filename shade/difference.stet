@@ -32,12 +32,12 @@ pub simd fn Weights.differences(self, tally: Tally, from: Size) -> List<Int> {
   var weights = items_at(@by_direction, tally.directions), base = 0
   for i, edit weight in weights {
     is_open = (columns[i] >> (from & 63)) & 1 == 1
-    base = base +% if is_open { Int(weight) } else { 0 }
-    weight = if is_open { 0 -% weight } else { weight }
+    base += if is_open { Int(weight) } else { 0 }
+    weight = if is_open { -weight } else { weight }
   }
 
   var totals = tally.weigh_by_lane(tally.columns, weights)
-  for edit total in totals { total = total +% base }
+  for edit total in totals { total += base }
   totals
 }
 
@@ -83,7 +83,7 @@ pub simd fn Weights.leanings(self, tally: Tally, a: Size, b: Size) -> List<Int> 
 
   base = contrast.weights.sum(weight => Int(weight))
   var totals = tally.weigh_by_lane(columns, contrast.weights)
-  for edit total in totals { total = 2 *% total -% base }
+  for edit total in totals { total = 2 * total - base }
   totals
 }
 
@@ -172,8 +172,10 @@ inline fn Divider.weight_of(self, word_at: fn(Size) -> u64) -> Int {
   var total = 0
   for i in 0..size {
     word = word_at(i)
-    total = total +% (word & ones[i]).count_ones() +% ((word & twos[i]).count_ones() << 1)
-    total = total +% ((word & fours[i]).count_ones() << 2) +% ((word & eights[i]).count_ones() << 3)
+    total += (word & ones[i]).count_ones()
+      + 2 * (word & twos[i]).count_ones()
+      + 4 * (word & fours[i]).count_ones()
+      + 8 * (word & eights[i]).count_ones()
   }
 
   total

@@ -95,7 +95,7 @@ inline fn Gatherer.in_one_batch(
   var count = 0
   @batch.finish(candidates, (direction, column) => {
     (found_directions[count], found_columns[count]) = (direction, column)
-    count += Int(column -% 1 < all_lanes -% 1)
+    count += Int((column != 0) & (column != all_lanes))
   })
 
   (directions, columns) = (copy found_directions[..count], copy found_columns[..count])

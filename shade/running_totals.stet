@@ -75,7 +75,7 @@ pub inline fn RunningTotals.new(
   RunningTotals { width, height, piece_size: ((1 << total_bits) - 1) / max(brightest, 1), corners }
 }
 
-// Moves the sums down by a row, and writes that row's corners.
+// Moves the sums, which are only needed modulo 2^40, down by a row, and writes that row's corners.
 simd fn add_row(lights: [MonthlyLight], edit sums: [MonthlyTotals], edit corners: [Corner]) {
   require sums.size == lights.size, corners.size == lights.size
 

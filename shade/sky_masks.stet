@@ -4,7 +4,7 @@ import parallel
 import ./bits { flip_bit, has_bit, words_for }
 import ./sun { MonthlyLight, SunTable, months }
 import ./tile { Tile }
-import ./tiling { Tiling }
+import ./tiling { Frame, Tiling }
 
 // With up to 2^32 of sunlight at each point, this many points keep every total within an Int.
 pub const max_points = 1 << 31
@@ -117,15 +117,31 @@ fn SkyMasks.read(
   bytes: [u8],
 ) -> SkyMasks {
   tiling = Tiling.new(width, height)
-  tiles = parallel.filled_by(tiling.tiles(), tile => {
-    // A lane that's off the roof repeats the first, so it makes no direction vary.
-    frame = tiling.frame(tile)
-    var starts: [Size; 64] = [frame.point(0) * mask_size; 64]
-    frame.each_point((lane, point) => { starts[lane] = point * mask_size })
-    Tile.read(bytes, starts, mask_size)
+  tiles =
+    parallel.filled_by(tiling.tiles(), tile => read_tile(tiling.frame(tile), mask_size, bytes))
+  SkyMasks { width, height, directions, tiling, tiles }
+}
+
+// A lane that's off the roof repeats the first, so it makes no direction vary.
+fn read_tile(frame: Frame, mask_size: Size, bytes: [u8]) -> Tile {
+  var starts: [Size; 64] = [frame.point(0) * mask_size; 64], end = 0
+  frame.each_point((lane, point) => {
+    starts[lane] = point * mask_size
+    end = (point + 1) * mask_size
   })
 
-  SkyMasks { width, height, directions, tiling, tiles }
+  if end + 64 <= bytes.size { return Tile.read(bytes, starts, mask_size) }
+
+  // The last masks are copied, to leave room after them.
+  var padded = List<u8>()
+  starts.fill(0)
+  frame.each_point((lane, point) => {
+    starts[lane] = padded.size
+    padded.extend(bytes.chunk(point, mask_size))
+  })
+
+  padded.grow_by(64, 0)
+  Tile.read(padded, starts, mask_size)
 }
 
 internal fn SkyMasks.points(self) -> Size { @width * @height }

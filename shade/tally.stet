@@ -39,7 +39,7 @@ pub simd fn Tally.open_among(self, lanes: [u64]) -> List<Int> {
   for word, chosen in lanes {
     if chosen == 0 { continue }
     columns = @columns_at(word)
-    for i, edit count in counts { count = count +% (columns[i] & chosen).count_ones() }
+    for i, edit count in counts { count += (columns[i] & chosen).count_ones() }
   }
 
   counts
@@ -66,7 +66,7 @@ pub simd fn Tally.select(self, lanes: [u64]) -> Tally {
     if chosen == 0 { continue }
     source = @columns_at(word)
     for k, i in kept { moved[k] = source[i] & chosen }
-    if chosen & (chosen +% 1) != 0 {
+    if chosen != first_bits(chosen.count_ones()) {
       squeeze = Squeeze.new(chosen)
       for edit column in moved { column = squeeze.apply(column) }
     }
@@ -121,7 +121,7 @@ pub inline fn weigh(columns: [u64], weights: [i16]) -> [Int; 64] {
       }
     }
 
-    for k in 0..64 { totals[k] = totals[k] +% Int(sums[k]) }
+    for k in 0..64 { totals[k] += Int(sums[k]) }
   }
 
   totals

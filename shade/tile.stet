@@ -2,7 +2,6 @@
 // which they differ are kept for each point. Those are kept as columns, with a bit for each lane,
 // so that one instruction can work on a direction for many points.
 
-import hint
 import cpu/simd512
 import ./bits { each_bit, first_bits, words_for }
 import ./sun { MonthlyLight, SunTable, months }
@@ -39,7 +38,8 @@ pub inline fn Tile.each_varying(self, visit: fn(Size, Size)) {
 // Eight words of each of 64 masks.
 pub type Block = [[u64; 8]; 64]
 
-// Reads the 64 masks of `mask_size` bytes that begin at `starts`.
+// Reads the 64 masks of `mask_size` bytes that begin at `starts`. They're loaded 64 bytes at a
+// time, so there have to be that many more after the last.
 pub simd fn Tile.read(bytes: [u8], starts: [Size; 64], mask_size: Size) -> Tile {
   simd512.enable()
   words = words_for(mask_size * 8)
@@ -83,18 +83,9 @@ pub simd fn Tile.read(bytes: [u8], starts: [Size; 64], mask_size: Size) -> Tile 
 }
 
 inline fn load_words(bytes: [u8], at: Size) -> [u64; 8] {
-  if at + 64 > bytes.size { return load_last_words(bytes[at..]) }
   source = bytes[at..at + 64]
   var words = [u64(0); 8]
   for k in 0..8 { words[k] = source.load_le64(k * 8) }
-  words
-}
-
-// Bytes past the end are read as zeros.
-fn load_last_words(bytes: [u8]) -> [u64; 8] {
-  hint.no_inline()
-  var words = [u64(0); 8]
-  for k, part in bytes.chunks(8) { words[k] = part.load_le64_padded() }
   words
 }
 

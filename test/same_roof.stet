@@ -1,7 +1,6 @@
 // Compares the built packer, whose vector code and threads really run, with the plain one. The
 // roofs are too large for an ordinary test, and include shapes and skies that no survey has.
 
-import arrays
 import parallel
 import random
 import shademask { Allowance, MonthlyLight, Roof, SkyMasks, SunTable, pack }
@@ -41,7 +40,12 @@ fn any_rows(edit rng: random.Rng) -> List<MonthlyLight> {
   darkness = pick(edit rng, [0.0, 0.2, 0.9])
   List.filled_by(directions, _ => {
     scale = pick(edit rng, [1, 1, 10, 100])
-    arrays.map([0; 12], _ => if rng.chance(darkness) { 0 } else { u32(rng.below(most) / scale) })
+    var row = [u32(0); 12]
+    for edit light in row {
+      light = if rng.chance(darkness) { 0 } else { u32(rng.below(most) / scale) }
+    }
+
+    row
   })
 }
 
@@ -65,7 +69,9 @@ fn any_masks(edit rng: random.Rng, directions: Int) -> SkyMasks {
 fn any_allowance(edit rng: random.Rng, sun: SunTable) -> Allowance {
   share = pick(edit rng, [0, 10, 100, 100, 500, 3000, 10_000])
   if rng.chance(0.6) { return :basis_points(share) }
-  :fixed(arrays.map(sun.open_sky, light => u32(Int(light) * share / 10_000)))
+  var amounts = sun.open_sky
+  for edit amount in amounts { amount = u32(Int(amount) * share / 10_000) }
+  :fixed(amounts)
 }
 
 fn pick<T: Copy>(edit rng: random.Rng, choices: [T]) -> T { choices[rng.below(choices.size)] }

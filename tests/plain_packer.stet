@@ -1,7 +1,6 @@
 // The packer and the saved format, written one direction at a time. The package has to give exactly
 // these bytes. This shares no code with it, so that one slip can't change both.
 
-import arrays
 import crc { crc32 }
 import leb128
 import shademask { Allowance, MonthlyLight, SkyMasks }
@@ -57,10 +56,14 @@ fn limit_of(mask: [Bool], rows: [MonthlyLight], allowance: Allowance) -> Light {
     }
   }
 
-  match allowance {
-    :fixed(amounts) => arrays.map(amounts, amount => Int(amount))
-    :basis_points(share) => arrays.map(light, amount => amount * share / 10_000)
+  for month, edit amount in light {
+    amount = match allowance {
+      :fixed(amounts) => Int(amounts[month])
+      :basis_points(share) => amount * share / 10_000
+    }
   }
+
+  light
 }
 
 // allow(may-not-terminate): every split shrinks a group.
