@@ -26,6 +26,10 @@ pub inline fn full_slack(limits: [MonthlyLight], points: [Size]) -> Slack {
 
 // Returns the lanes that can spare `light` in every month.
 pub inline fn can_spare(slack: Slack, light: MonthlyLight) -> u16 {
+  claim every lane in 0..slack_lanes {
+    ((result >> lane) & 1 == 1) == every month in 0..months { light[month] <= slack[month][lane] }
+  }
+
   masks.bitmask_x16(lane => {
     fits_four(slack, light, lane, 0)
       & fits_four(slack, light, lane, 4)
@@ -43,6 +47,17 @@ inline fn fits_four(slack: Slack, light: MonthlyLight, lane: Int, first: Int) ->
 
 // Takes `light` from some lanes, which can all spare it.
 pub inline fn spend_in(edit slack: Slack, light: MonthlyLight, lanes: u16) {
+  claim every month in 0..months {
+    every lane in 0..slack_lanes {
+      spec before = (old slack)[month][lane]
+      if (lanes >> lane) & 1 == 0 {
+        slack[month][lane] == before
+      } else {
+        light[month] > before or slack[month][lane] == before - light[month]
+      }
+    }
+  }
+
   for month in 0..months {
     for lane in 0..slack_lanes {
       left = slack[month][lane]
