@@ -10,8 +10,20 @@ test "a generated roof packs as the plain packer packs it" (recipe: Recipe, allo
   expect_plain_bytes(recipe.masks(), recipe.sun(), allowance)
 }
 
-test "a roof that sheds one point at each split is cut in half in the end" {
+test "a roof that sheds one point at each split is joined up again" {
   masks = SkyMasks.new(10, 5, 1500, (x, y, direction) => direction / 30 != y * 10 + x)
   sun = SunTable.new(List.filled_by(1500, direction => [u32(direction % 47); 12]))
   expect_plain_bytes(masks, sun, :fixed([20; 12]))
+}
+
+// The larger roof is still being split tile by tile when it gets too deep.
+test "a roof that sheds one kind of mask at each split is cut in half in the end" {
+  set_time_limit(120s)
+  masks = SkyMasks.new(50, each(20, 32), 200, (x, _, direction) => direction / 4 != x)
+  expect_plain_bytes(masks, SunTable.new(List.filled(200, [u32(1); 12])), :basis_points(0))
+}
+
+test "a large group is joined again if only its sample was costly" {
+  masks = SkyMasks.new(20, 32, 96, (x, y, direction) => x > 0 or direction / 3 != y)
+  expect_plain_bytes(masks, SunTable.new(List.filled(96, [u32(1); 12])), :basis_points(0))
 }
