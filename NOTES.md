@@ -1,6 +1,7 @@
 # Notes
 
 ## Open questions about the spec
+- **How compact does a loaded roof have to be?** SPEC.md asks for a compact roof, and TICKET.md puts time before memory. So `pack` returns a compact one, but `Roof.from_bytes` adds an index by default, which makes panels over 100 times faster and can be as large as the raw masks. Passing `:compact` leaves it out.
 - **What is the allowance measured in?** SPEC.md doesn't say. The caller chooses either a fixed amount for each month, or a share of each point's own sunlight in that month.
 - **What is a panel?** It's taken to be a rectangle on a grid of roof points. A panel of another shape, or at an angle, is given as the list of points under it.
 - **Is there one table for the whole roof?** Yes. Roof faces with different slopes get different sunlight, so each face is packed by itself.

@@ -33,10 +33,15 @@ fn measure(points_per_meter: Int, detail: Int) {
     start = Clock.monotonic()
     roof = pack(masks, sun, :basis_points(allowance))
     pack_ms = (Clock.monotonic() - start).ms()
+    saved = roof.to_bytes()
+    loaded = Roof.from_bytes(saved)
     Console.print(
       "  {F64(allowance) / 100.0}%: {roof.shared_mask_count()} shared, "
         + "{roof.correction_count()} corrections, {roof.memory_size()} bytes in memory, "
-        + "{roof.to_bytes().size} saved, packed in {pack_ms} ms, {time_panels(roof, points_per_meter)}"
+        + "{saved.size} saved, packed in {pack_ms} ms, {time_panels(roof, points_per_meter)}"
+    )
+    Console.print(
+      "    indexed: {loaded.memory_size()} bytes in memory, {time_panels(loaded, points_per_meter)}"
     )
   }
 }
