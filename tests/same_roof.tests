@@ -19,8 +19,8 @@ test "a roof that sheds one point at each split is joined up again" {
 // The larger roof is still being split tile by tile when it gets too deep.
 test "a roof that sheds one kind of mask at each split is cut in half in the end" {
   set_time_limit(120s)
-  masks = SkyMasks.new(50, each(20, 32), 200, (x, _, direction) => direction / 4 != x)
-  expect_plain_bytes(masks, SunTable.new(List.filled(200, [u32(1); 12])), :basis_points(0))
+  masks = SkyMasks.new(50, each(20, 31), 250, (x, _, direction) => direction / 5 != x)
+  expect_plain_bytes(masks, SunTable.new(List.filled(250, [u32(1); 12])), :basis_points(0))
 }
 
 test "a large group is joined again if only its sample was costly" {
