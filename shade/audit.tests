@@ -40,3 +40,49 @@ test "a fault is caught at any point, in any direction" {
   expect not keeps_promises(exact, open, :basis_points(0))
   expect not opens_nothing(pack(open, sun, :basis_points(0)), shaded, y / 8)
 }
+
+// The roofs have several bands or several tiles across, and their last tiles are partly off the
+// roof. Direction 0 is dark, so only one half of the audit can see each fault.
+test "either kind of fault is caught at every point of every band" {
+  (width, height) = each((9, 33), (25, 2), (1, 130))
+  sun = SunTable.new([[0; months], [1; months]])
+  open = SkyMasks.new(width, height, 2, (_, _, _) => true)
+  coding = Coding {
+    shared: [0b11, 0b01],
+    choices: List.filled(width * height, 0),
+    starts: List.filled(width * height + 1, 0),
+  }
+
+  open_roof = Roof.assemble(width, height, sun, coding, (_, _) => 0)
+  expect keeps_promises(open_roof, open, :basis_points(0))
+  for point in 0..width * height {
+    shaded = SkyMasks.new(width, height, 2, (x, y, k) => (y * width + x, k) != (point, 0))
+    expect not keeps_promises(open_roof, shaded, :basis_points(10_000))
+
+    var lossy = copy coding
+    lossy.choices[point] = 1
+    lossy_roof = Roof.assemble(width, height, sun, lossy, (_, _) => 0)
+    expect not keeps_promises(lossy_roof, open, :basis_points(9999))
+    expect keeps_promises(lossy_roof, open, :basis_points(10_000))
+  }
+}
+
+test "a gain in any month is caught, whatever the allowance" {
+  allowance = each(Allowance.basis_points(10_000), :fixed([u32.max_value(); months]))
+  var kept = [u32(7); months]
+  expect is_allowed(kept, [7; months], allowance)
+  kept[each(0..months)] = 8
+  expect not is_allowed(kept, [7; months], allowance)
+}
+
+test "a loss in any month is held to that month's allowance" {
+  month = each(0..months)
+  var kept = [u32(100); months], amounts = [u32(5); months]
+  kept[month] = 98
+  amounts[month] = 2
+  expect is_allowed(kept, [100; months], :fixed(amounts))
+  amounts[month] = 1
+  expect not is_allowed(kept, [100; months], :fixed(amounts))
+  expect is_allowed(kept, [100; months], :basis_points(200))
+  expect not is_allowed(kept, [100; months], :basis_points(199))
+}
