@@ -1,6 +1,7 @@
 // A list of numbers that each take only as many bits as the largest of them needs.
 
-import ./bit_string { BitString, BitWriter, FieldWidth }
+import cursor/low_bits { number_at }
+import ./bit_string { BitString, BitWriter, FieldWidth, field }
 
 pub type Number = Int where 0 <= it < 1 << 56
 
@@ -14,27 +15,55 @@ pub type PackedNumbers {
 
 PackedNumbers is Equal
 
+pub spec fn PackedNumbers.number(self, index: Int) -> Int { field(@bytes, @width, index) }
+
 pub simd fn PackedNumbers.new(numbers: [Number]) -> PackedNumbers {
-  tested claim result.size == numbers.size
-  tested claim every i, number in numbers { result.at(i) == number }
+  claim result.size == numbers.size
+  claim every i, number in numbers { result.number(i) == number }
+
+  width = width_of(numbers)
+  var writer = BitWriter.new(numbers.size * width)
+  for done, number in numbers {
+    invariant writer.is_sound() and writer.size() == done * width
+    invariant every i in 0..done { field(writer.written(), width, i) == numbers[i] }
+
+    spec before = writer.written()
+    writer.put(u64(number), width)
+    proof bit_string.field_is_added(before, writer.written(), done, width)
+  }
+
+  spec written = writer.written()
+  bits = writer.finish()
+  proof bit_string.fields_are_copied(bits.bytes, 0, written, numbers.size, width)
+  PackedNumbers.of_bits(bits, numbers.size, width)
+}
+
+inline fn width_of(numbers: [Number]) -> FieldWidth {
+  claim every number in numbers { u64(number) >> result == 0 }
 
   var all_bits = 0
-  for number in numbers { all_bits |= number }
-  width = u64(all_bits).bit_width()
-  var writer = BitWriter.new(numbers.size * width)
-  for number in numbers { writer.put(u64(number), width) }
-  PackedNumbers.of_bits(writer.finish(), numbers.size, width)
+  for done, number in numbers {
+    invariant every i in 0..done { numbers[i] & ~all_bits == 0 }
+
+    all_bits |= number
+  }
+
+  u64(all_bits).bit_width()
 }
 
 pub fn PackedNumbers.of_bits(take bits: BitString, size: Size, width: FieldWidth) -> PackedNumbers {
   require bits.size == size * width
+  claim result.size == size
+  claim every i in 0..size { result.number(i) == field(bits.bytes, width, i) }
 
   PackedNumbers { size, width, bytes: take bits.bytes }
 }
 
 pub inline fn PackedNumbers.at(self, index: Size) -> Number {
   require index < @size
+  claim result == @number(index)
 
+  proof unfold field(@bytes, @width, index)
   @starting_at(index * @width)
 }
 
@@ -50,7 +79,11 @@ pub inline fn PackedNumbers.each_in(self, first: Size, end: Size, visit: fn(Numb
 }
 
 inline fn PackedNumbers.starting_at(self, first_bit: Int) -> Number {
+  claim result == number_at(@bytes, first_bit, @width)
+
   word = @bytes.load_le64(first_bit >> 3) >> (first_bit & 7)
+  proof low_bits.shifted_load_matches(@bytes, first_bit)
+  proof low_bits.field_is_number(word, @bytes, first_bit, 0, @width)
   Int(word & ((u64(1) << @width) - 1))
 }
 
