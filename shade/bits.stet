@@ -2,6 +2,20 @@
 
 import masks
 
+pub spec fn is_set(mask: [u64], direction: Int) -> Bool {
+  0 <= direction < 64 * mask.size and (mask[direction / 64] >> (direction % 64)) & 1 == 1
+}
+
+// A mask as callers see it, with a Bool for each direction.
+pub spec fn as_bools(mask: [u64], directions: Int) -> [Bool] {
+  opaque
+
+  claim result.size == max(directions, 0)
+  claim every direction in 0..directions { result[direction] == is_set(mask, direction) }
+
+  range_list(0, directions).map(direction => is_set(mask, direction))
+}
+
 pub fn words_for(bits: Size) -> Size { (bits + 63) / 64 }
 
 // Returns how many bits it takes to pick one of `count` things.
@@ -10,15 +24,22 @@ pub fn bits_to_choose(count: Size) -> Int { u64(max(count - 1, 0)).bit_width() }
 // Returns a word that has its lowest `count` bits set.
 pub inline fn first_bits(count: Int) -> u64 {
   require 0 <= count <= 64
+  claim every k in 0..64 { ((result >> k) & 1 == 1) == (k < count) }
 
   if count == 64 { u64.max_value() } else { (u64(1) << count) - 1 }
 }
 
 pub inline fn has_bit(mask: [u64], direction: Size) -> Bool {
+  claim result == is_set(mask, direction)
+
   (mask[direction / 64] >> (direction % 64)) & 1 == 1
 }
 
 pub inline fn flip_bit(edit mask: [u64], direction: Size) {
+  claim every i in 0..64 * mask.size {
+    is_set(mask, i) == (is_set(old mask, i) != (i == direction))
+  }
+
   mask[direction / 64] ^= u64(1) << (direction % 64)
 }
 

@@ -1,6 +1,9 @@
 // The sunlight that comes from each direction of the sky in each month.
 
-import ./bits { each_bit, first_bits, has_bit }
+part proofs/sun
+
+import masks
+import ./bits { as_bools, first_bits, is_set, words_for }
 
 pub const months = 12
 
@@ -27,13 +30,42 @@ pub type SunTable {
   // The sum of the rows. Since it fits in 32 bits, so does the sunlight through any mask.
   pub readonly open_sky: MonthlyLight,
 }
+  claim @rows.size > 0
+  claim every month in 0..months { @open_sky[month] == @rows.sum(row => row[month]) }
+
+// The sunlight in a month through the directions that a mask has open. Every claim about sunlight
+// is in these terms.
+pub spec fn SunTable.light(self, mask: [Bool], month: Int) -> Int {
+  opaque
+  range_list(0, mask.size)
+    .sum(direction => if mask[direction] { @entry(direction, month) } else { 0 })
+}
+
+pub spec fn SunTable.entry(self, direction: Int, month: Int) -> Int {
+  if 0 <= direction < @rows.size and 0 <= month < months { @rows[direction][month] } else { 0 }
+}
+
+internal spec fn SunTable.is_light(self, light: MonthlyLight, mask: [Bool]) -> Bool {
+  every month in 0..months { light[month] == @light(mask, month) }
+}
 
 // Takes a row for each direction. A failure counts months from 0.
 pub fn SunTable.new(take rows: List<MonthlyLight>) -> SunTable fails TableError {
+  claim succeeds
+    == (rows.size > 0 and every month in 0..months { rows.sum(row => row[month]) < 1 << 32 })
+  claim if succeeds { result.rows == rows }
+
   if rows.is_empty() { fail :no_directions }
   var open_sky = [u32(0); months]
-  for row in rows {
+  for done, row in rows {
+    invariant every m in 0..months { open_sky[m] == rows[..done].sum(each => each[m]) }
+
     for month in 0..months {
+      invariant every m in 0..months {
+        open_sky[m] == rows[..done].sum(each => each[m]) + if m < month { row[m] } else { 0 }
+      }
+
+      prove rows[..done].sum(each => each[month]) + row[month] <= rows.sum(each => each[month])
       open_sky[month] = open_sky[month].checked_add(row[month]) else fail :too_bright(month)
     }
   }
@@ -45,12 +77,16 @@ pub fn SunTable.directions(self) -> Size { @rows.size }
 
 // Most of the sky is usually open, so this starts from all of it.
 internal fn SunTable.light_through(self, mask: [u64]) -> MonthlyLight {
+  require mask.size == words_for(@directions())
+  claim @is_light(result, as_bools(mask, @rows.size))
+
   whole_sky = List.filled_by(mask.size, i => first_bits(min(@directions() - i * 64, 64)))
+  prove every direction in 0..@rows.size { is_set(whole_sky, direction) }
+  proof open_sky_is_light(self, as_bools(whole_sky, @rows.size))
   @light_after(@open_sky, whole_sky, mask)
 }
 
-// Returns the sunlight through `after`, given the `light` through a mask that's much like it. The
-// answer fits in 32 bits, so wrapping arithmetic gives it exactly.
+// Returns the sunlight through `after`, given the `light` through a mask that's much like it.
 internal simd fn SunTable.light_after(
   self,
   light: MonthlyLight,
@@ -58,17 +94,57 @@ internal simd fn SunTable.light_after(
   after: [u64],
 ) -> MonthlyLight {
   require before.size == after.size
+  proved require @is_light(light, as_bools(before, @rows.size))
+  claim @is_light(result, as_bools(after, @rows.size))
 
+  // The mask so far, as `before` is turned into `after` one direction at a time.
+  spec var mask = as_bools(before, @rows.size)
   var sum = light
-  each_bit(
-    after.size,
-    i => before[i] ^ after[i],
-    direction => {
-      row = @rows[direction]
-      sign = u32(has_bit(after, direction)) -% 1
-      for month in 0..months { sum[month] = sum[month] +% ((row[month] ^ sign) -% sign) }
-    },
-  )
+  for i in 0..after.size {
+    invariant mask.size == @rows.size and @is_light(sum, mask)
+    invariant every d in 0..mask.size {
+      mask[d] == if d < 64 * i { is_set(after, d) } else { is_set(before, d) }
+    }
 
+    var left = before[i] ^ after[i]
+    while left != 0 {
+      invariant mask.size == @rows.size and @is_light(sum, mask)
+      invariant every k in 0..64 {
+        if has_bit(left, k) { is_set(before, 64 * i + k) != is_set(after, 64 * i + k) }
+      }
+
+      invariant every d in 0..mask.size {
+        mask[d]
+          == if d < 64 * i + 64 and not has_bit(left, d - 64 * i) {
+            is_set(after, d)
+          } else {
+            is_set(before, d)
+          }
+      }
+
+      direction = i * 64 + masks.first_set_bit(left)
+      left = masks.clear_first_set_bit(left)
+      row = @rows[direction]
+      spec flipped = mask.with_item_at(direction, not mask[direction])
+      proof flip_changes_light(self, mask, flipped, direction)
+      proof light_is_bounded(self, flipped)
+      add_signed(edit sum, row, not bits.has_bit(after, direction))
+      spec mask = flipped
+    }
+  }
+
+  prove mask == as_bools(after, @rows.size)
   sum
+}
+
+// Adds or subtracts, modulo 2^32. Negating by a mask of all ones avoids a branch that can't be
+// predicted.
+internal inline fn add_signed(edit sum: MonthlyLight, light: MonthlyLight, is_negative: Bool) {
+  claim every month in 0..months {
+    spec before = (old sum)[month]
+    sum[month] == if is_negative { before -% light[month] } else { before +% light[month] }
+  }
+
+  sign = u32(0) -% u32(is_negative)
+  for month in 0..months { sum[month] = sum[month] +% ((light[month] ^ sign) -% sign) }
 }
