@@ -38,6 +38,15 @@ pub spec fn field(bytes: [u8], width: Int, index: Int) -> Int {
   number_at(bytes, index * width, width)
 }
 
+pub spec fn fields(bytes: [u8], width: Int, first: Int, end: Int) -> [Int] {
+  opaque
+
+  claim result.size == max(end - first, 0)
+  claim every i in 0..result.size { result[i] == field(bytes, width, first + i) }
+
+  range_list(first, end).map(index => field(bytes, width, index))
+}
+
 // How many bits have been written.
 pub spec fn BitWriter.size(self) -> Int { 8 * @offset + @pending_size }
 

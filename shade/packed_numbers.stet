@@ -1,7 +1,7 @@
 // A list of numbers that each take only as many bits as the largest of them needs.
 
 import cursor/low_bits { number_at }
-import ./bit_string { BitString, BitWriter, FieldWidth, field }
+import ./bit_string { BitString, BitWriter, FieldWidth, field, fields }
 
 pub type Number = Int where 0 <= it < 1 << 56
 
@@ -16,6 +16,14 @@ pub type PackedNumbers {
 PackedNumbers is Equal
 
 pub spec fn PackedNumbers.number(self, index: Int) -> Int { field(@bytes, @width, index) }
+
+pub spec fn PackedNumbers.numbers(self, first: Int, end: Int) -> [Int] {
+  fields(@bytes, @width, first, end)
+}
+
+pub spec fn PackedNumbers.has_bits(self, bytes: [u8], width: Int) -> Bool {
+  @bytes == bytes and @width == width
+}
 
 pub simd fn PackedNumbers.new(numbers: [Number]) -> PackedNumbers {
   claim result.size == numbers.size
@@ -54,7 +62,7 @@ inline fn width_of(numbers: [Number]) -> FieldWidth {
 pub fn PackedNumbers.of_bits(take bits: BitString, size: Size, width: FieldWidth) -> PackedNumbers {
   require bits.size == size * width
   claim result.size == size
-  claim every i in 0..size { result.number(i) == field(bits.bytes, width, i) }
+  claim result.has_bits(bits.bytes, width)
 
   PackedNumbers { size, width, bytes: take bits.bytes }
 }

@@ -3,11 +3,11 @@
 // masks' sunlight, plus or minus a row of the table for each correction. An index has those sums
 // worked out ahead.
 
-part saving
+part roof_model, saving, proofs/roof
 
 import parallel
-import ./bit_string { BitString, BitWriter }
-import ./bits { bits_to_choose, first_bits, flip_bit, has_bit, words_for }
+import ./bit_string { BitString, BitWriter, FieldWidth, field, fields, start_of }
+import ./bits { as_bools, bits_to_choose, first_bits, flip_bit, has_bit, is_set, words_for }
 import ./packed_numbers { Number, PackedNumbers }
 import ./running_totals { RunningTotals }
 import ./sky_masks { OffRoof, Point, SkyMasks, is_possible_size, max_points, point_index }
@@ -52,6 +52,8 @@ pub type Roof {
   corrections: PackedNumbers,
   index: RunningTotals? = none,
 }
+  claim @choices.size == @width * @height <= max_points
+  claim @code().is_valid()
 
 // An index changes no answer, so it isn't compared.
 Roof is Equal {
@@ -73,19 +75,33 @@ internal inline fn Roof.assemble(
   take coding: Coding,
   flip_at: pure fn(Size, Size) -> Int,
 ) -> Roof fails BadFlips {
+  require is_possible_size(width, height, sun.directions())
   require coding.choices.size == width * height, coding.starts.size == width * height + 1
+  require coding.starts[0] == 0
+  claim if succeeds {
+    result.width == width and result.height == height and result.sun == sun
+  }
 
   directions = sun.directions()
+  correction_bits = bits_to_choose(2 * directions)
   parts = parallel.filled_by(coding.choices.size.ceil_div(run_of_points), run => {
-    coding.corrections(run * run_of_points, directions, flip_at)
+    coding.corrections(run * run_of_points, directions, correction_bits, flip_at)
   })
 
-  ((choices, starts), (corrections, shared_light)) = parallel.both_complete(
+  prove every run, part in parts {
+    coding.has_run(part, run * run_of_points, directions, correction_bits)
+  }
+
+  ((choices, starts), (joined, shared_light)) = parallel.both_complete(
     () => (PackedNumbers.new(coding.choices), PackedNumbers.new(coding.starts)),
     () => (BitString.joined(parts), lights_through(sun, coding.shared)),
   )
 
-  count = coding.starts[width * height]
+  proof joined_runs_have_every_point(coding, parts, joined, directions, correction_bits)
+  spec bytes = joined.bytes
+  corrections = PackedNumbers.of_bits(joined, coding.starts[width * height], correction_bits)
+  spec code = Code { sun, shared: coding.shared, shared_light, choices, starts, corrections }
+  proof coded_points_are_valid(code, coding, bytes, correction_bits)
   Roof {
     width,
     height,
@@ -94,49 +110,181 @@ internal inline fn Roof.assemble(
     shared_light,
     choices,
     starts,
-    corrections: PackedNumbers.of_bits(corrections, count, bits_to_choose(2 * directions)),
+    corrections,
   }
 }
 
-// Returns the corrections of the run of points that begins at `first`.
+// Returns the corrections of the run of points that begins at `first`, in `width` bits each.
 simd fn Coding.corrections(
   self,
   first: Size,
   directions: Size,
+  width: FieldWidth,
   flip_at: pure fn(Size, Size) -> Int,
 ) -> BitString fails BadFlips {
+  require first < @choices.size, @starts.size == @choices.size + 1
+  require 0 < 2 * directions <= 1 << width
+  claim if succeeds { @has_run(result, first, directions, width) }
+
   end = min(first + run_of_points, @choices.size)
-  (words, width) = (words_for(directions), bits_to_choose(2 * directions))
   var writer = BitWriter.new((@starts[end] - @starts[first]) * width)
   for point in first..end {
-    mask = @shared.chunk(@choices[point], words)
-    var previous = -1
-    for k in 0..@starts[point + 1] - @starts[point] {
-      direction = flip_at(point, k)
-
-      // A direction that was flipped twice would count twice in totals, but not at all in the mask.
-      if not (previous < direction < directions) { fail BadFlips {} }
-      writer.put(u64(2 * direction + Int(has_bit(mask, direction))), width)
-      previous = direction
+    invariant writer.is_sound() and writer.size() == (@starts[point] - @starts[first]) * width
+    invariant @starts[first] <= @starts[point]
+    invariant every p in first..point {
+      @starts[first] <= @starts[p] and @starts[p + 1] <= @starts[point]
     }
+
+    invariant every p in first..point {
+      @has_point(writer.written(), p, -@starts[first], directions, width)
+    }
+
+    spec before = writer.written()
+    spec done = @starts[point] - @starts[first]
+    mask = @shared.chunk(@choices[point], words_for(directions))
+    count = Size(@starts[point + 1] - @starts[point])
+    put_corrections(
+      edit writer,
+      proof_only(done),
+      mask,
+      count,
+      directions,
+      width,
+      k => flip_at(point, k),
+    )
+    proof chunk_is_shared_mask(@shared, directions, @choices[point])
+    prove every p in first..point {
+      @has_point(writer.written(), p, -@starts[first], directions, width)
+    } by {
+      point_is_copied(
+        self,
+        p,
+        before,
+        -@starts[first],
+        writer.written(),
+        -@starts[first],
+        directions,
+        width,
+      )
+    }
+
+    prove @has_point(writer.written(), point, -@starts[first], directions, width)
   }
 
-  writer.finish()
+  spec written = writer.written()
+  bits = writer.finish()
+  proof bit_string.fields_are_copied(bits.bytes, 0, written, @starts[end] - @starts[first], width)
+  prove every p in first..end {
+    @has_point(bits.bytes, p, -@starts[first], directions, width)
+  } by {
+    point_is_copied(
+      self,
+      p,
+      written,
+      -@starts[first],
+      bits.bytes,
+      -@starts[first],
+      directions,
+      width,
+    )
+  }
+
+  bits
+}
+
+// Writes one point's corrections, after the `done` that have been written.
+inline fn put_corrections(
+  edit writer: BitWriter,
+  done: ProofOnly<Int>,
+  mask: [u64],
+  count: Size,
+  directions: Size,
+  width: FieldWidth,
+  flip_at: fn(Size) -> Int,
+) fails BadFlips {
+  proved require writer.is_sound(),
+    done >= 0,
+    writer.size() == done * width,
+    2 * directions <= 1 << width
+  claim if succeeds {
+    writer.is_sound()
+      and writer.size() == (done + count) * width
+      and (every i in 0..done {
+        field(writer.written(), width, i) == field((old writer).written(), width, i)
+      })
+      and are_corrections_of(
+        as_bools(mask, directions),
+        fields(writer.written(), width, done, done + count),
+      )
+  }
+
+  spec var corrections: [Int] = []
+  var previous = -1
+  for k in 0..count {
+    invariant writer.is_sound() and writer.size() == (done + k) * width
+    invariant every i in 0..done {
+      field(writer.written(), width, i) == field((old writer).written(), width, i)
+    }
+
+    invariant corrections.size == k
+      and every i in 0..k { corrections[i] == field(writer.written(), width, done + i) }
+    invariant are_corrections_of(as_bools(mask, directions), corrections)
+    invariant previous == if k == 0 { -1 } else { corrections[k - 1] / 2 }
+    invariant previous >= -1
+
+    direction = flip_at(k)
+
+    // A direction that was flipped twice would count twice in totals, but not at all in the mask.
+    if not (previous < direction < directions) { fail BadFlips {} }
+    correction = 2 * direction + Int(has_bit(mask, direction))
+    spec before = writer.written()
+    writer.put(u64(correction), width)
+    proof bit_string.field_is_added(before, writer.written(), done + k, width)
+    spec corrections = corrections + [correction]
+    previous = direction
+  }
+
+  prove corrections == fields(writer.written(), width, done, done + count)
 }
 
 // Returns the sunlight through each shared mask. Each is much like the one before it.
 fn lights_through(sun: SunTable, shared: [u64]) -> List<MonthlyLight> {
+  claim result.size == shared.size / words_for(sun.directions())
+  claim every number, light in result {
+    sun.is_light(light, shared_mask(shared, sun.rows.size, number))
+  }
+
   words = words_for(sun.directions())
   var lights = List.filled(shared.size / words, [u32(0); months])
   lights.parallel_chunks(run_of_masks, (first, edit run) => {
-    run[0] = sun.light_through(shared.chunk(first, words))
-    for k in 1..run.size {
-      (before, after) = (shared.chunk(first + k - 1, words), shared.chunk(first + k, words))
-      run[k] = sun.light_after(run[k - 1], before, after)
+    invariant every n in 0..min(first, lights.size) {
+      sun.is_light(lights[n], shared_mask(shared, sun.rows.size, n))
     }
+
+    light_run(sun, shared, first, edit run)
   })
 
   lights
+}
+
+inline fn light_run(sun: SunTable, shared: [u64], first: Size, edit run: [MonthlyLight]) {
+  claim every k, light in run {
+    sun.is_light(light, shared_mask(shared, sun.rows.size, first + k))
+  }
+
+  words = words_for(sun.directions())
+  run[0] = sun.light_through(shared.chunk(first, words))
+  proof chunk_is_shared_mask(shared, sun.rows.size, first)
+  for k in 1..run.size {
+    invariant every i in 0..k {
+      sun.is_light(run[i], shared_mask(shared, sun.rows.size, first + i))
+    }
+
+    (before, after) = (shared.chunk(first + k - 1, words), shared.chunk(first + k, words))
+    proof chunk_is_shared_mask(shared, sun.rows.size, first + k - 1)
+    proof chunk_is_shared_mask(shared, sun.rows.size, first + k)
+    run[k] = sun.light_after(run[k - 1], before, after)
+  }
 }
 
 // Makes a compact roof an indexed one.
@@ -199,6 +347,9 @@ pub simd fn Roof.points_total(self, points: [Point]) -> MonthlyTotals fails OffR
 
 // Returns whether each direction is open at a point, after rounding.
 pub fn Roof.mask_at(self, x: Int, y: Int) -> List<Bool> fails OffRoof {
+  claim succeeds == (0 <= x < @width and 0 <= y < @height)
+  claim if succeeds { result == @mask(y * @width + x) }
+
   var mask = List.filled(words_for(@sun.directions()), u64(0))
   @decode_point(point_index(@width, @height, x, y), edit mask)
   List.filled_by(@sun.directions(), direction => has_bit(mask, direction))
@@ -287,7 +438,19 @@ internal simd fn Roof.read_lights(self, first: Size, edit lights: [MonthlyLight]
 }
 
 internal fn Roof.decode_point(self, point: Size, edit mask: [u64]) {
+  require mask.size == words_for(@sun.directions())
+  claim as_bools(mask, @sun.rows.size) == @mask(point)
+
   choice = @choices.at(point)
-  mask.copy_from(@shared[choice * mask.size..(choice + 1) * mask.size])
-  for i in @starts.at(point)..@starts.at(point + 1) { flip_bit(edit mask, @corrections.at(i) / 2) }
+  mask.copy_from(@shared.chunk(choice, mask.size))
+  (start, stop) = (@starts.at(point), @starts.at(point + 1))
+  proof chunk_is_shared_mask(@shared, @sun.rows.size, choice)
+  proof unfold @code().is_valid()
+  for i in start..stop {
+    invariant as_bools(mask, @sun.rows.size)
+      == with_flips(@code().chosen_mask(point), @corrections.numbers(start, i))
+
+    prove @corrections.numbers(start, i + 1)[..i - start] == @corrections.numbers(start, i)
+    flip_bit(edit mask, @corrections.at(i) / 2)
+  }
 }

@@ -1,0 +1,94 @@
+// What a packed roof's lists mean, in the terms that its claims use. None of this is compiled.
+
+part of roof
+
+// A point's decoded mask. Points are numbered row by row.
+pub spec fn Roof.mask(self, point: Int) -> [Bool] { @code().mask(point) }
+
+// The sunlight through that mask in a month.
+pub spec fn Roof.light(self, point: Int, month: Int) -> Int { @code().light(point, month) }
+
+// A roof without its shape or its index.
+spec data Code {
+  sun: SunTable,
+  shared: List<u64>,
+  shared_light: List<MonthlyLight>,
+  choices: PackedNumbers,
+  starts: PackedNumbers,
+  corrections: PackedNumbers,
+}
+
+spec fn Roof.code(self) -> Code {
+  Code {
+    sun: @sun,
+    shared: @shared,
+    shared_light: @shared_light,
+    choices: @choices,
+    starts: @starts,
+    corrections: @corrections,
+  }
+}
+
+spec fn Code.mask(self, point: Int) -> [Bool] {
+  opaque
+
+  claim result.size == @sun.rows.size
+
+  with_flips(@chosen_mask(point), @corrections_of(point))
+}
+
+spec fn Code.light(self, point: Int, month: Int) -> Int { @sun.light(@mask(point), month) }
+
+spec fn Code.chosen_mask(self, point: Int) -> [Bool] {
+  shared_mask(@shared, @sun.rows.size, @choices.number(point))
+}
+
+spec fn Code.corrections_of(self, point: Int) -> [Int] {
+  @corrections.numbers(@starts.number(point), @starts.number(point + 1))
+}
+
+// Each shared mask begins on a new word.
+spec fn shared_mask(shared: [u64], directions: Int, number: Int) -> [Bool] {
+  opaque
+
+  claim result.size == max(directions, 0)
+
+  words = (directions + 63) / 64
+  range_list(0, directions).map(direction => is_set(shared, 64 * (number * words) + direction))
+}
+
+spec fn with_flips(mask: [Bool], corrections: [Int]) -> [Bool] {
+  claim result.size == mask.size
+
+  last = corrections.last() else return mask
+  before = with_flips(mask, corrections[..corrections.size - 1])
+  if 0 <= last / 2 < mask.size {
+    before.with_item_at(last / 2, not before[last / 2])
+  } else {
+    before
+  }
+}
+
+// Totals can only be read without decoding if the stored sunlight is right, and each correction
+// says truly whether it blocks or opens.
+spec fn Code.is_valid(self) -> Bool {
+  opaque
+  (every number, light in @shared_light {
+    @sun.is_light(light, shared_mask(@shared, @sun.rows.size, number))
+  })
+    and every point in 0..@choices.size {
+      @choices.number(point) < @shared_light.size
+        and @starts.number(point) <= @starts.number(point + 1)
+        and are_corrections_of(@chosen_mask(point), @corrections_of(point))
+    }
+}
+
+// They're for directions of the sky in rising order, and are odd just where the mask is open.
+spec fn are_corrections_of(mask: [Bool], corrections: [Int]) -> Bool {
+  opaque
+  every i, correction in corrections {
+    0 <= correction < 2 * mask.size
+      and mask[correction / 2] == (correction % 2 == 1)
+      and (i == 0 or corrections[i - 1] / 2 < correction / 2)
+  }
+}
