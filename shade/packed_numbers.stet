@@ -75,13 +75,17 @@ pub inline fn PackedNumbers.at(self, index: Size) -> Number {
   @starting_at(index * @width)
 }
 
-// Visits the numbers at first..end, with less work for each than `at` takes.
-pub inline fn PackedNumbers.each_in(self, first: Size, end: Size, visit: fn(Number)) {
+// Visits each index in first..end and its number, with less work for each than `at` takes.
+pub inline fn PackedNumbers.each_in(self, first: Size, end: Size, visit: fn(Int, Number)) {
   require first <= end <= @size
 
   var first_bit = first * @width
-  for _ in first..end {
-    visit(@starting_at(first_bit))
+  for index in first..end {
+    invariant first_bit == index * @width
+
+    number = @starting_at(first_bit)
+    prove number == @number(index) by { unfold field(@bytes, @width, index) }
+    visit(index, number)
     first_bit = first_bit +% @width
   }
 }

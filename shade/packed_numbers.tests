@@ -5,7 +5,7 @@ test "numbers read back at every width, and take no more bits than that" {
   packed = PackedNumbers.new(numbers)
   expect List<Number>.filled_by(24, i => packed.at(i)) == numbers
   var visited = List<Number>()
-  packed.each_in(3, 24, number => visited.push(number))
+  packed.each_in(3, 24, (_, number) => visited.push(number))
   expect visited == numbers[3..]
   expect packed.memory_size() == 3 * width + 8
 }

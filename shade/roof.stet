@@ -3,7 +3,7 @@
 // masks' sunlight, plus or minus a row of the table for each correction. An index has those sums
 // worked out ahead.
 
-part roof_model, saving, proofs/roof
+part roof_model, saving, proofs/assembling, proofs/reading
 
 import parallel
 import ./bit_string { BitString, BitWriter, FieldWidth, field, fields, start_of }
@@ -11,7 +11,9 @@ import ./bits { as_bools, bits_to_choose, first_bits, flip_bit, has_bit, is_set,
 import ./packed_numbers { Number, PackedNumbers }
 import ./running_totals { RunningTotals }
 import ./sky_masks { OffRoof, Point, SkyMasks, is_possible_size, max_points, point_index }
-import ./sun { MonthlyLight, MonthlyTotals, SunTable, months }
+import ./sun as sunlight {
+  MonthlyLight, MonthlyTotals, SunTable, add_to_light, add_to_totals, is_wrapped, max_light, months,
+}
 
 // A rectangle of roof points, from (x, y) up to but not including (x + width, y + height).
 pub data Panel { x: Int, y: Int, width: Int, height: Int }
@@ -304,6 +306,10 @@ pub simd fn Roof.panel_total(self, panel: Panel) -> MonthlyTotals fails OffRoof 
       and panel.y >= 0
       and panel.height >= 0
       and panel.y + panel.height <= @height)
+  claim if succeeds and @index is none {
+    every month in 0..months { result[month] == @panel_light(panel, month) }
+  }
+
   claim never allocates
 
   if not panel.fits(@width, @height) { fail OffRoof {} }
@@ -313,7 +319,16 @@ pub simd fn Roof.panel_total(self, panel: Panel) -> MonthlyTotals fails OffRoof 
 
   var totals = [0; months]
   for y in panel.y..panel.y + panel.height {
+    invariant every month in 0..months {
+      totals[month] == @panel_light(Panel { ..panel, height: y - panel.y }, month)
+    }
+
+    invariant every month in 0..months { 0 <= totals[month] <= (y - panel.y) * @width * max_light }
+
     first = y * @width + panel.x
+    prove (y - panel.y) * @width + panel.width <= max_points
+    proof row_is_run(@code(), y * @width, panel.x, panel.x + panel.width)
+    proof run_light_is_bounded(@code(), first, first + panel.width)
     @add_points(first, first + panel.width, edit totals)
   }
 
@@ -334,11 +349,22 @@ pub fn Roof.panel_shading_loss(self, panel: Panel) -> MonthlyTotals fails OffRoo
 // that's listed twice counts twice.
 pub simd fn Roof.points_total(self, points: [Point]) -> MonthlyTotals fails OffRoof {
   require points.size <= max_points
+  claim if @index is none {
+    succeeds == every point in points { 0 <= point.x < @width and 0 <= point.y < @height }
+  }
+
+  claim if succeeds and @index is none {
+    every month in 0..months { result[month] == @points_light(points, month) }
+  }
 
   if @index is some(index) { return index.points(points) }
   var totals = [0; months]
-  for point in points {
+  for done, point in points {
+    invariant every month in 0..months { totals[month] == @points_light(points[..done], month) }
+    invariant every month in 0..months { 0 <= totals[month] <= done * max_light }
+
     at = point_index(@width, @height, point.x, point.y)
+    proof run_light_is_bounded(@code(), at, at + 1)
     @add_points(at, at + 1, edit totals)
   }
 
@@ -385,56 +411,122 @@ fn Panel.fits(self, roof_width: Size, roof_height: Size) -> Bool {
 
 // Adds the sunlight at the points first..end. Their corrections lie side by side, so one loop
 // covers them without asking which point each belongs to.
-//
-// The true totals fit in an Int (see max_points), so wrapping arithmetic gives them exactly.
 inline fn Roof.add_points(self, first: Size, end: Size, edit totals: MonthlyTotals) {
-  @choices.each_in(first, end, choice => {
-    light = @shared_light[choice]
-    for month in 0..months { totals[month] = totals[month] +% Int(light[month]) }
+  spec code = @code()
+
+  // The sums wrap, which does no harm if the true totals fit in an Int.
+  claim every month in 0..months {
+    is_wrapped(totals[month], (old totals)[month] + code.run_light(first, end, month))
+  }
+
+  @choices.each_in(first, end, (point, choice) => {
+    invariant every month in 0..months {
+      is_wrapped(
+        totals[month],
+        (old totals)[month] + code.chosen_light(point, month) - code.chosen_light(first, month),
+      )
+    }
+
+    add_to_totals(edit totals, @shared_light[choice], sign: 0)
   })
 
-  @corrections.each_in(@starts.at(first), @starts.at(end), correction => {
-    light = @sun.rows[correction / 2]
+  @add_corrections(@starts.at(first), @starts.at(end), edit totals)
+  proof run_light_is_read(code, first, end)
+}
 
-    // Negating by a mask of all ones avoids a branch that can't be predicted.
-    sign = -(correction & 1)
-    for month in 0..months {
-      totals[month] = totals[month] +% ((Int(light[month]) ^ sign) -% sign)
+inline fn Roof.add_corrections(self, start: Size, stop: Size, edit totals: MonthlyTotals) {
+  spec code = @code()
+
+  claim every month in 0..months {
+    is_wrapped(
+      totals[month],
+      (old totals)[month] + code.change(stop, month) - code.change(start, month),
+    )
+  }
+
+  @corrections.each_in(start, stop, (next, correction) => {
+    invariant every month in 0..months {
+      is_wrapped(
+        totals[month],
+        (old totals)[month] + code.change(next, month) - code.change(start, month),
+      )
+    }
+
+    spec before = totals
+    add_to_totals(edit totals, @sun.rows[correction >> 1], sign: -(correction & 1))
+    prove every month in 0..months {
+      is_wrapped(
+        totals[month],
+        before[month] + code.change(next + 1, month) - code.change(next, month),
+      )
     }
   })
 }
 
 // Gives the sunlight at the points from `first` on. A loop over each point's corrections would end
 // unpredictably, so this keeps running sums of many points' corrections, and subtracts those.
-//
-// A point's sunlight fits in 32 bits, so wrapping arithmetic gives it exactly.
 internal simd fn Roof.read_lights(self, first: Size, edit lights: [MonthlyLight]) {
+  require first + lights.size <= @choices.size
+  claim every i, light in lights { @sun.is_light(light, @mask(first + i)) }
+
+  spec code = @code()
   var sums = List<MonthlyLight>()
   for at in 0..lights.size by 64 {
+    invariant every i in 0..min(at, lights.size) { @sun.is_light(lights[i], @mask(first + i)) }
+    invariant sums.size == 0 or sums[0] == [0; months]
+
     end = min(at + 64, lights.size)
     (start, stop) = (@starts.at(first + at), @starts.at(first + end))
     sums.grow_to(stop - start + 1, [0; months])
-    var sum = [u32(0); months], count = 0
-    @corrections.each_in(start, stop, correction => {
-      light = @sun.rows[correction >> 1]
-      sign = u32.wrap(-(correction & 1))
-      for month in 0..months { sum[month] = sum[month] +% ((light[month] ^ sign) -% sign) }
-      count += 1
-      sums[count] = sum
-    })
-
+    @sum_corrections(start, stop, edit sums)
     var before = [u32(0); months]
     for i in at..end {
+      invariant every k in 0..i { @sun.is_light(lights[k], @mask(first + k)) }
+      invariant code.is_change(before, start, @starts.number(first + i))
+
+      proof starts_rise(code, first + at, first + i + 1)
+      proof starts_rise(code, first + i + 1, first + end)
       after = sums[@starts.at(first + i + 1) - start]
       shared = @shared_light[@choices.at(first + i)]
-      edit light = lights[i]
-      for month in 0..months {
-        light[month] = shared[month] +% after[month] -% before[month]
-      }
-
+      proof light_is_read(code, first + i)
+      lights[i] = changed(shared, before, after)
       before = after
     }
   }
+}
+
+// Sets sums[k] to what the k corrections from `start` on change, modulo 2^32. It leaves sums[0].
+inline fn Roof.sum_corrections(self, start: Size, stop: Size, edit sums: [MonthlyLight]) {
+  spec code = @code()
+
+  claim every k in 1..stop - start + 1 {
+    k < sums.size and code.is_change(sums[k], start, start + k)
+  }
+
+  claim sums.size == 0 or sums[0] == (old sums)[0]
+
+  var sum = [u32(0); months]
+  @corrections.each_in(start, stop, (next, correction) => {
+    invariant code.is_change(sum, start, next)
+    invariant every k in 1..next - start + 1 {
+      k < sums.size and code.is_change(sums[k], start, start + k)
+    }
+
+    invariant sums.size == 0 or sums[0] == (old sums)[0]
+
+    add_to_light(edit sum, @sun.rows[correction >> 1], sign: u32.wrap(-(correction & 1)))
+    sums[next + 1 - start] = sum
+  })
+}
+
+inline fn changed(light: MonthlyLight, before: MonthlyLight, after: MonthlyLight) -> MonthlyLight {
+  claim every month in 0..months {
+    result[month] == light[month] +% after[month] -% before[month]
+  }
+
+  var sum = light
+  for month in 0..months { sum[month] = light[month] +% after[month] -% before[month] }
+  sum
 }
 
 internal fn Roof.decode_point(self, point: Size, edit mask: [u64]) {

@@ -8,6 +8,18 @@ pub spec fn Roof.mask(self, point: Int) -> [Bool] { @code().mask(point) }
 // The sunlight through that mask in a month.
 pub spec fn Roof.light(self, point: Int, month: Int) -> Int { @code().light(point, month) }
 
+// The sum of that over the points under a panel.
+pub spec fn Roof.panel_light(self, panel: Panel, month: Int) -> Int {
+  range_list(panel.y, panel.y + panel.height).sum(y => {
+    range_list(panel.x, panel.x + panel.width).sum(x => @light(y * @width + x, month))
+  })
+}
+
+// The same, over a list of points.
+pub spec fn Roof.points_light(self, points: [Point], month: Int) -> Int {
+  points.sum(point => @light(point.y * @width + point.x, month))
+}
+
 // A roof without its shape or its index.
 spec data Code {
   sun: SunTable,

@@ -111,7 +111,7 @@ simd fn Roof.write_points(self, run: Size) -> BitString {
     @corrections.each_in(
       start,
       stop,
-      correction => writer.put(u64(correction >> 1), direction_bits),
+      (_, correction) => writer.put(u64(correction >> 1), direction_bits),
     )
     (previous, start) = (choice, stop)
   }

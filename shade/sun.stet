@@ -13,6 +13,12 @@ pub type MonthlyLight = [u32; months]
 // Sunlight that's summed over several points, in each month from January on.
 pub type MonthlyTotals = [Int; months]
 
+// The most sunlight that a point can get in a month.
+internal const max_light = (1 << 32) - 1
+
+// Whether wrapping arithmetic on Ints could have given `value` for `exact`.
+internal spec fn is_wrapped(value: Int, exact: Int) -> Bool { (value - exact) % (1 << 64) == 0 }
+
 pub type TableError = no_directions | too_bright(Int)
 
 TableError is Shown {
@@ -128,7 +134,7 @@ internal simd fn SunTable.light_after(
       spec flipped = mask.with_item_at(direction, not mask[direction])
       proof flip_changes_light(self, mask, flipped, direction)
       proof light_is_bounded(self, flipped)
-      add_signed(edit sum, row, not bits.has_bit(after, direction))
+      add_to_light(edit sum, row, sign: u32(bits.has_bit(after, direction)) -% 1)
       spec mask = flipped
     }
   }
@@ -137,14 +143,27 @@ internal simd fn SunTable.light_after(
   sum
 }
 
-// Adds or subtracts, modulo 2^32. Negating by a mask of all ones avoids a branch that can't be
-// predicted.
-internal inline fn add_signed(edit sum: MonthlyLight, light: MonthlyLight, is_negative: Bool) {
+// Adds if `sign` is 0, and subtracts if it's all ones. A Bool in its place would become a branch
+// that can't be predicted.
+internal inline fn add_to_light(edit sum: MonthlyLight, light: MonthlyLight, sign: u32) {
+  proved require sign == 0 or sign == u32.max_value()
   claim every month in 0..months {
     spec before = (old sum)[month]
-    sum[month] == if is_negative { before -% light[month] } else { before +% light[month] }
+    sum[month] == if sign == 0 { before +% light[month] } else { before -% light[month] }
   }
 
-  sign = u32(0) -% u32(is_negative)
   for month in 0..months { sum[month] = sum[month] +% ((light[month] ^ sign) -% sign) }
+}
+
+// The same, for totals.
+internal inline fn add_to_totals(edit totals: MonthlyTotals, light: MonthlyLight, sign: Int) {
+  proved require sign == 0 or sign == -1
+  claim every month in 0..months {
+    spec amount = Int(light[month])
+    is_wrapped(totals[month], (old totals)[month] + if sign == 0 { amount } else { -amount })
+  }
+
+  for month in 0..months {
+    totals[month] = totals[month] +% ((Int(light[month]) ^ sign) -% sign)
+  }
 }

@@ -1,4 +1,4 @@
-// Lemmas about how a roof is assembled, and about the sunlight at its points.
+// Lemmas about how a roof is assembled.
 
 part of roof
 
