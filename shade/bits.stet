@@ -81,3 +81,9 @@ pub inline fn items_at<T: Plain>(items: [T], positions: [Size]) -> List<T> {
   for k, i in positions { found[k] = items[i] }
   found
 }
+
+// Item `column` of row `row`, in a list that has rows of `size`.
+pub proof fn divides_into(row: Int, column: Int, size: Int) {
+  require row >= 0, 0 <= column < size
+  claim (row * size + column) / size == row and (row * size + column) % size == column
+}

@@ -8,6 +8,7 @@ part roof_model, saving, proofs/assembling, proofs/reading
 import parallel
 import ./bit_string { BitString, BitWriter, FieldWidth, field, fields, start_of }
 import ./bits { as_bools, bits_to_choose, first_bits, flip_bit, has_bit, is_set, words_for }
+import ./grid { Grid }
 import ./packed_numbers { Number, PackedNumbers }
 import ./running_totals { RunningTotals }
 import ./sky_masks { OffRoof, Point, SkyMasks, is_possible_size, max_points, point_index }
@@ -56,6 +57,7 @@ pub type Roof {
 }
   claim @choices.size == @width * @height <= max_points
   claim @code().is_valid()
+  claim if @index is some(index) { index.grid == @code().grid(@width, @height) }
 
 // An index changes no answer, so it isn't compared.
 Roof is Equal {
@@ -291,10 +293,21 @@ inline fn light_run(sun: SunTable, shared: [u64], first: Size, edit run: [Monthl
 
 // Makes a compact roof an indexed one.
 pub fn Roof.add_index(edit self) {
+  claim @width == old @width and @height == old @height and @sun == old @sun
+  claim every point in 0..@width * @height { @mask(point) == (old self).mask(point) }
+
   if @index is not none or @choices.size == 0 { return }
-  @index = RunningTotals.new(@width, @height, @sun.open_sky, (y, edit lights) => {
-    @read_lights(y * @width, edit lights)
-  })
+  spec grid = @code().grid(@width, @height)
+  @index = RunningTotals.new(@width, @height, @sun.open_sky, proof_only(grid), y => @row_lights(y))
+}
+
+fn Roof.row_lights(self, y: Size) -> List<MonthlyLight> {
+  require y < @height
+  claim @code().grid(@width, @height).has_row(y, result)
+
+  var lights = List.filled(@width, [u32(0); months])
+  @read_lights(y * @width, edit lights)
+  lights
 }
 
 // Returns the sunlight that reaches the points under a panel.

@@ -51,6 +51,19 @@ spec fn Code.mask(self, point: Int) -> [Bool] {
 
 spec fn Code.light(self, point: Int, month: Int) -> Int { @sun.light(@mask(point), month) }
 
+// What an index is built from.
+spec fn Code.grid(self, width: Int, height: Int) -> Grid {
+  opaque
+
+  claim result.width == width and result.height == height and result.open_sky == @sun.open_sky
+
+  lights = range_list(0, height).map(y => {
+    range_list(0, width).map(x => range_list(0, months).map(month => @light(y * width + x, month)))
+  })
+
+  Grid { width, height, open_sky: @sun.open_sky, lights }
+}
+
 spec fn Code.chosen_mask(self, point: Int) -> [Bool] {
   shared_mask(@shared, @sun.rows.size, @choices.number(point))
 }

@@ -4,11 +4,15 @@
 // The sums are kept modulo 2^40, so that a corner's twelve months fit in eight words. That gives
 // the exact total of any points that are too few to reach 2^40, and more are added up in pieces.
 
+part proofs/indexing
+
 import masks
 import parallel
 import cpu/simd512
+import ./bits { divides_into }
+import ./grid as grids { Grid }
 import ./sky_masks { OffRoof, Point, max_points }
-import ./sun { MonthlyLight, MonthlyTotals, months }
+import ./sun { MonthlyLight, MonthlyTotals, add_to_totals, is_wrapped, months }
 
 const total_bits = 40
 const half_bits = 20
@@ -36,9 +40,15 @@ pub type RunningTotals {
 
   // Row by row, with one more row and column than there are points.
   corners: List<Corner>,
-}
 
-// `read_row(y, edit lights)` gives the sunlight at a row's points, which is at most `open_sky`.
+  // The sunlight that it was built from.
+  pub readonly grid: ProofOnly<Grid>,
+}
+  claim @grid.width == @width and @grid.height == @height and @grid.is_bounded()
+  claim every month in 0..months { @piece_size * @grid.open_sky[month] < 1 << total_bits }
+  claim has_corners(@grid, @corners)
+
+// `read_row(y)` gives the sunlight at a row's points, which is at most `open_sky`.
 //
 // Bands of rows are first summed by themselves, on every core. Then each band's corners get the
 // sums of the bands above.
@@ -46,64 +56,200 @@ pub inline fn RunningTotals.new(
   width: Size,
   height: Size,
   open_sky: MonthlyLight,
-  read_row: pure fn(Size, edit [MonthlyLight]),
+  grid: ProofOnly<Grid>,
+  read_row: pure fn(Size) -> List<MonthlyLight>,
 ) -> RunningTotals {
+  proved require grid.width == width,
+    grid.height == height,
+    grid.open_sky == open_sky,
+    grid.is_bounded()
+  proved require every y: Size {
+    if y < height and read_row(y) returns row { grid.has_row(y, row) }
+  }
+
+  claim result.grid == grid
+
   stride = width + 1
   band_height = max(height.ceil_div(max_bands), min_band_height)
   (bands, band_size) = (height.ceil_div(band_height), band_height * stride)
+  spec plan = Bands { grid, height: band_height }
   var corners = List.filled(stride * (height + 1), [0; 8])
   var sums = List.filled(bands * width, [0; months])
   edit rows = corners[stride..]
   parallel.each_index(bands, band => {
+    invariant every i in 0..rows.size {
+      if i < band * band_size { plan.is_band_corner(rows[i], i) }
+    }
+
+    invariant every i in 0..sums.size {
+      if i < band * width { plan.is_band_sum(sums[i], i) }
+    }
+
     edit band_rows = rows.chunk_up_to(band, band_size)
     edit band_sums = sums.chunk(band, width)
-    var lights = List.filled(width, [u32(0); months])
-    for row in 0..band_rows.size / stride {
-      read_row(band * band_height + row, edit lights)
-      add_row(lights, edit band_sums, edit band_rows.chunk(row, stride)[1..])
-    }
+    top = band * band_height
+    count = min(band_height, height - top)
+    prove band_rows.size == count * stride
+    sum_band(grid, top, count, edit band_sums, edit band_rows, read_row)
+    proof band_is_summed(plan, band, band_sums, band_rows)
   })
 
-  for i in width..sums.size { sums[i] = plus(sums[i], sums[i - width]) }
+  for i in width..sums.size {
+    invariant every k in 0..sums.size {
+      if k < i { plan.is_running_sum(sums[k], k) } else { plan.is_band_sum(sums[k], k) }
+    }
+
+    sum = plus(sums[i], sums[i - width])
+    proof bands_add_up(plan, i, sums[i], sums[i - width], sum)
+    sums[i] = sum
+  }
+
   rows.parallel_chunks(band_size, (start, edit band_rows) => {
+    invariant every i in 0..rows.size {
+      if i < start {
+        is_corner_at(grid, rows[i], stride + i)
+      } else {
+        plan.is_band_corner(rows[i], i)
+      }
+    }
+
+    spec before = band_rows
+    spec band = start / band_size
+    prove start == band * band_size
+    prove band_rows.size == min(band_height, height - band * band_height) * stride
+    prove band_rows.size / stride * stride == band_rows.size
     if start > 0 {
       add_above(sums.chunk(start / band_size - 1, width), edit band_rows)
     }
+
+    proof band_is_finished(plan, start / band_size, sums, before, band_rows)
   })
 
+  proof corners_are_finished(grid, corners)
   brightest = Int(open_sky.max() else 0)
-  RunningTotals { width, height, piece_size: ((1 << total_bits) - 1) / max(brightest, 1), corners }
+  piece_size = ((1 << total_bits) - 1) / max(brightest, 1)
+  RunningTotals { width, height, piece_size, corners, grid }
 }
 
-// Moves the sums, which are only needed modulo 2^40, down by a row, and writes that row's corners.
-simd fn add_row(lights: [MonthlyLight], edit sums: [MonthlyTotals], edit corners: [Corner]) {
+// Sums `count` rows from `top` on, as if there were none above them.
+inline fn sum_band(
+  grid: ProofOnly<Grid>,
+  top: Size,
+  count: Size,
+  edit sums: [MonthlyTotals],
+  edit rows: [Corner],
+  read_row: pure fn(Size) -> List<MonthlyLight>,
+) {
+  proved require sums.size == grid.width,
+    rows.size == count * (grid.width + 1),
+    top + count <= grid.height
+  proved require every y: Size {
+    if y < grid.height and read_row(y) returns row { grid.has_row(y, row) }
+  }
+
+  claim every x, sum in sums { is_sum(grid, sum, x + 1, top, top + count) }
+  claim every i, corner in rows { is_corner_below(grid, corner, top, i) }
+
+  stride = sums.size + 1
+  sums.fill([0; months])
+  prove every x in 0..sums.size { is_sum(grid, sums[x], x + 1, top, top) } by {
+    grids.empty_total_is_zero(grid, 0, x + 1, top, top)
+  }
+
+  for row in 0..count {
+    invariant every x, sum in sums { is_sum(grid, sum, x + 1, top, top + row) }
+    invariant every i in 0..row * stride { is_corner_below(grid, rows[i], top, i) }
+
+    lights = read_row(top + row)
+    edit corners = rows.chunk(row, stride)
+    corners[0] = [0; 8]
+    add_row(lights, edit sums, edit corners[1..], grid, proof_only(top), proof_only(top + row))
+    proof row_is_summed(grid, top, row, corners)
+  }
+}
+
+// Moves the sums down past row y, and writes that row's corners.
+simd fn add_row(
+  lights: [MonthlyLight],
+  edit sums: [MonthlyTotals],
+  edit corners: [Corner],
+  grid: ProofOnly<Grid>,
+  top: ProofOnly<Int>,
+  y: ProofOnly<Int>,
+) {
   require sums.size == lights.size, corners.size == lights.size
+  proved require top <= y,
+    grid.has_row(y, lights),
+    every x, sum in sums { is_sum(grid, sum, x + 1, top, y) }
+  claim every x, sum in sums { is_sum(grid, sum, x + 1, top, y + 1) }
+  claim every x, corner in corners { is_corner(grid, corner, x + 1, top, y + 1, 1) }
 
   var left = [0; months]
+  proof grids.strip_grows(grid, 0, 0, y)
   for x, light in lights {
-    for month in 0..months { left[month] = left[month] +% Int(light[month]) }
+    invariant every month in 0..months { is_wrapped(left[month], grid.strip(0, x, y, month)) }
+    invariant every i, sum in sums {
+      is_sum(grid, sum, i + 1, top, if i < x { y + 1 } else { y })
+    }
+
+    invariant every i in 0..x { is_corner(grid, corners[i], i + 1, top, y + 1, 1) }
+
+    proof grids.strip_grows(grid, 0, x, y)
+    add_to_totals(edit left, light, sign: 0)
     sum = plus(sums[x], left)
+    proof sum_moves_down(grid, x + 1, top, y, sums[x], left, sum)
     sums[x] = sum
     corners[x] = corner_of(sum)
+    proof sum_makes_corner(grid, x + 1, top, y + 1, sum, corners[x])
   }
 }
 
 simd fn add_above(sums: [MonthlyTotals], edit rows: [Corner]) {
+  spec stride = sums.size + 1
+
+  claim every i in 0..rows.size / stride * stride {
+    has_above(sums, (old rows)[i], rows[i], i % stride)
+  }
+
   above = sums.map(sum => corner_of(sum))
   for row in 0..rows.size / (sums.size + 1) {
-    for x, edit corner in rows.chunk(row, sums.size + 1)[1..] {
-      for k in 0..8 { corner[k] = corner[k] +% above[x][k] }
+    invariant every i, corner in rows {
+      if i < row * stride {
+        has_above(sums, (old rows)[i], corner, i % stride)
+      } else {
+        corner == (old rows)[i]
+      }
+    }
+
+    edit corners = rows.chunk(row, sums.size + 1)
+    spec before = corners
+    for x in 0..sums.size {
+      invariant every i, corner in corners {
+        if i <= x { has_above(sums, before[i], corner, i) } else { corner == before[i] }
+      }
+
+      corners[x + 1] = plus(corners[x + 1], above[x])
+    }
+
+    prove every i in row * stride..row * stride + stride { i % stride == i - row * stride } by {
+      divides_into(row, i - row * stride, stride)
     }
   }
 }
 
-inline fn plus(a: MonthlyTotals, b: MonthlyTotals) -> MonthlyTotals {
+inline fn plus<n>(a: [Int; n], b: [Int; n]) -> [Int; n] {
+  claim every i in 0..n { is_wrapped(result[i], a[i] + b[i]) }
+
   var sum = a
-  for month in 0..months { sum[month] = sum[month] +% b[month] }
+  for i in 0..n { sum[i] = sum[i] +% b[i] }
   sum
 }
 
 inline fn corner_of(sum: MonthlyTotals) -> Corner {
+  claim every k in 0..4 {
+    holds(result[k], result[4 + k], sum[k], sum[4 + k], sum[8 + k], 1)
+  }
+
   var corner = [0; 8]
   for k in 0..4 {
     corner[k] = sum[k] +% ((sum[8 + k] & ((1 << half_bits) - 1)) << total_bits)
@@ -111,6 +257,12 @@ inline fn corner_of(sum: MonthlyTotals) -> Corner {
 
   for k in 0..4 {
     corner[4 + k] = sum[4 + k] +% ((sum[8 + k] >> half_bits) <<% total_bits)
+  }
+
+  prove every k in 0..4 {
+    holds(corner[k], corner[4 + k], sum[k], sum[4 + k], sum[8 + k], 1)
+  } by {
+    three_sums_fit(sum[k], sum[4 + k], sum[8 + k], corner[k], corner[4 + k])
   }
 
   corner

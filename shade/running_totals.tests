@@ -1,9 +1,9 @@
 import random
 
-data Grid { width: Size, height: Size, lights: List<MonthlyLight>, index: RunningTotals }
+data Sample { width: Size, height: Size, lights: List<MonthlyLight>, index: RunningTotals }
 
 // With the most sunlight that there can be, 256 points make a piece.
-fn bright_grid(width: Size, height: Size, seed: Int) -> Grid {
+fn bright_grid(width: Size, height: Size, seed: Int) -> Sample {
   var rng = random.new(seed)
   most = u32.max_value()
   var lights = List.filled(width * height, [most; months])
@@ -11,14 +11,18 @@ fn bright_grid(width: Size, height: Size, seed: Int) -> Grid {
     for month in 0..months by 2 { light[month] = u32.wrap(rng.next()) }
   }
 
-  index = RunningTotals.new(width, height, [most; months], (y, edit row) => {
-    row.copy_from(lights.chunk(y, width))
-  })
-
-  Grid { width, height, lights, index }
+  spec grid = Grid { width, height, open_sky: [most; months], lights: [] }
+  index = RunningTotals.new(
+    width,
+    height,
+    [most; months],
+    proof_only(grid),
+    y => copy lights.chunk(y, width),
+  )
+  Sample { width, height, lights, index }
 }
 
-fn Grid.plain_total(self, points: [Point]) -> MonthlyTotals {
+fn Sample.plain_total(self, points: [Point]) -> MonthlyTotals {
   var totals = [0; months]
   for point in points {
     for month, light in @lights[point.y * @width + point.x] { totals[month] += light }

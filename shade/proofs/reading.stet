@@ -143,3 +143,17 @@ proof fn row_is_run(code: Code, first: Int, left: Int, right: Int) {
 
   if left < right { row_is_run(code, first, left, right - 1) }
 }
+
+proof fn grid_has_light(code: Code, width: Int, height: Int, x: Int, y: Int, month: Int) {
+  spec grid = code.grid(width, height)
+
+  require 0 <= x < width, 0 <= y < height, 0 <= month < months
+
+  about code.grid(width, height).light(x, y, month)
+  claim grid.light(x, y, month) == code.light(y * width + x, month)
+  claim 0 <= grid.light(x, y, month) <= grid.open_sky[month]
+
+  unfold code.grid(width, height)
+  unfold grid.light(x, y, month)
+  sunlight.light_is_bounded(code.sun, code.mask(y * width + x))
+}
