@@ -92,3 +92,81 @@ pub proof fn rows_add_up(grid: Grid, left: Int, right: Int, top: Int, middle: In
     total_grows(grid, left, right, middle, bottom - 1)
   }
 }
+
+pub proof fn columns_add_up(grid: Grid, left: Int, middle: Int, right: Int, top: Int, bottom: Int) {
+  require left <= middle <= right, top <= bottom
+  decreases bottom - top
+  claim every month in 0..months {
+    grid.total(left, right, top, bottom, month)
+      == grid.total(left, middle, top, bottom, month)
+        + grid.total(middle, right, top, bottom, month)
+  }
+
+  if top == bottom {
+    empty_total_is_zero(grid, left, right, top, top)
+    empty_total_is_zero(grid, left, middle, top, top)
+    empty_total_is_zero(grid, middle, right, top, top)
+  } else {
+    columns_add_up(grid, left, middle, right, top, bottom - 1)
+    total_grows(grid, left, right, top, bottom - 1)
+    total_grows(grid, left, middle, top, bottom - 1)
+    total_grows(grid, middle, right, top, bottom - 1)
+    strips_add_up(grid, left, middle, right, bottom - 1)
+  }
+}
+
+proof fn strips_add_up(grid: Grid, left: Int, middle: Int, right: Int, y: Int) {
+  require left <= middle <= right
+  decreases right - middle
+  claim every month in 0..months {
+    grid.strip(left, right, y, month)
+      == grid.strip(left, middle, y, month) + grid.strip(middle, right, y, month)
+  }
+
+  strip_grows(grid, middle, middle, y)
+  if middle < right {
+    strips_add_up(grid, left, middle, right - 1, y)
+    strip_grows(grid, left, right - 1, y)
+    strip_grows(grid, middle, right - 1, y)
+  }
+}
+
+// Whether the points left..right of the rows top..bottom are all on the grid.
+pub spec fn Grid.has(self, left: Int, right: Int, top: Int, bottom: Int) -> Bool {
+  0 <= left <= right <= @width and 0 <= top <= bottom <= @height
+}
+
+proof fn strip_is_bounded(grid: Grid, left: Int, right: Int, y: Int, month: Int) {
+  require grid.is_bounded(), grid.has(left, right, y, y + 1), 0 <= month < months
+  decreases right - left
+  claim 0 <= grid.strip(left, right, y, month) <= (right - left) * grid.open_sky[month]
+
+  strip_grows(grid, left, max(left, right - 1), y)
+  if left < right {
+    strip_is_bounded(grid, left, right - 1, y, month)
+    prove 0 <= grid.light(right - 1, y, month) <= grid.open_sky[month]
+  }
+}
+
+pub proof fn total_is_bounded(
+  grid: Grid,
+  left: Int,
+  right: Int,
+  top: Int,
+  bottom: Int,
+  month: Int,
+) {
+  require grid.is_bounded(), grid.has(left, right, top, bottom), 0 <= month < months
+  decreases bottom - top
+  claim 0
+    <= grid.total(left, right, top, bottom, month)
+    <= (right - left) * (bottom - top) * grid.open_sky[month]
+
+  if top == bottom {
+    empty_total_is_zero(grid, left, right, top, bottom)
+  } else {
+    total_is_bounded(grid, left, right, top, bottom - 1, month)
+    total_grows(grid, left, right, top, bottom - 1)
+    strip_is_bounded(grid, left, right, bottom - 1, month)
+  }
+}

@@ -312,14 +312,8 @@ fn Roof.row_lights(self, y: Size) -> List<MonthlyLight> {
 
 // Returns the sunlight that reaches the points under a panel.
 pub simd fn Roof.panel_total(self, panel: Panel) -> MonthlyTotals fails OffRoof {
-  claim succeeds
-    == (panel.x >= 0
-      and panel.width >= 0
-      and panel.x + panel.width <= @width
-      and panel.y >= 0
-      and panel.height >= 0
-      and panel.y + panel.height <= @height)
-  claim if succeeds and @index is none {
+  claim succeeds == @has_panel(panel)
+  claim if succeeds {
     every month in 0..months { result[month] == @panel_light(panel, month) }
   }
 
@@ -327,6 +321,7 @@ pub simd fn Roof.panel_total(self, panel: Panel) -> MonthlyTotals fails OffRoof 
 
   if not panel.fits(@width, @height) { fail OffRoof {} }
   if @index is some(index) {
+    proof grid_has_panel(self, panel)
     return index.rectangle(panel.x, panel.y, panel.width, panel.height)
   }
 
@@ -350,6 +345,14 @@ pub simd fn Roof.panel_total(self, panel: Panel) -> MonthlyTotals fails OffRoof 
 
 // Returns the sunlight that shade keeps from the points under a panel.
 pub fn Roof.panel_shading_loss(self, panel: Panel) -> MonthlyTotals fails OffRoof {
+  claim succeeds == @has_panel(panel)
+  claim if succeeds {
+    every month in 0..months {
+      result[month]
+        == panel.width * panel.height * @sun.open_sky[month] - @panel_light(panel, month)
+    }
+  }
+
   var losses = @panel_total(panel)
   for month, edit loss in losses {
     loss = panel.width * panel.height * Int(@sun.open_sky[month]) - loss

@@ -20,6 +20,15 @@ pub spec fn Roof.points_light(self, points: [Point], month: Int) -> Int {
   points.sum(point => @light(point.y * @width + point.x, month))
 }
 
+pub spec fn Roof.has_panel(self, panel: Panel) -> Bool {
+  panel.x >= 0
+    and panel.width >= 0
+    and panel.x + panel.width <= @width
+    and panel.y >= 0
+    and panel.height >= 0
+    and panel.y + panel.height <= @height
+}
+
 // A roof without its shape or its index.
 spec data Code {
   sun: SunTable,

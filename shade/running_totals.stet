@@ -4,7 +4,7 @@
 // The sums are kept modulo 2^40, so that a corner's twelve months fit in eight words. That gives
 // the exact total of any points that are too few to reach 2^40, and more are added up in pieces.
 
-part proofs/indexing
+part proofs/indexing, proofs/rectangles
 
 import masks
 import parallel
@@ -268,7 +268,6 @@ inline fn corner_of(sum: MonthlyTotals) -> Corner {
   corner
 }
 
-// The rectangle has to be on the roof.
 pub inline fn RunningTotals.rectangle(
   self,
   x: Size,
@@ -276,27 +275,67 @@ pub inline fn RunningTotals.rectangle(
   width: Size,
   height: Size,
 ) -> MonthlyTotals {
+  proved require @grid.has(x, x + width, y, y + height)
+  claim every month in 0..months {
+    result[month] == @grid.total(x, x + width, y, y + height, month)
+  }
+
   if width * height > @piece_size { return @in_pieces(x, y, width, height) }
+  @piece(x, y, width, height)
+}
+
+inline fn RunningTotals.piece(self, x: Size, y: Size, width: Size, height: Size) -> MonthlyTotals {
+  proved require @grid.has(x, x + width, y, y + height), width * height <= @piece_size
+  claim every month in 0..months {
+    result[month] == @grid.total(x, x + width, y, y + height, month)
+  }
+
   var sum = Sum {}
-  @add(edit sum, y * (@width + 1) + x, width, height * (@width + 1))
+  @add(edit sum, x, y, width, height)
+  proof piece_is_small(@grid, @piece_size, x, y, width, height)
   sum.totals()
 }
 
 fn RunningTotals.in_pieces(self, x: Size, y: Size, width: Size, height: Size) -> MonthlyTotals {
+  proved require @grid.has(x, x + width, y, y + height)
+  claim every month in 0..months {
+    result[month] == @grid.total(x, x + width, y, y + height, month)
+  }
+
   columns = min(width, @piece_size)
   rows = @piece_size / columns
-  stride = @width + 1
   var totals = [0; months]
+  proof grids.empty_total_is_zero(@grid, x, x + width, y, y)
   for top in y..y + height by rows {
-    for left in x..x + width by columns {
-      var sum = Sum {}
-      down = min(rows, y + height - top) * stride
-      @add(edit sum, top * stride + left, min(columns, x + width - left), down)
-      for month, total in sum.totals() { totals[month] += total }
+    invariant every month in 0..months {
+      totals[month] == @grid.total(x, x + width, y, min(top, y + height), month)
     }
+
+    down = min(rows, y + height - top)
+    proof grids.empty_total_is_zero(@grid, x, x, top, top + down)
+    for left in x..x + width by columns {
+      invariant every month in 0..months {
+        totals[month]
+          == @grid.total(x, x + width, y, top, month)
+            + @grid.total(x, min(left, x + width), top, top + down, month)
+      }
+
+      across = min(columns, x + width - left)
+      prove across * down <= columns * rows <= @piece_size
+      add_totals(edit totals, @piece(left, top, across, down))
+      proof grids.columns_add_up(@grid, x, left, left + across, top, top + down)
+    }
+
+    proof grids.rows_add_up(@grid, x, x + width, y, top, top + down)
   }
 
   totals
+}
+
+inline fn add_totals(edit totals: MonthlyTotals, more: MonthlyTotals) {
+  claim every month in 0..months { totals[month] == (old totals)[month] + more[month] }
+
+  for month, total in more { totals[month] += total }
 }
 
 // Points that follow each other along a row or down a column are added as one thin rectangle.
@@ -329,7 +368,7 @@ inline fn RunningTotals.runs_by(self, points: [Point], east: Int, south: Int) ->
       (x, y) = (points[start].x, points[start].y)
       (width, height) = if east == 1 { (end - start, 1) } else { (1, end - start) }
       if not (0 <= x <= @width - width and 0 <= y <= @height - height) { fail OffRoof {} }
-      @add(edit sum, y * (@width + 1) + x, width, height * (@width + 1))
+      @add(edit sum, x, y, width, height)
       start = end
     }
   }
@@ -362,18 +401,47 @@ inline fn is_break(point: Point, next: Point, east: Int, south: Int) -> Bool {
   ((point.x +% east) ^ next.x) | ((point.y +% south) ^ next.y) != 0
 }
 
-// Adds the rectangle whose corners are `across` and `down` places on from `first`.
-inline fn RunningTotals.add(self, edit sum: Sum, first: Size, across: Size, down: Size) {
-  (a, b) = (@corners[first], @corners[first + across])
-  (c, d) = (@corners[first + down], @corners[first + down + across])
+// Adds a rectangle's total, from its four corners.
+inline fn RunningTotals.add(self, edit sum: Sum, x: Size, y: Size, width: Size, height: Size) {
+  spec is_piece = @grid.has(x, x + width, y, y + height) and width * height <= @piece_size
+
+  claim if is_piece {
+    every month in 0..months {
+      is_congruent(
+        sum.month(month),
+        (old sum).month(month) + @grid.total(x, x + width, y, y + height, month),
+      )
+    }
+  }
+
+  (first, down) = (y * (@width + 1) + x, height * (@width + 1))
+  (a, b) = (@corners[first], @corners[first + width])
+  (c, d) = (@corners[first + down], @corners[first + down + width])
+  spec before = sum
+  sum.add(a, b, c, d)
+  proof if is_piece {
+    corner_is_stored(@grid, @corners, x, y)
+    corner_is_stored(@grid, @corners, x + width, y)
+    corner_is_stored(@grid, @corners, x, y + height)
+    corner_is_stored(@grid, @corners, x + width, y + height)
+    piece_is_small(@grid, @piece_size, x, y, width, height)
+    corners_give_rectangle(@grid, x, x + width, y, y + height, a, b, c, d, before, sum)
+  }
+}
+
+inline fn Sum.add(edit self, a: Corner, b: Corner, c: Corner, d: Corner) {
+  claim every k in 0..8 { has_added(old self, self, k, a[k] -% b[k] -% c[k] +% d[k]) }
+
   for k in 0..8 {
     word = a[k] -% b[k] -% c[k] +% d[k]
-    sum.words[k] = sum.words[k] +% word
-    sum.halves[k] = sum.halves[k] +% (word >> total_bits)
+    @words[k] = @words[k] +% word
+    @halves[k] = @halves[k] +% (word >> total_bits)
   }
 }
 
 inline fn Sum.totals(self) -> MonthlyTotals {
+  claim every month in 0..months { result[month] == @month(month).floor_mod(1 << total_bits) }
+
   var totals = [0; months]
   for k in 0..8 { totals[k] = @words[k] & ((1 << total_bits) - 1) }
   for k in 0..4 {

@@ -157,3 +157,23 @@ proof fn grid_has_light(code: Code, width: Int, height: Int, x: Int, y: Int, mon
   unfold grid.light(x, y, month)
   sunlight.light_is_bounded(code.sun, code.mask(y * width + x))
 }
+
+proof fn grid_has_panel(roof: Roof, panel: Panel) {
+  spec grid = roof.code().grid(roof.width, roof.height)
+  spec (right, bottom) = (panel.x + panel.width, panel.y + panel.height)
+
+  require grid.has(panel.x, right, panel.y, bottom)
+
+  claim every month in 0..months {
+    grid.total(panel.x, right, panel.y, bottom, month) == roof.panel_light(panel, month)
+  } by {
+    prove every y in panel.y..bottom {
+      grid.strip(panel.x, right, y, month)
+        == range_list(panel.x, right).sum(x => roof.light(y * roof.width + x, month))
+    } by {
+      unfold grid.strip(panel.x, right, y, month)
+    }
+
+    unfold grid.total(panel.x, right, panel.y, bottom, month)
+  }
+}
