@@ -1,5 +1,6 @@
 // The sunlight on a grid of points, as the claims about an index see it. None of this is compiled.
 
+import ./sky_masks { Point }
 import ./sun { MonthlyLight, months }
 
 pub spec data Grid {
@@ -28,6 +29,14 @@ pub spec fn Grid.strip(self, left: Int, right: Int, y: Int, month: Int) -> Int {
 pub spec fn Grid.total(self, left: Int, right: Int, top: Int, bottom: Int, month: Int) -> Int {
   opaque
   range_list(top, bottom).sum(y => @strip(left, right, y, month))
+}
+
+pub spec fn Grid.has_points(self, points: [Point]) -> Bool {
+  every point in points { 0 <= point.x < @width and 0 <= point.y < @height }
+}
+
+pub spec fn Grid.points_total(self, points: [Point], month: Int) -> Int {
+  points.sum(point => @light(point.x, point.y, month))
 }
 
 // No point gets more than the open sky gives.

@@ -365,15 +365,16 @@ pub fn Roof.panel_shading_loss(self, panel: Panel) -> MonthlyTotals fails OffRoo
 // that's listed twice counts twice.
 pub simd fn Roof.points_total(self, points: [Point]) -> MonthlyTotals fails OffRoof {
   require points.size <= max_points
-  claim if @index is none {
-    succeeds == every point in points { 0 <= point.x < @width and 0 <= point.y < @height }
-  }
-
-  claim if succeeds and @index is none {
+  claim succeeds == every point in points { 0 <= point.x < @width and 0 <= point.y < @height }
+  claim if succeeds {
     every month in 0..months { result[month] == @points_light(points, month) }
   }
 
-  if @index is some(index) { return index.points(points) }
+  if @index is some(index) {
+    proof grid_has_points(self, points)
+    return index.points(points)
+  }
+
   var totals = [0; months]
   for done, point in points {
     invariant every month in 0..months { totals[month] == @points_light(points[..done], month) }

@@ -4,7 +4,7 @@
 // The sums are kept modulo 2^40, so that a corner's twelve months fit in eight words. That gives
 // the exact total of any points that are too few to reach 2^40, and more are added up in pieces.
 
-part proofs/indexing, proofs/rectangles
+part proofs/indexing, proofs/rectangles, proofs/runs
 
 import masks
 import parallel
@@ -340,11 +340,23 @@ inline fn add_totals(edit totals: MonthlyTotals, more: MonthlyTotals) {
 
 // Points that follow each other along a row or down a column are added as one thin rectangle.
 pub fn RunningTotals.points(self, points: [Point]) -> MonthlyTotals fails OffRoof {
+  claim succeeds == @grid.has_points(points)
+  claim if succeeds {
+    every month in 0..months { result[month] == @grid.points_total(points, month) }
+  }
+
   var totals = [0; months]
-  for piece in points.chunks(@piece_size) {
+  for first in 0..points.size by @piece_size {
+    spec done = points[..min(first, points.size)]
+
+    invariant @grid.has_points(done)
+    invariant every month in 0..months { totals[month] == @grid.points_total(done, month) }
+
+    piece = points[first..min(first + @piece_size, points.size)]
     middle = piece.size / 2
     is_downward = middle > 0 and piece[middle - 1].x == piece[middle].x
-    for month, total in @runs(piece, is_downward) { totals[month] += total }
+    add_totals(edit totals, @runs(piece, is_downward))
+    proof points_add_up(@grid, points, first, first + piece.size)
   }
 
   totals
@@ -352,6 +364,12 @@ pub fn RunningTotals.points(self, points: [Point]) -> MonthlyTotals fails OffRoo
 
 simd fn RunningTotals.runs(self, points: [Point], is_downward: Bool) -> MonthlyTotals
     fails OffRoof {
+  proved require points.size <= @piece_size
+  claim succeeds == @grid.has_points(points)
+  claim if succeeds {
+    every month in 0..months { result[month] == @grid.points_total(points, month) }
+  }
+
   simd512.enable()
   if is_downward { @runs_by(points, 0, 1) } else { @runs_by(points, 1, 0) }
 }
@@ -359,20 +377,45 @@ simd fn RunningTotals.runs(self, points: [Point], is_downward: Bool) -> MonthlyT
 // In a run, each point is a step of (east, south) from the one before.
 inline fn RunningTotals.runs_by(self, points: [Point], east: Int, south: Int) -> MonthlyTotals
     fails OffRoof {
+  proved require points.size <= @piece_size, (east, south) == (1, 0) or (east, south) == (0, 1)
+  claim succeeds == @grid.has_points(points)
+  claim if succeeds {
+    every month in 0..months { result[month] == @grid.points_total(points, month) }
+  }
+
   var sum = Sum {}, start = 0
   for at in 0..points.size by 64 {
+    invariant 0 <= start <= min(at, points.size) and has_summed(@grid, sum, points, start)
+    invariant every i in start..min(at, points.size) { not ends_run(points, i, east, south) }
+
     var ends = run_ends(points, at, east, south)
     while ends != 0 {
+      invariant 0 <= start <= min(at + 64, points.size) and has_summed(@grid, sum, points, start)
+      invariant every i in start..at { not ends_run(points, i, east, south) }
+      invariant every i in at..at + 64 {
+        has_bit(ends, i - at) == (i >= start and ends_run(points, i, east, south))
+      }
+
       end = at + masks.first_set_bit(ends) + 1
+      prove ends_run(points, end - 1, east, south) and start < end <= points.size
+      prove every i in start..end - 1 { not ends_run(points, i, east, south) }
       ends = masks.clear_first_set_bit(ends)
       (x, y) = (points[start].x, points[start].y)
       (width, height) = if east == 1 { (end - start, 1) } else { (1, end - start) }
+      proof run_is_rectangle(@grid, points, start, end, east, south)
       if not (0 <= x <= @width - width and 0 <= y <= @height - height) { fail OffRoof {} }
+      spec before = sum
       @add(edit sum, x, y, width, height)
+      proof run_is_summed(@grid, before, sum, points, start, end)
       start = end
     }
   }
 
+  prove start == points.size by {
+    if points.size > 0 { prove ends_run(points, points.size - 1, east, south) }
+  }
+
+  proof points_are_small(@grid, @piece_size, points)
   sum.totals()
 }
 
@@ -380,17 +423,35 @@ inline fn RunningTotals.runs_by(self, points: [Point], east: Int, south: Int) ->
 // taken to continue one, but that run is off the roof either way.
 inline fn run_ends(points: [Point], at: Size, east: Int, south: Int) -> u64 {
   require at < points.size
+  claim every i in at..at + 64 { has_bit(result, i - at) == ends_run(points, i, east, south) }
 
   var ends = if points.size - at <= 64 { u64(1) << (points.size - at - 1) } else { 0 }
+  prove every k in 0..64 { has_bit(ends, k) == (at + k == points.size - 1) }
   if points.size > 64 {
     // The last block overlaps the one before it.
     first = min(at, points.size - 65)
     block = points[first..first + 65]
     breaks = masks.bitmask_x64(k => is_break(block[k], block[k + 1], east, south))
-    if at - first < 64 { ends |= breaks >> (at - first) }
+    prove every i in first..first + 64 {
+      has_bit(breaks, i - first) == ends_run(points, i, east, south)
+    }
+
+    if at - first < 64 {
+      prove every k in 0..64 {
+        has_bit(ends | (breaks >> (at - first)), k)
+          == (has_bit(ends, k) or has_bit(breaks, k + at - first))
+      }
+
+      ends |= breaks >> (at - first)
+    }
   } else {
-    for k in 0..points.size - 1 {
-      ends |= u64(is_break(points[k], points[k + 1], east, south)) << k
+    for k in at..points.size - 1 {
+      invariant every i in at..at + 64 {
+        has_bit(ends, i - at)
+          == (i == points.size - 1 or (i < k and ends_run(points, i, east, south)))
+      }
+
+      ends |= u64(is_break(points[k], points[k + 1], east, south)) << (k - at)
     }
   }
 
@@ -398,20 +459,19 @@ inline fn run_ends(points: [Point], at: Size, east: Int, south: Int) -> u64 {
 }
 
 inline fn is_break(point: Point, next: Point, east: Int, south: Int) -> Bool {
+  claim result == (point.x +% east != next.x or point.y +% south != next.y)
+
   ((point.x +% east) ^ next.x) | ((point.y +% south) ^ next.y) != 0
 }
 
 // Adds a rectangle's total, from its four corners.
 inline fn RunningTotals.add(self, edit sum: Sum, x: Size, y: Size, width: Size, height: Size) {
-  spec is_piece = @grid.has(x, x + width, y, y + height) and width * height <= @piece_size
-
-  claim if is_piece {
-    every month in 0..months {
-      is_congruent(
-        sum.month(month),
-        (old sum).month(month) + @grid.total(x, x + width, y, y + height, month),
-      )
-    }
+  proved require @grid.has(x, x + width, y, y + height), width * height <= @piece_size
+  claim every month in 0..months {
+    is_congruent(
+      sum.month(month),
+      (old sum).month(month) + @grid.total(x, x + width, y, y + height, month),
+    )
   }
 
   (first, down) = (y * (@width + 1) + x, height * (@width + 1))
@@ -419,7 +479,7 @@ inline fn RunningTotals.add(self, edit sum: Sum, x: Size, y: Size, width: Size, 
   (c, d) = (@corners[first + down], @corners[first + down + width])
   spec before = sum
   sum.add(a, b, c, d)
-  proof if is_piece {
+  proof {
     corner_is_stored(@grid, @corners, x, y)
     corner_is_stored(@grid, @corners, x + width, y)
     corner_is_stored(@grid, @corners, x, y + height)

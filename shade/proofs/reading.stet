@@ -177,3 +177,12 @@ proof fn grid_has_panel(roof: Roof, panel: Panel) {
     unfold grid.total(panel.x, right, panel.y, bottom, month)
   }
 }
+
+proof fn grid_has_points(roof: Roof, points: [Point]) {
+  spec grid = roof.code().grid(roof.width, roof.height)
+  claim if grid.has_points(points) {
+    every month in 0..months {
+      grid.points_total(points, month) == roof.points_light(points, month)
+    }
+  }
+}
