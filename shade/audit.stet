@@ -5,10 +5,10 @@ import parallel
 import cpu/simd512
 import ./allowance { Allowance }
 import ./bits { words_for }
+import ./block { Block }
 import ./roof { Roof }
 import ./sky_masks { SkyMasks }
 import ./sun { MonthlyLight, months }
-import ./tile { Block }
 
 // Whether no blocked direction was opened, and no point lost more than the allowance.
 pub fn keeps_promises(roof: Roof, masks: SkyMasks, allowance: Allowance) -> Bool {

@@ -4,6 +4,7 @@
 
 import cpu/simd512
 import ./bits { each_bit, first_bits, words_for }
+import ./block { Block, transpose }
 import ./sun { MonthlyLight, SunTable, months }
 
 pub data Tile {
@@ -34,9 +35,6 @@ pub inline fn Tile.each_varying(self, visit: fn(Size, Size)) {
     first = end
   }
 }
-
-// Eight words of each of 64 masks.
-pub type Block = [[u64; 8]; 64]
 
 // Reads the 64 masks of `mask_size` bytes that begin at `starts`. They're loaded 64 bytes at a
 // time, so there have to be that many more after the last.
@@ -87,41 +85,6 @@ inline fn load_words(bytes: [u8], at: Size) -> [u64; 8] {
   var words = [u64(0); 8]
   for k in 0..8 { words[k] = source.load_le64(k * 8) }
   words
-}
-
-// Swaps the rows and columns of each of the block's eight squares of 64 by 64 bits. Each half works
-// on eight rows at a time, which stay in registers.
-inline fn transpose(edit block: Block) {
-  for group in 0..8 {
-    var rows = [[u64(0); 8]; 8]
-    for i in 0..8 { rows[i] = block[i * 8 + group] }
-    swap_bits(edit rows, 4, 32, 0x0000_0000_FFFF_FFFF)
-    swap_bits(edit rows, 2, 16, 0x0000_FFFF_0000_FFFF)
-    swap_bits(edit rows, 1, 8, 0x00FF_00FF_00FF_00FF)
-    for i in 0..8 { block[i * 8 + group] = rows[i] }
-  }
-
-  for group in 0..8 {
-    var rows = [[u64(0); 8]; 8]
-    for i in 0..8 { rows[i] = block[group * 8 + i] }
-    swap_bits(edit rows, 4, 4, 0x0F0F_0F0F_0F0F_0F0F)
-    swap_bits(edit rows, 2, 2, 0x3333_3333_3333_3333)
-    swap_bits(edit rows, 1, 1, 0x5555_5555_5555_5555)
-    for i in 0..8 { block[group * 8 + i] = rows[i] }
-  }
-}
-
-// In each pair of rows that are `gap` apart, swaps the first's high bits with the second's low
-// ones.
-inline fn swap_bits(edit rows: [[u64; 8]; 8], gap: Int, shift: Int, low: u64) {
-  for pair in 0..4 {
-    i = pair / gap * gap * 2 + pair % gap
-    for k in 0..8 {
-      (a, b) = (rows[i][k], rows[i + gap][k])
-      rows[i][k] = (a & low) | ((b <<% shift) & ~low)
-      rows[i + gap][k] = ((a >> shift) & low) | (b & ~low)
-    }
-  }
 }
 
 // Whether some lane has a bit set in the padding that follows its last direction.
