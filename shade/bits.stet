@@ -44,6 +44,8 @@ pub inline fn flip_bit(edit mask: [u64], direction: Size) {
 }
 
 pub inline fn set_bit(edit mask: [u64], direction: Size) {
+  claim every i in 0..64 * mask.size { is_set(mask, i) == (is_set(old mask, i) or i == direction) }
+
   mask[direction / 64] |= u64(1) << (direction % 64)
 }
 

@@ -2,36 +2,81 @@
 // which they differ are kept for each point. Those are kept as columns, with a bit for each lane,
 // so that one instruction can work on a direction for many points.
 
+part proofs/tile
+
+import masks
 import cpu/simd512
-import ./bits { each_bit, first_bits, words_for }
+import cursor/low_bits as bit_order { bit_at }
+import ./bits { first_bits, is_set, words_for }
 import ./block { Block, transpose }
+import ./ranks { nth_set, rank }
 import ./sun { MonthlyLight, SunTable, months }
 
-pub data Tile {
+pub type Tile {
   // A mask of the directions that are open at every point, and one of those open at only some.
-  open: List<u64>,
-  varying: List<u64>,
+  pub readonly open: List<u64>,
+  pub readonly varying: List<u64>,
 
   // For each varying direction in rising order, its lowest 16 bits and the lanes at which it's
   // open.
-  low_bits: List<u16>,
-  columns: List<u64>,
+  pub readonly low_bits: List<u16>,
+  pub readonly columns: List<u64>,
 }
+  claim @open.size == @varying.size
+  claim every i, word in @open { word & @varying[i] == 0 }
+  claim @low_bits.size == @columns.size == rank(@varying, 64 * @varying.size)
+  claim every i, low in @low_bits { low == nth_set(@varying, i) % (64 * page_size) }
 
 // This many words of a mask have directions that differ only in their lowest 16 bits.
 const page_size = 1024
 
+pub spec fn Tile.is_open(self, lane: Int, direction: Int) -> Bool {
+  opaque
+  @is_open_by(@columns.size, lane, direction)
+}
+
+// The same, if only the first `count` columns had been read.
+spec fn Tile.is_open_by(self, count: Int, lane: Int, direction: Int) -> Bool {
+  i = rank(@varying, direction)
+  is_set(@open, direction)
+    or (is_set(@varying, direction)
+      and i < min(count, @columns.size)
+      and has_bit(@columns[i], lane))
+}
+
+// Whether a direction is open in the mask that begins at byte `start`.
+pub spec fn is_open_in(bytes: [u8], start: Int, direction: Int) -> Bool {
+  opaque
+  bit_at(bytes, 8 * start + direction) == 1
+}
+
 // Visits each varying direction, after the position of its column.
-pub inline fn Tile.each_varying(self, visit: fn(Size, Size)) {
+pub inline fn Tile.each_varying(self, visit: fn(Int, Size)) {
   var first = 0
   for word in 0..@varying.size by page_size {
+    invariant word % page_size == 0 and first == rank(@varying, 64 * min(word, @varying.size))
+
+    spec last_word = min(word + page_size, @varying.size)
+    proof ranks.words_are_counted(@varying, word, last_word)
+    proof ranks.rank_rises(@varying, 64 * word, 64 * last_word)
     end = if word + page_size >= @varying.size {
       @low_bits.size
     } else {
-      first + @varying[word..word + page_size].sum(bits => bits.count_ones())
+      first + @varying[word..word + page_size].sum(each => each.count_ones())
     }
 
-    for i in first..end { visit(i, word * 64 + Int(@low_bits[i])) }
+    for i in first..end {
+      direction = word * 64 + Int(@low_bits[i])
+      prove direction == nth_set(@varying, i) by {
+        prove word % page_size == 0 and end == rank(@varying, 64 * last_word)
+        ranks.nth_is_between(@varying, i, 64 * word, 64 * last_word)
+        prove @low_bits[i] == nth_set(@varying, i) % (64 * page_size)
+        page_has_direction(word, nth_set(@varying, i))
+      }
+
+      visit(i, direction)
+    }
+
     first = end
   }
 }
@@ -39,51 +84,164 @@ pub inline fn Tile.each_varying(self, visit: fn(Size, Size)) {
 // Reads the 64 masks of `mask_size` bytes that begin at `starts`. They're loaded 64 bytes at a
 // time, so there have to be that many more after the last.
 pub simd fn Tile.read(bytes: [u8], starts: [Size; 64], mask_size: Size) -> Tile {
+  claim result.open.size == (mask_size + 7) / 8
+  claim every lane in 0..64 {
+    every d in 0..8 * mask_size {
+      result.is_open(lane, d) == is_open_in(bytes, starts[lane], d)
+    }
+  }
+
   simd512.enable()
   words = words_for(mask_size * 8)
   var open = List.filled(words, u64(0)), varying = List.filled(words, u64(0))
   for first in 0..words by 8 {
-    var all = [u64.max_value(); 8], some_open = [u64(0); 8]
-    for start in starts {
-      row = load_words(bytes, start + first * 8)
-      for k in 0..8 { all[k] &= row[k] }
-      for k in 0..8 { some_open[k] |= row[k] }
+    invariant every w in 0..words { open[w] & varying[w] == 0 }
+    invariant every w in 0..min(first, words) {
+      is_summary(bytes, starts, mask_size, w, open[w], varying[w])
     }
 
+    (all, some_open) = all_and_any(bytes, starts, first)
     for k in 0..min(8, words - first) {
+      invariant every w in 0..words { open[w] & varying[w] == 0 }
+      invariant every w in 0..first + k {
+        is_summary(bytes, starts, mask_size, w, open[w], varying[w])
+      }
+
       // A load may run on into the next mask.
       own = first_bits(min(64, (mask_size - (first + k) * 8) * 8))
       open[first + k] = all[k] & own
       varying[first + k] = some_open[k] & ~all[k] & own
+      proof word_is_summary(bytes, starts, mask_size, first + k, all[k], some_open[k], own)
     }
   }
 
   count = varying.sum(word => word.count_ones())
+  proof ranks.words_are_counted(varying, 0, words)
   var low_bits = List.filled(count, u16(0)), columns = List.filled(count, u64(0))
   var block: Block = [[0; 8]; 64], filled = 0
   for first in 0..words by 8 {
+    invariant filled == rank(varying, 64 * min(first, words))
+    invariant every i in 0..filled {
+      i < count and is_column(bytes, starts, nth_set(varying, i), low_bits[i], columns[i])
+    }
+
     wanted = varying[first..].first_items(8)
-    if wanted.all(word => word == 0) { continue }
-    for lane, start in starts { block[lane] = load_words(bytes, start + first * 8) }
-    transpose(edit block)
-    each_bit(
-      wanted.size,
-      k => wanted[k],
-      bit => {
-        low_bits[filled] = u16.wrap(first * 64 + bit)
-        columns[filled] = block[bit & 63][bit >> 6]
+    if wanted.all(word => word == 0) {
+      proof ranks.rank_is_flat(varying, 64 * first, 64 * min(first + 8, words))
+      continue
+    }
+
+    load_columns(bytes, starts, first, edit block)
+    for k, word in wanted {
+      invariant filled == rank(varying, 64 * (first + k))
+      invariant every i in 0..filled {
+        i < count and is_column(bytes, starts, nth_set(varying, i), low_bits[i], columns[i])
+      }
+
+      spec base = 64 * (first + k)
+      spec var next = base
+      var left = word
+      while left != 0 {
+        invariant base <= next <= base + 64 and filled == rank(varying, next)
+        invariant every d in base..base + 64 {
+          has_bit(left, d - base) == (d >= next and is_set(varying, d))
+        }
+
+        invariant every i in 0..filled {
+          i < count and is_column(bytes, starts, nth_set(varying, i), low_bits[i], columns[i])
+        }
+
+        bit = masks.first_set_bit(left)
+        prove is_set(varying, base + bit) and next <= base + bit
+        proof ranks.rank_is_flat(varying, next, base + bit)
+        proof ranks.nth_undoes_rank(varying, base + bit)
+        left = masks.clear_first_set_bit(left)
+        low_bits[filled] = u16.wrap((first + k) * 64 + bit)
+        columns[filled] = block[bit][k]
+        prove is_column(bytes, starts, base + bit, low_bits[filled], columns[filled])
         filled += 1
-      },
-    )
+        spec next = base + bit + 1
+      }
+
+      proof ranks.rank_is_flat(varying, next, base + 64)
+    }
   }
 
-  Tile { open, varying, low_bits, columns }
+  prove every i in 0..count { low_bits[i] == nth_set(varying, i) % (64 * page_size) } by {
+    unfold is_column(bytes, starts, nth_set(varying, i), low_bits[i], columns[i])
+  }
+
+  tile = Tile { open, varying, low_bits, columns }
+  proof tile_has_masks(tile, bytes, starts, mask_size)
+  tile
 }
 
-inline fn load_words(bytes: [u8], at: Size) -> [u64; 8] {
+// Returns the bits that all the masks have in the eight words from `first` on, and those that any
+// has.
+inline fn all_and_any(bytes: [u8], starts: [Size; 64], first: Size) -> ([u64; 8], [u64; 8]) {
+  claim every k in 0..8 {
+    every lane in 0..64 {
+      is_between(result.0[k], word_in(bytes, starts[lane], first + k), result.1[k])
+    }
+  }
+
+  var all = [u64.max_value(); 8], some_open = [u64(0); 8]
+  for done, start in starts {
+    invariant every k in 0..8 {
+      every lane in 0..done {
+        is_between(all[k], word_in(bytes, starts[lane], first + k), some_open[k])
+      }
+    }
+
+    row = load_words(bytes, start, first)
+    spec (all_before, any_before) = (all, some_open)
+    for k in 0..8 { all[k] &= row[k] }
+    for k in 0..8 { some_open[k] |= row[k] }
+    prove every k in 0..8 {
+      all[k] == all_before[k] & row[k] and some_open[k] == any_before[k] | row[k]
+    }
+  }
+
+  (all, some_open)
+}
+
+// Sets block[bit][k] to the lanes that have that bit set in word `first + k` of their masks.
+inline fn load_columns(bytes: [u8], starts: [Size; 64], first: Size, edit block: Block) {
+  claim every bit in 0..64 {
+    every k in 0..8 {
+      has_lanes(bytes, starts, 64 * (first + k) + bit, block[bit][k])
+    }
+  } by {
+    column_has_lanes(bytes, starts, first + k, bit, block[bit][k])
+  }
+
+  for lane, start in starts {
+    invariant every i in 0..lane {
+      every k in 0..8 { block[i][k] == word_in(bytes, starts[i], first + k) }
+    }
+
+    block[lane] = load_words(bytes, start, first)
+  }
+
+  transpose(edit block)
+}
+
+// Returns eight words of the mask that begins at byte `start`, from word `first` on.
+inline fn load_words(bytes: [u8], start: Size, first: Size) -> [u64; 8] {
+  claim every k in 0..8 { result[k] == word_in(bytes, start, first + k) }
+
+  at = start + first * 8
   source = bytes[at..at + 64]
   var words = [u64(0); 8]
-  for k in 0..8 { words[k] = source.load_le64(k * 8) }
+  for k in 0..8 {
+    invariant every i in 0..k { words[i] == word_in(bytes, start, first + i) }
+
+    words[k] = source.load_le64(k * 8)
+    prove words[k] == bytes.load_le64(at + k * 8)
+    proof bit_order.load_matches(bytes, at + k * 8)
+    proof unfold word_in(bytes, start, first + k)
+  }
+
   words
 }
 
@@ -94,9 +252,16 @@ pub fn Tile.opens_past(self, directions: Size) -> Bool {
 }
 
 pub fn Tile.mask(self, lane: Size) -> List<u64> {
+  claim result.size == @open.size
+  claim every d in 0..64 * @open.size { is_set(result, d) == @is_open(lane, d) }
+
   var mask = copy @open
   @each_varying((i, direction) => {
-    mask[direction >> 6] |= ((@columns[i] >> lane) & 1) << (direction & 63)
+    invariant mask.size == @open.size
+    invariant every d in 0..64 * @open.size { is_set(mask, d) == @is_open_by(i, lane, d) }
+
+    proof column_opens_one_direction(self, i, lane)
+    if (@columns[i] >> lane) & 1 == 1 { bits.set_bit(edit mask, direction) }
   })
 
   mask

@@ -1,0 +1,160 @@
+// Lemmas about the masks that a tile holds.
+
+part of tile
+
+// A word of the mask that begins at byte `start`.
+spec fn word_in(bytes: [u8], start: Int, word: Int) -> u64 {
+  opaque
+  bit_order.word_at(bytes, 8 * start + 64 * word)
+}
+
+proof fn word_has_directions(bytes: [u8], start: Int, word: Int, bit: Int) {
+  require 0 <= bit < 64
+
+  about has_bit(word_in(bytes, start, word), bit)
+  claim has_bit(word_in(bytes, start, word), bit) == is_open_in(bytes, start, 64 * word + bit)
+
+  unfold word_in(bytes, start, word)
+  unfold is_open_in(bytes, start, 64 * word + bit)
+  bit_order.bit_is_in_word(bytes, 8 * start + 64 * word, bit)
+}
+
+spec fn is_between(least: u64, word: u64, most: u64) -> Bool {
+  least & ~word == 0 and word & ~most == 0
+}
+
+// Whether a word of `open` and one of `varying` are true to the masks.
+spec fn is_summary(
+  bytes: [u8],
+  starts: [Size; 64],
+  mask_size: Int,
+  word: Int,
+  open: u64,
+  varying: u64,
+) -> Bool {
+  opaque
+  every lane in 0..64 {
+    every bit in 0..min(64, 8 * mask_size - 64 * word) {
+      if has_bit(varying, bit) {
+        not has_bit(open, bit)
+      } else {
+        has_bit(open, bit) == has_bit(word_in(bytes, starts[lane], word), bit)
+      }
+    }
+  }
+}
+
+proof fn word_is_summary(
+  bytes: [u8],
+  starts: [Size; 64],
+  mask_size: Int,
+  word: Int,
+  all: u64,
+  some_open: u64,
+  own: u64,
+) {
+  require every lane in 0..64 {
+    is_between(all, word_in(bytes, starts[lane], word), some_open)
+  }
+
+  require every bit in 0..min(64, 8 * mask_size - 64 * word) { has_bit(own, bit) }
+  claim is_summary(bytes, starts, mask_size, word, all & own, some_open & ~all & own)
+
+  unfold is_summary(bytes, starts, mask_size, word, all & own, some_open & ~all & own)
+}
+
+spec fn has_lanes(bytes: [u8], starts: [Size; 64], direction: Int, column: u64) -> Bool {
+  opaque
+  every lane in 0..64 {
+    has_bit(column, lane) == is_open_in(bytes, starts[lane], direction)
+  }
+}
+
+spec fn is_column(
+  bytes: [u8],
+  starts: [Size; 64],
+  direction: Int,
+  low_bits: u16,
+  column: u64,
+) -> Bool {
+  opaque
+  low_bits == direction % (64 * page_size) and has_lanes(bytes, starts, direction, column)
+}
+
+proof fn tile_has_direction(
+  tile: Tile,
+  bytes: [u8],
+  starts: [Size; 64],
+  mask_size: Int,
+  lane: Int,
+  d: Int,
+) {
+  require 0 <= lane < 64, 0 <= d < 8 * mask_size <= 64 * tile.open.size
+  require is_summary(bytes, starts, mask_size, d / 64, tile.open[d / 64], tile.varying[d / 64])
+  require every i, column in tile.columns {
+    is_column(bytes, starts, nth_set(tile.varying, i), tile.low_bits[i], column)
+  }
+
+  claim tile.is_open(lane, d) == is_open_in(bytes, starts[lane], d)
+
+  unfold tile.is_open(lane, d)
+  unfold is_summary(bytes, starts, mask_size, d / 64, tile.open[d / 64], tile.varying[d / 64])
+  word_has_directions(bytes, starts[lane], d / 64, d % 64)
+  if is_set(tile.varying, d) {
+    ranks.nth_undoes_rank(tile.varying, d)
+    prove has_lanes(bytes, starts, d, tile.columns[rank(tile.varying, d)])
+  }
+}
+
+proof fn tile_has_masks(tile: Tile, bytes: [u8], starts: [Size; 64], mask_size: Int) {
+  require 8 * mask_size <= 64 * tile.open.size
+  require every w, word in tile.open {
+    is_summary(bytes, starts, mask_size, w, word, tile.varying[w])
+  }
+
+  require every i, column in tile.columns {
+    is_column(bytes, starts, nth_set(tile.varying, i), tile.low_bits[i], column)
+  }
+
+  claim every lane in 0..64 {
+    every d in 0..8 * mask_size { tile.is_open(lane, d) == is_open_in(bytes, starts[lane], d) }
+  } by {
+    tile_has_direction(tile, bytes, starts, mask_size, lane, d)
+  }
+}
+
+proof fn column_opens_one_direction(tile: Tile, i: Int, lane: Int) {
+  require 0 <= i < tile.columns.size
+
+  spec direction = nth_set(tile.varying, i)
+  claim 0 <= direction < 64 * tile.open.size and not tile.is_open_by(i, lane, direction)
+  claim every d in 0..64 * tile.open.size {
+    tile.is_open_by(i + 1, lane, d)
+      == if d == direction { has_bit(tile.columns[i], lane) } else { tile.is_open_by(i, lane, d) }
+  } by {
+    if is_set(tile.varying, d) { ranks.nth_undoes_rank(tile.varying, d) }
+  }
+
+  ranks.nth_is_between(tile.varying, i, 0, 64 * tile.varying.size)
+  prove tile.open[direction / 64] & tile.varying[direction / 64] == 0
+}
+
+proof fn page_has_direction(word: Int, direction: Int) {
+  require word >= 0, word % page_size == 0, 64 * word <= direction < 64 * (word + page_size)
+  claim direction == word * 64 + direction % (64 * page_size)
+}
+
+proof fn column_has_lanes(bytes: [u8], starts: [Size; 64], word: Int, bit: Int, column: u64) {
+  require 0 <= bit < 64
+  require every lane in 0..64 {
+    has_bit(column, lane) == has_bit(word_in(bytes, starts[lane], word), bit)
+  }
+
+  claim has_lanes(bytes, starts, 64 * word + bit, column)
+
+  prove every lane in 0..64 {
+    has_bit(column, lane) == is_open_in(bytes, starts[lane], 64 * word + bit)
+  } by {
+    word_has_directions(bytes, starts[lane], word, bit)
+  }
+}
