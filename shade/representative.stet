@@ -144,7 +144,7 @@ inline fn Job.slacks_after(self, tally: Tally, closed: [Size]) -> List<Slack> {
 }
 
 pub fn Job.shared_mask(self, tally: Tally, representative: Representative) -> List<u64> {
-  var mask = @masks.mask(tally.points[0])
+  var mask = @masks.mask_words(tally.points[0])
   for direction in tally.directions { set_bit(edit mask, direction) }
   for i, edit word in mask { word &= ~representative.closed[i] }
   mask

@@ -11,7 +11,7 @@ import ./bits { as_bools, bits_to_choose, first_bits, flip_bit, has_bit, is_set,
 import ./grid { Grid }
 import ./packed_numbers { Number, PackedNumbers }
 import ./running_totals { RunningTotals }
-import ./sky_masks { OffRoof, Point, SkyMasks, is_possible_size, max_points, point_index }
+import ./sky_masks { MaskList, OffRoof, Point, SkyMasks, is_possible_size, max_points, point_index }
 import ./sun as sunlight {
   MonthlyLight, MonthlyTotals, SunTable, add_to_light, add_to_totals, is_wrapped, max_light, months,
 }
@@ -400,9 +400,22 @@ pub fn Roof.mask_at(self, x: Int, y: Int) -> List<Bool> fails OffRoof {
 
 // Returns every point's mask, after rounding.
 pub fn Roof.decode(self) -> SkyMasks {
-  SkyMasks.build(@width, @height, @sun.directions(), (point, edit mask) => {
+  claim result.has_size(@width, @height, @sun.rows.size)
+  claim every point in 0..@width * @height { result.mask(point) == @mask(point) }
+
+  var list = MaskList.new(@choices.size, @sun.directions())
+  var mask = List.filled(words_for(@sun.directions()), u64(0))
+  for point in 0..@choices.size {
+    invariant list.directions == @sun.rows.size
+    invariant every p in 0..point {
+      every d in 0..@sun.rows.size { list.is_open(p, d) == @mask(p)[d] }
+    }
+
     @decode_point(point, edit mask)
-  })
+    list.put(point, mask)
+  }
+
+  list.to_masks(@width, @height)
 }
 
 pub fn Roof.shared_mask_count(self) -> Size { @shared_light.size }

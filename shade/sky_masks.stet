@@ -1,10 +1,13 @@
 // The exact masks of a roof's points.
 
+part proofs/sky_masks
+
 import parallel
-import ./bits { flip_bit, has_bit, words_for }
+import cursor/low_bits { bit_at }
+import ./bits { as_bools, flip_bit, is_set, words_for }
 import ./sun { MonthlyLight, SunTable, months }
-import ./tile { Tile }
-import ./tiling { Frame, Tiling }
+import ./tile { Tile, is_open_in }
+import ./tiling as tilings { Frame, Tiling }
 
 // With up to 2^32 of sunlight at each point, this many points keep every total within an Int.
 pub const max_points = 1 << 31
@@ -37,8 +40,26 @@ pub type SkyMasks {
   internal readonly tiling: Tiling,
   internal readonly tiles: List<Tile>,
 }
+  claim @tiling.width == @width and @tiling.height == @height
+  claim @tiles.size == @tiling.tiles_across * @tiling.bands
+  claim every tile in @tiles { tile.open.size == (@directions + 63) / 64 }
 
 SkyMasks is Equal
+
+// A point's mask. Points are numbered row by row.
+pub spec fn SkyMasks.mask(self, point: Int) -> [Bool] {
+  opaque
+
+  claim result.size == @directions
+  claim every direction in 0..@directions { result[direction] == @is_open(point, direction) }
+
+  range_list(0, @directions).map(direction => @is_open(point, direction))
+}
+
+internal spec fn SkyMasks.is_open(self, point: Int, direction: Int) -> Bool {
+  @tiles.get(@tiling.tile_of(point)) is some(tile)
+    and tile.is_open(@tiling.lane_of(point), direction)
+}
 
 // Asks `is_open(x, y, direction)` about every direction at every point.
 pub fn SkyMasks.new(
@@ -47,18 +68,60 @@ pub fn SkyMasks.new(
   directions: Int,
   is_open: fn(Int, Int, Int) -> Bool,
 ) -> SkyMasks fails MasksError {
+  claim succeeds == is_possible_size(width, height, directions)
+  claim if succeeds {
+    result.has_size(width, height, directions) and every point in 0..width * height {
+      every d in 0..directions {
+        result.mask(point)[d] == is_open(point % width, point / width, d)
+      }
+    }
+  }
+
   if not is_possible_size(width, height, directions) { fail :impossible_size }
-  SkyMasks.build(width, height, directions, (point, edit mask) => {
+  var list = MaskList.new(width * height, directions), mask = List<u64>()
+  for point in 0..width * height {
+    invariant list.directions == directions
+    invariant every p in 0..point {
+      every d in 0..directions { list.is_open(p, d) == is_open(p % width, p / width, d) }
+    }
+
+    mask.clear()
+    mask.grow_to(words_for(directions), 0)
     for direction in 0..directions {
+      invariant mask.size == words_for(directions)
+      invariant every d in 0..directions {
+        is_set(mask, d) == (d < direction and is_open(point % width, point / width, d))
+      }
+
       if is_open(point % width, point / width, direction) { flip_bit(edit mask, direction) }
     }
-  })
+
+    list.put(point, mask)
+  }
+
+  list.to_masks(width, height)
+}
+
+pub spec fn SkyMasks.has_size(self, width: Int, height: Int, directions: Int) -> Bool {
+  @width == width and @height == height and @directions == directions
 }
 
 // Reads masks row by row, each padded with zeros to whole bytes. Direction d is bit d % 8 of byte
 // d / 8, counting from the lowest bit, and is 1 if it's open.
 pub fn SkyMasks.from_bytes(width: Int, height: Int, directions: Int, bytes: [u8]) -> SkyMasks
     fails MasksError {
+  spec size = (directions + 7) / 8
+
+  claim succeeds
+    == (is_possible_size(width, height, directions)
+      and bytes.size == width * height * size
+      and every point in 0..width * height { is_padded(bytes, point * size, directions) })
+  claim if succeeds {
+    result.has_size(width, height, directions) and every point in 0..width * height {
+      every d in 0..directions { result.mask(point)[d] == is_open_in(bytes, point * size, d) }
+    }
+  }
+
   if not is_possible_size(width, height, directions) { fail :impossible_size }
   mask_size = directions.ceil_div(8)
   if bytes.size != width * height * mask_size { fail :wrong_byte_count(bytes.size) }
@@ -69,44 +132,98 @@ pub fn SkyMasks.from_bytes(width: Int, height: Int, directions: Int, bytes: [u8]
   if masks.tiles.any(tile => tile.opens_past(directions)) {
     last_byte_bits = directions - (mask_size - 1) * 8
     for point in 0..width * height {
-      if Int(bytes[(point + 1) * mask_size - 1]) >> last_byte_bits != 0 {
+      invariant every p in 0..point { is_padded(bytes, p * size, directions) }
+
+      last_byte = bytes[(point + 1) * mask_size - 1]
+      proof last_byte_has_padding(bytes, point * size, directions)
+      if Int(last_byte) >> last_byte_bits != 0 {
         fail :stray_bits(Point { x: point % width, y: point / width })
       }
+    }
+  } else {
+    prove every point in 0..width * height { is_padded(bytes, point * size, directions) } by {
+      tilings.point_is_in_a_band(masks.tiling, point)
+      prove not masks.tiles[masks.tiling.tile_of(point)].opens_past(directions)
+      prove every d in directions..8 * size { not masks.is_open(point, d) }
     }
   }
 
   masks
 }
 
-// Returns whether each direction is open at a point.
-pub fn SkyMasks.mask_at(self, x: Int, y: Int) -> List<Bool> fails OffRoof {
-  mask = @mask(point_index(@width, @height, x, y))
-  List.filled_by(@directions, direction => has_bit(mask, direction))
+// Whether the mask that begins at byte `start` has only zeros after its last direction.
+spec fn is_padded(bytes: [u8], start: Int, directions: Int) -> Bool {
+  opaque
+  every bit in directions..(directions + 7) / 8 * 8 { not is_open_in(bytes, start, bit) }
 }
 
-internal fn SkyMasks.mask(self, point: Size) -> List<u64> {
+// Returns whether each direction is open at a point.
+pub fn SkyMasks.mask_at(self, x: Int, y: Int) -> List<Bool> fails OffRoof {
+  claim succeeds == (0 <= x < @width and 0 <= y < @height)
+  claim if succeeds { result == @mask(y * @width + x) }
+
+  mask = @mask_words(point_index(@width, @height, x, y))
+  List.filled_by(@directions, direction => bits.has_bit(mask, direction))
+}
+
+internal fn SkyMasks.mask_words(self, point: Size) -> List<u64> {
+  claim as_bools(result, @directions) == @mask(point)
+
   (tile, lane) = @tiling.locate(point)
   @tiles[tile].mask(lane)
 }
 
-// Has `fill` open each point's directions, in a mask that starts wholly blocked.
-internal fn SkyMasks.build(
-  width: Size,
-  height: Size,
-  directions: Size,
-  fill: fn(Size, edit [u64]),
-) -> SkyMasks {
-  words = words_for(directions)
-  var bytes = List.filled(width * height * words * 8, u8(0))
-  var mask = List<u64>()
-  for point in 0..width * height {
-    mask.clear()
-    mask.grow_to(words, 0)
-    fill(point, edit mask)
-    for i, word in mask { bytes.store_le64((point * words + i) * 8, word) }
+// Masks one after another, each in whole words, on their way to being tiled.
+internal type MaskList { pub readonly directions: Size, bytes: List<u8> }
+
+internal spec fn MaskList.is_open(self, point: Int, direction: Int) -> Bool {
+  opaque
+  is_open_in(@bytes, point * ((@directions + 63) / 64 * 8), direction)
+}
+
+internal fn MaskList.new(points: Size, directions: Size) -> MaskList {
+  claim result.directions == directions
+
+  MaskList { directions, bytes: List.filled(points * words_for(directions) * 8, u8(0)) }
+}
+
+internal fn MaskList.put(edit self, point: Size, mask: [u64]) {
+  require mask.size == words_for(@directions)
+  claim @directions == old @directions
+  claim every d in 0..@directions { @is_open(point, d) == is_set(mask, d) }
+  claim every p in 0..point {
+    every d in 0..@directions { @is_open(p, d) == (old self).is_open(p, d) }
+  } by {
+    prove p * (mask.size * 8) + mask.size * 8 <= point * (mask.size * 8)
+    unfold @is_open(p, d)
+    unfold (old self).is_open(p, d)
   }
 
-  SkyMasks.read(width, height, directions, words * 8, bytes)
+  store_mask(edit @bytes, point * (mask.size * 8), mask)
+}
+
+inline fn store_mask(edit bytes: [u8], start: Size, mask: [u64]) {
+  claim every bit in 0..8 * start { bit_at(bytes, bit) == bit_at(old bytes, bit) }
+  claim every d in 0..64 * mask.size { is_open_in(bytes, start, d) == is_set(mask, d) } by {
+    low_bits.stored_word_matches(mask[d / 64], bytes, start + d / 64 * 8)
+    unfold is_open_in(bytes, start, d)
+  }
+
+  for i, word in mask {
+    invariant every k in 0..min(start, bytes.size) { bytes[k] == (old bytes)[k] }
+    invariant every k in 0..i { has_le64(bytes, start + k * 8, mask[k]) }
+
+    bytes.store_le64(start + i * 8, word)
+  }
+}
+
+internal fn MaskList.to_masks(self, width: Size, height: Size) -> SkyMasks {
+  claim result.has_size(width, height, @directions)
+  claim every point in 0..width * height {
+    every d in 0..@directions { result.mask(point)[d] == @is_open(point, d) }
+  }
+
+  SkyMasks.read(width, height, @directions, words_for(@directions) * 8, @bytes)
 }
 
 fn SkyMasks.read(
@@ -116,16 +233,50 @@ fn SkyMasks.read(
   mask_size: Size,
   bytes: [u8],
 ) -> SkyMasks {
+  proved require (mask_size + 7) / 8 == (directions + 63) / 64
+  claim result.has_size(width, height, directions)
+  claim every point in 0..width * height {
+    every d in 0..8 * mask_size {
+      result.is_open(point, d) == is_open_in(bytes, point * mask_size, d)
+    }
+  } by {
+    tilings.point_is_in_a_band(result.tiling, point)
+    prove is_tile(
+      result.tiling,
+      result.tiling.tile_of(point),
+      result.tiles[result.tiling.tile_of(point)],
+      mask_size,
+      bytes,
+    )
+  }
+
   tiling = Tiling.new(width, height)
-  tiles =
-    parallel.filled_by(tiling.tiles(), tile => read_tile(tiling.frame(tile), mask_size, bytes))
+
+  // The prover can't yet follow parallel.filled_by when its items are tiles.
+  var tiles = List.filled(tiling.tiles(), Tile.empty())
+  parallel.each_index(tiles.size, number => {
+    invariant every k in 0..number {
+      tiles[k].open.size == (mask_size + 7) / 8 and is_tile(tiling, k, tiles[k], mask_size, bytes)
+    }
+
+    tiles[number] = read_tile(tiling, number, mask_size, bytes)
+  })
+
   SkyMasks { width, height, directions, tiling, tiles }
 }
 
 // A lane that's off the roof repeats the first, so it makes no direction vary.
-fn read_tile(frame: Frame, mask_size: Size, bytes: [u8]) -> Tile {
+fn read_tile(tiling: Tiling, number: Size, mask_size: Size, bytes: [u8]) -> Tile {
+  claim result.open.size == (mask_size + 7) / 8
+  claim is_tile(tiling, number, result, mask_size, bytes)
+
+  frame = tiling.frame(number)
   var starts: [Size; 64] = [frame.point(0) * mask_size; 64], end = 0
   frame.each_point((lane, point) => {
+    invariant every k in 0..lane {
+      if frame.has_lane(k) { starts[k] == frame.point_of(k) * mask_size }
+    }
+
     starts[lane] = point * mask_size
     end = (point + 1) * mask_size
   })
@@ -136,11 +287,29 @@ fn read_tile(frame: Frame, mask_size: Size, bytes: [u8]) -> Tile {
   var padded = List<u8>()
   starts.fill(0)
   frame.each_point((lane, point) => {
+    invariant every k in 0..lane {
+      if frame.has_lane(k) {
+        is_copy(padded, starts[k], bytes, frame.point_of(k) * mask_size, mask_size)
+      }
+    }
+
     starts[lane] = padded.size
     padded.extend(bytes.chunk(point, mask_size))
   })
 
   padded.grow_by(64, 0)
+  prove every k in 0..64 {
+    every d in 0..8 * mask_size {
+      if frame.has_lane(k) {
+        is_open_in(padded, starts[k], d) == is_open_in(bytes, frame.point_of(k) * mask_size, d)
+      }
+    }
+  } by {
+    if frame.has_lane(k) {
+      copy_has_same_mask(padded, starts[k], bytes, frame.point_of(k) * mask_size, mask_size)
+    }
+  }
+
   Tile.read(padded, starts, mask_size)
 }
 

@@ -50,6 +50,9 @@ pub spec fn is_open_in(bytes: [u8], start: Int, direction: Int) -> Bool {
   bit_at(bytes, 8 * start + direction) == 1
 }
 
+// A tile with no directions.
+pub fn Tile.empty() -> Tile { Tile { open: [], varying: [], low_bits: [], columns: [] } }
+
 // Visits each varying direction, after the position of its column.
 pub inline fn Tile.each_varying(self, visit: fn(Int, Size)) {
   var first = 0
@@ -247,6 +250,12 @@ inline fn load_words(bytes: [u8], start: Size, first: Size) -> [u64; 8] {
 
 // Whether some lane has a bit set in the padding that follows its last direction.
 pub fn Tile.opens_past(self, directions: Size) -> Bool {
+  claim if not result {
+    every lane in 0..64 {
+      every d in directions..64 * @open.size { not @is_open(lane, d) }
+    }
+  }
+
   last = @open.size - 1
   (@open[last] | @varying[last]) & ~first_bits(directions - last * 64) != 0
 }
