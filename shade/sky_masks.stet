@@ -317,16 +317,41 @@ internal fn SkyMasks.points(self) -> Size { @width * @height }
 
 // Gives the sunlight that really reaches each point of a band.
 internal fn SkyMasks.read_lights(self, sun: SunTable, band: Size, edit lights: [MonthlyLight]) {
+  spec first = band * @tiling.points_in_band()
+
+  require sun.directions() == @directions
+  require lights.size == min(@tiling.band_size(), @points() - band * @tiling.band_size())
+  claim every i, light in lights { sun.is_light(light, @mask(first + i)) } by {
+    tilings.point_is_in_a_band(@tiling, first + i)
+    bits.divides_into(band, i, @tiling.points_in_band())
+  }
+
   (first_tile, first_point) = (band * @tiling.tiles_across, band * @tiling.band_size())
   var by_lane = [[u32(0); 64]; months]
   var common = sun.light_through(@tiles[first_tile].open)
   for number in first_tile..first_tile + @tiling.tiles_across {
+    invariant max(number - 1, first_tile) < @tiles.size
+      and sun.is_light(common, as_bools(@tiles[max(number - 1, first_tile)].open, @directions))
+    invariant every i, light in lights {
+      if first_tile <= @tiling.tile_of(first + i) < number { sun.is_light(light, @mask(first + i)) }
+    }
+
     tile = @tiles[number]
     common = sun.light_after(common, @tiles[max(number - 1, first_tile)].open, tile.open)
     tile.lights(sun, common, edit by_lane)
     @tiling.frame(number).each_point((lane, point) => {
-      edit light = lights[point - first_point]
+      invariant every i, light in lights {
+        if @tiling.is_before(first + i, first_tile, number, lane) {
+          sun.is_light(light, @mask(first + i))
+        }
+      }
+
+      var light = [u32(0); months]
       for month in 0..months { light[month] = by_lane[month][lane] }
+      prove @tiling.tile_of(point) == number and @tiling.lane_of(point) == lane
+      proof tile_has_light(self, sun, point)
+      prove sun.is_light(light, @mask(point))
+      lights[point - first_point] = light
     })
   }
 }

@@ -7,10 +7,10 @@ part proofs/tile
 import masks
 import cpu/simd512
 import cursor/low_bits as bit_order { bit_at }
-import ./bits { first_bits, is_set, words_for }
+import ./bits { as_bools, first_bits, is_set, words_for }
 import ./block { Block, transpose }
 import ./ranks { nth_set, rank }
-import ./sun { MonthlyLight, SunTable, months }
+import ./sun as sunlight { MonthlyLight, SunTable, months }
 
 pub type Tile {
   // A mask of the directions that are open at every point, and one of those open at only some.
@@ -42,6 +42,20 @@ spec fn Tile.is_open_by(self, count: Int, lane: Int, direction: Int) -> Bool {
     or (is_set(@varying, direction)
       and i < min(count, @columns.size)
       and has_bit(@columns[i], lane))
+}
+
+pub spec fn Tile.mask_by(self, count: Int, lane: Int, directions: Int) -> [Bool] {
+  opaque
+
+  claim result.size == max(directions, 0)
+  claim every d in 0..directions { result[d] == @is_open_by(count, lane, d) }
+
+  range_list(0, directions).map(direction => @is_open_by(count, lane, direction))
+}
+
+pub spec fn Tile.light_by(self, sun: SunTable, count: Int, lane: Int, month: Int) -> Int {
+  opaque
+  sun.light(@mask_by(count, lane, sun.rows.size), month)
 }
 
 // Whether a direction is open in the mask that begins at byte `start`.
@@ -300,30 +314,93 @@ pub simd fn Tile.unpack(self, edit blocks: [Block]) {
 }
 
 // Gives the sunlight at each lane, by month. `common` is the sunlight through `open`.
-//
-// No direction is added twice, so this stays within the open sky's sunlight and never wraps.
 pub simd fn Tile.lights(
   self,
   sun: SunTable,
   common: MonthlyLight,
   edit lights: [[u32; 64]; months],
 ) {
+  proved require sun.is_light(common, as_bools(@open, sun.rows.size)),
+    sun.rows.size <= 64 * @open.size
+  claim every month in 0..months {
+    every lane in 0..64 {
+      lights[month][lane] == @light_by(sun, @columns.size, lane, month)
+    }
+  }
+
   simd512.enable()
   for quarter in 0..4 {
+    invariant every month in 0..months {
+      every lane in 0..quarter * 16 {
+        lights[month][lane] == @light_by(sun, @columns.size, lane, month)
+      }
+    }
+
     var sums = [[u32(0); 16]; months]
     for month in 0..months { sums[month] = [common[month]; 16] }
+    prove every month in 0..months {
+      every k in 0..16 { sums[month][k] == @light_by(sun, 0, quarter * 16 + k, month) }
+    } by {
+      light_starts_common(self, sun, quarter * 16 + k)
+    }
+
     @each_varying((i, direction) => {
+      invariant every month in 0..months {
+        every k in 0..16 { sums[month][k] == @light_by(sun, i, quarter * 16 + k, month) }
+      }
+
       (light, lanes) = (sun.rows[direction], u16.wrap(@columns[i] >> (quarter * 16)))
-      for month in 0..months {
-        for k in 0..16 {
-          sum = sums[month][k]
-          sums[month][k] = if (lanes >> k) & 1 == 1 { sum +% light[month] } else { sum }
+      spec before = sums
+      add_in_lanes(edit sums, light, lanes)
+      prove every month in 0..months {
+        every k in 0..16 {
+          sums[month][k] == @light_by(sun, i + 1, quarter * 16 + k, month)
         }
+      } by {
+        column_adds_light(self, sun, i, quarter * 16 + k)
+        prove has_bit(lanes, k) == has_bit(@columns[i], quarter * 16 + k)
+        prove before[month][k] == @light_by(sun, i, quarter * 16 + k, month)
       }
     })
 
-    for month in 0..months {
-      for k in 0..16 { lights[month][quarter * 16 + k] = sums[month][k] }
+    store_quarter(edit lights, quarter, sums)
+  }
+}
+
+inline fn add_in_lanes(edit sums: [[u32; 16]; months], light: MonthlyLight, lanes: u16) {
+  claim every month in 0..months {
+    every k in 0..16 {
+      spec before = (old sums)[month][k]
+      sums[month][k] == if has_bit(lanes, k) { before +% light[month] } else { before }
     }
+  }
+
+  for month in 0..months {
+    for k in 0..16 {
+      sum = sums[month][k]
+      sums[month][k] = if (lanes >> k) & 1 == 1 { sum +% light[month] } else { sum }
+    }
+  }
+}
+
+inline fn store_quarter(
+  edit lights: [[u32; 64]; months],
+  quarter: Size,
+  sums: [[u32; 16]; months],
+) {
+  require quarter < 4
+  claim every month in 0..months {
+    every lane in 0..quarter * 16 + 16 {
+      lights[month][lane]
+        == if lane < quarter * 16 {
+          (old lights)[month][lane]
+        } else {
+          sums[month][lane - quarter * 16]
+        }
+    }
+  }
+
+  for month in 0..months {
+    for k in 0..16 { lights[month][quarter * 16 + k] = sums[month][k] }
   }
 }

@@ -32,6 +32,11 @@ pub spec fn Tiling.lane_of(self, point: Int) -> Int {
   point / @width % (64 >> @shift) * (1 << @shift) + point % @width % (1 << @shift)
 }
 
+// Whether a walk through the tiles from `first_tile` on has passed a point, when it gets to a lane.
+pub spec fn Tiling.is_before(self, point: Int, first_tile: Int, tile: Int, lane: Int) -> Bool {
+  first_tile <= @tile_of(point) < tile or (@tile_of(point) == tile and @lane_of(point) < lane)
+}
+
 // Whether a frame's lanes on the roof are just the points of a tile, each in its own lane.
 pub spec fn Tiling.is_frame(self, tile: Int, frame: Frame) -> Bool {
   (every lane in 0..64 {

@@ -45,3 +45,16 @@ proof fn last_byte_has_padding(bytes: [u8], start: Int, directions: Int) {
     is_open_in(bytes, start, bit) == has_bit(byte, bit - 8 * last)
   }
 }
+
+proof fn tile_has_light(masks: SkyMasks, sun: SunTable, point: Int) {
+  spec (number, lane) = (masks.tiling.tile_of(point), masks.tiling.lane_of(point))
+
+  require 0 <= number < masks.tiles.size, sun.rows.size == masks.directions
+
+  spec tile = masks.tiles[number]
+  claim every month in 0..months {
+    tile.light_by(sun, tile.columns.size, lane, month) == sun.light(masks.mask(point), month)
+  }
+
+  prove tile.mask_by(tile.columns.size, lane, sun.rows.size) == masks.mask(point)
+}

@@ -158,3 +158,31 @@ proof fn column_has_lanes(bytes: [u8], starts: [Size; 64], word: Int, bit: Int, 
     word_has_directions(bytes, starts[lane], word, bit)
   }
 }
+
+proof fn light_starts_common(tile: Tile, sun: SunTable, lane: Int) {
+  claim every month in 0..months {
+    tile.light_by(sun, 0, lane, month) == sun.light(as_bools(tile.open, sun.rows.size), month)
+  }
+
+  prove tile.mask_by(0, lane, sun.rows.size) == as_bools(tile.open, sun.rows.size)
+}
+
+// No direction is added twice, so the sum stays within the open sky's sunlight and never wraps.
+proof fn column_adds_light(tile: Tile, sun: SunTable, i: Int, lane: Int) {
+  spec direction = nth_set(tile.varying, i)
+
+  require 0 <= i < tile.columns.size, direction < sun.rows.size <= 64 * tile.open.size
+
+  claim every month in 0..months {
+    spec after = tile.light_by(sun, i + 1, lane, month)
+    after
+        == tile.light_by(sun, i, lane, month)
+          + (if has_bit(tile.columns[i], lane) { sun.entry(direction, month) } else { 0 })
+      and after <= sun.open_sky[month]
+  }
+
+  (before, after) = (tile.mask_by(i, lane, sun.rows.size), tile.mask_by(i + 1, lane, sun.rows.size))
+  column_opens_one_direction(tile, i, lane)
+  sunlight.flip_changes_light(sun, before, after, direction)
+  sunlight.light_is_bounded(sun, after)
+}
