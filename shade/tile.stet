@@ -293,23 +293,91 @@ pub fn Tile.mask(self, lane: Size) -> List<u64> {
 // Writes every lane's mask, eight words to a block.
 pub simd fn Tile.unpack(self, edit blocks: [Block]) {
   require blocks.size == @open.size.ceil_div(8)
+  claim every number, block in blocks { @is_unpacked(number, block) }
 
   simd512.enable()
   var done = 0
-  for number, edit block in blocks {
-    var open = [u64(0); 8], count = 0
-    for k, word in @open.chunk_up_to(number, 8) { open[k] = word }
-    for word in @varying.chunk_up_to(number, 8) { count += word.count_ones() }
-    for lane in 0..64 { block[lane] = [0; 8] }
-    for i in done..done + count {
-      block[@low_bits[i] & 63][(@low_bits[i] >> 6) & 7] = @columns[i]
+  for number in 0..blocks.size {
+    invariant done == rank(@varying, 64 * min(8 * number, @varying.size))
+    invariant every k in 0..number { @is_unpacked(k, blocks[k]) }
+
+    spec end = min(8 * number + 8, @varying.size)
+    count = @varying.chunk_up_to(number, 8).sum(word => word.count_ones())
+    proof ranks.words_are_counted(@varying, 8 * number, end)
+    edit block = blocks[number]
+    @place_columns(proof_only(number), done, count, edit block)
+    done += count
+    spec columns = block
+    if count > 0 { transpose(edit block) }
+    spec rows = block
+    add_to_lanes(edit block, @open.chunk_up_to(number, 8))
+    proof block_is_unpacked(self, number, columns, rows, block)
+  }
+}
+
+// Whether a block has eight words of every lane's mask.
+pub spec fn Tile.is_unpacked(self, number: Int, block: Block) -> Bool {
+  opaque
+  every lane in 0..64 {
+    every d in 512 * number..min(512 * number + 512, 64 * @open.size) {
+      has_bit(block[lane][(d - 512 * number) / 64], (d - 512 * number) % 64) == @is_open(lane, d)
+    }
+  }
+}
+
+// Puts the `count` columns from `first` on where their directions belong in a block, and clears the
+// rest.
+inline fn Tile.place_columns(
+  self,
+  number: ProofOnly<Int>,
+  first: Size,
+  count: Size,
+  edit block: Block,
+) {
+  spec end = min(8 * number + 8, @varying.size)
+
+  proved require number >= 0,
+    first == rank(@varying, 512 * number),
+    first + count == rank(@varying, 64 * end)
+  claim @has_columns(number, first + count, block)
+  claim if count == 0 {
+    every lane in 0..64 { block[lane] == [0; 8] }
+  }
+
+  for lane in 0..64 { block[lane] = [0; 8] }
+  proof no_columns_are_placed(self, number, block)
+  for i in first..first + count {
+    invariant @has_columns(number, i, block)
+    invariant if i == first {
+      every lane in 0..64 { block[lane] == [0; 8] }
     }
 
-    done += count
-    if count > 0 { transpose(edit block) }
-    for lane in 0..64 {
-      for k in 0..8 { block[lane][k] |= open[k] }
+    spec before = block
+    (bit, word) = (Int(@low_bits[i] & 63), Int((@low_bits[i] >> 6) & 7))
+    block[bit][word] = @columns[i]
+    proof ranks.nth_is_between(@varying, i, 512 * number, 64 * end)
+    prove nth_set(@varying, i) == 512 * number + 64 * word + bit
+    proof column_is_placed(self, number, i, bit, word, before, block)
+  }
+}
+
+// Sets the bits of up to eight words in every lane.
+inline fn add_to_lanes(edit block: Block, words: [u64]) {
+  require words.size <= 8
+  claim every lane in 0..64 {
+    every k, word in words { block[lane][k] == (old block)[lane][k] | word }
+  }
+
+  var row = [u64(0); 8]
+  for k, word in words { row[k] = word }
+  for lane in 0..64 {
+    invariant every i in 0..64 {
+      every k in 0..8 {
+        block[i][k] == if i < lane { (old block)[i][k] | row[k] } else { (old block)[i][k] }
+      }
     }
+
+    for k in 0..8 { block[lane][k] |= row[k] }
   }
 }
 

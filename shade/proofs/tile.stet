@@ -186,3 +186,99 @@ proof fn column_adds_light(tile: Tile, sun: SunTable, i: Int, lane: Int) {
   sunlight.flip_changes_light(sun, before, after, direction)
   sunlight.light_is_bounded(sun, after)
 }
+
+// A direction's column if it's one of the first `count`, and otherwise 0.
+spec fn Tile.column_by(self, count: Int, direction: Int) -> u64 {
+  i = rank(@varying, direction)
+  if is_set(@varying, direction) and i < min(count, @columns.size) { @columns[i] } else { 0 }
+}
+
+spec fn Tile.has_columns(self, number: Int, count: Int, block: Block) -> Bool {
+  opaque
+  every bit in 0..64 {
+    every k in 0..8 {
+      block[bit][k] == @column_by(count, 512 * number + 64 * k + bit)
+    }
+  }
+}
+
+proof fn no_columns_are_placed(tile: Tile, number: Int, block: Block) {
+  require every lane in 0..64 { block[lane] == [0; 8] }
+
+  spec first = rank(tile.varying, 512 * number)
+  claim tile.has_columns(number, first, block)
+
+  prove every bit in 0..64 {
+    every k in 0..8 { tile.column_by(first, 512 * number + 64 * k + bit) == 0 }
+  } by {
+    ranks.rank_rises(tile.varying, 512 * number, 512 * number + 64 * k + bit)
+  }
+}
+
+proof fn column_is_placed(
+  tile: Tile,
+  number: Int,
+  i: Int,
+  bit: Int,
+  word: Int,
+  before: Block,
+  after: Block,
+) {
+  require 0 <= i < tile.columns.size,
+    0 <= bit < 64,
+    0 <= word < 8,
+    tile.has_columns(number, i, before)
+  require nth_set(tile.varying, i) == 512 * number + 64 * word + bit
+  require every b in 0..64 {
+    every k in 0..8 {
+      after[b][k] == if b == bit and k == word { tile.columns[i] } else { before[b][k] }
+    }
+  }
+
+  claim tile.has_columns(number, i + 1, after)
+
+  ranks.nth_is_between(tile.varying, i, 0, 64 * tile.varying.size)
+  unfold tile.has_columns(number, i, before)
+  prove every b in 0..64 {
+    every k in 0..8 {
+      after[b][k] == tile.column_by(i + 1, 512 * number + 64 * k + b)
+    }
+  } by {
+    if is_set(tile.varying, 512 * number + 64 * k + b) {
+      ranks.nth_undoes_rank(tile.varying, 512 * number + 64 * k + b)
+    }
+  }
+}
+
+proof fn block_is_unpacked(tile: Tile, number: Int, columns: Block, rows: Block, block: Block) {
+  spec end = min(8 * number + 8, tile.open.size)
+
+  require number >= 0, tile.has_columns(number, rank(tile.varying, 64 * end), columns)
+  require every lane in 0..64 {
+    every k in 0..8 {
+      every bit in 0..64 {
+        has_bit(rows[lane][k], bit) == has_bit(columns[bit][k], lane)
+      }
+    }
+  }
+
+  require every lane in 0..64 {
+    every k in 0..end - 8 * number { block[lane][k] == rows[lane][k] | tile.open[8 * number + k] }
+  }
+
+  claim tile.is_unpacked(number, block)
+
+  prove every lane in 0..64 {
+    every d in 512 * number..64 * end {
+      has_bit(block[lane][(d - 512 * number) / 64], (d - 512 * number) % 64)
+        == tile.is_open(lane, d)
+    }
+  } by {
+    (k, bit) = ((d - 512 * number) / 64, (d - 512 * number) % 64)
+    ranks.rank_rises(tile.varying, d, 64 * end)
+    unfold tile.has_columns(number, rank(tile.varying, 64 * end), columns)
+    prove columns[bit][k] == tile.column_by(tile.columns.size, d)
+    prove has_bit(block[lane][k], bit) == (has_bit(rows[lane][k], bit) or is_set(tile.open, d))
+    unfold tile.is_open(lane, d)
+  }
+}
