@@ -4,6 +4,7 @@ pub module
 
 import ./shade/allowance as allowances
 import ./shade/packing
+import ./shade/promises { keeps_light, keeps_shade }
 import ./shade/roof
 import ./shade/sky_masks
 import ./shade/sun as sunlight
@@ -30,5 +31,16 @@ pub type LoadError = roof.LoadError
 // Packs a roof's masks. No blocked direction is opened, and no point loses more than the allowance
 // in any month. The same input gives the same roof on any number of cores.
 pub fn pack(masks: SkyMasks, sun: SunTable, allowance: Allowance) -> Roof fails DirectionsDiffer {
+  claim fails == (masks.directions != sun.rows.size)
+  claim if succeeds {
+    result.width == masks.width and result.height == masks.height and result.sun == sun
+  }
+
+  claim if succeeds {
+    every point in 0..masks.width * masks.height {
+      keeps_shade(result, masks, point) and keeps_light(result, masks, allowance, point)
+    }
+  }
+
   packing.pack(masks, sun, allowance)
 }

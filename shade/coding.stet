@@ -14,6 +14,8 @@ import ./roof { Coding, Roof }
 data CodedCluster { mask: List<u64>, starts: List<Size>, flips: PackedNumbers }
 
 pub fn code_roof(job: Job, clustering: Clustering) -> Roof {
+  claim result.sun == job.rounder.sun
+
   tiling = job.masks.tiling
   offers = Offers.new(tiling, clustering.choices, clustering.count, with_neighbors: false)
   clusters = job.map_clusters(clustering.count, (cluster, edit gatherer) => {

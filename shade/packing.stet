@@ -4,6 +4,7 @@ import ./allowance { Allowance }
 import ./audit { keeps_promises }
 import ./clustering { find_clusters }
 import ./coding { code_roof }
+import ./promises { keeps_light, keeps_shade }
 import ./refining { refine }
 import ./representative { Job }
 import ./roof { Roof }
@@ -23,6 +24,17 @@ DirectionsDiffer is Shown {
 }
 
 pub fn pack(masks: SkyMasks, sun: SunTable, allowance: Allowance) -> Roof fails DirectionsDiffer {
+  claim fails == (masks.directions != sun.rows.size)
+  claim if succeeds {
+    result.width == masks.width and result.height == masks.height and result.sun == sun
+  }
+
+  claim if succeeds {
+    every point in 0..masks.width * masks.height {
+      keeps_shade(result, masks, point) and keeps_light(result, masks, allowance, point)
+    }
+  }
+
   if masks.directions != sun.directions() {
     fail DirectionsDiffer { in_masks: masks.directions, in_table: sun.directions() }
   }

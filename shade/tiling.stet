@@ -78,6 +78,10 @@ pub spec fn Frame.point_of(self, lane: Int) -> Int {
 
 pub spec fn Tiling.points_in_band(self) -> Int { @width * (64 >> @shift) }
 
+pub spec fn Tiling.is_in_band(self, point: Int, band: Int) -> Bool {
+  @points_in_band() > 0 and point / @points_in_band() == band
+}
+
 // Tiles are 8 by 8, unless the roof is so thin that they'd be half empty.
 pub fn Tiling.new(width: Size, height: Size) -> Tiling {
   claim result.width == width and result.height == height
