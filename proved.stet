@@ -1,0 +1,135 @@
+// What a sales adviser is promised, from packing a roof to reading a panel's total.
+
+import ./shademask { Allowance, Panel, Roof, SkyMasks, SunTable, pack }
+import ./shade/promises { keeps_light }
+import ./shade/sun as sunlight { months }
+
+// The sunlight that really reaches the points under a panel.
+spec fn real_total(masks: SkyMasks, sun: SunTable, panel: Panel, month: Int) -> Int {
+  range_list(panel.y, panel.y + panel.height).sum(y => {
+    range_list(panel.x, panel.x + panel.width)
+      .sum(x => sun.light(masks.mask(y * masks.width + x), month))
+  })
+}
+
+// No panel is quoted more sunlight than it really gets, or less by more than its points' allowance.
+pub proof fn a_quote_is_fair(masks: SkyMasks, sun: SunTable, allowance: Allowance, panel: Panel) {
+  claim every month in 0..months {
+    if pack(masks, sun, allowance) returns roof and roof.panel_total(panel) returns quoted {
+      is_fair_total(
+        quoted[month],
+        real_total(masks, sun, panel, month),
+        panel.width * panel.height,
+        allowance,
+        month,
+      )
+    }
+  } by {
+    if pack(masks, sun, allowance) returns packed and packed.has_panel(panel) {
+      panel_is_fair(packed, masks, allowance, panel, month)
+    }
+  }
+}
+
+spec fn is_fair_total(
+  quoted: Int,
+  real: Int,
+  points: Int,
+  allowance: Allowance,
+  month: Int,
+) -> Bool {
+  require 0 <= month < months
+
+  quoted <= real and match allowance {
+    :fixed(amounts) => real - quoted <= points * amounts[month]
+    :basis_points(share) => (real - quoted) * 10_000 <= real * share
+  }
+}
+
+proof fn row_is_fair(
+  roof: Roof,
+  masks: SkyMasks,
+  allowance: Allowance,
+  first: Int,
+  left: Int,
+  right: Int,
+  month: Int,
+) {
+  require 0 <= month < months, left <= right
+  require every point in first + left..first + right { keeps_light(roof, masks, allowance, point) }
+  decreases right - left
+  claim is_fair_total(
+    range_list(left, right).sum(x => roof.light(first + x, month)),
+    range_list(left, right).sum(x => roof.sun.light(masks.mask(first + x), month)),
+    right - left,
+    allowance,
+    month,
+  )
+
+  if left < right {
+    row_is_fair(roof, masks, allowance, first, left, right - 1, month)
+    unfold keeps_light(roof, masks, allowance, first + right - 1)
+  }
+}
+
+proof fn panel_is_fair(
+  roof: Roof,
+  masks: SkyMasks,
+  allowance: Allowance,
+  panel: Panel,
+  month: Int,
+) {
+  require 0 <= month < months, roof.has_panel(panel), masks.width == roof.width
+  require every point in 0..roof.width * roof.height { keeps_light(roof, masks, allowance, point) }
+  decreases panel.height
+  claim is_fair_total(
+    roof.panel_light(panel, month),
+    real_total(masks, roof.sun, panel, month),
+    panel.width * panel.height,
+    allowance,
+    month,
+  )
+
+  if panel.height > 0 {
+    above = Panel { ..panel, height: panel.height - 1 }
+    (first, columns) =
+      ((panel.y + above.height) * roof.width, range_list(panel.x, panel.x + panel.width))
+    panel_is_fair(roof, masks, allowance, above, month)
+    prove first + roof.width <= roof.width * roof.height
+    row_is_fair(roof, masks, allowance, first, panel.x, panel.x + panel.width, month)
+    prove range_list(panel.y, panel.y + panel.height)
+      == range_list(panel.y, panel.y + above.height) + [panel.y + above.height]
+    prove roof.panel_light(panel, month)
+      == roof.panel_light(above, month) + columns.sum(x => roof.light(first + x, month))
+    prove real_total(masks, roof.sun, panel, month)
+      == real_total(masks, roof.sun, above, month)
+        + columns.sum(x => roof.sun.light(masks.mask(first + x), month))
+    fair_totals_add_up(
+      (
+        roof.panel_light(above, month),
+        real_total(masks, roof.sun, above, month),
+        panel.width * above.height,
+      ),
+      (
+        columns.sum(x => roof.light(first + x, month)),
+        columns.sum(x => roof.sun.light(masks.mask(first + x), month)),
+        panel.width,
+      ),
+      allowance,
+      month,
+    )
+    prove panel.width * above.height + panel.width == panel.width * panel.height
+  }
+}
+
+proof fn fair_totals_add_up(
+  a: (Int, Int, Int),
+  b: (Int, Int, Int),
+  allowance: Allowance,
+  month: Int,
+) {
+  require 0 <= month < months
+  require is_fair_total(a.0, a.1, a.2, allowance, month),
+    is_fair_total(b.0, b.1, b.2, allowance, month)
+  claim is_fair_total(a.0 + b.0, a.1 + b.1, a.2 + b.2, allowance, month)
+}
