@@ -11,7 +11,7 @@ pub type PackedNumbers {
 
   // The numbers, lowest bit first, and then eight spare bytes for the last number's load.
   bytes: List<u8>,
-}
+} where bytes.size >= size * width / 8 + 8
 
 PackedNumbers is Equal
 
@@ -70,7 +70,9 @@ pub fn PackedNumbers.of_bits(take bits: BitString, size: Size, width: FieldWidth
 pub inline fn PackedNumbers.at(self, index: Size) -> Number {
   require index < @size
   claim result == @number(index)
+  claim never panics
 
+  prove index * @width <= @size * @width
   proof unfold field(@bytes, @width, index)
   @starting_at(index * @width)
 }
@@ -83,6 +85,7 @@ pub inline fn PackedNumbers.each_in(self, first: Size, end: Size, visit: fn(Int,
   for index in first..end {
     invariant first_bit == index * @width
 
+    prove first_bit <= @size * @width
     number = @starting_at(first_bit)
     prove number == @number(index) by { unfold field(@bytes, @width, index) }
     visit(index, number)

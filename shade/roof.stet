@@ -8,7 +8,7 @@ part roof_model, saving, proofs/assembling, proofs/reading
 import parallel
 import ./bit_string { BitString, BitWriter, FieldWidth, field, fields, start_of }
 import ./bits { as_bools, bits_to_choose, first_bits, flip_bit, has_bit, is_set, words_for }
-import ./grid { Grid }
+import ./grid as grids { Grid }
 import ./packed_numbers { Number, PackedNumbers }
 import ./running_totals { RunningTotals }
 import ./sky_masks { MaskList, OffRoof, Point, SkyMasks, is_possible_size, max_points, point_index }
@@ -56,6 +56,7 @@ pub type Roof {
   index: RunningTotals? = none,
 }
   claim @choices.size == @width * @height <= max_points
+  claim @starts.size == @choices.size + 1 and @starts.number(@choices.size) == @corrections.size
   claim @code().is_valid()
   claim if @index is some(index) { index.grid == @code().grid(@width, @height) }
 
@@ -317,6 +318,7 @@ pub simd fn Roof.panel_total(self, panel: Panel) -> MonthlyTotals fails OffRoof 
     every month in 0..months { result[month] == @panel_light(panel, month) }
   }
 
+  claim never panics
   claim never allocates
 
   if not panel.fits(@width, @height) { fail OffRoof {} }
@@ -353,7 +355,10 @@ pub fn Roof.panel_shading_loss(self, panel: Panel) -> MonthlyTotals fails OffRoo
     }
   }
 
+  claim never panics
+
   var losses = @panel_total(panel)
+  proof panel_light_is_bounded(self, panel)
   for month, edit loss in losses {
     loss = panel.width * panel.height * Int(@sun.open_sky[month]) - loss
   }
@@ -369,6 +374,8 @@ pub simd fn Roof.points_total(self, points: [Point]) -> MonthlyTotals fails OffR
   claim if succeeds {
     every month in 0..months { result[month] == @points_light(points, month) }
   }
+
+  claim never panics
 
   if @index is some(index) {
     proof grid_has_points(self, points)
@@ -444,6 +451,9 @@ fn Panel.fits(self, roof_width: Size, roof_height: Size) -> Bool {
 inline fn Roof.add_points(self, first: Size, end: Size, edit totals: MonthlyTotals) {
   spec code = @code()
 
+  require first <= end <= @choices.size
+  claim never panics
+
   // The sums wrap, which does no harm if the true totals fit in an Int.
   claim every month in 0..months {
     is_wrapped(totals[month], (old totals)[month] + code.run_light(first, end, month))
@@ -457,9 +467,12 @@ inline fn Roof.add_points(self, first: Size, end: Size, edit totals: MonthlyTota
       )
     }
 
+    proof light_is_read(code, point)
     add_to_totals(edit totals, @shared_light[choice], sign: 0)
   })
 
+  proof starts_rise(code, end, @choices.size)
+  proof corrections_are_in_the_sky(code, first, end)
   @add_corrections(@starts.at(first), @starts.at(end), edit totals)
   proof run_light_is_read(code, first, end)
 }
@@ -467,6 +480,9 @@ inline fn Roof.add_points(self, first: Size, end: Size, edit totals: MonthlyTota
 inline fn Roof.add_corrections(self, start: Size, stop: Size, edit totals: MonthlyTotals) {
   spec code = @code()
 
+  proved require start <= stop <= @corrections.size
+  proved require every i in start..stop { @corrections.number(i) < 2 * @sun.rows.size }
+  claim never panics
   claim every month in 0..months {
     is_wrapped(
       totals[month],

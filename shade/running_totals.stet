@@ -12,7 +12,7 @@ import cpu/simd512
 import ./bits { divides_into }
 import ./grid as grids { Grid }
 import ./sky_masks { OffRoof, Point, max_points }
-import ./sun { MonthlyLight, MonthlyTotals, add_to_totals, is_wrapped, months }
+import ./sun { MonthlyLight, MonthlyTotals, add_to_totals, is_wrapped, max_light, months }
 
 const total_bits = 40
 const half_bits = 20
@@ -46,6 +46,7 @@ pub type RunningTotals {
 }
   claim @grid.width == @width and @grid.height == @height and @grid.is_bounded()
   claim every month in 0..months { @piece_size * @grid.open_sky[month] < 1 << total_bits }
+  claim @width * @height <= max_points
   claim has_corners(@grid, @corners)
 
 // `read_row(y)` gives the sunlight at a row's points, which is at most `open_sky`.
@@ -67,6 +68,7 @@ pub inline fn RunningTotals.new(
     if y < height and read_row(y) returns row { grid.has_row(y, row) }
   }
 
+  proved require width * height <= max_points
   claim result.grid == grid
 
   stride = width + 1
@@ -322,8 +324,9 @@ fn RunningTotals.in_pieces(self, x: Size, y: Size, width: Size, height: Size) ->
 
       across = min(columns, x + width - left)
       prove across * down <= columns * rows <= @piece_size
-      add_totals(edit totals, @piece(left, top, across, down))
       proof grids.columns_add_up(@grid, x, left, left + across, top, top + down)
+      proof parts_fit_in_an_int(@grid, x, x + width, y, top, left + across, top + down)
+      add_totals(edit totals, @piece(left, top, across, down))
     }
 
     proof grids.rows_add_up(@grid, x, x + width, y, top, top + down)
@@ -333,6 +336,8 @@ fn RunningTotals.in_pieces(self, x: Size, y: Size, width: Size, height: Size) ->
 }
 
 inline fn add_totals(edit totals: MonthlyTotals, more: MonthlyTotals) {
+  proved require every month in 0..months { is_int(totals[month] + more[month]) }
+  claim never panics
   claim every month in 0..months { totals[month] == (old totals)[month] + more[month] }
 
   for month, total in more { totals[month] += total }
@@ -340,6 +345,7 @@ inline fn add_totals(edit totals: MonthlyTotals, more: MonthlyTotals) {
 
 // Points that follow each other along a row or down a column are added as one thin rectangle.
 pub fn RunningTotals.points(self, points: [Point]) -> MonthlyTotals fails OffRoof {
+  proved require points.size <= max_points
   claim succeeds == @grid.has_points(points)
   claim if succeeds {
     every month in 0..months { result[month] == @grid.points_total(points, month) }
@@ -355,8 +361,10 @@ pub fn RunningTotals.points(self, points: [Point]) -> MonthlyTotals fails OffRoo
     piece = points[first..min(first + @piece_size, points.size)]
     middle = piece.size / 2
     is_downward = middle > 0 and piece[middle - 1].x == piece[middle].x
-    add_totals(edit totals, @runs(piece, is_downward))
+    more = @runs(piece, is_downward)
     proof points_add_up(@grid, points, first, first + piece.size)
+    proof points_fit_in_an_int(@grid, points[..first + piece.size])
+    add_totals(edit totals, more)
   }
 
   totals

@@ -186,3 +186,48 @@ proof fn grid_has_points(roof: Roof, points: [Point]) {
     }
   }
 }
+
+proof fn corrections_are_in_the_sky(code: Code, first: Int, end: Int) {
+  require code.is_valid(), 0 <= first <= end <= code.choices.size
+
+  spec (start, stop) = (code.starts.number(first), code.starts.number(end))
+
+  decreases end
+
+  claim start <= stop
+    and every i in start..stop { code.corrections.number(i) < 2 * code.sun.rows.size }
+
+  if first < end {
+    corrections_are_in_the_sky(code, first, end - 1)
+    unfold code.is_valid()
+    (last, corrections) = (code.starts.number(end - 1), code.corrections_of(end - 1))
+    unfold are_corrections_of(code.chosen_mask(end - 1), corrections)
+    prove every i in last..stop { code.corrections.number(i) == corrections[i - last] }
+  }
+}
+
+proof fn panel_light_is_bounded(roof: Roof, panel: Panel) {
+  spec grid = roof.code().grid(roof.width, roof.height)
+
+  require roof.has_panel(panel)
+
+  claim panel.width * panel.height <= max_points
+  claim every month in 0..months {
+    0
+      <= roof.panel_light(panel, month)
+      <= panel.width * panel.height * roof.sun.open_sky[month]
+      <= max_points * max_light
+  } by {
+    grid_has_panel(roof, panel)
+    grids.total_is_bounded(
+      grid,
+      panel.x,
+      panel.x + panel.width,
+      panel.y,
+      panel.y + panel.height,
+      month,
+    )
+  }
+
+  prove panel.width * panel.height <= roof.width * roof.height
+}

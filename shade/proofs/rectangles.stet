@@ -219,3 +219,29 @@ proof fn corners_give_rectangle(
     cases month / 4
   }
 }
+
+// The rows top..middle from left to right, and the rows middle..bottom as far as `end`.
+proof fn parts_fit_in_an_int(
+  grid: Grid,
+  left: Int,
+  right: Int,
+  top: Int,
+  middle: Int,
+  end: Int,
+  bottom: Int,
+) {
+  require grid.is_bounded(), grid.width * grid.height <= max_points
+  require grid.has(left, right, top, middle), grid.has(left, end, middle, bottom)
+  claim every month in 0..months {
+    is_int(
+      grid.total(left, right, top, middle, month) + grid.total(left, end, middle, bottom, month)
+    )
+  } by {
+    grids.total_is_bounded(grid, left, right, top, middle, month)
+    grids.total_is_bounded(grid, left, end, middle, bottom, month)
+    (above, below) = ((right - left) * (middle - top), (end - left) * (bottom - middle))
+    prove 0 <= above <= grid.width * middle and 0 <= below <= grid.width * (grid.height - middle)
+    prove above * grid.open_sky[month] <= above * max_light
+    prove below * grid.open_sky[month] <= below * max_light
+  }
+}

@@ -45,13 +45,27 @@ proof fn run_is_summed(grid: Grid, before: Sum, after: Sum, points: [Point], sta
   points_add_up(grid, points, start, end)
 }
 
+proof fn points_are_bounded(grid: Grid, points: [Point], most: Int, month: Int) {
+  require grid.is_bounded(), grid.has_points(points), points.size <= most, 0 <= month < months
+  claim 0 <= grid.points_total(points, month) <= most * grid.open_sky[month]
+
+  unfold grid.is_bounded()
+  sum_bounds(points, point => grid.light(point.x, point.y, month), 0, grid.open_sky[month])
+  prove points.size * grid.open_sky[month] <= most * grid.open_sky[month]
+}
+
 proof fn points_are_small(grid: Grid, piece_size: Int, points: [Point]) {
   require grid.is_bounded(), grid.has_points(points), points.size <= piece_size
   require every month in 0..months { piece_size * grid.open_sky[month] < total_limit }
   claim every month in 0..months { 0 <= grid.points_total(points, month) < total_limit } by {
-    unfold grid.is_bounded()
-    sum_bounds(points, point => grid.light(point.x, point.y, month), 0, grid.open_sky[month])
-    prove points.size * grid.open_sky[month] <= piece_size * grid.open_sky[month]
+    points_are_bounded(grid, points, piece_size, month)
+  }
+}
+
+proof fn points_fit_in_an_int(grid: Grid, points: [Point]) {
+  require grid.is_bounded(), grid.has_points(points), points.size <= max_points
+  claim every month in 0..months { is_int(grid.points_total(points, month)) } by {
+    points_are_bounded(grid, points, max_points, month)
   }
 }
 
