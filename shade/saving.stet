@@ -37,7 +37,14 @@ LoadError is Shown {
   }
 }
 
+// Whether the bytes end with the checksum of all that comes before.
+spec fn is_sealed(bytes: [u8]) -> Bool {
+  bytes.size >= 4 and bytes.load_le32(bytes.size - 4) == crc.crc32_of(0, bytes[..bytes.size - 4])
+}
+
 pub fn Roof.to_bytes(self) -> List<u8> {
+  claim is_sealed(result)
+
   var header = concat([signature, [version]])
   for number in [@width, @height, @sun.directions(), @shared_mask_count()] {
     leb128.put(edit header, u64(number))
@@ -62,6 +69,8 @@ pub fn Roof.to_bytes(self) -> List<u8> {
 
 // Takes time and memory in proportion to the input, whatever sizes its header gives.
 pub fn Roof.from_bytes(bytes: [u8], layout: Layout = :indexed) -> Roof fails LoadError {
+  claim if succeeds { is_sealed(bytes) }
+
   if not bytes.starts_with(signature) { fail :not_a_roof }
   header_size = signature.size + 1
   end = bytes.size - 4
@@ -152,6 +161,8 @@ simd fn read_roof(bytes: [u8]) -> Roof {
 }
 
 inline fn read_shared(bits: [u8], count: Size, directions: Size) -> List<u64> {
+  proved require count * directions <= 8 * bits.size
+
   words = words_for(directions)
   var shared = List.filled(count * words, u64(0))
   for number in 0..count {
@@ -172,6 +183,9 @@ data Outline { choices: List<Number>, starts: List<Number>, positions: List<Size
 
 // This skips the directions, which can then be read on every core.
 simd fn read_outline(bits: [u8], shared_count: Size, directions: Size, points: Size) -> Outline {
+  // So a forged header can't make these lists much larger than the input.
+  proved require points <= 4 * bits.size
+
   (choice_bits, direction_bits) = (bits_to_choose(shared_count), bits_to_choose(directions))
   var choices = List<Number>.filled(points, 0), starts = List<Number>.filled(points + 1, 0)
   var positions = List<Size>.filled(points, 0)
