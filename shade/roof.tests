@@ -122,3 +122,31 @@ test "a point with a long run of corrections is saved and loaded" {
   roof = by_hand(2, 1, sun, coding, flips)
   expect Roof.from_bytes(roof.to_bytes()) == roof
 }
+
+// Saving works in runs of 64 masks and 1,024 points, and a number's width depends on the counts.
+test "a roof is saved and loaded across its runs, however wide its numbers are" {
+  (count, directions) = each((65, 33), (257, 2), ((1 << 16) + 1, 1), (2, 4097), (2, (1 << 16) + 1))
+  (points, words) = (2 * run_of_points + 1, words_for(directions))
+  var coding = Coding {}, flips = List<Int>()
+  for i in 0..count * words {
+    coding.shared.push(u64(i * 7919 / 5) & first_bits(min(64, directions - i % words * 64)))
+  }
+
+  // One run begins by keeping the last mask, and the next by going back to the first.
+  for point in 0..points {
+    coding.choices.push(if point % 2048 == 0 or point % 5 == 1 { 0 } else { count - 1 })
+    if point % 3 == 0 and directions > 1 { flips.push(point % (directions - 1)) }
+    if point % 2 == 0 { flips.push(directions - 1) }
+    coding.starts.push(flips.size)
+  }
+
+  sun = SunTable.new(List.filled_by(directions, direction => [u32(direction % 200); months]))
+  roof = by_hand(points, 1, sun, coding, flips)
+  expect Roof.from_bytes(roof.to_bytes(), :compact) == roof
+}
+
+test "a roof is loaded with an index, unless it's asked for without one" {
+  bytes = small_roof(each(Layout.all)).to_bytes()
+  expect Roof.from_bytes(bytes).index is not none
+  expect Roof.from_bytes(bytes, :compact).index is none
+}

@@ -91,3 +91,5 @@ test "a direction that varies may be past the first 65,536" {
   masks.tiles[0].each_varying((_, direction) => found.push(direction))
   expect found == shaded
 }
+
+test "a roof may have exactly 2^31 points" { expect is_possible_size(1 << 16, 1 << 15, 1) }

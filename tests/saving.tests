@@ -1,6 +1,7 @@
 import crc { crc32 }
 import shademask { Allowance, Panel, Roof, SkyMasks, SunTable, pack }
 import ./model { Recipe, plain_total }
+import ./plain_reader { plain_read }
 
 fn sealed(body: [u8]) -> List<u8> { concat([body, crc32(0, body).le_bytes()]) }
 
@@ -48,6 +49,8 @@ test "other files and later versions are told apart from damage" {
   expect Roof.from_bytes([]) fails :not_a_roof
   expect Roof.from_bytes("a list of roofs") fails :not_a_roof
   expect Roof.from_bytes(sealed(concat(["SHM", [2, 0, 0]]))) fails :unknown_version(2)
+  expect Roof.from_bytes(sealed(concat(["SHM", [0, 0, 0]]))) fails :unknown_version(0)
+  expect Roof.from_bytes(sealed("SHM")) fails :damaged
 }
 
 test "impossible contents are refused even with a good checksum" {
@@ -97,4 +100,54 @@ test "a forged roof is refused, or its totals still match its masks" {
   }
 
   expect loaded > 0
+}
+
+test "a table that's too bright, or a spare byte of zeros, is refused" {
+  half: [u8; 5] = [0x80, 0x80, 0x80, 0x80, 0x08]  // 2^31
+  bright = concat(["SHM", [1, 0, 0, 2, 0], half, [0; 11], half, [0; 11]])
+  expect Roof.from_bytes(sealed(bright)) fails :damaged
+  expect Roof.from_bytes(by_hand(1, 1, [0b10_011])) succeeds
+  expect Roof.from_bytes(by_hand(1, 1, [0b10_011, 0])) fails :damaged
+}
+
+// Expects the package to refuse what the plain reader does, and otherwise to load the same masks.
+fn expect_plain_reading(bytes: [u8]) {
+  plain = plain_read(bytes) else {
+    expect Roof.from_bytes(bytes) fails _
+    return
+  }
+
+  roof = Roof.from_bytes(bytes)
+  expect (roof.width, roof.height) == (plain.width, plain.height) and roof.sun.rows == plain.rows
+  for point, mask in plain.masks {
+    expect roof.mask_at(point % roof.width, point / roof.width) == mask
+  }
+}
+
+test "a saved roof is read as the plain reader reads it" (recipe: Recipe, allowance: Allowance) {
+  bytes = pack(recipe.masks(), recipe.sun(), allowance).to_bytes()
+  expect plain_read(bytes) is not none
+  expect_plain_reading(bytes)
+}
+
+test "so is one that's changed, cut short or added to, with its checksum mended" {
+  bytes = speckled_roof().to_bytes()
+  body = bytes[..bytes.size - 4]
+  for at in 0..body.size {
+    expect_plain_reading(sealed(body[..at]))
+    for bit in 0..8 {
+      var changed = copy body
+      changed[at] ^= u8(1) << bit
+      expect_plain_reading(sealed(changed))
+    }
+  }
+
+  for byte in [u8(0), 1, 2, 128] { expect_plain_reading(sealed(body + [byte])) }
+}
+
+test "so are arbitrary pairs of bytes in place of the masks and points" {
+  (width, shared_count) = each((1, 1), (2, 2), (3, 1), (1, 3))
+  for bits in 0..1 << 16 by 37 {
+    expect_plain_reading(by_hand(u8(width), u8(shared_count), u16(bits).le_bytes()))
+  }
 }
