@@ -87,8 +87,7 @@ simd fn opens_nothing(roof: Roof, masks: SkyMasks, band: Size) -> Bool {
       roof.decode_point(point, edit decoded[..words])
       opens = opens_in_lane(real, lane, decoded, unpacked)
       prove masks.tiling.tile_of(point) == tile and masks.tiling.lane_of(point) == lane
-      prove every d in 0..masks.directions { roof.mask(point)[d] == is_set(decoded, d) }
-      prove opens or keeps_shade(roof, masks, point)
+      proof if not opens { lane_keeps_shade(roof, masks, point, decoded) }
       is_opened |= opens
     })
   }
@@ -173,4 +172,17 @@ inline fn is_allowed(kept: MonthlyLight, light: MonthlyLight, allowance: Allowan
       :basis_points(share) => lost * 10_000 <= Int(light[month]) * share
     }
   }
+}
+
+proof fn lane_keeps_shade(roof: Roof, masks: SkyMasks, point: Int, decoded: [u64]) {
+  spec (tile, lane) = (masks.tiling.tile_of(point), masks.tiling.lane_of(point))
+  spec words = (masks.directions + 63) / 64
+
+  require 0 <= tile < masks.tiles.size, words <= decoded.size
+  require bits.as_bools(decoded[..words], masks.directions) == roof.mask(point)
+  require every d in 0..64 * words { masks.tiles[tile].is_open(lane, d) or not is_set(decoded, d) }
+
+  claim keeps_shade(roof, masks, point)
+
+  prove every d in 0..masks.directions { roof.mask(point)[d] == is_set(decoded, d) }
 }
