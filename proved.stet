@@ -95,41 +95,11 @@ proof fn panel_is_fair(
     (first, columns) =
       ((panel.y + above.height) * roof.width, range_list(panel.x, panel.x + panel.width))
     panel_is_fair(roof, masks, allowance, above, month)
-    prove first + roof.width <= roof.width * roof.height
     row_is_fair(roof, masks, allowance, first, panel.x, panel.x + panel.width, month)
     prove range_list(panel.y, panel.y + panel.height)
       == range_list(panel.y, panel.y + above.height) + [panel.y + above.height]
-    prove roof.panel_light(panel, month)
-      == roof.panel_light(above, month) + columns.sum(x => roof.light(first + x, month))
     prove real_total(masks, roof.sun, panel, month)
       == real_total(masks, roof.sun, above, month)
         + columns.sum(x => roof.sun.light(masks.mask(first + x), month))
-    fair_totals_add_up(
-      (
-        roof.panel_light(above, month),
-        real_total(masks, roof.sun, above, month),
-        panel.width * above.height,
-      ),
-      (
-        columns.sum(x => roof.light(first + x, month)),
-        columns.sum(x => roof.sun.light(masks.mask(first + x), month)),
-        panel.width,
-      ),
-      allowance,
-      month,
-    )
-    prove panel.width * above.height + panel.width == panel.width * panel.height
   }
-}
-
-proof fn fair_totals_add_up(
-  a: (Int, Int, Int),
-  b: (Int, Int, Int),
-  allowance: Allowance,
-  month: Int,
-) {
-  require 0 <= month < months
-  require is_fair_total(a.0, a.1, a.2, allowance, month),
-    is_fair_total(b.0, b.1, b.2, allowance, month)
-  claim is_fair_total(a.0 + b.0, a.1 + b.1, a.2 + b.2, allowance, month)
 }

@@ -86,7 +86,6 @@ simd fn opens_nothing(roof: Roof, masks: SkyMasks, band: Size) -> Bool {
 
       roof.decode_point(point, edit decoded[..words])
       opens = opens_in_lane(real, lane, decoded, unpacked)
-      prove masks.tiling.tile_of(point) == tile and masks.tiling.lane_of(point) == lane
       proof if not opens { lane_keeps_shade(roof, masks, point, decoded) }
       is_opened |= opens
     })
@@ -110,15 +109,10 @@ inline fn opens_in_lane(
 
   var is_opened = false
   for i, block in blocks {
-    invariant every d in 0..min(512 * i, 64 * tile.open.size) {
-      is_opened or tile.is_open(lane, d) or not is_set(decoded, d)
-    }
-
     opens = opens_blocked(block[lane], decoded.chunk(i, 8))
     prove every d in 512 * i..min(512 * i + 512, 64 * tile.open.size) {
       opens or tile.is_open(lane, d) or not is_set(decoded, d)
     } by {
-      unfold tile.is_unpacked(i, block)
       k = (d - 512 * i) / 64
       prove has_bit(block[lane][k], (d - 512 * i) % 64) == tile.is_open(lane, d)
       prove opens or decoded[8 * i + k] & ~block[lane][k] == 0
@@ -183,6 +177,4 @@ proof fn lane_keeps_shade(roof: Roof, masks: SkyMasks, point: Int, decoded: [u64
   require every d in 0..64 * words { masks.tiles[tile].is_open(lane, d) or not is_set(decoded, d) }
 
   claim keeps_shade(roof, masks, point)
-
-  prove every d in 0..masks.directions { roof.mask(point)[d] == is_set(decoded, d) }
 }

@@ -137,7 +137,6 @@ inline fn BitWriter.append(edit self, part: BitString) {
 
   for i in 0..part.size / 56 {
     invariant @is_sound() and @size() == first + 56 * i
-    invariant has_same_bits(@written(), 0, (old self).written(), 0, first)
     invariant has_same_bits(@written(), first, part.bytes, 0, 56 * i)
 
     @copy_field(part.bytes, i * 7, 56)
@@ -156,9 +155,7 @@ inline fn BitWriter.copy_field(edit self, bytes: [u8], at: Size, width: FieldWid
   claim has_same_bits(@written(), first, bytes, 8 * at, width)
 
   word = bytes.load_le64(at)
-  proof low_bits.load_matches(bytes, at)
   proof low_bits.field_is_number(word, bytes, 8 * at, 0, width)
-  prove first_bits(width) == low_bits.low_mask(width)
   prove (word & first_bits(width)) >> width == 0
   @put(word & first_bits(width), width)
   proof same_number_has_same_bits(@written(), first, bytes, 8 * at, width)

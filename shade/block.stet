@@ -27,14 +27,6 @@ inline fn transpose_bytes(edit block: Block) {
   claim every row in 0..64 { has_bytes_swapped(block[row], old block, row) }
 
   for group in 0..8 {
-    invariant every row in 0..64 {
-      if row % 8 < group {
-        has_bytes_swapped(block[row], old block, row)
-      } else {
-        block[row] == (old block)[row]
-      }
-    }
-
     var rows = [[u64(0); 8]; 8]
     for i in 0..8 { rows[i] = block[i * 8 + group] }
     spec before = rows
@@ -43,7 +35,6 @@ inline fn transpose_bytes(edit block: Block) {
     swap_bits(edit rows, 2, 16, 0x0000_FFFF_0000_FFFF)
     spec third = rows
     swap_bits(edit rows, 1, 8, 0x00FF_00FF_00FF_00FF)
-    prove every i in 0..8 { before[i] == (old block)[i * 8 + group] }
     prove every i in 0..8 { has_bytes_swapped(rows[i], old block, i * 8 + group) } by {
       bytes_are_swapped(old block, group, before, second, third, rows, i)
     }
@@ -73,7 +64,6 @@ inline fn transpose_bits(edit block: Block) {
     swap_bits(edit rows, 2, 2, 0x3333_3333_3333_3333)
     spec third = rows
     swap_bits(edit rows, 1, 1, 0x5555_5555_5555_5555)
-    prove every i in 0..8 { before[i] == (old block)[group * 8 + i] }
     prove every i in 0..8 { has_bits_swapped(rows[i], old block, group * 8 + i) } by {
       bits_are_swapped(old block, group, before, second, third, rows, i)
     }
@@ -89,29 +79,14 @@ inline fn swap_bits(edit rows: Rows, gap: Int, shift: Int, low: u64) {
   claim is_swapped(old rows, rows, gap, shift, low)
 
   for pair in 0..4 {
-    invariant every j in 0..8 {
-      every w in 0..8 {
-        rows[j][w]
-          == if pair_of(j, gap) < pair {
-            swapped(old rows, j, w, gap, shift, low)
-          } else {
-            (old rows)[j][w]
-          }
-      }
-    }
-
     i = pair / gap * gap * 2 + pair % gap
     prove 0 <= i < 8 - gap
-        and i & gap == 0
-        and (i + gap) & gap != 0
-        and i ^ gap == i + gap
-        and (i + gap) ^ gap == i by {
-      cases gap, pair
-    }
+      and i & gap == 0
+      and (i + gap) & gap != 0
+      and i ^ gap == i + gap
+      and (i + gap) ^ gap == i
 
-    prove every j in 0..8 { (pair_of(j, gap) == pair) == (j == i or j == i + gap) } by {
-      cases gap, pair
-    }
+    prove every j in 0..8 { (pair_of(j, gap) == pair) == (j == i or j == i + gap) }
 
     for k in 0..8 {
       invariant every j in 0..8 {

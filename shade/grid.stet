@@ -77,11 +77,7 @@ pub proof fn empty_total_is_zero(grid: Grid, left: Int, right: Int, top: Int, bo
   decreases bottom - top
   claim every month in 0..months { grid.total(left, right, top, bottom, month) == 0 }
 
-  if top < bottom {
-    empty_total_is_zero(grid, left, right, top, bottom - 1)
-    total_grows(grid, left, right, top, bottom - 1)
-    strip_grows(grid, left, left, bottom - 1)
-  }
+  if top < bottom { empty_total_is_zero(grid, left, right, top, bottom - 1) }
 }
 
 pub proof fn rows_add_up(grid: Grid, left: Int, right: Int, top: Int, middle: Int, bottom: Int) {
@@ -93,13 +89,7 @@ pub proof fn rows_add_up(grid: Grid, left: Int, right: Int, top: Int, middle: In
         + grid.total(left, right, middle, bottom, month)
   }
 
-  if middle == bottom {
-    empty_total_is_zero(grid, left, right, middle, bottom)
-  } else {
-    rows_add_up(grid, left, right, top, middle, bottom - 1)
-    total_grows(grid, left, right, top, bottom - 1)
-    total_grows(grid, left, right, middle, bottom - 1)
-  }
+  if middle < bottom { rows_add_up(grid, left, right, top, middle, bottom - 1) }
 }
 
 pub proof fn columns_add_up(grid: Grid, left: Int, middle: Int, right: Int, top: Int, bottom: Int) {
@@ -111,15 +101,8 @@ pub proof fn columns_add_up(grid: Grid, left: Int, middle: Int, right: Int, top:
         + grid.total(middle, right, top, bottom, month)
   }
 
-  if top == bottom {
-    empty_total_is_zero(grid, left, right, top, top)
-    empty_total_is_zero(grid, left, middle, top, top)
-    empty_total_is_zero(grid, middle, right, top, top)
-  } else {
+  if top < bottom {
     columns_add_up(grid, left, middle, right, top, bottom - 1)
-    total_grows(grid, left, right, top, bottom - 1)
-    total_grows(grid, left, middle, top, bottom - 1)
-    total_grows(grid, middle, right, top, bottom - 1)
     strips_add_up(grid, left, middle, right, bottom - 1)
   }
 }
@@ -132,12 +115,7 @@ proof fn strips_add_up(grid: Grid, left: Int, middle: Int, right: Int, y: Int) {
       == grid.strip(left, middle, y, month) + grid.strip(middle, right, y, month)
   }
 
-  strip_grows(grid, middle, middle, y)
-  if middle < right {
-    strips_add_up(grid, left, middle, right - 1, y)
-    strip_grows(grid, left, right - 1, y)
-    strip_grows(grid, middle, right - 1, y)
-  }
+  if middle < right { strips_add_up(grid, left, middle, right - 1, y) }
 }
 
 // Whether the points left..right of the rows top..bottom are all on the grid.
@@ -150,11 +128,7 @@ proof fn strip_is_bounded(grid: Grid, left: Int, right: Int, y: Int, month: Int)
   decreases right - left
   claim 0 <= grid.strip(left, right, y, month) <= (right - left) * grid.open_sky[month]
 
-  strip_grows(grid, left, max(left, right - 1), y)
-  if left < right {
-    strip_is_bounded(grid, left, right - 1, y, month)
-    prove 0 <= grid.light(right - 1, y, month) <= grid.open_sky[month]
-  }
+  if left < right { strip_is_bounded(grid, left, right - 1, y, month) }
 }
 
 pub proof fn total_is_bounded(
@@ -171,11 +145,8 @@ pub proof fn total_is_bounded(
     <= grid.total(left, right, top, bottom, month)
     <= (right - left) * (bottom - top) * grid.open_sky[month]
 
-  if top == bottom {
-    empty_total_is_zero(grid, left, right, top, bottom)
-  } else {
+  if top < bottom {
     total_is_bounded(grid, left, right, top, bottom - 1, month)
-    total_grows(grid, left, right, top, bottom - 1)
     strip_is_bounded(grid, left, right, bottom - 1, month)
   }
 }

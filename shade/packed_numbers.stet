@@ -72,8 +72,6 @@ pub inline fn PackedNumbers.at(self, index: Size) -> Number {
   claim result == @number(index)
   claim never panics
 
-  prove index * @width <= @size * @width
-  proof unfold field(@bytes, @width, index)
   @starting_at(index * @width)
 }
 

@@ -54,16 +54,13 @@ pub proof fn nth_is_between(mask: [u64], number: Int, first: Int, end: Int) {
   claim first <= bit < end and is_set(mask, bit) and rank(mask, bit) == number
 
   rank_rises(mask, end, 64 * mask.size)
-  unfold nth_set(mask, number)
   if bit < first { rank_rises(mask, bit, first) }
-  if end <= bit { rank_rises(mask, end, bit) }
 }
 
 pub proof fn nth_undoes_rank(mask: [u64], bit: Int) {
   require is_set(mask, bit)
   claim rank(mask, bit) < rank(mask, 64 * mask.size) and nth_set(mask, rank(mask, bit)) == bit
 
-  rank_rises(mask, bit, 64 * mask.size)
   nth_is_between(mask, rank(mask, bit), bit, bit + 1)
 }
 
@@ -72,13 +69,7 @@ proof fn ones_are_counted(mask: [u64], word: Int, bit: Int) {
   decreases 64 - bit
   claim (mask[word] >> bit).count_ones() == rank(mask, 64 * word + 64) - rank(mask, 64 * word + bit)
 
-  rest = mask[word] >> bit
-  prove rest.count_ones() == (rest >> 1).count_ones() + Int(rest & 1)
-  prove rank(mask, 64 * word + bit + 1) == rank(mask, 64 * word + bit) + Int(rest & 1)
-  if bit < 63 {
-    ones_are_counted(mask, word, bit + 1)
-    prove rest >> 1 == mask[word] >> (bit + 1)
-  }
+  if bit < 63 { ones_are_counted(mask, word, bit + 1) }
 }
 
 pub proof fn words_are_counted(mask: [u64], first: Int, end: Int) {

@@ -100,10 +100,6 @@ internal inline fn Roof.assemble(
     coding.corrections(run * run_of_points, directions, correction_bits, flip_at)
   })
 
-  prove every run, part in parts {
-    coding.has_run(part, run * run_of_points, directions, correction_bits)
-  }
-
   ((choices, starts), (joined, shared_light)) = parallel.both_complete(
     () => (PackedNumbers.new(coding.choices), PackedNumbers.new(coding.starts)),
     () => (BitString.joined(parts), lights_through(sun, coding.shared)),
@@ -142,7 +138,6 @@ simd fn Coding.corrections(
   var writer = BitWriter.new((@starts[end] - @starts[first]) * width)
   for point in first..end {
     invariant writer.is_sound() and writer.size() == (@starts[point] - @starts[first]) * width
-    invariant @starts[first] <= @starts[point]
     invariant every p in first..point {
       @starts[first] <= @starts[p] and @starts[p + 1] <= @starts[point]
     }
@@ -179,27 +174,9 @@ simd fn Coding.corrections(
         width,
       )
     }
-
-    prove @has_point(writer.written(), point, -@starts[first], directions, width)
   }
 
-  spec written = writer.written()
   bits = writer.finish()
-  proof bit_string.fields_are_copied(bits.bytes, 0, written, @starts[end] - @starts[first], width)
-  prove every p in first..end {
-    @has_point(bits.bytes, p, -@starts[first], directions, width)
-  } by {
-    point_is_copied(
-      self,
-      p,
-      written,
-      -@starts[first],
-      bits.bytes,
-      -@starts[first],
-      directions,
-      width,
-    )
-  }
 
   bits
 }
@@ -242,7 +219,6 @@ inline fn put_corrections(
       and every i in 0..k { corrections[i] == field(writer.written(), width, done + i) }
     invariant are_corrections_of(as_bools(mask, directions), corrections)
     invariant previous == if k == 0 { -1 } else { corrections[k - 1] / 2 }
-    invariant previous >= -1
 
     direction = flip_at(k)
 
@@ -255,8 +231,6 @@ inline fn put_corrections(
     spec corrections = corrections + [correction]
     previous = direction
   }
-
-  prove corrections == fields(writer.written(), width, done, done + count)
 }
 
 // Returns the sunlight through each shared mask. Each is much like the one before it.
@@ -288,13 +262,7 @@ inline fn light_run(sun: SunTable, shared: [u64], first: Size, edit run: [Monthl
   run[0] = sun.light_through(shared.chunk(first, words))
   proof chunk_is_shared_mask(shared, sun.rows.size, first)
   for k in 1..run.size {
-    invariant every i in 0..k {
-      sun.is_light(run[i], shared_mask(shared, sun.rows.size, first + i))
-    }
-
     (before, after) = (shared.chunk(first + k - 1, words), shared.chunk(first + k, words))
-    proof chunk_is_shared_mask(shared, sun.rows.size, first + k - 1)
-    proof chunk_is_shared_mask(shared, sun.rows.size, first + k)
     run[k] = sun.light_after(run[k - 1], before, after)
   }
 }
@@ -384,14 +352,10 @@ pub simd fn Roof.points_total(self, points: [Point]) -> MonthlyTotals fails OffR
 
   claim never panics
 
-  if @index is some(index) {
-    proof grid_has_points(self, points)
-    return index.points(points)
-  }
+  if @index is some(index) { return index.points(points) }
 
   var totals = [0; months]
   for done, point in points {
-    invariant every month in 0..months { totals[month] == @points_light(points[..done], month) }
     invariant every month in 0..months { 0 <= totals[month] <= done * max_light }
 
     at = point_index(@width, @height, point.x, point.y)
@@ -420,7 +384,6 @@ pub fn Roof.decode(self) -> SkyMasks {
   var list = MaskList.new(@choices.size, @sun.directions())
   var mask = List.filled(words_for(@sun.directions()), u64(0))
   for point in 0..@choices.size {
-    invariant list.directions == @sun.rows.size
     invariant every p in 0..point {
       every d in 0..@sun.rows.size { list.is_open(p, d) == @mask(p)[d] }
     }
@@ -505,14 +468,7 @@ inline fn Roof.add_corrections(self, start: Size, stop: Size, edit totals: Month
       )
     }
 
-    spec before = totals
     add_to_totals(edit totals, @sun.rows[correction >> 1], sign: -(correction & 1))
-    prove every month in 0..months {
-      is_wrapped(
-        totals[month],
-        before[month] + code.change(next + 1, month) - code.change(next, month),
-      )
-    }
   })
 }
 
@@ -525,7 +481,6 @@ internal simd fn Roof.read_lights(self, first: Size, edit lights: [MonthlyLight]
   spec code = @code()
   var sums = List<MonthlyLight>()
   for at in 0..lights.size by 64 {
-    invariant every i in 0..min(at, lights.size) { @sun.is_light(lights[i], @mask(first + i)) }
     invariant sums.size == 0 or sums[0] == [0; months]
 
     end = min(at + 64, lights.size)
@@ -537,7 +492,6 @@ internal simd fn Roof.read_lights(self, first: Size, edit lights: [MonthlyLight]
       invariant every k in 0..i { @sun.is_light(lights[k], @mask(first + k)) }
       invariant code.is_change(before, start, @starts.number(first + i))
 
-      proof starts_rise(code, first + at, first + i + 1)
       proof starts_rise(code, first + i + 1, first + end)
       after = sums[@starts.at(first + i + 1) - start]
       shared = @shared_light[@choices.at(first + i)]
@@ -565,8 +519,6 @@ inline fn Roof.sum_corrections(self, start: Size, stop: Size, edit sums: [Monthl
       k < sums.size and code.is_change(sums[k], start, start + k)
     }
 
-    invariant sums.size == 0 or sums[0] == (old sums)[0]
-
     add_to_light(edit sum, @sun.rows[correction >> 1], sign: u32.wrap(-(correction & 1)))
     sums[next + 1 - start] = sum
   })
@@ -590,7 +542,6 @@ internal fn Roof.decode_point(self, point: Size, edit mask: [u64]) {
   mask.copy_from(@shared.chunk(choice, mask.size))
   (start, stop) = (@starts.at(point), @starts.at(point + 1))
   proof chunk_is_shared_mask(@shared, @sun.rows.size, choice)
-  proof unfold @code().is_valid()
   for i in start..stop {
     invariant as_bools(mask, @sun.rows.size)
       == with_flips(@code().chosen_mask(point), @corrections.numbers(start, i))

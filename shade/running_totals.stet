@@ -118,7 +118,6 @@ pub inline fn RunningTotals.new(
     spec before = band_rows
     spec band = start / band_size
     prove start == band * band_size
-    prove band_rows.size == min(band_height, height - band * band_height) * stride
     prove band_rows.size / stride * stride == band_rows.size
     if start > 0 {
       add_above(sums.chunk(start / band_size - 1, width), edit band_rows)
@@ -154,14 +153,9 @@ inline fn sum_band(
 
   stride = sums.size + 1
   sums.fill([0; months])
-  prove every x in 0..sums.size { is_sum(grid, sums[x], x + 1, top, top) } by {
-    grids.empty_total_is_zero(grid, 0, x + 1, top, top)
-  }
+  prove every x in 0..sums.size { is_sum(grid, sums[x], x + 1, top, top) }
 
   for row in 0..count {
-    invariant every x, sum in sums { is_sum(grid, sum, x + 1, top, top + row) }
-    invariant every i in 0..row * stride { is_corner_below(grid, rows[i], top, i) }
-
     lights = read_row(top + row)
     edit corners = rows.chunk(row, stride)
     corners[0] = [0; 8]
@@ -187,15 +181,7 @@ simd fn add_row(
   claim every x, corner in corners { is_corner(grid, corner, x + 1, top, y + 1, 1) }
 
   var left = [0; months]
-  proof grids.strip_grows(grid, 0, 0, y)
   for x, light in lights {
-    invariant every month in 0..months { is_wrapped(left[month], grid.strip(0, x, y, month)) }
-    invariant every i, sum in sums {
-      is_sum(grid, sum, i + 1, top, if i < x { y + 1 } else { y })
-    }
-
-    invariant every i in 0..x { is_corner(grid, corners[i], i + 1, top, y + 1, 1) }
-
     proof grids.strip_grows(grid, 0, x, y)
     add_to_totals(edit left, light, sign: 0)
     sum = plus(sums[x], left)
@@ -232,10 +218,6 @@ simd fn add_above(sums: [MonthlyTotals], edit rows: [Corner]) {
 
       corners[x + 1] = plus(corners[x + 1], above[x])
     }
-
-    prove every i in row * stride..row * stride + stride { i % stride == i - row * stride } by {
-      divides_into(row, i - row * stride, stride)
-    }
   }
 }
 
@@ -259,12 +241,6 @@ inline fn corner_of(sum: MonthlyTotals) -> Corner {
 
   for k in 0..4 {
     corner[4 + k] = sum[4 + k] +% ((sum[8 + k] >> half_bits) <<% total_bits)
-  }
-
-  prove every k in 0..4 {
-    holds(corner[k], corner[4 + k], sum[k], sum[4 + k], sum[8 + k], 1)
-  } by {
-    three_sums_fit(sum[k], sum[4 + k], sum[8 + k], corner[k], corner[4 + k])
   }
 
   corner
@@ -307,7 +283,6 @@ fn RunningTotals.in_pieces(self, x: Size, y: Size, width: Size, height: Size) ->
   columns = min(width, @piece_size)
   rows = @piece_size / columns
   var totals = [0; months]
-  proof grids.empty_total_is_zero(@grid, x, x + width, y, y)
   for top in y..y + height by rows {
     invariant every month in 0..months {
       totals[month] == @grid.total(x, x + width, y, min(top, y + height), month)
@@ -323,7 +298,6 @@ fn RunningTotals.in_pieces(self, x: Size, y: Size, width: Size, height: Size) ->
       }
 
       across = min(columns, x + width - left)
-      prove across * down <= columns * rows <= @piece_size
       proof grids.columns_add_up(@grid, x, left, left + across, top, top + down)
       proof parts_fit_in_an_int(@grid, x, x + width, y, top, left + across, top + down)
       add_totals(edit totals, @piece(left, top, across, down))
@@ -355,7 +329,6 @@ pub fn RunningTotals.points(self, points: [Point]) -> MonthlyTotals fails OffRoo
   for first in 0..points.size by @piece_size {
     spec done = points[..min(first, points.size)]
 
-    invariant @grid.has_points(done)
     invariant every month in 0..months { totals[month] == @grid.points_total(done, month) }
 
     piece = points[first..min(first + @piece_size, points.size)]
@@ -398,7 +371,6 @@ inline fn RunningTotals.runs_by(self, points: [Point], east: Int, south: Int) ->
 
     var ends = run_ends(points, at, east, south)
     while ends != 0 {
-      invariant 0 <= start <= min(at + 64, points.size) and has_summed(@grid, sum, points, start)
       invariant every i in start..at { not ends_run(points, i, east, south) }
       invariant every i in at..at + 64 {
         has_bit(ends, i - at) == (i >= start and ends_run(points, i, east, south))
@@ -406,7 +378,6 @@ inline fn RunningTotals.runs_by(self, points: [Point], east: Int, south: Int) ->
 
       end = at + masks.first_set_bit(ends) + 1
       prove ends_run(points, end - 1, east, south) and start < end <= points.size
-      prove every i in start..end - 1 { not ends_run(points, i, east, south) }
       ends = masks.clear_first_set_bit(ends)
       (x, y) = (points[start].x, points[start].y)
       (width, height) = if east == 1 { (end - start, 1) } else { (1, end - start) }
@@ -440,18 +411,8 @@ inline fn run_ends(points: [Point], at: Size, east: Int, south: Int) -> u64 {
     first = min(at, points.size - 65)
     block = points[first..first + 65]
     breaks = masks.bitmask_x64(k => is_break(block[k], block[k + 1], east, south))
-    prove every i in first..first + 64 {
-      has_bit(breaks, i - first) == ends_run(points, i, east, south)
-    }
 
-    if at - first < 64 {
-      prove every k in 0..64 {
-        has_bit(ends | (breaks >> (at - first)), k)
-          == (has_bit(ends, k) or has_bit(breaks, k + at - first))
-      }
-
-      ends |= breaks >> (at - first)
-    }
+    if at - first < 64 { ends |= breaks >> (at - first) }
   } else {
     for k in at..points.size - 1 {
       invariant every i in at..at + 64 {
@@ -489,9 +450,6 @@ inline fn RunningTotals.add(self, edit sum: Sum, x: Size, y: Size, width: Size, 
   sum.add(a, b, c, d)
   proof {
     corner_is_stored(@grid, @corners, x, y)
-    corner_is_stored(@grid, @corners, x + width, y)
-    corner_is_stored(@grid, @corners, x, y + height)
-    corner_is_stored(@grid, @corners, x + width, y + height)
     piece_is_small(@grid, @piece_size, x, y, width, height)
     corners_give_rectangle(@grid, x, x + width, y, y + height, a, b, c, d, before, sum)
   }

@@ -80,7 +80,6 @@ pub fn SkyMasks.new(
   if not is_possible_size(width, height, directions) { fail :impossible_size }
   var list = MaskList.new(width * height, directions), mask = List<u64>()
   for point in 0..width * height {
-    invariant list.directions == directions
     invariant every p in 0..point {
       every d in 0..directions { list.is_open(p, d) == is_open(p % width, p / width, d) }
     }
@@ -88,7 +87,6 @@ pub fn SkyMasks.new(
     mask.clear()
     mask.grow_to(words_for(directions), 0)
     for direction in 0..directions {
-      invariant mask.size == words_for(directions)
       invariant every d in 0..directions {
         is_set(mask, d) == (d < direction and is_open(point % width, point / width, d))
       }
@@ -132,8 +130,6 @@ pub fn SkyMasks.from_bytes(width: Int, height: Int, directions: Int, bytes: [u8]
   if masks.tiles.any(tile => tile.opens_past(directions)) {
     last_byte_bits = directions - (mask_size - 1) * 8
     for point in 0..width * height {
-      invariant every p in 0..point { is_padded(bytes, p * size, directions) }
-
       last_byte = bytes[(point + 1) * mask_size - 1]
       proof last_byte_has_padding(bytes, point * size, directions)
       if Int(last_byte) >> last_byte_bits != 0 {
@@ -143,7 +139,6 @@ pub fn SkyMasks.from_bytes(width: Int, height: Int, directions: Int, bytes: [u8]
   } else {
     prove every point in 0..width * height { is_padded(bytes, point * size, directions) } by {
       tilings.point_is_in_a_band(masks.tiling, point)
-      prove not masks.tiles[masks.tiling.tile_of(point)].opens_past(directions)
       prove every d in directions..8 * size { not masks.is_open(point, d) }
     }
   }
@@ -193,10 +188,6 @@ internal fn MaskList.put(edit self, point: Size, mask: [u64]) {
   claim every d in 0..@directions { @is_open(point, d) == is_set(mask, d) }
   claim every p in 0..point {
     every d in 0..@directions { @is_open(p, d) == (old self).is_open(p, d) }
-  } by {
-    prove p * (mask.size * 8) + mask.size * 8 <= point * (mask.size * 8)
-    unfold @is_open(p, d)
-    unfold (old self).is_open(p, d)
   }
 
   store_mask(edit @bytes, point * (mask.size * 8), mask)
@@ -206,15 +197,9 @@ inline fn store_mask(edit bytes: [u8], start: Size, mask: [u64]) {
   claim every bit in 0..8 * start { bit_at(bytes, bit) == bit_at(old bytes, bit) }
   claim every d in 0..64 * mask.size { is_open_in(bytes, start, d) == is_set(mask, d) } by {
     low_bits.stored_word_matches(mask[d / 64], bytes, start + d / 64 * 8)
-    unfold is_open_in(bytes, start, d)
   }
 
-  for i, word in mask {
-    invariant every k in 0..min(start, bytes.size) { bytes[k] == (old bytes)[k] }
-    invariant every k in 0..i { has_le64(bytes, start + k * 8, mask[k]) }
-
-    bytes.store_le64(start + i * 8, word)
-  }
+  for i, word in mask { bytes.store_le64(start + i * 8, word) }
 }
 
 internal fn MaskList.to_masks(self, width: Size, height: Size) -> SkyMasks {
@@ -255,10 +240,6 @@ fn SkyMasks.read(
   // The prover can't yet follow parallel.filled_by when its items are tiles.
   var tiles = List.filled(tiling.tiles(), Tile.empty())
   parallel.each_index(tiles.size, number => {
-    invariant every k in 0..number {
-      tiles[k].open.size == (mask_size + 7) / 8 and is_tile(tiling, k, tiles[k], mask_size, bytes)
-    }
-
     tiles[number] = read_tile(tiling, number, mask_size, bytes)
   })
 
@@ -273,10 +254,6 @@ fn read_tile(tiling: Tiling, number: Size, mask_size: Size, bytes: [u8]) -> Tile
   frame = tiling.frame(number)
   var starts: [Size; 64] = [frame.point(0) * mask_size; 64], end = 0
   frame.each_point((lane, point) => {
-    invariant every k in 0..lane {
-      if frame.has_lane(k) { starts[k] == frame.point_of(k) * mask_size }
-    }
-
     starts[lane] = point * mask_size
     end = (point + 1) * mask_size
   })
@@ -298,17 +275,6 @@ fn read_tile(tiling: Tiling, number: Size, mask_size: Size, bytes: [u8]) -> Tile
   })
 
   padded.grow_by(64, 0)
-  prove every k in 0..64 {
-    every d in 0..8 * mask_size {
-      if frame.has_lane(k) {
-        is_open_in(padded, starts[k], d) == is_open_in(bytes, frame.point_of(k) * mask_size, d)
-      }
-    }
-  } by {
-    if frame.has_lane(k) {
-      copy_has_same_mask(padded, starts[k], bytes, frame.point_of(k) * mask_size, mask_size)
-    }
-  }
 
   Tile.read(padded, starts, mask_size)
 }
@@ -330,8 +296,6 @@ internal fn SkyMasks.read_lights(self, sun: SunTable, band: Size, edit lights: [
   var by_lane = [[u32(0); 64]; months]
   var common = sun.light_through(@tiles[first_tile].open)
   for number in first_tile..first_tile + @tiling.tiles_across {
-    invariant max(number - 1, first_tile) < @tiles.size
-      and sun.is_light(common, as_bools(@tiles[max(number - 1, first_tile)].open, @directions))
     invariant every i, light in lights {
       if first_tile <= @tiling.tile_of(first + i) < number { sun.is_light(light, @mask(first + i)) }
     }
@@ -348,9 +312,7 @@ internal fn SkyMasks.read_lights(self, sun: SunTable, band: Size, edit lights: [
 
       var light = [u32(0); months]
       for month in 0..months { light[month] = by_lane[month][lane] }
-      prove @tiling.tile_of(point) == number and @tiling.lane_of(point) == lane
       proof tile_has_light(self, sun, point)
-      prove sun.is_light(light, @mask(point))
       lights[point - first_point] = light
     })
   }

@@ -67,10 +67,6 @@ pub fn SunTable.new(take rows: List<MonthlyLight>) -> SunTable fails TableError 
     invariant every m in 0..months { open_sky[m] == rows[..done].sum(each => each[m]) }
 
     for month in 0..months {
-      invariant every m in 0..months {
-        open_sky[m] == rows[..done].sum(each => each[m]) + if m < month { row[m] } else { 0 }
-      }
-
       prove rows[..done].sum(each => each[month]) + row[month] <= rows.sum(each => each[month])
       open_sky[month] = open_sky[month].checked_add(row[month]) else fail :too_bright(month)
     }
@@ -87,7 +83,6 @@ internal fn SunTable.light_through(self, mask: [u64]) -> MonthlyLight {
   claim @is_light(result, as_bools(mask, @rows.size))
 
   whole_sky = List.filled_by(mask.size, i => first_bits(min(@directions() - i * 64, 64)))
-  prove every direction in 0..@rows.size { is_set(whole_sky, direction) }
   proof open_sky_is_light(self, as_bools(whole_sky, @rows.size))
   @light_after(@open_sky, whole_sky, mask)
 }
@@ -107,7 +102,6 @@ internal simd fn SunTable.light_after(
   spec var mask = as_bools(before, @rows.size)
   var sum = light
   for i in 0..after.size {
-    invariant mask.size == @rows.size and @is_light(sum, mask)
     invariant every d in 0..mask.size {
       mask[d] == if d < 64 * i { is_set(after, d) } else { is_set(before, d) }
     }
@@ -139,7 +133,6 @@ internal simd fn SunTable.light_after(
     }
   }
 
-  prove mask == as_bools(after, @rows.size)
   sum
 }
 

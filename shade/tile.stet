@@ -85,10 +85,8 @@ pub inline fn Tile.each_varying(self, visit: fn(Int, Size)) {
     for i in first..end {
       direction = word * 64 + Int(@low_bits[i])
       prove direction == nth_set(@varying, i) by {
-        prove word % page_size == 0 and end == rank(@varying, 64 * last_word)
         ranks.nth_is_between(@varying, i, 64 * word, 64 * last_word)
         prove @low_bits[i] == nth_set(@varying, i) % (64 * page_size)
-        page_has_direction(word, nth_set(@varying, i))
       }
 
       visit(i, direction)
@@ -138,9 +136,6 @@ pub simd fn Tile.read(bytes: [u8], starts: [Size; 64], mask_size: Size) -> Tile 
   var block: Block = [[0; 8]; 64], filled = 0
   for first in 0..words by 8 {
     invariant filled == rank(varying, 64 * min(first, words))
-    invariant every i in 0..filled {
-      i < count and is_column(bytes, starts, nth_set(varying, i), low_bits[i], columns[i])
-    }
 
     wanted = varying[first..].first_items(8)
     if wanted.all(word => word == 0) {
@@ -164,18 +159,12 @@ pub simd fn Tile.read(bytes: [u8], starts: [Size; 64], mask_size: Size) -> Tile 
           has_bit(left, d - base) == (d >= next and is_set(varying, d))
         }
 
-        invariant every i in 0..filled {
-          i < count and is_column(bytes, starts, nth_set(varying, i), low_bits[i], columns[i])
-        }
-
         bit = masks.first_set_bit(left)
-        prove is_set(varying, base + bit) and next <= base + bit
         proof ranks.rank_is_flat(varying, next, base + bit)
         proof ranks.nth_undoes_rank(varying, base + bit)
         left = masks.clear_first_set_bit(left)
         low_bits[filled] = u16.wrap((first + k) * 64 + bit)
         columns[filled] = block[bit][k]
-        prove is_column(bytes, starts, base + bit, low_bits[filled], columns[filled])
         filled += 1
         spec next = base + bit + 1
       }
@@ -211,12 +200,8 @@ inline fn all_and_any(bytes: [u8], starts: [Size; 64], first: Size) -> ([u64; 8]
     }
 
     row = load_words(bytes, start, first)
-    spec (all_before, any_before) = (all, some_open)
     for k in 0..8 { all[k] &= row[k] }
     for k in 0..8 { some_open[k] |= row[k] }
-    prove every k in 0..8 {
-      all[k] == all_before[k] & row[k] and some_open[k] == any_before[k] | row[k]
-    }
   }
 
   (all, some_open)
@@ -232,13 +217,7 @@ inline fn load_columns(bytes: [u8], starts: [Size; 64], first: Size, edit block:
     column_has_lanes(bytes, starts, first + k, bit, block[bit][k])
   }
 
-  for lane, start in starts {
-    invariant every i in 0..lane {
-      every k in 0..8 { block[i][k] == word_in(bytes, starts[i], first + k) }
-    }
-
-    block[lane] = load_words(bytes, start, first)
-  }
+  for lane, start in starts { block[lane] = load_words(bytes, start, first) }
 
   transpose(edit block)
 }
@@ -251,12 +230,8 @@ inline fn load_words(bytes: [u8], start: Size, first: Size) -> [u64; 8] {
   source = bytes[at..at + 64]
   var words = [u64(0); 8]
   for k in 0..8 {
-    invariant every i in 0..k { words[i] == word_in(bytes, start, first + i) }
-
     words[k] = source.load_le64(k * 8)
-    prove words[k] == bytes.load_le64(at + k * 8)
     proof bit_order.load_matches(bytes, at + k * 8)
-    proof unfold word_in(bytes, start, first + k)
   }
 
   words
@@ -280,7 +255,6 @@ pub fn Tile.mask(self, lane: Size) -> List<u64> {
 
   var mask = copy @open
   @each_varying((i, direction) => {
-    invariant mask.size == @open.size
     invariant every d in 0..64 * @open.size { is_set(mask, d) == @is_open_by(i, lane, d) }
 
     proof column_opens_one_direction(self, i, lane)
@@ -299,7 +273,6 @@ pub simd fn Tile.unpack(self, edit blocks: [Block]) {
   var done = 0
   for number in 0..blocks.size {
     invariant done == rank(@varying, 64 * min(8 * number, @varying.size))
-    invariant every k in 0..number { @is_unpacked(k, blocks[k]) }
 
     spec end = min(8 * number + 8, @varying.size)
     count = @varying.chunk_up_to(number, 8).sum(word => word.count_ones())
@@ -347,11 +320,6 @@ inline fn Tile.place_columns(
   for lane in 0..64 { block[lane] = [0; 8] }
   proof no_columns_are_placed(self, number, block)
   for i in first..first + count {
-    invariant @has_columns(number, i, block)
-    invariant if i == first {
-      every lane in 0..64 { block[lane] == [0; 8] }
-    }
-
     spec before = block
     (bit, word) = (Int(@low_bits[i] & 63), Int((@low_bits[i] >> 6) & 7))
     block[bit][word] = @columns[i]
@@ -406,11 +374,6 @@ pub simd fn Tile.lights(
 
     var sums = [[u32(0); 16]; months]
     for month in 0..months { sums[month] = [common[month]; 16] }
-    prove every month in 0..months {
-      every k in 0..16 { sums[month][k] == @light_by(sun, 0, quarter * 16 + k, month) }
-    } by {
-      light_starts_common(self, sun, quarter * 16 + k)
-    }
 
     @each_varying((i, direction) => {
       invariant every month in 0..months {
@@ -426,7 +389,6 @@ pub simd fn Tile.lights(
         }
       } by {
         column_adds_light(self, sun, i, quarter * 16 + k)
-        prove has_bit(lanes, k) == has_bit(@columns[i], quarter * 16 + k)
         prove before[month][k] == @light_by(sun, i, quarter * 16 + k, month)
       }
     })

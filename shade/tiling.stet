@@ -126,7 +126,7 @@ pub inline fn Tiling.frame(self, tile: Size) -> Frame {
 
 // Returns the number of a lane's point, counting row by row over the whole roof.
 pub inline fn Frame.point(self, lane: Size) -> Size {
-  claim result == @point_of(lane) by { cases @shift }
+  claim result == @point_of(lane)
 
   @first_point + (lane >> @shift) * @roof_width + (lane & ((1 << @shift) - 1))
 }
@@ -154,7 +154,7 @@ pub inline fn Frame.each_point(self, visit: fn(Int, Size)) {
 
 inline fn Frame.is_on_roof(self, lane: Size) -> Bool {
   require lane < 64
-  claim result == @has_lane(lane) by { cases @shift }
+  claim result == @has_lane(lane)
 
   lane >> @shift < @height and lane & ((1 << @shift) - 1) < @width
 }

@@ -42,12 +42,6 @@ proof fn chunk_is_shared_mask(shared: [u64], directions: Int, number: Int) {
 
   claim as_bools(shared[number * words..number * words + words], directions)
     == shared_mask(shared, directions, number)
-
-  unfold shared_mask(shared, directions, number)
-  prove every d in 0..directions {
-    is_set(shared[number * words..number * words + words], d)
-      == is_set(shared, 64 * (number * words) + d)
-  }
 }
 
 proof fn point_is_copied(
@@ -71,9 +65,6 @@ proof fn point_is_copied(
   }
 
   claim coding.has_point(to, point, to_shift, directions, width)
-
-  prove fields(to, width, start + to_shift, stop + to_shift)
-    == fields(from, width, start + from_shift, stop + from_shift)
 }
 
 proof fn runs_start_at_their_points(
@@ -91,7 +82,6 @@ proof fn runs_start_at_their_points(
 
   if run > 0 {
     runs_start_at_their_points(coding, parts, directions, width, run - 1)
-    unfold coding.has_run(parts[run - 1], (run - 1) * run_of_points, directions, width)
   }
 }
 
@@ -116,7 +106,6 @@ proof fn joined_runs_have_every_point(
     first = coding.starts[run * run_of_points]
     end = coding.starts[min(run * run_of_points + run_of_points, coding.choices.size)]
     runs_start_at_their_points(coding, parts, directions, width, run)
-    unfold coding.has_run(parts[run], run * run_of_points, directions, width)
     bit_string.fields_are_copied(joined.bytes, first, parts[run].bytes, end - first, width)
     point_is_copied(coding, point, parts[run].bytes, -first, joined.bytes, 0, directions, width)
   }
@@ -140,12 +129,4 @@ proof fn coded_points_are_valid(code: Code, coding: Coding, bytes: [u8], width: 
   require every p in 0..points { coding.has_point(bytes, p, 0, directions, width) }
 
   claim code.is_valid()
-
-  prove every p in 0..points {
-    code.choices.number(p) < code.shared_light.size
-      and code.starts.number(p) <= code.starts.number(p + 1)
-      and are_corrections_of(code.chosen_mask(p), code.corrections_of(p))
-  } by {
-    unfold coding.has_point(bytes, p, 0, directions, width)
-  }
 }

@@ -27,16 +27,9 @@ proof fn store_appends(
   claim low_bits.word_matches(word >> (size & ~7), after, 8 * (at + (size >> 3)), 0, size & 7)
 
   low_bits.stored_word_matches(word, after, at)
-  prove every i in 0..count { has_bit(word, i) == has_bit(pending, i) }
-  prove every i in 0..8 * at { bit_at(after, i) == bit_at(before, i) }
-  prove every i in 8 * at..8 * at + count { bit_at(after, i) == bit_at(before, i) } by {
-    prove has_bit(word, i - 8 * at) == has_bit(pending, i - 8 * at)
-  }
 
   low_bits.field_is_number(word, after, 8 * at, count, width)
   prove (word >> count) & low_bits.low_mask(width) == value by bits
-  prove (word >> (size & ~7)) >> (size & 7) == 0 by bits
-  low_bits.right_shift_matches(word, after, 8 * at, 64, size & ~7)
 }
 
 proof fn same_number_has_same_bits(a: [u8], a_first: Int, b: [u8], b_first: Int, count: Int) {
@@ -57,10 +50,7 @@ pub proof fn fields_are_copied(to: [u8], first: Int, from: [u8], count: Int, wid
   prove every i in first..first + count {
     field(to, width, i) == field(from, width, i - first)
   } by {
-    prove first * width <= i * width and i * width + width <= first * width + count * width
     low_bits.same_bits_give_same_number(to, i * width, from, (i - first) * width, width)
-    unfold field(to, width, i)
-    unfold field(from, width, i - first)
   }
 }
 
@@ -69,7 +59,4 @@ pub proof fn field_is_added(before: [u8], after: [u8], count: Int, width: Int) {
   require width >= 0, has_same_bits(after, 0, before, 0, count * width)
   claim every i in 0..count { field(after, width, i) == field(before, width, i) }
   claim field(after, width, count) == number_at(after, count * width, width)
-
-  fields_are_copied(after, 0, before, count, width)
-  unfold field(after, width, count)
 }

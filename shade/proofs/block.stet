@@ -55,7 +55,7 @@ proof fn byte_is_swapped(a: Rows, b: Rows, c: Rows, d: Rows, i: Int, k: Int) {
     bit_is_swapped(b, c, 2, 16, 0x0000_FFFF_0000_FFFF, i2, k, bit2)
     (i3, bit3) = moved(i2, bit2, 2, 16)
     bit_is_swapped(a, b, 4, 32, 0x0000_0000_FFFF_FFFF, i3, k, bit3)
-    prove moved(i3, bit3, 4, 32) == (bit / 8, i * 8 + bit % 8) by { cases i }
+    prove moved(i3, bit3, 4, 32) == (bit / 8, i * 8 + bit % 8)
   }
 }
 
@@ -72,7 +72,7 @@ proof fn bit_in_byte_is_swapped(a: Rows, b: Rows, c: Rows, d: Rows, i: Int, k: I
     bit_is_swapped(b, c, 2, 2, 0x3333_3333_3333_3333, i2, k, bit2)
     (i3, bit3) = moved(i2, bit2, 2, 2)
     bit_is_swapped(a, b, 4, 4, 0x0F0F_0F0F_0F0F_0F0F, i3, k, bit3)
-    prove moved(i3, bit3, 4, 4) == (bit % 8, bit / 8 * 8 + i) by { cases i }
+    prove moved(i3, bit3, 4, 4) == (bit % 8, bit / 8 * 8 + i)
   }
 }
 

@@ -90,35 +90,7 @@ spec fn Bands.is_running_sum(self, sum: MonthlyTotals, i: Int) -> Bool {
   @grid.width > 0 and is_sum(@grid, sum, i % @grid.width + 1, 0, @bottom(i / @grid.width))
 }
 
-proof fn three_sums_fit(a: Int, b: Int, c: Int, lower: Int, upper: Int) {
-  require is_int(a), is_int(b), is_int(c)
-  require lower == a +% ((c & (half_limit - 1)) << total_bits)
-  require upper == b +% ((c >> half_bits) <<% total_bits)
-  claim holds(lower, upper, a, b, c, 1)
-
-  unfold holds(lower, upper, a, b, c, 1)
-  prove is_wrapped(lower, a + c.floor_mod(half_limit) * total_limit)
-  prove is_wrapped(upper, b + c.floor_div(half_limit) * total_limit)
-}
-
 spec fn is_int(n: Int) -> Bool { -(1 << 63) <= n < 1 << 63 }
-
-proof fn wrapped_sums_are_held(
-  lower: Int,
-  upper: Int,
-  a: Int,
-  b: Int,
-  c: Int,
-  p: Int,
-  q: Int,
-  r: Int,
-) {
-  require holds(lower, upper, a, b, c, 1), is_wrapped(a, p), is_wrapped(b, q), is_wrapped(c, r)
-  claim holds(lower, upper, p, q, r, 1)
-
-  unfold holds(lower, upper, a, b, c, 1)
-  unfold holds(lower, upper, p, q, r, 1)
-}
 
 proof fn sum_makes_corner(
   grid: Grid,
@@ -134,29 +106,6 @@ proof fn sum_makes_corner(
   }
 
   claim is_corner(grid, corner, x, top, bottom, 1)
-
-  unfold is_sum(grid, sum, x, top, bottom)
-  prove every k in 0..4 {
-    holds(
-      corner[k],
-      corner[4 + k],
-      grid.total(0, x, top, bottom, k),
-      grid.total(0, x, top, bottom, 4 + k),
-      grid.total(0, x, top, bottom, 8 + k),
-      1,
-    )
-  } by {
-    wrapped_sums_are_held(
-      corner[k],
-      corner[4 + k],
-      sum[k],
-      sum[4 + k],
-      sum[8 + k],
-      grid.total(0, x, top, bottom, k),
-      grid.total(0, x, top, bottom, 4 + k),
-      grid.total(0, x, top, bottom, 8 + k),
-    )
-  }
 }
 
 proof fn sum_moves_down(
@@ -172,10 +121,6 @@ proof fn sum_moves_down(
   require every month in 0..months { is_wrapped(left[month], grid.strip(0, x, y, month)) }
   require every month in 0..months { is_wrapped(after[month], before[month] + left[month]) }
   claim is_sum(grid, after, x, top, y + 1)
-
-  grids.total_grows(grid, 0, x, top, y)
-  unfold is_sum(grid, before, x, top, y)
-  unfold is_sum(grid, after, x, top, y + 1)
 }
 
 proof fn empty_corner_is_zero(grid: Grid, x: Int, top: Int, bottom: Int, terms: Int) {
@@ -183,7 +128,6 @@ proof fn empty_corner_is_zero(grid: Grid, x: Int, top: Int, bottom: Int, terms: 
   claim is_corner(grid, [0; 8], x, top, bottom, terms)
 
   grids.empty_total_is_zero(grid, 0, x, top, bottom)
-  prove holds(0, 0, 0, 0, 0, terms)
 }
 
 proof fn row_is_summed(grid: Grid, top: Int, row: Int, corners: [Corner]) {
@@ -195,7 +139,6 @@ proof fn row_is_summed(grid: Grid, top: Int, row: Int, corners: [Corner]) {
   claim every i in row * stride..row * stride + stride {
     is_corner_below(grid, corners[i - row * stride], top, i)
   } by {
-    divides_into(row, i - row * stride, stride)
     empty_corner_is_zero(grid, 0, top, top + row + 1, 1)
   }
 }
@@ -209,14 +152,10 @@ proof fn band_is_summed(plan: Bands, band: Int, sums: [MonthlyTotals], rows: [Co
 
   claim every i in band * width..band * width + width {
     plan.is_band_sum(sums[i - band * width], i)
-  } by {
-    divides_into(band, i - band * width, width)
   }
 
   claim every i in band * plan.size()..band * plan.size() + rows.size {
     plan.is_band_corner(rows[i - band * plan.size()], i)
-  } by {
-    divides_into(band, i - band * plan.size(), plan.size())
   }
 }
 
@@ -237,11 +176,8 @@ proof fn bands_add_up(
 
   (band, x) = (i / width, i % width + 1)
   divides_into(band - 1, i % width, width)
-  prove plan.bottom((i - width) / width) == band * plan.height and (i - width) % width + 1 == x
   prove is_sum(plan.grid, above, x, 0, band * plan.height)
   prove is_sum(plan.grid, own, x, band * plan.height, plan.bottom(band))
-  grids.rows_add_up(plan.grid, 0, x, 0, band * plan.height, plan.bottom(band))
-  prove is_sum(plan.grid, sum, x, 0, plan.bottom(band))
 }
 
 // The lower halves add up without reaching the top of their word.
@@ -286,6 +222,8 @@ proof fn corners_add_up(
   grids.rows_add_up(grid, 0, x, 0, top, bottom)
   unfold is_corner(grid, above, x, 0, top, 1)
   unfold is_corner(grid, own, x, top, bottom, 1)
+
+  // The packing in running_totals.stet leaves room for just this one addition.
   prove every k in 0..4 {
     holds(
       sum[k],
@@ -340,22 +278,15 @@ proof fn corner_is_finished(
 
   (x, bottom) = (i % stride, top + i / stride + 1)
   divides_into(band, i, plan.size())
-  prove is_corner(grid, before, x, top, bottom, 1)
   if band == 0 or x == 0 {
-    prove after == before
     empty_corner_is_zero(grid, x, 0, top, 1)
     corners_add_up(grid, x, top, bottom, [0; 8], before, after)
   } else {
     sum = sums[(band - 1) * width + x - 1]
     divides_into(band - 1, x - 1, width)
-    prove plan.is_running_sum(sum, (band - 1) * width + x - 1)
     prove is_sum(grid, sum, x, 0, top)
-    sum_makes_corner(grid, x, 0, top, sum, corner_of(sum))
     corners_add_up(grid, x, top, bottom, corner_of(sum), before, after)
   }
-
-  divides_into(bottom, x, stride)
-  prove stride + band * plan.size() + i == bottom * stride + x
 }
 
 proof fn band_is_finished(
@@ -399,9 +330,4 @@ proof fn corners_are_finished(grid: Grid, corners: [Corner]) {
   }
 
   claim has_corners(grid, corners)
-
-  prove every i in 0..stride { is_corner_at(grid, [0; 8], i) } by {
-    divides_into(0, i, stride)
-    empty_corner_is_zero(grid, i, 0, 0, 2)
-  }
 }

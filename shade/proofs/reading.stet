@@ -46,7 +46,6 @@ proof fn starts_rise(code: Code, first: Int, end: Int) {
   decreases end
   claim code.starts.number(first) <= code.starts.number(end)
 
-  unfold code.is_valid()
   if first < end { starts_rise(code, first, end - 1) }
 }
 
@@ -69,10 +68,7 @@ proof fn corrections_change_light(code: Code, mask: [Bool], start: Int, stop: In
     earlier = code.corrections.numbers(start, stop - 1)
     last = corrections[stop - start - 1]
     prove corrections[..stop - start - 1] == earlier
-    unfold are_corrections_of(mask, corrections)
-    unfold are_corrections_of(mask, earlier)
     corrections_change_light(code, mask, start, stop - 1, month)
-    prove with_flips(mask, earlier)[last / 2] == mask[last / 2]
     sunlight.flip_changes_light(
       code.sun,
       with_flips(mask, earlier),
@@ -98,8 +94,6 @@ proof fn light_is_read(code: Code, point: Int) {
     corrections_change_light(code, code.chosen_mask(point), start, stop, month)
   }
 
-  unfold code.is_valid()
-  unfold code.mask(point)
   sunlight.light_is_bounded(code.sun, code.mask(point))
 }
 
@@ -153,8 +147,6 @@ proof fn grid_has_light(code: Code, width: Int, height: Int, x: Int, y: Int, mon
   claim grid.light(x, y, month) == code.light(y * width + x, month)
   claim 0 <= grid.light(x, y, month) <= grid.open_sky[month]
 
-  unfold code.grid(width, height)
-  unfold grid.light(x, y, month)
   sunlight.light_is_bounded(code.sun, code.mask(y * width + x))
 }
 
@@ -170,19 +162,6 @@ proof fn grid_has_panel(roof: Roof, panel: Panel) {
     prove every y in panel.y..bottom {
       grid.strip(panel.x, right, y, month)
         == range_list(panel.x, right).sum(x => roof.light(y * roof.width + x, month))
-    } by {
-      unfold grid.strip(panel.x, right, y, month)
-    }
-
-    unfold grid.total(panel.x, right, panel.y, bottom, month)
-  }
-}
-
-proof fn grid_has_points(roof: Roof, points: [Point]) {
-  spec grid = roof.code().grid(roof.width, roof.height)
-  claim if grid.has_points(points) {
-    every month in 0..months {
-      grid.points_total(points, month) == roof.points_light(points, month)
     }
   }
 }
@@ -200,9 +179,6 @@ proof fn corrections_are_in_the_sky(code: Code, first: Int, end: Int) {
   if first < end {
     corrections_are_in_the_sky(code, first, end - 1)
     unfold code.is_valid()
-    (last, corrections) = (code.starts.number(end - 1), code.corrections_of(end - 1))
-    unfold are_corrections_of(code.chosen_mask(end - 1), corrections)
-    prove every i in last..stop { code.corrections.number(i) == corrections[i - last] }
   }
 }
 

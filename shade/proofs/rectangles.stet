@@ -25,7 +25,6 @@ proof fn piece_is_small(grid: Grid, piece_size: Int, x: Int, y: Int, width: Int,
     0 <= grid.total(x, x + width, y, y + height, month) < total_limit
   } by {
     grids.total_is_bounded(grid, x, x + width, y, y + height, month)
-    prove width * height * grid.open_sky[month] <= piece_size * grid.open_sky[month]
   }
 }
 
@@ -35,10 +34,6 @@ proof fn corner_is_stored(grid: Grid, corners: [Corner], x: Int, y: Int) {
   require has_corners(grid, corners), 0 <= x <= grid.width, 0 <= y <= grid.height
 
   claim 0 <= i < corners.size and is_corner(grid, corners[i], x, 0, y, 2)
-
-  divides_into(y, x, grid.width + 1)
-  unfold has_corners(grid, corners)
-  prove i < corners.size and is_corner_at(grid, corners[i], i)
 }
 
 // The lower half that a word holds beside the sum `a`.
@@ -50,19 +45,6 @@ spec fn low_half(word: Int, a: Int) -> Int {
 spec fn high_half(word: Int, b: Int) -> Int {
   opaque
   (word - b).floor_div(total_limit)
-}
-
-proof fn words_have_halves(lower: Int, upper: Int, a: Int, b: Int, c: Int) {
-  spec (low, high) = (low_half(lower, a), high_half(upper, b))
-
-  require holds(lower, upper, a, b, c, 2)
-
-  claim 0 <= low < 2 * half_limit, is_wrapped(lower, a + low * total_limit)
-  claim upper == b + high * total_limit, is_congruent(low + high * half_limit, c)
-
-  unfold holds(lower, upper, a, b, c, 2)
-  unfold low_half(lower, a)
-  unfold high_half(upper, b)
 }
 
 // The totals are under 2^40, so they carry nothing into the halves. The lower halves add up without
@@ -78,9 +60,6 @@ proof fn halves_are_read(lower: Int, upper: Int, a: Int, b: Int, low: Int, high:
     lower.floor_div(total_limit) + upper.floor_div(total_limit) * half_limit,
     low + high * half_limit,
   )
-
-  prove lower.floor_div(total_limit) == low
-  prove (upper.floor_div(total_limit) - high) % (1 << (64 - total_bits)) == 0
 }
 
 proof fn four_corners_add_up(grid: Grid, left: Int, right: Int, top: Int, bottom: Int) {
@@ -93,8 +72,6 @@ proof fn four_corners_add_up(grid: Grid, left: Int, right: Int, top: Int, bottom
         + grid.total(0, right, 0, bottom, month)
   }
 
-  grids.rows_add_up(grid, 0, left, 0, top, bottom)
-  grids.rows_add_up(grid, 0, right, 0, top, bottom)
   grids.columns_add_up(grid, 0, left, right, top, bottom)
 }
 
@@ -118,15 +95,6 @@ proof fn corner_has_halves(grid: Grid, corner: Corner, x: Int, y: Int, k: Int) {
     is_wrapped(corner[k], grid.total(0, x, 0, y, k) + low * total_limit)
   claim corner[4 + k] == grid.total(0, x, 0, y, 4 + k) + high * total_limit
   claim is_congruent(low + high * half_limit, grid.total(0, x, 0, y, 8 + k))
-
-  unfold is_corner(grid, corner, x, 0, y, 2)
-  words_have_halves(
-    corner[k],
-    corner[4 + k],
-    grid.total(0, x, 0, y, k),
-    grid.total(0, x, 0, y, 4 + k),
-    grid.total(0, x, 0, y, 8 + k),
-  )
 }
 
 proof fn words_give_rectangle(
@@ -172,9 +140,6 @@ proof fn words_give_rectangle(
     - corner_high(grid, b, right, top, k)
     - corner_high(grid, c, left, bottom, k)
     + corner_high(grid, d, right, bottom, k)
-  prove is_wrapped(lower, a[k] - b[k] - c[k] + d[k])
-  prove is_wrapped(upper, a[4 + k] - b[4 + k] - c[4 + k] + d[4 + k])
-  prove is_congruent(low + high * half_limit, grid.total(left, right, top, bottom, 8 + k))
   halves_are_read(
     lower,
     upper,
@@ -215,8 +180,6 @@ proof fn corners_give_rectangle(
     k = month % 4
     words_give_rectangle(grid, left, right, top, bottom, a, b, c, d, k)
     prove has_added(before, after, k, a[k] -% b[k] -% c[k] +% d[k])
-    prove has_added(before, after, 4 + k, a[4 + k] -% b[4 + k] -% c[4 + k] +% d[4 + k])
-    cases month / 4
   }
 }
 

@@ -41,17 +41,11 @@ proof fn run_is_summed(grid: Grid, before: Sum, after: Sum, points: [Point], sta
   }
 
   claim has_summed(grid, after, points, end)
-
-  points_add_up(grid, points, start, end)
 }
 
 proof fn points_are_bounded(grid: Grid, points: [Point], most: Int, month: Int) {
   require grid.is_bounded(), grid.has_points(points), points.size <= most, 0 <= month < months
   claim 0 <= grid.points_total(points, month) <= most * grid.open_sky[month]
-
-  unfold grid.is_bounded()
-  sum_bounds(points, point => grid.light(point.x, point.y, month), 0, grid.open_sky[month])
-  prove points.size * grid.open_sky[month] <= most * grid.open_sky[month]
 }
 
 proof fn points_are_small(grid: Grid, piece_size: Int, points: [Point]) {
@@ -64,19 +58,13 @@ proof fn points_are_small(grid: Grid, piece_size: Int, points: [Point]) {
 
 proof fn points_fit_in_an_int(grid: Grid, points: [Point]) {
   require grid.is_bounded(), grid.has_points(points), points.size <= max_points
-  claim every month in 0..months { is_int(grid.points_total(points, month)) } by {
-    points_are_bounded(grid, points, max_points, month)
-  }
+  claim every month in 0..months { is_int(grid.points_total(points, month)) }
 }
 
 proof fn point_is_rectangle(grid: Grid, x: Int, y: Int) {
   claim every month in 0..months {
     grid.total(x, x + 1, y, y + 1, month) == grid.light(x, y, month)
   }
-
-  grids.empty_total_is_zero(grid, x, x + 1, y, y)
-  grids.total_grows(grid, x, x + 1, y, y)
-  grids.strip_grows(grid, x, x, y)
 }
 
 // A run is on the grid just when its rectangle is, and then they have the same sunlight.
@@ -112,17 +100,10 @@ proof fn run_is_rectangle(
   if end - start > 1 {
     run_is_rectangle(grid, points, start, end - 1, east, south)
     unfold ends_run(points, end - 2, east, south)
-    prove points[start..end] == points[start..end - 1] + [last]
     prove grid.has_points(points[start..end])
       == (grid.has_points(points[start..end - 1])
         and 0 <= last.x < grid.width
         and 0 <= last.y < grid.height)
-    if east == 1 {
-      grids.columns_add_up(grid, x, right - 1, right, y, bottom)
-    } else {
-      grids.rows_add_up(grid, x, right, y, bottom - 1, bottom)
-    }
-  } else {
-    prove points[start..end] == [last]
+    if east == 1 { grids.columns_add_up(grid, x, right - 1, right, y, bottom) }
   }
 }

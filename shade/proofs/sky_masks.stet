@@ -20,15 +20,6 @@ spec fn is_copy(to: [u8], start: Int, from: [u8], from_start: Int, size: Int) ->
     and every i in start..start + size { to[i] == from[i - start + from_start] }
 }
 
-proof fn copy_has_same_mask(to: [u8], start: Int, from: [u8], from_start: Int, size: Int) {
-  require is_copy(to, start, from, from_start, size)
-  claim every d in 0..8 * size { is_open_in(to, start, d) == is_open_in(from, from_start, d) } by {
-    prove to[start + d / 8] == from[from_start + d / 8]
-    unfold is_open_in(to, start, d)
-    unfold is_open_in(from, from_start, d)
-  }
-}
-
 proof fn last_byte_has_padding(bytes: [u8], start: Int, directions: Int) {
   spec last = (directions + 7) / 8 - 1
 
@@ -39,11 +30,6 @@ proof fn last_byte_has_padding(bytes: [u8], start: Int, directions: Int) {
 
   (byte, used) = (bytes[start + last], directions - 8 * last)
   prove every k in 0..8 { is_open_in(bytes, start, 8 * last + k) == has_bit(byte, k) }
-  prove (Int(byte) >> used == 0) == every k in 0..8 { k < used or not has_bit(byte, k) } by bits
-  unfold is_padded(bytes, start, directions)
-  prove every bit in 8 * last..8 * last + 8 {
-    is_open_in(bytes, start, bit) == has_bit(byte, bit - 8 * last)
-  }
 }
 
 proof fn tile_has_light(masks: SkyMasks, sun: SunTable, point: Int) {

@@ -10,8 +10,6 @@ internal proof fn flip_changes_light(sun: SunTable, before: [Bool], after: [Bool
     sun.light(after, month) - (if after[direction] { entry } else { 0 })
       == sun.light(before, month) - (if before[direction] { entry } else { 0 })
   } by {
-    unfold sun.light(before, month)
-    unfold sun.light(after, month)
     sum_differs_at(
       range_list(0, before.size),
       direction,
@@ -23,27 +21,16 @@ internal proof fn flip_changes_light(sun: SunTable, before: [Bool], after: [Bool
 
 internal proof fn less_sky_gives_less_light(sun: SunTable, less: [Bool], more: [Bool]) {
   require less.size == more.size, every d, is_open in less { more[d] or not is_open }
-  claim every month in 0..months { 0 <= sun.light(less, month) <= sun.light(more, month) } by {
-    unfold sun.light(less, month)
-    unfold sun.light(more, month)
-  }
+  claim every month in 0..months { 0 <= sun.light(less, month) <= sun.light(more, month) }
 }
 
 proof fn open_sky_is_light(sun: SunTable, mask: [Bool]) {
   require mask.size == sun.rows.size, every is_open in mask { is_open }
-  claim every month in 0..months { sun.open_sky[month] == sun.light(mask, month) } by {
-    unfold sun.light(mask, month)
-    prove every n in 0..=mask.size {
-      range_list(0, n).sum(d => sun.entry(d, month)) == sun.rows[..n].sum(row => row[month])
-    }
-  }
+  claim every month in 0..months { sun.open_sky[month] == sun.light(mask, month) }
 }
 
 // So the sunlight through any mask fits in 32 bits.
 internal proof fn light_is_bounded(sun: SunTable, mask: [Bool]) {
   require mask.size == sun.rows.size
   claim every month in 0..months { 0 <= sun.light(mask, month) <= sun.open_sky[month] }
-
-  open_sky_is_light(sun, mask.map(_ => true))
-  less_sky_gives_less_light(sun, mask, mask.map(_ => true))
 }

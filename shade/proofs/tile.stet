@@ -14,8 +14,6 @@ proof fn word_has_directions(bytes: [u8], start: Int, word: Int, bit: Int) {
   about has_bit(word_in(bytes, start, word), bit)
   claim has_bit(word_in(bytes, start, word), bit) == is_open_in(bytes, start, 64 * word + bit)
 
-  unfold word_in(bytes, start, word)
-  unfold is_open_in(bytes, start, 64 * word + bit)
   bit_order.bit_is_in_word(bytes, 8 * start + 64 * word, bit)
 }
 
@@ -59,8 +57,6 @@ proof fn word_is_summary(
 
   require every bit in 0..min(64, 8 * mask_size - 64 * word) { has_bit(own, bit) }
   claim is_summary(bytes, starts, mask_size, word, all & own, some_open & ~all & own)
-
-  unfold is_summary(bytes, starts, mask_size, word, all & own, some_open & ~all & own)
 }
 
 spec fn has_lanes(bytes: [u8], starts: [Size; 64], direction: Int, column: u64) -> Bool {
@@ -97,13 +93,7 @@ proof fn tile_has_direction(
 
   claim tile.is_open(lane, d) == is_open_in(bytes, starts[lane], d)
 
-  unfold tile.is_open(lane, d)
-  unfold is_summary(bytes, starts, mask_size, d / 64, tile.open[d / 64], tile.varying[d / 64])
-  word_has_directions(bytes, starts[lane], d / 64, d % 64)
-  if is_set(tile.varying, d) {
-    ranks.nth_undoes_rank(tile.varying, d)
-    prove has_lanes(bytes, starts, d, tile.columns[rank(tile.varying, d)])
-  }
+  if is_set(tile.varying, d) { ranks.nth_undoes_rank(tile.varying, d) }
 }
 
 proof fn tile_has_masks(tile: Tile, bytes: [u8], starts: [Size; 64], mask_size: Int) {
@@ -134,14 +124,6 @@ proof fn column_opens_one_direction(tile: Tile, i: Int, lane: Int) {
   } by {
     if is_set(tile.varying, d) { ranks.nth_undoes_rank(tile.varying, d) }
   }
-
-  ranks.nth_is_between(tile.varying, i, 0, 64 * tile.varying.size)
-  prove tile.open[direction / 64] & tile.varying[direction / 64] == 0
-}
-
-proof fn page_has_direction(word: Int, direction: Int) {
-  require word >= 0, word % page_size == 0, 64 * word <= direction < 64 * (word + page_size)
-  claim direction == word * 64 + direction % (64 * page_size)
 }
 
 proof fn column_has_lanes(bytes: [u8], starts: [Size; 64], word: Int, bit: Int, column: u64) {
@@ -151,20 +133,6 @@ proof fn column_has_lanes(bytes: [u8], starts: [Size; 64], word: Int, bit: Int, 
   }
 
   claim has_lanes(bytes, starts, 64 * word + bit, column)
-
-  prove every lane in 0..64 {
-    has_bit(column, lane) == is_open_in(bytes, starts[lane], 64 * word + bit)
-  } by {
-    word_has_directions(bytes, starts[lane], word, bit)
-  }
-}
-
-proof fn light_starts_common(tile: Tile, sun: SunTable, lane: Int) {
-  claim every month in 0..months {
-    tile.light_by(sun, 0, lane, month) == sun.light(as_bools(tile.open, sun.rows.size), month)
-  }
-
-  prove tile.mask_by(0, lane, sun.rows.size) == as_bools(tile.open, sun.rows.size)
 }
 
 // No direction is added twice, so the sum stays within the open sky's sunlight and never wraps.
@@ -207,12 +175,6 @@ proof fn no_columns_are_placed(tile: Tile, number: Int, block: Block) {
 
   spec first = rank(tile.varying, 512 * number)
   claim tile.has_columns(number, first, block)
-
-  prove every bit in 0..64 {
-    every k in 0..8 { tile.column_by(first, 512 * number + 64 * k + bit) == 0 }
-  } by {
-    ranks.rank_rises(tile.varying, 512 * number, 512 * number + 64 * k + bit)
-  }
 }
 
 proof fn column_is_placed(
@@ -237,8 +199,6 @@ proof fn column_is_placed(
 
   claim tile.has_columns(number, i + 1, after)
 
-  ranks.nth_is_between(tile.varying, i, 0, 64 * tile.varying.size)
-  unfold tile.has_columns(number, i, before)
   prove every b in 0..64 {
     every k in 0..8 {
       after[b][k] == tile.column_by(i + 1, 512 * number + 64 * k + b)
@@ -276,9 +236,7 @@ proof fn block_is_unpacked(tile: Tile, number: Int, columns: Block, rows: Block,
   } by {
     (k, bit) = ((d - 512 * number) / 64, (d - 512 * number) % 64)
     ranks.rank_rises(tile.varying, d, 64 * end)
-    unfold tile.has_columns(number, rank(tile.varying, 64 * end), columns)
     prove columns[bit][k] == tile.column_by(tile.columns.size, d)
     prove has_bit(block[lane][k], bit) == (has_bit(rows[lane][k], bit) or is_set(tile.open, d))
-    unfold tile.is_open(lane, d)
   }
 }

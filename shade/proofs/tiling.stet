@@ -22,8 +22,6 @@ proof fn point_is_on_roof(tiling: Tiling, x: Int, y: Int) {
   claim tiling.lane_of(point) == y % high * wide + x % wide
 
   divides_into(y, x, tiling.width)
-  unfold tiling.tile_of(point)
-  unfold tiling.lane_of(point)
 }
 
 proof fn lane_has_point(tiling: Tiling, tile: Int, frame: Frame, lane: Int) {
@@ -36,17 +34,14 @@ proof fn lane_has_point(tiling: Tiling, tile: Int, frame: Frame, lane: Int) {
   (wide, high) = (1 << tiling.shift, 64 >> tiling.shift)
   (across, down) = (tile % tiling.tiles_across, tile / tiling.tiles_across)
   (column, row) = (lane % wide, lane / wide)
-  unfold frame.has_lane(lane)
-  unfold frame.point_of(lane)
   divides_into(across, column, wide)
   divides_into(down, row, high)
   point_is_on_roof(tiling, across * wide + column, down * high + row)
-  prove point == (down * high + row) * tiling.width + across * wide + column
 }
 
 proof fn column_is_in_a_tile(tiling: Tiling, x: Int) {
   require 0 <= x < tiling.width
-  claim 0 <= x / (1 << tiling.shift) < tiling.tiles_across by { cases tiling.shift }
+  claim 0 <= x / (1 << tiling.shift) < tiling.tiles_across
 }
 
 proof fn point_has_lane(tiling: Tiling, tile: Int, frame: Frame, point: Int) {
@@ -56,15 +51,9 @@ proof fn point_has_lane(tiling: Tiling, tile: Int, frame: Frame, point: Int) {
 
   (wide, high) = (1 << tiling.shift, 64 >> tiling.shift)
   (x, y) = (point % tiling.width, point / tiling.width)
-  lane = tiling.lane_of(point)
   point_is_on_roof(tiling, x, y)
-  column_is_in_a_tile(tiling, x)
   divides_into(y / high, x / wide, tiling.tiles_across)
   divides_into(y % high, x % wide, wide)
-  prove 0 <= y % high * wide + x % wide < 64 by { cases tiling.shift }
-  prove frame.first_point == (y - y % high) * tiling.width + x - x % wide
-  unfold frame.has_lane(lane)
-  unfold frame.point_of(lane)
 }
 
 proof fn frame_has_its_points(tiling: Tiling, tile: Int, frame: Frame) {
@@ -104,9 +93,6 @@ pub proof fn point_is_in_a_band(tiling: Tiling, point: Int) {
   (x, y) = (point % tiling.width, point / tiling.width)
   point_is_on_roof(tiling, x, y)
   column_is_in_a_tile(tiling, x)
-  prove 0 <= y % high * wide + x % wide < 64 by { cases tiling.shift }
-  prove y / high < tiling.bands by { cases tiling.shift }
-  prove y % high * tiling.width + x < size
-  divides_into(y / high, y % high * tiling.width + x, size)
+  prove y / high < tiling.bands
   prove point == y / high * size + y % high * tiling.width + x
 }
