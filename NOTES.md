@@ -1,7 +1,7 @@
 # Notes
 
 ## Open questions about the spec
-- **How compact does a loaded roof have to be?** SPEC.md asks for a compact roof, and TICKET.md puts time before memory. So `pack` returns a compact one, but `Roof.from_bytes` adds an index by default, which makes panels over 100 times faster and can be as large as the raw masks. Passing `:compact` leaves it out.
+- **How compact does a loaded roof have to be?** SPEC.md asks for a compact roof, and the ticket on tuning put time before memory. So `pack` returns a compact one, but `Roof.from_bytes` adds an index by default, which makes panels over 100 times faster and can be as large as the raw masks. Passing `:compact` leaves it out.
 - **What is the allowance measured in?** SPEC.md doesn't say. The caller chooses either a fixed amount for each month, or a share of each point's own sunlight in that month.
 - **What is a panel?** It's taken to be a rectangle on a grid of roof points. A panel of another shape, or at an angle, is given as the list of points under it.
 - **Is there one table for the whole roof?** Yes. Roof faces with different slopes get different sunlight, so each face is packed by itself.
@@ -10,7 +10,7 @@
 1. A direction that's blocked at a point is still blocked after packing, even one that no sunlight comes from. So sunlight is never overstated.
 2. No point loses more sunlight than the allowance, in any month.
 3. A panel's monthly totals are exactly the sums from the decoded masks of the points under it.
-4. A panel that isn't wholly on the roof is refused, and never given a partial total.
+4. A panel or a list of points that isn't wholly on the roof is refused, and never given a partial total.
 5. A saved roof loads as the same roof, and a damaged one is refused.
 
 ## Other rules
@@ -20,6 +20,6 @@
 - The same input gives the same roof, on any number of cores.
 - A roof may have no points, and a panel may be empty. An empty panel's totals are 0.
 - A point that's listed twice in `points_total` counts twice.
-- A roof or a list of points has at most 2^31 points, so that no total can overflow.
+- A roof or a list of points has at most 2^31 points, so that no total can overflow. A larger roof is refused, and a longer list panics.
 - Masks in bytes are refused if a padding bit is set, since their bits are then probably in the opposite order.
 - A roof that isn't rectangular goes in a grid that covers it. Mark the points outside it as wholly blocked, and they get no sunlight.

@@ -1,5 +1,8 @@
 // Checks a finished roof against the masks that it came from. It uses none of the packer's limits
 // or choices, so a mistake in the search for shared masks can't reach a caller.
+//
+// It reads sunlight by the same fast routes as the packer and the index. That's only safe because
+// both `read_lights` are proved to give the sunlight through the masks.
 
 import parallel
 import cpu/simd512
