@@ -11,12 +11,12 @@ fn bright_grid(width: Size, height: Size, seed: Int) -> Sample {
     for month in 0..months by 2 { light[month] = u32.wrap(rng.next()) }
   }
 
-  spec grid = Grid { width, height, open_sky: [most; months], lights: [] }
+  // Only proofs look at the grid, so a test can leave it empty.
   index = RunningTotals.new(
     width,
     height,
     [most; months],
-    proof_only(grid),
+    proof_only(Grid { width, height, open_sky: [most; months], lights: [] }),
     y => copy lights.chunk(y, width),
   )
   Sample { width, height, lights, index }
