@@ -23,6 +23,14 @@ test "each kind of mask is stored once, wherever its points are" {
   expect shape(masks, :basis_points(0)) == (5, 0)
 }
 
+test "so is each of fifty kinds, when every two are equally far apart" {
+  var rng = random.new(1)
+  kinds = List.filled_by(2000, _ => rng.below(50))
+  masks = SkyMasks.new(50, 40, 1500, (x, y, direction) => direction / 30 != kinds[y * 50 + x])
+  roof = pack(masks, SunTable.new(List.filled(1500, [u32(10); 12])), :basis_points(0))
+  expect (roof.shared_mask_count(), roof.correction_count()) == (50, 0)
+}
+
 test "a creeping shadow within the allowance is rounded to one mask" {
   masks = SkyMasks.new(10, 10, 200, (x, _, direction) => direction >= x)
   expect shape(masks, :fixed([90; 12])) == (1, 0)
