@@ -1,6 +1,6 @@
 import random
 import shademask { Allowance, SkyMasks, SunTable, pack }
-import ./model { expect_safe }
+import ./model { Recipe, expect_safe }
 
 // 200 directions that each give 10 in every month.
 const rows = List.filled(200, [u32(10); 12])
@@ -29,6 +29,35 @@ test "so is each of fifty kinds, when every two are equally far apart" {
   masks = SkyMasks.new(50, 40, 1500, (x, y, direction) => direction / 30 != kinds[y * 50 + x])
   roof = pack(masks, SunTable.new(List.filled(1500, [u32(10); 12])), :basis_points(0))
   expect (roof.shared_mask_count(), roof.correction_count()) == (50, 0)
+}
+
+// Each kind of mask has a shadow of its own, so most splits can only shed one kind.
+data Shadows {
+  seed: u32,
+  kinds: Int where 1 <= it <= 70,
+  points_of_a_kind: Int where 1 <= it <= 12,
+  is_scattered: Bool,
+}
+
+test "a roof never has more shared masks than different ones" (shadows: Shadows) {
+  var rng = random.new(shadows.seed)
+  var kinds = List.filled_by(shadows.kinds * shadows.points_of_a_kind, i => i % shadows.kinds)
+  if shadows.is_scattered { rng.shuffle(edit kinds) }
+  masks = SkyMasks.new(kinds.size, 1, 60 * shadows.kinds, (x, _, direction) => {
+    direction / 60 != kinds[x]
+  })
+
+  sun = SunTable.new(List.filled(masks.directions, [u32(10); 12]))
+  expect pack(masks, sun, :basis_points(0)).shared_mask_count() <= shadows.kinds
+}
+
+test "nor does any generated roof" (recipe: Recipe, allowance: Allowance) {
+  masks = recipe.masks()
+  different = Set.of(List.filled_by(masks.width * masks.height, point => {
+    masks.mask_at(point % masks.width, point / masks.width)
+  }))
+
+  expect pack(masks, recipe.sun(), allowance).shared_mask_count() <= different.size
 }
 
 test "a creeping shadow within the allowance is rounded to one mask" {
