@@ -10,7 +10,7 @@
 
 import masks
 import parallel
-import ./bits { bits_to_choose, items_at, positions_where, words_for }
+import ./bits { bits_to_choose, has_bit, words_for }
 import ./difference { Weights }
 import ./gathering { Gatherer, Part, parts_of }
 import ./group { Group, sample_places, sample_size }
@@ -20,7 +20,7 @@ import ./sun { months }
 import ./tally { Tally }
 import ./tiling { Tiling }
 
-// From this depth on, groups are cut in half, so that a run of lopsided splits can't go on.
+// From this depth on, groups are cut near the middle, so that a run of lopsided splits can't go on.
 const max_free_depth = 32
 
 // Larger groups are only tallied if their sample could share a mask.
@@ -89,7 +89,7 @@ fn Search.split_tiles(self, parts: [Part], depth: Int) -> (List<Part>, List<Part
   @weights.divider(sample.tally, sample.order[a], sample.order[b]).divide(@job.masks.tiles, parts)
 }
 
-// allow(may-not-terminate): every split shrinks a group, and past max_free_depth it halves it.
+// allow(may-not-terminate): every split shrinks a group.
 fn Search.in_tally(self, take group: Group, depth: Int) -> List<Cluster> {
   fewest = @job.fewest_corrections(group.tally)
   var whole: Representative? = none
@@ -122,21 +122,13 @@ fn Search.in_tally(self, take group: Group, depth: Int) -> List<Cluster> {
   first + second
 }
 
-// Returns the lanes of two groups, neither of them empty. There are at least two members.
+// Returns the lanes of two groups, neither of them empty. Members with the same mask stay together.
 fn Search.split(self, group: Group, depth: Int) -> (List<u32>, List<u32>) {
-  var ordered = copy group.order
-  if @poles(group) is some((a, b)) {
-    leanings = @weights.leanings(group.tally, a, b)
-    if depth < max_free_depth {
-      near = positions_where(ordered.size, i => leanings[ordered[i]] <= 0)
-      far = positions_where(ordered.size, i => leanings[ordered[i]] > 0)
-      return (items_at(ordered, near), items_at(ordered, far))
-    }
-
-    ordered.sort_by_int(lane => leanings[lane])
-  }
-
-  (ordered[..ordered.size / 2], ordered[ordered.size / 2..])
+  (a, b) = @poles(group) else panic("members that need corrections differ in their sunlight")
+  leanings = @weights.leanings(group.tally, a, b)
+  if depth < max_free_depth { return group.divide(lane => leanings[lane] <= 0) }
+  half = group.tally.first_half(leanings)
+  group.divide(lane => has_bit(half, lane))
 }
 
 // Returns the lanes of two members that are far apart, or none if they're all alike.

@@ -2,7 +2,7 @@
 // the sample and settles ties, so the roof doesn't depend on how the points fall into tiles.
 
 import sorted/numbers
-import ./bits { set_bit }
+import ./bits { items_at, positions_where, set_bit }
 import ./tally { Tally }
 
 // Large groups are judged by this many of their members.
@@ -30,6 +30,13 @@ pub inline fn sample_places(size: Size) -> List<Size> {
 
 // Returns the lanes of the group's sample.
 pub fn Group.sample(self) -> List<u32> { sample_places(@order.size).map(place => @order[place]) }
+
+// Returns the lanes that pass a test, and then the rest.
+pub inline fn Group.divide(self, test: fn(u32) -> Bool) -> (List<u32>, List<u32>) {
+  passing = positions_where(@order.size, i => test(@order[i]))
+  failing = positions_where(@order.size, i => not test(@order[i]))
+  (items_at(@order, passing), items_at(@order, failing))
+}
 
 // Returns the group that has the given lanes as its members, in that order.
 pub simd fn Group.select(self, lanes: [u32]) -> Group {

@@ -3,7 +3,7 @@
 // others are left out.
 
 import cpu/simd512
-import ./bits { each_bit, first_bits, items_at, positions_where, words_for }
+import ./bits { each_bit, first_bits, items_at, positions_where, set_bit, words_for }
 import ./squeeze { Squeeze }
 
 pub data Tally {
@@ -87,6 +87,44 @@ pub simd fn Tally.select(self, lanes: [u64]) -> Tally {
     columns,
   }
 }
+
+// Returns about half of the lanes: the first ones, in the order of their keys and then their masks.
+// Lanes that tie in both aren't parted, since each part would then need its own copy of the mask.
+pub fn Tally.first_half(self, keys: [Int]) -> List<u64> {
+  require keys.size == @points.size, keys.size > 0
+
+  middle = keys.size / 2
+  middle_key = keys.sorted()[middle]
+
+  // The lanes that come before the middle one, and those that tie with it so far.
+  var before = List.filled(@words(), u64(0)), tied = List.filled(@words(), u64(0))
+  for lane, key in keys {
+    if key < middle_key { set_bit(edit before, lane) }
+    if key == middle_key { set_bit(edit tied, lane) }
+  }
+
+  var blocked = List.filled(@words(), u64(0))
+  for dispute in 0..@directions.size {
+    for word, edit lanes in blocked { lanes = tied[word] & ~@columns_at(word)[dispute] }
+    if count_lanes(before) + count_lanes(blocked) > middle {
+      tied.copy_from(blocked)
+    } else {
+      for word, lanes in blocked {
+        before[word] |= lanes
+        tied[word] ^= lanes
+      }
+    }
+  }
+
+  // The lanes that still tie join the smaller side.
+  if 2 * count_lanes(before) + count_lanes(tied) < keys.size {
+    for word, lanes in tied { before[word] |= lanes }
+  }
+
+  before
+}
+
+fn count_lanes(lanes: [u64]) -> Int { lanes.sum(word => word.count_ones()) }
 
 // Returns how many bits each lane has set, in columns that are laid out like the tally's.
 pub fn Tally.count_by_lane(self, columns: [u64]) -> List<Int> {

@@ -94,13 +94,20 @@ fn Packer.split(self, members: [Int], sample: [Int], depth: Int) -> (List<Int>, 
     (point, @difference(point, poles.0) - @difference(point, poles.1))
   })
 
-  far = members.filter(point => leanings[point] > 0)
-  if depth < 32 and not far.is_empty() {
+  if depth < 32 {
+    far = members.filter(point => leanings[point] > 0)
     return (members.filter(point => leanings[point] <= 0), far)
   }
 
-  ordered = members.sorted_by(point => leanings[point])
-  (ordered[..members.size / 2], ordered[members.size / 2..])
+  keys = Map.of(members, point => (point, (leanings[point], @masks[point])))
+  middle = keys.values().sorted()[members.size / 2]
+  before = members.filter(point => keys[point] < middle)
+  after = members.filter(point => keys[point] > middle)
+  if before.size < after.size {
+    (members.filter(point => keys[point] <= middle), after)
+  } else {
+    (before, members.filter(point => keys[point] >= middle))
+  }
 }
 
 fn Packer.poles(self, points: [Int]) -> (Int, Int) {
