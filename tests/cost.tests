@@ -1,0 +1,24 @@
+// An odd roof mustn't cost far more than an ordinary one of its size.
+
+import shademask { Allowance, SkyMasks, SunTable, pack }
+import tasks
+
+const directions = 2048
+const mask_size = directions / 8
+
+// Expects packing to take at most four times the memory of the raw masks.
+fn expect_little_memory(width: Int, height: Int, bytes: [u8], allowance: Allowance) {
+  masks = SkyMasks.from_bytes(width, height, directions, bytes)
+  sun = SunTable.new(List.filled(directions, [u32(10); 12]))
+  limits = tasks.Limits { memory: 4 * bytes.size }
+  expect tasks.isolated(limits, () => pack(masks, sun, allowance)) succeeds
+}
+
+test "a few shaded points on an open roof don't multiply the memory that packing takes" {
+  var bytes = List.filled(60 * 50 * mask_size, u8(255))
+  for shadow in 0..32 {
+    bytes.chunk(shadow * 93 + 1, mask_size).chunk(shadow, 8).fill(0)
+  }
+
+  expect_little_memory(60, 50, bytes, :basis_points(0))
+}
