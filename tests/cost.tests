@@ -1,5 +1,6 @@
 // An odd roof mustn't cost far more than an ordinary one of its size.
 
+import random
 import shademask { Allowance, SkyMasks, SunTable, pack }
 import tasks
 
@@ -21,4 +22,22 @@ test "a few shaded points on an open roof don't multiply the memory that packing
   }
 
   expect_little_memory(60, 50, bytes, :basis_points(0))
+}
+
+// Shadows of one size, each at a random point and in a random part of the sky.
+data Speckles {
+  seed: u32,
+  count: Int where 0 <= it <= 200,
+  bytes_of_sky: Int where 1 <= it <= 64,
+  share: Int where 0 <= it <= 300,
+}
+
+test "nor do shadows of any size and number" (speckles: Speckles) {
+  var rng = random.new(speckles.seed), bytes = List.filled(60 * 50 * mask_size, u8(255))
+  for _ in 0..speckles.count {
+    edit mask = bytes.chunk(rng.below(60 * 50), mask_size)
+    mask.chunk(rng.below(mask_size / speckles.bytes_of_sky), speckles.bytes_of_sky).fill(0)
+  }
+
+  expect_little_memory(60, 50, bytes, :basis_points(speckles.share))
 }
