@@ -5,8 +5,9 @@
 // No point is compared with every cluster, so even masks that have nothing in common take about
 // n log n time. Nothing here affects safety, only size.
 //
-// Large groups are split tile by tile. A smaller one is tallied once, and its halves' tallies are
-// selected from that. Both ways give the same clusters.
+// A large group is kept as parts of tiles, and is split tile by tile where that's possible. A
+// smaller one is tallied once, and its halves' tallies are selected from that. Both ways give the
+// same clusters.
 
 import masks
 import parallel
@@ -23,7 +24,7 @@ import ./tiling { Tiling }
 // From this depth on, groups are cut near the middle, so that a run of lopsided splits can't go on.
 const max_free_depth = 32
 
-// Larger groups are only tallied if their sample could share a mask.
+// A larger group doesn't keep a tally while its halves are searched.
 const max_tally_size = 512
 
 // Smaller groups aren't worth a second thread.
@@ -33,6 +34,9 @@ const min_parallel_size = 256
 const max_direct_poles_size = 64
 
 data Cluster { members: List<Size>, representative: Representative }
+
+// What becomes of a large group.
+type Verdict = whole(Cluster) | halves(List<Part>, List<Part>)
 
 type Search {
   job: read Job,
@@ -62,9 +66,15 @@ pub fn find_clusters(job: Job) -> Clustering {
   Clustering { choices, count: closed.size, closed }
 }
 
-// allow(may-not-terminate): it goes no deeper than max_free_depth.
+// allow(may-not-terminate): every split shrinks a group.
 fn Search.in_tiles(self, parts: [Part], depth: Int) -> List<Cluster> {
-  (near, far) = @split_tiles(parts, depth) else return @in_tally(Group.new(@gather(parts)), depth)
+  size = parts.sum(part => part.lanes.count_ones())
+  if size <= max_tally_size { return @in_tally(Group.new(@gather(parts)), depth) }
+  (near, far) = match take @judge(parts, size, depth) {
+    :whole(cluster) => return [cluster]
+    :halves(near, far) => (near, far)
+  }
+
   (first, second) =
     parallel.both_complete(() => @in_tiles(near, depth + 1), () => @in_tiles(far, depth + 1))
   if @join_limit(first, second) is some(limit) {
@@ -78,15 +88,27 @@ fn Search.in_tiles(self, parts: [Part], depth: Int) -> List<Cluster> {
   first + second
 }
 
-// Returns none if the group needs a tally.
-fn Search.split_tiles(self, parts: [Part], depth: Int) -> (List<Part>, List<Part>)? {
-  size = parts.sum(part => part.lanes.count_ones())
-  if size <= max_tally_size or depth >= max_free_depth { return none }
+// A large group's tally can be as large as its raw masks, so it mustn't outlive this call.
+fn Search.judge(self, parts: [Part], size: Size, depth: Int) -> Verdict {
   tiling = @job.masks.tiling
   sample = Group.new(@gather(parts_of(tiling, points_at(tiling, parts, sample_places(size)))))
-  if @is_cheap(sample.tally) { return none }
-  (a, b) = try @weights.poles(sample.tally, sample.order)
-  @weights.divider(sample.tally, sample.order[a], sample.order[b]).divide(@job.masks.tiles, parts)
+  is_sample_cheap = @is_cheap(sample.tally)
+  if not is_sample_cheap and depth < max_free_depth {
+    (a, b) = @poles(sample)
+    (near, far) = @weights.divider(sample.tally, a, b).divide(@job.masks.tiles, parts)
+    return :halves(near, far)
+  }
+
+  group = Group.new(@gather(parts))
+  if is_sample_cheap and @job.fewest_corrections(group.tally) <= @mask_price {
+    representative = @job.represent(group.tally)
+    if representative.corrections <= @mask_price {
+      return :whole(Cluster { members: take group.tally.points, representative })
+    }
+  }
+
+  (near, far) = @split(group, depth)
+  :halves(parts_of(tiling, group.points_in(near)), parts_of(tiling, group.points_in(far)))
 }
 
 // allow(may-not-terminate): every split shrinks a group.
@@ -124,15 +146,15 @@ fn Search.in_tally(self, take group: Group, depth: Int) -> List<Cluster> {
 
 // Returns the lanes of two groups, neither of them empty. Members with the same mask stay together.
 fn Search.split(self, group: Group, depth: Int) -> (List<u32>, List<u32>) {
-  (a, b) = @poles(group) else panic("members that need corrections differ in their sunlight")
+  (a, b) = @poles(group)
   leanings = @weights.leanings(group.tally, a, b)
   if depth < max_free_depth { return group.divide(lane => leanings[lane] <= 0) }
   half = group.tally.first_half(leanings)
   group.divide(lane => has_bit(half, lane))
 }
 
-// Returns the lanes of two members that are far apart, or none if they're all alike.
-fn Search.poles(self, group: Group) -> (u32, u32)? {
+// Returns the lanes of two members that are far apart, in a group that needs corrections.
+fn Search.poles(self, group: Group) -> (u32, u32) {
   lanes = group.sample()
   found = if group.order.size <= max_direct_poles_size {
     @weights.poles(group.tally, lanes)
@@ -144,7 +166,8 @@ fn Search.poles(self, group: Group) -> (u32, u32)? {
   if found is some((a, b)) { return (lanes[a], lanes[b]) }
 
   // The members that differ from the rest can be too few to show up in the sample.
-  (a, b) = try @weights.poles(group.tally, group.order)
+  (a, b) = @weights.poles(group.tally, group.order)
+    else panic("members that need corrections differ in their sunlight")
   (group.order[a], group.order[b])
 }
 
