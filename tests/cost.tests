@@ -1,11 +1,12 @@
 // An odd roof mustn't cost far more than an ordinary one of its size.
 
 import random
-import shademask { Allowance, SkyMasks, SunTable, pack }
+import shademask { Allowance, Panel, Roof, SkyMasks, SunTable, pack }
 import tasks
 
 const directions = 2048
 const mask_size = directions / 8
+const a_moment = tasks.Limits { cpu: :total(1s) }
 
 // Expects packing to take at most four times the memory of the raw masks.
 fn expect_little_memory(width: Int, height: Int, bytes: [u8], allowance: Allowance) {
@@ -40,4 +41,11 @@ test "nor do shadows of any size and number" (speckles: Speckles) {
   }
 
   expect_little_memory(60, 50, bytes, :basis_points(speckles.share))
+}
+
+test "an empty panel on a long roof with no points takes no time" {
+  masks = SkyMasks.from_bytes(0, 1 << 31, 1, [])
+  roof = Roof.from_bytes(pack(masks, SunTable.new([[1; 12]]), :basis_points(0)).to_bytes())
+  panel = Panel { x: 0, y: 0, width: 0, height: 1 << 31 }
+  expect tasks.isolated(a_moment, () => roof.panel_total(panel)) == [0; 12]
 }
