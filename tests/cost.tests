@@ -1,7 +1,7 @@
 // An odd roof mustn't cost far more than an ordinary one of its size.
 
 import random
-import shademask { Allowance, Panel, Roof, SkyMasks, SunTable, pack }
+import shademask { Allowance, Layout, Panel, Roof, SkyMasks, SunTable, pack }
 import tasks
 
 const directions = 2048
@@ -48,4 +48,19 @@ test "an empty panel on a long roof with no points takes no time" {
   roof = Roof.from_bytes(pack(masks, SunTable.new([[1; 12]]), :basis_points(0)).to_bytes())
   panel = Panel { x: 0, y: 0, width: 0, height: 1 << 31 }
   expect tasks.isolated(a_moment, () => roof.panel_total(panel)) == [0; 12]
+}
+
+test "nor does any other call on one, whichever way it's long" {
+  (width, height) = each((0, 1 << 31), (1 << 31, 0))
+  layout = each(Layout.all)
+  whole = Panel { x: 0, y: 0, width, height }
+  answers = tasks.isolated(a_moment, () => {
+    masks = SkyMasks.new(width, height, 1, (_, _, _) => true)
+    saved = pack(masks, SunTable.new([[1; 12]]), :basis_points(0)).to_bytes()
+    roof = Roof.from_bytes(saved, layout)
+    totals = [roof.panel_total(whole), roof.panel_shading_loss(whole), roof.points_total([])]
+    (totals, roof.decode() == masks)
+  })
+
+  expect answers == ([[0; 12]; 3], true)
 }
