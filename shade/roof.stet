@@ -302,7 +302,9 @@ pub simd fn Roof.panel_total(self, panel: Panel) -> MonthlyTotals fails OffRoof 
     return index.rectangle(panel.x, panel.y, panel.width, panel.height)
   }
 
+  // A roof with no points can still have 2^31 rows.
   var totals = [0; months]
+  if panel.width == 0 { return totals }
   for y in panel.y..panel.y + panel.height {
     invariant every month in 0..months {
       totals[month] == @panel_light(Panel { ..panel, height: y - panel.y }, month)
