@@ -18,3 +18,7 @@ test "only open directions add their sunlight" {
   mask: [u64; 3] = [1 << 63, 0b101, 0b10]
   expect sun.light_through(mask) == [63 + 64 + 66 + 129; 12]
 }
+
+test "a table that's too bright in December says so" {
+  expect "{TableError.too_bright(11)}".starts_with("December's sunlight")
+}
