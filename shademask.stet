@@ -9,6 +9,7 @@ import ./shade/roof
 import ./shade/sky_masks
 import ./shade/sun as sunlight
 
+pub type Month = sunlight.Month
 pub type MonthlyLight = sunlight.MonthlyLight
 pub type MonthlyTotals = sunlight.MonthlyTotals
 pub type SunTable = sunlight.SunTable

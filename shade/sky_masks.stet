@@ -19,7 +19,9 @@ pub type MasksError = impossible_size | wrong_byte_count(Size) | stray_bits(Poin
 MasksError is Shown {
   fn text(self) -> Text {
     match self {
-      :impossible_size => "a roof needs at least one direction, and from 0 to 2^31 points"
+      :impossible_size => {
+        "masks need at least one direction, from 0 to 2^31 points and at most 2^48 bits in all"
+      }
       :wrong_byte_count(count) => "{count} bytes aren't one mask for each point"
       :stray_bits(point) => "the mask at ({point.x}, {point.y}) has bits past its last direction"
     }

@@ -3,6 +3,7 @@
 part proofs/sun
 
 import masks
+import time
 import ./bits { as_bools, first_bits, is_set, words_for }
 
 pub const months = 12
@@ -19,13 +20,17 @@ internal const max_light = (1 << 32) - 1
 // Whether wrapping arithmetic on Ints could have given `value` for `exact`.
 internal spec fn is_wrapped(value: Int, exact: Int) -> Bool { (value - exact) % (1 << 64) == 0 }
 
-pub type TableError = no_directions | too_bright(Int)
+// January is 0.
+pub type Month = Int where 0 <= it < months
+
+pub type TableError = no_directions | too_bright(Month)
 
 TableError is Shown {
   fn text(self) -> Text {
     match self {
       :no_directions => "the sunlight table has no directions"
-      :too_bright(month) => "month {month}'s sunlight adds up to 2^32 or more: use a larger unit"
+      :too_bright(month) =>
+        "{time.month_names[month]}'s sunlight adds up to 2^32 or more: use a larger unit"
     }
   }
 }
@@ -55,7 +60,7 @@ internal spec fn SunTable.is_light(self, light: MonthlyLight, mask: [Bool]) -> B
   every month in 0..months { light[month] == @light(mask, month) }
 }
 
-// Takes a row for each direction. A failure counts months from 0.
+// Takes a row for each direction.
 pub fn SunTable.new(take rows: List<MonthlyLight>) -> SunTable fails TableError {
   claim succeeds
     == (rows.size > 0 and every month in 0..months { rows.sum(row => row[month]) < 1 << 32 })
