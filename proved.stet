@@ -1,7 +1,7 @@
 // What a sales adviser is promised, from packing a roof to reading a panel's total.
 
-import ./shademask { Allowance, Panel, Roof, SkyMasks, SunTable, pack }
-import ./shade/promises { keeps_light }
+import ./shademask { Allowance, Layout, Panel, Roof, SkyMasks, SunTable, pack }
+import ./shade/promises { keeps_light, keeps_shade }
 import ./shade/sun as sunlight { months }
 
 // The sunlight that really reaches the points under a panel.
@@ -29,6 +29,55 @@ pub proof fn a_quote_is_fair(masks: SkyMasks, sun: SunTable, allowance: Allowanc
       panel_is_fair(packed, masks, allowance, panel, month)
     }
   }
+}
+
+// A saved roof loads as the same roof, with an index or without.
+pub proof fn a_saved_roof_loads_unchanged(roof: Roof, layout: Layout) {
+  claim if roof.to_bytes() returns bytes and Roof.from_bytes(bytes, layout) returns loaded {
+    loaded.is_like(roof)
+  }
+}
+
+// So the roof that reaches a tablet keeps the promises that were made when it was packed.
+pub proof fn a_loaded_roof_is_safe(
+  masks: SkyMasks,
+  sun: SunTable,
+  allowance: Allowance,
+  layout: Layout,
+) {
+  claim every point in 0..masks.width * masks.height {
+    if pack(masks, sun, allowance) returns packed
+        and packed.to_bytes() returns bytes
+        and Roof.from_bytes(bytes, layout) returns loaded {
+      keeps_shade(loaded, masks, point) and keeps_light(loaded, masks, allowance, point)
+    }
+  } by {
+    if pack(masks, sun, allowance) returns roof
+        and roof.to_bytes() returns saved
+        and Roof.from_bytes(saved, layout) returns read_back {
+      a_saved_roof_loads_unchanged(roof, layout)
+      promises_carry_over(roof, read_back, masks, allowance, point)
+    }
+  }
+}
+
+proof fn promises_carry_over(
+  roof: Roof,
+  other: Roof,
+  masks: SkyMasks,
+  allowance: Allowance,
+  point: Int,
+) {
+  require other.is_like(roof), 0 <= point < roof.width * roof.height
+  require keeps_shade(roof, masks, point), keeps_light(roof, masks, allowance, point)
+  claim keeps_shade(other, masks, point) and keeps_light(other, masks, allowance, point)
+
+  prove other.mask(point) == roof.mask(point)
+
+  unfold keeps_shade(roof, masks, point)
+  unfold keeps_shade(other, masks, point)
+  unfold keeps_light(roof, masks, allowance, point)
+  unfold keeps_light(other, masks, allowance, point)
 }
 
 spec fn is_fair_total(

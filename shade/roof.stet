@@ -63,12 +63,7 @@ pub type Roof {
 // An index changes no answer, so it isn't compared.
 Roof is Equal {
   fn equals(self, other: Roof) -> Bool {
-    // The tests of saving compare roofs, so they're only as good as this.
-    claim if result {
-      (@width, @height) == (other.width, other.height)
-        and @sun == other.sun
-        and every point in 0..@width * @height { @mask(point) == other.mask(point) }
-    }
+    claim if result { @is_like(other) }
 
     (@width, @height) == (other.width, other.height)
       and @sun == other.sun

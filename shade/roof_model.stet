@@ -29,6 +29,13 @@ pub spec fn Roof.has_panel(self, panel: Panel) -> Bool {
     and panel.y + panel.height <= @height
 }
 
+// Whether two roofs have the same size, table and decoded masks, and so give the same answers.
+pub spec fn Roof.is_like(self, other: Roof) -> Bool {
+  (@width, @height) == (other.width, other.height)
+    and @sun == other.sun
+    and every point in 0..@width * @height { @mask(point) == other.mask(point) }
+}
+
 // A roof without its shape or its index.
 spec data Code {
   sun: SunTable,

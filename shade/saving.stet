@@ -42,7 +42,19 @@ spec fn is_sealed(bytes: [u8]) -> Bool {
   bytes.size >= 4 and bytes.load_le32(bytes.size - 4) == crc.crc32_of(0, bytes[..bytes.size - 4])
 }
 
+// Neither the writer nor the reader is proved, so this reads back what it wrote. That keeps a
+// mistake in either from giving a tablet other masks than the ones that were audited.
 pub fn Roof.to_bytes(self) -> List<u8> {
+  claim is_sealed(result)
+  claim load(result) returns loaded and loaded.is_like(self)
+
+  bytes = @write()
+  loaded = load(bytes) catch _ { panic("a saved roof can be loaded") }
+  if loaded != self { panic("a saved roof loads unchanged") }
+  bytes
+}
+
+fn Roof.write(self) -> List<u8> {
   claim is_sealed(result)
 
   var header = concat([signature, [version]])
@@ -70,6 +82,15 @@ pub fn Roof.to_bytes(self) -> List<u8> {
 // Takes time and memory in proportion to the input, whatever sizes its header gives.
 pub fn Roof.from_bytes(bytes: [u8], layout: Layout = :indexed) -> Roof fails LoadError {
   claim if succeeds { is_sealed(bytes) }
+  claim if load(bytes) returns compact { succeeds and result.is_like(compact) }
+
+  var roof = load(bytes)
+  if layout is :indexed { roof.add_index() }
+  roof
+}
+
+fn load(bytes: [u8]) -> Roof fails LoadError {
+  claim if succeeds { is_sealed(bytes) }
 
   if not bytes.starts_with(signature) { fail :not_a_roof }
   header_size = signature.size + 1
@@ -77,9 +98,7 @@ pub fn Roof.from_bytes(bytes: [u8], layout: Layout = :indexed) -> Roof fails Loa
   if end < header_size { fail :damaged }
   if bytes[signature.size] != version { fail :unknown_version(bytes[signature.size]) }
   if crc32(0, bytes[..end]) != bytes.load_le32(end) { fail :damaged }
-  var roof = read_roof(bytes[header_size..end]) catch _ { fail LoadError.damaged }
-  if layout is :indexed { roof.add_index() }
-  roof
+  read_roof(bytes[header_size..end]) catch _ { fail LoadError.damaged }
 }
 
 simd fn Roof.write_shared(self, run: Size) -> BitString {
