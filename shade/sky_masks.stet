@@ -322,6 +322,14 @@ internal fn SkyMasks.read_lights(self, sun: SunTable, band: Size, edit lights: [
 
 // Besides limiting the points, this keeps the position of every bit of every mask within a Size.
 internal fn is_possible_size(width: Int, height: Int, directions: Int) -> Bool {
+  // Other claims call this to say what's refused, so they'd all hold if it refused too much.
+  claim result
+    == (0 <= width <= 1 << 31
+      and 0 <= height <= 1 << 31
+      and width * height <= 1 << 31
+      and directions >= 1
+      and max(width * height, 1) * directions <= 1 << 48)
+
   0 <= width <= max_points
     and 0 <= height <= max_points
     and width * height <= max_points
