@@ -71,13 +71,6 @@ proof fn promises_carry_over(
   require other.is_like(roof), 0 <= point < roof.width * roof.height
   require keeps_shade(roof, masks, point), keeps_light(roof, masks, allowance, point)
   claim keeps_shade(other, masks, point) and keeps_light(other, masks, allowance, point)
-
-  prove other.mask(point) == roof.mask(point)
-
-  unfold keeps_shade(roof, masks, point)
-  unfold keeps_shade(other, masks, point)
-  unfold keeps_light(roof, masks, allowance, point)
-  unfold keeps_light(other, masks, allowance, point)
 }
 
 spec fn is_fair_total(
