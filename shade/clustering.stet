@@ -92,21 +92,26 @@ fn Search.in_tiles(self, parts: [Part], depth: Int) -> List<Cluster> {
 fn Search.judge(self, parts: [Part], size: Size, depth: Int) -> Verdict {
   tiling = @job.masks.tiling
   sample = Group.new(@gather(parts_of(tiling, points_at(tiling, parts, sample_places(size)))))
-  is_sample_cheap = @is_cheap(sample.tally)
-  if not is_sample_cheap and depth < max_free_depth {
-    (a, b) = @poles(sample)
-    (near, far) = @weights.divider(sample.tally, a, b).divide(@job.masks.tiles, parts)
+  var whole: Tally? = none
+  if @is_cheap(sample.tally) {
+    tally = @gather(parts)
+    if @job.fewest_corrections(tally) <= @mask_price {
+      representative = @job.represent(tally)
+      if representative.corrections <= @mask_price {
+        return :whole(Cluster { members: take tally.points, representative })
+      }
+    }
+
+    whole = tally
+  }
+
+  if depth < max_free_depth and @weights.poles(sample.tally, sample.order) is some((a, b)) {
+    divider = @weights.divider(sample.tally, sample.order[a], sample.order[b])
+    (near, far) = divider.divide(@job.masks.tiles, parts)
     return :halves(near, far)
   }
 
-  group = Group.new(@gather(parts))
-  if is_sample_cheap and @job.fewest_corrections(group.tally) <= @mask_price {
-    representative = @job.represent(group.tally)
-    if representative.corrections <= @mask_price {
-      return :whole(Cluster { members: take group.tally.points, representative })
-    }
-  }
-
+  group = Group.new(whole.take() else @gather(parts))
   (near, far) = @split(group, depth)
   :halves(parts_of(tiling, group.points_in(near)), parts_of(tiling, group.points_in(far)))
 }
