@@ -1,29 +1,46 @@
 # Notes
 
 ## Open questions about the spec
-- **How compact does a loaded roof have to be?** SPEC.md asks for a compact roof, and the ticket on tuning put time before memory. So `pack` returns a compact one, but `Roof.from_bytes` adds an index by default, which makes panels over 100 times faster and can be as large as the raw masks. Passing `:compact` leaves it out.
-- **Should a panel that overhangs a roof's real edge be refused?** The package only knows the grid. A roof that isn't rectangular has its outside points marked as wholly blocked, so a panel that's partly over them gets a total, with those points counted as shade. Refusing it would need an outline of the roof, as a new input and in the saved format.
-- **Is the check on saving worth its time?** `to_bytes` loads what it wrote, which adds about 4% to the benchmark day. It could go if the writer and the reader were proved.
-- **Will roofs be loaded from people who aren't trusted?** They're taken not to be. The checksum doesn't stop forgery, and there's no limit on what a file may load as: at two bits a point, its index can be 500 times its size. `:compact` leaves that out.
-- **What is the allowance measured in?** SPEC.md doesn't say. The caller chooses either a fixed amount for each month, or a share of each point's own sunlight in that month.
-- **What is a panel?** It's taken to be a rectangle on a grid of roof points. A panel of another shape, or at an angle, is given as the list of points under it.
-- **Is there one table for the whole roof?** Yes. Roof faces with different slopes get different sunlight, so each face is packed by itself.
+None.
 
 ## Rules that must always hold
 1. A direction that's blocked at a point is still blocked after packing, even one that no sunlight comes from. So sunlight is never overstated.
 2. No point loses more sunlight than the allowance, in any month.
 3. A panel's monthly totals are exactly the sums from the decoded masks of the points under it.
-4. A panel or a list of points that isn't wholly on the roof's grid is refused, and never given a partial total.
-5. A saved roof loads as the same roof, and a damaged one is refused.
+4. A panel or a list of points that isn't wholly on the roof's grid, or that covers a keep-out point, is refused, and never given a partial total.
+5. A saved roof loads as the same roof, with the same marks, and a damaged one is refused.
+6. No accepted or proposed plan has a panel off the grid, on a keep-out point, or overlapping another.
+7. A plan's totals are exactly the sums from the decoded masks under its panels.
+8. No plan that meets a proposal's rules gets more yearly sunlight than the one proposed.
 
 ## Other rules
+- The allowance is either a fixed amount for each month, or a share of each point's own sunlight in that month, as the caller chooses.
 - An allowance of 0 keeps every point's sunlight exact, but a direction that gives no sunlight in any month may still come back blocked.
 - A share of a point's sunlight is rounded down to a whole unit.
+- A roof has one table. Faces with different slopes get different sunlight, so each is packed by itself.
 - The number of shared masks isn't a setting. The packer adds one where it expects that to save memory, and never keeps more than the roof has different masks.
 - The same input gives the same roof, on any number of cores.
-- A roof may have no points, and a panel may be empty. An empty panel's totals are 0.
+- A roof may have no points, and a panel may be empty. An empty panel covers nothing and its totals are 0, but it still has to be on the grid, in a plan too.
 - A point that's listed twice in `points_total` counts twice.
-- A roof or a list of points has at most 2^31 points, so that no total can overflow. A larger roof is refused, and a longer list panics.
+- A roof or a list of points to total has at most 2^31 points, so that no total can overflow. A larger roof is refused, and a longer list panics.
 - Masks are also refused if a side is negative or over 2^31, if there are no directions, or if they have over 2^48 bits in all. A roof with no points counts as one point there.
 - Masks in bytes are refused if a padding bit is set, since their bits are then probably in the opposite order.
-- A roof that isn't rectangular goes in a grid that covers it. Mark the points outside it as wholly blocked, and they get no sunlight.
+- A loaded roof has no index unless the caller asks for one.
+- Saved files are trusted not to be forged, so there's no limit on what one may load as.
+
+Keep-out points:
+- A roof that isn't rectangular goes in a grid that covers it, with the points outside it marked as keep-out.
+- A request to mark or clear points that isn't wholly on the grid is refused and changes nothing. Marking a marked point, or clearing a clear one, is allowed.
+- Marks change no decoded mask, and count when roofs are compared.
+- A refusal for a keep-out point names the first one: by y and then x for a panel, and in the list's order for a list. Being off the grid comes first, even if that point is later in the list.
+- A roof with no marks saves the same bytes as before there were marks. One with marks takes a bit more for each point, and an older version of the package refuses it as a later version of the format.
+
+Plans:
+- A plan is refused at the first panel that's off the grid, covers a keep-out point, or shares a point with an earlier panel, tested in that order. Panels may touch.
+- The refusal names the panel, and its first keep-out point or the earliest panel that it overlaps. Panels are numbered from 0, but from 1 in a refusal's words.
+
+Proposals:
+- A row's panels have the same y, and are all turned or all upright. At least the gap lies between neighbors in a row, and between one row's bottom and the next row's top. None is needed at edges or marks.
+- No panel's yearly shading loss exceeds the limit's share of its yearly open-sky sunlight. Exactly the limit is allowed, and the loss includes what rounding took.
+- Among plans with the most yearly sunlight, the one with the fewest panels is proposed, so a panel that gets no sunlight never is. Then the first panel that differs decides: smaller y, then smaller x, then upright.
+- A side under 1, a negative count, a negative gap and a limit outside 0 to 10,000 are refused, tested in that order. A panel that's larger than the roof gives the empty plan.
