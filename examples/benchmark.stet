@@ -34,7 +34,7 @@ fn measure(points_per_meter: Int, detail: Int) {
     roof = pack(masks, sun, :basis_points(allowance))
     pack_ms = (Clock.monotonic() - start).ms()
     saved = roof.to_bytes()
-    loaded = Roof.from_bytes(saved)
+    loaded = Roof.from_bytes(saved, :indexed)
     Console.print(
       "  {F64(allowance) / 100.0}%: {roof.shared_mask_count()} shared, "
         + "{roof.correction_count()} corrections, {roof.memory_size()} bytes in memory, "

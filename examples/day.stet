@@ -48,7 +48,7 @@ fn run(folder: Path) {
   var watch = Stopwatch { last: Clock.monotonic(), spent: Stage.all.map(_ => 0s) }
   for number in 0..roofs {
     saved = pack_file("{folder}/{number}.masks", tables[number / (roofs / 2)], edit watch)
-    roof = Roof.from_bytes(saved)
+    roof = Roof.from_bytes(saved, :indexed)
     watch.charge(:load)
     dragged = drag(roof, number)
     watch.charge(:panels)

@@ -120,7 +120,7 @@ test "a point with a long run of corrections is saved and loaded" {
 
   flips = List.filled_by(before, i => i) + List.filled_by(count, i => i)
   roof = by_hand(2, 1, sun, coding, flips)
-  expect Roof.from_bytes(roof.to_bytes()) == roof
+  expect Roof.from_bytes(roof.to_bytes(), :indexed) == roof
 }
 
 // Saving works in runs of 64 masks and 1,024 points, and a number's width depends on the counts.
@@ -145,8 +145,9 @@ test "a roof is saved and loaded across its runs, however wide its numbers are" 
   expect Roof.from_bytes(roof.to_bytes(), :compact) == roof
 }
 
-test "a roof is loaded with an index, unless it's asked for without one" {
+test "a roof is loaded without an index, unless it's asked for with one" {
   bytes = small_roof(each(Layout.all)).to_bytes()
-  expect Roof.from_bytes(bytes).index is not none
+  expect Roof.from_bytes(bytes).index is none
+  expect Roof.from_bytes(bytes, :indexed).index is not none
   expect Roof.from_bytes(bytes, :compact).index is none
 }

@@ -80,7 +80,7 @@ fn Roof.write(self) -> List<u8> {
 }
 
 // Takes time and memory in proportion to the input, whatever sizes its header gives.
-pub fn Roof.from_bytes(bytes: [u8], layout: Layout = :indexed) -> Roof fails LoadError {
+pub fn Roof.from_bytes(bytes: [u8], layout: Layout = :compact) -> Roof fails LoadError {
   claim if succeeds { is_sealed(bytes) }
   claim if load(bytes) returns compact { succeeds and result.is_like(compact) }
 

@@ -10,15 +10,15 @@ fn main() {
   masks = sky.survey(10)
   packed = pack(masks, sun, :basis_points(100))
   bytes = packed.to_bytes()
-  roof = Roof.from_bytes(bytes)
+  roof = Roof.from_bytes(bytes, :indexed)
   ensure(roof == packed, "the roof loads as it was saved")
   ensure(pack(masks, sun, :basis_points(100)) == packed, "packing twice gives the same roof")
 
   // SPEC.md gives no sizes. These are a little above what was measured, to catch a regression.
   raw_size = 16_000 * 289
   ensure(roof.shared_mask_count() < 800, "there are over 20 points to a shared mask")
-  compact_size = Roof.from_bytes(bytes, :compact).memory_size()
-  ensure(compact_size * 7 < raw_size, "a compact roof takes under a seventh of the memory")
+  compact_size = Roof.from_bytes(bytes).memory_size()
+  ensure(compact_size * 7 < raw_size, "a loaded roof takes under a seventh of the memory")
   ensure(packed.memory_size() == compact_size, "a roof is compact when it's packed")
   ensure(roof.memory_size() <= compact_size + 161 * 101 * 64, "an index takes 64 bytes a corner")
   ensure(bytes.size * 9 < raw_size, "the saved roof takes under a ninth of the space")

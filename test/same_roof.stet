@@ -30,7 +30,7 @@ fn compare(masks: SkyMasks, sun: SunTable, allowance: Allowance, name: Str) {
   roof = pack(masks, sun, allowance)
   plain = plain_pack(masks, sun.rows, allowance)
   if roof.to_bytes() != plain { panic("{name} isn't packed as the plain packer packs it") }
-  if Roof.from_bytes(plain) != roof { panic("{name} doesn't load as it was saved") }
+  if Roof.from_bytes(plain, :indexed) != roof { panic("{name} doesn't load as it was saved") }
 }
 
 // Faint tables have many ties, and the brightest come close to 2^32.

@@ -12,7 +12,7 @@ test "nothing is opened, and losses stay within the allowance" (
 
 test "panel totals are the sums from the decoded masks" (recipe: Recipe, allowance: Allowance) {
   roof = pack(recipe.masks(), recipe.sun(), allowance)
-  indexed = Roof.from_bytes(roof.to_bytes())
+  indexed = Roof.from_bytes(roof.to_bytes(), :indexed)
   decoded = roof.decode()
   open_sky = SkyMasks.new(roof.width, roof.height, recipe.directions, (_, _, _) => true)
   rows = recipe.rows()

@@ -1,5 +1,5 @@
 import crc { crc32 }
-import shademask { Allowance, Panel, Roof, SkyMasks, SunTable, pack }
+import shademask { Allowance, Layout, Panel, Roof, SkyMasks, SunTable, pack }
 import ./model { Recipe, plain_total }
 import ./plain_reader { plain_read }
 
@@ -20,7 +20,7 @@ test "the format, worked by hand" {
   // corrections (1). The second changes (1) to mask 1 (1), and has one correction (0, 1), which
   // flips direction 1 (01).
   bytes = by_hand(2, 2, [0b1_0_100_011, 0b01_10_1_1])
-  roof = Roof.from_bytes(bytes)
+  roof = Roof.from_bytes(bytes, each(Layout.all))
   expect roof.decode() == SkyMasks.from_bytes(2, 1, 3, [0b011, 0b110])
   expect roof.panel_total(Panel { x: 0, y: 0, width: 2, height: 1 }) == [3 + 5; 12]
   expect roof.to_bytes() == bytes
@@ -92,7 +92,7 @@ test "a forged roof is refused, or its totals still match its masks" {
     for change in [u8(1), 2, 4, 8, 16, 32, 64, 128, 255] {
       var body = copy bytes[..bytes.size - 4]
       body[at] ^= change
-      roof = Roof.from_bytes(sealed(body)) catch :damaged { continue }
+      roof = Roof.from_bytes(sealed(body), :indexed) catch :damaged { continue }
       whole = Panel { x: 0, y: 0, width: roof.width, height: roof.height }
       expect roof.panel_total(whole) == plain_total(roof.decode(), roof.sun.rows, whole)
       loaded += 1
@@ -117,7 +117,7 @@ fn expect_plain_reading(bytes: [u8]) {
     return
   }
 
-  roof = Roof.from_bytes(bytes)
+  roof = Roof.from_bytes(bytes, :indexed)
   expect (roof.width, roof.height) == (plain.width, plain.height) and roof.sun.rows == plain.rows
   for point, mask in plain.masks {
     expect roof.mask_at(point % roof.width, point / roof.width) == mask
