@@ -4,6 +4,7 @@ pub module
 
 import ./shade/allowance as allowances
 import ./shade/packing
+import ./shade/panel
 import ./shade/promises { keeps_light, keeps_shade }
 import ./shade/roof
 import ./shade/sky_masks
@@ -25,7 +26,7 @@ pub type BasisPoints = allowances.BasisPoints
 pub type DirectionsDiffer = packing.DirectionsDiffer
 
 pub type Roof = roof.Roof
-pub type Panel = roof.Panel
+pub type Panel = panel.Panel
 pub type Layout = roof.Layout
 pub type LoadError = roof.LoadError
 

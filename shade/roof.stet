@@ -10,14 +10,12 @@ import ./bit_string { BitString, BitWriter, FieldWidth, field, fields, start_of 
 import ./bits { as_bools, bits_to_choose, first_bits, flip_bit, has_bit, is_set, words_for }
 import ./grid as grids { Grid }
 import ./packed_numbers { Number, PackedNumbers }
+import ./panel as panels { Panel }
 import ./running_totals { RunningTotals }
 import ./sky_masks { MaskList, OffRoof, Point, SkyMasks, is_possible_size, max_points, point_index }
 import ./sun as sunlight {
   MonthlyLight, MonthlyTotals, SunTable, add_to_light, add_to_totals, is_wrapped, max_light, months,
 }
-
-// A rectangle of roof points, from (x, y) up to but not including (x + width, y + height).
-pub data Panel { x: Int, y: Int, width: Int, height: Int }
 
 // An indexed roof takes 64 more bytes for each point, and reads a panel's total in a few steps. A
 // compact one adds up the points under the panel.
@@ -404,13 +402,6 @@ pub fn Roof.memory_size(self) -> Size {
     + @starts.memory_size()
     + @corrections.memory_size()
     + (@index?.memory_size() else 0)
-}
-
-fn Panel.fits(self, roof_width: Size, roof_height: Size) -> Bool {
-  0 <= @x <= roof_width
-    and 0 <= @y <= roof_height
-    and 0 <= @width <= roof_width - @x
-    and 0 <= @height <= roof_height - @y
 }
 
 // Adds the sunlight at the points first..end. Their corrections lie side by side, so one loop
