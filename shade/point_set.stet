@@ -3,7 +3,7 @@
 import masks
 import ./bits { first_bits, is_set, words_for }
 import ./panel as panels { Panel }
-import ./sky_masks { Point, max_points }
+import ./sky_masks { OffRoof, Point, max_points }
 
 pub type PointSet {
   pub readonly width: Size,
@@ -89,6 +89,47 @@ pub fn PointSet.put(edit self, panel: Panel, is_member: Bool) {
   }
 
   drop_last_zeros(edit @words)
+}
+
+// Adds some points, or removes them. If one is off the grid, nothing changes.
+pub fn PointSet.put_points(edit self, points: [Point], is_member: Bool) fails OffRoof {
+  claim succeeds == every point in points { 0 <= point.x < @width and 0 <= point.y < @height }
+  claim @width == old @width and @height == old @height
+  claim every y in 0..@height {
+    every x in 0..@width {
+      @has(x, y)
+        == if succeeds and points.has(Point { x, y }) { is_member } else { (old self).has(x, y) }
+    }
+  }
+
+  if not points.all(point => 0 <= point.x < @width and 0 <= point.y < @height) { fail OffRoof {} }
+  for point in points {
+    @put(Panel { x: point.x, y: point.y, width: 1, height: 1 }, is_member)
+  }
+}
+
+// Returns a bit for each point, row by row and lowest first, padded with zeros to a whole byte.
+pub fn PointSet.to_bytes(self) -> List<u8> {
+  var bytes = List<u8>()
+  for word in @words { bytes.put_le64(word) }
+  size = (@width * @height).ceil_div(8)
+  bytes.grow_to(size, 0)
+  bytes.truncate(size)
+  bytes
+}
+
+// Returns none if a padding bit is set.
+pub fn PointSet.from_bytes(width: Size, height: Size, bytes: [u8]) -> PointSet? {
+  proved require width * height <= max_points
+  require bytes.size == (width * height).ceil_div(8)
+  claim if result is some(set) { set.width == width and set.height == height }
+
+  used = width * height % 8
+  if used > 0 and bytes[bytes.size - 1] >> used != 0 { return none }
+  var words = List.filled(bytes.size.ceil_div(8), u64(0))
+  for i, byte in bytes { words[i / 8] |= u64(byte) << (i % 8 * 8) }
+  drop_last_zeros(edit words)
+  PointSet { width, height, words }
 }
 
 pub fn PointSet.memory_size(self) -> Size { @words.size * 8 }

@@ -3,7 +3,7 @@
 // masks' sunlight, plus or minus a row of the table for each correction. An index has those sums
 // worked out ahead.
 
-part roof_model, saving, proofs/assembling, proofs/reading
+part marks, roof_model, saving, proofs/assembling, proofs/reading
 
 import parallel
 import ./bit_string { BitString, BitWriter, FieldWidth, field, fields, start_of }
@@ -11,6 +11,7 @@ import ./bits { as_bools, bits_to_choose, first_bits, flip_bit, has_bit, is_set,
 import ./grid as grids { Grid }
 import ./packed_numbers { Number, PackedNumbers }
 import ./panel as panels { Panel }
+import ./point_set { PointSet }
 import ./running_totals { RunningTotals }
 import ./sky_masks { MaskList, OffRoof, Point, SkyMasks, is_possible_size, max_points, point_index }
 import ./sun as sunlight {
@@ -52,7 +53,11 @@ pub type Roof {
   // Each is twice its direction, plus 1 if it blocks that direction and 0 if it opens it.
   corrections: PackedNumbers,
   index: RunningTotals? = none,
+
+  // The keep-out points.
+  internal readonly marks: PointSet,
 }
+  claim @marks.width == @width and @marks.height == @height
   claim @choices.size == @width * @height <= max_points
   claim @starts.size == @choices.size + 1 and @starts.number(@choices.size) == @corrections.size
   claim @code().is_valid()
@@ -69,6 +74,7 @@ Roof is Equal {
       and @choices == other.choices
       and @starts == other.starts
       and @corrections == other.corrections
+      and @marks == other.marks
   }
 }
 
@@ -112,6 +118,7 @@ internal inline fn Roof.assemble(
     choices,
     starts,
     corrections,
+    marks: PointSet.new(width, height),
   }
 }
 
@@ -262,8 +269,7 @@ inline fn light_run(sun: SunTable, shared: [u64], first: Size, edit run: [Monthl
 
 // Makes a compact roof an indexed one.
 pub fn Roof.add_index(edit self) {
-  claim @width == old @width and @height == old @height and @sun == old @sun
-  claim every point in 0..@width * @height { @mask(point) == (old self).mask(point) }
+  claim @is_like(old self)
 
   if @index is not none or @choices.size == 0 { return }
   spec grid = @code().grid(@width, @height)
@@ -394,7 +400,7 @@ pub fn Roof.shared_mask_count(self) -> Size { @shared_light.size }
 
 pub fn Roof.correction_count(self) -> Size { @corrections.size }
 
-// Returns the bytes that the roof's lists take in memory, including its sunlight table and index.
+// Returns the bytes that the roof's lists take in memory, including its table, index and marks.
 pub fn Roof.memory_size(self) -> Size {
   (@sun.directions() + @shared_light.size) * months * 4
     + @shared.size * 8
@@ -402,6 +408,7 @@ pub fn Roof.memory_size(self) -> Size {
     + @starts.memory_size()
     + @corrections.memory_size()
     + (@index?.memory_size() else 0)
+    + @marks.memory_size()
 }
 
 // Adds the sunlight at the points first..end. Their corrections lie side by side, so one loop

@@ -29,8 +29,19 @@ pub spec fn Roof.has_panel(self, panel: Panel) -> Bool {
     and panel.y + panel.height <= @height
 }
 
-// Whether two roofs have the same size, table and decoded masks, and so give the same answers.
+pub spec fn Roof.has_point(self, x: Int, y: Int) -> Bool { 0 <= x < @width and 0 <= y < @height }
+
+pub spec fn Roof.has_points(self, points: [Point]) -> Bool {
+  every point in points { @has_point(point.x, point.y) }
+}
+
+// Whether two roofs have the same masks and marks, and so give the same answers.
 pub spec fn Roof.is_like(self, other: Roof) -> Bool {
+  @has_masks_of(other) and @marks == other.marks
+}
+
+// Whether two roofs have the same size, table and decoded masks.
+pub spec fn Roof.has_masks_of(self, other: Roof) -> Bool {
   (@width, @height) == (other.width, other.height)
     and @sun == other.sun
     and every point in 0..@width * @height { @mask(point) == other.mask(point) }

@@ -1,9 +1,10 @@
 // A roof as bytes, to store or to send to a tablet. The sunlight table is saved with it, since the
 // allowance only holds for the table that the roof was packed with.
 //
-//   4 bytes   "SHM" and the version, 1
+//   4 bytes   "SHM" and the version, which is 2 if the roof has keep-out points and 1 if not
 //   LEB128    the width, the height, the number of directions and the number of shared masks
 //   LEB128    each direction's sunlight in each of the 12 months
+//   bytes     in version 2, a bit for each point, row by row, which is 1 if it's keep-out
 //   bits      each shared mask, with a bit for each direction
 //   bits      for each point, row by row:
 //               0 if it uses the same shared mask as the point before (or mask 0, for the first
@@ -12,8 +13,9 @@
 //               the direction that each correction flips, in rising order
 //   4 bytes   the CRC-32 of all that comes before, lowest byte first
 //
-// Bits go lowest first, and are padded with zeros to a whole byte before the CRC. A mask's number
-// or a direction takes as many bits as the highest possible one needs.
+// Bits go lowest first, and are padded with zeros to a whole byte after the keep-out points and
+// before the CRC. A mask's number or a direction takes as many bits as the highest possible one
+// needs.
 
 part of roof
 
@@ -23,7 +25,8 @@ import leb128
 import cursor/low_bits { peek_at }
 
 const signature = "SHM"
-const version: u8 = 1
+const plain_version: u8 = 1
+const marked_version: u8 = 2
 
 pub type LoadError = not_a_roof | unknown_version(u8) | damaged
 
@@ -57,6 +60,7 @@ pub fn Roof.to_bytes(self) -> List<u8> {
 fn Roof.write(self) -> List<u8> {
   claim is_sealed(result)
 
+  version = if @marks.is_empty() { plain_version } else { marked_version }
   var header = concat([signature, [version]])
   for number in [@width, @height, @sun.directions(), @shared_mask_count()] {
     leb128.put(edit header, u64(number))
@@ -65,6 +69,8 @@ fn Roof.write(self) -> List<u8> {
   for row in @sun.rows {
     for light in row { leb128.put(edit header, light) }
   }
+
+  if version == marked_version { header.extend(@marks.to_bytes()) }
 
   mask_runs = @shared_mask_count().ceil_div(run_of_masks)
   parts = parallel.filled_by(mask_runs + @choices.size.ceil_div(run_of_points), run => {
@@ -96,9 +102,10 @@ fn load(bytes: [u8]) -> Roof fails LoadError {
   header_size = signature.size + 1
   end = bytes.size - 4
   if end < header_size { fail :damaged }
-  if bytes[signature.size] != version { fail :unknown_version(bytes[signature.size]) }
+  version = bytes[signature.size]
+  if version != plain_version and version != marked_version { fail :unknown_version(version) }
   if crc32(0, bytes[..end]) != bytes.load_le32(end) { fail :damaged }
-  read_roof(bytes[header_size..end]) catch _ { fail LoadError.damaged }
+  read_roof(bytes[header_size..end], version) catch _ { fail LoadError.damaged }
 }
 
 simd fn Roof.write_shared(self, run: Size) -> BitString {
@@ -148,7 +155,7 @@ simd fn Roof.write_points(self, run: Size) -> BitString {
 }
 
 // No list is made until the input is known to be long enough to fill it.
-simd fn read_roof(bytes: [u8]) -> Roof {
+simd fn read_roof(bytes: [u8], version: u8) -> Roof {
   var header = cursor.new(bytes)
   width = header.varint_size()
   height = header.varint_size()
@@ -163,8 +170,16 @@ simd fn read_roof(bytes: [u8]) -> Roof {
     rows.push(row)
   }
 
+  points = width * height
+  var marks = PointSet.new(width, height)
+  if version == marked_version {
+    marks = PointSet.from_bytes(width, height, header.bytes(points.ceil_div(8)))
+      else fail LoadError.damaged
+    if marks.is_empty() { fail LoadError.damaged }
+  }
+
   // A point takes at least two bits.
-  (bits, points) = (header.rest, width * height)
+  bits = header.rest
   if shared_count > bits.size * 8 / directions or points > bits.size * 4 { fail LoadError.damaged }
   outline = read_outline(bits, shared_count, directions, points)
   coding = Coding {
@@ -174,9 +189,12 @@ simd fn read_roof(bytes: [u8]) -> Roof {
   }
 
   direction_bits = bits_to_choose(directions)
-  Roof.assemble(width, height, SunTable.new(rows), coding, (point, k) => {
+  var roof = Roof.assemble(width, height, SunTable.new(rows), coding, (point, k) => {
     Int(peek_at(bits, outline.positions[point] + k * direction_bits) & first_bits(direction_bits))
   })
+
+  roof.marks = marks
+  roof
 }
 
 inline fn read_shared(bits: [u8], count: Size, directions: Size) -> List<u64> {

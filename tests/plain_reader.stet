@@ -6,19 +6,25 @@ import cursor
 import shademask { MonthlyLight }
 import cursor/low_bits
 
-pub data PlainRoof { width: Int, height: Int, rows: List<MonthlyLight>, masks: List<List<Bool>> }
+pub data PlainRoof {
+  width: Int,
+  height: Int,
+  rows: List<MonthlyLight>,
+  masks: List<List<Bool>>,
+  marks: List<Bool>,
+}
 
 data Refused {}
 
 // Returns none if the bytes aren't a saved roof.
 pub fn plain_read(bytes: [u8]) -> PlainRoof? {
   end = bytes.size - 4
-  if end < 4 or bytes[..4] != concat(["SHM", [1]]) { return none }
+  if end < 4 or bytes[..3] != "SHM" or bytes[3] is not (1 | 2) { return none }
   if crc32(0, bytes[..end]) != bytes.load_le32(end) { return none }
-  read_body(bytes[4..end]) catch _ { return none }
+  read_body(bytes[4..end], has_marks: bytes[3] == 2) catch _ { return none }
 }
 
-fn read_body(body: [u8]) -> PlainRoof {
+fn read_body(body: [u8], has_marks: Bool) -> PlainRoof {
   var header = cursor.new(body)
   (width, height) = (header.varint_size(), header.varint_size())
   (directions, shared_count) = (header.varint_size(), header.varint_size())
@@ -32,7 +38,13 @@ fn read_body(body: [u8]) -> PlainRoof {
 
   for month in 0..12 { insist(rows.sum(row => Int(row[month])) < 1 << 32) }
 
-  var bits = low_bits.reader(header.rest), shared = List<List<Bool>>()
+  var bits = low_bits.reader(header.rest), marks = List<Bool>()
+  if has_marks {
+    for _ in 0..width * height { marks.push(bits.unsigned(1) == 1) }
+    insist(bits.align() == 0 and marks.has(true))
+  }
+
+  var shared = List<List<Bool>>()
   for _ in 0..shared_count {
     var mask = List<Bool>()
     for _ in 0..directions { mask.push(bits.unsigned(1) == 1) }
@@ -58,7 +70,8 @@ fn read_body(body: [u8]) -> PlainRoof {
   }
 
   insist(bits.align() == 0 and bits.remaining() == 0)
-  PlainRoof { width, height, rows, masks }
+  marks.grow_to(masks.size, false)
+  PlainRoof { width, height, rows, masks, marks }
 }
 
 // Reads as many bits as the last of `count` things needs.

@@ -10,9 +10,15 @@ fn by_hand(width: u8, shared_count: u8, bits: [u8]) -> List<u8> {
   sealed(concat(["SHM", [1, width, 1, 3, shared_count], [1; 12], [2; 12], [3; 12], bits]))
 }
 
-fn speckled_roof() -> Roof {
+fn speckled_roof(has_marks: Bool) -> Roof {
   masks = SkyMasks.new(4, 3, 9, (x, y, direction) => (x + 3 * y + direction) % 7 != 0)
-  pack(masks, SunTable.new(List.filled_by(9, i => [u32(20 * i); 12])), :basis_points(300))
+  var roof =
+    pack(masks, SunTable.new(List.filled_by(9, i => [u32(20 * i); 12])), :basis_points(300))
+  if has_marks {
+    roof.mark_rectangle(Panel { x: 1, y: 2, width: 1, height: 1 })
+  }
+
+  roof
 }
 
 test "the format, worked by hand" {
@@ -26,13 +32,28 @@ test "the format, worked by hand" {
   expect roof.to_bytes() == bytes
 }
 
+// The same two points, with a byte of marks.
+fn marked_by_hand(marks: u8) -> List<u8> {
+  header = concat(["SHM", [2, 2, 1, 3, 2], [1; 12], [2; 12], [3; 12]])
+  sealed(header + [marks, 0b1_0_100_011, 0b01_10_1_1])
+}
+
+test "the format with marks, worked by hand" {
+  var roof = Roof.from_bytes(by_hand(2, 2, [0b1_0_100_011, 0b01_10_1_1]))
+  expect not roof.is_marked(0, 0) and not roof.is_marked(1, 0)
+  roof.mark_rectangle(Panel { x: 1, y: 0, width: 1, height: 1 })
+  expect roof.to_bytes() == marked_by_hand(0b10) and Roof.from_bytes(marked_by_hand(0b10)) == roof
+  expect Roof.from_bytes(marked_by_hand(0b110)) fails :damaged  // Padding that's set
+  expect Roof.from_bytes(marked_by_hand(0)) fails :damaged      // No marks, which is version 1
+}
+
 test "a saved roof loads as the same roof" (recipe: Recipe, allowance: Allowance) {
   roof = pack(recipe.masks(), recipe.sun(), allowance)
   expect Roof.from_bytes(roof.to_bytes()) == roof
 }
 
 test "a roof with one bit flipped, cut short or added to is refused" {
-  bytes = speckled_roof().to_bytes()
+  bytes = speckled_roof(has_marks: each(false, true)).to_bytes()
   for at in 4..bytes.size {
     expect Roof.from_bytes(bytes[..at]) fails :damaged
     for bit in 0..8 {
@@ -48,7 +69,7 @@ test "a roof with one bit flipped, cut short or added to is refused" {
 test "other files and later versions are told apart from damage" {
   expect Roof.from_bytes([]) fails :not_a_roof
   expect Roof.from_bytes("a list of roofs") fails :not_a_roof
-  expect Roof.from_bytes(sealed(concat(["SHM", [2, 0, 0]]))) fails :unknown_version(2)
+  expect Roof.from_bytes(sealed(concat(["SHM", [3, 0, 0]]))) fails :unknown_version(3)
   expect Roof.from_bytes(sealed(concat(["SHM", [0, 0, 0]]))) fails :unknown_version(0)
   expect Roof.from_bytes(sealed("SHM")) fails :damaged
 }
@@ -67,6 +88,7 @@ test "impossible contents are refused even with a good checksum" {
 test "a header can't ask for more than the input holds" {
   billion: [u8; 5] = [0x80, 0x80, 0x80, 0x80, 0x04]
   expect Roof.from_bytes(sealed(concat(["SHM", [1], billion, [1, 1, 1], [0; 13]]))) fails :damaged
+  expect Roof.from_bytes(sealed(concat(["SHM", [2], billion, [1, 1, 1], [1; 13]]))) fails :damaged
   expect Roof.from_bytes(sealed(concat(["SHM", [1, 1, 1], billion, [1], [0; 13]]))) fails :damaged
   expect Roof.from_bytes(sealed(concat(["SHM", [1, 1, 1, 1], billion, [0; 13]]))) fails :damaged
 }
@@ -86,7 +108,7 @@ test "a header's numbers have to be in range" {
 
 // The checksum stops random damage before the reader sees it, so this mends the checksum.
 test "a forged roof is refused, or its totals still match its masks" {
-  bytes = speckled_roof().to_bytes()
+  bytes = speckled_roof(has_marks: false).to_bytes()
   var loaded = 0
   for at in 4..bytes.size - 4 {
     for change in [u8(1), 2, 4, 8, 16, 32, 64, 128, 255] {
@@ -121,6 +143,7 @@ fn expect_plain_reading(bytes: [u8]) {
   expect (roof.width, roof.height) == (plain.width, plain.height) and roof.sun.rows == plain.rows
   for point, mask in plain.masks {
     expect roof.mask_at(point % roof.width, point / roof.width) == mask
+    expect roof.is_marked(point % roof.width, point / roof.width) == plain.marks[point]
   }
 }
 
@@ -131,7 +154,7 @@ test "a saved roof is read as the plain reader reads it" (recipe: Recipe, allowa
 }
 
 test "so is one that's changed, cut short or added to, with its checksum mended" {
-  bytes = speckled_roof().to_bytes()
+  bytes = speckled_roof(has_marks: each(false, true)).to_bytes()
   body = bytes[..bytes.size - 4]
   for at in 0..body.size {
     expect_plain_reading(sealed(body[..at]))

@@ -1,0 +1,87 @@
+import random
+import shademask { Layout, OffRoof, Panel, Point, Roof, pack }
+import ./drawing { at, drawn, panel }
+import ./model { Recipe }
+
+fn marked_points(roof: Roof) -> List<Point> {
+  List
+    .filled_by(roof.width * roof.height, i => at(i % roof.width, i / roof.width))
+    .filter(point => roof.is_marked(point.x, point.y))
+}
+
+fn open_roof() -> Roof { drawn("15 15 15 15 / 15 15 15 15") }
+
+fn chimney_roof() -> Roof {
+  var roof = open_roof()
+  roof.mark_points([at(2, 1), at(1, 1), at(2, 1)])
+  roof
+}
+
+test "points are marked and cleared by list and by rectangle" {
+  var roof = chimney_roof()
+  expect marked_points(roof) == [at(1, 1), at(2, 1)]
+  roof.mark_rectangle(panel(2, 0, 2, 2))
+  expect marked_points(roof) == [at(2, 0), at(3, 0), at(1, 1), at(2, 1), at(3, 1)]
+  roof.clear_points([at(3, 0), at(0, 0)])
+  roof.clear_rectangle(panel(0, 1, 3, 1))
+  expect marked_points(roof) == [at(2, 0), at(3, 1)]
+}
+
+test "marks change no mask" {
+  expect chimney_roof().mask_at(1, 1) == [true; 4]
+  expect chimney_roof().decode() == open_roof().decode()
+}
+
+test "a request that isn't wholly on the grid is refused, and changes nothing" {
+  var roof = chimney_roof()
+  for area in [
+    panel(3, 0, 2, 1),
+    panel(1, 1, 1, 2),
+    panel(2, 1, -1, 1),
+    panel(1, 1, Int.max_value(), 1),
+  ] {
+    expect roof.mark_rectangle(area) fails OffRoof {}
+    expect roof.clear_rectangle(area) fails OffRoof {}
+  }
+
+  for outside in [at(4, 0), at(0, 2), at(-1, 1), at(0, Int.min_value())] {
+    expect roof.mark_points([at(3, 0), outside]) fails OffRoof {}
+    expect roof.clear_points([at(1, 1), outside]) fails OffRoof {}
+    expect roof.is_marked(outside.x, outside.y) fails OffRoof {}
+  }
+
+  expect not roof.is_marked(3, 0) and roof == chimney_roof()
+}
+
+test "marks are saved and compared, and leave nothing behind when they're cleared" {
+  var roof = Roof.from_bytes(chimney_roof().to_bytes())
+  expect roof.memory_size() == chimney_roof().memory_size()
+  if each(false, true) { roof.add_index() }
+  expect roof == chimney_roof() and roof != open_roof()
+  expect marked_points(roof) == [at(1, 1), at(2, 1)]
+
+  roof.clear_rectangle(panel(0, 0, 4, 2))
+  expect roof.panel_total(panel(0, 0, 4, 2)) == [120; 12]
+  expect roof == open_roof() and roof.to_bytes() == open_roof().to_bytes()
+}
+
+test "marking nothing leaves a roof as it was" {
+  var roof = open_roof()
+  roof.mark_rectangle(each(panel(1, 1, 0, 1), panel(1, 1, 1, 0)))
+  roof.mark_points([])
+  expect roof == open_roof() and roof.to_bytes() == open_roof().to_bytes()
+}
+
+test "any marks are saved in a bit a point" (recipe: Recipe, layout: Layout) {
+  var roof = pack(recipe.masks(), recipe.sun(), :basis_points(100)), rng = random.new(recipe.seed)
+  (plain, count) = (roof.to_bytes(), roof.width * roof.height)
+  points = List
+    .filled_by(count, i => at(i % roof.width, i / roof.width))
+    .filter(_ => rng.chance(recipe.noise.chance))
+  roof.mark_points(points.reversed())
+  loaded = Roof.from_bytes(roof.to_bytes(), layout)
+  expect loaded == roof and marked_points(loaded) == points
+  expect roof.to_bytes().size <= plain.size + count.ceil_div(8)
+  roof.clear_points(points)
+  expect roof.to_bytes() == plain
+}
