@@ -27,6 +27,7 @@ pub type DirectionsDiffer = packing.DirectionsDiffer
 
 pub type Roof = roof.Roof
 pub type Panel = panel.Panel
+pub type OnKeepOut = roof.OnKeepOut
 pub type Layout = roof.Layout
 pub type LoadError = roof.LoadError
 

@@ -2,6 +2,15 @@
 
 part of roof
 
+// A total was asked for that would cover this keep-out point.
+pub data OnKeepOut { point: Point }
+
+OnKeepOut is Shown {
+  fn text(self) -> Text {
+    "that place covers the keep-out point ({@point.x}, {@point.y})"
+  }
+}
+
 // Returns whether a point is marked as keep-out.
 pub fn Roof.is_marked(self, x: Int, y: Int) -> Bool fails OffRoof {
   claim succeeds == @has_point(x, y)

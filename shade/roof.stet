@@ -286,8 +286,10 @@ fn Roof.row_lights(self, y: Size) -> List<MonthlyLight> {
 }
 
 // Returns the sunlight that reaches the points under a panel.
-pub simd fn Roof.panel_total(self, panel: Panel) -> MonthlyTotals fails OffRoof {
-  claim succeeds == @has_panel(panel)
+pub simd fn Roof.panel_total(self, panel: Panel) -> MonthlyTotals fails OffRoof | OnKeepOut {
+  claim succeeds == @has_room_for(panel)
+  claim (fails OffRoof {}) == not @has_panel(panel)
+  claim if fails OnKeepOut { point } { @marks.is_first_under(panel, point) }
   claim if succeeds {
     every month in 0..months { result[month] == @panel_light(panel, month) }
   }
@@ -296,6 +298,7 @@ pub simd fn Roof.panel_total(self, panel: Panel) -> MonthlyTotals fails OffRoof 
   claim never allocates
 
   if not panel.fits(@width, @height) { fail OffRoof {} }
+  if @marks.first_under(panel) is some(point) { fail OnKeepOut { point } }
   if @index is some(index) {
     proof grid_has_panel(self, panel)
     return index.rectangle(panel.x, panel.y, panel.width, panel.height)
@@ -322,8 +325,10 @@ pub simd fn Roof.panel_total(self, panel: Panel) -> MonthlyTotals fails OffRoof 
 }
 
 // Returns the sunlight that shade keeps from the points under a panel.
-pub fn Roof.panel_shading_loss(self, panel: Panel) -> MonthlyTotals fails OffRoof {
-  claim succeeds == @has_panel(panel)
+pub fn Roof.panel_shading_loss(self, panel: Panel) -> MonthlyTotals fails OffRoof | OnKeepOut {
+  claim succeeds == @has_room_for(panel)
+  claim (fails OffRoof {}) == not @has_panel(panel)
+  claim if fails OnKeepOut { point } { @marks.is_first_under(panel, point) }
   claim if succeeds {
     every month in 0..months {
       result[month]
@@ -344,9 +349,34 @@ pub fn Roof.panel_shading_loss(self, panel: Panel) -> MonthlyTotals fails OffRoo
 
 // Returns the sunlight that reaches some points, such as those under a panel at an angle. A point
 // that's listed twice counts twice.
-pub simd fn Roof.points_total(self, points: [Point]) -> MonthlyTotals fails OffRoof {
+pub fn Roof.points_total(self, points: [Point]) -> MonthlyTotals fails OffRoof | OnKeepOut {
   require points.size <= max_points
-  claim succeeds == every point in points { 0 <= point.x < @width and 0 <= point.y < @height }
+  claim succeeds
+    == (@has_points(points) and every point in points { not @marks.has(point.x, point.y) })
+  claim (fails OffRoof {}) == not @has_points(points)
+  claim if fails OnKeepOut { point } {
+    points.first_where(each => @marks.has(each.x, each.y)) == point
+  }
+
+  claim if succeeds {
+    every month in 0..months { result[month] == @points_light(points, month) }
+  }
+
+  claim never panics
+
+  // This comes first, since it refuses a point that's off the roof wherever it is in the list.
+  totals = @sum_points(points)
+  if @marks.is_empty() { return totals }
+  for point in points {
+    if @marks.contains(point) { fail OnKeepOut { point } }
+  }
+
+  totals
+}
+
+simd fn Roof.sum_points(self, points: [Point]) -> MonthlyTotals fails OffRoof {
+  proved require points.size <= max_points
+  claim succeeds == @has_points(points)
   claim if succeeds {
     every month in 0..months { result[month] == @points_light(points, month) }
   }

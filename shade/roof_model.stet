@@ -29,6 +29,11 @@ pub spec fn Roof.has_panel(self, panel: Panel) -> Bool {
     and panel.y + panel.height <= @height
 }
 
+// Whether a panel is on the grid, and covers no keep-out point.
+pub spec fn Roof.has_room_for(self, panel: Panel) -> Bool {
+  @has_panel(panel) and @marks.has_none_under(panel)
+}
+
 pub spec fn Roof.has_point(self, x: Int, y: Int) -> Bool { 0 <= x < @width and 0 <= y < @height }
 
 pub spec fn Roof.has_points(self, points: [Point]) -> Bool {

@@ -57,7 +57,9 @@ test "nor does any other call on one, whichever way it's long" {
   answers = tasks.isolated(a_moment, () => {
     masks = SkyMasks.new(width, height, 1, (_, _, _) => true)
     saved = pack(masks, SunTable.new([[1; 12]]), :basis_points(0)).to_bytes()
-    roof = Roof.from_bytes(saved, layout)
+    var roof = Roof.from_bytes(saved, layout)
+    roof.mark_rectangle(whole)
+    roof.clear_rectangle(whole)
     totals = [roof.panel_total(whole), roof.panel_shading_loss(whole), roof.points_total([])]
     (totals, roof.decode() == masks)
   })

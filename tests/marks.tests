@@ -1,7 +1,7 @@
 import random
-import shademask { Layout, OffRoof, Panel, Point, Roof, pack }
+import shademask { Layout, OffRoof, OnKeepOut, Point, Roof, pack }
 import ./drawing { at, drawn, panel }
-import ./model { Recipe }
+import ./model { Recipe, plain_total }
 
 fn marked_points(roof: Roof) -> List<Point> {
   List
@@ -84,4 +84,52 @@ test "any marks are saved in a bit a point" (recipe: Recipe, layout: Layout) {
   expect roof.to_bytes().size <= plain.size + count.ceil_div(8)
   roof.clear_points(points)
   expect roof.to_bytes() == plain
+}
+
+test "a total that covers a keep-out point is refused, and names the first" {
+  roof = each(
+    chimney_roof(),
+    Roof.from_bytes(chimney_roof().to_bytes()),
+    Roof.from_bytes(chimney_roof().to_bytes(), :indexed),
+  )
+
+  expect roof.panel_total(panel(0, 0, 4, 1)) == [60; 12]
+  expect roof.panel_total(panel(0, 0, 4, 2)) fails OnKeepOut { point: Point { x: 1, y: 1 } }
+  expect roof.panel_shading_loss(panel(0, 0, 4, 2)) fails OnKeepOut { point: Point { x: 1, y: 1 } }
+  expect roof.points_total([at(0, 0), at(2, 1), at(1, 1)]) fails OnKeepOut {
+    point: Point { x: 2, y: 1 },
+  }
+
+  expect roof.points_total([at(0, 1), at(3, 1)]) == [30; 12]
+  expect roof.panel_total(panel(1, 1, 0, 1)) == [0; 12]
+  expect roof.mask_at(1, 1) == [true; 4]
+
+  // Being off the grid comes first.
+  expect roof.panel_total(panel(1, 1, 4, 1)) fails OffRoof {}
+  expect roof.panel_shading_loss(panel(1, 1, 4, 1)) fails OffRoof {}
+  expect roof.points_total([at(1, 1), at(4, 1)]) fails OffRoof {}
+}
+
+test "a panel on a marked roof is refused at its first mark, or gets its total" (
+  recipe: Recipe,
+  layout: Layout,
+) {
+  var roof = pack(recipe.masks(), recipe.sun(), :basis_points(100)), rng = random.new(recipe.seed)
+  if layout is :indexed { roof.add_index() }
+  marks = List
+    .filled_by(roof.width * roof.height, i => at(i % roof.width, i / roof.width))
+    .filter(_ => rng.chance(0.1))
+  roof.mark_points(marks)
+  for _ in 0..8 {
+    (x, y) = (rng.between(0, roof.width), rng.between(0, roof.height))
+    (width, height) = (rng.between(0, roof.width - x), rng.between(0, roof.height - y))
+    area = panel(x, y, width, height)
+    first = marks.first_where(mark => x <= mark.x < x + width and y <= mark.y < y + height)
+    total = roof.panel_total(area) catch OnKeepOut(refusal) {
+      expect first == refusal.point
+      continue
+    }
+
+    expect first is none and total == plain_total(roof.decode(), recipe.rows(), area)
+  }
 }

@@ -1,6 +1,7 @@
 // A refusal's words have to point to what's really wrong.
 
-import shademask { SkyMasks, SunTable }
+import shademask { OnKeepOut, SkyMasks, SunTable }
+import ./drawing { at }
 
 const month_names: List<Text> = [
   "January", "February", "March", "April", "May", "June", "July", "August", "September", "October",
@@ -37,3 +38,5 @@ test "a refusal of masks names the limit or the place" {
 
   expect masks_refusal(width, height, directions, bytes) is some(text) and text.contains(words)
 }
+
+expect "{OnKeepOut { point: at(3, 1) }}" == "that place covers the keep-out point (3, 1)"
