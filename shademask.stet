@@ -31,6 +31,9 @@ pub type OnKeepOut = roof.OnKeepOut
 pub type Layout = roof.Layout
 pub type LoadError = roof.LoadError
 
+pub type BadPlan = roof.BadPlan
+pub type PanelFault = roof.PanelFault
+
 // Packs a roof's masks. No blocked direction is opened, and no point loses more than the allowance
 // in any month. The same input gives the same roof on any number of cores.
 pub fn pack(masks: SkyMasks, sun: SunTable, allowance: Allowance) -> Roof fails DirectionsDiffer {

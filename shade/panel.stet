@@ -7,6 +7,19 @@ pub spec fn Panel.covers(self, x: Int, y: Int) -> Bool {
   @x <= x < @x + @width and @y <= y < @y + @height
 }
 
+// Whether two panels cover the same point. Those that only touch don't, and nor does an empty one.
+pub spec fn Panel.shares_a_point(self, other: Panel) -> Bool {
+  max(@x, other.x) < min(@x + @width, other.x + other.width)
+    and max(@y, other.y) < min(@y + @height, other.y + other.height)
+}
+
+internal fn Panel.overlaps(self, other: Panel) -> Bool {
+  claim result == @shares_a_point(other)
+
+  (x, y) = (max(@x, other.x), max(@y, other.y))
+  x < @x + @width and x < other.x + other.width and y < @y + @height and y < other.y + other.height
+}
+
 internal fn Panel.fits(self, roof_width: Size, roof_height: Size) -> Bool {
   0 <= @x <= roof_width
     and 0 <= @y <= roof_height

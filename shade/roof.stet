@@ -3,7 +3,7 @@
 // masks' sunlight, plus or minus a row of the table for each correction. An index has those sums
 // worked out ahead.
 
-part marks, roof_model, saving, proofs/assembling, proofs/reading
+part marks, plans, roof_model, saving, proofs/assembling, proofs/reading
 
 import parallel
 import ./bit_string { BitString, BitWriter, FieldWidth, field, fields, start_of }

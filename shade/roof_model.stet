@@ -40,6 +40,29 @@ pub spec fn Roof.has_points(self, points: [Point]) -> Bool {
   every point in points { @has_point(point.x, point.y) }
 }
 
+pub spec fn Roof.accepts(self, plan: [Panel]) -> Bool {
+  every i, panel in plan {
+    @has_room_for(panel) and every earlier in 0..i { not plan[earlier].shares_a_point(panel) }
+  }
+}
+
+// Whether a plan is fine up to a panel, and this is the first thing that's wrong with that one.
+pub spec fn Roof.is_first_fault(self, plan: [Panel], number: Int, fault: PanelFault) -> Bool {
+  panel = plan.get(number) else return false
+  @accepts(plan[..number]) and match fault {
+    :off_roof => not @has_panel(panel)
+    :on_keep_out(point) => @has_panel(panel) and @marks.is_first_under(panel, point)
+    :overlaps(earlier) => @has_room_for(panel)
+      and earlier < number
+      and plan[earlier].shares_a_point(panel)
+      and every i in 0..earlier { not plan[i].shares_a_point(panel) }
+  }
+}
+
+pub spec fn Roof.plan_light(self, plan: [Panel], month: Int) -> Int {
+  plan.sum(panel => @panel_light(panel, month))
+}
+
 // Whether two roofs have the same masks and marks, and so give the same answers.
 pub spec fn Roof.is_like(self, other: Roof) -> Bool {
   @has_masks_of(other) and @marks == other.marks

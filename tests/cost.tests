@@ -60,9 +60,21 @@ test "nor does any other call on one, whichever way it's long" {
     var roof = Roof.from_bytes(saved, layout)
     roof.mark_rectangle(whole)
     roof.clear_rectangle(whole)
-    totals = [roof.panel_total(whole), roof.panel_shading_loss(whole), roof.points_total([])]
+    totals = [
+      roof.panel_total(whole),
+      roof.panel_shading_loss(whole),
+      roof.points_total([]),
+      roof.plan_total([whole, whole]),
+    ]
     (totals, roof.decode() == masks)
   })
 
-  expect answers == ([[0; 12]; 3], true)
+  expect answers == ([[0; 12]; 4], true)
+}
+
+test "a long plan's panels aren't compared in pairs" {
+  masks = SkyMasks.new(320, 200, 1, (_, _, _) => true)
+  roof = pack(masks, SunTable.new([[1; 12]]), :basis_points(0))
+  plan = List.filled_by(64_000, i => Panel { x: i % 320, y: i / 320, width: 1, height: 1 })
+  expect tasks.isolated(a_moment, () => roof.plan_total(plan)) == [64_000; 12]
 }

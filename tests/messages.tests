@@ -1,6 +1,6 @@
 // A refusal's words have to point to what's really wrong.
 
-import shademask { OnKeepOut, SkyMasks, SunTable }
+import shademask { BadPlan, OnKeepOut, SkyMasks, SunTable }
 import ./drawing { at }
 
 const month_names: List<Text> = [
@@ -40,3 +40,11 @@ test "a refusal of masks names the limit or the place" {
 }
 
 expect "{OnKeepOut { point: at(3, 1) }}" == "that place covers the keep-out point (3, 1)"
+
+test "a plan's refusal counts its panels from 1" {
+  expect "{BadPlan { panel: 0, fault: :off_roof }}"
+    == "panel 1 of the plan isn't wholly on the roof"
+  expect "{BadPlan { panel: 1, fault: :on_keep_out(at(3, 1)) }}"
+    == "panel 2 of the plan covers the keep-out point (3, 1)"
+  expect "{BadPlan { panel: 2, fault: :overlaps(0) }}" == "panel 3 of the plan overlaps panel 1"
+}
