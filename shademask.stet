@@ -33,6 +33,8 @@ pub type LoadError = roof.LoadError
 
 pub type BadPlan = roof.BadPlan
 pub type PanelFault = roof.PanelFault
+pub type ProposalRules = roof.ProposalRules
+pub type RulesError = roof.RulesError
 
 // Packs a roof's masks. No blocked direction is opened, and no point loses more than the allowance
 // in any month. The same input gives the same roof on any number of cores.

@@ -3,15 +3,18 @@
 // masks' sunlight, plus or minus a row of the table for each correction. An index has those sums
 // worked out ahead.
 
-part marks, plans, roof_model, saving, proofs/assembling, proofs/reading
+part marks, plans, proposals, roof_model, saving, proofs/assembling, proofs/reading
 
 import parallel
+import ./allowance { BasisPoints }
 import ./bit_string { BitString, BitWriter, FieldWidth, field, fields, start_of }
 import ./bits { as_bools, bits_to_choose, first_bits, flip_bit, has_bit, is_set, words_for }
 import ./grid as grids { Grid }
 import ./packed_numbers { Number, PackedNumbers }
 import ./panel as panels { Panel }
 import ./point_set { PointSet }
+import ./rail { Score }
+import ./rows as row_search { ScoredPlan, Shape, Site }
 import ./running_totals { RunningTotals }
 import ./sky_masks { MaskList, OffRoof, Point, SkyMasks, is_possible_size, max_points, point_index }
 import ./sun as sunlight {

@@ -1,7 +1,7 @@
 // An odd roof mustn't cost far more than an ordinary one of its size.
 
 import random
-import shademask { Allowance, Layout, Panel, Roof, SkyMasks, SunTable, pack }
+import shademask { Allowance, Layout, Panel, ProposalRules, Roof, SkyMasks, SunTable, pack }
 import tasks
 
 const directions = 2048
@@ -66,7 +66,8 @@ test "nor does any other call on one, whichever way it's long" {
       roof.points_total([]),
       roof.plan_total([whole, whole]),
     ]
-    (totals, roof.decode() == masks)
+    proposed = roof.propose(ProposalRules { width: 1, height: 2, max_panels: 9, may_turn: true })
+    (totals, roof.decode() == masks and proposed == [])
   })
 
   expect answers == ([[0; 12]; 4], true)
