@@ -61,6 +61,22 @@ pub proof fn a_loaded_roof_is_safe(
   }
 }
 
+// In a plan that gets a total, each point under a panel is on the roof, isn't keep-out, and is
+// under no other panel.
+pub proof fn an_accepted_plan_can_be_built(roof: Roof, plan: [Panel], x: Int, y: Int) {
+  claim if roof.plan_total(plan) returns _ { is_safe_at(roof, plan, x, y) }
+}
+
+spec fn is_safe_at(roof: Roof, plan: [Panel], x: Int, y: Int) -> Bool {
+  every i, panel in plan {
+    if panel.x <= x < panel.x + panel.width and panel.y <= y < panel.y + panel.height {
+      roof.has_point(x, y)
+        and not roof.is_keep_out(x, y)
+        and every k, other in plan { k == i or not other.covers(x, y) }
+    }
+  }
+}
+
 proof fn promises_carry_over(
   roof: Roof,
   other: Roof,

@@ -14,7 +14,7 @@ OnKeepOut is Shown {
 // Returns whether a point is marked as keep-out.
 pub fn Roof.is_marked(self, x: Int, y: Int) -> Bool fails OffRoof {
   claim succeeds == @has_point(x, y)
-  claim if succeeds { result == @marks.has(x, y) }
+  claim if succeeds { result == @is_keep_out(x, y) }
 
   _ = point_index(@width, @height, x, y)
   @marks.contains(Point { x, y })
@@ -24,7 +24,7 @@ pub fn Roof.mark_rectangle(edit self, area: Panel) fails OffRoof {
   claim succeeds == @has_panel(area) and @has_masks_of(old self)
   claim every y in 0..@height {
     every x in 0..@width {
-      @marks.has(x, y) == ((old self).marks.has(x, y) or (succeeds and area.covers(x, y)))
+      @is_keep_out(x, y) == ((old self).is_keep_out(x, y) or (succeeds and area.covers(x, y)))
     }
   }
 
@@ -36,7 +36,7 @@ pub fn Roof.clear_rectangle(edit self, area: Panel) fails OffRoof {
   claim succeeds == @has_panel(area) and @has_masks_of(old self)
   claim every y in 0..@height {
     every x in 0..@width {
-      @marks.has(x, y) == ((old self).marks.has(x, y) and not (succeeds and area.covers(x, y)))
+      @is_keep_out(x, y) == ((old self).is_keep_out(x, y) and not (succeeds and area.covers(x, y)))
     }
   }
 
@@ -48,7 +48,8 @@ pub fn Roof.mark_points(edit self, points: [Point]) fails OffRoof {
   claim succeeds == @has_points(points) and @has_masks_of(old self)
   claim every y in 0..@height {
     every x in 0..@width {
-      @marks.has(x, y) == ((old self).marks.has(x, y) or (succeeds and points.has(Point { x, y })))
+      @is_keep_out(x, y)
+        == ((old self).is_keep_out(x, y) or (succeeds and points.has(Point { x, y })))
     }
   }
 
@@ -59,8 +60,8 @@ pub fn Roof.clear_points(edit self, points: [Point]) fails OffRoof {
   claim succeeds == @has_points(points) and @has_masks_of(old self)
   claim every y in 0..@height {
     every x in 0..@width {
-      @marks.has(x, y)
-        == ((old self).marks.has(x, y) and not (succeeds and points.has(Point { x, y })))
+      @is_keep_out(x, y)
+        == ((old self).is_keep_out(x, y) and not (succeeds and points.has(Point { x, y })))
     }
   }
 

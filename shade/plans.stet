@@ -28,6 +28,10 @@ pub fn Roof.plan_total(self, plan: [Panel]) -> MonthlyTotals fails BadPlan {
 
   var totals = [0; months], covered = PointSet.new(@width, @height)
   for number, panel in plan {
+    invariant @accepts(plan[..number])
+    invariant is_covered_by(covered, plan[..number])
+    invariant covered.width == @width and covered.height == @height
+
     more = @panel_total(panel) catch refusal {
       fault: PanelFault = match refusal {
         OffRoof(_) => :off_roof
@@ -42,6 +46,8 @@ pub fn Roof.plan_total(self, plan: [Panel]) -> MonthlyTotals fails BadPlan {
         else panic("an earlier panel covered that point")
       fail BadPlan { panel: number, fault: :overlaps(earlier) }
     }
+
+    proof uncovered_panel_is_apart(covered, plan[..number], panel)
 
     // No point is counted twice, so these are at most the whole roof's totals.
     for month, total in more { totals[month] += total }

@@ -84,8 +84,22 @@ pub fn PointSet.put(edit self, panel: Panel, is_member: Bool) {
   // A grid with no points can still have 2^31 rows.
   if panel.width == 0 { return }
   for y in panel.y..panel.y + panel.height {
+    invariant every row in 0..@height {
+      every x in 0..@width {
+        @has(x, row)
+          == if row < y and panel.covers(x, row) { is_member } else { (old self).has(x, row) }
+      }
+    }
+
     first = y * @width + panel.x
     put_run(edit @words, first, first + panel.width, is_member)
+    prove every row in 0..@height {
+      every x in 0..@width {
+        row * @width + x < max_points
+          and (first <= row * @width + x < first + panel.width)
+            == (row == y and panel.covers(x, row))
+      }
+    }
   }
 
   drop_last_zeros(edit @words)

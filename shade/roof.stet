@@ -3,7 +3,7 @@
 // masks' sunlight, plus or minus a row of the table for each correction. An index has those sums
 // worked out ahead.
 
-part marks, plans, proposals, roof_model, saving, proofs/assembling, proofs/reading
+part marks, plans, proposals, roof_model, saving, proofs/assembling, proofs/plans, proofs/reading
 
 import parallel
 import ./allowance { BasisPoints }
@@ -58,7 +58,7 @@ pub type Roof {
   index: RunningTotals? = none,
 
   // The keep-out points.
-  internal readonly marks: PointSet,
+  marks: PointSet,
 }
   claim @marks.width == @width and @marks.height == @height
   claim @choices.size == @width * @height <= max_points
@@ -355,10 +355,10 @@ pub fn Roof.panel_shading_loss(self, panel: Panel) -> MonthlyTotals fails OffRoo
 pub fn Roof.points_total(self, points: [Point]) -> MonthlyTotals fails OffRoof | OnKeepOut {
   require points.size <= max_points
   claim succeeds
-    == (@has_points(points) and every point in points { not @marks.has(point.x, point.y) })
+    == (@has_points(points) and every point in points { not @is_keep_out(point.x, point.y) })
   claim (fails OffRoof {}) == not @has_points(points)
   claim if fails OnKeepOut { point } {
-    points.first_where(each => @marks.has(each.x, each.y)) == point
+    points.first_where(each => @is_keep_out(each.x, each.y)) == point
   }
 
   claim if succeeds {

@@ -29,6 +29,8 @@ pub spec fn Roof.has_panel(self, panel: Panel) -> Bool {
     and panel.y + panel.height <= @height
 }
 
+pub spec fn Roof.is_keep_out(self, x: Int, y: Int) -> Bool { @marks.has(x, y) }
+
 // Whether a panel is on the grid, and covers no keep-out point.
 pub spec fn Roof.has_room_for(self, panel: Panel) -> Bool {
   @has_panel(panel) and @marks.has_none_under(panel)
