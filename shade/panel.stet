@@ -13,6 +13,21 @@ pub spec fn Panel.shares_a_point(self, other: Panel) -> Bool {
     and max(@y, other.y) < min(@y + @height, other.y + other.height)
 }
 
+// Whether a plan is in rows with at least the gap between them, and between neighbors in a row. It
+// has to be listed by y and then by x.
+pub spec fn is_in_rows(plan: [Panel], gap: Int) -> Bool {
+  every i in 1..plan.size {
+    (last, next) = (plan[i - 1], plan[i])
+    if next.y == last.y {
+      next.width == last.width
+        and next.height == last.height
+        and next.x >= last.x + last.width + gap
+    } else {
+      next.y >= last.y + last.height + gap
+    }
+  }
+}
+
 internal fn Panel.overlaps(self, other: Panel) -> Bool {
   claim result == @shares_a_point(other)
 
