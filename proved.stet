@@ -1,6 +1,6 @@
 // What a sales adviser is promised, from packing a roof to reading a panel's total.
 
-import ./shademask { Allowance, Layout, Panel, Roof, SkyMasks, SunTable, pack }
+import ./shademask { Allowance, Layout, Panel, ProposalRules, Roof, SkyMasks, SunTable, pack }
 import ./shade/promises { keeps_light, keeps_shade }
 import ./shade/sun as sunlight { months }
 
@@ -65,6 +65,11 @@ pub proof fn a_loaded_roof_is_safe(
 // under no other panel.
 pub proof fn an_accepted_plan_can_be_built(roof: Roof, plan: [Panel], x: Int, y: Int) {
   claim if roof.plan_total(plan) returns _ { is_safe_at(roof, plan, x, y) }
+}
+
+// The same holds for a plan that's proposed.
+pub proof fn a_proposal_can_be_built(roof: Roof, rules: ProposalRules, x: Int, y: Int) {
+  claim if roof.propose(rules) returns plan { is_safe_at(roof, plan, x, y) }
 }
 
 spec fn is_safe_at(roof: Roof, plan: [Panel], x: Int, y: Int) -> Bool {

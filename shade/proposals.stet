@@ -40,25 +40,51 @@ const light_weight = 1 << 32
 // equals it has the fewest panels, and then the first panel that differs is at a smaller y, or at a
 // smaller x, or upright.
 pub fn Roof.propose(self, rules: ProposalRules) -> List<Panel> fails RulesError {
+  claim succeeds == rules.make_sense()
+  claim if succeeds { @meets(rules, result) and @accepts(result) }
+  claim if succeeds {
+    every other: List<Panel> {
+      if @meets(rules, other) { not @is_beaten(result, other) }
+    }
+  }
+
   if rules.width < 1 or rules.height < 1 { fail :side_too_short }
   if rules.max_panels < 0 { fail :negative_count }
   if rules.gap < 0 { fail :negative_gap }
   if not (0 <= rules.shade_limit <= 10_000) { fail :limit_out_of_range }
 
-  site = if @index is none { @with_index().site(rules) } else { @site(rules) }
+  site = @site(rules)
   best = site.best_plan(rules.max_panels)
   if not @passes_audit(rules, best) { panic("a proposal meets its rules, and has the best score") }
+  proof rows_are_accepted(self, rules, best.panels)
+  prove every other: List<Panel> {
+    if @meets(rules, other) { not @is_beaten(best.panels, other) }
+  } by {
+    site_has_plan(self, rules, site, other)
+    site_has_plan(self, rules, site, best.panels)
+  }
+
   best.panels
 }
 
-fn Roof.with_index(self) -> Roof {
+// Every place is totaled, so it pays to give a compact roof an index while that's done.
+fn Roof.site(self, rules: ProposalRules) -> Site {
+  proved require rules.make_sense()
+  claim @is_scored_by(result, rules)
+
+  if @index is not none { return @score_places(rules) }
   var indexed = copy self
   indexed.add_index()
-  indexed
+  site = indexed.score_places(rules)
+  proof like_roofs_score_alike(self, indexed, site, rules)
+  site
 }
 
 // A side or a gap that's longer than the roof rules out the same places however long it is.
-fn Roof.site(self, rules: ProposalRules) -> Site {
+fn Roof.score_places(self, rules: ProposalRules) -> Site {
+  proved require rules.make_sense()
+  claim @is_scored_by(result, rules)
+
   longest = max(@width, @height) + 1
   (width, height) = (min(rules.width, longest), min(rules.height, longest))
   upright = Shape { width, height, scores: @scores(width, height, rules.shade_limit) }
@@ -72,6 +98,17 @@ fn Roof.site(self, rules: ProposalRules) -> Site {
 
 // Scores each place on the grid for a panel of this size, by y and then by x.
 fn Roof.scores(self, width: Size, height: Size, shade_limit: BasisPoints) -> List<List<Score>> {
+  claim every panel: Panel {
+    if panel.width == width
+        and panel.height == height
+        and @has_room_for(panel)
+        and @is_within_limit(panel, shade_limit) {
+      panel.y < result.size
+        and panel.x < result[panel.y].size
+        and result[panel.y][panel.x] == @yearly_light(panel) * light_weight - 1
+    }
+  }
+
   if width > @width or height > @height { return [] }
   parallel.filled_by(@height - height + 1, y => {
     List.filled_by(@width - width + 1, x => @score(Panel { x, y, width, height }, shade_limit))
@@ -80,6 +117,13 @@ fn Roof.scores(self, width: Size, height: Size, shade_limit: BasisPoints) -> Lis
 
 // The score is negative if the panel can't go there, or gets no sunlight.
 fn Roof.score(self, panel: Panel, shade_limit: BasisPoints) -> Score {
+  claim result
+    == if @has_room_for(panel) and @is_within_limit(panel, shade_limit) {
+      @yearly_light(panel) * light_weight - 1
+    } else {
+      -1
+    }
+
   totals = @panel_total(panel) catch _ { return -1 }
 
   // A month's total fits in an Int, but a year's may not.
@@ -91,8 +135,18 @@ fn Roof.score(self, panel: Panel, shade_limit: BasisPoints) -> Score {
 
 // Whether a plan meets the rules, and really has the score that the search gave for it.
 fn Roof.passes_audit(self, rules: ProposalRules, plan: ScoredPlan) -> Bool {
+  proved require rules.make_sense()
+  claim if result {
+    @meets(rules, plan.panels)
+      and plan.score == @yearly_plan_light(plan.panels) * light_weight - plan.panels.size
+  }
+
   var sum: Score = 0
   for i, panel in plan.panels {
+    invariant sum == @yearly_plan_light(plan.panels[..i]) * light_weight - i
+    invariant is_in_rows(plan.panels[..i], rules.gap)
+    invariant every k in 0..i { @allows(rules, plan.panels[k]) }
+
     size = (panel.width, panel.height)
     is_turned = rules.may_turn and size == (rules.height, rules.width)
     score = @score(panel, rules.shade_limit)

@@ -3,7 +3,15 @@
 // masks' sunlight, plus or minus a row of the table for each correction. An index has those sums
 // worked out ahead.
 
-part marks, plans, proposals, roof_model, saving, proofs/assembling, proofs/plans, proofs/reading
+part marks
+part plans
+part proposals
+part roof_model
+part saving
+part proofs/assembling
+part proofs/plans
+part proofs/proposing
+part proofs/reading
 
 import parallel
 import ./allowance { BasisPoints }
@@ -11,7 +19,7 @@ import ./bit_string { BitString, BitWriter, FieldWidth, field, fields, start_of 
 import ./bits { as_bools, bits_to_choose, first_bits, flip_bit, has_bit, is_set, words_for }
 import ./grid as grids { Grid }
 import ./packed_numbers { Number, PackedNumbers }
-import ./panel as panels { Panel }
+import ./panel as panels { Panel, is_in_rows }
 import ./point_set { PointSet }
 import ./rail { Score }
 import ./rows as row_search { ScoredPlan, Shape, Site }

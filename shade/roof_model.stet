@@ -65,6 +65,48 @@ pub spec fn Roof.plan_light(self, plan: [Panel], month: Int) -> Int {
   plan.sum(panel => @panel_light(panel, month))
 }
 
+pub spec fn Roof.yearly_light(self, panel: Panel) -> Int {
+  opaque
+  range_list(0, months).sum(month => @panel_light(panel, month))
+}
+
+pub spec fn Roof.yearly_plan_light(self, plan: [Panel]) -> Int {
+  plan.sum(panel => @yearly_light(panel))
+}
+
+// Whether a panel's yearly shading loss is at most this many basis points of the open sky's
+// sunlight.
+pub spec fn Roof.is_within_limit(self, panel: Panel, shade_limit: Int) -> Bool {
+  open_sky = panel.width * panel.height * @sun.open_sky.sum()
+  (open_sky - @yearly_light(panel)) * 10_000 <= open_sky * shade_limit
+}
+
+pub spec fn ProposalRules.make_sense(self) -> Bool {
+  @width >= 1 and @height >= 1 and @max_panels >= 0 and @gap >= 0 and 0 <= @shade_limit <= 10_000
+}
+
+// Whether the rules allow a panel by itself.
+pub spec fn Roof.allows(self, rules: ProposalRules, panel: Panel) -> Bool {
+  is_upright = panel.width == rules.width and panel.height == rules.height
+  is_turned = panel.width == rules.height and panel.height == rules.width
+  (is_upright or (is_turned and rules.may_turn))
+    and @has_room_for(panel)
+    and @is_within_limit(panel, rules.shade_limit)
+}
+
+// Whether a plan meets a proposal's rules, and is listed by y and then by x.
+pub spec fn Roof.meets(self, rules: ProposalRules, plan: [Panel]) -> Bool {
+  plan.size <= rules.max_panels
+    and is_in_rows(plan, rules.gap)
+    and every panel in plan { @allows(rules, panel) }
+}
+
+// Whether another plan has more yearly sunlight than this one, or as much with fewer panels.
+pub spec fn Roof.is_beaten(self, plan: [Panel], other: [Panel]) -> Bool {
+  (light, other_light) = (@yearly_plan_light(plan), @yearly_plan_light(other))
+  other_light > light or (other_light == light and other.size < plan.size)
+}
+
 // Whether two roofs have the same masks and marks, and so give the same answers.
 pub spec fn Roof.is_like(self, other: Roof) -> Bool {
   @has_masks_of(other) and @marks == other.marks
