@@ -28,9 +28,8 @@ pub fn Roof.plan_total(self, plan: [Panel]) -> MonthlyTotals fails BadPlan {
 
   var totals = [0; months], covered = PointSet.new(@width, @height)
   for number, panel in plan {
-    invariant @accepts(plan[..number])
-    invariant is_covered_by(covered, plan[..number])
-    invariant covered.width == @width and covered.height == @height
+    // The earlier panels are fine, and `covered` has every point under them.
+    invariant @accepts(plan[..number]) and is_covered_by(covered, plan[..number])
 
     more = @panel_total(panel) catch refusal {
       fault: PanelFault = match refusal {

@@ -93,13 +93,6 @@ pub fn PointSet.put(edit self, panel: Panel, is_member: Bool) {
 
     first = y * @width + panel.x
     put_run(edit @words, first, first + panel.width, is_member)
-    prove every row in 0..@height {
-      every x in 0..@width {
-        row * @width + x < max_points
-          and (first <= row * @width + x < first + panel.width)
-            == (row == y and panel.covers(x, row))
-      }
-    }
   }
 
   drop_last_zeros(edit @words)

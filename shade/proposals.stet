@@ -61,7 +61,6 @@ pub fn Roof.propose(self, rules: ProposalRules) -> List<Panel> fails RulesError 
     if @meets(rules, other) { not @is_beaten(best.panels, other) }
   } by {
     site_has_plan(self, rules, site, other)
-    site_has_plan(self, rules, site, best.panels)
   }
 
   best.panels
@@ -144,8 +143,6 @@ fn Roof.passes_audit(self, rules: ProposalRules, plan: ScoredPlan) -> Bool {
   var sum: Score = 0
   for i, panel in plan.panels {
     invariant sum == @yearly_plan_light(plan.panels[..i]) * light_weight - i
-    invariant is_in_rows(plan.panels[..i], rules.gap)
-    invariant every k in 0..i { @allows(rules, plan.panels[k]) }
 
     size = (panel.width, panel.height)
     is_turned = rules.may_turn and size == (rules.height, rules.width)

@@ -59,13 +59,7 @@ pub fn Rail.new(scores: [Score], pitch: Size, price: Price, budget: Size) -> Rai
   useful = min(budget, price * places.ceil_div(pitch))
   var best = List.filled(useful + 1, List<Score>.filled(places + 1, 0))
   for k in price..useful + 1 {
-    invariant best.size == useful + 1
-    invariant every n, row in best {
-      is_best_from(row, scores, pitch, price, n, if n < k { 0 } else { places })
-    }
-
     for x in reverse 0..places {
-      invariant best.size == useful + 1
       invariant every n, row in best {
         is_best_from(
           row,

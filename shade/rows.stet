@@ -80,6 +80,7 @@ fn Site.table(self, price: Price, budget: Size) -> Table {
 
   var table = List.filled(@depth() + 1, List<Score>.filled(budget + 1, 0))
   for y in reverse 0..@depth() {
+    // The table is finished from y on.
     invariant @is_bound(table, y, price, budget)
 
     var best = copy table[y + 1]

@@ -40,29 +40,9 @@ proof fn like_roofs_score_alike(roof: Roof, other: Roof, site: Site, rules: Prop
   }
 }
 
-// Each panel is to the right of all the earlier ones in its row, and below all the others.
-proof fn later_panels_are_clear(plan: [Panel], gap: Int, earlier: Int, later: Int) {
-  require is_in_rows(plan, gap), gap >= 0, 0 <= earlier < later < plan.size
-  require every panel in plan { panel.width > 0 and panel.height > 0 }
-
-  spec (a, b) = (plan[earlier], plan[later])
-
-  decreases later
-
-  claim (b.y == a.y and b.height == a.height and b.x >= a.x + a.width) or b.y >= a.y + a.height
-
-  if earlier < later - 1 { later_panels_are_clear(plan, gap, earlier, later - 1) }
-}
-
 proof fn rows_are_accepted(roof: Roof, rules: ProposalRules, plan: [Panel]) {
   require rules.make_sense(), roof.meets(rules, plan)
   claim roof.accepts(plan)
-
-  prove every i in 0..plan.size {
-    every earlier in 0..i { not plan[earlier].shares_a_point(plan[i]) }
-  } by {
-    later_panels_are_clear(plan, rules.gap, earlier, i)
-  }
 }
 
 // Each panel begins at a later point than the one before, so there are no more panels than points.
@@ -71,12 +51,7 @@ proof fn panels_are_few(roof: Roof, rules: ProposalRules, plan: [Panel], i: Int)
   decreases i
   claim i <= plan[i].y * roof.width + plan[i].x < max_points
 
-  prove roof.allows(rules, plan[i])
-
-  if i > 0 {
-    panels_are_few(roof, rules, plan, i - 1)
-    prove roof.allows(rules, plan[i - 1])
-  }
+  if i > 0 { panels_are_few(roof, rules, plan, i - 1) }
 }
 
 proof fn score_is_light_less_count(roof: Roof, rules: ProposalRules, site: Site, plan: [Panel]) {

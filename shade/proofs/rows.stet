@@ -53,11 +53,6 @@ spec fn row_size(plan: [Panel]) -> Int {
   if plan.size > 1 and plan[1].y == plan[0].y { 1 + row_size(plan[1..]) } else { min(plan.size, 1) }
 }
 
-proof fn rest_is_a_plan(site: Site, plan: [Panel], first: Int) {
-  require site.has_plan(plan), 0 <= first <= plan.size
-  claim site.has_plan(plan[first..])
-}
-
 proof fn first_row_is_bounded(site: Site, plan: [Panel], price: Price, x: Int) {
   require site.has_plan(plan), plan.size > 0, 0 <= x <= plan[0].x
 
@@ -73,9 +68,7 @@ proof fn first_row_is_bounded(site: Site, plan: [Panel], price: Price, x: Int) {
   if x < plan[0].x {
     first_row_is_bounded(site, plan, price, x + 1)
   } else if count > 1 {
-    rest_is_a_plan(site, plan, 1)
     first_row_is_bounded(site, plan[1..], price, x + shape.width + site.gap)
-    prove plan[1..][count - 1..] == plan[count..]
   }
 }
 
@@ -101,7 +94,6 @@ proof fn plan_is_bounded(
     (shape, count) = (site.shape_of(plan[0]), row_size(plan))
     below = min(y + shape.height + site.gap, site.depth())
     first_row_is_bounded(site, plan, price, 0)
-    rest_is_a_plan(site, plan, count)
     plan_is_bounded(site, table, price, budget, plan[count..], below, left - price * count)
     prove count <= room_for(shape.scores[y].size, shape.width + site.gap)
     prove site.bounds_shape(table[y], table[below], shape, y, price)
