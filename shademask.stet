@@ -44,6 +44,8 @@ pub fn pack(masks: SkyMasks, sun: SunTable, allowance: Allowance) -> Roof fails 
     result.width == masks.width and result.height == masks.height and result.sun == sun
   }
 
+  claim if succeeds { result.has_no_marks() }
+
   claim if succeeds {
     every point in 0..masks.width * masks.height {
       keeps_shade(result, masks, point) and keeps_light(result, masks, allowance, point)

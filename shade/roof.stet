@@ -104,6 +104,8 @@ internal inline fn Roof.assemble(
     result.width == width and result.height == height and result.sun == sun
   }
 
+  claim if succeeds { result.has_no_marks() }
+
   directions = sun.directions()
   correction_bits = bits_to_choose(2 * directions)
   parts = parallel.filled_by(coding.choices.size.ceil_div(run_of_points), run => {

@@ -31,6 +31,12 @@ pub spec fn Roof.has_panel(self, panel: Panel) -> Bool {
 
 pub spec fn Roof.is_keep_out(self, x: Int, y: Int) -> Bool { @marks.has(x, y) }
 
+pub spec fn Roof.has_no_marks(self) -> Bool {
+  every y in 0..@height {
+    every x in 0..@width { not @is_keep_out(x, y) }
+  }
+}
+
 // Whether a panel is on the grid, and covers no keep-out point.
 pub spec fn Roof.has_room_for(self, panel: Panel) -> Bool {
   @has_panel(panel) and @marks.has_none_under(panel)
