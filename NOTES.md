@@ -1,7 +1,7 @@
 # Notes
 
 ## Open questions about the spec
-None.
+- **Will a proposal be limited to tens of thousands of panels?** It's taken not to be, and no count is refused. A count that leaves out some of the panels that would fit costs time and memory in proportion: 63,000 on 320 by 200 points take 5 s, and 30,000 on a single row of 64,000 points would need about 30 GB. A count that there's no room for costs nothing.
 
 ## Rules that must always hold
 1. A direction that's blocked at a point is still blocked after packing, even one that no sunlight comes from. So sunlight is never overstated.

@@ -1,4 +1,4 @@
-import shademask { Panel, Roof, SkyMasks, SunTable, pack }
+import shademask { Panel, ProposalRules, Roof, SkyMasks, SunTable, pack }
 
 fn main() {
   // A row for each direction of the sky, with its sunlight in each month.
@@ -14,8 +14,13 @@ fn main() {
   // No point may lose more than 1% of its sunlight in any month.
   saved = pack(masks, sun, :basis_points(100)).to_bytes()
 
-  roof = Roof.from_bytes(saved)
+  var roof = Roof.from_bytes(saved)
   panel = Panel { x: 8, y: 0, width: 10, height: 17 }
   Console.print("January: {roof.panel_total(panel)[0]}")      // January: 167950
   Console.print("Lost: {roof.panel_shading_loss(panel)[0]}")  // Lost: 2050
+
+  // Keep panels off the chimney, and ask for the best four.
+  roof.mark_rectangle(Panel { x: 10, y: 9, width: 2, height: 2 })
+  plan = roof.propose(ProposalRules { width: 10, height: 17, max_panels: 4, may_turn: true })
+  Console.print("{plan.size} panels: {roof.plan_total(plan)[0]}")  // 4 panels: 676600
 }
