@@ -1,17 +1,20 @@
 # Notes
 
 ## Open questions about the spec
-- **Will a proposal be limited to tens of thousands of panels?** It's taken not to be, and no count is refused. A count that leaves out some of the panels that would fit costs time and memory in proportion: 63,000 on 320 by 200 points take 5 s, and 30,000 on a single row of 64,000 points would need about 30 GB. A count that there's no room for costs nothing.
+None.
 
 ## Rules that must always hold
 1. A direction that's blocked at a point is still blocked after packing, even one that no sunlight comes from. So sunlight is never overstated.
-2. No point loses more sunlight than the allowance, in any month.
+2. No point loses more sunlight than the allowance, in any month. For a patched point, this rule and the first are about the masks and the allowance of its latest patch.
 3. A panel's monthly totals are exactly the sums from the decoded masks of the points under it.
 4. A panel or a list of points that isn't wholly on the roof's grid, or that covers a keep-out point, is refused, and never given a partial total.
 5. A saved roof loads as the same roof, with the same marks, and a damaged one is refused.
 6. No accepted or proposed plan has a panel off the grid, on a keep-out point, or overlapping another.
 7. A plan's totals are exactly the sums from the decoded masks under its panels.
 8. No plan that meets a proposal's rules gets more yearly sunlight than the one proposed.
+9. Once a roof is patched, no total, plan or proposal answers from the masks that were replaced.
+10. A patch never sets or clears a keep-out mark.
+11. A refused patch changes nothing.
 
 ## Other rules
 - The allowance is either a fixed amount for each month, or a share of each point's own sunlight in that month, as the caller chooses.
@@ -44,3 +47,11 @@ Proposals:
 - No panel's yearly shading loss exceeds the limit's share of its yearly open-sky sunlight. Exactly the limit is allowed, and the loss includes what rounding took.
 - Among plans with the most yearly sunlight, the one with the fewest panels is proposed, so a panel that gets no sunlight never is. Then the first panel that differs decides: smaller y, then smaller x, then upright.
 - A side under 1, a negative count, a negative gap and a limit outside 0 to 10,000 are refused, tested in that order. A panel that's larger than the roof gives the empty plan.
+- The count has no upper limit, though a large one can be costly.
+
+Patches:
+- A patch is refused if it isn't wholly on the grid, and then if its number of directions isn't the roof's. An empty patch is tested likewise, and otherwise changes nothing.
+- A patched point gets the decoded mask that packing the patch by itself would give it. Every other point keeps its decoded mask exactly, so rounding never builds up.
+- Marked points are patched like any others. A roof keeps its size and its table, and has an index afterwards just if it had one before.
+- A patch leaves no trace of an earlier one that it wholly covers, so patching one place over and over doesn't make a roof grow.
+- A patched roof needn't equal one that's packed afresh from the same masks, since roofs are compared by how they're stored.
