@@ -28,6 +28,12 @@ pub spec fn is_in_rows(plan: [Panel], gap: Int) -> Bool {
   }
 }
 
+internal fn Panel.has(self, x: Int, y: Int) -> Bool {
+  claim result == @covers(x, y)
+
+  @x <= x < @x + @width and @y <= y < @y + @height
+}
+
 internal fn Panel.overlaps(self, other: Panel) -> Bool {
   claim result == @shares_a_point(other)
 

@@ -4,6 +4,7 @@
 // worked out ahead.
 
 part marks
+part patching
 part plans
 part proposals
 part roof_model
@@ -14,11 +15,14 @@ part proofs/proposing
 part proofs/reading
 
 import parallel
-import ./allowance { BasisPoints }
+import ./allowance { Allowance, BasisPoints }
 import ./bit_string { BitString, BitWriter, FieldWidth, field, fields, start_of }
-import ./bits { as_bools, bits_to_choose, first_bits, flip_bit, has_bit, is_set, words_for }
+import ./bits {
+  as_bools, bits_to_choose, each_bit, first_bits, flip_bit, has_bit, is_set, words_for,
+}
 import ./grid as grids { Grid }
 import ./packed_numbers { Number, PackedNumbers }
+import ./packing { DirectionsDiffer, pack }
 import ./panel as panels { Panel, is_in_rows }
 import ./point_set { PointSet }
 import ./rail { Score }

@@ -151,3 +151,13 @@ test "a roof is loaded without an index, unless it's asked for with one" {
   expect Roof.from_bytes(bytes, :indexed).index is not none
   expect Roof.from_bytes(bytes, :compact).index is none
 }
+
+test "the audit of a splice catches a wrong mask at any point" {
+  (before, area) = (small_roof(:compact), Panel { x: 1, y: 1, width: 2, height: 1 })
+  patch = pack(SkyMasks.from_bytes(2, 1, 3, [0b000, 0b101]), before.sun, :basis_points(0))
+  var bytes: List<u8> = [0b011, 0b001, 0b110, 0b100, 0b000, 0b101]
+  right = pack(SkyMasks.from_bytes(3, 2, 3, bytes), before.sun, :basis_points(0))
+  bytes[each(0..6)] ^= u8(1) << each(0..3)
+  wrong = pack(SkyMasks.from_bytes(3, 2, 3, bytes), before.sun, :basis_points(0))
+  expect right.is_splice(before, patch, area) and not wrong.is_splice(before, patch, area)
+}
