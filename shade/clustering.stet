@@ -38,22 +38,20 @@ data Cluster { members: List<Size>, representative: Representative }
 // What becomes of a large group.
 type Verdict = whole(Cluster) | halves(List<Part>, List<Part>)
 
-type Search {
-  job: read Job,
-  weights: Weights,
+type Search { job: read Job, weights: Weights, mask_price: Size }
 
-  // How many corrections take as much memory as one shared mask.
-  mask_price: Size,
+// Returns how many corrections take as much memory as one shared mask.
+pub fn mask_price(directions: Size) -> Size {
+  (words_for(directions) * 64 + months * 32) / bits_to_choose(2 * directions)
 }
 
 pub fn find_clusters(job: Job) -> Clustering {
   tiling = job.masks.tiling
   if tiling.tiles() == 0 { return Clustering { choices: [], count: 0 } }
-  mask_bits = words_for(job.masks.directions) * 64 + months * 32
   search = Search {
     job,
     weights: Weights.new(job.rounder.burdens),
-    mask_price: mask_bits / bits_to_choose(2 * job.masks.directions),
+    mask_price: mask_price(job.masks.directions),
   }
 
   roof = List.filled_by(tiling.tiles(), tile => Part { tile, lanes: tiling.frame(tile).lanes() })

@@ -33,6 +33,7 @@ fn MaskNumbers.number(edit self, mask: [u64]) -> Number {
 fn Roof.spliced(self, patch: Roof, area: Panel) -> Roof {
   claim result.width == @width and result.height == @height and result.sun == @sun
 
+  bases = @cheapest_bases(patch, area)
   var shared = MaskNumbers {}, coding = Coding {}, flips = List<Size>()
   var mask = List.filled(words_for(@sun.directions()), u64(0))
   for y in 0..@height {
@@ -40,7 +41,7 @@ fn Roof.spliced(self, patch: Roof, area: Panel) -> Roof {
       base = if area.has(x, y) {
         point = (y - area.y) * area.width + (x - area.x)
         patch.decode_point(point, edit mask)
-        patch.chosen_mask(point)
+        bases.chunk(patch.choices.at(point), mask.size)
       } else {
         @decode_point(y * @width + x, edit mask)
         @chosen_mask(y * @width + x)
@@ -57,6 +58,36 @@ fn Roof.spliced(self, patch: Roof, area: Panel) -> Roof {
   Roof.assemble(@width, @height, @sun, coding, (point, k) => flips[starts[point] + k]) catch _ {
     panic("flips are found in rising order")
   }
+}
+
+// Returns a mask to store in place of each of the patch's shared masks. That's the same mask,
+// unless so few points use it that it's cheaper to correct the one of a neighbor outside the area.
+// Otherwise every small patch would add a shared mask.
+fn Roof.cheapest_bases(self, patch: Roof, area: Panel) -> List<u64> {
+  var users = List.filled(patch.shared_mask_count(), 0)
+  patch.choices.each_in(0, patch.choices.size, (_, choice) => { users[choice] += 1 })
+
+  // A new mask may serve later patches too, so it's counted at half its price. That gave the
+  // smallest roofs when surveys were patched in a point at a time.
+  var bases = copy patch.shared, costs = List.filled(users.size, mask_price(@sun.directions()) / 2)
+  for point in 0..patch.choices.size {
+    (x, y) = (area.x + point % area.width, area.y + point / area.width)
+    (choice, own) = (patch.choices.at(point), patch.chosen_mask(point))
+    for (next_x, next_y) in [(x, y - 1), (x - 1, y), (x + 1, y), (x, y + 1)] {
+      if area.has(next_x, next_y) or not (0 <= next_x < @width and 0 <= next_y < @height) {
+        continue
+      }
+
+      other = @chosen_mask(next_y * @width + next_x)
+      cost = users[choice] * bits.distance(own, other)
+      if cost < costs[choice] {
+        costs[choice] = cost
+        bases.chunk(choice, other.size).copy_from(other)
+      }
+    }
+  }
+
+  bases
 }
 
 fn Roof.chosen_mask(self, point: Size) -> [u64] {

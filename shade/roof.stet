@@ -20,6 +20,7 @@ import ./bit_string { BitString, BitWriter, FieldWidth, field, fields, start_of 
 import ./bits {
   as_bools, bits_to_choose, each_bit, first_bits, flip_bit, has_bit, is_set, words_for,
 }
+import ./clustering { mask_price }
 import ./grid as grids { Grid }
 import ./packed_numbers { Number, PackedNumbers }
 import ./packing { DirectionsDiffer, pack }

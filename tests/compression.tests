@@ -1,6 +1,6 @@
 import random
-import shademask { Allowance, SkyMasks, SunTable, pack }
-import ./model { Recipe, expect_safe }
+import shademask { Allowance, Roof, SkyMasks, SunTable, pack }
+import ./model { Recipe, any_area, expect_safe }
 
 // 200 directions that each give 10 in every month.
 const rows = List.filled(200, [u32(10); 12])
@@ -8,8 +8,10 @@ const rows = List.filled(200, [u32(10); 12])
 fn shape(masks: SkyMasks, allowance: Allowance) -> (Int, Int) {
   roof = pack(masks, SunTable.new(rows), allowance)
   expect_safe(roof, masks, rows, allowance)
-  (roof.shared_mask_count(), roof.correction_count())
+  shape_of(roof)
 }
+
+fn shape_of(roof: Roof) -> (Int, Int) { (roof.shared_mask_count(), roof.correction_count()) }
 
 test "points under the same sky share one mask" {
   expect shape(SkyMasks.new(20, 20, 200, (_, _, direction) => direction > 30), :basis_points(0))
@@ -88,4 +90,51 @@ test "masks that differ only in dark directions share one mask" {
   masks = SkyMasks.new(10, 10, 200, (_, _, _) => rng.chance(0.5))
   roof = pack(masks, SunTable.new(List.filled(200, [u32(0); 12])), :basis_points(0))
   expect roof.shared_mask_count() == 1 and roof.correction_count() == 0
+}
+
+// A patch whose first `blocked` directions are blocked at every point.
+fn shadow(width: Int, height: Int, blocked: Int) -> SkyMasks {
+  SkyMasks.new(width, height, 200, (_, _, direction) => direction >= blocked)
+}
+
+fn open_roof() -> Roof {
+  pack(shadow(20, 10, 0), SunTable.new(rows), :basis_points(0))
+}
+
+test "a small patch is stored as corrections to a neighbor's mask, on whichever side that is" {
+  (width, height, x, y) = each((2, 1, 0, 0), (2, 1, 1, 0), (1, 2, 0, 0), (1, 2, 0, 1))
+  var roof = pack(shadow(width, height, 0), SunTable.new(rows), :basis_points(0))
+  roof.patch(shadow(1, 1, 6), x, y, :basis_points(0))
+  expect shape_of(roof) == (1, 6)
+}
+
+test "a wide or a deep shadow gets a mask of its own, which later patches share" {
+  masks = each(shadow(5, 5, 6), shadow(1, 1, 100))
+  var roof = open_roof()
+  for x in [0, 7, 14] { roof.patch(masks, x, 2, :basis_points(0)) }
+  expect shape_of(roof) == (2, 0)
+}
+
+test "a shared mask is dropped when its last point is replaced" {
+  var roof = open_roof()
+  roof.patch(shadow(2, 1, 100), 4, 4, :basis_points(0))
+  roof.patch(shadow(1, 1, 0), 4, 4, :basis_points(0))
+  expect shape_of(roof) == (2, 0)
+  roof.patch(shadow(1, 1, 0), 5, 4, :basis_points(0))
+  expect shape_of(roof) == (1, 0) and roof == open_roof()
+}
+
+test "a patch leaves no trace of an earlier one that it covers" (
+  recipe: Recipe,
+  allowance: Allowance,
+) {
+  var rng = random.new(recipe.seed), once = pack(recipe.masks(), recipe.sun(), allowance)
+  area = any_area(edit rng, recipe.width, recipe.height)
+  inner = any_area(edit rng, area.width, area.height)
+  var twice = copy once
+  twice.patch(recipe.any_patch(edit rng, inner), area.x + inner.x, area.y + inner.y, allowance)
+  masks = recipe.any_patch(edit rng, area)
+  once.patch(masks, area.x, area.y, allowance)
+  twice.patch(masks, area.x, area.y, allowance)
+  expect twice.to_bytes() == once.to_bytes() and twice.memory_size() == once.memory_size()
 }

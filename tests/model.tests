@@ -93,3 +93,17 @@ pub fn Recipe.masks(self) -> SkyMasks {
     kinds[choices[y * @width + x]][direction] != rng.chance(@noise.chance)
   })
 }
+
+// Returns masks for an area, from the same kinds as the roof's or from new ones.
+pub fn Recipe.any_patch(self, edit rng: random.Rng, area: Panel) -> SkyMasks {
+  seed = if rng.chance(0.5) { @seed } else { u32(rng.below(1 << 32)) }
+  Recipe { ..self, seed, width: area.width, height: area.height }.masks()
+}
+
+// Returns a rectangle on a grid, which is seldom empty unless the grid is.
+pub fn any_area(edit rng: random.Rng, width: Int, height: Int) -> Panel {
+  least = Int(width * height > 0 and rng.chance(0.9))
+  (across, down) = (rng.between(least, width), rng.between(least, height))
+  (x, y) = (rng.between(0, width - across), rng.between(0, height - down))
+  Panel { x, y, width: across, height: down }
+}
