@@ -60,6 +60,7 @@ test "nor does any other call on one, whichever way it's long" {
     var roof = Roof.from_bytes(saved, layout)
     roof.mark_rectangle(whole)
     roof.clear_rectangle(whole)
+    roof.patch(masks, 0, 0, :basis_points(0))
     totals = [
       roof.panel_total(whole),
       roof.panel_shading_loss(whole),

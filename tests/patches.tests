@@ -1,7 +1,10 @@
+import random
 import shademask {
   Allowance, DirectionsDiffer, Layout, OffRoof, OnKeepOut, Point, ProposalRules, Roof, SkyMasks,
+  pack,
 }
 import ./drawing { at, drawn, drawn_masks, panel }
+import ./model { Recipe, any_area, expect_safe, plain_total }
 
 const exact: Allowance = :basis_points(0)
 
@@ -99,4 +102,41 @@ test "a patched roof has an index just if it had one" {
   var roof = Roof.from_bytes(drawn("15 15 15").to_bytes(), layout)
   roof.patch(drawn_masks("2 4"), 1, 0, exact)
   expect roof.memory_size() == Roof.from_bytes(roof.to_bytes(), layout).memory_size()
+}
+
+test "each patch changes just its own points, and every answer follows" (
+  recipe: Recipe,
+  allowances: [Allowance; 3],
+  layout: Layout,
+) {
+  (width, height) = (recipe.width, recipe.height)
+  var rng = random.new(recipe.seed), roof = pack(recipe.masks(), recipe.sun(), :basis_points(300))
+  if layout is :indexed { roof.add_index() }
+  marked = any_area(edit rng, width, height)
+  for allowance in allowances {
+    area = any_area(edit rng, width, height)
+    (before, masks) = (roof.decode(), recipe.any_patch(edit rng, area))
+    rounded = pack(masks, recipe.sun(), allowance)
+    expect_safe(rounded, masks, recipe.rows(), allowance)
+    roof.mark_rectangle(marked)
+    roof.patch(masks, area.x, area.y, allowance)
+    loaded = Roof.from_bytes(roof.to_bytes(), layout)
+    expect loaded == roof and loaded.memory_size() == roof.memory_size()
+    for y in 0..height {
+      for x in 0..width {
+        wanted = rounded.mask_at(x - area.x, y - area.y) catch _ { before.mask_at(x, y) }
+        expect roof.mask_at(x, y) == wanted
+        expect roof.is_marked(x, y)
+          == (0 <= x - marked.x < marked.width and 0 <= y - marked.y < marked.height)
+      }
+    }
+
+    roof.clear_rectangle(marked)
+    for place in [area, any_area(edit rng, width, height), panel(0, 0, width, height)] {
+      total = plain_total(roof.decode(), recipe.rows(), place)
+      expect roof.panel_total(place) == total and roof.plan_total([place]) == total
+    }
+
+    if rng.chance(0.3) { roof = Roof.from_bytes(roof.to_bytes(), layout) }
+  }
 }

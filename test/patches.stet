@@ -1,0 +1,63 @@
+// Patches a surveyed roof of 320 by 200 points and 2,305 directions, in a built program.
+
+import shademask { Allowance, Layout, Panel, Roof, SkyMasks, pack }
+import /examples/sample_roof { Scene, Sky }
+
+const allowance: Allowance = :basis_points(100)
+const whole = Panel { x: 0, y: 0, width: 320, height: 200 }
+
+// The raw masks of the whole roof.
+data Survey { directions: Int, bytes: List<u8> }
+
+fn main() {
+  sky = Sky.new(4)
+  sun = sky.sun_table()
+  packed = pack(sky.survey(20), sun, allowance)
+  again = Survey { directions: sun.directions(), bytes: sky.survey_bytes(Scene.random(3), 20) }
+  area = Panel { x: 100, y: 110, width: 40, height: 40 }
+  masks = again.masks(area)
+  rounded = pack(masks, sun, allowance)
+  for layout in Layout.all {
+    var roof = Roof.from_bytes(packed.to_bytes(), layout)
+    start = Clock.monotonic()
+    roof.patch(masks, area.x, area.y, allowance)
+    ensure(Clock.monotonic() - start < 500ms, "40 by 40 takes well under a second, {layout.name}")
+    (total, replaced) =
+      (rounded.panel_total(Panel { ..area, x: 0, y: 0 }), packed.panel_total(area))
+    ensure(total != replaced and roof.panel_total(area) == total, "the patch has the new sunlight")
+    ensure(
+      roof.panel_total(whole).sum() - total.sum()
+        == packed.panel_total(whole).sum() - replaced.sum(),
+      "the rest has the old sunlight",
+    )
+  }
+
+  var roof = copy packed
+  for y in 0..200 by 40 {
+    for x in 0..320 by 40 {
+      roof.patch(again.masks(Panel { ..area, x, y }), x, y, allowance)
+    }
+  }
+
+  // The ticket gives no sizes. This is a little above what was measured, to catch a regression.
+  fresh = pack(again.masks(whole), sun, allowance)
+  ensure(roof.memory_size() * 10 < fresh.memory_size() * 11, "forty patches stay compact")
+  ensure(roof.to_bytes().size * 10 < fresh.to_bytes().size * 11, "they're compact when saved")
+
+  roof.patch(again.masks(whole), 0, 0, allowance)
+  ensure(roof.decode() == fresh.decode(), "a patch can cover the whole roof")
+}
+
+fn Survey.masks(self, area: Panel) -> SkyMasks {
+  size = @directions.ceil_div(8)
+  var bytes = List<u8>()
+  for y in area.y..area.y + area.height {
+    bytes.extend(@bytes.chunk(y, whole.width * size)[area.x * size..(area.x + area.width) * size])
+  }
+
+  SkyMasks.from_bytes(area.width, area.height, @directions, bytes)
+}
+
+fn ensure(holds: Bool, promise: Str) {
+  if not holds { panic("expected that {promise}") }
+}
