@@ -7,6 +7,17 @@ part of roof
 // `pack` would round them, and no other point's decoded mask changes.
 pub fn Roof.patch(edit self, masks: SkyMasks, x: Int, y: Int, allowance: Allowance)
     fails OffRoof | DirectionsDiffer {
+  spec place = Panel { x, y, width: masks.width, height: masks.height }
+
+  claim succeeds == (@has_panel(place) and masks.directions == @sun.rows.size)
+  claim (fails OffRoof {}) == not @has_panel(place)
+  claim if fails or masks.width * masks.height == 0 { identical(self, old self) }
+  claim @width == old @width and @height == old @height and @sun == old @sun
+  claim @marks == old @marks and (@index is none) == (old @index is none)
+  claim if succeeds {
+    pack(masks, @sun, allowance) returns rounded and @is_spliced(old self, rounded, place)
+  }
+
   area = Panel { x, y, width: masks.width, height: masks.height }
   if not area.fits(@width, @height) { fail OffRoof {} }
   patch = pack(masks, @sun, allowance)
@@ -32,6 +43,7 @@ fn MaskNumbers.number(edit self, mask: [u64]) -> Number {
 // are dropped unless another point uses them.
 fn Roof.spliced(self, patch: Roof, area: Panel) -> Roof {
   claim result.width == @width and result.height == @height and result.sun == @sun
+  claim result.index is none
 
   bases = @cheapest_bases(patch, area)
   var shared = MaskNumbers {}, coding = Coding {}, flips = List<Size>()
@@ -96,9 +108,18 @@ fn Roof.chosen_mask(self, point: Size) -> [u64] {
 
 // Whether each point's decoded mask is the patch's in the area, and the old roof's elsewhere.
 fn Roof.is_splice(self, before: Roof, patch: Roof, area: Panel) -> Bool {
+  require before.width == @width, before.sun == @sun, patch.sun == @sun
+  claim if result { @is_spliced(before, patch, area) }
+
   var mask = List.filled(words_for(@sun.directions()), u64(0)), wanted = copy mask
   for y in 0..@height {
+    invariant every row in 0..y {
+      every column in 0..@width { @is_spliced_at(before, patch, area, column, row) }
+    }
+
     for x in 0..@width {
+      invariant every column in 0..x { @is_spliced_at(before, patch, area, column, y) }
+
       @decode_point(y * @width + x, edit mask)
       if area.has(x, y) {
         patch.decode_point((y - area.y) * area.width + (x - area.x), edit wanted)

@@ -109,7 +109,7 @@ internal inline fn Roof.assemble(
     result.width == width and result.height == height and result.sun == sun
   }
 
-  claim if succeeds { result.has_no_marks() }
+  claim if succeeds { result.has_no_marks() and result.index is none }
 
   directions = sun.directions()
   correction_bits = bits_to_choose(2 * directions)
@@ -288,6 +288,7 @@ inline fn light_run(sun: SunTable, shared: [u64], first: Size, edit run: [Monthl
 // Makes a compact roof an indexed one.
 pub fn Roof.add_index(edit self) {
   claim @is_like(old self)
+  claim @index is not none or @width * @height == 0
 
   if @index is not none or @choices.size == 0 { return }
   spec grid = @code().grid(@width, @height)

@@ -125,6 +125,29 @@ pub spec fn Roof.has_masks_of(self, other: Roof) -> Bool {
     and every point in 0..@width * @height { @mask(point) == other.mask(point) }
 }
 
+// Whether a roof has a patch's decoded masks in an area, and those of `before` everywhere else.
+pub spec fn Roof.is_spliced(self, before: Roof, patch: Roof, area: Panel) -> Bool {
+  every y in 0..@height {
+    every x in 0..@width { @is_spliced_at(before, patch, area, x, y) }
+  }
+}
+
+pub spec fn Roof.is_spliced_at(
+  self,
+  before: Roof,
+  patch: Roof,
+  area: Panel,
+  x: Int,
+  y: Int,
+) -> Bool {
+  @mask(y * @width + x)
+    == if area.covers(x, y) {
+      patch.mask((y - area.y) * area.width + (x - area.x))
+    } else {
+      before.mask(y * @width + x)
+    }
+}
+
 // A roof without its shape or its index.
 spec data Code {
   sun: SunTable,
