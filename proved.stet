@@ -1,6 +1,8 @@
 // What a sales adviser is promised, from packing a roof to reading a panel's total.
 
-import ./shademask { Allowance, Layout, Panel, ProposalRules, Roof, SkyMasks, SunTable, pack }
+import ./shademask {
+  Allowance, Layout, Month, Panel, ProposalRules, Roof, SkyMasks, SunTable, pack,
+}
 import ./shade/promises { keeps_light, keeps_shade }
 import ./shade/sun as sunlight { months }
 
@@ -70,6 +72,65 @@ pub proof fn an_accepted_plan_can_be_built(roof: Roof, plan: [Panel], x: Int, y:
 // The same holds for a plan that's proposed.
 pub proof fn a_proposal_can_be_built(roof: Roof, rules: ProposalRules, x: Int, y: Int) {
   claim if roof.propose(rules) returns plan { is_safe_at(roof, plan, x, y) }
+}
+
+// A patched roof doesn't depend on the masks that were replaced. Two roofs that differ only there
+// end up with the same masks and marks, and the claims fix every total by those.
+pub fn replaced_masks_are_forgotten(
+  take roof: Roof,
+  take other: Roof,
+  masks: SkyMasks,
+  x: Int,
+  y: Int,
+  allowance: Allowance,
+) -> ProofOnly<Bool> {
+  spec area = Panel { x, y, width: masks.width, height: masks.height }
+
+  proved require roof.differs_only_in(other, area)
+  claim if succeeds { result }
+
+  spec (before, other_before) = (roof, other)
+  roof.patch(masks, x, y, allowance)
+  other.patch(masks, x, y, allowance)
+  proof if pack(masks, before.sun, allowance) returns patch {
+    splices_agree(roof, before, other, other_before, patch, area)
+  }
+
+  proof_only(roof.is_like(other))
+}
+
+// A panel on a patch is quoted fairly for the new masks, whatever was there before. `panel` is its
+// place on the patch.
+pub fn a_patched_quote_is_fair(
+  take roof: Roof,
+  masks: SkyMasks,
+  x: Int,
+  y: Int,
+  allowance: Allowance,
+  panel: Panel,
+  month: Month,
+) -> ProofOnly<Bool> {
+  proved require 0 <= panel.x, panel.x + panel.width <= masks.width
+  proved require 0 <= panel.y, panel.y + panel.height <= masks.height
+  claim if succeeds { result }
+
+  spec before = roof
+  roof.patch(masks, x, y, allowance)
+  quoted = roof.panel_total(Panel { ..panel, x: x + panel.x, y: y + panel.y })
+  proof if pack(masks, roof.sun, allowance) returns patch {
+    panel_is_spliced(roof, before, patch, x, y, panel, month)
+    panel_is_fair(patch, masks, allowance, panel, month)
+  }
+
+  proof_only(
+    is_fair_total(
+      quoted[month],
+      real_total(masks, roof.sun, panel, month),
+      panel.width * panel.height,
+      allowance,
+      month,
+    )
+  )
 }
 
 spec fn is_safe_at(roof: Roof, plan: [Panel], x: Int, y: Int) -> Bool {
@@ -164,5 +225,81 @@ proof fn panel_is_fair(
     prove real_total(masks, roof.sun, panel, month)
       == real_total(masks, roof.sun, above, month)
         + columns.sum(x => roof.sun.light(masks.mask(first + x), month))
+  }
+}
+
+proof fn row_is_spliced(
+  roof: Roof,
+  before: Roof,
+  patch: Roof,
+  area: Panel,
+  row: Int,
+  left: Int,
+  right: Int,
+  month: Int,
+) {
+  require roof.is_spliced(before, patch, area), roof.has_panel(area), roof.sun == patch.sun
+  require 0 <= row < area.height, 0 <= left <= right <= area.width
+  decreases right - left
+  claim range_list(area.x + left, area.x + right)
+      .sum(x => roof.light((area.y + row) * roof.width + x, month))
+    == range_list(left, right).sum(x => patch.light(row * area.width + x, month))
+
+  if left < right {
+    row_is_spliced(roof, before, patch, area, row, left, right - 1, month)
+    prove roof.is_spliced_at(before, patch, area, area.x + right - 1, area.y + row)
+  }
+}
+
+proof fn panel_is_spliced(
+  roof: Roof,
+  before: Roof,
+  patch: Roof,
+  x: Int,
+  y: Int,
+  panel: Panel,
+  month: Int,
+) {
+  spec area = Panel { x, y, width: patch.width, height: patch.height }
+
+  require roof.is_spliced(before, patch, area), roof.has_panel(area), roof.sun == patch.sun
+  require patch.has_panel(panel)
+  decreases panel.height
+
+  claim roof.panel_light(Panel { ..panel, x: x + panel.x, y: y + panel.y }, month)
+    == patch.panel_light(panel, month)
+
+  if panel.height > 0 {
+    above = Panel { ..panel, height: panel.height - 1 }
+    panel_is_spliced(roof, before, patch, x, y, above, month)
+    row_is_spliced(
+      roof,
+      before,
+      patch,
+      area,
+      panel.y + above.height,
+      panel.x,
+      panel.x + panel.width,
+      month,
+    )
+  }
+}
+
+proof fn splices_agree(
+  roof: Roof,
+  before: Roof,
+  other: Roof,
+  other_before: Roof,
+  patch: Roof,
+  area: Panel,
+) {
+  require roof.is_spliced(before, patch, area), other.is_spliced(other_before, patch, area)
+  require before.differs_only_in(other_before, area)
+  require roof.width == other.width == before.width, roof.height == other.height == before.height
+  claim every point in 0..roof.width * roof.height { roof.mask(point) == other.mask(point) } by {
+    (x, y) = (point % roof.width, point / roof.width)
+    prove 0 <= y < roof.height and y * roof.width + x == point
+    prove roof.is_spliced_at(before, patch, area, x, y)
+    prove other.is_spliced_at(other_before, patch, area, x, y)
   }
 }

@@ -125,6 +125,19 @@ pub spec fn Roof.has_masks_of(self, other: Roof) -> Bool {
     and every point in 0..@width * @height { @mask(point) == other.mask(point) }
 }
 
+// Whether two roofs have the same size, table and marks, and the same decoded masks outside an
+// area.
+pub spec fn Roof.differs_only_in(self, other: Roof, area: Panel) -> Bool {
+  (@width, @height) == (other.width, other.height)
+    and @sun == other.sun
+    and @marks == other.marks
+    and every y in 0..@height {
+      every x in 0..@width {
+        area.covers(x, y) or @mask(y * @width + x) == other.mask(y * @width + x)
+      }
+    }
+}
+
 // Whether a roof has a patch's decoded masks in an area, and those of `before` everywhere else.
 pub spec fn Roof.is_spliced(self, before: Roof, patch: Roof, area: Panel) -> Bool {
   every y in 0..@height {
