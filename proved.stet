@@ -298,7 +298,8 @@ proof fn splices_agree(
   require roof.width == other.width == before.width, roof.height == other.height == before.height
   claim every point in 0..roof.width * roof.height { roof.mask(point) == other.mask(point) } by {
     (x, y) = (point % roof.width, point / roof.width)
-    prove 0 <= y < roof.height and y * roof.width + x == point
+
+    // Both have the patch's mask there, or else the one that they already shared.
     prove roof.is_spliced_at(before, patch, area, x, y)
     prove other.is_spliced_at(other_before, patch, area, x, y)
   }

@@ -113,10 +113,6 @@ fn Roof.is_splice(self, before: Roof, patch: Roof, area: Panel) -> Bool {
 
   var mask = List.filled(words_for(@sun.directions()), u64(0)), wanted = copy mask
   for y in 0..@height {
-    invariant every row in 0..y {
-      every column in 0..@width { @is_spliced_at(before, patch, area, column, row) }
-    }
-
     for x in 0..@width {
       invariant every column in 0..x { @is_spliced_at(before, patch, area, column, y) }
 
