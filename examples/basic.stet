@@ -1,4 +1,4 @@
-import shademask { Panel, ProposalRules, Roof, SkyMasks, SunTable, pack }
+import shademask { Panel, Point, ProposalRules, Roof, SkyMasks, SunTable, pack }
 
 fn main() {
   // A row for each direction of the sky, with its sunlight in each month.
@@ -23,4 +23,9 @@ fn main() {
   roof.mark_rectangle(Panel { x: 10, y: 9, width: 2, height: 2 })
   plan = roof.propose(ProposalRules { width: 10, height: 17, max_panels: 4, may_turn: true })
   Console.print("{plan.size} panels: {roof.plan_total(plan)[0]}")  // 4 panels: 676600
+
+  // A vent that the survey missed hides direction 2 from 3 by 2 points, the first at (12, 3).
+  vent = SkyMasks.new(3, 2, 4, (_, _, direction) => direction != 2)
+  roof.patch(vent, 12, 3, :basis_points(100))
+  Console.print("Now: {roof.points_total([Point { x: 12, y: 3 }])[0]}")  // Now: 805
 }
