@@ -47,6 +47,12 @@ pub fn Scene.random(seed: Int) -> Scene {
   Scene { blocks, trees }
 }
 
+// A bare roof with some small vents, and nothing around it.
+pub fn Scene.vents(seed: Int, count: Size) -> Scene {
+  var rng = random.new(seed)
+  Scene { blocks: List.filled_by(count, _ => on_roof(edit rng, 0.2, 0.4)), trees: [] }
+}
+
 fn on_roof(edit rng: random.Rng, side: F64, height: F64) -> Block {
   center = Vector { x: F64(roof_width) * rng.float(), y: F64(roof_depth) * rng.float(), z: 0.0 }
   block_at(center, side * (0.7 + 0.6 * rng.float()), height * (0.7 + 0.6 * rng.float()))
