@@ -5,23 +5,25 @@
 // No point is compared with every cluster, so even masks that have nothing in common take about
 // n log n time. Nothing here affects safety, only size.
 //
-// A large group is kept as parts of tiles, and is split tile by tile where that's possible. A
-// smaller one is tallied once, and its halves' tallies are selected from that. Both ways give the
-// same clusters.
+// A large group is kept as parts of tiles, and is split tile by tile. If its sample has no poles,
+// its odd members are peeled off. A smaller one is tallied once, and its halves' tallies are
+// selected from that.
 
 import masks
 import parallel
 import ./bits { bits_to_choose, has_bit, words_for }
+import ./census { Census }
 import ./difference { Weights }
-import ./gathering { Gatherer, Part, parts_of }
+import ./gathering { Gatherer, Part, parts_of, points_in, size_of }
 import ./group { Group, sample_places, sample_size }
 import ./refining { Clustering }
-import ./representative { Job, Representative }
+import ./representative { Job, Representative, max_whole_size }
 import ./sun { months }
 import ./tally { Tally }
 import ./tiling { Tiling }
 
-// From this depth on, groups are cut near the middle, so that a run of lopsided splits can't go on.
+// From this depth on, groups are peeled or cut near the middle, so that a run of lopsided splits
+// can't go on.
 const max_free_depth = 32
 
 // A larger group doesn't keep a tally while its halves are searched.
@@ -33,10 +35,7 @@ const min_parallel_size = 256
 // Up to this size, a sample's poles are found without giving it a tally of its own.
 const max_direct_poles_size = 64
 
-data Cluster { members: List<Size>, representative: Representative }
-
-// What becomes of a large group.
-type Verdict = whole(Cluster) | halves(List<Part>, List<Part>)
+data Cluster { members: List<Size>, mask: List<u64>, corrections: Size }
 
 type Search { job: read Job, weights: Weights, mask_price: Size }
 
@@ -55,63 +54,61 @@ pub fn find_clusters(job: Job) -> Clustering {
   }
 
   roof = List.filled_by(tiling.tiles(), tile => Part { tile, lanes: tiling.frame(tile).lanes() })
-  var choices = List.filled(job.masks.points(), u32(0)), closed = List<List<u64>>()
+  var choices = List.filled(job.masks.points(), u32(0)), shared = List<List<u64>>()
   for cluster in take search.in_tiles(roof, 0) {
-    for point in cluster.members { choices[point] = u32(closed.size) }
-    closed.push(take cluster.representative.closed)
+    for point in cluster.members { choices[point] = u32(shared.size) }
+    shared.push(take cluster.mask)
   }
 
-  Clustering { choices, count: closed.size, closed }
+  Clustering { choices, count: shared.size, masks: shared }
 }
 
 // allow(may-not-terminate): every split shrinks a group.
 fn Search.in_tiles(self, parts: [Part], depth: Int) -> List<Cluster> {
-  size = parts.sum(part => part.lanes.count_ones())
+  size = size_of(parts)
   if size <= max_tally_size { return @in_tally(Group.new(@gather(parts)), depth) }
-  (near, far) = match take @judge(parts, size, depth) {
-    :whole(cluster) => return [cluster]
-    :halves(near, far) => (near, far)
+  (tiling, tiles) = (@job.masks.tiling, @job.masks.tiles[..])
+  sample = Group.new(@gather(parts_of(tiling, points_at(tiling, parts, sample_places(size)))))
+  if @is_cheap(sample.tally) and @whole_within(parts, @mask_price) is some(whole) { return [whole] }
+  (near, far) = if depth < max_free_depth
+      and @weights.poles(sample.tally, sample.order) is some((a, b)) {
+    @weights.divider(sample.tally, sample.order[a], sample.order[b]).divide(tiles, parts)
+  } else {
+    census = @job.census(parts)
+    if census.corrections() == 0 { return [@counted(parts, census)] }
+    census.peel(tiles, parts)
   }
 
   (first, second) =
     parallel.both_complete(() => @in_tiles(near, depth + 1), () => @in_tiles(far, depth + 1))
-  if @join_limit(first, second) is some(limit) {
-    tally = @gather(parts)
-    whole = @job.represent(tally)
-    if whole.corrections <= limit {
-      return [Cluster { members: tally.points, representative: whole }]
-    }
+  if @join_limit(first, second) is some(limit) and @whole_within(parts, limit) is some(whole) {
+    return [whole]
   }
 
   first + second
 }
 
-// A large group's tally can be as large as its raw masks, so it mustn't outlive this call.
-fn Search.judge(self, parts: [Part], size: Size, depth: Int) -> Verdict {
-  tiling = @job.masks.tiling
-  sample = Group.new(@gather(parts_of(tiling, points_at(tiling, parts, sample_places(size)))))
-  var whole: Tally? = none
-  if @is_cheap(sample.tally) {
-    tally = @gather(parts)
-    if @job.fewest_corrections(tally) <= @mask_price {
-      representative = @job.represent(tally)
-      if representative.corrections <= @mask_price {
-        return :whole(Cluster { members: take tally.points, representative })
-      }
-    }
-
-    whole = tally
+// Returns the parts as one cluster, unless that needs more corrections than a limit.
+fn Search.whole_within(self, parts: [Part], limit: Int) -> Cluster? {
+  if size_of(parts) > max_whole_size {
+    census = @job.census(parts)
+    return if census.corrections() <= limit { @counted(parts, census) } else { none }
   }
 
-  if depth < max_free_depth and @weights.poles(sample.tally, sample.order) is some((a, b)) {
-    divider = @weights.divider(sample.tally, sample.order[a], sample.order[b])
-    (near, far) = divider.divide(@job.masks.tiles, parts)
-    return :halves(near, far)
-  }
+  tally = @gather(parts)
+  if @job.fewest_corrections(tally) > limit { return none }
+  representative = @job.represent(tally)
+  if representative.corrections <= limit { @tallied(tally, representative) } else { none }
+}
 
-  group = Group.new(whole.take() else @gather(parts))
-  (near, far) = @split(group, depth)
-  :halves(parts_of(tiling, group.points_in(near)), parts_of(tiling, group.points_in(far)))
+fn Search.counted(self, parts: [Part], census: Census) -> Cluster {
+  members = points_in(@job.masks.tiling, parts)
+  Cluster { members, mask: census.mask, corrections: census.corrections() }
+}
+
+fn Search.tallied(self, take tally: Tally, representative: Representative) -> Cluster {
+  mask = @job.shared_mask(tally, representative)
+  Cluster { members: take tally.points, mask, corrections: representative.corrections }
 }
 
 // allow(may-not-terminate): every split shrinks a group.
@@ -121,7 +118,7 @@ fn Search.in_tally(self, take group: Group, depth: Int) -> List<Cluster> {
   if fewest <= @mask_price {
     representative = @job.represent(group.tally)
     if representative.corrections <= @mask_price and @has_cheap_sample(group) {
-      return [Cluster { members: take group.tally.points, representative }]
+      return [@tallied(take group.tally, representative)]
     }
 
     whole = representative
@@ -139,9 +136,7 @@ fn Search.in_tally(self, take group: Group, depth: Int) -> List<Cluster> {
 
   if @join_limit(first, second) is some(limit) and fewest <= limit {
     representative = whole else @job.represent(group.tally)
-    if representative.corrections <= limit {
-      return [Cluster { members: take group.tally.points, representative }]
-    }
+    if representative.corrections <= limit { return [@tallied(take group.tally, representative)] }
   }
 
   first + second
@@ -177,7 +172,7 @@ fn Search.poles(self, group: Group) -> (u32, u32) {
 // If two halves are one cluster each, returns the most corrections that are worth joining them.
 fn Search.join_limit(self, first: [Cluster], second: [Cluster]) -> Int? {
   if first.size > 1 or second.size > 1 { return none }
-  first[0].representative.corrections + second[0].representative.corrections + @mask_price
+  first[0].corrections + second[0].corrections + @mask_price
 }
 
 fn Search.has_cheap_sample(self, group: Group) -> Bool {

@@ -3,22 +3,24 @@
 
 import parallel
 import ./bits { each_lane, has_bit, positions_where }
-import ./gathering { Gatherer, Part }
+import ./gathering { Gatherer, Part, size_of }
 import ./offers { Offers }
 import ./packed_numbers { Number, PackedNumbers }
 import ./refining { Clustering }
-import ./representative { Job }
+import ./representative { Job, max_whole_size }
 import ./roof { Coding, Roof }
+import ./tally { Tally }
 
 // Lane k's corrections are flips[starts[k]..starts[k + 1]].
 data CodedCluster { mask: List<u64>, starts: List<Size>, flips: PackedNumbers }
+data LaneFlips { starts: List<Size>, flips: List<Number> }
 
 pub fn code_roof(job: Job, clustering: Clustering) -> Roof {
   claim result.sun == job.rounder.sun
 
   tiling = job.masks.tiling
   offers = Offers.new(tiling, clustering.choices, clustering.count, with_neighbors: false)
-  clusters = job.map_clusters(clustering.count, (cluster, edit gatherer) => {
+  clusters = job.map_groups(clustering.count, (cluster, edit gatherer) => {
     code_cluster(job, offers.parts_of(cluster), edit gatherer)
   })
 
@@ -72,10 +74,25 @@ simd fn code_cluster(job: Job, parts: [Part], edit gatherer: Gatherer) -> CodedC
     return CodedCluster { mask: [], starts: [], flips: PackedNumbers.new([]) }
   }
 
-  tally = gatherer.tally(parts)
-  mask = job.shared_mask(tally, job.represent(tally))
-  columns = job.rounder.flips(tally, tally.directions.map(direction => has_bit(mask, direction)))
+  if size_of(parts) <= max_whole_size {
+    tally = gatherer.tally(parts)
+    mask = job.shared_mask(tally, job.represent(tally))
+    LaneFlips { starts, flips } = list_by_lane(tally, job.flips(tally, mask))
+    return CodedCluster { mask, starts, flips: PackedNumbers.new(flips) }
+  }
 
+  mask = job.census(parts).mask
+  var starts: List<Size> = [0], flips = List<Number>()
+  for piece in job.map_pieces(parts, mask, (tally, columns) => list_by_lane(tally, columns)) {
+    for start in piece.starts[1..] { starts.push(flips.size + start) }
+    flips.extend(piece.flips)
+  }
+
+  CodedCluster { mask, starts, flips: PackedNumbers.new(flips) }
+}
+
+// Takes flips that are laid out like a tally's columns.
+simd fn list_by_lane(tally: Tally, columns: [u64]) -> LaneFlips {
   // Each lane's start is kept one place on, where it moves up to the next lane's as it's filled.
   var starts = List<Size>.filled(tally.points.size + 1, 0), total = 0
   for lane, count in tally.count_by_lane(columns) {
@@ -95,5 +112,5 @@ simd fn code_cluster(job: Job, parts: [Part], edit gatherer: Gatherer) -> CodedC
     }
   }
 
-  CodedCluster { mask, starts, flips: PackedNumbers.new(flips) }
+  LaneFlips { starts, flips }
 }

@@ -4,7 +4,7 @@
 import masks
 import cpu/simd512
 import ./bits { items_at, positions_where, words_for }
-import ./gathering { Part }
+import ./gathering { Part, divide_parts }
 import ./rounding { full_burden }
 import ./tally { Tally, weigh }
 import ./tile { Tile }
@@ -129,17 +129,7 @@ pub fn Weights.divider(self, tally: Tally, a: Size, b: Size) -> Divider {
 // Returns the points that are nearer to the second pole, after the rest.
 pub simd fn Divider.divide(self, tiles: [Tile], parts: [Part]) -> (List<Part>, List<Part>) {
   simd512.enable()
-  var near = List<Part>(), far = List<Part>()
-  for part in parts {
-    lanes = @nearer_to_second(tiles[part.tile]) & part.lanes
-    if lanes != part.lanes {
-      near.push(Part { tile: part.tile, lanes: part.lanes ^ lanes })
-    }
-
-    if lanes != 0 { far.push(Part { tile: part.tile, lanes }) }
-  }
-
-  (near, far)
+  divide_parts(parts, tile => @nearer_to_second(tiles[tile]))
 }
 
 // A point is nearer to the second pole if it agrees with it on over half of the poles' difference.

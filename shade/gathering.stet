@@ -24,6 +24,36 @@ pub fn parts_of(tiling: Tiling, points: [Size]) -> List<Part> {
   parts
 }
 
+pub inline fn size_of(parts: [Part]) -> Size { parts.sum(part => part.lanes.count_ones()) }
+
+pub inline fn points_in(tiling: Tiling, parts: [Part]) -> List<Size> {
+  var points = List<Size>.filled(size_of(parts), 0), filled = 0
+  for part in parts {
+    frame = tiling.frame(part.tile)
+    each_lane(part.lanes, lane => {
+      points[filled] = frame.point(lane)
+      filled += 1
+    })
+  }
+
+  points
+}
+
+// Returns the points whose lanes are picked in their tiles, after the rest.
+pub inline fn divide_parts(parts: [Part], picked_in: fn(Size) -> u64) -> (List<Part>, List<Part>) {
+  var rest = List<Part>(), picked = List<Part>()
+  for part in parts {
+    lanes = picked_in(part.tile) & part.lanes
+    if lanes != part.lanes {
+      rest.push(Part { tile: part.tile, lanes: part.lanes ^ lanes })
+    }
+
+    if lanes != 0 { picked.push(Part { tile: part.tile, lanes }) }
+  }
+
+  (rest, picked)
+}
+
 // Parts are added a batch at a time, so that a byte has a bit for each.
 const batch_size = 8
 
@@ -64,13 +94,25 @@ pub simd fn Gatherer.tally(edit self, parts: [Part]) -> Tally {
   require not parts.is_empty()
 
   simd512.enable()
-  points = @points_in(parts)
+  points = points_in(@masks.tiling, parts)
   candidates = @candidates(parts)
   if points.size <= 64 and parts.size <= batch_size {
     @in_one_batch(parts, points, candidates)
   } else {
-    @in_batches(parts, points, candidates)
+    all = @in_batches(parts, points, candidates)
+    all.select(all.first_lanes(all.points.size))
   }
+}
+
+// The same, but its disputes include every direction in which a point differs from a shared mask.
+// They may include others too, and aren't counted.
+pub simd fn Gatherer.tally_against(edit self, parts: [Part], mask: [u64]) -> Tally {
+  require not parts.is_empty()
+
+  simd512.enable()
+  var candidates = @candidates(parts)
+  for i, edit word in candidates { word |= @masks.tiles[parts[0].tile].open[i] ^ mask[i] }
+  @in_batches(parts, points_in(@masks.tiling, parts), candidates)
 }
 
 // The candidates that aren't disputed are dropped as they're read.
@@ -132,21 +174,7 @@ inline fn Gatherer.in_batches(
     }
   }
 
-  all = Tally { points, directions, open_counts: [], columns }
-  all.select(all.first_lanes(all.points.size))
-}
-
-inline fn Gatherer.points_in(self, parts: [Part]) -> List<Size> {
-  var points = List<Size>.filled(parts.sum(part => part.lanes.count_ones()), 0), filled = 0
-  for part in parts {
-    frame = @masks.tiling.frame(part.tile)
-    each_lane(part.lanes, lane => {
-      points[filled] = frame.point(lane)
-      filled += 1
-    })
-  }
-
-  points
+  Tally { points, directions, open_counts: [], columns }
 }
 
 // Returns a mask of the directions that vary within the parts' tiles, or between them.

@@ -31,9 +31,6 @@ pub inline fn sample_places(size: Size) -> List<Size> {
 // Returns the lanes of the group's sample.
 pub fn Group.sample(self) -> List<u32> { sample_places(@order.size).map(place => @order[place]) }
 
-// Returns the points in some lanes.
-pub fn Group.points_in(self, lanes: [u32]) -> List<Size> { lanes.map(lane => @tally.points[lane]) }
-
 // Returns the lanes that pass a test, and then the rest.
 pub inline fn Group.divide(self, test: fn(u32) -> Bool) -> (List<u32>, List<u32>) {
   passing = positions_where(@order.size, i => test(@order[i]))

@@ -28,6 +28,9 @@ pub type Offers {
   // Cluster c's parts are parts[starts[c]..starts[c + 1]].
   starts: List<Size>,
   parts: List<Part>,
+
+  // For each part, the lanes that are in the cluster already.
+  members: List<u64>,
 }
 
 // Offers each point its own cluster, and those of its neighbors if they're asked for.
@@ -43,21 +46,34 @@ pub fn Offers.new(tiling: Tiling, choices: [u32], clusters: Size, with_neighbors
 
   for cluster in 0..clusters { starts[cluster + 1] += starts[cluster] }
   var parts = List.filled(starts[clusters], Part { tile: 0, lanes: 0 })
+  var members = List.filled(parts.size, u64(0))
   var ends = copy starts, lanes = List<Size>.filled(clusters, 0)
   for edit offers in by_band {
     for edit offer in offers {
       parts[ends[offer.cluster]] = offer.part
+      members[ends[offer.cluster]] = offer.by_side[0]
       ends[offer.cluster] += 1
       offer.first_lane = lanes[offer.cluster]
       lanes[offer.cluster] += offer.part.lanes.count_ones()
     }
   }
 
-  Offers { by_band, starts, parts }
+  Offers { by_band, starts, parts, members }
 }
 
 pub fn Offers.parts_of(self, cluster: Size) -> [Part] {
   @parts[@starts[cluster]..@starts[cluster + 1]]
+}
+
+pub fn Offers.members_of(self, cluster: Size) -> List<Part> {
+  var members = List<Part>()
+  for i in @starts[cluster]..@starts[cluster + 1] {
+    if @members[i] != 0 {
+      members.push(Part { tile: @parts[i].tile, lanes: @members[i] })
+    }
+  }
+
+  members
 }
 
 simd fn offers_in(tiling: Tiling, choices: [u32], band: Size, side_count: Size) -> List<Offer> {

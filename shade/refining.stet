@@ -3,24 +3,24 @@
 
 import parallel
 import ./bits { each_lane, has_bit }
-import ./gathering { Gatherer, Part }
+import ./gathering { Gatherer, size_of }
 import ./offers { Offer, Offers, sides }
-import ./representative { Job }
+import ./representative { Job, max_whole_size }
 
 // A cluster keeps its number even if all its points leave.
 pub data Clustering {
   choices: List<u32>,
   count: Size,
 
-  // The directions that each cluster closes, or none if they've still to be worked out.
-  closed: List<List<u64>>? = none,
+  // Each cluster's shared mask, or none if they've still to be worked out.
+  masks: List<List<u64>>? = none,
 }
 
 pub fn refine(job: Job, before: Clustering) -> Clustering {
   tiling = job.masks.tiling
   offers = Offers.new(tiling, before.choices, before.count, with_neighbors: true)
-  costs = job.map_clusters(before.count, (cluster, edit gatherer) => {
-    costs_of(job, before, cluster, offers.parts_of(cluster), edit gatherer)
+  costs = job.map_groups(before.count, (cluster, edit gatherer) => {
+    costs_of(job, before, cluster, offers, edit gatherer)
   })
 
   var choices = List.filled(before.choices.size, u32(0))
@@ -37,34 +37,34 @@ pub fn refine(job: Job, before: Clustering) -> Clustering {
   Clustering { choices, count: before.count }
 }
 
-// Returns how many corrections each of the parts' points would need in a cluster.
+// Returns how many corrections each of the points that are offered a cluster would need in it.
 fn costs_of(
   job: Job,
   clustering: Clustering,
   cluster: Size,
-  parts: [Part],
+  offers: Offers,
   edit gatherer: Gatherer,
 ) -> List<Int> {
+  (parts, members) = (offers.parts_of(cluster), offers.members_of(cluster))
   if parts.is_empty() { return [] }
+  known = clustering.masks.map(masks => masks[cluster])
+  if size_of(members) > max_whole_size {
+    mask = known else job.census(members).mask
+    return job.map_pieces(parts, mask, (piece, flips) => piece.count_by_lane(flips)).join([])
+  }
+
   tally = gatherer.tally(parts)
-  var members = List.filled(tally.words(), u64(0))
-  for lane, point in tally.points {
-    members[lane >> 6] |= u64(clustering.choices[point] == cluster) << (lane & 63)
+  mask = known else {
+    var lanes = List.filled(tally.words(), u64(0))
+    for lane, point in tally.points {
+      lanes[lane >> 6] |= u64(clustering.choices[point] == cluster) << (lane & 63)
+    }
+
+    own = tally.select(lanes)
+    job.shared_mask(own, job.represent(own))
   }
 
-  closed = if clustering.closed is some(known) {
-    known[cluster]
-  } else {
-    job.represent(tally.select(members)).closed
-  }
-
-  open_counts = tally.open_among(members)
-  var is_shared = List.filled(open_counts.size, false)
-  for i, direction in tally.directions {
-    is_shared[i] = (open_counts[i] > 0) & (not has_bit(closed, direction))
-  }
-
-  tally.count_by_lane(job.rounder.flips(tally, is_shared))
+  tally.count_by_lane(job.flips(tally, mask))
 }
 
 // Returns the cheapest cluster for each lane of a tile. A tie goes to the earliest side.

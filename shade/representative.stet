@@ -3,8 +3,9 @@
 import parallel
 import cpu/simd512
 import ./allowance { Allowance }
-import ./bits { flip_bit, set_bit, words_for }
-import ./gathering { Gatherer }
+import ./bits { flip_bit, has_bit, set_bit, words_for }
+import ./census { Census }
+import ./gathering { Gatherer, Part }
 import ./ordering { rising_order }
 import ./rounding { Rounder }
 import ./slack { Slack, can_spare, full_slack, slack_lanes, spend_in }
@@ -12,7 +13,14 @@ import ./tally { Tally }
 import ./sky_masks { SkyMasks }
 import ./sun { SunTable, months }
 
-// This many clusters share one set of working space.
+// A larger group is never tallied whole, since that would take one core for each of its members
+// times each direction that any of them disputes. Its mask comes from a census.
+pub const max_whole_size = 4096
+
+// Such a group's corrections are found for this many parts at a time.
+const piece_size = 16
+
+// This many groups share one set of working space.
 const batch_size = 16
 
 // The points that are being packed, and what each of them may lose.
@@ -32,8 +40,8 @@ pub fn Job.new(masks: SkyMasks, sun: SunTable, allowance: Allowance) -> Job {
   Job { masks, rounder: Rounder.new(sun, allowance, limits) }
 }
 
-// Does some work for each cluster, on every core.
-pub inline fn Job.map_clusters<T>(
+// Does some work for each group, on every core.
+pub inline fn Job.map_groups<T>(
   self,
   count: Size,
   work: pure fn(Size, edit Gatherer) -> T,
@@ -47,6 +55,26 @@ pub inline fn Job.map_clusters<T>(
   var results = List<T>()
   for batch in take batches { results.append(batch) }
   results
+}
+
+pub fn Job.census(self, parts: [Part]) -> Census { Census.new(@masks, @rounder, parts) }
+
+// Does some work for each piece of a large group, given its tally and its flips from a shared mask.
+pub inline fn Job.map_pieces<T: Owned>(
+  self,
+  parts: [Part],
+  mask: [u64],
+  work: pure fn(Tally, [u64]) -> T,
+) -> List<T> {
+  @map_groups(parts.size.ceil_div(piece_size), (piece, edit gatherer) => {
+    tally = gatherer.tally_against(parts.chunk_up_to(piece, piece_size), mask)
+    work(tally, @flips(tally, mask))
+  })
+}
+
+// Returns the corrections that a tally's points need to a shared mask, laid out like its columns.
+pub inline fn Job.flips(self, tally: Tally, mask: [u64]) -> List<u64> {
+  @rounder.flips(tally, tally.directions.map(direction => has_bit(mask, direction)))
 }
 
 // A group's shared mask has every direction that any member has open, except these.

@@ -13,6 +13,7 @@ pub const full_burden = 1 << 24
 
 pub type Rounder {
   pub readonly sun: read SunTable,
+  pub readonly allowance: Allowance,
 
   // What each point may lose.
   pub readonly limits: List<MonthlyLight>,
@@ -40,7 +41,14 @@ pub fn Rounder.new(
   lightest_first.sort_by_int(direction => burdens[direction])
   var ranks = List.filled(burdens.size, 0.0)
   for rank, direction in lightest_first { ranks[direction] = F64(rank) }
-  Rounder { sun, limits, burdens, shares: sun.rows.map(light => share(light, limit)), ranks }
+  Rounder {
+    sun,
+    allowance,
+    limits,
+    burdens,
+    shares: sun.rows.map(light => share(light, limit)),
+    ranks,
+  }
 }
 
 fn burden(light: MonthlyLight, limit: MonthlyLight) -> Int {

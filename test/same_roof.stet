@@ -20,7 +20,7 @@ fn main() {
   _ = parallel.filled_by(Env.args().first()?.to_int() else 150, seed => {
     var rng = random.new(seed)
     sun = SunTable.new(any_rows(edit rng))
-    masks = any_masks(edit rng, sun.directions())
+    masks = any_masks(edit rng, sun.directions(), if seed % 4 == 0 { 12_000 } else { 3000 })
     compare(masks, sun, any_allowance(edit rng, sun), "roof {seed}")
     seed
   })
@@ -50,11 +50,11 @@ fn any_rows(edit rng: random.Rng) -> List<MonthlyLight> {
 }
 
 // Each direction is open, blocked or cut by a straight shadow, and then some bits are flipped.
-fn any_masks(edit rng: random.Rng, directions: Int) -> SkyMasks {
+fn any_masks(edit rng: random.Rng, directions: Int, most_points: Int) -> SkyMasks {
   width = pick(edit rng, [1, 2, 3, 7, 8, 33, 70, 500, 2500])
-  height = rng.between(1, 3000 / width)
+  height = rng.between(1, most_points / width)
   shaded = pick(edit rng, [0.0, 0.05, 0.5, 1.0])
-  noise = pick(edit rng, [0.0, 0.0, 0.0005, 0.01, 0.5])
+  noise = pick(edit rng, [0.0, 0.0, 0.00002, 0.0005, 0.01, 0.5])
   shadows = List.filled_by(directions, _ => {
     reach = if rng.chance(shaded) { 5 } else { 0 }
     (rng.between(-reach, reach), rng.between(-reach, reach), rng.below(width), rng.below(height))

@@ -11,10 +11,14 @@ type Light = [Int; 12]
 
 data Cluster { members: List<Int>, mask: Mask, corrections: Int }
 
+// For each direction, how many members are thought to need a correction to the mask.
+data Census { mask: Mask, costs: List<Int> }
+
 type Packer {
   width: Int,
   masks: List<Mask>,
   rows: List<MonthlyLight>,
+  allowance: Allowance,
   limits: List<Light>,
   burdens: List<Int>,
   weights: List<Int>,
@@ -41,6 +45,7 @@ fn Packer.new(sky: SkyMasks, rows: [MonthlyLight], allowance: Allowance) -> Pack
     limits: masks.map(mask => limit_of(mask, rows, allowance)),
     masks,
     rows,
+    allowance,
     weights: burdens.map(burden => min((burden * 15).ceil_div(1 << 24), 15)),
     lightest_first: List.filled_by(rows.size, i => i).sorted_by(direction => burdens[direction]),
     burdens,
@@ -75,7 +80,18 @@ fn Packer.clusters(self, members: [Int], depth: Int) -> List<Cluster> {
     if whole.corrections <= @mask_price { return [whole] }
   }
 
-  (near, far) = @split(members, sample, depth)
+  poles = @poles(sample)
+  (near, far) = if members.size > 512 and (depth >= 32 or @difference(poles.0, poles.1) == 0) {
+    census = @census(members)
+    if census.costs.sum() == 0 {
+      return [Cluster { members, mask: census.mask, corrections: 0 }]
+    }
+
+    @peel(members, census)
+  } else {
+    @split(members, sample, depth)
+  }
+
   (first, second) = (@clusters(near, depth + 1), @clusters(far, depth + 1))
   if first.size == 1 and second.size == 1 {
     whole = @cluster(members)
@@ -110,6 +126,15 @@ fn Packer.split(self, members: [Int], sample: [Int], depth: Int) -> (List<Int>, 
   }
 }
 
+fn Packer.peel(self, members: [Int], census: Census) -> (List<Int>, List<Int>) {
+  taken = List.filled_by(@rows.size, i => i).filter(i => {
+    census.costs[i] > 0 and 2 * census.costs[..i + 1].sum() <= members.size
+  })
+
+  far = Set.of(members.filter(point => taken.any(i => @masks[point][i] != census.mask[i])))
+  (members.filter(point => not far.has(point)), members.filter(point => far.has(point)))
+}
+
 fn Packer.poles(self, points: [Int]) -> (Int, Int) {
   a = points.max_by(point => @difference(point, points[0])) else panic("a group has members")
   (a, points.max_by(point => @difference(point, a)) else panic("a group has members"))
@@ -122,12 +147,43 @@ fn Packer.difference(self, a: Int, b: Int) -> Int {
   total
 }
 
-fn Packer.cluster(self, members: [Int]) -> Cluster {
+fn Packer.open_counts(self, members: [Int]) -> List<Int> {
   var open = List.filled(@rows.size, 0)
   for point in members {
     for direction, is_open in @masks[point] { open[direction] += Int(is_open) }
   }
 
+  open
+}
+
+fn Packer.census(self, members: [Int]) -> Census {
+  open = @open_counts(members)
+  var mask = open.map(count => count >= members.size - count)
+  var costs = open.map(count => min(count, members.size - count))
+  disputes = List.filled_by(open.size, i => i).filter(i => costs[i] > 0)
+  var closed = List<Int>()
+  for direction in disputes.sorted_by(i => F64(@burdens[i]) / F64(costs[i])) {
+    closed.push(direction)
+    var brightest = copy mask
+    for i in closed { brightest[i] = true }
+    var slack = limit_of(brightest, @rows, @allowance)
+    if closed.all(i => spend(edit slack, @rows[i])) {
+      (mask[direction], costs[direction]) = (false, 0)
+    } else {
+      _ = closed.pop()
+    }
+  }
+
+  Census { mask, costs }
+}
+
+fn Packer.cluster(self, members: [Int]) -> Cluster {
+  if members.size > 4096 {
+    census = @census(members)
+    return Cluster { members, mask: census.mask, corrections: census.costs.sum() }
+  }
+
+  open = @open_counts(members)
   disputes = List.filled_by(open.size, i => i).filter(i => 0 < open[i] < members.size)
   ordered = disputes.sorted_by(i => {
     F64(@burdens[i]) * max(1.0, F64(open[i]) / F64(members.size - open[i]))

@@ -16,7 +16,7 @@ test "a roof that sheds one point at each split is joined up again" {
   expect_plain_bytes(masks, sun, :fixed([20; 12]))
 }
 
-// The larger roof is still being split tile by tile when it gets too deep.
+// The larger roof is still being split tile by tile when it gets too deep, so it's peeled.
 test "a roof that sheds one kind of mask at each split is cut in half in the end" {
   set_time_limit(120s)
   masks = SkyMasks.new(50, each(20, 31), 250, (x, _, direction) => direction / 5 != x)
@@ -26,4 +26,11 @@ test "a roof that sheds one kind of mask at each split is cut in half in the end
 test "a large group is joined again if only its sample was costly" {
   masks = SkyMasks.new(20, 32, 96, (x, y, direction) => x > 0 or direction / 3 != y)
   expect_plain_bytes(masks, SunTable.new(List.filled(96, [u32(1); 12])), :basis_points(0))
+}
+
+// The roof is too large to be tallied whole, and its sample has none of the shaded points.
+test "a few shaded points are peeled off a large open roof" {
+  masks = SkyMasks.new(70, 60, 40, (x, y, direction) => x != 9 or y > 20 or direction / 2 > y)
+  sun = SunTable.new(List.filled_by(40, direction => [u32(1 + direction); 12]))
+  expect_plain_bytes(masks, sun, :basis_points(each(0, 500)))
 }

@@ -1,0 +1,131 @@
+// Builds the mask that a large group will share, from how many members have each direction open.
+// That's read from the tiles, so it takes time for what varies in them, and none for each member.
+
+import parallel
+import cpu/simd512
+import ./bits { each_bit, has_bit, positions_where, set_bit, words_for }
+import ./gathering { Part, divide_parts, size_of }
+import ./ordering { rising_order }
+import ./rounding { Rounder }
+import ./sky_masks { SkyMasks }
+import ./sun { MonthlyLight, add_to_light, months }
+import ./tile { Tile }
+
+// Work on every core is divided into runs of this many parts.
+const run_of_parts = 256
+
+pub type Census {
+  size: Size,
+  pub readonly mask: List<u64>,
+
+  // For each direction, how many members need a correction there.
+  costs: List<Int>,
+}
+
+// Starts from what most members have. Then it closes the disputes that save the most corrections
+// for their sunlight, so long as a member with all of them open could spare them. One that's more
+// shaded may spare less, so the costs are an estimate.
+pub fn Census.new(masks: SkyMasks, rounder: Rounder, parts: [Part]) -> Census {
+  size = size_of(parts)
+  open_counts = count_open(masks, parts)
+  var mask = List.filled(words_for(masks.directions), u64(0))
+  for direction, open in open_counts {
+    if 2 * open >= size { set_bit(edit mask, direction) }
+  }
+
+  var costs = open_counts.map(open => min(open, size - open))
+  disputes = positions_where(costs.size, direction => costs[direction] > 0)
+  keys = disputes.map(direction => F64(rounder.burdens[direction]) / F64(costs[direction]))
+  var whole = rounder.sun.light_through(mask), lost = [u32(0); months]
+  for i in rising_order(keys) {
+    direction = disputes[i]
+    light = rounder.sun.rows[direction]
+    more_lost = plus(lost, light)
+    more_whole = if has_bit(mask, direction) { whole } else { plus(whole, light) }
+    limit = rounder.allowance.limit(more_whole)
+    if any month in 0..months { more_lost[month] > limit[month] } { continue }
+    (lost, whole, costs[direction]) = (more_lost, more_whole, 0)
+    mask[direction / 64] &= ~(u64(1) << (direction % 64))
+  }
+
+  Census { size, mask, costs }
+}
+
+pub fn Census.corrections(self) -> Size { @costs.sum() }
+
+// Returns the members that need a correction in one of the first costly directions, after the rest.
+// As many directions are taken as can't come to more than half of the members, so a few odd ones
+// all leave at once.
+pub simd fn Census.peel(self, tiles: [Tile], parts: [Part]) -> (List<Part>, List<Part>) {
+  simd512.enable()
+  var taken = List.filled(@mask.size, u64(0)), total = 0
+  for direction, cost in @costs {
+    total += cost
+    if 2 * total > @size { break }
+    if cost > 0 { set_bit(edit taken, direction) }
+  }
+
+  divide_parts(parts, tile => @misfits(tiles[tile], taken))
+}
+
+// Returns the lanes that differ from the mask in one of some directions.
+inline fn Census.misfits(self, tile: Tile, directions: [u64]) -> u64 {
+  var differing = u64(0), lanes = u64(0)
+  for i, word in directions {
+    differing |= word & ~tile.varying[i] & (tile.open[i] ^ @mask[i])
+  }
+
+  if differing != 0 { return u64.max_value() }
+  tile.each_varying((i, direction) => {
+    misfits = if has_bit(@mask, direction) { ~tile.columns[i] } else { tile.columns[i] }
+    lanes |= if has_bit(directions, direction) { misfits } else { 0 }
+  })
+
+  lanes
+}
+
+fn count_open(masks: SkyMasks, parts: [Part]) -> List<Int> {
+  runs = parallel.filled_by(parts.size.ceil_div(run_of_parts), run => {
+    count_run(masks, parts.chunk_up_to(run, run_of_parts))
+  })
+
+  var counts = List.filled(masks.directions, 0)
+  for run in runs {
+    for direction, edit count in counts { count += run[direction] }
+  }
+
+  counts
+}
+
+// One tile has much the same directions wholly open as the last. So such a direction is counted for
+// all the points that are left, and those that are left by then are taken off when it ends.
+simd fn count_run(masks: SkyMasks, parts: [Part]) -> List<Int> {
+  simd512.enable()
+  var counts = List.filled(masks.directions, 0), left = size_of(parts)
+  nothing = List.filled(words_for(masks.directions), u64(0))
+  for k, part in parts {
+    tile = masks.tiles[part.tile]
+    before = if k == 0 { nothing[..] } else { masks.tiles[parts[k - 1].tile].open[..] }
+    each_bit(
+      before.size,
+      i => before[i] ^ tile.open[i],
+      direction => {
+        counts[direction] += if has_bit(before, direction) { -left } else { left }
+      },
+    )
+
+    tile.each_varying((i, direction) => {
+      counts[direction] += (tile.columns[i] & part.lanes).count_ones()
+    })
+
+    left -= part.lanes.count_ones()
+  }
+
+  counts
+}
+
+inline fn plus(light: MonthlyLight, more: MonthlyLight) -> MonthlyLight {
+  var sum = light
+  for month in 0..months { sum[month] += more[month] }
+  sum
+}
