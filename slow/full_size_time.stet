@@ -2,17 +2,23 @@
 // program.
 
 import shademask { Allowance, Panel, SkyMasks, SunTable }
-import /examples/sample_roof { Sky }
-import /tests/timing { Timed, block, ensure_near, open_bytes, timed }
+import /examples/sample_roof { Scene, Sky }
+import /tests/timing { Timed, block, ensure_near, listed, open_bytes, shuffled, timed }
 
 const exact: Allowance = :basis_points(0)
 const one_percent: Allowance = :basis_points(100)
 
-fn main() { forty_shaded_points() }
-
-fn forty_shaded_points() {
+fn main() {
   sky = Sky.new(4)
-  usual = timed(sky.survey(100), sky.sun_table(), one_percent).time
+  (sun, bytes) = (sky.sun_table(), sky.survey_bytes(Scene.sample(), 100))
+  forty_shaded_points(timed(SkyMasks.from_bytes(1600, 1000, 2305, bytes), sun, one_percent).time)
+
+  usual = timed(SkyMasks.from_bytes(1_600_000, 1, 2305, bytes), sun, one_percent).time
+  masks = SkyMasks.from_bytes(1_600_000, 1, 2305, listed(bytes, shuffled(1_600_000, 1), 2305))
+  ensure_near(timed(masks, sun, one_percent).time, usual, "a shuffled row")
+}
+
+fn forty_shaded_points(usual: Duration) {
   var bytes = open_bytes(1600 * 1000, 2305)
   for i in 0..40 {
     block(edit bytes.chunk(25 * i * 1600 + 40 * i, 289), 50 * i, 300)

@@ -1,15 +1,40 @@
-// Times the packing of awkward roofs against that of the sample roof, in a built program.
+// Times the packing of awkward roofs against that of ordinary ones, in a built program.
 
 import random
-import shademask { Allowance, Panel, Roof, SkyMasks, SunTable, pack }
+import shademask { Allowance, Point, Panel, Roof, SkyMasks, SunTable, pack }
 import /examples/sample_roof { Scene, Sky }
-import /tests/timing { block, ensure_near, open_bytes, timed }
+import /tests/timing { Timed, block, ensure_near, listed, open_bytes, shuffled, timed }
 
 const one_percent: Allowance = :basis_points(100)
 
 fn main() {
   nearly_open_roofs(20, Sky.new(4))
   nearly_open_roofs(50, Sky.new(2))
+  shuffled_row()
+}
+
+fn shuffled_row() {
+  sky = Sky.new(2)
+  (sun, bytes) = (sky.sun_table(), sky.survey_bytes(Scene.sample(), 50))
+  usual = timed(SkyMasks.from_bytes(400_000, 1, 577, bytes), sun, one_percent).time
+  moved = listed(bytes, shuffled(400_000, 1), 577)
+  Timed { roof, time } = timed(SkyMasks.from_bytes(400_000, 1, 577, moved), sun, one_percent)
+  ensure_near(time, usual, "a shuffled row")
+  for x, real in moved.chunks(73) {
+    var light = [0; 12]
+    for direction, is_open in roof.mask_at(x, 0) {
+      if (real[direction / 8] >> (direction % 8)) & 1 == 1 {
+        for month in 0..12 { light[month] += sun.rows[direction][month] }
+      } else if is_open {
+        panic("expected each point to keep its own shade")
+      }
+    }
+
+    kept = roof.points_total([Point { x, y: 0 }])
+    if any month in 0..12 { (light[month] - kept[month]) * 100 > light[month] } {
+      panic("expected no point to lose over 1%")
+    }
+  }
 }
 
 // Bare roofs with a few vents, and open ones on which up to a tenth of the points have a shadow.

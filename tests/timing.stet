@@ -1,5 +1,6 @@
 // What the scripts that time packing have in common.
 
+import random
 import shademask { Allowance, Roof, SkyMasks, SunTable, pack }
 
 // A packed roof, and how long it took.
@@ -19,6 +20,20 @@ pub fn timed(masks: SkyMasks, sun: SunTable, allowance: Allowance) -> Timed {
 pub fn ensure_near(time: Duration, usual: Duration, name: Str) {
   Console.print("{name}: {time.ms()} ms, against {usual.ms()} ms")
   if time > usual * 5 { panic("expected packing to take at most five times as long") }
+}
+
+// Returns the numbers of some points, in a random order.
+pub fn shuffled(points: Size, seed: Int) -> List<Size> {
+  var rng = random.new(seed), order = List<Size>.filled_by(points, point => point)
+  rng.shuffle(edit order)
+  order
+}
+
+// Returns the masks of some points, in the order given.
+pub fn listed(bytes: [u8], order: [Size], directions: Size) -> List<u8> {
+  var moved = List<u8>()
+  for point in order { moved.extend(bytes.chunk(point, directions.ceil_div(8))) }
+  moved
 }
 
 pub fn open_bytes(points: Size, directions: Size) -> List<u8> {
