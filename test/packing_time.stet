@@ -10,7 +10,44 @@ const one_percent: Allowance = :basis_points(100)
 fn main() {
   nearly_open_roofs(20, Sky.new(4))
   nearly_open_roofs(50, Sky.new(2))
+  other_orders(Sky.new(4))
   shuffled_row()
+}
+
+// Surveys whose points are listed in some other order, on their grid or in one row.
+fn other_orders(sky: Sky) {
+  (sun, points) = (sky.sun_table(), 320 * 200)
+  for seed in 0..12 {
+    var rng = random.new(seed)
+    scene = if seed % 4 == 3 { Scene.vents(seed, 3) } else { Scene.random(seed) }
+    bytes = sky.survey_bytes(scene, 20)
+    moved = listed(bytes, any_order(edit rng, points, seed % 3), sun.directions())
+    for (width, height) in [(320, 200), (points, 1)] {
+      masks = SkyMasks.from_bytes(width, height, sun.directions(), moved)
+      in_order = SkyMasks.from_bytes(width, height, sun.directions(), bytes)
+      ensure_near(
+        timed(masks, sun, one_percent).time,
+        timed(in_order, sun, one_percent).time,
+        "order {seed}, {width} wide",
+      )
+    }
+  }
+}
+
+// Shuffles runs of points, or swaps a share of them, or takes them in strides.
+fn any_order(edit rng: random.Rng, points: Size, kind: Int) -> List<Size> {
+  step = 1 << rng.below(7)
+  var order = List<Size>.filled_by(points, point => point)
+  match kind {
+    0 => {
+      runs = shuffled(points / step, rng.below(1000))
+      order = order.map(i => runs[i / step] * step + i % step)
+    }
+    1 => for _ in 0..points / step { order.swap(rng.below(points), rng.below(points)) }
+    else => order = order.map(i => i % (2 * step) * (points / (2 * step)) + i / (2 * step))
+  }
+
+  order
 }
 
 fn shuffled_row() {
