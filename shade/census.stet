@@ -84,7 +84,8 @@ inline fn Census.misfits(self, tile: Tile, directions: [u64]) -> u64 {
   lanes
 }
 
-fn count_open(masks: SkyMasks, parts: [Part]) -> List<Int> {
+// Returns how many of the parts' points have each direction open.
+pub fn count_open(masks: SkyMasks, parts: [Part]) -> List<Int> {
   runs = parallel.filled_by(parts.size.ceil_div(run_of_parts), run => {
     count_run(masks, parts.chunk_up_to(run, run_of_parts))
   })

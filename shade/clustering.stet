@@ -14,7 +14,7 @@ import parallel
 import ./bits { bits_to_choose, has_bit, words_for }
 import ./census { Census }
 import ./difference { Weights }
-import ./gathering { Gatherer, Part, parts_of, points_in, size_of }
+import ./gathering { Gatherer, Part, all_parts, parts_of, points_in, size_of }
 import ./group { Group, sample_places, sample_size }
 import ./refining { Clustering }
 import ./representative { Job, Representative, max_whole_size }
@@ -53,9 +53,8 @@ pub fn find_clusters(job: Job) -> Clustering {
     mask_price: mask_price(job.masks.directions),
   }
 
-  roof = List.filled_by(tiling.tiles(), tile => Part { tile, lanes: tiling.frame(tile).lanes() })
   var choices = List.filled(job.masks.points(), u32(0)), shared = List<List<u64>>()
-  for cluster in take search.in_tiles(roof, 0) {
+  for cluster in take search.in_tiles(all_parts(tiling), 0) {
     for point in cluster.members { choices[point] = u32(shared.size) }
     shared.push(take cluster.mask)
   }

@@ -24,6 +24,10 @@ pub fn parts_of(tiling: Tiling, points: [Size]) -> List<Part> {
   parts
 }
 
+pub fn all_parts(tiling: Tiling) -> List<Part> {
+  List.filled_by(tiling.tiles(), tile => Part { tile, lanes: tiling.frame(tile).lanes() })
+}
+
 pub inline fn size_of(parts: [Part]) -> Size { parts.sum(part => part.lanes.count_ones()) }
 
 pub inline fn points_in(tiling: Tiling, parts: [Part]) -> List<Size> {

@@ -9,6 +9,7 @@ import ./refining { refine }
 import ./representative { Job }
 import ./roof { Roof }
 import ./sky_masks { SkyMasks }
+import ./sorting { sorted_if_scattered }
 import ./sun { SunTable }
 
 // On the sample roof, further rounds save only about 1% more.
@@ -41,10 +42,19 @@ pub fn pack(masks: SkyMasks, sun: SunTable, allowance: Allowance) -> Roof fails 
     fail DirectionsDiffer { in_masks: masks.directions, in_table: sun.directions() }
   }
 
+  roof = if sorted_if_scattered(masks) is some(sorted) {
+    pack_in_order(sorted.masks, sun, allowance).rearranged(masks.width, masks.height, sorted.places)
+  } else {
+    pack_in_order(masks, sun, allowance)
+  }
+
+  if not keeps_promises(roof, masks, allowance) { panic("packing broke one of its promises") }
+  roof
+}
+
+fn pack_in_order(masks: SkyMasks, sun: SunTable, allowance: Allowance) -> Roof {
   job = Job.new(masks, sun, allowance)
   var clustering = find_clusters(job)
   for _ in 0..refining_rounds { clustering = refine(job, clustering) }
-  roof = code_roof(job, clustering)
-  if not keeps_promises(roof, masks, allowance) { panic("packing broke one of its promises") }
-  roof
+  code_roof(job, clustering)
 }

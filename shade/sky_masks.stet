@@ -281,6 +281,33 @@ fn read_tile(tiling: Tiling, number: Size, mask_size: Size, bytes: [u8]) -> Tile
   Tile.read(padded, starts, mask_size)
 }
 
+// Has `write(point, mask)` give each point's mask, on every core. Only a tile's worth are held at a
+// time. It isn't proved, so whatever is packed from these masks has to be audited.
+internal inline fn SkyMasks.filled_by(
+  width: Size,
+  height: Size,
+  directions: Size,
+  write: pure fn(Size, edit [u64]),
+) -> SkyMasks {
+  claim result.has_size(width, height, directions)
+
+  (tiling, words) = (Tiling.new(width, height), words_for(directions))
+  var tiles = List.filled(tiling.tiles(), Tile.empty())
+  parallel.each_index(tiles.size, number => {
+    var bytes = List.filled(64 * words * 8 + 64, u8(0)), mask = List.filled(words, u64(0))
+    var starts: [Size; 64] = [0; 64]
+    tiling.frame(number).each_point((lane, point) => {
+      write(point, edit mask)
+      starts[lane] = lane * words * 8
+      store_mask(edit bytes, starts[lane], mask)
+    })
+
+    tiles[number] = Tile.read(bytes, starts, words * 8)
+  })
+
+  SkyMasks { width, height, directions, tiling, tiles }
+}
+
 internal fn SkyMasks.points(self) -> Size { @width * @height }
 
 // Gives the sunlight that really reaches each point of a band.

@@ -50,6 +50,7 @@ fn any_rows(edit rng: random.Rng) -> List<MonthlyLight> {
 }
 
 // Each direction is open, blocked or cut by a straight shadow, and then some bits are flipped.
+// The points may be shuffled.
 fn any_masks(edit rng: random.Rng, directions: Int, most_points: Int) -> SkyMasks {
   width = pick(edit rng, [1, 2, 3, 7, 8, 33, 70, 500, 2500])
   height = rng.between(1, most_points / width)
@@ -60,7 +61,10 @@ fn any_masks(edit rng: random.Rng, directions: Int, most_points: Int) -> SkyMask
     (rng.between(-reach, reach), rng.between(-reach, reach), rng.below(width), rng.below(height))
   })
 
-  SkyMasks.new(width, height, directions, (x, y, direction) => {
+  var order = List.filled_by(width * height, point => point)
+  if rng.chance(0.3) { rng.shuffle(edit order) }
+  SkyMasks.new(width, height, directions, (column, row, direction) => {
+    (x, y) = (order[row * width + column] % width, order[row * width + column] / width)
     (east, south, edge_x, edge_y) = shadows[direction]
     (east * (x - edge_x) + south * (y - edge_y) >= Int(direction % 7 == 3)) != rng.chance(noise)
   })

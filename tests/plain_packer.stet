@@ -26,22 +26,82 @@ type Packer {
   mask_price: Int,
 }
 
-pub fn plain_pack(masks: SkyMasks, rows: [MonthlyLight], allowance: Allowance) -> List<u8> {
-  packer = Packer.new(masks, rows, allowance)
+pub fn plain_pack(sky: SkyMasks, rows: [MonthlyLight], allowance: Allowance) -> List<u8> {
+  var masks = List.filled_by(sky.width * sky.height, i => sky.mask_at(i % sky.width, i / sky.width))
+  var width = sky.width, places = List.filled_by(masks.size, point => point)
+  if looks_scattered(masks, width, rows.size) {
+    order = sorted_points(masks, rows.size)
+    sorted = List.filled_by(order.size.round_up(8), i => masks[order[min(i, order.size - 1)]])
+    if count_varying(sorted, 8) < count_varying(masks, width) {
+      for place, point in order { places[point] = place }
+      (masks, width) = (sorted, 8)
+    }
+  }
+
+  packer = Packer.new(masks, width, rows, allowance)
   points = List.filled_by(packer.masks.size, point => point)
   clusters = if points.is_empty() { List<Cluster>() } else { packer.clusters(points, 0) }
-  packer.save(masks.height, packer.refine(packer.refine(clusters)))
+  packer.save(sky.width, sky.height, places, packer.refine(packer.refine(clusters)))
 }
 
-fn Packer.new(sky: SkyMasks, rows: [MonthlyLight], allowance: Allowance) -> Packer {
-  masks = List.filled_by(sky.width * sky.height, i => sky.mask_at(i % sky.width, i / sky.width))
+fn looks_scattered(masks: [Mask], width: Int, directions: Int) -> Bool {
+  var edges = 0
+  for direction in 0..directions {
+    open = masks.count(mask => mask[direction])
+    edges += (open * (masks.size - open)).isqrt()
+  }
+
+  8 * count_varying(masks, width) * masks.size.isqrt() > 20 * edges
+}
+
+// Returns the sum over the tiles of the directions that vary in each.
+fn count_varying(masks: [Mask], width: Int) -> Int {
+  if masks.is_empty() { return 0 }
+  height = masks.size / width
+  across = if height < 8 {
+    64 >> bits_to_choose(height)
+  } else {
+    min(1 << bits_to_choose(width), 8)
+  }
+
+  var count = 0
+  for top in 0..height by 64 / across {
+    for left in 0..width by across {
+      first = masks[top * width + left]
+      var varies = List.filled(first.size, false)
+      for y in top..min(top + 64 / across, height) {
+        for x in left..min(left + across, width) {
+          for i, is_open in masks[y * width + x] { varies[i] |= is_open != first[i] }
+        }
+      }
+
+      count += varies.count(it_does => it_does)
+    }
+  }
+
+  count
+}
+
+// Masks are compared 64 directions at a time, from the last of those to the first.
+fn sorted_points(masks: [Mask], directions: Int) -> List<Int> {
+  by_weight = List.filled_by(directions, i => i).sorted_by(i => (i / 64, -i))
+  keys = masks.map(mask => by_weight.map(direction => mask[direction]))
+  List.filled_by(masks.size, point => point).sorted_by(point => keys[point][..])
+}
+
+fn Packer.new(
+  take masks: List<Mask>,
+  width: Int,
+  rows: [MonthlyLight],
+  allowance: Allowance,
+) -> Packer {
   unshaded = limit_of(List.filled(rows.size, true), rows, allowance)
   burdens = rows.map(row => {
     List.filled_by(12, month => (Int(row[month]) << 24).ceil_div(unshaded[month] + 1)).max() else 0
   })
 
   Packer {
-    width: sky.width,
+    width,
     limits: masks.map(mask => limit_of(mask, rows, allowance)),
     masks,
     rows,
@@ -245,9 +305,10 @@ fn Packer.flips(self, shared: [Bool], point: Int) -> List<Int> {
   flips.sorted()
 }
 
-fn Packer.save(self, height: Int, clusters: [Cluster]) -> List<u8> {
+// `places` has the place of each of the roof's points among the masks.
+fn Packer.save(self, width: Int, height: Int, places: [Int], clusters: [Cluster]) -> List<u8> {
   var header = concat(["SHM", [1]])
-  for number in [@width, height, @rows.size, clusters.size] { leb128.put(edit header, u64(number)) }
+  for number in [width, height, @rows.size, clusters.size] { leb128.put(edit header, u64(number)) }
   for row in @rows {
     for light in row { leb128.put(edit header, light) }
   }
@@ -257,7 +318,9 @@ fn Packer.save(self, height: Int, clusters: [Cluster]) -> List<u8> {
     for is_open in cluster.mask { writer.put(Int(is_open), 1) }
   }
 
-  for point, choice in @choices(clusters) {
+  choices = @choices(clusters)
+  for point in places {
+    choice = choices[point]
     writer.put(Int(choice != previous), 1)
     if choice != previous { writer.put(choice, bits_to_choose(clusters.size)) }
     previous = choice

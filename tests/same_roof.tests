@@ -1,5 +1,5 @@
 import shademask { Allowance, SkyMasks, SunTable, pack }
-import ./model { Recipe }
+import ./model { Recipe, expect_safe }
 import ./plain_packer { plain_pack }
 
 fn expect_plain_bytes(masks: SkyMasks, sun: SunTable, allowance: Allowance) {
@@ -33,4 +33,16 @@ test "a few shaded points are peeled off a large open roof" {
   masks = SkyMasks.new(70, 60, 40, (x, y, direction) => x != 9 or y > 20 or direction / 2 > y)
   sun = SunTable.new(List.filled_by(40, direction => [u32(1 + direction); 12]))
   expect_plain_bytes(masks, sun, :basis_points(each(0, 500)))
+}
+
+// 1,203 points don't fill whole rows once they're sorted.
+test "scattered points are packed in the order of their masks, and each gets its own back" {
+  (width, height) = each((1203, 1), (3, 401))
+  masks = SkyMasks.new(width, height, 70, (x, y, direction) => {
+    (y * width + x) * 37 % 101 / 2 != direction * 3 % 70
+  })
+
+  sun = SunTable.new(List.filled_by(70, direction => [u32(1 + direction); 12]))
+  expect_plain_bytes(masks, sun, :basis_points(100))
+  expect_safe(pack(masks, sun, :basis_points(100)), masks, sun.rows, :basis_points(100))
 }
