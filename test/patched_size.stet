@@ -1,18 +1,48 @@
 // Patches roofs thousands of times in a built program, and checks that they stay compact.
 
+import random
 import shademask {
   Allowance, OnKeepOut, Panel, Point, ProposalRules, Roof, SkyMasks, SunTable, pack,
 }
-import /examples/sample_roof { Sky }
+import /examples/sample_roof { Scene, Sky }
 
 const exact: Allowance = :basis_points(0)
 const one_percent: Allowance = :basis_points(100)
 
 fn main() {
+  for seed in 0..9 { any_patches(seed) }
   a_point_at_a_time()
   in_small_squares()
   with_a_mark_and_an_index()
   in_overlapping_squares()
+}
+
+// Sweeps a roof with patches of one size that touch or overlap, in rows or in a random order. They
+// come from the same survey, from another one, or from one with no shade.
+fn any_patches(seed: Int) {
+  var rng = random.new(seed)
+  sky = Sky.new(1)
+  (sun, shares) = (sky.sun_table(), [0, 100, 500, 3000])
+  surveys = [Scene.random(seed), Scene.random(seed + 1), Scene.vents(seed, 0)].map(scene => {
+    SkyMasks.from_bytes(48, 30, 145, sky.survey_bytes(scene, 3))
+  })
+
+  var roof = pack(surveys[0], sun, :basis_points(shares[rng.below(4)]))
+  (side, survey) = (1 + rng.below(1 << rng.below(5)), surveys[seed % 3])
+  step = rng.between(1, side)
+  var corners = List<Point>()
+  for y in 0..(30 - side) / step + 1 {
+    for x in 0..(48 - side) / step + 1 { corners.push(Point { x: x * step, y: y * step }) }
+  }
+
+  if rng.chance(0.5) { rng.shuffle(edit corners) }
+  for corner in corners {
+    raw = List.filled_by(side * side, i => survey.mask_at(corner.x + i % side, corner.y + i / side))
+    masks = SkyMasks.new(side, side, 145, (x, y, direction) => raw[y * side + x][direction])
+    before = roof.decode()
+    roof.patch(masks, corner.x, corner.y, :basis_points(shares[rng.below(4)]))
+    if roof.decode() != before { ensure_compact(roof) }
+  }
 }
 
 fn a_point_at_a_time() {
