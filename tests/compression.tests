@@ -1,5 +1,6 @@
 import random
 import shademask { Allowance, Roof, SkyMasks, SunTable, pack }
+import ./drawing { at }
 import ./model { Recipe, any_area, expect_safe }
 
 // 200 directions that each give 10 in every month.
@@ -137,4 +138,20 @@ test "a patch leaves no trace of an earlier one that it covers" (
   once.patch(masks, area.x, area.y, allowance)
   twice.patch(masks, area.x, area.y, allowance)
   expect twice.to_bytes() == once.to_bytes() and twice.memory_size() == once.memory_size()
+}
+
+test "nor does it if a neighbor was patched in between" {
+  blocking =
+    [60, 70, 0].map(count => SkyMasks.new(1, 1, 145, (_, _, direction) => direction >= count))
+  sun = SunTable.new(List.filled(145, [u32(1); 12]))
+  var once = pack(SkyMasks.new(2, 1, 145, (_, _, _) => true), sun, :basis_points(0))
+  var twice = copy once
+  twice.patch(blocking[0], 0, 0, :basis_points(0))
+  for (masks, x) in [(blocking[1], 1), (blocking[2], 0)] {
+    once.patch(masks, x, 0, :basis_points(0))
+    twice.patch(masks, x, 0, :basis_points(0))
+  }
+
+  expect twice.points_total([at(0, 0)]) == [145; 12] and twice.points_total([at(1, 0)]) == [75; 12]
+  expect twice == once and twice.to_bytes() == once.to_bytes()
 }
