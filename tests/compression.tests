@@ -155,3 +155,20 @@ test "nor does it if a neighbor was patched in between" {
   expect twice.points_total([at(0, 0)]) == [145; 12] and twice.points_total([at(1, 0)]) == [75; 12]
   expect twice == once and twice.to_bytes() == once.to_bytes()
 }
+
+test "a patched roof is stored the same way however it got its masks" (
+  recipe: Recipe,
+  allowance: Allowance,
+) {
+  var rng = random.new(recipe.seed), roof = pack(recipe.masks(), recipe.sun(), allowance)
+  var other = copy roof
+  for _ in 0..3 {
+    area = any_area(edit rng, recipe.width, recipe.height)
+    roof.patch(recipe.any_patch(edit rng, area), area.x, area.y, allowance)
+  }
+
+  // Packing the decoded masks keeps them exactly, unless a direction is dark all year.
+  if roof == other or recipe.rows().has([0; 12]) { return }
+  other.patch(roof.decode(), 0, 0, :basis_points(0))
+  expect other == roof and other.to_bytes() == roof.to_bytes()
+}
