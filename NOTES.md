@@ -15,6 +15,9 @@ None.
 9. Once a roof is patched, no total, plan or proposal answers from the masks that were replaced.
 10. A patch never sets or clears a keep-out mark.
 11. A refused patch changes nothing.
+12. However a roof was patched, it stays compact. After any patch that changes a mask, it takes at most one and a half times the memory and the saved size of its own decoded masks packed afresh at an allowance of 0, leaving aside its index and marks. This needn't hold if some direction gives no sunlight all year.
+13. Keeping a roof compact changes no decoded mask outside the patch, even in a direction that gives no sunlight, and no mark.
+14. Whatever the order of the points, each gets back its own mask, under rules 1 and 2.
 
 ## Other rules
 - The allowance is either a fixed amount for each month, or a share of each point's own sunlight in that month, as the caller chooses.
@@ -23,6 +26,7 @@ None.
 - A roof has one table. Faces with different slopes get different sunlight, so each is packed by itself.
 - The number of shared masks isn't a setting. The packer adds one where it expects that to save memory, and never keeps more than the roof has different masks.
 - The same input gives the same roof, on any number of cores.
+- Points in any order pack in at most five times as long as in order of place. A nearly open roof packs in at most five times as long as the benchmark's roof of the same size and sky.
 - A roof may have no points, and a panel may be empty. An empty panel covers nothing and its totals are 0, but it still has to be on the grid, in a plan too.
 - A point that's listed twice in `points_total` counts twice.
 - A roof or a list of points to total has at most 2^31 points, so that no total can overflow. A larger roof is refused, and a longer list panics.
@@ -53,5 +57,6 @@ Patches:
 - A patch is refused if it isn't wholly on the grid, and then if its number of directions isn't the roof's. An empty patch is tested likewise, and otherwise changes nothing.
 - A patched point gets the decoded mask that packing the patch by itself would give it. Every other point keeps its decoded mask exactly, so rounding never builds up.
 - Marked points are patched like any others. A roof keeps its size and its table, and has an index afterwards just if it had one before.
-- A patch leaves no trace of an earlier one that it wholly covers, so patching one place over and over doesn't make a roof grow.
-- A patched roof needn't equal one that's packed afresh from the same masks, since roofs are compared by how they're stored.
+- How a patched roof is stored depends only on its decoded masks. So a patch leaves no trace of an earlier one that it wholly covers, whatever was patched in between, and patched roofs with the same table, masks and marks are equal.
+- A patched roof needn't equal one that was packed with an allowance and has the same decoded masks, since roofs are compared by how they're stored. Its first patch can make such a roof larger, even if no mask changes.
+- A patch of 40 by 40 on a survey of 320 by 200 takes well under a second.

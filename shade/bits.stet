@@ -49,15 +49,6 @@ pub inline fn set_bit(edit mask: [u64], direction: Size) {
   mask[direction / 64] |= u64(1) << (direction % 64)
 }
 
-// Returns the number of directions in which two masks differ.
-pub fn distance(mask: [u64], other: [u64]) -> Size {
-  require mask.size == other.size
-
-  var count = 0
-  for i, word in mask { count += (word ^ other[i]).count_ones() }
-  count
-}
-
 // Visits the set bits of a word in rising order.
 pub inline fn each_lane(word: u64, visit: fn(masks.Lane64)) {
   var left = word

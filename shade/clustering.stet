@@ -40,7 +40,7 @@ data Cluster { members: List<Size>, mask: List<u64>, corrections: Size }
 type Search { job: read Job, weights: Weights, mask_price: Size }
 
 // Returns how many corrections take as much memory as one shared mask.
-pub fn mask_price(directions: Size) -> Size {
+fn mask_price(directions: Size) -> Size {
   (words_for(directions) * 64 + months * 32) / bits_to_choose(2 * directions)
 }
 

@@ -9,14 +9,16 @@ import ./packed_numbers { Number, PackedNumbers }
 import ./refining { Clustering }
 import ./representative { Job, max_whole_size }
 import ./roof { Coding, Roof }
+import ./sun { SunTable }
 import ./tally { Tally }
 
 // Lane k's corrections are flips[starts[k]..starts[k + 1]].
 data CodedCluster { mask: List<u64>, starts: List<Size>, flips: PackedNumbers }
 data LaneFlips { starts: List<Size>, flips: List<Number> }
 
-pub fn code_roof(job: Job, clustering: Clustering) -> Roof {
-  claim result.sun == job.rounder.sun
+pub fn code_roof(job: Job, clustering: Clustering, sun: SunTable) -> Roof {
+  claim result.width == job.masks.width and result.height == job.masks.height and result.sun == sun
+  claim result.has_no_marks() and result.has_no_index()
 
   tiling = job.masks.tiling
   offers = Offers.new(tiling, clustering.choices, clustering.count, with_neighbors: false)
@@ -62,7 +64,7 @@ pub fn code_roof(job: Job, clustering: Clustering) -> Roof {
   }
 
   coding = Coding { shared, choices, starts }
-  Roof.assemble(tiling.width, tiling.height, job.rounder.sun, coding, (point, k) => {
+  Roof.assemble(tiling.width, tiling.height, sun, coding, (point, k) => {
     clusters[clustering.choices[point]].flips.at(places[point] + k)
   }) catch _ {
     panic("flips are found in rising order")

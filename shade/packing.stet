@@ -10,7 +10,7 @@ import ./representative { Job }
 import ./roof { Roof }
 import ./sky_masks { SkyMasks }
 import ./sorting { sorted_if_scattered }
-import ./sun { SunTable }
+import ./sun { SunTable, months }
 
 // On the sample roof, further rounds save only about 1% more.
 const refining_rounds = 2
@@ -42,19 +42,41 @@ pub fn pack(masks: SkyMasks, sun: SunTable, allowance: Allowance) -> Roof fails 
     fail DirectionsDiffer { in_masks: masks.directions, in_table: sun.directions() }
   }
 
-  roof = if sorted_if_scattered(masks) is some(sorted) {
-    pack_in_order(sorted.masks, sun, allowance).rearranged(masks.width, masks.height, sorted.places)
-  } else {
-    pack_in_order(masks, sun, allowance)
-  }
-
+  roof = search(masks, sun, Terms { weighed_by: sun, allowance })
   if not keeps_promises(roof, masks, allowance) { panic("packing broke one of its promises") }
   roof
 }
 
-fn pack_in_order(masks: SkyMasks, sun: SunTable, allowance: Allowance) -> Roof {
-  job = Job.new(masks, sun, allowance)
+// Packs masks without changing any, which the caller has to audit. That's the roof that `pack`
+// gives at an allowance of 0, except that it keeps open even the directions that give no sunlight.
+pub fn pack_exactly(masks: SkyMasks, sun: SunTable) -> Roof {
+  claim result.width == masks.width and result.height == masks.height and result.sun == sun
+  claim result.has_no_index()
+
+  all_lit = SunTable.new(List.filled(sun.directions(), [u32(1); months])) catch _ {
+    panic("a table of 2^32 directions doesn't fit in memory")
+  }
+
+  search(masks, sun, Terms { weighed_by: all_lit, allowance: :basis_points(0) })
+}
+
+// What rounding may take, and the table that it's measured by.
+data Terms { weighed_by: read SunTable, allowance: Allowance }
+
+fn search(masks: SkyMasks, sun: SunTable, terms: Terms) -> Roof {
+  claim result.width == masks.width and result.height == masks.height and result.sun == sun
+  claim result.has_no_marks() and result.has_no_index()
+
+  sorted = sorted_if_scattered(masks) else return search_in_order(masks, sun, terms)
+  search_in_order(sorted.masks, sun, terms).rearranged(masks.width, masks.height, sorted.places)
+}
+
+fn search_in_order(masks: SkyMasks, sun: SunTable, terms: Terms) -> Roof {
+  claim result.width == masks.width and result.height == masks.height and result.sun == sun
+  claim result.has_no_marks() and result.has_no_index()
+
+  job = Job.new(masks, terms.weighed_by, terms.allowance)
   var clustering = find_clusters(job)
   for _ in 0..refining_rounds { clustering = refine(job, clustering) }
-  code_roof(job, clustering)
+  code_roof(job, clustering, sun)
 }

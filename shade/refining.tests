@@ -11,7 +11,7 @@ fn refined(bytes: [u8], choices: List<u32>, count: Size) -> (List<u32>, Size) {
   masks = SkyMasks.from_bytes(bytes.size, 1, 8, bytes)
   job = Job.new(masks, sun, :basis_points(0))
   after = refine(job, Clustering { choices, count })
-  roof = code_roof(job, after)
+  roof = code_roof(job, after, sun)
   expect roof.decode() == masks and roof.correction_count() == 0
   (after.choices, roof.shared_mask_count())
 }

@@ -20,10 +20,9 @@ import ./bit_string { BitString, BitWriter, FieldWidth, field, fields, start_of 
 import ./bits {
   as_bools, bits_to_choose, each_bit, first_bits, flip_bit, has_bit, is_set, words_for,
 }
-import ./clustering { mask_price }
 import ./grid as grids { Grid }
 import ./packed_numbers { Number, PackedNumbers }
-import ./packing { DirectionsDiffer, pack }
+import ./packing { DirectionsDiffer, pack, pack_exactly }
 import ./panel as panels { Panel, is_in_rows }
 import ./point_set { PointSet }
 import ./rail { Score }

@@ -37,6 +37,8 @@ pub spec fn Roof.has_no_marks(self) -> Bool {
   }
 }
 
+pub spec fn Roof.has_no_index(self) -> Bool { @index is none }
+
 // Whether a panel is on the grid, and covers no keep-out point.
 pub spec fn Roof.has_room_for(self, panel: Panel) -> Bool {
   @has_panel(panel) and @marks.has_none_under(panel)

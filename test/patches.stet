@@ -39,10 +39,12 @@ fn main() {
     }
   }
 
-  // The ticket gives no sizes. This is a little above what was measured, to catch a regression.
+  // A patched roof is packed with no more rounding, so it's larger than one from the raw masks.
+  // This is a little above what was measured, to catch a regression.
   fresh = pack(again.masks(whole), sun, allowance)
-  ensure(roof.memory_size() * 10 < fresh.memory_size() * 11, "forty patches stay compact")
-  ensure(roof.to_bytes().size * 10 < fresh.to_bytes().size * 11, "they're compact when saved")
+  ensure(roof.memory_size() * 100 < fresh.memory_size() * 115, "forty patches stay compact")
+  ensure(roof.to_bytes().size * 100 < fresh.to_bytes().size * 115, "they're compact when saved")
+  ensure(roof == pack(roof.decode(), sun, :basis_points(0)), "it's as if packed from its own masks")
 
   roof.patch(again.masks(whole), 0, 0, allowance)
   ensure(roof.decode() == fresh.decode(), "a patch can cover the whole roof")

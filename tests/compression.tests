@@ -172,3 +172,11 @@ test "a patched roof is stored the same way however it got its masks" (
   other.patch(roof.decode(), 0, 0, :basis_points(0))
   expect other == roof and other.to_bytes() == roof.to_bytes()
 }
+
+test "a patched roof is just what its own masks pack into" (recipe: Recipe, allowance: Allowance) {
+  var rng = random.new(recipe.seed), roof = pack(recipe.masks(), recipe.sun(), allowance)
+  area = any_area(edit rng, recipe.width, recipe.height)
+  if area.width * area.height == 0 or recipe.rows().has([0; 12]) { return }
+  roof.patch(recipe.any_patch(edit rng, area), area.x, area.y, allowance)
+  expect roof == pack(roof.decode(), recipe.sun(), :basis_points(0))
+}

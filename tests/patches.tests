@@ -1,7 +1,7 @@
 import random
 import shademask {
   Allowance, DirectionsDiffer, Layout, OffRoof, OnKeepOut, Point, ProposalRules, Roof, SkyMasks,
-  pack,
+  SunTable, pack,
 }
 import ./drawing { at, drawn, drawn_masks, panel }
 import ./model { Recipe, any_area, expect_safe, plain_total }
@@ -139,4 +139,12 @@ test "each patch changes just its own points, and every answer follows" (
 
     if rng.chance(0.3) { roof = Roof.from_bytes(roof.to_bytes(), layout) }
   }
+}
+
+test "a patch keeps directions open elsewhere, even if they give no sunlight" {
+  sun = SunTable.new([[1; 12], [0; 12], [0; 12], [0; 12]])
+  var roof = pack(drawn_masks("15 15 15"), sun, exact)
+  roof.patch(drawn_masks("3"), 1, 0, exact)
+  roof.patch(drawn_masks("5"), 2, 0, exact)
+  expect roof.decode() == drawn_masks("15 3 5")
 }
