@@ -3,7 +3,7 @@
 import parallel
 import cpu/simd512
 import ./allowance { Allowance }
-import ./bits { flip_bit, has_bit, set_bit, words_for }
+import ./bits { flip_bit, has_bit, positions_where }
 import ./census { Census }
 import ./gathering { Gatherer, Part }
 import ./ordering { rising_order }
@@ -77,25 +77,36 @@ pub inline fn Job.flips(self, tally: Tally, mask: [u64]) -> List<u64> {
   @rounder.flips(tally, tally.directions.map(direction => has_bit(mask, direction)))
 }
 
-// A group's shared mask has every direction that any member has open, except these.
-pub data Representative { closed: List<u64>, corrections: Size }
+// A group's shared mask has every direction that any member has open, except the closed disputes.
+pub data Representative { is_closed: List<Bool>, corrections: Size }
 
 // Starts from every direction that any member has open, which loses no sunlight. Then it closes
 // each disputed direction if that saves corrections. The members that have it blocked no longer
 // need one, while those that have it open need one only if they can't spare its sunlight.
 pub simd fn Job.represent(self, tally: Tally) -> Representative {
   simd512.enable()
+
+  size = tally.points.size
+
+  // If nothing can be spared, the majority decides.
+  if @rounder.spares_nothing {
+    return Representative {
+      is_closed: tally.open_counts.map(open => 2 * open < size),
+      corrections: tally.open_counts.sum(open => min(open, size - open)),
+    }
+  }
+
+  var is_closed = List.filled(tally.directions.size, false), corrections = 0
   order = @most_rewarding_first(tally)
   spared = @rounder.spared_by_all(tally, order)
-  var closed = List.filled(words_for(@masks.directions), u64(0)), corrections = 0
-  for i in order[..spared] { flip_bit(edit closed, tally.directions[i]) }
-  if spared == order.size { return Representative { closed, corrections } }
+  for i in order[..spared] { is_closed[i] = true }
+  if spared == order.size { return Representative { is_closed, corrections } }
 
   var slacks = @slacks_after(tally, order[..spared])
   var spenders = List.filled(slacks.size, u16(0))
   for i in order[spared..] {
     light = copy @rounder.sun.rows[tally.directions[i]]
-    blocked_count = tally.points.size - tally.open_counts[i]
+    blocked_count = size - tally.open_counts[i]
     var reopenings = 0
     for block, edit lanes in spenders {
       open = tally.open_in_block(block, i)
@@ -106,11 +117,11 @@ pub simd fn Job.represent(self, tally: Tally) -> Representative {
 
     corrections += min(reopenings, blocked_count)
     if reopenings >= blocked_count { continue }
-    flip_bit(edit closed, tally.directions[i])
+    is_closed[i] = true
     for block, lanes in spenders { spend_in(edit slacks[block], light, lanes) }
   }
 
-  Representative { closed, corrections }
+  Representative { is_closed, corrections }
 }
 
 // Returns a number of corrections that no shared mask can get under, for much less work than
@@ -173,9 +184,13 @@ inline fn Job.slacks_after(self, tally: Tally, closed: [Size]) -> List<Slack> {
   slacks
 }
 
-pub fn Job.shared_mask(self, tally: Tally, representative: Representative) -> List<u64> {
+// The first member's mask differs from it in just a few of the disputes.
+pub simd fn Job.shared_mask(self, tally: Tally, representative: Representative) -> List<u64> {
   var mask = @masks.mask_words(tally.points[0])
-  for direction in tally.directions { set_bit(edit mask, direction) }
-  for i, edit word in mask { word &= ~representative.closed[i] }
+  (columns, is_closed) = (tally.columns_at(0), representative.is_closed[..])
+  for i in positions_where(columns.size, i => (columns[i] & 1 == 1) == is_closed[i]) {
+    flip_bit(edit mask, tally.directions[i])
+  }
+
   mask
 }

@@ -26,6 +26,9 @@ pub type Rounder {
   // infinite if no point can spare the direction.
   pub readonly shares: List<F64>,
 
+  // Whether that's so of every direction, as at an allowance of 0.
+  pub readonly spares_nothing: Bool,
+
   // Each direction's place, from the lightest burden to the heaviest.
   ranks: List<F64>,
 }
@@ -41,14 +44,9 @@ pub fn Rounder.new(
   lightest_first.sort_by_int(direction => burdens[direction])
   var ranks = List.filled(burdens.size, 0.0)
   for rank, direction in lightest_first { ranks[direction] = F64(rank) }
-  Rounder {
-    sun,
-    allowance,
-    limits,
-    burdens,
-    shares: sun.rows.map(light => share(light, limit)),
-    ranks,
-  }
+  shares = sun.rows.map(light => share(light, limit))
+  spares_nothing = shares.all(each_share => each_share == F64.infinity())
+  Rounder { sun, allowance, limits, burdens, shares, spares_nothing, ranks }
 }
 
 fn burden(light: MonthlyLight, limit: MonthlyLight) -> Int {
@@ -78,12 +76,15 @@ pub simd fn Rounder.flips(self, tally: Tally, is_shared: [Bool]) -> List<u64> {
 
   simd512.enable()
   var flips = List.filled(tally.columns.size, u64(0))
+  always_reopened = if @spares_nothing { u64.max_value() } else { 0 }
   for word, lanes in tally.first_lanes(tally.points.size) {
     columns = tally.columns_at(word)
     for i, edit flip in flips.chunk(word, is_shared.size) {
-      flip = if is_shared[i] { lanes & ~columns[i] } else { 0 }
+      flip = if is_shared[i] { lanes & ~columns[i] } else { columns[i] & always_reopened }
     }
   }
+
+  if @spares_nothing { return flips }
 
   // Giving up the dimmest directions first leaves only a few bright ones to reopen.
   lost = positions_where(is_shared.size, i => not is_shared[i])

@@ -253,13 +253,35 @@ pub fn Tile.mask(self, lane: Size) -> List<u64> {
   claim result.size == @open.size
   claim every d in 0..64 * @open.size { is_set(result, d) == @is_open(lane, d) }
 
-  var mask = copy @open
-  @each_varying((i, direction) => {
-    invariant every d in 0..64 * @open.size { is_set(mask, d) == @is_open_by(i, lane, d) }
+  var mask = copy @open, column = 0
+  for i, varying in @varying {
+    invariant column == rank(@varying, 64 * i)
+    invariant every k in i..mask.size { mask[k] == @open[k] }
+    invariant every d in 0..64 * i { is_set(mask, d) == @is_open(lane, d) }
 
-    proof column_opens_one_direction(self, i, lane)
-    if (@columns[i] >> lane) & 1 == 1 { bits.set_bit(edit mask, direction) }
-  })
+    spec var next = 64 * i
+    var word = mask[i], left = varying
+    while left != 0 {
+      invariant 64 * i <= next <= 64 * i + 64 and column == rank(@varying, next)
+      invariant every d in 64 * i..64 * i + 64 {
+        has_bit(left, d - 64 * i) == (d >= next and is_set(@varying, d))
+      }
+
+      invariant every d in 64 * i..64 * i + 64 {
+        has_bit(word, d - 64 * i) == if d < next { @is_open(lane, d) } else { is_set(@open, d) }
+      }
+
+      bit = masks.first_set_bit(left)
+      proof ranks.rank_is_flat(@varying, next, 64 * i + bit)
+      left = masks.clear_first_set_bit(left)
+      word |= ((@columns[column] >> lane) & 1) << bit
+      column += 1
+      spec next = 64 * i + bit + 1
+    }
+
+    proof ranks.rank_is_flat(@varying, next, 64 * i + 64)
+    mask[i] = word
+  }
 
   mask
 }
