@@ -46,7 +46,7 @@ fn mask_price(directions: Size) -> Size {
 
 pub fn find_clusters(job: Job) -> Clustering {
   tiling = job.masks.tiling
-  if tiling.tiles() == 0 { return Clustering { choices: [], count: 0 } }
+  if tiling.tiles() == 0 { return Clustering { choices: [], count: 0, is_settled: [] } }
   search = Search {
     job,
     weights: Weights.new(job.rounder.burdens),
@@ -54,12 +54,14 @@ pub fn find_clusters(job: Job) -> Clustering {
   }
 
   var choices = List.filled(job.masks.points(), u32(0)), shared = List<List<u64>>()
+  var is_settled = List<Bool>()
   for cluster in take search.in_tiles(all_parts(tiling), 0) {
     for point in cluster.members { choices[point] = u32(shared.size) }
+    is_settled.push(cluster.corrections == 0)
     shared.push(take cluster.mask)
   }
 
-  Clustering { choices, count: shared.size, masks: shared }
+  Clustering { choices, count: shared.size, is_settled, masks: shared }
 }
 
 // allow(may-not-terminate): every split shrinks a group.

@@ -21,7 +21,7 @@ pub fn code_roof(job: Job, clustering: Clustering, sun: SunTable) -> Roof {
   claim result.has_no_marks() and result.has_no_index()
 
   tiling = job.masks.tiling
-  offers = Offers.new(tiling, clustering.choices, clustering.count, with_neighbors: false)
+  offers = Offers.new(tiling, clustering.choices, List.filled(clustering.count, true))
   clusters = job.map_groups(clustering.count, (cluster, edit gatherer) => {
     code_cluster(job, offers.parts_of(cluster), edit gatherer)
   })

@@ -33,10 +33,11 @@ pub type Offers {
   members: List<u64>,
 }
 
-// Offers each point its own cluster, and those of its neighbors if they're asked for.
-pub fn Offers.new(tiling: Tiling, choices: [u32], clusters: Size, with_neighbors: Bool) -> Offers {
+// Offers each point its own cluster, and those of its neighbors unless its own is settled.
+pub fn Offers.new(tiling: Tiling, choices: [u32], is_settled: [Bool]) -> Offers {
+  (clusters, side_count) = (is_settled.size, if is_settled.has(false) { sides } else { 1 })
   var by_band = parallel.filled_by(tiling.bands, band => {
-    offers_in(tiling, choices, band, if with_neighbors { sides } else { 1 })
+    offers_in(tiling, choices, is_settled, band, side_count)
   })
 
   var starts = List<Size>.filled(clusters + 1, 0)
@@ -76,7 +77,13 @@ pub fn Offers.members_of(self, cluster: Size) -> List<Part> {
   members
 }
 
-simd fn offers_in(tiling: Tiling, choices: [u32], band: Size, side_count: Size) -> List<Offer> {
+simd fn offers_in(
+  tiling: Tiling,
+  choices: [u32],
+  is_settled: [Bool],
+  band: Size,
+  side_count: Size,
+) -> List<Offer> {
   simd512.enable()
 
   // At the end of a row one of these is on the next row, which is as safe to try as any other.
@@ -92,6 +99,8 @@ simd fn offers_in(tiling: Tiling, choices: [u32], band: Size, side_count: Size) 
       })
     }
 
+    unsettled = masks.bitmask_x64(lane => not is_settled[seen[0][lane]])
+    for side in 1..side_count { left[side] &= unsettled }
     for side in 0..side_count {
       while left[side] != 0 {
         cluster = seen[side][masks.first_set_bit(left[side])]

@@ -12,14 +12,24 @@ pub data Clustering {
   choices: List<u32>,
   count: Size,
 
+  // Whether each cluster is known to need no corrections, so that none of its points would move.
+  is_settled: List<Bool>,
+
   // Each cluster's shared mask, or none if they've still to be worked out.
   masks: List<List<u64>>? = none,
 }
 
 pub fn refine(job: Job, before: Clustering) -> Clustering {
   tiling = job.masks.tiling
-  offers = Offers.new(tiling, before.choices, before.count, with_neighbors: true)
+  offers = Offers.new(tiling, before.choices, before.is_settled)
+
+  // A settled cluster stays so if no other point is offered it.
+  is_settled = List.filled_by(before.count, cluster => {
+    before.is_settled[cluster] and offers.parts_of(cluster) == offers.members_of(cluster)
+  })
+
   costs = job.map_groups(before.count, (cluster, edit gatherer) => {
+    if is_settled[cluster] { return List.filled(size_of(offers.parts_of(cluster)), 0) }
     costs_of(job, before, cluster, offers, edit gatherer)
   })
 
@@ -34,7 +44,7 @@ pub fn refine(job: Job, before: Clustering) -> Clustering {
     }
   })
 
-  Clustering { choices, count: before.count }
+  Clustering { choices, count: before.count, is_settled }
 }
 
 // Returns how many corrections each of the points that are offered a cluster would need in it.

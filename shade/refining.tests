@@ -10,7 +10,7 @@ fn refined(bytes: [u8], choices: List<u32>, count: Size) -> (List<u32>, Size) {
   sun = SunTable.new(List.filled(8, [u32(1); months]))
   masks = SkyMasks.from_bytes(bytes.size, 1, 8, bytes)
   job = Job.new(masks, sun, :basis_points(0))
-  after = refine(job, Clustering { choices, count })
+  after = refine(job, Clustering { choices, count, is_settled: List.filled(count, false) })
   roof = code_roof(job, after, sun)
   expect roof.decode() == masks and roof.correction_count() == 0
   (after.choices, roof.shared_mask_count())
@@ -22,4 +22,14 @@ test "a point moves to the neighboring cluster that suits it" {
 
 test "a cluster that all its points leave is dropped" {
   expect refined([0x0F, 0x0F, 0xF0, 0xF0], [0, 1, 1, 2], 3) == ([0, 0, 2, 2], 2)
+}
+
+test "a cluster stays settled only if no other point is offered it" {
+  masks = SkyMasks.from_bytes(5, 1, 8, [0x01, 0x0F, 0x0F, 0xF0, 0xF0])
+  job = Job.new(masks, SunTable.new(List.filled(8, [u32(1); months])), :basis_points(0))
+  before = Clustering { choices: [0, 1, 1, 1, 2], count: 3, is_settled: [true, false, true] }
+  after = refine(job, before)
+  expect after.choices == [0, 1, 1, 2, 2] and after.is_settled == [false, false, false]
+  settled = Clustering { choices: after.choices, count: 3, is_settled: [true, true, true] }
+  expect refine(job, settled) == settled
 }
