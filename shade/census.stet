@@ -3,23 +3,23 @@
 
 import parallel
 import cpu/simd512
-import ./bits { each_bit, has_bit, positions_where, set_bit, words_for }
+import ./bits { each_bit, each_lane, first_bits, has_bit, positions_where, set_bit, words_for }
 import ./gathering { Part, divide_parts, size_of }
 import ./ordering { rising_order }
 import ./rounding { Rounder }
 import ./sky_masks { SkyMasks }
-import ./sun { MonthlyLight, add_to_light, months }
+import ./sun { MonthlyLight, months }
 import ./tile { Tile }
 
 // Work on every core is divided into runs of this many parts.
 const run_of_parts = 256
 
 pub type Census {
-  size: Size,
   pub readonly mask: List<u64>,
+  pub readonly corrections: Size,
 
-  // For each direction, how many members need a correction there.
-  costs: List<Int>,
+  // The directions in which some members need a correction.
+  costly: List<u64>,
 }
 
 // Starts from what most members have. Then it closes the disputes that save the most corrections
@@ -48,40 +48,63 @@ pub fn Census.new(masks: SkyMasks, rounder: Rounder, parts: [Part]) -> Census {
     mask[direction / 64] &= ~(u64(1) << (direction % 64))
   }
 
-  Census { size, mask, costs }
+  var costly = List.filled(mask.size, u64(0))
+  for direction, cost in costs {
+    if cost > 0 { set_bit(edit costly, direction) }
+  }
+
+  Census { mask, corrections: costs.sum(), costly }
 }
 
-pub fn Census.corrections(self) -> Size { @costs.sum() }
-
-// Returns the members that need a correction in one of the first costly directions, after the rest.
-// As many directions are taken as can't come to more than half of the members, so a few odd ones
-// all leave at once.
+// Returns the members that need a correction, after the rest, so a few odd ones all leave at once.
+// If they're over half, it takes just those that need one in the earliest directions.
 pub simd fn Census.peel(self, tiles: [Tile], parts: [Part]) -> (List<Part>, List<Part>) {
   simd512.enable()
-  var taken = List.filled(@mask.size, u64(0)), total = 0
-  for direction, cost in @costs {
-    total += cost
-    if 2 * total > @size { break }
-    if cost > 0 { set_bit(edit taken, direction) }
+  var counts = List.filled(64 * @mask.size, 0)
+  for part in parts {
+    @each_first_misfit(tiles[part.tile], (direction, lanes) => {
+      counts[direction] += (lanes & part.lanes).count_ones()
+    })
   }
 
-  divide_parts(parts, tile => @misfits(tiles[tile], taken))
+  var end = 0, room = size_of(parts) / 2
+  while end < counts.size and counts[end] <= room {
+    room -= counts[end]
+    end += 1
+  }
+
+  divide_parts(parts, tile => {
+    var taken = u64(0)
+    @each_first_misfit(tiles[tile], (direction, lanes) => {
+      taken |= if direction < end { lanes } else { 0 }
+    })
+
+    taken
+  })
 }
 
-// Returns the lanes that differ from the mask in one of some directions.
-inline fn Census.misfits(self, tile: Tile, directions: [u64]) -> u64 {
-  var differing = u64(0), lanes = u64(0)
-  for i, word in directions {
-    differing |= word & ~tile.varying[i] & (tile.open[i] ^ @mask[i])
+// Visits costly directions, each with the lanes that differ from the mask there and in no earlier
+// one.
+inline fn Census.each_first_misfit(self, tile: Tile, visit: fn(Size, u64)) {
+  var left = u64.max_value(), column = 0
+  for i, costly in @costly {
+    varying = tile.varying[i]
+    each_lane(costly & (varying | (tile.open[i] ^ @mask[i])), bit => {
+      open = if (varying >> bit) & 1 == 1 {
+        tile.columns[column + (varying & first_bits(bit)).count_ones()]
+      } else if (tile.open[i] >> bit) & 1 == 1 {
+        u64.max_value()
+      } else {
+        0
+      }
+
+      misfits = left & if (@mask[i] >> bit) & 1 == 1 { ~open } else { open }
+      visit(i * 64 + bit, misfits)
+      left ^= misfits
+    })
+
+    column += varying.count_ones()
   }
-
-  if differing != 0 { return u64.max_value() }
-  tile.each_varying((i, direction) => {
-    misfits = if has_bit(@mask, direction) { ~tile.columns[i] } else { tile.columns[i] }
-    lanes |= if has_bit(directions, direction) { misfits } else { 0 }
-  })
-
-  lanes
 }
 
 // Returns how many of the parts' points have each direction open.

@@ -76,7 +76,7 @@ fn Search.in_tiles(self, parts: [Part], depth: Int) -> List<Cluster> {
     @weights.divider(sample.tally, sample.order[a], sample.order[b]).divide(tiles, parts)
   } else {
     census = @job.census(parts)
-    if census.corrections() == 0 { return [@counted(parts, census)] }
+    if census.corrections == 0 { return [@counted(parts, census)] }
     census.peel(tiles, parts)
   }
 
@@ -93,7 +93,7 @@ fn Search.in_tiles(self, parts: [Part], depth: Int) -> List<Cluster> {
 fn Search.whole_within(self, parts: [Part], limit: Int) -> Cluster? {
   if size_of(parts) > max_whole_size {
     census = @job.census(parts)
-    return if census.corrections() <= limit { @counted(parts, census) } else { none }
+    return if census.corrections <= limit { @counted(parts, census) } else { none }
   }
 
   tally = @gather(parts)
@@ -104,7 +104,7 @@ fn Search.whole_within(self, parts: [Part], limit: Int) -> Cluster? {
 
 fn Search.counted(self, parts: [Part], census: Census) -> Cluster {
   members = points_in(@job.masks.tiling, parts)
-  Cluster { members, mask: census.mask, corrections: census.corrections() }
+  Cluster { members, mask: census.mask, corrections: census.corrections }
 }
 
 fn Search.tallied(self, take tally: Tally, representative: Representative) -> Cluster {

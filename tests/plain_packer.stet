@@ -187,11 +187,17 @@ fn Packer.split(self, members: [Int], sample: [Int], depth: Int) -> (List<Int>, 
 }
 
 fn Packer.peel(self, members: [Int], census: Census) -> (List<Int>, List<Int>) {
-  taken = List.filled_by(@rows.size, i => i).filter(i => {
-    census.costs[i] > 0 and 2 * census.costs[..i + 1].sum() <= members.size
-  })
+  costly = List.filled_by(@rows.size, i => i).filter(i => census.costs[i] > 0)
+  var far = Set<Int>()
+  for direction in costly {
+    more = members.filter(point => {
+      @masks[point][direction] != census.mask[direction] and not far.has(point)
+    })
 
-  far = Set.of(members.filter(point => taken.any(i => @masks[point][i] != census.mask[i])))
+    if 2 * (far.size + more.size) > members.size { break }
+    far.extend(more)
+  }
+
   (members.filter(point => not far.has(point)), members.filter(point => far.has(point)))
 }
 

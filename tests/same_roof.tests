@@ -46,3 +46,10 @@ test "scattered points are packed in the order of their masks, and each gets its
   expect_plain_bytes(masks, sun, :basis_points(100))
   expect_safe(pack(masks, sun, :basis_points(100)), masks, sun.rows, :basis_points(100))
 }
+
+// It's still large when it gets too deep, and by then every point needs corrections.
+test "a large roof whose points each have a shadow of their own is peeled by halves" {
+  set_time_limit(120s)
+  masks = SkyMasks.new(30, 20, 600, (x, y, direction) => direction != y * 30 + x)
+  expect_plain_bytes(masks, SunTable.new(List.filled(600, [u32(1); 12])), :basis_points(0))
+}
