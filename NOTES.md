@@ -1,7 +1,7 @@
 # Notes
 
 ## Open questions about the spec
-None.
+- How open is "nearly open"? We take it to mean a few vents, or shadows on up to a tenth of the points. An open roof with random specks at every point can take over five times as long as the sample roof (README.md).
 
 ## Rules that must always hold
 1. A direction that's blocked at a point is still blocked after packing, even one that no sunlight comes from. So sunlight is never overstated.
