@@ -256,7 +256,6 @@ pub fn Tile.mask(self, lane: Size) -> List<u64> {
   var mask = copy @open, column = 0
   for i, varying in @varying {
     invariant column == rank(@varying, 64 * i)
-    invariant every k in i..mask.size { mask[k] == @open[k] }
     invariant every d in 0..64 * i { is_set(mask, d) == @is_open(lane, d) }
 
     spec var next = 64 * i
@@ -279,7 +278,6 @@ pub fn Tile.mask(self, lane: Size) -> List<u64> {
       spec next = 64 * i + bit + 1
     }
 
-    proof ranks.rank_is_flat(@varying, next, 64 * i + 64)
     mask[i] = word
   }
 
