@@ -1,14 +1,17 @@
-// Times the packing of awkward roofs of 1.6 million points and 2,305 directions, in a built
-// program.
+// Times the packing of awkward roofs of up to 1.6 million points, in a built program.
 
 import shademask { Allowance, Panel, SkyMasks, SunTable }
 import /examples/sample_roof { Scene, Sky }
-import /tests/timing { Timed, block, ensure_near, listed, open_bytes, shuffled, timed }
+import /tests/timing {
+  Timed, block, ensure_near, listed, nearly_open_roofs, open_bytes, shuffled, timed,
+}
 
 const exact: Allowance = :basis_points(0)
 const one_percent: Allowance = :basis_points(100)
 
 fn main() {
+  nearly_open_roofs(50, Sky.new(2))
+
   sky = Sky.new(4)
   (sun, bytes) = (sky.sun_table(), sky.survey_bytes(Scene.sample(), 100))
   forty_shaded_points(timed(SkyMasks.from_bytes(1600, 1000, 2305, bytes), sun, one_percent).time)

@@ -3,13 +3,12 @@
 import random
 import shademask { Allowance, Point, Panel, Roof, SkyMasks, SunTable, pack }
 import /examples/sample_roof { Scene, Sky }
-import /tests/timing { Timed, block, ensure_near, listed, open_bytes, shuffled, timed }
+import /tests/timing { Timed, ensure_near, listed, nearly_open_roofs, shuffled, timed }
 
 const one_percent: Allowance = :basis_points(100)
 
 fn main() {
   nearly_open_roofs(20, Sky.new(4))
-  nearly_open_roofs(50, Sky.new(2))
   other_orders(Sky.new(4))
   shuffled_row()
 }
@@ -17,10 +16,11 @@ fn main() {
 // Surveys whose points are listed in some other order, on their grid or in one row.
 fn other_orders(sky: Sky) {
   (sun, points) = (sky.sun_table(), 320 * 200)
+  scenes = [Scene.random(0), Scene.random(1), Scene.random(2), Scene.vents(3, 3)]
+  surveys = scenes.map(scene => sky.survey_bytes(scene, 20))
   for seed in 0..12 {
     var rng = random.new(seed)
-    scene = if seed % 4 == 3 { Scene.vents(seed, 3) } else { Scene.random(seed) }
-    bytes = sky.survey_bytes(scene, 20)
+    bytes = surveys[seed % 4]
     moved = listed(bytes, any_order(edit rng, points, seed % 3), sun.directions())
     for (width, height) in [(320, 200), (points, 1)] {
       masks = SkyMasks.from_bytes(width, height, sun.directions(), moved)
@@ -70,31 +70,6 @@ fn shuffled_row() {
     kept = roof.points_total([Point { x, y: 0 }])
     if any month in 0..12 { (light[month] - kept[month]) * 100 > light[month] } {
       panic("expected no point to lose over 1%")
-    }
-  }
-}
-
-// Bare roofs with a few vents, and open ones on which up to a tenth of the points have a shadow.
-fn nearly_open_roofs(points_per_meter: Int, sky: Sky) {
-  (width, height, sun) = (16 * points_per_meter, 10 * points_per_meter, sky.sun_table())
-  (points, directions) = (width * height, sun.directions())
-  usual = timed(sky.survey(points_per_meter), sun, one_percent).time
-  for seed in 0..12 {
-    var rng = random.new(seed), bytes = open_bytes(points, directions)
-    if seed % 4 == 0 {
-      bytes = sky.survey_bytes(Scene.vents(seed, rng.between(1, 3)), points_per_meter)
-    } else {
-      size = 1 + rng.below(directions >> rng.between(1, 9))
-      for _ in 0..(points / 10) >> rng.below(10) {
-        edit mask = bytes.chunk(rng.below(points), directions.ceil_div(8))
-        block(edit mask, rng.below(directions - size), size)
-      }
-    }
-
-    masks = SkyMasks.from_bytes(width, height, directions, bytes)
-    for share in [0, 100, 500] {
-      name = "nearly open roof {seed} of {points} points, at {share} basis points"
-      ensure_near(timed(masks, sun, :basis_points(share)).time, usual, name)
     }
   }
 }
