@@ -15,6 +15,7 @@ fn main() {
   in_small_squares()
   with_a_mark_and_an_index()
   in_overlapping_squares()
+  with_its_own_mask()
 }
 
 // Sweeps a roof with patches of one size that touch or overlap, in rows or in a random order. They
@@ -104,6 +105,24 @@ fn in_overlapping_squares() {
 
   ensure_compact(roof)
 }
+
+// A roof's first patch stores it afresh, even if no mask changes.
+fn with_its_own_mask() {
+  sky = Sky.new(2)
+  packed = pack(sky.survey(10), sky.sun_table(), one_percent)
+  ensure(sizes(packed) == (205_552, 123_453), "the sample roof has its known sizes")
+  own = packed.mask_at(0, 0)
+  var roof = copy packed
+  for _ in 0..2 {
+    roof.patch(SkyMasks.new(1, 1, 577, (_, _, direction) => own[direction]), 0, 0, exact)
+    ensure(roof.decode() == packed.decode(), "a point's own mask changes no mask")
+    ensure(roof != packed, "a patched roof is stored another way")
+    ensure(sizes(roof) == (223_491, 133_901), "only the first patch makes the roof larger")
+  }
+}
+
+// Returns the bytes that a roof takes in memory, and when it's saved.
+fn sizes(roof: Roof) -> (Size, Size) { (roof.memory_size(), roof.to_bytes().size) }
 
 // Every point has the first `blocked` of 145 directions blocked, which each give 1,000.
 fn shaded_roof(width: Int, height: Int, blocked: Int) -> Roof {

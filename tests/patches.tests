@@ -56,6 +56,19 @@ test "a marked point is patched, and stays marked" {
   expect roof.panel_total(panel(0, 0, 3, 1)) == [21; 12]
 }
 
+test "a long row of scattered points keeps its mark and its other masks when it's patched" {
+  var roof = drawn(List.filled_by(4800, x => "{7 * x % 16}").join(" "))
+  if each(false, true) { roof.add_index() }
+  expect roof.panel_total(panel(0, 0, 4800, 1)) == [36_000; 12]
+  roof.mark_points([at(1, 0)])
+  roof.patch(open_masks(16, 1, 4), 16, 0, exact)
+  expect roof.panel_total(panel(0, 0, 4800, 1)) fails OnKeepOut { point: Point { x: 1, y: 0 } }
+  expect roof.panel_total(panel(2, 0, 4798, 1)) == [36_113; 12]
+  for (x, total) in [(15, 9), (16, 15), (33, 7)] {
+    expect roof.points_total([at(x, 0)]) == [total; 12]
+  }
+}
+
 test "a patch that's refused or empty changes nothing" {
   var roof = drawn("15 15 / 15 15")
   if each(false, true) { roof.add_index() }

@@ -51,6 +51,15 @@ test "an overlap names the earliest panel, and not an empty one or the one at th
   expect refusal(chimney_roof(), plan) == BadPlan { panel: 3, fault: :overlaps(1) }
 }
 
+test "a point may be listed twice for a total, but not covered twice by a plan" {
+  var roof = drawn("5 9 9 5")
+  if each(false, true) { roof.add_index() }
+  points = [at(1, 0), at(0, 0), at(1, 0)]
+  expect roof.points_total(points) == [23; 12]
+  expect refusal(roof, points.map(point => panel(point.x, point.y, 1, 1))) is some(bad)
+    and "{bad}" == "panel 3 of the plan overlaps panel 1"
+}
+
 fn points_under(area: Panel) -> List<Point> {
   List.filled_by(
     area.width * area.height,

@@ -60,3 +60,10 @@ test "a table for another sky is refused" {
   sun = SunTable.new([[1; 12], [1; 12]])
   expect pack(masks, sun, :basis_points(0)) fails DirectionsDiffer { in_masks: 3, in_table: 2 }
 }
+
+test "bytes are read lowest bit first, and the wrong order goes unnoticed if there's no padding" {
+  sun = SunTable.new(List.filled_by(8, direction => [u32(1) << direction; 12]))
+  (byte, total) = each((u8(0x01), 1), (u8(0x80), 128))
+  roof = pack(SkyMasks.from_bytes(1, 1, 8, [byte]), sun, :basis_points(0))
+  expect roof.panel_total(Panel { x: 0, y: 0, width: 1, height: 1 }) == [total; 12]
+}

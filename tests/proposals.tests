@@ -31,6 +31,18 @@ test "rules that make no sense are refused" {
   }) fails :limit_out_of_range
 }
 
+test "rules with several faults are refused for the side, then the count, the gap and the limit" {
+  roof = drawn("5 9 9 5")
+  var rules = ProposalRules { width: 0, height: 1, max_panels: -1, gap: -1, shade_limit: 10_001 }
+  expect roof.propose(rules) fails :side_too_short
+  rules.width = 1
+  expect roof.propose(rules) fails :negative_count
+  rules.max_panels = 1
+  expect roof.propose(rules) fails :negative_gap
+  rules.gap = 0
+  expect roof.propose(rules) fails :limit_out_of_range
+}
+
 test "a side or a gap can be any length" {
   (roof, huge) = (drawn("5 9 9 5 / 1 2 3 4"), Int.max_value())
   expect roof.propose(ProposalRules { ..at_most(9, 2, 1), gap: huge }) == [panel(1, 0, 2, 1)]
@@ -86,4 +98,22 @@ test "the shade limit is exact for a large panel under the brightest sky" {
   expect roof.propose(ProposalRules { ..at_most(1, 199, 100), shade_limit: 1 })
     == [panel(1, 0, 199, 100)]
   expect roof.propose(ProposalRules { ..at_most(1, 200, 100), shade_limit: 0 }) == []
+}
+
+test "what rounding takes counts as shade, so an allowance can cost a proposal its panels" {
+  sun = SunTable.new([[500; 12], [300; 12], [195; 12], [5; 12]])
+  masks = SkyMasks.new(40, 30, 4, (x, y, direction) => match direction {
+    1 => not (x == 10 and 5 <= y <= 8)
+    3 => x < 20
+    else => true
+  })
+
+  (unshaded, rules) = (panel(0, 0, 10, 17), ProposalRules { ..at_most(4, 10, 17), shade_limit: 0 })
+  exact = pack(masks, sun, :basis_points(0))
+  expect exact.panel_shading_loss(unshaded) == [0; 12]
+  expect exact.propose(rules) == [panel(0, 9, 10, 17), panel(10, 9, 10, 17)]
+
+  rounded = pack(masks, sun, :basis_points(100))
+  expect rounded.panel_shading_loss(unshaded) == [850; 12]
+  expect rounded.propose(rules) == []
 }
