@@ -16,8 +16,11 @@ import ./census { Census }
 import ./difference { Weights }
 import ./gathering { Gatherer, Part, all_parts, parts_of, points_in, size_of }
 import ./group { Group, sample_places, sample_size }
+import ./job { Job }
 import ./refining { Clustering }
-import ./representative { Job, Representative, max_whole_size }
+import ./representative {
+  Representative, fewest_corrections, max_whole_size, represent, shared_mask,
+}
 import ./sun { months }
 import ./tally { Tally }
 import ./tiling { Tiling }
@@ -97,8 +100,8 @@ fn Search.whole_within(self, parts: [Part], limit: Int) -> Cluster? {
   }
 
   tally = @gather(parts)
-  if @job.fewest_corrections(tally) > limit { return none }
-  representative = @job.represent(tally)
+  if fewest_corrections(@job, tally) > limit { return none }
+  representative = represent(@job, tally)
   if representative.corrections <= limit { @tallied(tally, representative) } else { none }
 }
 
@@ -108,16 +111,16 @@ fn Search.counted(self, parts: [Part], census: Census) -> Cluster {
 }
 
 fn Search.tallied(self, take tally: Tally, representative: Representative) -> Cluster {
-  mask = @job.shared_mask(tally, representative)
+  mask = shared_mask(@job, tally, representative)
   Cluster { members: take tally.points, mask, corrections: representative.corrections }
 }
 
 // allow(may-not-terminate): every split shrinks a group.
 fn Search.in_tally(self, take group: Group, depth: Int) -> List<Cluster> {
-  fewest = @job.fewest_corrections(group.tally)
+  fewest = fewest_corrections(@job, group.tally)
   var whole: Representative? = none
   if fewest <= @mask_price {
-    representative = @job.represent(group.tally)
+    representative = represent(@job, group.tally)
     if representative.corrections <= @mask_price and @has_cheap_sample(group) {
       return [@tallied(take group.tally, representative)]
     }
@@ -136,7 +139,7 @@ fn Search.in_tally(self, take group: Group, depth: Int) -> List<Cluster> {
   }
 
   if @join_limit(first, second) is some(limit) and fewest <= limit {
-    representative = whole else @job.represent(group.tally)
+    representative = whole else represent(@job, group.tally)
     if representative.corrections <= limit { return [@tallied(take group.tally, representative)] }
   }
 
@@ -181,7 +184,8 @@ fn Search.has_cheap_sample(self, group: Group) -> Bool {
 }
 
 fn Search.is_cheap(self, tally: Tally) -> Bool {
-  @job.fewest_corrections(tally) <= @mask_price and @job.represent(tally).corrections <= @mask_price
+  fewest_corrections(@job, tally) <= @mask_price
+    and represent(@job, tally).corrections <= @mask_price
 }
 
 fn Search.gather(self, parts: [Part]) -> Tally {

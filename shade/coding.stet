@@ -4,10 +4,11 @@
 import parallel
 import ./bits { each_lane, has_bit, positions_where }
 import ./gathering { Gatherer, Part, size_of }
+import ./job { Job }
 import ./offers { Offers }
 import ./packed_numbers { Number, PackedNumbers }
 import ./refining { Clustering }
-import ./representative { Job, max_whole_size }
+import ./representative { max_whole_size, represent, shared_mask }
 import ./roof { Coding, Roof }
 import ./sun { SunTable }
 import ./tally { Tally }
@@ -78,7 +79,7 @@ simd fn code_cluster(job: Job, parts: [Part], edit gatherer: Gatherer) -> CodedC
 
   if size_of(parts) <= max_whole_size {
     tally = gatherer.tally(parts)
-    mask = job.shared_mask(tally, job.represent(tally))
+    mask = shared_mask(job, tally, represent(job, tally))
     LaneFlips { starts, flips } = list_by_lane(tally, job.flips(tally, mask))
     return CodedCluster { mask, starts, flips: PackedNumbers.new(flips) }
   }

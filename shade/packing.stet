@@ -4,9 +4,9 @@ import ./allowance { Allowance }
 import ./audit { keeps_promises }
 import ./clustering { find_clusters }
 import ./coding { code_roof }
+import ./job { Job }
 import ./promises { keeps_light, keeps_shade }
 import ./refining { refine }
-import ./representative { Job }
 import ./roof { Roof }
 import ./sky_masks { SkyMasks }
 import ./sorting { sorted_if_scattered }

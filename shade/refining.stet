@@ -4,8 +4,9 @@
 import parallel
 import ./bits { each_lane, has_bit }
 import ./gathering { Gatherer, size_of }
+import ./job { Job }
 import ./offers { Offer, Offers, sides }
-import ./representative { Job, max_whole_size }
+import ./representative { max_whole_size, represent, shared_mask }
 
 // A cluster keeps its number even if all its points leave.
 pub data Clustering {
@@ -71,7 +72,7 @@ fn costs_of(
     }
 
     own = tally.select(lanes)
-    job.shared_mask(own, job.represent(own))
+    shared_mask(job, own, represent(job, own))
   }
 
   tally.count_by_lane(job.flips(tally, mask))
