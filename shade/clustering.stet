@@ -75,8 +75,8 @@ fn Search.in_tiles(self, parts: [Part], depth: Int) -> List<Cluster> {
   sample = Group.new(@gather(parts_of(tiling, points_at(tiling, parts, sample_places(size)))))
   if @is_cheap(sample.tally) and @whole_within(parts, @mask_price) is some(whole) { return [whole] }
   (near, far) = if depth < max_free_depth
-      and @weights.poles(sample.tally, sample.order) is some((a, b)) {
-    @weights.divider(sample.tally, sample.order[a], sample.order[b]).divide(tiles, parts)
+      and @weights.poles(sample.tally.sheet, sample.order) is some((a, b)) {
+    @weights.divider(sample.tally.sheet, sample.order[a], sample.order[b]).divide(tiles, parts)
   } else {
     census = @job.census(parts)
     if census.corrections == 0 { return [@counted(parts, census)] }
@@ -112,7 +112,7 @@ fn Search.counted(self, parts: [Part], census: Census) -> Cluster {
 
 fn Search.tallied(self, take tally: Tally, representative: Representative) -> Cluster {
   mask = shared_mask(@job, tally, representative)
-  Cluster { members: take tally.points, mask, corrections: representative.corrections }
+  Cluster { members: take tally.sheet.points, mask, corrections: representative.corrections }
 }
 
 // allow(may-not-terminate): every split shrinks a group.
@@ -149,9 +149,9 @@ fn Search.in_tally(self, take group: Group, depth: Int) -> List<Cluster> {
 // Returns the lanes of two groups, neither of them empty. Members with the same mask stay together.
 fn Search.split(self, group: Group, depth: Int) -> (List<u32>, List<u32>) {
   (a, b) = @poles(group)
-  leanings = @weights.leanings(group.tally, a, b)
+  leanings = @weights.leanings(group.tally.sheet, a, b)
   if depth < max_free_depth { return group.divide(lane => leanings[lane] <= 0) }
-  half = group.tally.first_half(leanings)
+  half = group.tally.sheet.first_half(leanings)
   group.divide(lane => has_bit(half, lane))
 }
 
@@ -159,16 +159,16 @@ fn Search.split(self, group: Group, depth: Int) -> (List<u32>, List<u32>) {
 fn Search.poles(self, group: Group) -> (u32, u32) {
   lanes = group.sample()
   found = if group.order.size <= max_direct_poles_size {
-    @weights.poles(group.tally, lanes)
+    @weights.poles(group.tally.sheet, lanes)
   } else {
     sample = group.select(lanes)
-    @weights.poles(sample.tally, sample.order)
+    @weights.poles(sample.tally.sheet, sample.order)
   }
 
   if found is some((a, b)) { return (lanes[a], lanes[b]) }
 
   // The members that differ from the rest can be too few to show up in the sample.
-  (a, b) = @weights.poles(group.tally, group.order)
+  (a, b) = @weights.poles(group.tally.sheet, group.order)
     else panic("members that need corrections differ in their sunlight")
   (group.order[a], group.order[b])
 }

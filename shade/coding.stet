@@ -2,7 +2,7 @@
 // order.
 
 import parallel
-import ./bits { each_lane, has_bit, positions_where }
+import ./bits { each_lane, positions_where }
 import ./gathering { Gatherer, Part, size_of }
 import ./job { Job }
 import ./offers { Offers }
@@ -10,8 +10,8 @@ import ./packed_numbers { Number, PackedNumbers }
 import ./refining { Clustering }
 import ./representative { max_whole_size, represent, shared_mask }
 import ./roof { Coding, Roof }
+import ./sheet { Sheet }
 import ./sun { SunTable }
-import ./tally { Tally }
 
 // Lane k's corrections are flips[starts[k]..starts[k + 1]].
 data CodedCluster { mask: List<u64>, starts: List<Size>, flips: PackedNumbers }
@@ -80,13 +80,13 @@ simd fn code_cluster(job: Job, parts: [Part], edit gatherer: Gatherer) -> CodedC
   if size_of(parts) <= max_whole_size {
     tally = gatherer.tally(parts)
     mask = shared_mask(job, tally, represent(job, tally))
-    LaneFlips { starts, flips } = list_by_lane(tally, job.flips(tally, mask))
+    LaneFlips { starts, flips } = list_by_lane(tally.sheet, job.flips(tally.sheet, mask))
     return CodedCluster { mask, starts, flips: PackedNumbers.new(flips) }
   }
 
   mask = job.census(parts).mask
   var starts: List<Size> = [0], flips = List<Number>()
-  for piece in job.map_pieces(parts, mask, (tally, columns) => list_by_lane(tally, columns)) {
+  for piece in job.map_pieces(parts, mask, (sheet, columns) => list_by_lane(sheet, columns)) {
     for start in piece.starts[1..] { starts.push(flips.size + start) }
     flips.extend(piece.flips)
   }
@@ -94,22 +94,22 @@ simd fn code_cluster(job: Job, parts: [Part], edit gatherer: Gatherer) -> CodedC
   CodedCluster { mask, starts, flips: PackedNumbers.new(flips) }
 }
 
-// Takes flips that are laid out like a tally's columns.
-simd fn list_by_lane(tally: Tally, columns: [u64]) -> LaneFlips {
+// Takes flips that are laid out like a sheet's columns.
+simd fn list_by_lane(sheet: Sheet, columns: [u64]) -> LaneFlips {
   // Each lane's start is kept one place on, where it moves up to the next lane's as it's filled.
-  var starts = List<Size>.filled(tally.points.size + 1, 0), total = 0
-  for lane, count in tally.count_by_lane(columns) {
+  var starts = List<Size>.filled(sheet.points.size + 1, 0), total = 0
+  for lane, count in sheet.count_by_lane(columns) {
     starts[lane + 1] = total
     total += count
   }
 
   var flips = List<Number>.filled(total, 0)
-  for word in 0..tally.words() {
-    word_columns = columns.chunk(word, tally.directions.size)
+  for word in 0..sheet.words() {
+    word_columns = columns.chunk(word, sheet.directions.size)
     edit ends = starts[word * 64 + 1..]
     for i in positions_where(word_columns.size, i => word_columns[i] != 0) {
       each_lane(word_columns[i], lane => {
-        flips[ends[lane]] = tally.directions[i]
+        flips[ends[lane]] = sheet.directions[i]
         ends[lane] += 1
       })
     }

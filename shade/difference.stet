@@ -6,7 +6,7 @@ import cpu/simd512
 import ./bits { items_at, positions_where, words_for }
 import ./gathering { Part, divide_parts }
 import ./rounding { full_burden }
-import ./tally { Tally, weigh }
+import ./sheet { Sheet, weigh }
 import ./tile { Tile }
 
 const planes = 4
@@ -27,29 +27,29 @@ pub fn Weights.new(burdens: [Int]) -> Weights {
 }
 
 // Returns the total weight of the directions in which each lane differs from the lane `from`.
-pub simd fn Weights.differences(self, tally: Tally, from: Size) -> List<Int> {
-  columns = tally.columns_at(from >> 6)
-  var weights = items_at(@by_direction, tally.directions), base = 0
+pub simd fn Weights.differences(self, sheet: Sheet, from: Size) -> List<Int> {
+  columns = sheet.columns_at(from >> 6)
+  var weights = items_at(@by_direction, sheet.directions), base = 0
   for i, edit weight in weights {
     is_open = (columns[i] >> (from & 63)) & 1 == 1
     base += if is_open { Int(weight) } else { 0 }
     weight = if is_open { -weight } else { weight }
   }
 
-  var totals = tally.weigh_by_lane(tally.columns, weights)
+  var totals = sheet.weigh_by_lane(sheet.columns, weights)
   for edit total in totals { total += base }
   totals
 }
 
 // Returns the places in `lanes` of two masks that are far apart, or none if they're all alike.
-pub fn Weights.poles(self, tally: Tally, lanes: [u32]) -> (Size, Size)? {
-  (a, distance) = @farthest(tally, lanes, 0)
+pub fn Weights.poles(self, sheet: Sheet, lanes: [u32]) -> (Size, Size)? {
+  (a, distance) = @farthest(sheet, lanes, 0)
   if distance == 0 { return none }
-  (a, @farthest(tally, lanes, a).0)
+  (a, @farthest(sheet, lanes, a).0)
 }
 
-fn Weights.farthest(self, tally: Tally, lanes: [u32], from: Size) -> (Size, Int) {
-  differences = @differences(tally, lanes[from])
+fn Weights.farthest(self, sheet: Sheet, lanes: [u32], from: Size) -> (Size, Int) {
+  differences = @differences(sheet, lanes[from])
   place = lanes.find_max_by(lane => differences[lane]) else panic("a group has members")
   (place, differences[lanes[place]])
 }
@@ -58,36 +58,36 @@ fn Weights.farthest(self, tally: Tally, lanes: [u32], from: Size) -> (Size, Int)
 // direction open, and negative if it's the first.
 data Contrast { disputes: List<Size>, weights: List<i16> }
 
-inline fn Weights.contrast(self, tally: Tally, a: Size, b: Size) -> Contrast {
-  (at_a, at_b) = (tally.columns_at(a >> 6), tally.columns_at(b >> 6))
+inline fn Weights.contrast(self, sheet: Sheet, a: Size, b: Size) -> Contrast {
+  (at_a, at_b) = (sheet.columns_at(a >> 6), sheet.columns_at(b >> 6))
   disputes =
     positions_where(at_a.size, i => ((at_a[i] >> (a & 63)) ^ (at_b[i] >> (b & 63))) & 1 == 1)
   weights = disputes.map(i => {
     sign = i16((at_b[i] >> (b & 63)) & 1) * 2 - 1
-    @by_direction[tally.directions[i]] * sign
+    @by_direction[sheet.directions[i]] * sign
   })
 
   Contrast { disputes, weights }
 }
 
 // For each lane, returns its difference from the lane `a`, less its difference from the lane `b`.
-pub simd fn Weights.leanings(self, tally: Tally, a: Size, b: Size) -> List<Int> {
-  contrast = @contrast(tally, a, b)
-  var columns = List.filled(tally.words() * contrast.disputes.size, u64(0))
-  for word in 0..tally.words() {
-    source = tally.columns_at(word)
+pub simd fn Weights.leanings(self, sheet: Sheet, a: Size, b: Size) -> List<Int> {
+  contrast = @contrast(sheet, a, b)
+  var columns = List.filled(sheet.words() * contrast.disputes.size, u64(0))
+  for word in 0..sheet.words() {
+    source = sheet.columns_at(word)
     for k, edit column in columns.chunk(word, contrast.disputes.size) {
       column = source[contrast.disputes[k]]
     }
   }
 
   base = contrast.weights.sum(weight => Int(weight))
-  var totals = tally.weigh_by_lane(columns, contrast.weights)
+  var totals = sheet.weigh_by_lane(columns, contrast.weights)
   for edit total in totals { total = 2 * total - base }
   totals
 }
 
-// Two poles, in a form that divides a tile's points between them without a tally.
+// Two poles, in a form that divides a tile's points between them without gathering them.
 pub type Divider {
   // Each direction's weight as in a Contrast, or 0 if the poles agree.
   weights: List<i16>,
@@ -101,7 +101,7 @@ pub type Divider {
   distance: Int,
 }
 
-pub fn Weights.divider(self, tally: Tally, a: Size, b: Size) -> Divider {
+pub fn Weights.divider(self, sheet: Sheet, a: Size, b: Size) -> Divider {
   blank = List.filled(words_for(@by_direction.size), u64(0))
   var divider = Divider {
     weights: List.filled(@by_direction.size, i16(0)),
@@ -110,9 +110,9 @@ pub fn Weights.divider(self, tally: Tally, a: Size, b: Size) -> Divider {
     distance: 0,
   }
 
-  contrast = @contrast(tally, a, b)
+  contrast = @contrast(sheet, a, b)
   for k, weight in contrast.weights {
-    direction = tally.directions[contrast.disputes[k]]
+    direction = sheet.directions[contrast.disputes[k]]
     (word, bit, size) = (direction >> 6, direction & 63, Int(weight).abs())
     divider.weights[direction] = weight
     for plane in 0..planes {

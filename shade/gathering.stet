@@ -1,8 +1,9 @@
-// Builds the tally of any points from the tiles that they lie in.
+// Builds the tally or the sheet of any points from the tiles that they lie in.
 
 import masks as bit_masks
 import cpu/simd512
 import ./bits { each_lane, first_bits, words_for }
+import ./sheet { Sheet }
 import ./sky_masks { SkyMasks }
 import ./squeeze { Squeeze }
 import ./tally { Tally }
@@ -104,13 +105,13 @@ pub simd fn Gatherer.tally(edit self, parts: [Part]) -> Tally {
     @in_one_batch(parts, points, candidates)
   } else {
     all = @in_batches(parts, points, candidates)
-    all.select(all.first_lanes(all.points.size))
+    Tally.of_lanes(all, all.first_lanes(all.points.size))
   }
 }
 
-// The same, but its disputes include every direction in which a point differs from a shared mask.
-// They may include others too, and aren't counted.
-pub simd fn Gatherer.tally_against(edit self, parts: [Part], mask: [u64]) -> Tally {
+// Returns a sheet of the parts' points, in the same order. It has a column for every direction in
+// which one of them differs from a shared mask, and perhaps for others.
+pub simd fn Gatherer.sheet_against(edit self, parts: [Part], mask: [u64]) -> Sheet {
   require not parts.is_empty()
 
   simd512.enable()
@@ -147,15 +148,16 @@ inline fn Gatherer.in_one_batch(
   (directions, columns) = (copy found_directions[..count], copy found_columns[..count])
   var open_counts = List.filled(count, 0)
   for i, column in columns { open_counts[i] = column.count_ones() }
-  Tally { points, directions, open_counts, columns }
+  Tally { sheet: Sheet { points, directions, columns }, open_counts }
 }
 
+// Every candidate gets a column, whether or not it's disputed.
 inline fn Gatherer.in_batches(
   edit self,
   parts: [Part],
   take points: List<Size>,
   candidates: [u64],
-) -> Tally {
+) -> Sheet {
   var directions = List<Size>.filled(candidates.sum(word => word.count_ones()), 0)
   var columns = List.filled(words_for(points.size) * directions.size, u64(0)), next_lane = 0
   for part in parts {
@@ -178,7 +180,7 @@ inline fn Gatherer.in_batches(
     }
   }
 
-  Tally { points, directions, open_counts: [], columns }
+  Sheet { points, directions, columns }
 }
 
 // Returns a mask of the directions that vary within the parts' tiles, or between them.

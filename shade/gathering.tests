@@ -12,7 +12,10 @@ fn plain_tally(masks: SkyMasks, points: [Size]) -> Tally {
     }
   }
 
-  Tally { points, directions, open_counts: directions.map(i => counts[i]), columns }
+  Tally {
+    sheet: Sheet { points, directions, columns },
+    open_counts: directions.map(i => counts[i]),
+  }
 }
 
 // Each direction has a straight shadow, so it varies in some tiles and not in others.
@@ -38,8 +41,8 @@ test "a tally has the disputes of any parts, and so does a selection from it" (s
     tally = gatherer.tally(parts)
     expect tally == plain_tally(masks, points)
 
-    lanes = tally.first_lanes(points.size).map(word => word & rng.next())
-    expect tally.select(lanes) == plain_tally(
+    lanes = tally.sheet.first_lanes(points.size).map(word => word & rng.next())
+    expect Tally.of_lanes(tally.sheet, lanes) == plain_tally(
       masks,
       items_at(points, positions_where(points.size, lane => has_bit(lanes, lane))),
     )

@@ -17,7 +17,10 @@ pub data Group {
 
 // Puts the members in the order of their points.
 pub fn Group.new(take tally: Tally) -> Group {
-  var keys = List.filled_by(tally.points.size, lane => (u64(tally.points[lane]) << 32) | u64(lane))
+  var keys = List.filled_by(
+    tally.sheet.points.size,
+    lane => (u64(tally.sheet.points[lane]) << 32) | u64(lane),
+  )
   numbers.sort_u64s(edit keys)
   Group { tally, order: keys.map(key => u32.wrap(key)) }
 }
@@ -40,7 +43,7 @@ pub inline fn Group.divide(self, test: fn(u32) -> Bool) -> (List<u32>, List<u32>
 
 // Returns the group that has the given lanes as its members, in that order.
 pub simd fn Group.select(self, lanes: [u32]) -> Group {
-  var chosen = List.filled(@tally.words(), u64(0))
+  var chosen = List.filled(@tally.sheet.words(), u64(0))
   for lane in lanes { set_bit(edit chosen, lane) }
 
   // A member's new lane is the number of chosen lanes before its old one.
@@ -50,7 +53,7 @@ pub simd fn Group.select(self, lanes: [u32]) -> Group {
   }
 
   Group {
-    tally: @tally.select(chosen),
+    tally: Tally.of_lanes(@tally.sheet, chosen),
     order: lanes.map(lane => {
       below = chosen[lane >> 6] & ((u64(1) << Int(lane & 63)) - 1)
       u32(before[lane >> 6] + below.count_ones())

@@ -18,7 +18,7 @@ pub data Offer {
   // For each side, the lanes that have one of the cluster's members there.
   by_side: [u64; sides],
 
-  // Where this part begins, in the cluster's tally.
+  // Where this part begins, among the lanes of all the cluster's parts.
   first_lane: Size = 0,
 }
 

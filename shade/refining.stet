@@ -2,11 +2,12 @@
 // a neighbor's cluster if it really needs fewer corrections there.
 
 import parallel
-import ./bits { each_lane, has_bit }
+import ./bits { each_lane }
 import ./gathering { Gatherer, size_of }
 import ./job { Job }
 import ./offers { Offer, Offers, sides }
 import ./representative { max_whole_size, represent, shared_mask }
+import ./tally { Tally }
 
 // A cluster keeps its number even if all its points leave.
 pub data Clustering {
@@ -66,16 +67,16 @@ fn costs_of(
 
   tally = gatherer.tally(parts)
   mask = known else {
-    var lanes = List.filled(tally.words(), u64(0))
-    for lane, point in tally.points {
+    var lanes = List.filled(tally.sheet.words(), u64(0))
+    for lane, point in tally.sheet.points {
       lanes[lane >> 6] |= u64(clustering.choices[point] == cluster) << (lane & 63)
     }
 
-    own = tally.select(lanes)
+    own = Tally.of_lanes(tally.sheet, lanes)
     shared_mask(job, own, represent(job, own))
   }
 
-  tally.count_by_lane(job.flips(tally, mask))
+  tally.sheet.count_by_lane(job.flips(tally.sheet, mask))
 }
 
 // Returns the cheapest cluster for each lane of a tile. A tie goes to the earliest side.

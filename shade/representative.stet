@@ -4,6 +4,7 @@ import cpu/simd512
 import ./bits { flip_bit, positions_where }
 import ./job { Job }
 import ./ordering { rising_order }
+import ./sheet { Sheet }
 import ./slack { Slack, can_spare, full_slack, slack_lanes, spend_in }
 import ./tally { Tally }
 
@@ -20,7 +21,7 @@ pub data Representative { is_closed: List<Bool>, corrections: Size }
 pub simd fn represent(job: Job, tally: Tally) -> Representative {
   simd512.enable()
 
-  size = tally.points.size
+  size = tally.sheet.points.size
 
   // If nothing can be spared, the majority decides.
   if job.rounder.spares_nothing {
@@ -30,20 +31,20 @@ pub simd fn represent(job: Job, tally: Tally) -> Representative {
     }
   }
 
-  var is_closed = List.filled(tally.directions.size, false), corrections = 0
+  var is_closed = List.filled(tally.sheet.directions.size, false), corrections = 0
   order = most_rewarding_first(job, tally)
-  spared = job.rounder.spared_by_all(tally, order)
+  spared = job.rounder.spared_by_all(tally.sheet, order)
   for i in order[..spared] { is_closed[i] = true }
   if spared == order.size { return Representative { is_closed, corrections } }
 
-  var slacks = slacks_after(job, tally, order[..spared])
+  var slacks = slacks_after(job, tally.sheet, order[..spared])
   var spenders = List.filled(slacks.size, u16(0))
   for i in order[spared..] {
-    light = copy job.rounder.sun.rows[tally.directions[i]]
+    light = copy job.rounder.sun.rows[tally.sheet.directions[i]]
     blocked_count = size - tally.open_counts[i]
     var reopenings = 0
     for block, edit lanes in spenders {
-      open = tally.open_in_block(block, i)
+      open = tally.sheet.open_in_block(block, i)
       lanes = open & can_spare(slacks[block], light)
       reopenings += (open ^ lanes).count_ones()
       if reopenings >= blocked_count { break }
@@ -70,9 +71,9 @@ pub simd fn represent(job: Job, tally: Tally) -> Representative {
 pub simd fn fewest_corrections(job: Job, tally: Tally) -> Int {
   simd512.enable()
   prices: [F64; 8] = [0.0625, 0.25, 1.0, 2.0, 4.0, 8.0, 24.0, 64.0]
-  size = F64(tally.points.size)
+  size = F64(tally.sheet.points.size)
   var charges = [0.0; 8]
-  for i, direction in tally.directions {
+  for i, direction in tally.sheet.directions {
     (open, share) = (F64(tally.open_counts[i]), job.rounder.shares[direction])
     if_open = size - open
     for k in 0..8 {
@@ -91,9 +92,9 @@ pub simd fn fewest_corrections(job: Job, tally: Tally) -> Int {
 // Puts first the disputes that save the most corrections for their sunlight, so that they get the
 // allowance first.
 inline fn most_rewarding_first(job: Job, tally: Tally) -> List<Size> {
-  var keys = List.filled(tally.directions.size, 0.0)
-  for i, direction in tally.directions { keys[i] = F64(job.rounder.burdens[direction]) }
-  (size, open_counts) = (F64(tally.points.size), tally.open_counts[..keys.size])
+  var keys = List.filled(tally.sheet.directions.size, 0.0)
+  for i, direction in tally.sheet.directions { keys[i] = F64(job.rounder.burdens[direction]) }
+  (size, open_counts) = (F64(tally.sheet.points.size), tally.open_counts[..keys.size])
   for i, edit key in keys {
     ratio = F64(open_counts[i]) / (size - F64(open_counts[i]))
     key *= if ratio > 1.0 { ratio } else { 1.0 }
@@ -103,13 +104,13 @@ inline fn most_rewarding_first(job: Job, tally: Tally) -> List<Size> {
 }
 
 // Returns what the members have left once some disputes, which they can all spare, are closed.
-inline fn slacks_after(job: Job, tally: Tally, closed: [Size]) -> List<Slack> {
+inline fn slacks_after(job: Job, sheet: Sheet, closed: [Size]) -> List<Slack> {
   var slacks = List<Slack>()
-  slacks.reserve(tally.points.size.ceil_div(slack_lanes))
-  for block, points in tally.points.chunks(slack_lanes) {
+  slacks.reserve(sheet.points.size.ceil_div(slack_lanes))
+  for block, points in sheet.points.chunks(slack_lanes) {
     var slack = full_slack(job.rounder.limits, points)
     for i in closed {
-      spend_in(edit slack, job.rounder.sun.rows[tally.directions[i]], tally.open_in_block(block, i))
+      spend_in(edit slack, job.rounder.sun.rows[sheet.directions[i]], sheet.open_in_block(block, i))
     }
 
     slacks.push(slack)
@@ -120,10 +121,10 @@ inline fn slacks_after(job: Job, tally: Tally, closed: [Size]) -> List<Slack> {
 
 // The first member's mask differs from it in just a few of the disputes.
 pub simd fn shared_mask(job: Job, tally: Tally, representative: Representative) -> List<u64> {
-  var mask = job.masks.mask_words(tally.points[0])
-  (columns, is_closed) = (tally.columns_at(0), representative.is_closed[..])
+  var mask = job.masks.mask_words(tally.sheet.points[0])
+  (columns, is_closed) = (tally.sheet.columns_at(0), representative.is_closed[..])
   for i in positions_where(columns.size, i => (columns[i] & 1 == 1) == is_closed[i]) {
-    flip_bit(edit mask, tally.directions[i])
+    flip_bit(edit mask, tally.sheet.directions[i])
   }
 
   mask

@@ -6,7 +6,7 @@ import ./bits { positions_where }
 import ./ordering { rising_order }
 import ./slack { can_spare, full_slack, slack_lanes, spend_in }
 import ./sun { MonthlyLight, SunTable, months }
-import ./tally { Tally }
+import ./sheet { Sheet }
 
 // The burden of a direction that uses up a whole allowance.
 pub const full_burden = 1 << 24
@@ -66,19 +66,19 @@ fn share(light: MonthlyLight, limit: MonthlyLight) -> F64 {
   total / F64(months)
 }
 
-data Step { dispute: Size, lanes: u16 }
+data Step { column: Size, lanes: u16 }
 
-// Finds the corrections that a tally's points need, given which disputes the shared mask has open.
-// They block all that a point has blocked, and reopen enough that its loss is within its limit. The
-// result is laid out like the tally's columns.
-pub simd fn Rounder.flips(self, tally: Tally, is_shared: [Bool]) -> List<u64> {
-  require is_shared.size == tally.directions.size
+// Finds the corrections that a sheet's points need, given which of its columns the shared mask has
+// open. They block all that a point has blocked, and reopen enough that its loss is within its
+// limit. The result is laid out like the sheet's columns.
+pub simd fn Rounder.flips(self, sheet: Sheet, is_shared: [Bool]) -> List<u64> {
+  require is_shared.size == sheet.directions.size
 
   simd512.enable()
-  var flips = List.filled(tally.columns.size, u64(0))
+  var flips = List.filled(sheet.columns.size, u64(0))
   always_reopened = if @spares_nothing { u64.max_value() } else { 0 }
-  for word, lanes in tally.first_lanes(tally.points.size) {
-    columns = tally.columns_at(word)
+  for word, lanes in sheet.first_lanes(sheet.points.size) {
+    columns = sheet.columns_at(word)
     for i, edit flip in flips.chunk(word, is_shared.size) {
       flip = if is_shared[i] { lanes & ~columns[i] } else { columns[i] & always_reopened }
     }
@@ -89,30 +89,30 @@ pub simd fn Rounder.flips(self, tally: Tally, is_shared: [Bool]) -> List<u64> {
   // Giving up the dimmest directions first leaves only a few bright ones to reopen.
   lost = positions_where(is_shared.size, i => not is_shared[i])
   var ranks = List.filled(lost.size, 0.0)
-  for k, i in lost { ranks[k] = @ranks[tally.directions[i]] }
+  for k, i in lost { ranks[k] = @ranks[sheet.directions[i]] }
   var order = rising_order(ranks)
   for edit i in order { i = lost[i] }
-  spared = @spared_by_all(tally, order)
+  spared = @spared_by_all(sheet, order)
   if spared == order.size { return flips }
 
-  var steps = List.filled(order.size, Step { dispute: 0, lanes: 0 })
-  for block, points in tally.points.chunks(slack_lanes) {
+  var steps = List.filled(order.size, Step { column: 0, lanes: 0 })
+  for block, points in sheet.points.chunks(slack_lanes) {
     var slack = full_slack(@limits, points)
     var count = 0, untested = 0
     for k, i in order {
-      steps[count] = Step { dispute: i, lanes: tally.open_in_block(block, i) }
+      steps[count] = Step { column: i, lanes: sheet.open_in_block(block, i) }
       count += Int(steps[count].lanes != 0)
       untested = if k < spared { count } else { untested }
     }
 
     for step in steps[..untested] {
-      spend_in(edit slack, @sun.rows[tally.directions[step.dispute]], step.lanes)
+      spend_in(edit slack, @sun.rows[sheet.directions[step.column]], step.lanes)
     }
 
     edit block_flips = flips.chunk(block >> 2, is_shared.size)
     for step in steps[untested..count] {
-      (i, open) = (step.dispute, step.lanes)
-      light = @sun.rows[tally.directions[i]]
+      (i, open) = (step.column, step.lanes)
+      light = @sun.rows[sheet.directions[i]]
       spenders = open & can_spare(slack, light)
       spend_in(edit slack, light, spenders)
       block_flips[i] |= u64(open ^ spenders) << ((block & 3) * slack_lanes)
@@ -122,18 +122,18 @@ pub simd fn Rounder.flips(self, tally: Tally, is_shared: [Bool]) -> List<u64> {
   flips
 }
 
-// Returns how many of the first disputes every member could lose together. Those need no test.
-pub inline fn Rounder.spared_by_all(self, tally: Tally, order: [Size]) -> Size {
+// Returns how many of the first columns every point could lose together. Those need no test.
+pub inline fn Rounder.spared_by_all(self, sheet: Sheet, order: [Size]) -> Size {
   // Twelve lanes don't fill whole vectors, so this uses two runs of eight that overlap.
   var early = [u32.max_value(); 8], late = [u32.max_value(); 8]
-  for point in tally.points {
+  for point in sheet.points {
     limit = @limits[point]
     for k in 0..8 { early[k] = min(early[k], limit[k]) }
     for k in 0..8 { late[k] = min(late[k], limit[k + 4]) }
   }
 
   for count, i in order {
-    light = @sun.rows[tally.directions[i]]
+    light = @sun.rows[sheet.directions[i]]
     var over = u32(0)
     for k in 0..8 {
       over |= if (light[k] > early[k]) | (light[k + 4] > late[k]) { u32(1) << k } else { 0 }

@@ -1,13 +1,13 @@
-// Returns the flips for one point, with every direction taken as a dispute.
+// Returns the flips for one point, with a column for every direction.
 fn flips(rows: List<MonthlyLight>, shared: u64, mask: u64, limit: MonthlyLight) -> u64 {
   sun = SunTable.new(rows)
   directions = List<Size>.filled_by(rows.size, direction => direction)
   columns = directions.map(direction => (mask >> direction) & 1)
-  tally = Tally { points: [0], directions, open_counts: columns.map(bit => Int(bit)), columns }
+  sheet = Sheet { points: [0], directions, columns }
   is_shared = directions.map(direction => (shared >> direction) & 1 == 1)
-  found = Rounder.new(sun, :fixed(limit), [limit]).flips(tally, is_shared)
+  found = Rounder.new(sun, :fixed(limit), [limit]).flips(sheet, is_shared)
   flipped = directions.sum(direction => found[direction] << direction)
-  expect tally.count_by_lane(found) == [flipped.count_ones()]
+  expect sheet.count_by_lane(found) == [flipped.count_ones()]
   flipped
 }
 
