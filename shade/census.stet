@@ -5,8 +5,8 @@ import parallel
 import cpu/simd512
 import ./bits { each_bit, each_lane, first_bits, has_bit, positions_where, set_bit, words_for }
 import ./gathering { Part, divide_parts, size_of }
+import ./job { Job }
 import ./ordering { rising_order }
-import ./rounding { Rounder }
 import ./sky_masks { SkyMasks }
 import ./sun { MonthlyLight, months }
 import ./tile { Tile }
@@ -25,7 +25,9 @@ pub type Census {
 // Starts from what most members have. Then it closes the disputes that save the most corrections
 // for their sunlight, so long as a member with all of them open could spare them. One that's more
 // shaded may spare less, so the costs are an estimate.
-pub fn Census.new(masks: SkyMasks, rounder: Rounder, parts: [Part]) -> Census {
+pub fn Census.new(job: Job, parts: [Part]) -> Census {
+  masks = job.masks
+  rounder = job.rounder
   size = size_of(parts)
   open_counts = count_open(masks, parts)
   var mask = List.filled(words_for(masks.directions), u64(0))

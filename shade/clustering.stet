@@ -5,22 +5,21 @@
 // No point is compared with every cluster, so even masks that have nothing in common take about
 // n log n time. Nothing here affects safety, only size.
 //
-// A large group is kept as parts of tiles, and is split tile by tile. If its sample has no poles,
-// its odd members are peeled off. A smaller one is tallied once, and its halves' tallies are
-// selected from that.
+// A group of over `max_tally_size` is kept as parts of tiles, and is split tile by tile. If its
+// sample has no poles, its odd members are peeled off. A smaller one is tallied once, and its
+// halves' tallies are selected from that.
 
 import masks
 import parallel
 import ./bits { bits_to_choose, has_bit, words_for }
 import ./census { Census }
 import ./difference { Weights }
+import ./fitting { Fitting }
 import ./gathering { Gatherer, Part, all_parts, parts_of, points_in, size_of }
 import ./group { Group, sample_places, sample_size }
 import ./job { Job }
 import ./refining { Clustering }
-import ./representative {
-  Representative, fewest_corrections, max_whole_size, represent, shared_mask,
-}
+import ./representative { Representative, fewest_corrections, represent, shared_mask }
 import ./sun { months }
 import ./tally { Tally }
 import ./tiling { Tiling }
@@ -78,8 +77,11 @@ fn Search.in_tiles(self, parts: [Part], depth: Int) -> List<Cluster> {
       and @weights.poles(sample.tally.sheet, sample.order) is some((a, b)) {
     @weights.divider(sample.tally.sheet, sample.order[a], sample.order[b]).divide(tiles, parts)
   } else {
-    census = @job.census(parts)
-    if census.corrections == 0 { return [@counted(parts, census)] }
+    census = Census.new(@job, parts)
+    if census.corrections == 0 {
+      return [Cluster { members: points_in(tiling, parts), mask: census.mask, corrections: 0 }]
+    }
+
     census.peel(tiles, parts)
   }
 
@@ -94,20 +96,10 @@ fn Search.in_tiles(self, parts: [Part], depth: Int) -> List<Cluster> {
 
 // Returns the parts as one cluster, unless that needs more corrections than a limit.
 fn Search.whole_within(self, parts: [Part], limit: Int) -> Cluster? {
-  if size_of(parts) > max_whole_size {
-    census = @job.census(parts)
-    return if census.corrections <= limit { @counted(parts, census) } else { none }
-  }
-
-  tally = @gather(parts)
-  if fewest_corrections(@job, tally) > limit { return none }
-  representative = represent(@job, tally)
-  if representative.corrections <= limit { @tallied(tally, representative) } else { none }
-}
-
-fn Search.counted(self, parts: [Part], census: Census) -> Cluster {
+  var gatherer = Gatherer.new(@job.masks)
+  fit = try Fitting.new(@job, parts, edit gatherer).fit_within(limit)
   members = points_in(@job.masks.tiling, parts)
-  Cluster { members, mask: census.mask, corrections: census.corrections }
+  Cluster { members, mask: take fit.mask, corrections: fit.corrections }
 }
 
 fn Search.tallied(self, take tally: Tally, representative: Representative) -> Cluster {

@@ -3,12 +3,12 @@
 
 import parallel
 import ./bits { each_lane, positions_where }
-import ./gathering { Gatherer, Part, size_of }
+import ./fitting { Fitting }
+import ./gathering { Gatherer, Part }
 import ./job { Job }
 import ./offers { Offers }
 import ./packed_numbers { Number, PackedNumbers }
 import ./refining { Clustering }
-import ./representative { max_whole_size, represent, shared_mask }
 import ./roof { Coding, Roof }
 import ./sheet { Sheet }
 import ./sun { SunTable }
@@ -77,21 +77,16 @@ simd fn code_cluster(job: Job, parts: [Part], edit gatherer: Gatherer) -> CodedC
     return CodedCluster { mask: [], starts: [], flips: PackedNumbers.new([]) }
   }
 
-  if size_of(parts) <= max_whole_size {
-    tally = gatherer.tally(parts)
-    mask = shared_mask(job, tally, represent(job, tally))
-    LaneFlips { starts, flips } = list_by_lane(tally.sheet, job.flips(tally.sheet, mask))
-    return CodedCluster { mask, starts, flips: PackedNumbers.new(flips) }
+  fitting = Fitting.new(job, parts, edit gatherer)
+  mask = fitting.fit().mask
+  var pieces = fitting.map_flips(mask, (sheet, columns) => list_by_lane(sheet, columns))
+  var all = pieces.remove(0)
+  for piece in pieces {
+    for start in piece.starts[1..] { all.starts.push(all.flips.size + start) }
+    all.flips.extend(piece.flips)
   }
 
-  mask = job.census(parts).mask
-  var starts: List<Size> = [0], flips = List<Number>()
-  for piece in job.map_pieces(parts, mask, (sheet, columns) => list_by_lane(sheet, columns)) {
-    for start in piece.starts[1..] { starts.push(flips.size + start) }
-    flips.extend(piece.flips)
-  }
-
-  CodedCluster { mask, starts, flips: PackedNumbers.new(flips) }
+  CodedCluster { mask, starts: take all.starts, flips: PackedNumbers.new(all.flips) }
 }
 
 // Takes flips that are laid out like a sheet's columns.

@@ -2,16 +2,10 @@
 
 import parallel
 import ./allowance { Allowance }
-import ./bits { has_bit }
-import ./census { Census }
-import ./gathering { Gatherer, Part }
+import ./gathering { Gatherer }
 import ./rounding { Rounder }
-import ./sheet { Sheet }
 import ./sky_masks { SkyMasks }
 import ./sun { SunTable, months }
-
-// A large group's corrections are found for this many parts at a time.
-const piece_size = 16
 
 // This many groups share one set of working space.
 const batch_size = 16
@@ -48,24 +42,4 @@ pub inline fn Job.map_groups<T>(
   var results = List<T>()
   for batch in take batches { results.append(batch) }
   results
-}
-
-pub fn Job.census(self, parts: [Part]) -> Census { Census.new(@masks, @rounder, parts) }
-
-// Does some work for each piece of a large group, given its sheet and its flips from a shared mask.
-pub inline fn Job.map_pieces<T: Owned>(
-  self,
-  parts: [Part],
-  mask: [u64],
-  work: pure fn(Sheet, [u64]) -> T,
-) -> List<T> {
-  @map_groups(parts.size.ceil_div(piece_size), (piece, edit gatherer) => {
-    sheet = gatherer.sheet_against(parts.chunk_up_to(piece, piece_size), mask)
-    work(sheet, @flips(sheet, mask))
-  })
-}
-
-// Returns the corrections that a sheet's points need to a shared mask, laid out like its columns.
-pub inline fn Job.flips(self, sheet: Sheet, mask: [u64]) -> List<u64> {
-  @rounder.flips(sheet, sheet.directions.map(direction => has_bit(mask, direction)))
 }

@@ -3,11 +3,10 @@
 
 import parallel
 import ./bits { each_lane }
+import ./fitting { Fitting }
 import ./gathering { Gatherer, size_of }
 import ./job { Job }
 import ./offers { Offer, Offers, sides }
-import ./representative { max_whole_size, represent, shared_mask }
-import ./tally { Tally }
 
 // A cluster keeps its number even if all its points leave.
 pub data Clustering {
@@ -59,24 +58,9 @@ fn costs_of(
 ) -> List<Int> {
   (parts, members) = (offers.parts_of(cluster), offers.members_of(cluster))
   if parts.is_empty() { return [] }
-  known = clustering.masks.map(masks => masks[cluster])
-  if size_of(members) > max_whole_size {
-    mask = known else job.census(members).mask
-    return job.map_pieces(parts, mask, (piece, flips) => piece.count_by_lane(flips)).join([])
-  }
-
-  tally = gatherer.tally(parts)
-  mask = known else {
-    var lanes = List.filled(tally.sheet.words(), u64(0))
-    for lane, point in tally.sheet.points {
-      lanes[lane >> 6] |= u64(clustering.choices[point] == cluster) << (lane & 63)
-    }
-
-    own = Tally.of_lanes(tally.sheet, lanes)
-    shared_mask(job, own, represent(job, own))
-  }
-
-  tally.sheet.count_by_lane(job.flips(tally.sheet, mask))
+  fitting = Fitting.with_others(job, members, parts, edit gatherer)
+  mask = clustering.masks.map(masks => masks[cluster]) else fitting.fit().mask
+  fitting.map_flips(mask, (sheet, flips) => sheet.count_by_lane(flips)).join([])
 }
 
 // Returns the cheapest cluster for each lane of a tile. A tie goes to the earliest side.

@@ -1,4 +1,4 @@
-// Builds the mask that a group of points will share.
+// Builds the mask that a small group will share, from its tally.
 
 import cpu/simd512
 import ./bits { flip_bit, positions_where }
@@ -7,10 +7,6 @@ import ./ordering { rising_order }
 import ./sheet { Sheet }
 import ./slack { Slack, can_spare, full_slack, slack_lanes, spend_in }
 import ./tally { Tally }
-
-// A larger group is never tallied whole, since that would take one core for each of its members
-// times each direction that any of them disputes. Its mask comes from a census.
-pub const max_whole_size = 4096
 
 // A group's shared mask has every direction that any member has open, except the closed disputes.
 pub data Representative { is_closed: List<Bool>, corrections: Size }
