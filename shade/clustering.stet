@@ -18,7 +18,6 @@ import ./fitting { Fitting }
 import ./gathering { Gatherer, Part, all_parts, parts_of, points_in, size_of }
 import ./group { Group, sample_places, sample_size }
 import ./job { Job }
-import ./refining { Clustering }
 import ./representative { Representative, fewest_corrections, represent, shared_mask }
 import ./sun { months }
 import ./tally { Tally }
@@ -37,6 +36,17 @@ const min_parallel_size = 256
 // Up to this size, a sample's poles are found without giving it a tally of its own.
 const max_direct_poles_size = 64
 
+// A cluster keeps its number even if all its points leave.
+pub data Clustering {
+  // Each point's cluster.
+  choices: List<u32>,
+
+  // Whether each cluster is known to need no corrections, so that none of its points would move.
+  is_settled: List<Bool>,
+}
+
+pub fn Clustering.count(self) -> Size { @is_settled.size }
+
 data Cluster { members: List<Size>, mask: List<u64>, corrections: Size }
 
 type Search { job: read Job, weights: Weights, mask_price: Size }
@@ -46,9 +56,10 @@ fn mask_price(directions: Size) -> Size {
   (words_for(directions) * 64 + months * 32) / bits_to_choose(2 * directions)
 }
 
-pub fn find_clusters(job: Job) -> Clustering {
+// Returns the clusters, and each one's shared mask.
+pub fn find_clusters(job: Job) -> (Clustering, List<List<u64>>) {
   tiling = job.masks.tiling
-  if tiling.tiles() == 0 { return Clustering { choices: [], count: 0, is_settled: [] } }
+  if tiling.tiles() == 0 { return (Clustering { choices: [], is_settled: [] }, []) }
   search = Search {
     job,
     weights: Weights.new(job.rounder.burdens),
@@ -63,7 +74,7 @@ pub fn find_clusters(job: Job) -> Clustering {
     shared.push(take cluster.mask)
   }
 
-  Clustering { choices, count: shared.size, is_settled, masks: shared }
+  (Clustering { choices, is_settled }, shared)
 }
 
 // allow(may-not-terminate): every split shrinks a group.

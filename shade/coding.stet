@@ -3,12 +3,12 @@
 
 import parallel
 import ./bits { each_lane, positions_where }
+import ./clustering { Clustering }
 import ./fitting { Fitting }
 import ./gathering { Gatherer, Part }
 import ./job { Job }
 import ./offers { Offers }
 import ./packed_numbers { Number, PackedNumbers }
-import ./refining { Clustering }
 import ./roof { Coding, Roof }
 import ./sheet { Sheet }
 import ./sun { SunTable }
@@ -22,8 +22,8 @@ pub fn code_roof(job: Job, clustering: Clustering, sun: SunTable) -> Roof {
   claim result.has_no_marks() and result.has_no_index()
 
   tiling = job.masks.tiling
-  offers = Offers.new(tiling, clustering.choices, List.filled(clustering.count, true))
-  clusters = job.map_groups(clustering.count, (cluster, edit gatherer) => {
+  offers = Offers.of_own_clusters(tiling, clustering)
+  clusters = job.map_groups(clustering.count(), (cluster, edit gatherer) => {
     code_cluster(job, offers.parts_of(cluster), edit gatherer)
   })
 

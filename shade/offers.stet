@@ -4,6 +4,7 @@
 import masks
 import parallel
 import cpu/simd512
+import ./clustering { Clustering }
 import ./gathering { Part }
 import ./tiling { Tiling }
 
@@ -34,10 +35,20 @@ pub type Offers {
 }
 
 // Offers each point its own cluster, and those of its neighbors unless its own is settled.
-pub fn Offers.new(tiling: Tiling, choices: [u32], is_settled: [Bool]) -> Offers {
-  (clusters, side_count) = (is_settled.size, if is_settled.has(false) { sides } else { 1 })
+pub fn Offers.with_neighbors(tiling: Tiling, clustering: Clustering) -> Offers {
+  Offers.new(tiling, clustering, if clustering.is_settled.has(false) { sides } else { 1 })
+}
+
+// Offers each point its own cluster alone, which just groups the points by their clusters.
+pub fn Offers.of_own_clusters(tiling: Tiling, clustering: Clustering) -> Offers {
+  Offers.new(tiling, clustering, 1)
+}
+
+// Looks at only the first `side_count` sides of each point.
+fn Offers.new(tiling: Tiling, clustering: Clustering, side_count: Size) -> Offers {
+  clusters = clustering.count()
   var by_band = parallel.filled_by(tiling.bands, band => {
-    offers_in(tiling, choices, is_settled, band, side_count)
+    offers_in(tiling, clustering.choices, clustering.is_settled, band, side_count)
   })
 
   var starts = List<Size>.filled(clusters + 1, 0)

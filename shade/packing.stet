@@ -12,9 +12,6 @@ import ./sky_masks { SkyMasks }
 import ./sorting { sorted_if_scattered }
 import ./sun { SunTable, months }
 
-// On the sample roof, further rounds save only about 1% more.
-const refining_rounds = 2
-
 // The masks and the table don't have the same number of directions.
 pub data DirectionsDiffer { in_masks: Size, in_table: Size }
 
@@ -76,7 +73,6 @@ fn search_in_order(masks: SkyMasks, sun: SunTable, terms: Terms) -> Roof {
   claim result.has_no_marks() and result.has_no_index()
 
   job = Job.new(masks, terms.weighed_by, terms.allowance)
-  var clustering = find_clusters(job)
-  for _ in 0..refining_rounds { clustering = refine(job, clustering) }
-  code_roof(job, clustering, sun)
+  (found, shared) = find_clusters(job)
+  code_roof(job, refine(job, found, shared), sun)
 }

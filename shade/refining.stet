@@ -3,35 +3,40 @@
 
 import parallel
 import ./bits { each_lane }
+import ./clustering { Clustering }
 import ./fitting { Fitting }
-import ./gathering { Gatherer, size_of }
+import ./gathering { size_of }
 import ./job { Job }
 import ./offers { Offer, Offers, sides }
 
-// A cluster keeps its number even if all its points leave.
-pub data Clustering {
-  choices: List<u32>,
-  count: Size,
-
-  // Whether each cluster is known to need no corrections, so that none of its points would move.
-  is_settled: List<Bool>,
-
-  // Each cluster's shared mask, or none if they've still to be worked out.
-  masks: List<List<u64>>? = none,
+// Takes the clusters' shared masks too. There are two rounds, since on the sample roof further ones
+// save only about 1% more. Points have moved by the second, so that one fits its masks afresh.
+pub fn refine(job: Job, found: Clustering, masks: [List<u64>]) -> Clustering {
+  once = move_points(job, found, (cluster, _) => masks[cluster])
+  move_points(job, once, (_, fitting) => fitting.fit().mask)
 }
 
-pub fn refine(job: Job, before: Clustering) -> Clustering {
+fn move_points(
+  job: Job,
+  before: Clustering,
+  mask_of: pure fn(Size, Fitting) -> List<u64>,
+) -> Clustering {
   tiling = job.masks.tiling
-  offers = Offers.new(tiling, before.choices, before.is_settled)
+  offers = Offers.with_neighbors(tiling, before)
 
   // A settled cluster stays so if no other point is offered it.
-  is_settled = List.filled_by(before.count, cluster => {
+  is_settled = List.filled_by(before.count(), cluster => {
     before.is_settled[cluster] and offers.parts_of(cluster) == offers.members_of(cluster)
   })
 
-  costs = job.map_groups(before.count, (cluster, edit gatherer) => {
-    if is_settled[cluster] { return List.filled(size_of(offers.parts_of(cluster)), 0) }
-    costs_of(job, before, cluster, offers, edit gatherer)
+  // For each cluster, how many corrections each of the points that are offered it would need there.
+  costs = job.map_groups(before.count(), (cluster, edit gatherer) => {
+    offered = offers.parts_of(cluster)
+    if is_settled[cluster] or offered.is_empty() { return List.filled(size_of(offered), 0) }
+    members = offers.members_of(cluster)
+    fitting = Fitting.with_others(job, members, offered, edit gatherer)
+    mask = mask_of(cluster, fitting)
+    fitting.map_flips(mask, (sheet, flips) => sheet.count_by_lane(flips)).join([])
   })
 
   var choices = List.filled(before.choices.size, u32(0))
@@ -45,22 +50,7 @@ pub fn refine(job: Job, before: Clustering) -> Clustering {
     }
   })
 
-  Clustering { choices, count: before.count, is_settled }
-}
-
-// Returns how many corrections each of the points that are offered a cluster would need in it.
-fn costs_of(
-  job: Job,
-  clustering: Clustering,
-  cluster: Size,
-  offers: Offers,
-  edit gatherer: Gatherer,
-) -> List<Int> {
-  (parts, members) = (offers.parts_of(cluster), offers.members_of(cluster))
-  if parts.is_empty() { return [] }
-  fitting = Fitting.with_others(job, members, parts, edit gatherer)
-  mask = clustering.masks.map(masks => masks[cluster]) else fitting.fit().mask
-  fitting.map_flips(mask, (sheet, flips) => sheet.count_by_lane(flips)).join([])
+  Clustering { choices, is_settled }
 }
 
 // Returns the cheapest cluster for each lane of a tile. A tie goes to the earliest side.

@@ -2,6 +2,11 @@ import ./coding { code_roof }
 import ./sky_masks { SkyMasks }
 import ./sun { SunTable, months }
 
+// One round of refining.
+fn moved(job: Job, before: Clustering) -> Clustering {
+  move_points(job, before, (_, fitting) => fitting.fit().mask)
+}
+
 // Refines a row of points with eight equal directions and no allowance. Returns each point's
 // choice, and the number of shared masks, which have to need no corrections.
 fn refined(bytes: [u8], choices: List<u32>, count: Size) -> (List<u32>, Size) {
@@ -10,7 +15,7 @@ fn refined(bytes: [u8], choices: List<u32>, count: Size) -> (List<u32>, Size) {
   sun = SunTable.new(List.filled(8, [u32(1); months]))
   masks = SkyMasks.from_bytes(bytes.size, 1, 8, bytes)
   job = Job.new(masks, sun, :basis_points(0))
-  after = refine(job, Clustering { choices, count, is_settled: List.filled(count, false) })
+  after = moved(job, Clustering { choices, is_settled: List.filled(count, false) })
   roof = code_roof(job, after, sun)
   expect roof.decode() == masks and roof.correction_count() == 0
   (after.choices, roof.shared_mask_count())
@@ -27,9 +32,9 @@ test "a cluster that all its points leave is dropped" {
 test "a cluster stays settled only if no other point is offered it" {
   masks = SkyMasks.from_bytes(5, 1, 8, [0x01, 0x0F, 0x0F, 0xF0, 0xF0])
   job = Job.new(masks, SunTable.new(List.filled(8, [u32(1); months])), :basis_points(0))
-  before = Clustering { choices: [0, 1, 1, 1, 2], count: 3, is_settled: [true, false, true] }
-  after = refine(job, before)
+  before = Clustering { choices: [0, 1, 1, 1, 2], is_settled: [true, false, true] }
+  after = moved(job, before)
   expect after.choices == [0, 1, 1, 2, 2] and after.is_settled == [false, false, false]
-  settled = Clustering { choices: after.choices, count: 3, is_settled: [true, true, true] }
-  expect refine(job, settled) == settled
+  settled = Clustering { choices: after.choices, is_settled: [true, true, true] }
+  expect moved(job, settled) == settled
 }
