@@ -1,5 +1,4 @@
-// Works out the final shared masks and each point's corrections, and puts those in the roof's
-// order.
+// Works out the final shared masks and each point's corrections, and then makes a roof of them.
 
 import parallel
 import ./bits { each_lane, positions_where }
@@ -13,48 +12,72 @@ import ./roof { Coding, Roof }
 import ./sheet { Sheet }
 import ./sun { SunTable }
 
+// Work on every core is divided into runs of this many points.
+const run_of_points = 4096
+
+// Every point's rounded mask. It has no shape or table yet.
+pub type Draft { clusters: List<CodedCluster>, seats: List<Seat> }
+
+// A point's cluster, and its lane among that cluster's members.
+data Seat { cluster: u32, lane: u32 }
+
 // Lane k's corrections are flips[starts[k]..starts[k + 1]].
 data CodedCluster { mask: List<u64>, starts: List<Size>, flips: PackedNumbers }
 data LaneFlips { starts: List<Size>, flips: List<Number> }
 
-pub fn code_roof(job: Job, clustering: Clustering, sun: SunTable) -> Roof {
-  claim result.width == job.masks.width and result.height == job.masks.height and result.sun == sun
-  claim result.has_no_marks() and result.has_no_index()
-
+pub fn Draft.new(job: Job, clustering: Clustering) -> Draft {
   tiling = job.masks.tiling
   offers = Offers.of_own_clusters(tiling, clustering)
   clusters = job.map_groups(clustering.count(), (cluster, edit gatherer) => {
     code_cluster(job, offers.parts_of(cluster), edit gatherer)
   })
 
+  var seats = List.filled(clustering.choices.size, Seat { cluster: 0, lane: 0 })
+  band_size = tiling.band_size()
+  parallel.each_index(tiling.bands, band => {
+    edit band_seats = seats.chunk_up_to(band, band_size)
+    for offer in offers.by_band[band] {
+      frame = tiling.frame(offer.part.tile)
+      var seat = Seat { cluster: u32(offer.cluster), lane: u32(offer.first_lane) }
+      each_lane(offer.part.lanes, lane => {
+        band_seats[frame.point(lane) - band * band_size] = seat
+        seat.lane += 1
+      })
+    }
+  })
+
+  Draft { clusters, seats }
+}
+
+// Returns a draft whose points have the masks of this one's at some places.
+pub fn Draft.rearranged(take self, places: [Size]) -> Draft {
+  seats = parallel.filled_by(places.size, point => @seats[places[point]])
+  Draft { clusters: take @clusters, seats }
+}
+
+pub fn Draft.to_roof(self, width: Size, height: Size, sun: SunTable) -> Roof {
+  claim result.width == width and result.height == height and result.sun == sun
+  claim result.has_no_marks() and result.has_no_index()
+
   // The clusters that have no points left are dropped.
   var shared = List<u64>(), numbers = List<Number>(), count = 0
-  shared.reserve_exact(clusters.sum(cluster => cluster.mask.size))
-  for cluster in clusters {
+  shared.reserve_exact(@clusters.sum(cluster => cluster.mask.size))
+  for cluster in @clusters {
     numbers.push(count)
     count += Int(not cluster.mask.is_empty())
     shared.extend(cluster.mask)
   }
 
-  // For each point, its cluster's number, its count of flips, and their place among the cluster's.
-  (points, band_size) = (clustering.choices.size, tiling.band_size())
+  points = @seats.size
   var choices = List<Number>.filled(points, 0), starts = List<Number>.filled(points + 1, 0)
-  var places = List<Size>.filled(points, 0)
   edit counts = starts[1..]
-  parallel.each_index(tiling.bands, band => {
-    edit band_choices = choices.chunk_up_to(band, band_size)
-    edit band_counts = counts.chunk_up_to(band, band_size)
-    edit band_places = places.chunk_up_to(band, band_size)
-    for offer in offers.by_band[band] {
-      (frame, lane_starts) = (tiling.frame(offer.part.tile), clusters[offer.cluster].starts[..])
-      var next = offer.first_lane
-      each_lane(offer.part.lanes, lane => {
-        i = frame.point(lane) - band * band_size
-        band_choices[i] = numbers[offer.cluster]
-        band_counts[i] = lane_starts[next + 1] - lane_starts[next]
-        band_places[i] = lane_starts[next]
-        next += 1
-      })
+  parallel.each_index(points.ceil_div(run_of_points), run => {
+    edit run_choices = choices.chunk_up_to(run, run_of_points)
+    edit run_counts = counts.chunk_up_to(run, run_of_points)
+    for i, seat in @seats.chunk_up_to(run, run_of_points) {
+      lane_starts = @clusters[seat.cluster].starts[..]
+      run_choices[i] = numbers[seat.cluster]
+      run_counts[i] = lane_starts[seat.lane + 1] - lane_starts[seat.lane]
     }
   })
 
@@ -64,9 +87,10 @@ pub fn code_roof(job: Job, clustering: Clustering, sun: SunTable) -> Roof {
     start = total
   }
 
-  coding = Coding { shared, choices, starts }
-  Roof.assemble(tiling.width, tiling.height, sun, coding, (point, k) => {
-    clusters[clustering.choices[point]].flips.at(places[point] + k)
+  Roof.assemble(width, height, sun, Coding { shared, choices, starts }, (point, k) => {
+    seat = @seats[point]
+    cluster = @clusters[seat.cluster]
+    cluster.flips.at(cluster.starts[seat.lane] + k)
   }) catch _ {
     panic("flips are found in rising order")
   }

@@ -14,8 +14,6 @@ const batch_size = 16
 pub data Job { masks: read SkyMasks, rounder: Rounder }
 
 pub fn Job.new(masks: SkyMasks, sun: SunTable, allowance: Allowance) -> Job {
-  claim result.masks.width == masks.width and result.masks.height == masks.height
-
   var limits = List.filled(masks.points(), [u32(0); months])
   band_size = masks.tiling.band_size()
   parallel.each_index(masks.tiling.bands, band => {

@@ -3,7 +3,7 @@
 import ./allowance { Allowance }
 import ./audit { keeps_promises }
 import ./clustering { find_clusters }
-import ./coding { code_roof }
+import ./coding { Draft }
 import ./job { Job }
 import ./promises { keeps_light, keeps_shade }
 import ./refining { refine }
@@ -39,7 +39,7 @@ pub fn pack(masks: SkyMasks, sun: SunTable, allowance: Allowance) -> Roof fails 
     fail DirectionsDiffer { in_masks: masks.directions, in_table: sun.directions() }
   }
 
-  roof = search(masks, sun, Terms { weighed_by: sun, allowance })
+  roof = search(masks, sun, allowance).to_roof(masks.width, masks.height, sun)
   if not keeps_promises(roof, masks, allowance) { panic("packing broke one of its promises") }
   roof
 }
@@ -50,29 +50,24 @@ pub fn pack_exactly(masks: SkyMasks, sun: SunTable) -> Roof {
   claim result.width == masks.width and result.height == masks.height and result.sun == sun
   claim result.has_no_index()
 
+  // At an allowance of 0, the search can only close a direction that gives no sunlight, so with
+  // this table it closes none. It treats all the directions that can't be spared alike, however
+  // bright they are, so a real table with no dark direction would lead it to the same choices.
   all_lit = SunTable.new(List.filled(sun.directions(), [u32(1); months])) catch _ {
     panic("a table of 2^32 directions doesn't fit in memory")
   }
 
-  search(masks, sun, Terms { weighed_by: all_lit, allowance: :basis_points(0) })
+  search(masks, all_lit, :basis_points(0)).to_roof(masks.width, masks.height, sun)
 }
 
-// What rounding may take, and the table that it's measured by.
-data Terms { weighed_by: read SunTable, allowance: Allowance }
-
-fn search(masks: SkyMasks, sun: SunTable, terms: Terms) -> Roof {
-  claim result.width == masks.width and result.height == masks.height and result.sun == sun
-  claim result.has_no_marks() and result.has_no_index()
-
-  sorted = sorted_if_scattered(masks) else return search_in_order(masks, sun, terms)
-  search_in_order(sorted.masks, sun, terms).rearranged(masks.width, masks.height, sorted.places)
+// Rounds the masks within an allowance, as a table measures it.
+fn search(masks: SkyMasks, sun: SunTable, allowance: Allowance) -> Draft {
+  sorted = sorted_if_scattered(masks) else return search_in_order(masks, sun, allowance)
+  search_in_order(sorted.masks, sun, allowance).rearranged(sorted.places)
 }
 
-fn search_in_order(masks: SkyMasks, sun: SunTable, terms: Terms) -> Roof {
-  claim result.width == masks.width and result.height == masks.height and result.sun == sun
-  claim result.has_no_marks() and result.has_no_index()
-
-  job = Job.new(masks, terms.weighed_by, terms.allowance)
+fn search_in_order(masks: SkyMasks, sun: SunTable, allowance: Allowance) -> Draft {
+  job = Job.new(masks, sun, allowance)
   (found, shared) = find_clusters(job)
-  code_roof(job, refine(job, found, shared), sun)
+  Draft.new(job, refine(job, found, shared))
 }

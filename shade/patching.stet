@@ -14,7 +14,7 @@ pub fn Roof.patch(edit self, masks: SkyMasks, x: Int, y: Int, allowance: Allowan
   claim (fails OffRoof {}) == not @has_panel(place)
   claim if fails or masks.width * masks.height == 0 { identical(self, old self) }
   claim @width == old @width and @height == old @height and @sun == old @sun
-  claim @marks == old @marks and (@index is none) == (old @index is none)
+  claim @marks == old @marks and @has_no_index() == (old self).has_no_index()
   claim if succeeds {
     pack(masks, @sun, allowance) returns rounded and @is_spliced(old self, rounded, place)
   }
@@ -36,7 +36,7 @@ pub fn Roof.patch(edit self, masks: SkyMasks, x: Int, y: Int, allowance: Allowan
 // marks or index.
 fn Roof.spliced(self, patch: Roof, area: Panel) -> Roof {
   claim result.width == @width and result.height == @height and result.sun == @sun
-  claim result.index is none
+  claim result.has_no_index()
 
   masks = SkyMasks.filled_by(@width, @height, @sun.directions(), (point, edit mask) => {
     (x, y) = (point % @width, point / @width)

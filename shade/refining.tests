@@ -1,4 +1,4 @@
-import ./coding { code_roof }
+import ./coding { Draft }
 import ./sky_masks { SkyMasks }
 import ./sun { SunTable, months }
 
@@ -16,7 +16,7 @@ fn refined(bytes: [u8], choices: List<u32>, count: Size) -> (List<u32>, Size) {
   masks = SkyMasks.from_bytes(bytes.size, 1, 8, bytes)
   job = Job.new(masks, sun, :basis_points(0))
   after = moved(job, Clustering { choices, is_settled: List.filled(count, false) })
-  roof = code_roof(job, after, sun)
+  roof = Draft.new(job, after).to_roof(bytes.size, 1, sun)
   expect roof.decode() == masks and roof.correction_count() == 0
   (after.choices, roof.shared_mask_count())
 }

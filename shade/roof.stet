@@ -108,7 +108,7 @@ internal inline fn Roof.assemble(
     result.width == width and result.height == height and result.sun == sun
   }
 
-  claim if succeeds { result.has_no_marks() and result.index is none }
+  claim if succeeds { result.has_no_marks() and result.has_no_index() }
 
   directions = sun.directions()
   correction_bits = bits_to_choose(2 * directions)
@@ -284,29 +284,10 @@ inline fn light_run(sun: SunTable, shared: [u64], first: Size, edit run: [Monthl
   }
 }
 
-// Returns a roof whose points have the masks of this one's at some places, stored as they are here.
-internal fn Roof.rearranged(self, width: Size, height: Size, places: [Size]) -> Roof {
-  claim result.width == width and result.height == height and result.sun == @sun
-  claim result.has_no_marks() and result.index is none
-
-  var coding = Coding { shared: @shared }, count = 0
-  for place in places {
-    count += @starts.at(place + 1) - @starts.at(place)
-    coding.choices.push(@choices.at(place))
-    coding.starts.push(count)
-  }
-
-  Roof.assemble(width, height, @sun, coding, (point, k) => {
-    @corrections.at(@starts.at(places[point]) + k) / 2
-  }) catch _ {
-    panic("a roof's corrections are in rising order")
-  }
-}
-
 // Makes a compact roof an indexed one.
 pub fn Roof.add_index(edit self) {
   claim @is_like(old self)
-  claim @index is not none or @width * @height == 0
+  claim not @has_no_index() or @width * @height == 0
 
   if @index is not none or @choices.size == 0 { return }
   spec grid = @code().grid(@width, @height)
