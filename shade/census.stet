@@ -4,9 +4,9 @@
 import parallel
 import cpu/simd512
 import ./bits { each_bit, each_lane, first_bits, has_bit, positions_where, set_bit, words_for }
+import ./dispute_order { rising_order }
 import ./gathering { Part, divide_parts, size_of }
 import ./job { Job }
-import ./ordering { rising_order }
 import ./sky_masks { SkyMasks }
 import ./sun { MonthlyLight, months }
 import ./tile { Tile }

@@ -8,8 +8,8 @@ import ./job { Job }
 import ./promises { keeps_light, keeps_shade }
 import ./refining { refine }
 import ./roof { Roof }
+import ./scattered_points { sorted_if_scattered }
 import ./sky_masks { SkyMasks }
-import ./sorting { sorted_if_scattered }
 import ./sun { SunTable, months }
 
 // The masks and the table don't have the same number of directions.

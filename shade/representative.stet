@@ -2,8 +2,8 @@
 
 import cpu/simd512
 import ./bits { flip_bit, positions_where }
+import ./dispute_order { rising_order }
 import ./job { Job }
-import ./ordering { rising_order }
 import ./sheet { Sheet }
 import ./slack { Slack, can_spare, full_slack, slack_lanes, spend_in }
 import ./tally { Tally }

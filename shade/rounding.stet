@@ -3,10 +3,10 @@
 import cpu/simd512
 import ./allowance { Allowance }
 import ./bits { positions_where }
-import ./ordering { rising_order }
+import ./dispute_order { rising_order }
+import ./sheet { Sheet }
 import ./slack { can_spare, full_slack, slack_lanes, spend_in }
 import ./sun { MonthlyLight, SunTable, months }
-import ./sheet { Sheet }
 
 // The burden of a direction that uses up a whole allowance.
 pub const full_burden = 1 << 24

@@ -15,8 +15,11 @@ const max_scatter = 20
 // Work on every core is divided into runs of this many rows.
 const run_of_rows = 4096
 
-// Sorted masks are laid out this wide, so that each tile has 64 in a row.
-const sorted_width = 8
+// A tile is this many points on a side, unless the roof is thin.
+const tile_side = 8
+
+// Sorted masks are laid out one tile wide, so that each tile has 64 in a row.
+const sorted_width = tile_side
 
 // A roof's masks in their own order, and the place that each of its points has there. The last mask
 // is repeated to fill its row.
@@ -30,13 +33,14 @@ pub fn sorted_if_scattered(masks: SkyMasks) -> Sorted? {
   if count_columns(sorted.masks) < count_columns(masks) { sorted } else { none }
 }
 
-// A shadow that's all in one place varies only in the tiles along its edge. Their number goes with
-// the square root of the points that it covers, or of the rest if those are fewer. So this compares
-// the directions that vary in all the tiles with the sum of those roots, whatever the roof's size.
+// A shadow that's all in one place varies only in the tiles along its edge, and each of those holds
+// about a tile's side of the edge. The edge's length goes with the square root of the points that
+// the shadow covers, or of the rest if those are fewer. So this compares the length that the tiles
+// show with the sum of those roots, whatever the roof's size.
 fn looks_scattered(masks: SkyMasks) -> Bool {
   points = masks.points()
   edges = count_open(masks, all_parts(masks.tiling)).sum(open => (open * (points - open)).isqrt())
-  8 * count_columns(masks) * points.isqrt() > max_scatter * edges
+  tile_side * count_columns(masks) * points.isqrt() > max_scatter * edges
 }
 
 fn count_columns(masks: SkyMasks) -> Int { masks.tiles.sum(tile => tile.columns.size) }
