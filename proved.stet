@@ -1,18 +1,13 @@
-// What a sales adviser is promised, from packing a roof to reading a panel's total.
+// What a sales adviser is promised, from packing a roof to reading a panel's total. The promises
+// come first, and then the words that they use.
+
+part shade/proofs/quotes
 
 import ./shademask {
   Allowance, Layout, Month, Panel, ProposalRules, Roof, SkyMasks, SunTable, pack,
 }
 import ./shade/promises { keeps_light, keeps_shade }
 import ./shade/sun as sunlight { months }
-
-// The sunlight that really reaches the points under a panel.
-spec fn real_total(masks: SkyMasks, sun: SunTable, panel: Panel, month: Int) -> Int {
-  range_list(panel.y, panel.y + panel.height).sum(y => {
-    range_list(panel.x, panel.x + panel.width)
-      .sum(x => sun.light(masks.mask(y * masks.width + x), month))
-  })
-}
 
 // No panel is quoted more sunlight than it really gets, or less by more than its points' allowance.
 pub proof fn a_quote_is_fair(masks: SkyMasks, sun: SunTable, allowance: Allowance, panel: Panel) {
@@ -133,28 +128,16 @@ pub fn a_patched_quote_is_fair(
   )
 }
 
-spec fn is_safe_at(roof: Roof, plan: [Panel], x: Int, y: Int) -> Bool {
-  every i, panel in plan {
-    if panel.x <= x < panel.x + panel.width and panel.y <= y < panel.y + panel.height {
-      roof.has_point(x, y)
-        and not roof.is_keep_out(x, y)
-        and every k, other in plan { k == i or not other.covers(x, y) }
-    }
-  }
+// The sunlight that really reaches the points under a panel.
+spec fn real_total(masks: SkyMasks, sun: SunTable, panel: Panel, month: Int) -> Int {
+  range_list(panel.y, panel.y + panel.height).sum(y => {
+    range_list(panel.x, panel.x + panel.width)
+      .sum(x => sun.light(masks.mask(y * masks.width + x), month))
+  })
 }
 
-proof fn promises_carry_over(
-  roof: Roof,
-  other: Roof,
-  masks: SkyMasks,
-  allowance: Allowance,
-  point: Int,
-) {
-  require other.is_like(roof), 0 <= point < roof.width * roof.height
-  require keeps_shade(roof, masks, point), keeps_light(roof, masks, allowance, point)
-  claim keeps_shade(other, masks, point) and keeps_light(other, masks, allowance, point)
-}
-
+// Whether a quote for some points is no more than their real sunlight, and less by no more than
+// their allowances together.
 spec fn is_fair_total(
   quoted: Int,
   real: Int,
@@ -170,137 +153,14 @@ spec fn is_fair_total(
   }
 }
 
-proof fn row_is_fair(
-  roof: Roof,
-  masks: SkyMasks,
-  allowance: Allowance,
-  first: Int,
-  left: Int,
-  right: Int,
-  month: Int,
-) {
-  require 0 <= month < months, left <= right
-  require every point in first + left..first + right { keeps_light(roof, masks, allowance, point) }
-  decreases right - left
-  claim is_fair_total(
-    range_list(left, right).sum(x => roof.light(first + x, month)),
-    range_list(left, right).sum(x => roof.sun.light(masks.mask(first + x), month)),
-    right - left,
-    allowance,
-    month,
-  )
-
-  if left < right {
-    row_is_fair(roof, masks, allowance, first, left, right - 1, month)
-    unfold keeps_light(roof, masks, allowance, first + right - 1)
-  }
-}
-
-proof fn panel_is_fair(
-  roof: Roof,
-  masks: SkyMasks,
-  allowance: Allowance,
-  panel: Panel,
-  month: Int,
-) {
-  require 0 <= month < months, roof.has_panel(panel), masks.width == roof.width
-  require every point in 0..roof.width * roof.height { keeps_light(roof, masks, allowance, point) }
-  decreases panel.height
-  claim is_fair_total(
-    roof.panel_light(panel, month),
-    real_total(masks, roof.sun, panel, month),
-    panel.width * panel.height,
-    allowance,
-    month,
-  )
-
-  if panel.height > 0 {
-    above = Panel { ..panel, height: panel.height - 1 }
-    (first, columns) =
-      ((panel.y + above.height) * roof.width, range_list(panel.x, panel.x + panel.width))
-    panel_is_fair(roof, masks, allowance, above, month)
-    row_is_fair(roof, masks, allowance, first, panel.x, panel.x + panel.width, month)
-    prove range_list(panel.y, panel.y + panel.height)
-      == range_list(panel.y, panel.y + above.height) + [panel.y + above.height]
-    prove real_total(masks, roof.sun, panel, month)
-      == real_total(masks, roof.sun, above, month)
-        + columns.sum(x => roof.sun.light(masks.mask(first + x), month))
-  }
-}
-
-proof fn row_is_spliced(
-  roof: Roof,
-  before: Roof,
-  patch: Roof,
-  area: Panel,
-  row: Int,
-  left: Int,
-  right: Int,
-  month: Int,
-) {
-  require roof.is_spliced(before, patch, area), roof.has_panel(area), roof.sun == patch.sun
-  require 0 <= row < area.height, 0 <= left <= right <= area.width
-  decreases right - left
-  claim range_list(area.x + left, area.x + right)
-      .sum(x => roof.light((area.y + row) * roof.width + x, month))
-    == range_list(left, right).sum(x => patch.light(row * area.width + x, month))
-
-  if left < right {
-    row_is_spliced(roof, before, patch, area, row, left, right - 1, month)
-    prove roof.is_spliced_at(before, patch, area, area.x + right - 1, area.y + row)
-  }
-}
-
-proof fn panel_is_spliced(
-  roof: Roof,
-  before: Roof,
-  patch: Roof,
-  x: Int,
-  y: Int,
-  panel: Panel,
-  month: Int,
-) {
-  spec area = Panel { x, y, width: patch.width, height: patch.height }
-
-  require roof.is_spliced(before, patch, area), roof.has_panel(area), roof.sun == patch.sun
-  require patch.has_panel(panel)
-  decreases panel.height
-
-  claim roof.panel_light(Panel { ..panel, x: x + panel.x, y: y + panel.y }, month)
-    == patch.panel_light(panel, month)
-
-  if panel.height > 0 {
-    above = Panel { ..panel, height: panel.height - 1 }
-    panel_is_spliced(roof, before, patch, x, y, above, month)
-    row_is_spliced(
-      roof,
-      before,
-      patch,
-      area,
-      panel.y + above.height,
-      panel.x,
-      panel.x + panel.width,
-      month,
-    )
-  }
-}
-
-proof fn splices_agree(
-  roof: Roof,
-  before: Roof,
-  other: Roof,
-  other_before: Roof,
-  patch: Roof,
-  area: Panel,
-) {
-  require roof.is_spliced(before, patch, area), other.is_spliced(other_before, patch, area)
-  require before.differs_only_in(other_before, area)
-  require roof.width == other.width == before.width, roof.height == other.height == before.height
-  claim every point in 0..roof.width * roof.height { roof.mask(point) == other.mask(point) } by {
-    (x, y) = (point % roof.width, point / roof.width)
-
-    // Both have the patch's mask there, or else the one that they already shared.
-    prove roof.is_spliced_at(before, patch, area, x, y)
-    prove other.is_spliced_at(other_before, patch, area, x, y)
+// Whether a point that's under a panel of the plan is on the roof, isn't keep-out, and is under no
+// other panel.
+spec fn is_safe_at(roof: Roof, plan: [Panel], x: Int, y: Int) -> Bool {
+  every i, panel in plan {
+    if panel.x <= x < panel.x + panel.width and panel.y <= y < panel.y + panel.height {
+      roof.has_point(x, y)
+        and not roof.is_keep_out(x, y)
+        and every k, other in plan { k == i or not other.covers(x, y) }
+    }
   }
 }
