@@ -1,3 +1,5 @@
+import /tests/drawing { points_under }
+
 // Rows are up to three words long, and begin anywhere in a word.
 type Across = Int where 0 <= it <= 150
 type Down = Int where 0 <= it <= 5
@@ -7,12 +9,6 @@ fn Corners.on(self, width: Int, height: Int) -> Panel {
   (a, b) = (@xs.0 % (width + 1), @xs.1 % (width + 1))
   (c, d) = (@ys.0 % (height + 1), @ys.1 % (height + 1))
   Panel { x: min(a, b), y: min(c, d), width: (a - b).abs(), height: (c - d).abs() }
-}
-
-fn points_under(panel: Panel) -> List<Point> {
-  List.filled_by(panel.width * panel.height, i => {
-    Point { x: panel.x + i % panel.width, y: panel.y + i / panel.width }
-  })
 }
 
 test "a set agrees with a plain one" (

@@ -1,8 +1,10 @@
 // Packs 16,000 masks of 2,305 directions in a built program, where the vector code and the threads
 // really run, and checks every point against plain sums.
 
-import shademask { MonthlyLight, MonthlyTotals, Panel, Roof, pack }
+import shademask { Panel, Roof, pack }
 import /examples/sample_roof { Sky }
+import /test/support/checks { ensure }
+import /tests/plain_sums { plain_light }
 
 fn main() {
   sky = Sky.new(4)
@@ -45,19 +47,4 @@ fn main() {
 
   total = roof.panel_total(Panel { x: 0, y: 0, width: roof.width, height: roof.height })
   ensure(total == whole, "the whole roof's total is exact")
-}
-
-fn plain_light(mask: [Bool], rows: [MonthlyLight]) -> MonthlyTotals {
-  var light = [0; 12]
-  for direction, row in rows {
-    if mask[direction] {
-      for month in 0..12 { light[month] += row[month] }
-    }
-  }
-
-  light
-}
-
-fn ensure(holds: Bool, promise: Str) {
-  if not holds { panic("expected that {promise}") }
 }

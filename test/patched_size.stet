@@ -1,10 +1,10 @@
 // Patches roofs thousands of times in a built program, and checks that they stay compact.
 
 import random
-import shademask {
-  Allowance, OnKeepOut, Panel, Point, ProposalRules, Roof, SkyMasks, SunTable, pack,
-}
+import shademask { Allowance, OnKeepOut, Point, ProposalRules, Roof, SkyMasks, SunTable, pack }
 import /examples/sample_roof { Scene, Sky }
+import /test/support/checks { ensure }
+import /tests/drawing { panel }
 
 const exact: Allowance = :basis_points(0)
 const one_percent: Allowance = :basis_points(100)
@@ -143,10 +143,4 @@ fn ensure_compact(roof: Roof) {
   fresh = pack(roof.decode(), roof.sun, exact)
   ensure(2 * roof.memory_size() <= 3 * fresh.memory_size(), "the roof is compact in memory")
   ensure(2 * roof.to_bytes().size <= 3 * fresh.to_bytes().size, "the roof is compact when saved")
-}
-
-fn panel(x: Int, y: Int, width: Int, height: Int) -> Panel { Panel { x, y, width, height } }
-
-fn ensure(holds: Bool, promise: Str) {
-  if not holds { panic("expected that {promise}") }
 }

@@ -2,6 +2,7 @@
 
 import shademask { Layout, Panel, ProposalRules, Roof, pack }
 import /examples/sample_roof { Sky }
+import /test/support/checks { ensure }
 
 const forty = ProposalRules { width: 20, height: 34, max_panels: 40, may_turn: true }
 
@@ -48,8 +49,4 @@ fn point_lights(roof: Roof) -> List<Int> {
   }
 
   lights
-}
-
-fn ensure(holds: Bool, promise: Str) {
-  if not holds { panic("expected that {promise}") }
 }

@@ -1,11 +1,11 @@
 import random
 import shademask { Layout, OffRoof, OnKeepOut, Point, Roof, pack }
-import ./drawing { at, drawn, panel }
-import ./model { Recipe, plain_total }
+import ./drawing { at, drawn, panel, points_under }
+import ./model { Recipe }
+import ./plain_sums { plain_total }
 
 fn marked_points(roof: Roof) -> List<Point> {
-  List
-    .filled_by(roof.width * roof.height, i => at(i % roof.width, i / roof.width))
+  points_under(panel(0, 0, roof.width, roof.height))
     .filter(point => roof.is_marked(point.x, point.y))
 }
 
@@ -75,9 +75,8 @@ test "marking nothing leaves a roof as it was" {
 test "any marks are saved in a bit a point" (recipe: Recipe, layout: Layout) {
   var roof = pack(recipe.masks(), recipe.sun(), :basis_points(100)), rng = random.new(recipe.seed)
   (plain, count) = (roof.to_bytes(), roof.width * roof.height)
-  points = List
-    .filled_by(count, i => at(i % roof.width, i / roof.width))
-    .filter(_ => rng.chance(recipe.noise.chance))
+  points =
+    points_under(panel(0, 0, roof.width, roof.height)).filter(_ => rng.chance(recipe.noise.chance))
   roof.mark_points(points.reversed())
   loaded = Roof.from_bytes(roof.to_bytes(), layout)
   expect loaded == roof and marked_points(loaded) == points
@@ -116,9 +115,7 @@ test "a panel on a marked roof is refused at its first mark, or gets its total" 
 ) {
   var roof = pack(recipe.masks(), recipe.sun(), :basis_points(100)), rng = random.new(recipe.seed)
   if layout is :indexed { roof.add_index() }
-  marks = List
-    .filled_by(roof.width * roof.height, i => at(i % roof.width, i / roof.width))
-    .filter(_ => rng.chance(0.1))
+  marks = points_under(panel(0, 0, roof.width, roof.height)).filter(_ => rng.chance(0.1))
   roof.mark_points(marks)
   for _ in 0..8 {
     (x, y) = (rng.between(0, roof.width), rng.between(0, roof.height))

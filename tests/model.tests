@@ -1,29 +1,8 @@
 // The spec's promises, worked out one direction at a time, and generated roofs to try them on.
 
 import random
-import shademask { Allowance, MonthlyLight, MonthlyTotals, Panel, Roof, SkyMasks, SunTable }
-
-pub fn plain_light(mask: [Bool], rows: [MonthlyLight]) -> MonthlyTotals {
-  var light = [0; 12]
-  for direction, is_open in mask {
-    if is_open {
-      for month in 0..12 { light[month] += rows[direction][month] }
-    }
-  }
-
-  light
-}
-
-pub fn plain_total(masks: SkyMasks, rows: [MonthlyLight], panel: Panel) -> MonthlyTotals {
-  var total = [0; 12]
-  for y in panel.y..panel.y + panel.height {
-    for x in panel.x..panel.x + panel.width {
-      for month, light in plain_light(masks.mask_at(x, y), rows) { total[month] += light }
-    }
-  }
-
-  total
-}
+import shademask { Allowance, MonthlyLight, Panel, Roof, SkyMasks, SunTable }
+import ./plain_sums { plain_light }
 
 // Expects that no blocked direction was opened, and that no loss is over the allowance.
 pub fn expect_safe(roof: Roof, masks: SkyMasks, rows: [MonthlyLight], allowance: Allowance) {

@@ -4,7 +4,8 @@ import shademask {
   SunTable, pack,
 }
 import ./drawing { at, drawn, drawn_masks, panel }
-import ./model { Recipe, any_area, expect_safe, plain_total }
+import ./model { Recipe, any_area, expect_safe }
+import ./plain_sums { plain_total }
 
 const exact: Allowance = :basis_points(0)
 

@@ -3,7 +3,7 @@
 import random
 import shademask { Layout, Panel, ProposalRules, Roof, SkyMasks, SunTable, pack }
 import ./drawing { at }
-import ./model { plain_total }
+import ./plain_sums { plain_total }
 
 data Place { panel: Panel, is_turned: Bool, light: Int }
 

@@ -1,7 +1,8 @@
 import random
 import shademask { BadPlan, Layout, Panel, Point, Roof, pack }
-import ./drawing { at, drawn, panel }
-import ./model { Recipe, plain_total }
+import ./drawing { at, drawn, panel, points_under }
+import ./model { Recipe }
+import ./plain_sums { plain_total }
 
 fn chimney_roof() -> Roof {
   var roof = drawn("5 9 9 5 / 1 2 3 4")
@@ -58,13 +59,6 @@ test "a point may be listed twice for a total, but not covered twice by a plan" 
   expect roof.points_total(points) == [23; 12]
   expect refusal(roof, points.map(point => panel(point.x, point.y, 1, 1))) is some(bad)
     and "{bad}" == "panel 3 of the plan overlaps panel 1"
-}
-
-fn points_under(area: Panel) -> List<Point> {
-  List.filled_by(
-    area.width * area.height,
-    i => at(area.x + i % area.width, area.y + i / area.width),
-  )
 }
 
 fn plain_refusal(roof: Roof, marks: [Point], plan: [Panel]) -> BadPlan? {

@@ -1,6 +1,7 @@
 import random
 import shademask { Allowance, DirectionsDiffer, Panel, Point, Roof, SkyMasks, SunTable, pack }
-import ./model { Recipe, expect_safe, plain_total }
+import ./model { Recipe, expect_safe }
+import ./plain_sums { plain_total }
 
 test "nothing is opened, and losses stay within the allowance" (
   recipe: Recipe,

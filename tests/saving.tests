@@ -1,7 +1,8 @@
 import crc { crc32 }
 import shademask { Allowance, Layout, Panel, Roof, SkyMasks, SunTable, pack }
-import ./model { Recipe, plain_total }
+import ./model { Recipe }
 import ./plain_reader { plain_read }
+import ./plain_sums { plain_total }
 
 fn sealed(body: [u8]) -> List<u8> { concat([body, crc32(0, body).le_bytes()]) }
 

@@ -2,6 +2,7 @@
 
 import shademask { Allowance, Layout, Panel, Roof, SkyMasks, pack }
 import /examples/sample_roof { Scene, Sky }
+import /test/support/checks { ensure }
 
 const allowance: Allowance = :basis_points(100)
 const whole = Panel { x: 0, y: 0, width: 320, height: 200 }
@@ -58,8 +59,4 @@ fn Survey.masks(self, area: Panel) -> SkyMasks {
   }
 
   SkyMasks.from_bytes(area.width, area.height, @directions, bytes)
-}
-
-fn ensure(holds: Bool, promise: Str) {
-  if not holds { panic("expected that {promise}") }
 }

@@ -15,3 +15,10 @@ pub fn drawn(picture: Str) -> Roof {
 pub fn at(x: Int, y: Int) -> Point { Point { x, y } }
 
 pub fn panel(x: Int, y: Int, width: Int, height: Int) -> Panel { Panel { x, y, width, height } }
+
+// Lists them row by row.
+pub fn points_under(area: Panel) -> List<Point> {
+  List.filled_by(area.width * area.height, i => {
+    at(area.x + i % area.width, area.y + i / area.width)
+  })
+}
