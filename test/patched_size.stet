@@ -4,6 +4,7 @@ import random
 import shademask { Allowance, OnKeepOut, Point, ProposalRules, Roof, SkyMasks, SunTable, pack }
 import /examples/sample_roof { Scene, Sky }
 import /test/support/checks { ensure }
+import /test/support/surveys { Survey }
 import /tests/drawing { panel }
 
 const exact: Allowance = :basis_points(0)
@@ -24,11 +25,9 @@ fn any_patches(seed: Int) {
   var rng = random.new(seed)
   sky = Sky.new(1)
   (sun, shares) = (sky.sun_table(), [0, 100, 500, 3000])
-  surveys = [Scene.random(seed), Scene.random(seed + 1), Scene.vents(seed, 0)].map(scene => {
-    SkyMasks.from_bytes(48, 30, 145, sky.survey_bytes(scene, 3))
-  })
-
-  var roof = pack(surveys[0], sun, :basis_points(shares[rng.below(4)]))
+  scenes = [Scene.random(seed), Scene.random(seed + 1), Scene.vents(seed, 0)]
+  surveys = scenes.map(scene => Survey.new(sky, scene, 3))
+  var roof = pack(surveys[0].masks(), sun, :basis_points(shares[rng.below(4)]))
   (side, survey) = (1 + rng.below(1 << rng.below(5)), surveys[seed % 3])
   step = rng.between(1, side)
   var corners = List<Point>()
@@ -38,8 +37,7 @@ fn any_patches(seed: Int) {
 
   if rng.chance(0.5) { rng.shuffle(edit corners) }
   for corner in corners {
-    raw = List.filled_by(side * side, i => survey.mask_at(corner.x + i % side, corner.y + i / side))
-    masks = SkyMasks.new(side, side, 145, (x, y, direction) => raw[y * side + x][direction])
+    masks = survey.cut_out(panel(corner.x, corner.y, side, side))
     before = roof.decode()
     roof.patch(masks, corner.x, corner.y, :basis_points(shares[rng.below(4)]))
     if roof.decode() != before { ensure_compact(roof) }
@@ -84,13 +82,11 @@ fn with_a_mark_and_an_index() {
 
 fn in_overlapping_squares() {
   sky = Sky.new(1)
-  (sun, survey) = (sky.sun_table(), sky.survey(5))
-  raw = List.filled_by(80 * 50, point => survey.mask_at(point % 80, point / 80))
-  var roof = pack(survey, sun, one_percent), wanted = copy raw
+  (sun, survey) = (sky.sun_table(), Survey.new(sky, Scene.sample(), 5))
+  var roof = pack(survey.masks(), sun, one_percent), wanted = List.filled(80 * 50, List<Bool>())
   for top in 0..=30 {
     for left in 0..=60 {
-      masks =
-        SkyMasks.new(20, 20, 145, (x, y, direction) => raw[(top + y) * 80 + left + x][direction])
+      masks = survey.cut_out(panel(left, top, 20, 20))
       roof.patch(masks, left, top, one_percent)
       rounded = pack(masks, sun, one_percent)
       for i in 0..400 {

@@ -1,34 +1,37 @@
 // Times the packing of awkward roofs against that of ordinary ones, in a built program.
 
 import random
-import shademask { Allowance, Point, Panel, Roof, SkyMasks, SunTable, pack }
+import shademask { Allowance, Point }
 import /examples/sample_roof { Scene, Sky }
-import /tests/timing { Timed, ensure_near, listed, nearly_open_roofs, shuffled, timed }
+import /test/support/checks { ensure }
+import /test/support/surveys { Survey, shuffled }
+import /test/support/timing { Timed, ensure_near, ensure_nearly_open_roofs_are_fast, timed }
 
 const one_percent: Allowance = :basis_points(100)
 
 fn main() {
-  nearly_open_roofs(20, Sky.new(4))
+  ensure_nearly_open_roofs_are_fast(20, Sky.new(4))
   other_orders(Sky.new(4))
   shuffled_row()
 }
 
 // Surveys whose points are listed in some other order, on their grid or in one row.
 fn other_orders(sky: Sky) {
-  (sun, points) = (sky.sun_table(), 320 * 200)
+  sun = sky.sun_table()
   scenes = [Scene.random(0), Scene.random(1), Scene.random(2), Scene.vents(3, 3)]
-  surveys = scenes.map(scene => sky.survey_bytes(scene, 20))
+  surveys = scenes.map(scene => Survey.new(sky, scene, 20))
   for seed in 0..12 {
     var rng = random.new(seed)
-    bytes = surveys[seed % 4]
-    moved = listed(bytes, any_order(edit rng, points, seed % 3), sun.directions())
-    for (width, height) in [(320, 200), (points, 1)] {
-      masks = SkyMasks.from_bytes(width, height, sun.directions(), moved)
-      in_order = SkyMasks.from_bytes(width, height, sun.directions(), bytes)
+    survey = surveys[seed % 4]
+    moved = survey.reordered(any_order(edit rng, survey.points(), seed % 3))
+    for (masks, in_order) in [
+      (moved.masks(), survey.masks()),
+      (moved.in_one_row(), survey.in_one_row()),
+    ] {
       ensure_near(
         timed(masks, sun, one_percent).time,
         timed(in_order, sun, one_percent).time,
-        "order {seed}, {width} wide",
+        "order {seed}, {masks.width} wide",
       )
     }
   }
@@ -52,24 +55,24 @@ fn any_order(edit rng: random.Rng, points: Size, kind: Int) -> List<Size> {
 
 fn shuffled_row() {
   sky = Sky.new(2)
-  (sun, bytes) = (sky.sun_table(), sky.survey_bytes(Scene.sample(), 50))
-  usual = timed(SkyMasks.from_bytes(400_000, 1, 577, bytes), sun, one_percent).time
-  moved = listed(bytes, shuffled(400_000, 1), 577)
-  Timed { roof, time } = timed(SkyMasks.from_bytes(400_000, 1, 577, moved), sun, one_percent)
+  (sun, survey) = (sky.sun_table(), Survey.new(sky, Scene.sample(), 50))
+  usual = timed(survey.in_one_row(), sun, one_percent).time
+  moved = survey.reordered(shuffled(survey.points(), 1))
+  Timed { roof, time } = timed(moved.in_one_row(), sun, one_percent)
   ensure_near(time, usual, "a shuffled row")
-  for x, real in moved.chunks(73) {
+  for x, real in moved.bytes.chunks(moved.mask_size()) {
     var light = [0; 12]
     for direction, is_open in roof.mask_at(x, 0) {
       if (real[direction / 8] >> (direction % 8)) & 1 == 1 {
         for month in 0..12 { light[month] += sun.rows[direction][month] }
-      } else if is_open {
-        panic("expected each point to keep its own shade")
+      } else {
+        ensure(not is_open, "each point keeps its own shade")
       }
     }
 
     kept = roof.points_total([Point { x, y: 0 }])
-    if any month in 0..12 { (light[month] - kept[month]) * 100 > light[month] } {
-      panic("expected no point to lose over 1%")
+    for month in 0..12 {
+      ensure((light[month] - kept[month]) * 100 <= light[month], "no point loses over 1%")
     }
   }
 }

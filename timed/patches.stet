@@ -1,22 +1,20 @@
 // Patches a surveyed roof of 320 by 200 points and 2,305 directions, in a built program.
 
-import shademask { Allowance, Layout, Panel, Roof, SkyMasks, pack }
+import shademask { Allowance, Layout, Panel, Roof, pack }
 import /examples/sample_roof { Scene, Sky }
 import /test/support/checks { ensure }
+import /test/support/surveys { Survey }
 
 const allowance: Allowance = :basis_points(100)
 const whole = Panel { x: 0, y: 0, width: 320, height: 200 }
-
-// The raw masks of the whole roof.
-data Survey { directions: Int, bytes: List<u8> }
 
 fn main() {
   sky = Sky.new(4)
   sun = sky.sun_table()
   packed = pack(sky.survey(20), sun, allowance)
-  again = Survey { directions: sun.directions(), bytes: sky.survey_bytes(Scene.random(3), 20) }
+  again = Survey.new(sky, Scene.random(3), 20)
   area = Panel { x: 100, y: 110, width: 40, height: 40 }
-  masks = again.masks(area)
+  masks = again.cut_out(area)
   rounded = pack(masks, sun, allowance)
   for layout in Layout.all {
     var roof = Roof.from_bytes(packed.to_bytes(), layout)
@@ -36,27 +34,17 @@ fn main() {
   var roof = copy packed
   for y in 0..200 by 40 {
     for x in 0..320 by 40 {
-      roof.patch(again.masks(Panel { ..area, x, y }), x, y, allowance)
+      roof.patch(again.cut_out(Panel { ..area, x, y }), x, y, allowance)
     }
   }
 
   // A patched roof is packed with no more rounding, so it's larger than one from the raw masks.
   // This is a little above what was measured, to catch a regression.
-  fresh = pack(again.masks(whole), sun, allowance)
+  fresh = pack(again.masks(), sun, allowance)
   ensure(roof.memory_size() * 100 < fresh.memory_size() * 115, "forty patches stay compact")
   ensure(roof.to_bytes().size * 100 < fresh.to_bytes().size * 115, "they're compact when saved")
   ensure(roof == pack(roof.decode(), sun, :basis_points(0)), "it's as if packed from its own masks")
 
-  roof.patch(again.masks(whole), 0, 0, allowance)
+  roof.patch(again.masks(), 0, 0, allowance)
   ensure(roof.decode() == fresh.decode(), "a patch can cover the whole roof")
-}
-
-fn Survey.masks(self, area: Panel) -> SkyMasks {
-  size = @directions.ceil_div(8)
-  var bytes = List<u8>()
-  for y in area.y..area.y + area.height {
-    bytes.extend(@bytes.chunk(y, whole.width * size)[area.x * size..(area.x + area.width) * size])
-  }
-
-  SkyMasks.from_bytes(area.width, area.height, @directions, bytes)
 }
