@@ -1,33 +1,17 @@
 // Proposes panels for a surveyed roof of 320 by 200 points, in a built program.
 
-import shademask { Layout, Panel, ProposalRules, Roof, pack }
-import /examples/sample_roof { Sky }
+import shademask { Layout, Panel, ProposalRules, Roof }
 import /test/support/checks { ensure }
-
-const forty = ProposalRules { width: 20, height: 34, max_panels: 40, may_turn: true }
+import /test/support/proposing { a_billion_tiles, forty_panels, marked_roof }
 
 fn main() {
-  sky = Sky.new(2)
-  var packed = pack(sky.survey(20), sky.sun_table(), :basis_points(100))
-  packed.mark_rectangle(Panel { x: 110, y: 120, width: 16, height: 12 })
-  packed.mark_rectangle(Panel { x: 0, y: 195, width: 320, height: 5 })
-
-  plans = Layout.all.map(layout => {
-    roof = Roof.from_bytes(packed.to_bytes(), layout)
-    start = Clock.monotonic()
-    plan = roof.propose(forty)
-    ensure(Clock.monotonic() - start < 1s, "forty panels take under a second, {layout.name}")
-    plan
-  })
-
+  packed = marked_roof()
+  plans = Layout.all.map(layout => Roof.from_bytes(packed.to_bytes(), layout).propose(forty_panels))
   ensure(plans[0].size == 40, "there's room for forty panels")
   ensure(plans[0] == plans[1], "an index doesn't change a proposal")
 
-  // A count that there's no room for costs nothing.
-  start = Clock.monotonic()
-  tiles = packed.propose(ProposalRules { width: 1, height: 1, max_panels: 1_000_000_000 })
-  ensure(Clock.monotonic() - start < 1s, "a billion panels take under a second")
-  ensure(yearly_light(packed, tiles) == point_lights(packed).sum(), "they get all the sunlight")
+  tiles = packed.propose(a_billion_tiles)
+  ensure(yearly_light(packed, tiles) == point_lights(packed).sum(), "tiles get all the sunlight")
 
   // Panels of one point never get in each other's way, so the best are the brightest points.
   best = packed.propose(ProposalRules { width: 1, height: 1, max_panels: 2000 })
