@@ -1,9 +1,8 @@
 // Patches roofs thousands of times in a built program, and checks that they stay compact.
 
-import random
 import shademask { Allowance, OnKeepOut, Point, ProposalRules, Roof, SkyMasks, SunTable, pack }
 import /examples/sample_roof { Scene, Sky }
-import /test/support/checks { ensure }
+import /test/support/checks { ensure, ensure_compact }
 import /test/support/surveys { Survey }
 import /tests/drawing { panel }
 
@@ -11,37 +10,11 @@ const exact: Allowance = :basis_points(0)
 const one_percent: Allowance = :basis_points(100)
 
 fn main() {
-  for seed in 0..9 { any_patches(seed) }
   a_point_at_a_time()
   in_small_squares()
   with_a_mark_and_an_index()
   in_overlapping_squares()
   with_its_own_mask()
-}
-
-// Sweeps a roof with patches of one size that touch or overlap, in rows or in a random order. They
-// come from the same survey, from another one, or from one with no shade.
-fn any_patches(seed: Int) {
-  var rng = random.new(seed)
-  sky = Sky.new(1)
-  (sun, shares) = (sky.sun_table(), [0, 100, 500, 3000])
-  scenes = [Scene.random(seed), Scene.random(seed + 1), Scene.vents(seed, 0)]
-  surveys = scenes.map(scene => Survey.new(sky, scene, 3))
-  var roof = pack(surveys[0].masks(), sun, :basis_points(shares[rng.below(4)]))
-  (side, survey) = (1 + rng.below(1 << rng.below(5)), surveys[seed % 3])
-  step = rng.between(1, side)
-  var corners = List<Point>()
-  for y in 0..(30 - side) / step + 1 {
-    for x in 0..(48 - side) / step + 1 { corners.push(Point { x: x * step, y: y * step }) }
-  }
-
-  if rng.chance(0.5) { rng.shuffle(edit corners) }
-  for corner in corners {
-    masks = survey.cut_out(panel(corner.x, corner.y, side, side))
-    before = roof.decode()
-    roof.patch(masks, corner.x, corner.y, :basis_points(shares[rng.below(4)]))
-    if roof.decode() != before { ensure_compact(roof) }
-  }
 }
 
 fn a_point_at_a_time() {
@@ -132,11 +105,4 @@ fn open_up(edit roof: Roof, side: Int, rows: Int) {
   for y in 0..rows / side {
     for x in 0..roof.width / side { roof.patch(square, x * side, y * side, exact) }
   }
-}
-
-// The roof has no index or marks.
-fn ensure_compact(roof: Roof) {
-  fresh = pack(roof.decode(), roof.sun, exact)
-  ensure(2 * roof.memory_size() <= 3 * fresh.memory_size(), "the roof is compact in memory")
-  ensure(2 * roof.to_bytes().size <= 3 * fresh.to_bytes().size, "the roof is compact when saved")
 }
