@@ -45,7 +45,9 @@ pub simd fn rising_order(keys: [F64]) -> List<Size> {
   positions
 }
 
-test "it agrees with a stable sort, even on keys that are nearly equal" (pairs: List<(u8, u8)>) {
+test "rising_order agrees with a stable sort, even on keys that are nearly equal" (
+  pairs: List<(u8, u8)>,
+) {
   keys = pairs.map(((whole, part)) => F64(whole % 4) * 1e9 + F64(part % 8))
   expect rising_order(keys) == List<Size>.filled_by(keys.size, i => i).sorted_by(i => keys[i])
 }

@@ -7,7 +7,7 @@ import cursor/low_bits { bit_at }
 import ./bits { as_bools, flip_bit, is_set, words_for }
 import ./sun { MonthlyLight, SunTable, months }
 import ./tile { Tile, is_open_in }
-import ./tiling as tilings { Frame, Tiling }
+import ./tiling as tilings { Tiling }
 
 // With up to 2^32 of sunlight at each point, this many points keep every total within an Int.
 pub const max_points = 1 << 31

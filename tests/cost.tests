@@ -33,7 +33,9 @@ data Speckles {
   share: Int where 0 <= it <= 300,
 }
 
-test "nor do shadows of any size and number" (speckles: Speckles) {
+test "shadows of any size and number don't multiply the memory that packing takes" (
+  speckles: Speckles,
+) {
   var rng = random.new(speckles.seed), bytes = List.filled(60 * 50 * mask_size, u8(255))
   for _ in 0..speckles.count {
     edit mask = bytes.chunk(rng.below(60 * 50), mask_size)
@@ -50,7 +52,7 @@ test "an empty panel on a long roof with no points takes no time" {
   expect tasks.isolated(a_moment, () => roof.panel_total(panel)) == [0; 12]
 }
 
-test "nor does any other call on one, whichever way it's long" {
+test "no call on a long roof with no points takes any time, whichever way it's long" {
   (width, height) = each((0, 1 << 31), (1 << 31, 0))
   layout = each(Layout.all)
   whole = Panel { x: 0, y: 0, width, height }

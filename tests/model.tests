@@ -86,3 +86,6 @@ pub fn any_area(edit rng: random.Rng, width: Int, height: Int) -> Panel {
   (x, y) = (rng.between(0, width - across), rng.between(0, height - down))
   Panel { x, y, width: across, height: down }
 }
+
+// Returns how many shared masks and corrections a roof has.
+pub fn shape_of(roof: Roof) -> (Int, Int) { (roof.shared_mask_count(), roof.correction_count()) }

@@ -1,4 +1,4 @@
-import shademask { ProposalRules, Roof, SkyMasks, SunTable, pack }
+import shademask { ProposalRules, SkyMasks, SunTable, pack }
 import ./drawing { at, drawn, panel }
 
 fn at_most(max_panels: Int, width: Int, height: Int) -> ProposalRules {

@@ -154,7 +154,7 @@ test "a saved roof is read as the plain reader reads it" (recipe: Recipe, allowa
   expect_plain_reading(bytes)
 }
 
-test "so is one that's changed, cut short or added to, with its checksum mended" {
+test "a changed, shortened or lengthened roof with a good checksum is read as by the plain reader" {
   bytes = speckled_roof(has_marks: each(false, true)).to_bytes()
   body = bytes[..bytes.size - 4]
   for at in 0..body.size {
@@ -169,7 +169,7 @@ test "so is one that's changed, cut short or added to, with its checksum mended"
   for byte in [u8(0), 1, 2, 128] { expect_plain_reading(sealed(body + [byte])) }
 }
 
-test "so are arbitrary pairs of bytes in place of the masks and points" {
+test "any two bytes in place of the masks and points are read as the plain reader reads them" {
   (width, shared_count) = each((1, 1), (2, 2), (3, 1), (1, 3))
   for bits in 0..1 << 16 by 37 {
     expect_plain_reading(by_hand(u8(width), u8(shared_count), u16(bits).le_bytes()))
