@@ -18,10 +18,6 @@ Packing:
 - A roof has one table. Faces with different slopes get different sunlight, so each is packed by itself.
 - The number of shared masks isn't a setting. The packer adds one where it expects that to save memory.
 - A nearly open roof, whose packing time README.md bounds, is one with a few vents, or with shadows on up to a tenth of its points.
-- A roof or a list of points to total has at most 2^31 points, so that no total can overflow. A larger roof is refused, and a longer list panics.
-- Masks are also refused if a side is negative or over 2^31, if there are no directions, or if they have over 2^48 bits in all. A roof with no points counts as one point there.
-- Masks in bytes are refused if a padding bit is set, since their bits are then probably in the opposite order.
-- Saved files are trusted not to be forged, so there's no limit on what one may load as.
 
 Totals and keep-out points:
 - A roof may have no points, and a panel may be empty. An empty panel covers nothing and its totals are 0, but it still has to be on the grid, in a plan too.
@@ -36,7 +32,7 @@ Plans:
 
 Proposals:
 - A row's panels have the same y, and are all turned or all upright. At least the gap lies between neighbors in a row, and between one row's bottom and the next row's top. None is needed at edges or marks.
-- No panel's yearly shading loss exceeds the limit's share of its yearly open-sky sunlight. Exactly the limit is allowed, and the loss includes what rounding took.
+- No panel's yearly shading loss exceeds the limit's share of its yearly open-sky sunlight. Exactly the limit is allowed.
 - A panel that gets no sunlight is never proposed. Among plans with the same sunlight and number of panels, the first panel that differs decides: smaller y, then smaller x, then upright.
 - The rules are tested in this order: the sides, the count, the gap and the shade limit. A panel that's larger than the roof gives the empty plan.
 
