@@ -1,4 +1,4 @@
-import /tests/drawing { points_under }
+import /tests/places { points_under }
 
 // Rows are up to three words long, and begin anywhere in a word.
 type Across = Int where 0 <= it <= 150

@@ -5,7 +5,7 @@ import shademask { Point, pack }
 import /examples/sample_roof { Scene, Sky }
 import /test/support/checks { ensure_compact }
 import /test/support/surveys { Survey }
-import /tests/drawing { panel }
+import /tests/places { panel }
 
 fn main() {
   for seed in 0..9 { any_patches(seed) }

@@ -4,7 +4,7 @@ import shademask { Allowance, OnKeepOut, Point, ProposalRules, Roof, SkyMasks, S
 import /examples/sample_roof { Scene, Sky }
 import /test/support/checks { ensure, ensure_compact }
 import /test/support/surveys { Survey }
-import /tests/drawing { panel }
+import /tests/places { panel }
 
 const exact: Allowance = :basis_points(0)
 const one_percent: Allowance = :basis_points(100)

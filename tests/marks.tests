@@ -1,7 +1,8 @@
 import random
 import shademask { Layout, OffRoof, OnKeepOut, Point, Roof, pack }
-import ./drawing { at, drawn, panel, points_under }
+import ./drawing { drawn }
 import ./model { Recipe }
+import ./places { at, panel, points_under }
 import ./plain_sums { plain_total }
 
 fn marked_points(roof: Roof) -> List<Point> {

@@ -1,7 +1,7 @@
 // A refusal's words have to point to what's really wrong.
 
 import shademask { BadPlan, OnKeepOut, SkyMasks, SunTable }
-import ./drawing { at }
+import ./places { at }
 
 const month_names: List<Text> = [
   "January", "February", "March", "April", "May", "June", "July", "August", "September", "October",

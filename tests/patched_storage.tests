@@ -2,8 +2,8 @@
 
 import random
 import shademask { Allowance, Roof, SkyMasks, SunTable, pack }
-import ./drawing { at }
 import ./model { Recipe, any_area, shape_of }
+import ./places { at }
 
 // 200 directions that each give 10 in every month.
 const rows = List.filled(200, [u32(10); 12])

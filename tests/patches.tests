@@ -3,8 +3,9 @@ import shademask {
   Allowance, DirectionsDiffer, Layout, OffRoof, OnKeepOut, Point, ProposalRules, Roof, SkyMasks,
   SunTable, pack,
 }
-import ./drawing { at, drawn, drawn_masks, panel }
+import ./drawing { drawn, drawn_masks }
 import ./model { Recipe, any_area, expect_safe }
+import ./places { at, panel }
 import ./plain_sums { plain_total }
 
 const exact: Allowance = :basis_points(0)

@@ -2,7 +2,7 @@
 
 import random
 import shademask { Layout, Panel, ProposalRules, Roof, SkyMasks, SunTable, pack }
-import ./drawing { at }
+import ./places { at }
 import ./plain_sums { plain_total }
 
 data Place { panel: Panel, is_turned: Bool, light: Int }

@@ -1,7 +1,8 @@
 import random
 import shademask { BadPlan, Layout, Panel, Point, Roof, pack }
-import ./drawing { at, drawn, panel, points_under }
+import ./drawing { drawn }
 import ./model { Recipe }
+import ./places { at, panel, points_under }
 import ./plain_sums { plain_total }
 
 fn chimney_roof() -> Roof {

@@ -1,5 +1,6 @@
 import shademask { ProposalRules, SkyMasks, SunTable, pack }
-import ./drawing { at, drawn, panel }
+import ./drawing { drawn }
+import ./places { at, panel }
 
 fn at_most(max_panels: Int, width: Int, height: Int) -> ProposalRules {
   ProposalRules { width, height, max_panels }

@@ -1,6 +1,6 @@
-// Short ways to write small roofs and the places on them.
+// Short ways to write small roofs.
 
-import shademask { Panel, Point, Roof, SkyMasks, SunTable, pack }
+import shademask { Roof, SkyMasks, SunTable, pack }
 
 // Takes each point's sunlight in every month, from 0 to 15, with a slash between rows.
 pub fn drawn_masks(picture: Str) -> SkyMasks {
@@ -10,15 +10,4 @@ pub fn drawn_masks(picture: Str) -> SkyMasks {
 
 pub fn drawn(picture: Str) -> Roof {
   pack(drawn_masks(picture), SunTable.new([[1; 12], [2; 12], [4; 12], [8; 12]]), :basis_points(0))
-}
-
-pub fn at(x: Int, y: Int) -> Point { Point { x, y } }
-
-pub fn panel(x: Int, y: Int, width: Int, height: Int) -> Panel { Panel { x, y, width, height } }
-
-// Lists them row by row.
-pub fn points_under(area: Panel) -> List<Point> {
-  List.filled_by(area.width * area.height, i => {
-    at(area.x + i % area.width, area.y + i / area.width)
-  })
 }
