@@ -50,9 +50,9 @@ pub fn pack_exactly(masks: SkyMasks, sun: SunTable) -> Roof {
   claim result.width == masks.width and result.height == masks.height and result.sun == sun
   claim result.has_no_index()
 
-  // At an allowance of 0, the search can only close a direction that gives no sunlight, so with
-  // this table it closes none. It treats all the directions that can't be spared alike, however
-  // bright they are, so a real table with no dark direction would lead it to the same choices.
+  // At an allowance of 0, rounding can only take a direction that gives no sunlight, so with this
+  // table it takes none. The search treats all directions that can't be spared alike, however
+  // bright they are, so any table with no dark direction would lead it to the same choices.
   all_lit = SunTable.new(List.filled(sun.directions(), [u32(1); months])) catch _ {
     panic("a table of 2^32 directions doesn't fit in memory")
   }
